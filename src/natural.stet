@@ -1,0 +1,90 @@
+// Whole numbers of any size that aren't negative.
+
+import ./limbs
+
+// The top limb is never 0, so equal numbers have equal limbs.
+pub type Natural { pub readonly limbs: List<u64> }
+  where limbs.is_empty() or limbs[limbs.size - 1] != 0
+
+pub Natural is Equal
+
+pub fn Natural.zero() -> Natural { Natural { limbs: [] } }
+
+pub fn Natural.from_u64(n: u64) -> Natural { Natural.from_limbs([n]) }
+
+// Makes a number from its digits in base 2^64, with the lowest first.
+pub fn Natural.from_limbs(take digits: List<u64>) -> Natural {
+  while digits.last() == 0 { _ = digits.pop() }
+  Natural { limbs: digits }
+}
+
+pub fn Natural.is_zero(self) -> Bool { @limbs.is_empty() }
+
+pub fn Natural.bit_length(self) -> Int {
+  top = @limbs.last() else return 0
+  64 * @limbs.size - top.leading_zeros()
+}
+
+// Whether the bit that's worth 2^position is set.
+pub fn Natural.has_bit(self, position: Int) -> Bool {
+  require position >= 0
+
+  limb = @limbs.get(position / 64) else return false
+  ((limb >> (position % 64)) & 1) == 1
+}
+
+// Returns the position of the lowest bit that's set, or none for zero.
+pub fn Natural.lowest_bit(self) -> Int? {
+  index = try @limbs.find_where(limb => limb != 0)
+  64 * index + @limbs[index].trailing_zeros()
+}
+
+// Returns -1, 0 or 1 as this number is less than, equal to or greater than the other.
+pub fn Natural.compare(self, other: Natural) -> Int {
+  if @limbs.size != other.limbs.size { return (@limbs.size - other.limbs.size).sign() }
+  limbs.compare(@limbs, other.limbs)
+}
+
+pub fn Natural.add(take self, other: Natural) -> Natural {
+  var sum = take @limbs
+  sum.grow_to(other.limbs.size, 0)
+  if limbs.add(edit sum, other.limbs) { sum.push(1) }
+  Natural.from_limbs(sum)
+}
+
+pub fn Natural.increment(take self) -> Natural {
+  var sum = take @limbs
+  if limbs.increment(edit sum) { sum.push(1) }
+  Natural.from_limbs(sum)
+}
+
+pub fn Natural.sub(take self, other: Natural) -> Natural {
+  require @compare(other) >= 0
+
+  var difference = take @limbs
+  _ = limbs.subtract(edit difference, other.limbs)
+  Natural.from_limbs(difference)
+}
+
+// Multiplies by 2^count.
+pub fn Natural.shift_left(self, count: Int) -> Natural {
+  require count >= 0
+
+  if @is_zero() { return self }
+  start = count / 64
+  end = start + @limbs.size
+  var shifted = List.filled(end + 1, u64(0))
+  shifted[end] = limbs.shift_left(edit shifted[start..end], @limbs, count % 64)
+  Natural.from_limbs(shifted)
+}
+
+// Divides by 2^count, rounding down.
+pub fn Natural.shift_right(self, count: Int) -> Natural {
+  require count >= 0
+
+  start = count / 64
+  if start >= @limbs.size { return Natural.zero() }
+  var shifted = List.filled(@limbs.size - start, u64(0))
+  limbs.shift_right(edit shifted, @limbs[start..], count % 64)
+  Natural.from_limbs(shifted)
+}
