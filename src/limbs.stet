@@ -4,7 +4,7 @@
 // turns that pattern into add-with-carry instructions.
 
 // Returns a + b + carry, as its low limb and the next carry.
-inline fn add_step(a: u64, b: u64, carry: u64) -> (u64, u64) {
+pub inline fn add_step(a: u64, b: u64, carry: u64) -> (u64, u64) {
   partial = a +% b
   total = partial +% carry
   (total, u64(partial < a) +% u64(total < partial))
@@ -14,6 +14,15 @@ inline fn add_step(a: u64, b: u64, carry: u64) -> (u64, u64) {
 inline fn subtract_step(a: u64, b: u64, borrow: u64) -> (u64, u64) {
   partial = a -% b
   (partial -% borrow, u64(a < b) +% u64(partial < borrow))
+}
+
+// Returns a × b + c + carry, which always fits two limbs, with the low one first.
+pub inline fn product_step(a: u64, b: u64, c: u64, carry: u64) -> (u64, u64) {
+  low = a *% b
+  partial = low +% c
+  high = a.mul_high(b) +% u64(partial < low)
+  total = partial +% carry
+  (total, high +% u64(total < partial))
 }
 
 // Adds b to out, and returns whether the sum carried out of the top limb.
@@ -52,6 +61,15 @@ pub fn decrement(edit out: [u64]) -> Bool {
   }
 
   true
+}
+
+// Adds a × factor to out, and returns the limb that carried out of the top.
+pub fn add_product(edit out: [u64], a: [u64], factor: u64) -> u64 {
+  require out.size == a.size
+
+  var carry: u64 = 0
+  for i in 0..a.size { (out[i], carry) = product_step(a[i], factor, out[i], carry) }
+  carry
 }
 
 // Returns -1, 0 or 1 as a is less than, equal to or greater than b.

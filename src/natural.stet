@@ -1,6 +1,7 @@
 // Whole numbers of any size that aren't negative.
 
 import ./limbs
+import ./products
 
 // The top limb is never 0, so equal numbers have equal limbs.
 pub type Natural { pub readonly limbs: List<u64> }
@@ -64,6 +65,31 @@ pub fn Natural.sub(take self, other: Natural) -> Natural {
   var difference = take @limbs
   _ = limbs.subtract(edit difference, other.limbs)
   Natural.from_limbs(difference)
+}
+
+pub fn Natural.mul(self, other: Natural) -> Natural {
+  var product = List.filled(@limbs.size + other.limbs.size, u64(0))
+  products.multiply(edit product, @limbs, other.limbs)
+  Natural.from_limbs(product)
+}
+
+// This takes little more than half as long as `mul`.
+pub fn Natural.square(self) -> Natural {
+  var product = List.filled(2 * @limbs.size, u64(0))
+  products.square(edit product, @limbs)
+  Natural.from_limbs(product)
+}
+
+pub fn Natural.pow(self, power: Int) -> Natural {
+  require power >= 0
+
+  var value = Natural.from_u64(1)
+  for bit in reverse 0..u64(power).bit_width() {
+    value = value.square()
+    if ((power >> bit) & 1) == 1 { value = value.mul(self) }
+  }
+
+  value
 }
 
 // Multiplies by 2^count.

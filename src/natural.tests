@@ -1,4 +1,5 @@
-import ./samples { Limb, natural_of, to_big }
+import random
+import ./samples { Limb, long_natural, natural_of, to_big }
 
 test "sums, differences and order agree with lib/big" (x: List<Limb>, y: List<Limb>) {
   (a, b) = (natural_of(x), natural_of(y))
@@ -22,4 +23,32 @@ test "a carry and a borrow run through every limb" {
   full = natural_of([:full, :full, :full])
   expect one.add(full) == one.shift_left(192)
   expect one.shift_left(192).sub(one) == full
+}
+
+test "short products and powers agree with lib/big" (x: List<Limb>, y: List<Limb>, power: u8) {
+  (a, b) = (natural_of(x), natural_of(y))
+  expect to_big(a.mul(b)) == to_big(a).mul(to_big(b))
+  expect a.square() == a.mul(a)
+  expect to_big(a.pow(power % 8)) == to_big(a).pow(power % 8)
+}
+
+test "long products agree with lib/big" (seed: u32) {
+  var rng = random.new(seed)
+  a = long_natural(edit rng, rng.below(220))
+  b = long_natural(edit rng, rng.below(220))
+  expect to_big(a.mul(b)) == to_big(a).mul(to_big(b))
+  expect to_big(a.square()) == to_big(a).mul(to_big(a))
+}
+
+test "the largest numbers of each size multiply without losing a carry" {
+  one = Natural.from_u64(1)
+  for size in 1..=100 {
+    a = one.shift_left(64 * size).sub(one)
+    for other_size in [size / 2, size / 2 + 1, size / 2 + 2, size] {
+      b = one.shift_left(64 * other_size).sub(one)
+      expect a.mul(b) == b.shift_left(64 * size).sub(b)
+    }
+
+    expect a.square() == a.shift_left(64 * size).sub(a)
+  }
 }
