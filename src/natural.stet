@@ -2,6 +2,7 @@
 
 import ./limbs
 import ./products
+import ./quotients
 
 // The top limb is never 0, so equal numbers have equal limbs.
 pub type Natural { pub readonly limbs: List<u64> }
@@ -90,6 +91,23 @@ pub fn Natural.pow(self, power: Int) -> Natural {
   }
 
   value
+}
+
+// Returns the quotient, rounded down, and the remainder.
+pub fn Natural.div_rem(self, divisor: Natural) -> (Natural, Natural) {
+  require not divisor.is_zero()
+
+  size = divisor.limbs.size
+  if @limbs.size < size { return (Natural.zero(), self) }
+
+  // Long division needs the divisor's top bit to be set, so both numbers are scaled up.
+  scale = divisor.limbs[size - 1].leading_zeros()
+  var rest = List.filled(@limbs.size + 1, u64(0))
+  rest[@limbs.size] = limbs.shift_left(edit rest[..@limbs.size], @limbs, scale)
+  var quotient = List.filled(rest.size - size, u64(0))
+  quotients.divide(edit quotient, edit rest, divisor.shift_left(scale).limbs)
+  rest.truncate(size)
+  (Natural.from_limbs(quotient), Natural.from_limbs(rest).shift_right(scale))
 }
 
 // Multiplies by 2^count.

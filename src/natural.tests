@@ -52,3 +52,41 @@ test "the largest numbers of each size multiply without losing a carry" {
     expect a.square() == a.shift_left(64 * size).sub(a)
   }
 }
+
+// Only the right quotient and remainder can pass this.
+fn divides_correctly(dividend: Natural, divisor: Natural) -> Bool {
+  (quotient, remainder) = dividend.div_rem(divisor)
+  rebuilt = to_big(quotient).mul(to_big(divisor)).add(to_big(remainder))
+  rebuilt == to_big(dividend) and to_big(remainder).compare(to_big(divisor)) < 0
+}
+
+test "short division is exact" (x: List<Limb>, y: List<Limb>) {
+  divisor = natural_of(y).increment()
+  expect divides_correctly(natural_of(x), divisor)
+  expect divides_correctly(natural_of(x + y), divisor)
+}
+
+test "every small pattern of edge limbs divides exactly" {
+  edges = [Limb.zero, :one, :half, :full]
+  for code in 0..4.pow(7) {
+    pattern = List.filled_by(7, i => edges[(code >> (2 * i)) & 3])
+    divisor = natural_of(pattern[4..])
+    expect divisor.is_zero() or divides_correctly(natural_of(pattern[..4]), divisor)
+  }
+}
+
+test "long division is exact, next to a multiple of the divisor too" (seed: u32) {
+  var rng = random.new(seed)
+  divisor = long_natural(edit rng, 1 + rng.below(200))
+  quotient = long_natural(edit rng, 1 + rng.below(200))
+  multiple = quotient.mul(divisor)
+  expect multiple.div_rem(divisor) == (quotient, Natural.zero())
+  expect divides_correctly(multiple.sub(Natural.from_u64(1)), divisor)
+  expect divides_correctly(long_natural(edit rng, rng.below(400)), divisor)
+}
+
+test "a quotient of all ones is found, though its first guess doesn't fit" {
+  var rng = random.new(1)
+  divisor = long_natural(edit rng, 150)
+  expect divides_correctly(divisor.shift_left(64 * 150).sub(Natural.from_u64(1)), divisor)
+}
