@@ -3,6 +3,7 @@
 import ./limbs
 import ./products
 import ./quotients
+import ./roots
 
 // The top limb is never 0, so equal numbers have equal limbs.
 pub type Natural { pub readonly limbs: List<u64> }
@@ -108,6 +109,19 @@ pub fn Natural.div_rem(self, divisor: Natural) -> (Natural, Natural) {
   quotients.divide(edit quotient, edit rest, divisor.shift_left(scale).limbs)
   rest.truncate(size)
   (Natural.from_limbs(quotient), Natural.from_limbs(rest).shift_right(scale))
+}
+
+// Returns the square root, rounded down, and whether it's exact.
+pub fn Natural.sqrt(self) -> (Natural, Bool) {
+  if @is_zero() { return (Natural.zero(), true) }
+
+  // Scaling by a power of 4 fills the top limb, and doesn't change whether this is a square.
+  size = @limbs.size.ceil_div(2)
+  scale = (128 * size - @bit_length()) / 2
+  var rest = @shift_left(2 * scale).limbs
+  var root = List.filled(size, u64(0)), scratch = List.filled(size, u64(0))
+  roots.square_root(edit root, edit rest, edit scratch)
+  (Natural.from_limbs(root).shift_right(scale), rest.all(limb => limb == 0))
 }
 
 // Multiplies by 2^count.

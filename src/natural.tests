@@ -90,3 +90,31 @@ test "a quotient of all ones is found, though its first guess doesn't fit" {
   divisor = long_natural(edit rng, 150)
   expect divides_correctly(divisor.shift_left(64 * 150).sub(Natural.from_u64(1)), divisor)
 }
+
+fn has_right_root(n: Natural) -> Bool {
+  (root, is_exact) = n.sqrt()
+  (below, above) = (to_big(root).pow(2), to_big(root.increment()).pow(2))
+  below.compare(to_big(n)) <= 0
+    and to_big(n).compare(above) < 0
+    and is_exact == (below == to_big(n))
+}
+
+test "every small pattern of edge limbs has the right root" {
+  edges = [Limb.zero, :one, :half, :full]
+  for code in 0..4.pow(6) {
+    expect has_right_root(natural_of(List.filled_by(6, i => edges[(code >> (2 * i)) & 3])))
+  }
+}
+
+test "short roots are right" (x: List<Limb>, shift: u8) {
+  expect has_right_root(natural_of(x).shift_right(shift % 64))
+}
+
+test "long roots are right, next to a square too" (seed: u32) {
+  var rng = random.new(seed)
+  root = long_natural(edit rng, 1 + rng.below(300))
+  expect root.square().sqrt() == (root, true)
+  expect has_right_root(root.square().sub(Natural.from_u64(1)))
+  expect has_right_root(root.square().increment())
+  expect has_right_root(long_natural(edit rng, rng.below(600)))
+}
