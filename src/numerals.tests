@@ -1,0 +1,20 @@
+import random
+import ./samples { long_natural, to_big }
+
+test "digits agree with lib/big, and read back" (seed: u32) {
+  var rng = random.new(seed)
+  n = long_natural(edit rng, rng.below(150))
+  expect write(n) == to_big(n).decimal()
+  expect read(write(n)) == n
+}
+
+test "zeros and nines survive where a number is split" {
+  count = each(1, 18, 19, 20, 607, 608, 609, 1215, 1216, 1217, 2500)
+  power = power_of_ten(count)
+  expect write(power) == "1" + "0".repeat(count)
+  expect write(power.sub(Natural.from_u64(1))) == "9".repeat(count)
+  expect read("0".repeat(count) + write(power)) == power
+}
+
+expect write(Natural.zero()) == "0"
+expect read(each("", "-1", "+1", "1.5", " 1", "١")) is none
