@@ -1,0 +1,13 @@
+// Why a calculation has no answer.
+
+pub type MathError = division_by_zero | outside_domain | exponent_out_of_range
+
+MathError is Shown {
+  fn text(self) -> Text {
+    match self {
+      :division_by_zero => "division by zero"
+      :outside_domain => "the function has no finite real value there"
+      :exponent_out_of_range => "the binary exponent is beyond ±2^60"
+    }
+  }
+}
