@@ -91,3 +91,30 @@ internal fn Float.in_units_of(self, exponent: Int) -> Natural {
 pub fn Float.round(self, precision: Precision, rounding: Round = :half_even) -> Float {
   Unrounded.from_float(self).round(precision, rounding)
 }
+
+pub fn Float.add(self, other: Float, precision: Precision, rounding: Round = :half_even) -> Float {
+  Unrounded.sum(self, other, precision).round(precision, rounding)
+}
+
+pub fn Float.sub(self, other: Float, precision: Precision, rounding: Round = :half_even) -> Float {
+  Unrounded.difference(self, other, precision).round(precision, rounding)
+}
+
+pub fn Float.mul(self, other: Float, precision: Precision, rounding: Round = :half_even) -> Float {
+  Unrounded.product(self, other).round(precision, rounding)
+}
+
+// Fails with :division_by_zero if the divisor is zero.
+pub fn Float.div(
+  self,
+  divisor: Float,
+  precision: Precision,
+  rounding: Round = :half_even,
+) -> Float {
+  Unrounded.quotient(self, divisor, precision).round(precision, rounding)
+}
+
+// Fails with :outside_domain if this number is negative.
+pub fn Float.sqrt(self, precision: Precision, rounding: Round = :half_even) -> Float {
+  Unrounded.root(self, precision).round(precision, rounding)
+}

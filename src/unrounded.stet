@@ -1,5 +1,6 @@
 // The answers of arithmetic before they're rounded, and the one place that rounds them.
 
+import ./errors { MathError }
 import ./float { Float, Precision }
 import ./natural { Natural }
 import ./rounding { rounds_away }
@@ -10,6 +11,97 @@ pub data Unrounded { is_negative: Bool, mantissa: Natural, exponent: Int, has_ta
 
 pub fn Unrounded.from_float(take x: Float) -> Unrounded {
   Unrounded { is_negative: x.is_negative, exponent: x.exponent, mantissa: x.mantissa }
+}
+
+// The next two return a value that rounds, to this precision or less, as the exact answer does.
+
+pub fn Unrounded.sum(a: Float, b: Float, precision: Precision) -> Unrounded {
+  signed_sum(a, a.is_negative, b, b.is_negative, precision)
+}
+
+pub fn Unrounded.difference(a: Float, b: Float, precision: Precision) -> Unrounded {
+  signed_sum(a, a.is_negative, b, not b.is_negative, precision)
+}
+
+// Adds the magnitudes of a and b, with the signs that are given.
+fn signed_sum(
+  a: Float,
+  a_is_negative: Bool,
+  b: Float,
+  b_is_negative: Bool,
+  precision: Precision,
+) -> Unrounded {
+  if b.is_zero() {
+    return Unrounded { ..Unrounded.from_float(a), is_negative: a_is_negative }
+  }
+
+  if a.is_zero() or a.scale() < b.scale() {
+    return signed_sum(b, b_is_negative, a, a_is_negative, precision)
+  }
+
+  // A term that's wholly below both a and the bits to keep only nudges a, however small it is.
+  is_subtraction = a_is_negative != b_is_negative
+  lowest_needed = min(a.exponent, a.scale() - precision - 2)
+  if b.scale() <= lowest_needed {
+    units = a.in_units_of(lowest_needed)
+    mantissa = if is_subtraction { units.sub(Natural.from_u64(1)) } else { units }
+    return Unrounded {
+      is_negative: a_is_negative,
+      mantissa,
+      exponent: lowest_needed,
+      has_tail: true,
+    }
+  }
+
+  exponent = min(a.exponent, b.exponent)
+  (x, y) = (a.in_units_of(exponent), b.in_units_of(exponent))
+  if not is_subtraction {
+    Unrounded { is_negative: a_is_negative, mantissa: x.add(y), exponent }
+  } else if x.compare(y) >= 0 {
+    Unrounded { is_negative: a_is_negative, mantissa: x.sub(y), exponent }
+  } else {
+    Unrounded { is_negative: b_is_negative, mantissa: y.sub(x), exponent }
+  }
+}
+
+pub fn Unrounded.product(a: Float, b: Float) -> Unrounded {
+  mantissa = if a.mantissa == b.mantissa { a.mantissa.square() } else { a.mantissa.mul(b.mantissa) }
+  Unrounded {
+    is_negative: a.is_negative != b.is_negative,
+    mantissa,
+    exponent: a.exponent + b.exponent,
+  }
+}
+
+// Returns a / b to more bits than the precision.
+pub fn Unrounded.quotient(a: Float, b: Float, precision: Precision) -> Unrounded {
+  if b.is_zero() { fail MathError.division_by_zero }
+  if a.is_zero() { return Unrounded.from_float(a) }
+
+  lift = precision + 1 + b.mantissa.bit_length() - a.mantissa.bit_length()
+  (mantissa, remainder) = lifted(a, lift).div_rem(b.mantissa)
+  Unrounded {
+    is_negative: a.is_negative != b.is_negative,
+    mantissa,
+    exponent: a.exponent - lift - b.exponent,
+    has_tail: lift < 0 or not remainder.is_zero(),
+  }
+}
+
+// Returns the square root of x to more bits than the precision.
+pub fn Unrounded.root(x: Float, precision: Precision) -> Unrounded {
+  if x.is_negative { fail MathError.outside_domain }
+  if x.is_zero() { return Unrounded.from_float(x) }
+
+  exponent = x.scale().ceil_div(2) - precision - 1
+  lift = x.exponent - 2 * exponent
+  (mantissa, is_exact) = lifted(x, lift).sqrt()
+  Unrounded { is_negative: false, mantissa, exponent, has_tail: lift < 0 or not is_exact }
+}
+
+// Returns x's mantissa times 2^lift, rounded down. It's odd, so any negative lift loses something.
+fn lifted(x: Float, lift: Int) -> Natural {
+  if lift < 0 { x.mantissa.shift_right(-lift) } else { x.mantissa.shift_left(lift) }
 }
 
 // Whether rounding to this precision would change nothing.
