@@ -11,3 +11,9 @@ MathError is Shown {
     }
   }
 }
+
+pub data NotANumber { text: Text }
+
+NotANumber is Shown {
+  fn text(self) -> Text { "not a decimal number: {@text}" }
+}

@@ -5,6 +5,7 @@ import big { Integer }
 import ./float { Float }
 import ./natural { Natural }
 import ./samples { Limb, natural_of, to_big }
+import ./scientific { Scientific }
 
 // The denominator is positive. The fraction needn't be in lowest terms.
 pub data Exact { over: Integer, under: Integer }
@@ -23,6 +24,10 @@ pub fn signed(is_negative: Bool, magnitude: Natural) -> Exact {
 }
 
 pub fn value_of(x: Float) -> Exact { signed(x.is_negative, x.mantissa).mul(power(2, x.exponent)) }
+
+pub fn decimal_value(x: Scientific) -> Exact {
+  signed(x.is_negative, x.coefficient).mul(power(10, x.exponent))
+}
 
 pub fn Exact.add(self, other: Exact) -> Exact {
   Exact { over: @over.mul(other.under).add(other.over.mul(@under)), under: @under.mul(other.under) }

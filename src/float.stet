@@ -3,9 +3,11 @@
 
 import ./errors { MathError }
 import ./natural { Natural }
+import ./numerals
+import ./scientific { Scientific }
 import ./unrounded { Unrounded }
 
-// A number of significant bits.
+// A number of significant bits or digits.
 pub type Precision = Size where it >= 1
 
 // A Float's `scale` is at most this far from 0, which leaves an Int room to add a few exponents.
@@ -20,6 +22,13 @@ pub type Float {
 } where if mantissa.is_zero() { not is_negative and exponent == 0 } else { mantissa.has_bit(0) }
 
 pub Float is Equal
+
+// Prints the exact value, as in -13*2^-4. For decimal digits, use `to_decimal`.
+pub Float is Shown {
+  fn text(self) -> Text {
+    "{if @is_negative { "-" } else { "" }}{numerals.write(@mantissa)}*2^{@exponent}"
+  }
+}
 
 pub fn Float.zero() -> Float {
   Float { is_negative: false, mantissa: Natural.zero(), exponent: 0 }
@@ -38,6 +47,16 @@ pub fn Float.from_f64(x: F64) -> Float? {
   fraction = x.bits() & ((1 << 52) - 1)
   mantissa = if field == 0 { fraction } else { fraction | (1 << 52) }
   Float.in_range(x < 0.0, Natural.from_u64(mantissa), max(field, 1) - 1075)
+}
+
+// Reads a decimal number such as -0.5 or 6.02e23, and rounds it once.
+pub fn Float.parse(text: Str, precision: Precision, rounding: Round = :half_even) -> Float {
+  Scientific.parse(text).to_float(precision, rounding)
+}
+
+// Rounds to a number of significant decimal digits.
+pub fn Float.to_decimal(self, digits: Precision, rounding: Round = :half_even) -> Scientific {
+  Scientific.from_float(self, digits, rounding)
 }
 
 // Returns exactly ±mantissa × 2^exponent.

@@ -117,6 +117,13 @@ pub fn Unrounded.round(take self, precision: Precision, rounding: Round) -> Floa
   Float.from_parts(@is_negative, @round_off(cut, rounding), @exponent + cut)
 }
 
+// Rounds to a whole number, and returns its magnitude.
+pub fn Unrounded.round_to_whole(self, rounding: Round) -> Natural {
+  require not @has_tail or @exponent < 0
+
+  if @exponent < 0 { @round_off(-@exponent, rounding) } else { @mantissa.shift_left(@exponent) }
+}
+
 // Returns the magnitude that's left when the mantissa's lowest bits are rounded away.
 fn Unrounded.round_off(self, cut: Int, rounding: Round) -> Natural {
   require cut >= 1
