@@ -66,7 +66,8 @@ pub fn Float.from_parts(is_negative: Bool, take mantissa: Natural, exponent: Int
   Float.in_range(is_negative, mantissa, exponent)
 }
 
-fn Float.in_range(is_negative: Bool, take mantissa: Natural, exponent: Int) -> Float {
+// The same, for a caller that knows the scale to be in range.
+internal fn Float.in_range(is_negative: Bool, take mantissa: Natural, exponent: Int) -> Float {
   zeros = mantissa.lowest_bit() else return Float.zero()
   if zeros == 0 { return Float { is_negative, mantissa, exponent } }
   Float { is_negative, mantissa: mantissa.shift_right(zeros), exponent: exponent + zeros }

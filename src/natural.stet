@@ -42,6 +42,14 @@ pub fn Natural.lowest_bit(self) -> Int? {
   64 * index + @limbs[index].trailing_zeros()
 }
 
+// Returns the 64 bits that start at the highest set one, with zeros after a short number.
+internal fn Natural.top_bits(self) -> u64 {
+  top = @limbs.last() else return 0
+  zeros = top.leading_zeros()
+  if zeros == 0 or @limbs.size == 1 { return top << zeros }
+  (top << zeros) | (@limbs[@limbs.size - 2] >> (64 - zeros))
+}
+
 // Returns -1, 0 or 1 as this number is less than, equal to or greater than the other.
 pub fn Natural.compare(self, other: Natural) -> Int {
   if @limbs.size != other.limbs.size { return (@limbs.size - other.limbs.size).sign() }
