@@ -2,6 +2,7 @@
 // integers, and rounding by its definition.
 
 import big { Integer }
+import ./ball { Ball }
 import ./float { Float }
 import ./natural { Natural }
 import ./samples { Limb, natural_of, to_big }
@@ -71,4 +72,16 @@ pub data Sample { is_negative: Bool, pattern: List<Limb>, shift: u8, exponent: i
 pub fn Sample.float(self) -> Float {
   mantissa = natural_of(@pattern.first_items(5)).shift_right(@shift % 64)
   Float.from_parts(@is_negative, mantissa, 3 * Int(@exponent))
+}
+
+// Whether the exact value is in the ball.
+pub fn holds(ball: Ball, x: Exact) -> Bool {
+  error = ball.error() else return true
+  x.sub(value_of(ball.center)).abs().compare(value_of(error)) <= 0
+}
+
+// Whether the ball's error is less than a part in 2^bits of its center.
+pub fn is_good_to(ball: Ball, bits: Int) -> Bool {
+  error = ball.error() else return false
+  error.is_zero() or error.shift(bits).compare(ball.center.abs()) < 0
 }
