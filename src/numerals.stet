@@ -45,7 +45,7 @@ fn splitting_powers(count: Int) -> List<Natural> {
 
 // Writes exactly count digits.
 fn write_padded(edit out: Text, n: Natural, count: Int, powers: [Natural]) {
-  power = powers.last() else return write_short(edit out, n.limbs, count)
+  power = powers.last() else return write_short(edit out, copy n.limbs, count)
   smaller = powers[..powers.size - 1]
   low_count = short_digits << smaller.size
   if count <= low_count { return write_padded(edit out, n, count, smaller) }
