@@ -1,6 +1,9 @@
 // Numbers that carry an error bound. Each operation takes a width, which is the number of bits to
 // keep in the center, and returns a ball that holds the exact answer for every value in its inputs.
 
+part elliptic
+
+import ./agm
 import ./errors { MathError }
 import ./float { Float, Precision }
 import ./radius { Radius }

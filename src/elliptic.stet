@@ -1,0 +1,33 @@
+// Pi and the complete elliptic integrals. Their argument is the parameter m, which is k².
+
+part of ball
+
+// The Gauss-Legendre formula, which is Legendre's relation at m = 1/2.
+pub fn Ball.pi(width: Precision) -> Ball {
+  (one, half) = (Ball.from_int(1), Ball.from_int(1).shift(-1))
+  limits = agm.converge(one, half, half, width)
+  limits.mean.square(width).shift(2).div(one.sub(limits.sum.shift(2), width), width)
+}
+
+// K(m), the integral of 1 / sqrt(1 - m sin² θ) from 0 to π/2. It needs m < 1.
+pub fn Ball.elliptic_k(self, width: Precision) -> Ball {
+  complement = Ball.from_int(1).sub(self, width)
+  sign = complement.sign() else return Ball.unbounded()
+  if sign <= 0 { fail MathError.outside_domain }
+  half_pi_over(agm.converge(Ball.from_int(1), complement, self, width).mean, width)
+}
+
+// E(m), the integral of sqrt(1 - m sin² θ) from 0 to π/2. It needs m <= 1.
+pub fn Ball.elliptic_e(self, width: Precision) -> Ball {
+  one = Ball.from_int(1)
+  complement = one.sub(self, width)
+  sign = complement.sign() else return Ball.unbounded()
+  if sign < 0 { fail MathError.outside_domain }
+  if sign == 0 { return one }
+
+  limits = agm.converge(one, complement, self, width)
+  e_over_k = one.sub(@shift(-1), width).sub(limits.sum, width)
+  half_pi_over(limits.mean, width).mul(e_over_k, width)
+}
+
+fn half_pi_over(mean: Ball, width: Precision) -> Ball { Ball.pi(width).shift(-1).div(mean, width) }

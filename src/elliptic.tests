@@ -1,0 +1,42 @@
+import ./ball { Ball }
+import ./exact { holds, is_good_to, value_of }
+import ./float { Float }
+import ./series
+
+test "pi is within its bound at every width" {
+  truth = series.pi()
+  for width in 1..=400 {
+    expect holds(Ball.pi(width), truth)
+    expect width < 20 or is_good_to(Ball.pi(width), width - 12)
+  }
+}
+
+test "K and E are within their bounds, for every m in a ball" (n: i16, depth: u8, bits: u8) {
+  (center, width) = (Float.from_int(n).shift(-17 - Int(depth % 4).pow(4)), Int(bits) + 1)
+  error = each(Float.zero(), center.shift(-Int(depth % 32)))
+  ball = Ball.around(center, error)
+  for m in [center.sub(error, 200), center.add(error, 200)] {
+    expect holds(ball.elliptic_k(width), series.elliptic_k(value_of(m)))
+    expect holds(ball.elliptic_e(width), series.elliptic_e(value_of(m)))
+  }
+}
+
+test "Legendre's relation holds, with m near 1 too" (n: u16, depth: u8, bits: u8) {
+  width = Int(bits) + 40
+  m = Float.from_int(Int(n) + 1).shift(-17 - 4 * Int(depth))
+  (near, far) = (Ball.exact(m), Ball.exact(Float.from_int(1).sub(m, 2000)))
+  (k, e) = (near.elliptic_k(width), near.elliptic_e(width))
+  (far_k, far_e) = (far.elliptic_k(width), far.elliptic_e(width))
+  half_pi = e.mul(far_k, width).add(far_e.mul(k, width), width).sub(k.mul(far_k, width), width)
+  expect holds(half_pi.shift(1), series.pi())
+  expect is_good_to(half_pi, width - 24)
+}
+
+test "m has to be below 1, though E(1) is 1" {
+  (one, two) = (Ball.from_int(1), Ball.from_int(2))
+  near_one = Ball.around(Float.from_int(1), Float.from_int(1).shift(-9))
+  expect each(one, two).elliptic_k(50) fails :outside_domain
+  expect two.elliptic_e(50) fails :outside_domain
+  expect one.elliptic_e(50) == one
+  expect near_one.elliptic_k(50).error() is none and near_one.elliptic_e(50).error() is none
+}

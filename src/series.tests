@@ -1,0 +1,40 @@
+// Plain versions of the functions that come from the mean. They add up power series in lib/big's
+// integers, and are right to far more bits than any test's width.
+
+import big { Integer }
+import ./exact { Exact, power, whole }
+
+const places = 600
+
+// Adds up weight(n) × the nth term, where term 0 is 1 and ratio(n) leads from term n - 1 to term n.
+fn series(ratio: fn(Int) -> Exact, weight: fn(Int) -> Exact) -> Exact {
+  unit = power(2, places).over
+  var term = copy unit, total = Integer.from_int(0), n = 0
+  while not term.is_zero() {
+    total = total.add(times(term, weight(n)))
+    n += 1
+    term = times(term, ratio(n))
+  }
+
+  Exact { over: total, under: unit }
+}
+
+fn times(n: Integer, factor: Exact) -> Integer {
+  n.mul(factor.over).div_rounded(factor.under, :down) else panic("a denominator isn't 0")
+}
+
+fn fraction(over: Int, under: Int) -> Exact { whole(over).div(whole(under)) }
+
+// Euler's series, 2 (1 + 1/3 + 1·2 / 3·5 + …).
+pub fn pi() -> Exact { series(n => fraction(n, 2 * n + 1), _ => whole(2)) }
+
+// This and the next converge well for |m| <= 1/2.
+pub fn elliptic_k(m: Exact) -> Exact {
+  pi().mul(series(n => elliptic_ratio(m, n), _ => fraction(1, 2)))
+}
+
+pub fn elliptic_e(m: Exact) -> Exact {
+  pi().mul(series(n => elliptic_ratio(m, n), n => fraction(1, 2 - 4 * n)))
+}
+
+fn elliptic_ratio(m: Exact, n: Int) -> Exact { m.mul(fraction((2 * n - 1).pow(2), 4 * n * n)) }
