@@ -1,7 +1,7 @@
 // Numbers that carry an error bound. Each operation takes a width, which is the number of bits to
 // keep in the center, and returns a ball that holds the exact answer for every value in its inputs.
 
-part elliptic
+part elliptic, logarithm
 
 import ./agm
 import ./errors { MathError }

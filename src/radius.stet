@@ -8,7 +8,9 @@ import ./natural { Natural }
 pub const bits = 31
 
 pub type Mantissa = Int where 1 << (bits - 1) <= it < 1 << bits
-pub type Exponent = Int where -max_scale <= it <= max_scale - bits
+
+// This reaches a little higher than a Float does, so that every Float has a finite reciprocal.
+pub type Exponent = Int where -max_scale <= it <= max_scale
 
 // :finite(m, e) is m × 2^e. :infinite says nothing about the value, not even that there is one.
 pub type Radius = zero | finite(Mantissa, Exponent) | infinite
@@ -25,7 +27,7 @@ fn at_least(n: Int, exponent: i128) -> Radius {
 
 // An exponent that's out of range moves up, which keeps the bound true.
 fn in_range(mantissa: Mantissa, exponent: i128) -> Radius {
-  if exponent > max_scale - bits { return :infinite }
+  if exponent > max_scale { return :infinite }
   :finite(mantissa, Int(max(exponent, -max_scale)))
 }
 
@@ -47,11 +49,14 @@ pub fn Radius.covering(x: Float) -> Radius {
 // Returns |x| / 2^(x.scale() - bits), rounded down.
 fn leading_bits(x: Float) -> Int { Int(x.mantissa.top_bits() >> (64 - bits)) }
 
+// Returns none if the radius is larger than any Float.
 pub fn Radius.to_float(self) -> Float? {
   match self {
     :zero => Float.zero()
-    :finite(mantissa, exponent) => Float.in_range(false, Natural.from_u64(u64(mantissa)), exponent)
-    :infinite => none
+    :finite(mantissa, exponent) if exponent + bits <= max_scale => {
+      Float.in_range(false, Natural.from_u64(u64(mantissa)), exponent)
+    }
+    :finite(_, _) | :infinite => none
   }
 }
 

@@ -40,6 +40,7 @@ test "the largest reciprocal is at least that of the nearer end" (
 test "a radius stays an upper bound at the ends of its range" {
   (tiny, huge) = (Radius.power_of_two(-max_scale), Radius.power_of_two(max_scale - 1))
   expect tiny.mul(tiny) == tiny and tiny.shift(Int.min_value()) == tiny
-  expect huge.add(huge) is :infinite and huge.shift(Int.max_value()) is :infinite
+  expect huge.to_float() is not none and huge.add(huge).to_float() is none
+  expect huge.mul(huge) is :infinite and huge.shift(Int.max_value()) is :infinite
   expect Radius.infinite.mul(:zero) is :infinite
 }

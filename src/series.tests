@@ -38,3 +38,15 @@ pub fn elliptic_e(m: Exact) -> Exact {
 }
 
 fn elliptic_ratio(m: Exact, n: Int) -> Exact { m.mul(fraction((2 * n - 1).pow(2), 4 * n * n)) }
+
+// Takes out a power of 2, and then uses ln y = 2 atanh((y - 1) / (y + 1)).
+pub fn ln(x: Exact) -> Exact {
+  twos = x.over.magnitude.bit_length() - x.under.magnitude.bit_length()
+  if whole(1).sub(x).abs().compare(fraction(1, 2)) < 0 { return ln_near_one(x) }
+  ln_near_one(x.div(power(2, twos))).add(ln_near_one(whole(2)).mul(whole(twos)))
+}
+
+fn ln_near_one(y: Exact) -> Exact {
+  z = y.sub(whole(1)).div(y.add(whole(1)))
+  z.mul(series(_ => z.mul(z), n => fraction(2, 2 * n + 1)))
+}
