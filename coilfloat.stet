@@ -1,3 +1,89 @@
 // Binary floats of any precision, and coil inductances whose every digit can be trusted.
+//
+// A Float is an exact number, and its arithmetic rounds once. A Ball is a number with an error
+// bound. `to_bits` and `to_digits` repeat a calculation on balls at greater width until both ends
+// of its bound round alike, and the other functions here are built on those.
+//
+// Each of them takes a `width_limit` in bits, and fails with `Unsettled`, which holds the bound, if
+// it gets there. By default that's 16,384 more than four times the bits that were asked for.
 
 pub module
+
+import ./src/ball
+import ./src/errors
+import ./src/float
+import ./src/natural
+import ./src/scientific
+import ./src/settle
+
+pub type Natural = natural.Natural
+pub type Float = float.Float
+pub type Precision = float.Precision
+pub type Scientific = scientific.Scientific
+pub type Ball = ball.Ball
+pub type Interval = ball.Interval
+
+pub type MathError = errors.MathError
+pub type NotANumber = errors.NotANumber
+pub type Unsettled = settle.Unsettled
+
+// Returns the value that `enclose` bounds, correctly rounded to a number of bits. `enclose` is
+// given a width, and returns a ball that holds the true value.
+pub fn to_bits<E>(
+  precision: Precision,
+  rounding: Round = :half_even,
+  width_limit: Precision? = none,
+  enclose: fn(Precision) -> Ball fails E | MathError,
+) -> Float fails E | MathError | Unsettled {
+  settle.to_bits(precision, rounding, width_limit, enclose)
+}
+
+// The same, for a number of significant decimal digits.
+pub fn to_digits<E>(
+  digits: Precision,
+  rounding: Round = :half_even,
+  width_limit: Precision? = none,
+  enclose: fn(Precision) -> Ball fails E | MathError,
+) -> Scientific fails E | MathError | Unsettled {
+  settle.to_digits(digits, rounding, width_limit, enclose)
+}
+
+pub fn pi(
+  precision: Precision,
+  rounding: Round = :half_even,
+  width_limit: Precision? = none,
+) -> Float fails MathError | Unsettled {
+  settle.to_bits(precision, rounding, width_limit, Ball.pi)
+}
+
+// The natural logarithm. It fails with :outside_domain unless x > 0.
+pub fn ln(
+  x: Float,
+  precision: Precision,
+  rounding: Round = :half_even,
+  width_limit: Precision? = none,
+) -> Float fails MathError | Unsettled {
+  settle.to_bits(precision, rounding, width_limit, width => Ball.exact(x).ln(width))
+}
+
+// The complete elliptic integral of the first kind, of the parameter m = k². It fails with
+// :outside_domain unless m < 1.
+pub fn elliptic_k(
+  m: Float,
+  precision: Precision,
+  rounding: Round = :half_even,
+  width_limit: Precision? = none,
+) -> Float fails MathError | Unsettled {
+  settle.to_bits(precision, rounding, width_limit, width => Ball.exact(m).elliptic_k(width))
+}
+
+// The complete elliptic integral of the second kind, of the parameter m = k². It fails with
+// :outside_domain unless m <= 1.
+pub fn elliptic_e(
+  m: Float,
+  precision: Precision,
+  rounding: Round = :half_even,
+  width_limit: Precision? = none,
+) -> Float fails MathError | Unsettled {
+  settle.to_bits(precision, rounding, width_limit, width => Ball.exact(m).elliptic_e(width))
+}

@@ -45,7 +45,7 @@ internal fn Ball.widen(take self, extra: Radius) -> Ball {
 pub fn Ball.error(self) -> Float? { @radius.to_float() }
 
 // Returns the ball's ends, rounded outward, or none if it's unbounded.
-pub fn Ball.ends(self, precision: Precision) -> Interval? {
+pub fn Ball.ends(self, precision: Precision) -> Interval? fails MathError {
   error = try @error()
   Interval {
     low: @center.sub(error, precision, :floor),
@@ -53,7 +53,7 @@ pub fn Ball.ends(self, precision: Precision) -> Interval? {
   }
 }
 
-pub fn Ball.contains(self, x: Float) -> Bool {
+pub fn Ball.contains(self, x: Float) -> Bool fails MathError {
   error = @error() else return true
 
   // The error has no more bits than this, so rounding up can't take the distance past it.
@@ -74,32 +74,32 @@ pub fn Ball.sign(self) -> Int? {
 pub fn Ball.neg(take self) -> Ball { Ball { radius: @radius, center: @center.neg() } }
 
 // Multiplies by 2^power.
-pub fn Ball.shift(take self, power: Int) -> Ball {
+pub fn Ball.shift(take self, power: Int) -> Ball fails MathError {
   Ball { radius: @radius.shift(power), center: @center.shift(power) }
 }
 
-pub fn Ball.round(take self, width: Precision) -> Ball {
+pub fn Ball.round(take self, width: Precision) -> Ball fails MathError {
   Ball.rounded(Unrounded.from_float(@center), @radius, width)
 }
 
-pub fn Ball.add(self, other: Ball, width: Precision) -> Ball {
+pub fn Ball.add(self, other: Ball, width: Precision) -> Ball fails MathError {
   Ball.rounded(Unrounded.sum(@center, other.center, width), @radius.add(other.radius), width)
 }
 
-pub fn Ball.sub(self, other: Ball, width: Precision) -> Ball {
+pub fn Ball.sub(self, other: Ball, width: Precision) -> Ball fails MathError {
   Ball.rounded(Unrounded.difference(@center, other.center, width), @radius.add(other.radius), width)
 }
 
 // For centers a and b, xy - ab = (x - a) y + a (y - b).
-pub fn Ball.mul(self, other: Ball, width: Precision) -> Ball {
+pub fn Ball.mul(self, other: Ball, width: Precision) -> Ball fails MathError {
   spread = @radius.mul(other.largest()).add(Radius.covering(@center).mul(other.radius))
   Ball.rounded(Unrounded.product(@center, other.center), spread, width)
 }
 
-pub fn Ball.square(self, width: Precision) -> Ball { @mul(self, width) }
+pub fn Ball.square(self, width: Precision) -> Ball fails MathError { @mul(self, width) }
 
 // Fails if the divisor is exactly zero, and is unbounded if it only may be.
-pub fn Ball.div(self, divisor: Ball, width: Precision) -> Ball {
+pub fn Ball.div(self, divisor: Ball, width: Precision) -> Ball fails MathError {
   if divisor.sign() is none { return Ball.unbounded() }
 
   // For centers a and b, x/y - a/b = ((x - a) - (a/b)(y - b)) / y.
@@ -109,7 +109,7 @@ pub fn Ball.div(self, divisor: Ball, width: Precision) -> Ball {
 }
 
 // Fails if the value is certainly negative, and is unbounded if it only may be.
-pub fn Ball.sqrt(self, width: Precision) -> Ball {
+pub fn Ball.sqrt(self, width: Precision) -> Ball fails MathError {
   sign = @sign() else return Ball.unbounded()
   if sign < 0 { fail MathError.outside_domain }
   if sign == 0 { return self }

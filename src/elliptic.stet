@@ -3,14 +3,14 @@
 part of ball
 
 // The Gauss-Legendre formula, which is Legendre's relation at m = 1/2.
-pub fn Ball.pi(width: Precision) -> Ball {
+pub fn Ball.pi(width: Precision) -> Ball fails MathError {
   (one, half) = (Ball.from_int(1), Ball.from_int(1).shift(-1))
   limits = agm.converge(one, half, half, width)
   limits.mean.square(width).shift(2).div(one.sub(limits.sum.shift(2), width), width)
 }
 
 // K(m), the integral of 1 / sqrt(1 - m sin² θ) from 0 to π/2. It needs m < 1.
-pub fn Ball.elliptic_k(self, width: Precision) -> Ball {
+pub fn Ball.elliptic_k(self, width: Precision) -> Ball fails MathError {
   complement = Ball.from_int(1).sub(self, width)
   sign = complement.sign() else return Ball.unbounded()
   if sign <= 0 { fail MathError.outside_domain }
@@ -18,7 +18,7 @@ pub fn Ball.elliptic_k(self, width: Precision) -> Ball {
 }
 
 // E(m), the integral of sqrt(1 - m sin² θ) from 0 to π/2. It needs m <= 1.
-pub fn Ball.elliptic_e(self, width: Precision) -> Ball {
+pub fn Ball.elliptic_e(self, width: Precision) -> Ball fails MathError {
   one = Ball.from_int(1)
   complement = one.sub(self, width)
   sign = complement.sign() else return Ball.unbounded()

@@ -1,7 +1,7 @@
 // Binary floats of any precision. A Float is an exact number, and has no precision of its own. Each
 // operation is told how many bits to keep, and rounds the exact answer once.
 
-import ./errors { MathError }
+import ./errors { MathError, NotANumber }
 import ./natural { Natural }
 import ./numerals
 import ./scientific { Scientific }
@@ -50,17 +50,20 @@ pub fn Float.from_f64(x: F64) -> Float? {
 }
 
 // Reads a decimal number such as -0.5 or 6.02e23, and rounds it once.
-pub fn Float.parse(text: Str, precision: Precision, rounding: Round = :half_even) -> Float {
+pub fn Float.parse(text: Str, precision: Precision, rounding: Round = :half_even) -> Float
+    fails MathError | NotANumber {
   Scientific.parse(text).to_float(precision, rounding)
 }
 
 // Rounds to a number of significant decimal digits.
-pub fn Float.to_decimal(self, digits: Precision, rounding: Round = :half_even) -> Scientific {
+pub fn Float.to_decimal(self, digits: Precision, rounding: Round = :half_even) -> Scientific
+    fails MathError {
   Scientific.from_float(self, digits, rounding)
 }
 
 // Returns exactly ±mantissa × 2^exponent.
-pub fn Float.from_parts(is_negative: Bool, take mantissa: Natural, exponent: Int) -> Float {
+pub fn Float.from_parts(is_negative: Bool, take mantissa: Natural, exponent: Int) -> Float
+    fails MathError {
   scale = i128(exponent) + mantissa.bit_length()
   if scale.abs() > max_scale and not mantissa.is_zero() { fail MathError.exponent_out_of_range }
   Float.in_range(is_negative, mantissa, exponent)
@@ -90,7 +93,7 @@ pub fn Float.neg(take self) -> Float {
 pub fn Float.abs(take self) -> Float { Float { ..self, is_negative: false } }
 
 // Multiplies by 2^power, exactly.
-pub fn Float.shift(take self, power: Int) -> Float {
+pub fn Float.shift(take self, power: Int) -> Float fails MathError {
   exponent = @exponent.checked_add(power) else fail MathError.exponent_out_of_range
   Float.from_parts(@is_negative, @mantissa, exponent)
 }
@@ -108,33 +111,34 @@ internal fn Float.in_units_of(self, exponent: Int) -> Natural {
   @mantissa.shift_left(@exponent - exponent)
 }
 
-pub fn Float.round(self, precision: Precision, rounding: Round = :half_even) -> Float {
+pub fn Float.round(self, precision: Precision, rounding: Round = :half_even) -> Float
+    fails MathError {
   Unrounded.from_float(self).round(precision, rounding)
 }
 
-pub fn Float.add(self, other: Float, precision: Precision, rounding: Round = :half_even) -> Float {
+pub fn Float.add(self, other: Float, precision: Precision, rounding: Round = :half_even) -> Float
+    fails MathError {
   Unrounded.sum(self, other, precision).round(precision, rounding)
 }
 
-pub fn Float.sub(self, other: Float, precision: Precision, rounding: Round = :half_even) -> Float {
+pub fn Float.sub(self, other: Float, precision: Precision, rounding: Round = :half_even) -> Float
+    fails MathError {
   Unrounded.difference(self, other, precision).round(precision, rounding)
 }
 
-pub fn Float.mul(self, other: Float, precision: Precision, rounding: Round = :half_even) -> Float {
+pub fn Float.mul(self, other: Float, precision: Precision, rounding: Round = :half_even) -> Float
+    fails MathError {
   Unrounded.product(self, other).round(precision, rounding)
 }
 
 // Fails with :division_by_zero if the divisor is zero.
-pub fn Float.div(
-  self,
-  divisor: Float,
-  precision: Precision,
-  rounding: Round = :half_even,
-) -> Float {
+pub fn Float.div(self, divisor: Float, precision: Precision, rounding: Round = :half_even) -> Float
+    fails MathError {
   Unrounded.quotient(self, divisor, precision).round(precision, rounding)
 }
 
 // Fails with :outside_domain if this number is negative.
-pub fn Float.sqrt(self, precision: Precision, rounding: Round = :half_even) -> Float {
+pub fn Float.sqrt(self, precision: Precision, rounding: Round = :half_even) -> Float
+    fails MathError {
   Unrounded.root(self, precision).round(precision, rounding)
 }

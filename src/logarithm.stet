@@ -3,7 +3,7 @@
 part of ball
 
 // Fails if the value is certainly not positive, and is unbounded if it only may be.
-pub fn Ball.ln(self, width: Precision) -> Ball {
+pub fn Ball.ln(self, width: Precision) -> Ball fails MathError {
   sign = @sign() else return Ball.unbounded()
   if sign <= 0 { fail MathError.outside_domain }
 

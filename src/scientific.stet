@@ -34,7 +34,7 @@ fn Scientific.zero() -> Scientific {
 }
 
 // Reads a number such as 12, -0.5, .5 or 6.02e23, with any number of digits.
-pub fn Scientific.parse(text: Str) -> Scientific {
+pub fn Scientific.parse(text: Str) -> Scientific fails MathError | NotANumber {
   (is_negative, unsigned) = split_sign(text)
   (number, written_power) = unsigned.cut(if unsigned.has('E') { 'E' } else { 'e' })
   (whole, after_point) = number.cut('.')
@@ -54,7 +54,8 @@ fn split_sign(text: Str) -> (Bool, Str) {
   if text.strip_prefix("-") is some(rest) { (true, rest) } else { (false, text.trim_prefix("+")) }
 }
 
-pub fn Scientific.to_float(self, precision: Precision, rounding: Round = :half_even) -> Float {
+pub fn Scientific.to_float(self, precision: Precision, rounding: Round = :half_even) -> Float
+    fails MathError {
   coefficient = Float.from_parts(@is_negative, @coefficient, 0)
   round_scaled(coefficient, @exponent, precision, scaled => scaled.round(precision, rounding))
 }

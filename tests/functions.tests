@@ -1,0 +1,71 @@
+// The functions as a user sees them, against values from mpmath.
+
+import coilfloat { Ball, Float, MathError, Scientific, Unsettled }
+
+const reference: Str = embed "reference/functions.txt"
+
+data Case { name: Str, x: Float, digits: Str }
+
+fn number(text: Str) -> Int { text.to_int() else panic("the reference has whole numbers") }
+
+fn case_of(line: Str) -> Case {
+  [name, a, b, c, digits] = line.words().list() else panic("a reference line has five words")
+  x = Float.from_int(number(a)).add(Float.from_int(number(b)).shift(number(c)), 6000)
+  Case { name, x, digits }
+}
+
+fn Case.bound(self, width: Int) -> Ball {
+  match @name {
+    "pi" => Ball.pi(width)
+    "ln" => Ball.exact(@x).ln(width)
+    "elliptic_k" => Ball.exact(@x).elliptic_k(width)
+    else => Ball.exact(@x).elliptic_e(width)
+  }
+}
+
+fn Case.rounded(self, precision: Int, rounding: Round) -> Float {
+  match @name {
+    "pi" => coilfloat.pi(precision, rounding)
+    "ln" => coilfloat.ln(@x, precision, rounding)
+    "elliptic_k" => coilfloat.elliptic_k(@x, precision, rounding)
+    else => coilfloat.elliptic_e(@x, precision, rounding)
+  }
+}
+
+test "a thousand digits agree with mpmath" {
+  case = case_of(each(reference.lines()))
+  expect "{coilfloat.to_digits(1000, width => case.bound(width))}" == case.digits
+}
+
+test "each function rounds to bits as mpmath's value does" {
+  case = case_of(each(reference.lines()))
+  for precision in [1, 2, 53, 64, 300] {
+    expect case.rounded(precision, :half_even) == Float.parse(case.digits, precision)
+  }
+}
+
+test "directed rounding lands on the right side" {
+  expect coilfloat.pi(4, :floor) == Float.from_int(3)
+  expect coilfloat.pi(4, :ceiling) == Float.from_int(13).shift(-2)
+
+  // ln(1 + d) is just below d, and the first widths can't tell that.
+  d = Float.from_int(1).shift(-2000)
+  x = Float.from_int(1).add(d, 2001)
+  expect coilfloat.ln(x, 4, :floor) == Float.from_int(15).shift(-2004)
+  expect coilfloat.ln(x, 4, :ceiling) == d
+  expect coilfloat.ln(x, 4, :floor, width_limit: 1000) fails Unsettled { width: 1000, .. }
+}
+
+test "a value that's nearer to a tie than a thousand digits can show still rounds correctly" {
+  // ln(1 - d) is -d - d² / 2 - …, and -d is a tie at one bit.
+  d = Float.from_int(3).shift(-4000)
+  x = Float.from_int(1).sub(d, 4000)
+  expect coilfloat.ln(x, 1, each(Round.half_even, :half_down)) == Float.from_int(-4).shift(-4000)
+}
+
+test "the exact values settle in every mode" {
+  (one, rounding) = (Float.from_int(1), each(Round.all))
+  expect coilfloat.ln(one, 53, rounding) == Float.zero()
+  expect coilfloat.elliptic_e(one, 53, rounding) == one
+  expect coilfloat.elliptic_k(one, 53, rounding) fails MathError.outside_domain
+}

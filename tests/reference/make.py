@@ -1,0 +1,31 @@
+"""Writes the reference values beside this file. They come from mpmath, and not from the package."""
+
+from pathlib import Path
+
+from mpmath import ellipe, ellipk, ldexp, log, mp, mpf, nstr, pi
+
+DIGITS = 1000
+mp.dps = 2500
+
+
+def digits_of(x):
+    text = nstr(x, DIGITS, strip_zeros=False, min_fixed=1, max_fixed=0, show_zero_exponent=True)
+    return text.replace("e+", "e")
+
+
+def write(name, rows):
+    lines = [f"{label} {digits_of(value)}\n" for label, value in rows]
+    (Path(__file__).parent / name).write_text("".join(lines))
+
+
+def functions():
+    """Each label is a function's name, and a, b and c for the argument a + b * 2^c."""
+    yield "pi 0 0 0", +pi
+    for a, b, c in [(2, 0, 0), (10, 0, 0), (0, 3, -5000), (1, 1, -2000), (1, -11, -4000)]:
+        yield f"ln {a} {b} {c}", log(a + ldexp(mpf(b), c))
+    for a, b, c in [(0, 1, -1), (0, 5, -1500), (1, -1, -3000), (-3, 0, 0), (0, -7, 200)]:
+        yield f"elliptic_k {a} {b} {c}", ellipk(a + ldexp(mpf(b), c))
+        yield f"elliptic_e {a} {b} {c}", ellipe(a + ldexp(mpf(b), c))
+
+
+write("functions.txt", functions())
