@@ -10,8 +10,11 @@
 pub module
 
 import ./src/ball
+import ./src/coil
 import ./src/errors
 import ./src/float
+import ./src/fraction
+import ./src/inductance
 import ./src/natural
 import ./src/scientific
 import ./src/settle
@@ -20,9 +23,15 @@ pub type Natural = natural.Natural
 pub type Float = float.Float
 pub type Precision = float.Precision
 pub type Scientific = scientific.Scientific
+pub type Fraction = fraction.Fraction
 pub type Ball = ball.Ball
 pub type Interval = ball.Interval
 
+pub type Loop = coil.Loop
+pub type Winding = coil.Winding
+pub type Inductance = inductance.Inductance
+
+pub type CoilError = coil.CoilError
 pub type MathError = errors.MathError
 pub type NotANumber = errors.NotANumber
 pub type Unsettled = settle.Unsettled
@@ -86,4 +95,9 @@ pub fn elliptic_e(
   width_limit: Precision? = none,
 ) -> Float fails MathError | Unsettled {
   settle.to_bits(precision, rounding, width_limit, width => Ball.exact(m).elliptic_e(width))
+}
+
+// The mutual inductance of two coils on one axis, whose loops are filaments.
+pub fn mutual_inductance(first: [Loop], second: [Loop]) -> Inductance fails CoilError | MathError {
+  inductance.between(first, second)
 }

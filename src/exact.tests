@@ -4,6 +4,7 @@
 import big { Integer }
 import ./ball { Ball }
 import ./float { Float }
+import ./fraction { Fraction }
 import ./natural { Natural }
 import ./samples { Limb, natural_of, to_big }
 import ./scientific { Scientific }
@@ -28,6 +29,10 @@ pub fn value_of(x: Float) -> Exact { signed(x.is_negative, x.mantissa).mul(power
 
 pub fn decimal_value(x: Scientific) -> Exact {
   signed(x.is_negative, x.coefficient).mul(power(10, x.exponent))
+}
+
+pub fn fraction_value(x: Fraction) -> Exact {
+  value_of(x.numerator).div(signed(false, x.denominator))
 }
 
 pub fn Exact.add(self, other: Exact) -> Exact {

@@ -10,6 +10,9 @@ import ./unrounded { Unrounded }
 // A number of significant bits or digits.
 pub type Precision = Size where it >= 1
 
+// No number that fits in memory has this many bits, so arithmetic at this precision is exact.
+pub const all_bits: Precision = 1 << 56
+
 // A Float's `scale` is at most this far from 0, which leaves an Int room to add a few exponents.
 pub const max_scale = 1 << 60
 

@@ -119,6 +119,16 @@ pub fn Natural.div_rem(self, divisor: Natural) -> (Natural, Natural) {
   (Natural.from_limbs(quotient), Natural.from_limbs(rest).shift_right(scale))
 }
 
+pub fn Natural.gcd(self, other: Natural) -> Natural {
+  var a = copy self, b = copy other
+  while not b.is_zero() {
+    (_, remainder) = a.div_rem(b)
+    (a, b) = (b, remainder)
+  }
+
+  a
+}
+
 // Returns the square root, rounded down, and whether it's exact.
 pub fn Natural.sqrt(self) -> (Natural, Bool) {
   if @is_zero() { return (Natural.zero(), true) }

@@ -2,7 +2,7 @@
 
 from pathlib import Path
 
-from mpmath import ellipe, ellipk, ldexp, log, mp, mpf, nstr, pi
+from mpmath import ellipe, ellipk, ldexp, log, mp, mpf, nstr, pi, sqrt
 
 DIGITS = 1000
 mp.dps = 2500
@@ -28,4 +28,26 @@ def functions():
         yield f"elliptic_e {a} {b} {c}", ellipe(a + ldexp(mpf(b), c))
 
 
+def maxwell(a, b, z):
+    """The mutual inductance of two loops, in the textbook form."""
+    m = 4 * a * b / ((a + b) ** 2 + z**2)
+    k = sqrt(m)
+    return 4 * pi / 10**7 * sqrt(a * b) * ((2 / k - k) * ellipk(m) - 2 / k * ellipe(m))
+
+
+def loop_pairs():
+    """Each label is the two radii and the distance."""
+    for label in [
+        "0.25 0.2 0.1",
+        "0.25 0.25 0.01",
+        "0.1 0.3 0",
+        "1 1 1e-300",
+        "1 1.000000000000000000000000000001 0",
+        "0.001 0.002 1e100",
+        "1e-200 7 0.5",
+    ]:
+        yield label, maxwell(*map(mpf, label.split()))
+
+
 write("functions.txt", functions())
+write("loop_pairs.txt", loop_pairs())

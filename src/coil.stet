@@ -1,0 +1,44 @@
+// Coils, as circular loops around one axis. Every length is in metres.
+
+import ./errors { MathError }
+import ./fraction { Fraction }
+
+// The position is measured along the axis. Several turns count as one bundle in the same place, and
+// negative turns are wound the other way.
+pub data Loop { radius: Fraction, position: Fraction, turns: Int = 1 }
+
+// Why a coil has no inductance. The numbers are the loops' places in their lists.
+pub type CoilError = radius_not_positive | loops_coincide(Int, Int)
+
+CoilError is Shown {
+  fn text(self) -> Text {
+    match self {
+      :radius_not_positive => "a radius has to be more than 0"
+      :loops_coincide(i, j) => "loops {i} and {j} coincide, so their mutual inductance is infinite"
+    }
+  }
+}
+
+// Evenly spaced loops. The first is at `radius` and `start`, and the pitch separates each turn from
+// the next. It separates the layers too, unless they have a pitch of their own.
+pub data Winding {
+  radius: Fraction,
+  pitch: Fraction,
+  turns_per_layer: Size,
+  layers: Size = 1,
+  layer_pitch: Fraction? = none,
+  start: Fraction = Fraction.from_int(0),
+}
+
+// Returns the loops, a layer at a time.
+pub fn Winding.loops(self) -> List<Loop> fails MathError {
+  var loops = List<Loop>()
+  for layer in 0..@layers {
+    radius = @radius.add((@layer_pitch else @pitch).mul(Fraction.from_int(layer)))
+    for turn in 0..@turns_per_layer {
+      loops.push(Loop { radius, position: @start.add(@pitch.mul(Fraction.from_int(turn))) })
+    }
+  }
+
+  loops
+}

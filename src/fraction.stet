@@ -1,0 +1,85 @@
+// Exact fractions, for a coil's dimensions. A tenth of a metre isn't a binary float, and rounding
+// it to one would spoil every digit of an inductance after the first few.
+
+import ./ball { Ball }
+import ./errors { MathError, NotANumber }
+import ./float { Float, Precision, all_bits }
+import ./natural { Natural }
+import ./scientific { Scientific }
+
+// The numerator's exponent holds every factor of 2, so the denominator is odd. They have no common
+// factor, so `==` compares values.
+pub type Fraction { pub readonly numerator: Float, pub readonly denominator: Natural }
+  where denominator.has_bit(0)
+
+pub Fraction is Equal
+
+pub fn Fraction.from_float(take x: Float) -> Fraction {
+  Fraction { numerator: x, denominator: Natural.from_u64(1) }
+}
+
+pub fn Fraction.from_int(n: Int) -> Fraction { Fraction.from_float(Float.from_int(n)) }
+
+// Reads a decimal number such as 0.025 or 25e-3, exactly. The fraction is as long as that number
+// would be if it were written out without an exponent.
+pub fn Fraction.parse(text: Str) -> Fraction fails MathError | NotANumber {
+  decimal = Scientific.parse(text)
+  twos = Float.from_parts(decimal.is_negative, decimal.coefficient, decimal.exponent)
+  fives = Natural.from_u64(5).pow(decimal.exponent.abs())
+  if decimal.exponent < 0 { reduced(twos, fives) } else { Fraction.from_float(times(twos, fives)) }
+}
+
+fn reduced(numerator: Float, denominator: Natural) -> Fraction {
+  common = numerator.mantissa.gcd(denominator)
+  mantissa = numerator.mantissa.div_rem(common).0
+  Fraction {
+    numerator: Float.from_parts(numerator.is_negative, mantissa, numerator.exponent),
+    denominator: denominator.div_rem(common).0,
+  }
+}
+
+fn times(x: Float, n: Natural) -> Float { x.mul(Float.from_natural(n), all_bits) }
+
+// Returns -1, 0 or 1.
+pub fn Fraction.sign(self) -> Int { @numerator.sign() }
+
+pub fn Fraction.neg(self) -> Fraction { Fraction { ..self, numerator: @numerator.neg() } }
+
+pub fn Fraction.add(self, other: Fraction) -> Fraction fails MathError {
+  sum = times(@numerator, other.denominator).add(times(other.numerator, @denominator), all_bits)
+  reduced(sum, @denominator.mul(other.denominator))
+}
+
+pub fn Fraction.sub(self, other: Fraction) -> Fraction fails MathError { @add(other.neg()) }
+
+pub fn Fraction.mul(self, other: Fraction) -> Fraction fails MathError {
+  reduced(@numerator.mul(other.numerator, all_bits), @denominator.mul(other.denominator))
+}
+
+pub fn Fraction.div(self, divisor: Fraction) -> Fraction fails MathError {
+  old_top = divisor.numerator
+  if old_top.is_zero() { fail MathError.division_by_zero }
+  new_top = Float.from_parts(old_top.is_negative, divisor.denominator, -old_top.exponent)
+  @mul(Fraction { numerator: new_top, denominator: old_top.mantissa })
+}
+
+pub fn Fraction.bound(self, width: Precision) -> Ball fails MathError {
+  Ball.exact(@numerator).div(Ball.exact(Float.from_natural(@denominator)), width)
+}
+
+// Returns the least odd number whose product with each of the fractions is a Float.
+pub fn common_denominator(fractions: [Fraction]) -> Natural {
+  var multiple = Natural.from_u64(1)
+  for fraction in fractions {
+    multiple = multiple.mul(fraction.denominator.div_rem(multiple.gcd(fraction.denominator)).0)
+  }
+
+  multiple
+}
+
+// Returns this fraction times a multiple of its denominator.
+internal fn Fraction.scaled_by(self, multiple: Natural) -> Float {
+  (factor, remainder) = multiple.div_rem(@denominator)
+  if not remainder.is_zero() { panic("the scale is a multiple of the denominator") }
+  times(@numerator, factor)
+}

@@ -1,0 +1,26 @@
+import ./exact { Sample, fraction_value, holds, power, value_of, whole }
+
+fn fraction_of(over: Sample, under: i16) -> Fraction {
+  Fraction.from_float(over.float()).div(Fraction.from_int(if under == 0 { 45 } else { under }))
+}
+
+test "arithmetic is exact, and equal values are ==" (p: Sample, q: i16, r: Sample, s: i16) {
+  (a, b) = (fraction_of(p, q), fraction_of(r, s))
+  (x, y) = (fraction_value(a), fraction_value(b))
+  expect q == 0 or x.equals(value_of(p.float()).div(whole(q)))
+  expect fraction_value(a.add(b)).equals(x.add(y))
+  expect fraction_value(a.mul(b)).equals(x.mul(y))
+  expect b.sign() == 0 or a.div(b).mul(b) == a
+  expect a.add(b).sub(b) == a
+  expect holds(a.bound(40), x)
+
+  scale = common_denominator([a, b])
+  expect value_of(a.scaled_by(scale)).equals(x.mul(value_of(Float.from_natural(scale))))
+}
+
+test "a decimal is read exactly" (n: Int, exponent: i8) {
+  expect fraction_value(Fraction.parse("{n}e{exponent}")).equals(whole(n).mul(power(10, exponent)))
+}
+
+expect Fraction.parse("0.1").add(Fraction.parse("0.20")) == Fraction.parse("3e-1")
+expect Fraction.from_int(1).div(Fraction.parse("0.0")) fails MathError.division_by_zero

@@ -1,0 +1,93 @@
+// Inductances as a user sees them, against values from mpmath and the laws that they obey.
+
+import coilfloat {
+  Ball, CoilError, Float, Fraction, Inductance, Loop, Unsettled, Winding, mutual_inductance,
+}
+
+const loop_pairs: Str = embed "reference/loop_pairs.txt"
+
+fn loop_at(radius: Str, position: Str, turns: Int = 1) -> Loop {
+  Loop { radius: Fraction.parse(radius), position: Fraction.parse(position), turns }
+}
+
+// Checks all thousand digits, and that the bound is true at widths where it's barely any use.
+fn check_against(inductance: Inductance, digits: Str) {
+  expect "{inductance.to_digits(1000)}" == digits
+  truth = Float.parse(digits, 3300)
+  expect inductance.to_bits(53) == truth.round(53)
+  for width in 1..=70 { expect inductance.bound(width).contains(truth) }
+}
+
+test "two loops agree with Maxwell's formula, however near or far they are" {
+  [a, b, distance, digits] = each(loop_pairs.lines()).words().list() else panic("four words")
+  inductance = mutual_inductance([loop_at(a, "0")], [loop_at(b, distance)])
+  check_against(inductance, digits)
+
+  // No terms cancel, so a few spare bits are enough.
+  expect inductance.to_digits(30, width_limit: 140) succeeds
+}
+
+// A small grid, so that spacings often repeat.
+data Spot { radius: u8, position: i8, turns: i8 }
+
+fn coil_of(spots: [Spot], offset: Str) -> List<Loop> {
+  spots.first_items(5).map(spot => Loop {
+    radius: Fraction.from_int(1 + Int(spot.radius % 3)).div(Fraction.from_int(7)),
+    position: Fraction.parse("{spot.position % 3}e-1").add(Fraction.parse(offset)),
+    turns: spot.turns,
+  })
+}
+
+fn is_about_zero(difference: Ball) -> Bool {
+  difference.contains(Float.zero())
+    and difference.error() is some(error)
+    and error.compare(Float.from_int(1).shift(-80)) < 0
+}
+
+test "two coils couple as the sum of their loops, from either side" (a: List<Spot>, b: List<Spot>) {
+  (first, second) = (coil_of(a, "0"), coil_of(b, "0.05"))
+  var sum = Ball.from_int(0)
+  for x in first {
+    for y in second {
+      single = mutual_inductance([Loop { ..x, turns: 1 }], [Loop { ..y, turns: 1 }]).bound(100)
+      sum = sum.add(single.mul(Ball.from_int(x.turns * y.turns), 100), 100)
+    }
+  }
+
+  expect is_about_zero(mutual_inductance(first, second).bound(100).sub(sum, 100))
+  expect is_about_zero(mutual_inductance(second, first).bound(100).sub(sum, 100))
+}
+
+test "a winding is evenly spaced loops" {
+  (radius, pitch, start) = (Fraction.parse("1"), Fraction.parse("0.1"), Fraction.parse("-2"))
+  winding = Winding { radius, pitch, turns_per_layer: 2, layers: 2, start }
+  expect winding.loops()
+    == [loop_at("1", "-2"), loop_at("1", "-1.9"), loop_at("1.1", "-2"), loop_at("1.1", "-1.9")]
+  expect Winding { ..winding, layer_pitch: radius }.loops()[3] == loop_at("2", "-1.9")
+}
+
+test "a balanced gradiometer, or no coil at all, couples by exactly zero" {
+  gradiometer = [loop_at("0.1", "-0.3"), loop_at("0.1", "0.3", turns: -1)]
+  expect "{mutual_inductance(gradiometer, [loop_at("0.5", "0")]).to_digits(1000, :floor)}" == "0"
+  expect mutual_inductance([], gradiometer).to_bits(53) == Float.zero()
+}
+
+test "a zero that no symmetry shows is unsettled, with a bound around it" {
+  // Radii of 1 and 2 couple twice as strongly as radii of 0.5 and 1.
+  others = [loop_at("2", "0", turns: 2), loop_at("0.5", "0", turns: -4)]
+  _ = mutual_inductance([loop_at("1", "0")], others)
+      .to_digits(10, width_limit: 500) catch Unsettled(unsettled) {
+    expect unsettled.width == 500 and is_about_zero(unsettled.bound.shift(400))
+    return
+  }
+
+  panic("digits were given for a zero")
+}
+
+test "loops that coincide, or have no size, are refused" {
+  coil = [loop_at("1", "0"), loop_at("0.3", "0.1")]
+  expect mutual_inductance(coil, [loop_at("0.30", "1e-1")]) fails CoilError.loops_coincide(1, 0)
+  expect mutual_inductance(coil, [
+    loop_at(each("0", "-1"), "5"),
+  ]) fails CoilError.radius_not_positive
+}
