@@ -29,6 +29,8 @@ pub type Interval = ball.Interval
 
 pub type Loop = coil.Loop
 pub type Winding = coil.Winding
+pub type Wire = coil.Wire
+pub type Current = coil.Current
 pub type Inductance = inductance.Inductance
 
 pub type CoilError = coil.CoilError
@@ -100,4 +102,10 @@ pub fn elliptic_e(
 // The mutual inductance of two coils on one axis, whose loops are filaments.
 pub fn mutual_inductance(first: [Loop], second: [Loop]) -> Inductance fails CoilError | MathError {
   inductance.between(first, second)
+}
+
+// The self-inductance of loops in series. Each is a thin ring of the wire, and acts on the others
+// as a filament.
+pub fn self_inductance(loops: [Loop], wire: Wire) -> Inductance fails CoilError | MathError {
+  inductance.of_coil(loops, wire)
 }

@@ -7,14 +7,30 @@ import ./fraction { Fraction }
 // negative turns are wound the other way.
 pub data Loop { radius: Fraction, position: Fraction, turns: Int = 1 }
 
+// How the current is spread over a wire's cross-section: evenly, as at low frequencies, or on its
+// surface, as at high ones. A thin ring has the inductance μ0 a (ln(8a / r) - ring_quarters / 4).
+pub table Current | ring_quarters: Int {
+  uniform         | 7
+  surface         | 8
+}
+
+// Round wire. For a loop of several turns, it's the whole bundle.
+pub data Wire { radius: Fraction, current: Current = :uniform }
+
 // Why a coil has no inductance. The numbers are the loops' places in their lists.
-pub type CoilError = radius_not_positive | loops_coincide(Int, Int)
+pub type CoilError =
+  | radius_not_positive
+  | loops_coincide(Int, Int)
+  | wires_overlap(Int, Int)
+  | wire_too_thick(Int)
 
 CoilError is Shown {
   fn text(self) -> Text {
     match self {
       :radius_not_positive => "a radius has to be more than 0"
       :loops_coincide(i, j) => "loops {i} and {j} coincide, so their mutual inductance is infinite"
+      :wires_overlap(i, j) => "the wires of loops {i} and {j} overlap"
+      :wire_too_thick(i) => "the radius of loop {i} isn't more than its wire's"
     }
   }
 }

@@ -6,7 +6,7 @@
 
 import ./agm
 import ./ball { Ball }
-import ./coil { CoilError, Loop }
+import ./coil { CoilError, Current, Loop, Wire }
 import ./errors { MathError }
 import ./float { Float, Precision, all_bits }
 import ./fraction
@@ -15,7 +15,7 @@ import ./scientific { Scientific }
 import ./settle { Unsettled }
 
 // An inductance in henries, which can be worked out to any precision.
-pub type Inductance { scale: Natural, couplings: Map<Spacing, Coupling> }
+pub type Inductance { scale: Natural, couplings: Map<Spacing, Coupling>, rings: Rings? = none }
 
 // A Loop whose lengths have been multiplied by the scale.
 data ScaledLoop { radius: Float, position: Float, turns: Float }
@@ -25,6 +25,10 @@ data Spacing { inner_radius: Float, outer_radius: Float, distance: Float }
 
 // The sum of the products of turns, over the pairs with one spacing, and the first of those pairs.
 data Coupling { weight: Float, pair: (Int, Int) }
+
+// What the loops of one coil contribute by themselves. Each radius has the sum of its loops' turns²
+// as its weight.
+data Rings { weights: Map<Float, Float>, wire_radius: Float, current: Current }
 
 pub fn between(first: [Loop], second: [Loop]) -> Inductance {
   scale = fraction.common_denominator(lengths_of(first) + lengths_of(second))
@@ -41,6 +45,39 @@ pub fn between(first: [Loop], second: [Loop]) -> Inductance {
   }
 
   Inductance { scale, couplings }
+}
+
+pub fn of_coil(loops: [Loop], wire: Wire) -> Inductance {
+  if wire.radius.sign() <= 0 { fail CoilError.radius_not_positive }
+  scale = fraction.common_denominator(lengths_of(loops) + [wire.radius])
+  (these, wire_radius) = (scaled(loops, scale), wire.radius.scaled_by(scale))
+
+  var couplings = Map<Spacing, Coupling>(), weights = Map<Float, Float>()
+  for j, b in these {
+    if b.radius.compare(wire_radius) <= 0 { fail CoilError.wire_too_thick(j) }
+    add_product(edit weights.get_or_insert(b.radius, Float.zero()), b.turns, b.turns)
+
+    // Each of a pair links the other, so the pair counts twice.
+    doubled = ScaledLoop { ..b, turns: b.turns.shift(1) }
+    for i, a in these[..j] { couple(edit couplings, a, doubled, (i, j)) }
+  }
+
+  // Wires may touch. If they overlapped, the formulas could even give a negative inductance.
+  if pair_within(couplings, wire_radius.shift(1)) is some((i, j)) {
+    fail CoilError.wires_overlap(i, j)
+  }
+
+  Inductance { scale, couplings, rings: Rings { weights, wire_radius, current: wire.current } }
+}
+
+// Returns two loops that are less than this distance apart, if there are any.
+fn pair_within(couplings: Map<Spacing, Coupling>, distance: Float) -> (Int, Int)? {
+  squared = distance.mul(distance, all_bits)
+  for spacing, coupling in couplings {
+    if spacing.nearest_squared().compare(squared) < 0 { return coupling.pair }
+  }
+
+  none
 }
 
 fn lengths_of(loops: [Loop]) -> List<fraction.Fraction> {
@@ -61,7 +98,11 @@ fn couple(edit couplings: Map<Spacing, Coupling>, a: ScaledLoop, b: ScaledLoop, 
   distance = a.position.sub(b.position, all_bits).abs()
   spacing = Spacing { inner_radius: inner.radius, outer_radius: outer.radius, distance }
   edit coupling = couplings.get_or_insert(spacing, Coupling { weight: Float.zero(), pair })
-  coupling.weight = coupling.weight.add(a.turns.mul(b.turns, all_bits), all_bits)
+  add_product(edit coupling.weight, a.turns, b.turns)
+}
+
+fn add_product(edit total: Float, a: Float, b: Float) {
+  total = total.add(a.mul(b, all_bits), all_bits)
 }
 
 // Returns the square of the least distance between the two loops.
@@ -83,6 +124,19 @@ fn Spacing.linkage(self, width: Precision) -> Ball {
   limits.sum.div(limits.mean, width)
 }
 
+// Returns the rings' own inductance, divided by μ0.
+fn Rings.length(self, width: Precision) -> Ball {
+  offset = Ball.from_int(@current.ring_quarters).shift(-2)
+  var total = Ball.from_int(0)
+  for radius, weight in @weights {
+    logarithm = Ball.exact(radius).shift(3).div(Ball.exact(@wire_radius), width).ln(width)
+    factor = Ball.exact(radius.mul(weight, all_bits))
+    total = total.add(logarithm.sub(offset, width).mul(factor, width), width)
+  }
+
+  total
+}
+
 // Returns a ball that holds the inductance.
 pub fn Inductance.bound(self, width: Precision) -> Ball fails MathError {
   var linkages = Ball.from_int(0)
@@ -91,9 +145,11 @@ pub fn Inductance.bound(self, width: Precision) -> Ball fails MathError {
     linkages = linkages.add(spacing.linkage(width).mul(Ball.exact(coupling.weight), width), width)
   }
 
-  // μ0 is 4π / 10^7 henries per metre.
   pi = Ball.pi(width)
-  length = linkages.mul(pi, width).shift(-1)
+  var length = linkages.mul(pi, width).shift(-1)
+  if @rings is some(rings) { length = length.add(rings.length(width), width) }
+
+  // μ0 is 4π / 10^7 henries per metre.
   divisor = Float.from_natural(@scale.mul(Natural.from_u64(10_000_000)))
   length.mul(pi.shift(2), width).div(Ball.exact(divisor), width)
 }

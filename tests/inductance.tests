@@ -1,10 +1,12 @@
 // Inductances as a user sees them, against values from mpmath and the laws that they obey.
 
 import coilfloat {
-  Ball, CoilError, Float, Fraction, Inductance, Loop, Unsettled, Winding, mutual_inductance,
+  Ball, CoilError, Float, Fraction, Inductance, Loop, Unsettled, Winding, Wire, mutual_inductance,
+  self_inductance,
 }
 
 const loop_pairs: Str = embed "reference/loop_pairs.txt"
+const coils: Str = embed "reference/coils.txt"
 
 fn loop_at(radius: Str, position: Str, turns: Int = 1) -> Loop {
   Loop { radius: Fraction.parse(radius), position: Fraction.parse(position), turns }
@@ -90,4 +92,55 @@ test "loops that coincide, or have no size, are refused" {
   expect mutual_inductance(coil, [
     loop_at(each("0", "-1"), "5"),
   ]) fails CoilError.radius_not_positive
+}
+
+fn wire_of(radius: Str) -> Wire { Wire { radius: Fraction.parse(radius) } }
+
+fn named_coil(name: Str) -> Inductance {
+  match name {
+    "ring" => self_inductance([loop_at("0.1", "0")], wire_of("0.001"))
+    "two_layers" => {
+      (radius, pitch) = (Fraction.parse("0.02"), Fraction.parse("0.001"))
+      loops = Winding { radius, pitch, turns_per_layer: 4, layers: 2 }.loops()
+      self_inductance(loops, wire_of("0.0005"))
+    }
+    else => {
+      first = loop_at("0.15", "0", turns: 130)
+      second = Loop {
+        ..first,
+        position: Fraction.from_int(1).div(Fraction.from_int(60)),
+        turns: -120,
+      }
+
+      self_inductance([first, second], Wire { ..wire_of("0.005"), current: :surface })
+    }
+  }
+}
+
+test "a coil's self-inductance agrees with the plain sum over its loops" {
+  [name, digits] = each(coils.lines()).words().list() else panic("two words")
+  check_against(named_coil(name), digits)
+}
+
+fn without_repeats(loops: [Loop]) -> List<Loop> {
+  Map.of(loops, each => ((each.radius, each.position), each)).values()
+}
+
+test "coils in series have L1 + L2 + 2M, which is never negative" (a: List<Spot>, b: List<Spot>) {
+  (first, second) = (without_repeats(coil_of(a, "0")), without_repeats(coil_of(b, "0.05")))
+  wire = wire_of("0.025")
+  whole = self_inductance(first + second, wire).bound(100)
+  apart = self_inductance(first, wire).bound(100).add(self_inductance(second, wire).bound(100), 100)
+  coupled = mutual_inductance(first, second).bound(100).shift(1)
+  expect is_about_zero(whole.sub(apart.add(coupled, 100), 100))
+  expect whole.sign() == Int((first + second).any(each => each.turns != 0))
+}
+
+test "wire that doesn't fit its coil is refused" {
+  coil = [loop_at("5", "9"), loop_at("1", "0"), loop_at("1.3", "0.4")]
+  expect self_inductance(coil, wire_of("0.25")) succeeds
+  expect self_inductance(coil, wire_of("0.2500001")) fails CoilError.wires_overlap(1, 2)
+  expect self_inductance(coil[..] + coil, wire_of("0.1")) fails CoilError.wires_overlap(0, 3)
+  expect self_inductance(coil, wire_of("1")) fails CoilError.wire_too_thick(1)
+  expect self_inductance(coil, wire_of(each("0", "-0.1"))) fails CoilError.radius_not_positive
 }

@@ -49,5 +49,25 @@ def loop_pairs():
         yield label, maxwell(*map(mpf, label.split()))
 
 
+def self_inductance(loops, wire, offset):
+    """Adds up every ordered pair of loops, each a radius, a position and a number of turns."""
+    total = 0
+    for i, (a, y, m) in enumerate(loops):
+        for j, (b, z, n) in enumerate(loops):
+            ring = 4 * pi / 10**7 * a * (log(8 * a / wire) - offset)
+            total += m * n * (ring if i == j else maxwell(a, b, y - z))
+    return total
+
+
+def coils():
+    mm = mpf(1) / 1000
+    yield "ring", self_inductance([(100 * mm, 0, 1)], mm, mpf(7) / 4)
+    two_layers = [((20 + layer) * mm, turn * mm, 1) for layer in range(2) for turn in range(4)]
+    yield "two_layers", self_inductance(two_layers, mm / 2, mpf(7) / 4)
+    opposed = [(150 * mm, 0, 130), (150 * mm, 50 * mm / 3, -120)]
+    yield "opposed", self_inductance(opposed, 5 * mm, 2)
+
+
 write("functions.txt", functions())
+write("coils.txt", coils())
 write("loop_pairs.txt", loop_pairs())
