@@ -1,5 +1,7 @@
 """Writes the reference values beside this file. They come from mpmath, and not from the package."""
 
+from functools import cache
+from hashlib import sha256
 from pathlib import Path
 
 from mpmath import ellipe, ellipk, ldexp, log, mp, mpf, nstr, pi, sqrt
@@ -68,6 +70,41 @@ def coils():
     yield "opposed", self_inductance(opposed, 5 * mm, 2)
 
 
+@cache
+def maxwell_mm(a, b, z):
+    return maxwell(mpf(a), mpf(b), mpf(z)) / 1000
+
+
+def solenoid(radius, layers, turns):
+    total = 0
+    for a in range(radius, radius + layers):
+        total += turns * self_inductance([(mpf(a) / 1000, 0, 1)], mpf("0.0004"), mpf(7) / 4)
+        for b in range(radius, radius + layers):
+            for z in range(1 - turns, turns):
+                if (a, z) != (b, 0):
+                    total += (turns - abs(z)) * maxwell_mm(min(a, b), max(a, b), abs(z))
+    return total
+
+
+def demo_table():
+    """The rows of demo/samples.stet. These take about a minute."""
+    for radius in range(20, 201, 20):
+        for z in [2**n for n in range(20)]:
+            yield f"loops radius={radius} distance={z}", maxwell_mm(100, radius, z)
+    for radius in [10, 25, 50, 100]:
+        for layers in range(1, 5):
+            for turns in [10, 25, 50, 100, 200]:
+                name = f"solenoid radius={radius} layers={layers} turns={turns}"
+                yield name, solenoid(radius, layers, turns)
+    for start in range(0, 200, 10):
+        pairs = [(side, z - 130 * side) for side in [1, -1] for z in range(start, start + 10)]
+        yield f"pickup start={start}", sum(100 * side * maxwell_mm(150, 5, z) for side, z in pairs)
+
+
 write("functions.txt", functions())
 write("coils.txt", coils())
 write("loop_pairs.txt", loop_pairs())
+
+mp.dps = DIGITS + 100
+table = "".join(f"{name}\t{digits_of(value)}\n" for name, value in demo_table())
+(Path(__file__).parent / "table.sha256").write_text(sha256(table.encode()).hexdigest() + "\n")
