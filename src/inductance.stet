@@ -126,10 +126,11 @@ fn Spacing.linkage(self, width: Precision) -> Ball {
 
 // Returns the rings' own inductance, divided by μ0.
 fn Rings.length(self, width: Precision) -> Ball {
+  wire_radius = Ball.exact(@wire_radius)
   offset = Ball.from_int(@current.ring_quarters).shift(-2)
   var total = Ball.from_int(0)
   for radius, weight in @weights {
-    logarithm = Ball.exact(radius).shift(3).div(Ball.exact(@wire_radius), width).ln(width)
+    logarithm = Ball.exact(radius).shift(3).div(wire_radius, width).ln(width)
     factor = Ball.exact(radius.mul(weight, all_bits))
     total = total.add(logarithm.sub(offset, width).mul(factor, width), width)
   }

@@ -72,18 +72,9 @@ pub fn add_product(edit out: [u64], a: [u64], factor: u64) -> u64 {
   carry
 }
 
-// Subtracts a × factor from out, and returns the limb that was borrowed from above its top.
-pub fn subtract_product(edit out: [u64], a: [u64], factor: u64) -> u64 {
-  require out.size == a.size
-
-  // Flipping every bit of a number negates it and subtracts 1, so x - y is ~(~x + y).
-  var borrow: u64 = 0
-  for i in 0..a.size {
-    (flipped, next) = product_step(a[i], factor, ~out[i], borrow)
-    (out[i], borrow) = (~flipped, next)
-  }
-
-  borrow
+// Flips every bit.
+pub fn complement(edit out: [u64]) {
+  for edit limb in out { limb = ~limb }
 }
 
 // Returns -1, 0 or 1 as a is less than, equal to or greater than b.

@@ -69,11 +69,15 @@ pub fn Natural.increment(take self) -> Natural {
   Natural.from_limbs(sum)
 }
 
-pub fn Natural.sub(take self, other: Natural) -> Natural {
-  require @compare(other) >= 0
-
+// Returns |self - other|.
+pub fn Natural.distance(take self, other: Natural) -> Natural {
   var difference = take @limbs
-  _ = limbs.subtract(edit difference, other.limbs)
+  difference.grow_to(other.limbs.size, 0)
+  if limbs.subtract(edit difference, other.limbs) {
+    limbs.complement(edit difference)
+    _ = limbs.increment(edit difference)
+  }
+
   Natural.from_limbs(difference)
 }
 

@@ -6,7 +6,7 @@ test "sums, differences and order agree with lib/big" (x: List<Limb>, y: List<Li
   expect to_big(a.add(b)) == to_big(a).add(to_big(b))
   expect a.increment() == a.add(Natural.from_u64(1))
   expect a.compare(b) == to_big(a).compare(to_big(b))
-  expect a.add(b).sub(b) == a
+  expect a.add(b).distance(b) == a and b.distance(a.add(b)) == a
 }
 
 test "shifts and bits agree with lib/big" (x: List<Limb>, count: u8) {
@@ -22,7 +22,7 @@ test "a carry and a borrow run through every limb" {
   one = Natural.from_u64(1)
   full = natural_of([:full, :full, :full])
   expect one.add(full) == one.shift_left(192)
-  expect one.shift_left(192).sub(one) == full
+  expect one.shift_left(192).distance(one) == full
 }
 
 test "short products and powers agree with lib/big" (x: List<Limb>, y: List<Limb>, power: u8) {
@@ -43,13 +43,13 @@ test "long products agree with lib/big" (seed: u32) {
 test "the largest numbers of each size multiply without losing a carry" {
   one = Natural.from_u64(1)
   for size in 1..=100 {
-    a = one.shift_left(64 * size).sub(one)
+    a = one.shift_left(64 * size).distance(one)
     for other_size in [size / 2, size / 2 + 1, size / 2 + 2, size] {
-      b = one.shift_left(64 * other_size).sub(one)
-      expect a.mul(b) == b.shift_left(64 * size).sub(b)
+      b = one.shift_left(64 * other_size).distance(one)
+      expect a.mul(b) == b.shift_left(64 * size).distance(b)
     }
 
-    expect a.square() == a.shift_left(64 * size).sub(a)
+    expect a.square() == a.shift_left(64 * size).distance(a)
   }
 }
 
@@ -81,14 +81,14 @@ test "long division is exact, next to a multiple of the divisor too" (seed: u32)
   quotient = long_natural(edit rng, 1 + rng.below(200))
   multiple = quotient.mul(divisor)
   expect multiple.div_rem(divisor) == (quotient, Natural.zero())
-  expect divides_correctly(multiple.sub(Natural.from_u64(1)), divisor)
+  expect divides_correctly(multiple.distance(Natural.from_u64(1)), divisor)
   expect divides_correctly(long_natural(edit rng, rng.below(400)), divisor)
 }
 
 test "a quotient of all ones is found, though its first guess doesn't fit" {
   var rng = random.new(1)
   divisor = long_natural(edit rng, 150)
-  expect divides_correctly(divisor.shift_left(64 * 150).sub(Natural.from_u64(1)), divisor)
+  expect divides_correctly(divisor.shift_left(64 * 150).distance(Natural.from_u64(1)), divisor)
 }
 
 fn has_right_root(n: Natural) -> Bool {
@@ -114,7 +114,7 @@ test "long roots are right, next to a square too" (seed: u32) {
   var rng = random.new(seed)
   root = long_natural(edit rng, 1 + rng.below(300))
   expect root.square().sqrt() == (root, true)
-  expect has_right_root(root.square().sub(Natural.from_u64(1)))
+  expect has_right_root(root.square().distance(Natural.from_u64(1)))
   expect has_right_root(root.square().increment())
   expect has_right_root(long_natural(edit rng, rng.below(600)))
 }

@@ -12,7 +12,7 @@ test "zeros and nines survive where a number is split" {
   count = each(1, 18, 19, 20, 607, 608, 609, 1215, 1216, 1217, 2500)
   power = power_of_ten(count)
   expect write(power) == "1" + "0".repeat(count)
-  expect write(power.sub(Natural.from_u64(1))) == "9".repeat(count)
+  expect write(power.distance(Natural.from_u64(1))) == "9".repeat(count)
   expect read("0".repeat(count) + write(power)) == power
 }
 

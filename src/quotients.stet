@@ -14,9 +14,7 @@ pub fn divide(edit quotient: [u64], edit rest: [u64], divisor: [u64]) {
   require divisor.size > 0, divisor[divisor.size - 1] >= 1 << 63
 
   if min(quotient.size, divisor.size) < recursive_size {
-    for i in reverse 0..quotient.size {
-      quotient[i] = divide_step(edit rest[i..i + divisor.size + 1], divisor)
-    }
+    divide_by_steps(edit quotient, edit rest, divisor)
   } else if quotient.size >= divisor.size {
     half = quotient.size / 2
     divide(edit quotient[half..], edit rest[half..], divisor)
@@ -26,35 +24,42 @@ pub fn divide(edit quotient: [u64], edit rest: [u64], divisor: [u64]) {
   }
 }
 
-// Returns one limb of the quotient, and leaves the remainder in rest.
-fn divide_step(edit rest: [u64], divisor: [u64]) -> u64 {
-  require rest.size == divisor.size + 1, divisor.size > 0
+// The loop that adds a product is a third shorter than one that subtracts it. So rest has its bits
+// flipped throughout, since x - y is ~(~x + y).
+fn divide_by_steps(edit quotient: [u64], edit rest: [u64], divisor: [u64]) {
+  require rest.size == quotient.size + divisor.size, divisor.size > 0
 
   size = divisor.size
-  var digit = estimate_digit(rest, divisor)
-  borrow = limbs.subtract_product(edit rest[..size], divisor, digit)
-  var is_negative = limbs.subtract(edit rest[size..], [borrow])
-  while is_negative {
-    digit -= 1
-    is_negative = not limbs.add(edit rest, divisor)
+  limbs.complement(edit rest)
+  for i in reverse 0..quotient.size {
+    edit flipped = rest[i..=i + size]
+    var digit = estimate_digit(flipped, divisor)
+    carry = limbs.add_product(edit flipped[..size], divisor, digit)
+    var is_negative = limbs.add(edit flipped[size..], [carry])
+    while is_negative {
+      digit -= 1
+      is_negative = not limbs.subtract(edit flipped, divisor)
+    }
+
+    quotient[i] = digit
   }
 
-  digit
+  limbs.complement(edit rest)
 }
 
 // Guesses a limb of the quotient from the top limbs. The guess is never too small, and seldom too
 // large.
-fn estimate_digit(rest: [u64], divisor: [u64]) -> u64 {
-  require rest.size == divisor.size + 1, divisor.size > 0
+fn estimate_digit(flipped: [u64], divisor: [u64]) -> u64 {
+  require flipped.size == divisor.size + 1, divisor.size > 0
 
   size = divisor.size
   top = divisor[size - 1]
-  if rest[size] == top { return u64.max_value() }
-  (digit, left_over) = rest[size].div_wide(rest[size - 1], top)
+  if ~flipped[size] == top { return u64.max_value() }
+  (digit, left_over) = (~flipped[size]).div_wide(~flipped[size - 1], top)
   if size == 1 { return digit }
 
   second = divisor[size - 2]
-  is_too_large = (digit.mul_high(second), digit *% second) > (left_over, rest[size - 2])
+  is_too_large = (digit.mul_high(second), digit *% second) > (left_over, ~flipped[size - 2])
   digit - u64(is_too_large)
 }
 

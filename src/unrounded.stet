@@ -16,52 +16,53 @@ pub fn Unrounded.from_float(take x: Float) -> Unrounded {
 // The next two return a value that rounds, to this precision or less, as the exact answer does.
 
 pub fn Unrounded.sum(a: Float, b: Float, precision: Precision) -> Unrounded {
-  signed_sum(a, a.is_negative, b, b.is_negative, precision)
+  signed_sum(Term.of(a), Term.of(b), precision)
 }
 
 pub fn Unrounded.difference(a: Float, b: Float, precision: Precision) -> Unrounded {
-  signed_sum(a, a.is_negative, b, not b.is_negative, precision)
+  signed_sum(Term.of(a), Term { size: b, is_negative: not b.is_negative }, precision)
 }
 
-// Adds the magnitudes of a and b, with the signs that are given.
-fn signed_sum(
-  a: Float,
-  a_is_negative: Bool,
-  b: Float,
-  b_is_negative: Bool,
-  precision: Precision,
-) -> Unrounded {
-  if b.is_zero() {
-    return Unrounded { ..Unrounded.from_float(a), is_negative: a_is_negative }
+// A Float's magnitude with a sign of its own, so that subtracting it needs no copy.
+data Term { size: read Float, is_negative: Bool }
+
+fn Term.of(x: Float) -> Term { Term { size: x, is_negative: x.is_negative } }
+
+fn signed_sum(a: Term, b: Term, precision: Precision) -> Unrounded {
+  is_a_larger = b.size.is_zero() or (not a.size.is_zero() and a.size.scale() >= b.size.scale())
+  (large, small) = if is_a_larger { (a, b) } else { (b, a) }
+  if small.size.is_zero() {
+    return Unrounded { ..Unrounded.from_float(large.size), is_negative: large.is_negative }
   }
 
-  if a.is_zero() or a.scale() < b.scale() {
-    return signed_sum(b, b_is_negative, a, a_is_negative, precision)
-  }
+  // A term that's wholly below both the other and the bits to keep is only a tail, however small.
+  is_subtraction = a.is_negative != b.is_negative
+  exponent = min(large.size.exponent, large.size.scale() - precision - 2)
+  if small.size.scale() > exponent { return exact_sum(a, b) }
+  units = large.size.in_units_of(exponent)
+  mantissa = if is_subtraction { units.distance(Natural.from_u64(1)) } else { units }
+  Unrounded { is_negative: large.is_negative, mantissa, exponent, has_tail: true }
+}
 
-  // A term that's wholly below both a and the bits to keep only nudges a, however small it is.
-  is_subtraction = a_is_negative != b_is_negative
-  lowest_needed = min(a.exponent, a.scale() - precision - 2)
-  if b.scale() <= lowest_needed {
-    units = a.in_units_of(lowest_needed)
-    mantissa = if is_subtraction { units.sub(Natural.from_u64(1)) } else { units }
+fn exact_sum(a: Term, b: Term) -> Unrounded {
+  (coarse, fine) = if a.size.exponent >= b.size.exponent { (a, b) } else { (b, a) }
+  exponent = fine.size.exponent
+  units = coarse.size.in_units_of(exponent)
+  if a.is_negative == b.is_negative {
     return Unrounded {
-      is_negative: a_is_negative,
-      mantissa,
-      exponent: lowest_needed,
-      has_tail: true,
+      is_negative: a.is_negative,
+      mantissa: units.add(fine.size.mantissa),
+      exponent,
     }
   }
 
-  exponent = min(a.exponent, b.exponent)
-  (x, y) = (a.in_units_of(exponent), b.in_units_of(exponent))
-  if not is_subtraction {
-    Unrounded { is_negative: a_is_negative, mantissa: x.add(y), exponent }
-  } else if x.compare(y) >= 0 {
-    Unrounded { is_negative: a_is_negative, mantissa: x.sub(y), exponent }
+  is_negative = if units.compare(fine.size.mantissa) > 0 {
+    coarse.is_negative
   } else {
-    Unrounded { is_negative: b_is_negative, mantissa: y.sub(x), exponent }
+    fine.is_negative
   }
+
+  Unrounded { is_negative, mantissa: units.distance(fine.size.mantissa), exponent }
 }
 
 pub fn Unrounded.product(a: Float, b: Float) -> Unrounded {
