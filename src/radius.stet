@@ -16,17 +16,29 @@ pub type Exponent = Int where -max_scale <= it <= max_scale
 pub type Radius = zero | finite(Mantissa, Exponent) | infinite
 
 // Returns a Radius of at least n × 2^exponent.
-fn at_least(n: Int, exponent: i128) -> Radius {
-  require n > 0
+fn at_least(n: Int, exponent: Int) -> Radius {
+  require n > 0, lowest_exponent + bits <= exponent <= -lowest_exponent
+  claim reaches(result, amount(n, exponent))
 
   excess = u64(n).bit_width() - bits
-  mantissa = if excess > 0 { shift_right_up(n, excess) } else { n << -excess }
+  if excess <= 0 {
+    proof rescale(n, exponent + excess, -excess)
+    return in_range(n << -excess, exponent + excess)
+  }
+
+  mantissa = shift_right_up(n, excess)
+  proof rounded_up(n, exponent, mantissa, excess)
+  proof rescale(mantissa / 2, exponent + excess, 1)
   if mantissa == 1 << bits { return in_range(mantissa / 2, exponent + excess + 1) }
   in_range(mantissa, exponent + excess)
 }
 
 // An exponent that's out of range moves up, which keeps the bound true.
 fn in_range(mantissa: Mantissa, exponent: i128) -> Radius {
+  claim reaches(result, amount(mantissa, exponent))
+  claim (result is :infinite) == (exponent > max_scale)
+
+  proof pow2_grows(exponent - lowest_exponent, max(exponent, -max_scale) - lowest_exponent)
   if exponent > max_scale { return :infinite }
   :finite(mantissa, Int(max(exponent, -max_scale)))
 }
@@ -34,11 +46,17 @@ fn in_range(mantissa: Mantissa, exponent: i128) -> Radius {
 // Returns n / 2^count, rounded up.
 fn shift_right_up(n: Int, count: Int) -> Int {
   require n > 0, count >= 0
+  claim (result - 1) * pow2(count) < n <= result * pow2(count)
 
+  proof pow2_is_shift(count)
+  proof pow2_grows(min(count, 63), count)
+  proof pow2_is_shift(63)
   if count >= 63 { 1 } else { ((n - 1) >> count) + 1 }
 }
 
-pub fn Radius.power_of_two(power: Int) -> Radius { at_least(1, power) }
+pub fn Radius.power_of_two(power: Int) -> Radius {
+  in_range(1 << (bits - 1), i128(power) - (bits - 1))
+}
 
 // Returns a Radius of at least |x|.
 pub fn Radius.covering(x: Float) -> Radius {
@@ -61,23 +79,35 @@ pub fn Radius.to_float(self) -> Float? {
 }
 
 pub fn Radius.add(self, other: Radius) -> Radius {
+  claim if self is :infinite or other is :infinite { result is :infinite }
+  claim reaches(result, size_of(self) + size_of(other))
+
   match (self, other) {
     (:infinite, _) | (_, :infinite) => :infinite
     (:zero, _) => other
     (_, :zero) => self
     (:finite(a, a_exponent), :finite(b, b_exponent)) => {
       exponent = max(a_exponent, b_exponent)
-      sum = shift_right_up(a, exponent - a_exponent) + shift_right_up(b, exponent - b_exponent)
-      at_least(sum, exponent)
+      x = shift_right_up(a, exponent - a_exponent)
+      y = shift_right_up(b, exponent - b_exponent)
+      proof rounded_up(a, a_exponent, x, exponent - a_exponent)
+      proof rounded_up(b, b_exponent, y, exponent - b_exponent)
+      at_least(x + y, exponent)
     }
   }
 }
 
 pub fn Radius.mul(self, other: Radius) -> Radius {
+  claim if self is :infinite or other is :infinite { result is :infinite }
+  claim result is :infinite or size_of(result) * amount(1, 0) >= size_of(self) * size_of(other)
+
   match (self, other) {
     (:infinite, _) | (_, :infinite) => :infinite
     (:zero, _) | (_, :zero) => :zero
-    (:finite(a, a_exponent), :finite(b, b_exponent)) => at_least(a * b, a_exponent + b_exponent)
+    (:finite(a, a_exponent), :finite(b, b_exponent)) => {
+      proof multiplied(a, a_exponent, b, b_exponent)
+      at_least(a * b, a_exponent + b_exponent)
+    }
   }
 }
 
@@ -88,21 +118,93 @@ pub fn Radius.shift(self, power: Int) -> Radius {
 }
 
 pub fn Radius.sqrt(self) -> Radius {
+  claim (result is :infinite) == (self is :infinite)
+  claim result is :infinite or size_of(result) * size_of(result) >= size_of(self) * amount(1, 0)
+
   :finite(mantissa, exponent) = self else return self
   half = exponent.floor_div(2) - 15
-  at_least((mantissa << (exponent - 2 * half)).isqrt() + 1, half)
+  square = mantissa << (exponent - 2 * half)
+  root = square.isqrt() + 1
+  proof rescale(mantissa, 2 * half, exponent - 2 * half)
+  proof multiplied(root, half, root, half)
+  prove amount(root * root, 2 * half) >= amount(square, 2 * half)
+  prove amount(root, half) * amount(root, half) >= size_of(self) * amount(1, 0)
+  at_least(root, half)
 }
 
 // Returns at least 1 / |x| for every x that's within this radius of the center. It's infinite if x
 // may be zero, or too near zero for a Radius to tell.
 pub fn Radius.largest_reciprocal(self, center: Float) -> Radius {
-  unit = center.scale() - bits
+  @reciprocal_of_gap(leading_bits(center), center.scale() - bits)
+}
+
+// Returns at least 1 / (n × 2^unit - self), or :infinite unless that gap is positive.
+fn Radius.reciprocal_of_gap(self, n: Int, unit: Int) -> Radius {
+  require 0 <= n < 1 << bits, -2 * max_scale <= unit <= max_scale
+  claim if self is :infinite { result is :infinite }
+  claim result is :infinite
+    or size_of(result) * (amount(n, unit) - size_of(self)) >= amount(1, 0) * amount(1, 0)
+
   reach = match self {
     :zero => 0
-    :finite(mantissa, exponent) if exponent <= unit => shift_right_up(mantissa, unit - exponent)
+    :finite(mantissa, exponent) if exponent <= unit => {
+      proof rounded_up(
+        mantissa,
+        exponent,
+        shift_right_up(mantissa, unit - exponent),
+        unit - exponent,
+      )
+      shift_right_up(mantissa, unit - exponent)
+    }
     :finite(_, _) | :infinite => return :infinite
   }
 
-  gap = leading_bits(center) - reach
-  if gap <= 0 { :infinite } else { at_least((1 << 62).ceil_div(gap), -62 - unit) }
+  gap = n - reach
+  if gap <= 0 { return :infinite }
+  reciprocal = (1 << 62).ceil_div(gap)
+  proof multiplied(reciprocal, -62 - unit, gap, unit)
+  proof rescale(1, -62, 62)
+  prove amount(reciprocal * gap, -62) >= amount(1, 0)
+  prove amount(n, unit) - size_of(self) >= amount(gap, unit)
+  prove amount(reciprocal, -62 - unit) * amount(gap, unit) >= amount(1, 0) * amount(1, 0)
+  at_least(reciprocal, -62 - unit)
+}
+
+// The claims count in units of 2^lowest_exponent. That's so small that every Radius, and every
+// product of two, is a whole number of them. The number 1 is amount(1, 0).
+const lowest_exponent = -4 * max_scale
+
+spec fn amount(n: Int, exponent: Int) -> Int { n * pow2(exponent - lowest_exponent) }
+
+spec fn size_of(radius: Radius) -> Int {
+  if radius is :finite(m, e) { amount(m, e) } else { 0 }
+}
+
+spec fn reaches(radius: Radius, size: Int) -> Bool {
+  radius is :infinite or size_of(radius) >= size
+}
+
+// Factors of 2 can move between a number and its exponent.
+proof fn rescale(n: Int, exponent: Int, count: Int) {
+  require exponent >= lowest_exponent, count >= 0
+  claim amount(n, exponent + count) == amount(n * pow2(count), exponent)
+  claim pow2(count) == 1 << count
+
+  pow2_of_sum(exponent - lowest_exponent, count)
+  pow2_is_shift(count)
+}
+
+proof fn rounded_up(n: Int, exponent: Int, shifted: Int, count: Int) {
+  require exponent >= lowest_exponent, count >= 0, n <= shifted * pow2(count)
+  claim amount(shifted, exponent + count) >= amount(n, exponent)
+
+  rescale(shifted, exponent, count)
+}
+
+proof fn multiplied(a: Int, e: Int, b: Int, f: Int) {
+  require e >= lowest_exponent, f >= lowest_exponent, e + f >= lowest_exponent
+  claim amount(a, e) * amount(b, f) == amount(a * b, e + f) * amount(1, 0)
+
+  pow2_of_sum(e - lowest_exponent, f - lowest_exponent)
+  pow2_of_sum(e + f - lowest_exponent, -lowest_exponent)
 }

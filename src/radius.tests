@@ -1,6 +1,6 @@
 import ./exact { Exact, Sample, power, value_of, whole }
 
-fn size_of(radius: Radius) -> Exact { value_of(radius.to_float() else panic("it's finite")) }
+fn exact_size(radius: Radius) -> Exact { value_of(radius.to_float() else panic("it's finite")) }
 
 // Whether the bound is no less than the exact value, and within a part in 2^27 of it.
 fn is_just_above(bound: Exact, exact: Exact) -> Bool {
@@ -9,15 +9,15 @@ fn is_just_above(bound: Exact, exact: Exact) -> Bool {
 
 test "a radius is just above the exact answer" (a: Mantissa, b: Mantissa, e: i8, f: i8) {
   (first, second) = (Radius.finite(a, e), Radius.finite(b, f))
-  (x, y) = (size_of(first), size_of(second))
-  expect is_just_above(size_of(first.add(second)), x.add(y))
-  expect is_just_above(size_of(first.mul(second)), x.mul(y))
-  expect is_just_above(size_of(first.sqrt()).mul(size_of(first.sqrt())), x)
-  expect size_of(first.shift(f)).equals(x.mul(power(2, f)))
+  (x, y) = (exact_size(first), exact_size(second))
+  expect is_just_above(exact_size(first.add(second)), x.add(y))
+  expect is_just_above(exact_size(first.mul(second)), x.mul(y))
+  expect is_just_above(exact_size(first.sqrt()).mul(exact_size(first.sqrt())), x)
+  expect exact_size(first.shift(f)).equals(x.mul(power(2, f)))
 }
 
 test "a radius covers a float" (sample: Sample) {
-  expect is_just_above(size_of(Radius.covering(sample.float())), value_of(sample.float()).abs())
+  expect is_just_above(exact_size(Radius.covering(sample.float())), value_of(sample.float()).abs())
 }
 
 test "the largest reciprocal is at least that of the nearer end" (
@@ -27,13 +27,13 @@ test "the largest reciprocal is at least that of the nearer end" (
 ) {
   center = sample.float()
   radius = Radius.finite(mantissa, center.scale() - bits + 1 - Int(below % 40))
-  nearest = value_of(center).abs().sub(size_of(radius))
+  nearest = value_of(center).abs().sub(exact_size(radius))
   reciprocal = radius.largest_reciprocal(center)
   if reciprocal is :infinite {
-    expect nearest.compare(size_of(radius).mul(power(2, -28))) < 0
+    expect nearest.compare(exact_size(radius).mul(power(2, -28))) < 0
   } else {
-    expect size_of(reciprocal).mul(nearest).compare(whole(1)) >= 0
-    expect below % 40 < 3 or is_just_above(size_of(reciprocal).mul(nearest), whole(1))
+    expect exact_size(reciprocal).mul(nearest).compare(whole(1)) >= 0
+    expect below % 40 < 3 or is_just_above(exact_size(reciprocal).mul(nearest), whole(1))
   }
 }
 
