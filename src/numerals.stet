@@ -45,6 +45,8 @@ fn splitting_powers(count: Int) -> List<Natural> {
 
 // Writes exactly count digits.
 fn write_padded(edit out: Text, n: Natural, count: Int, powers: [Natural]) {
+  decreases powers.size
+
   power = powers.last() else return write_short(edit out, copy n.limbs, count)
   smaller = powers[..powers.size - 1]
   low_count = short_digits << smaller.size
@@ -70,6 +72,8 @@ fn write_short(edit out: Text, take rest: List<u64>, count: Int) {
 }
 
 fn read_digits(digits: [u8], powers: [Natural]) -> Natural {
+  decreases powers.size
+
   power = powers.last() else return read_short(digits)
   smaller = powers[..powers.size - 1]
   split = digits.size - (short_digits << smaller.size)

@@ -65,8 +65,10 @@ fn square_by_rows(edit out: [u64], a: [u64]) {
   }
 }
 
+// allow(deep-input): The longer number halves every other call, so the depth is logarithmic.
 fn multiply_with(edit out: [u64], a: [u64], b: [u64], edit scratch: [u64]) {
   require out.size == a.size + b.size
+  decreases (out.size, 1 + Int(a.size < b.size))
 
   if a.size < b.size { return multiply_with(edit out, b, a, edit scratch) }
   if b.size < karatsuba_size { return multiply_by_rows(edit out, a, b) }
@@ -86,7 +88,8 @@ fn multiply_with(edit out: [u64], a: [u64], b: [u64], edit scratch: [u64]) {
 
 // Multiplies each half of a by the whole of b, which is too short to split in the same place.
 fn multiply_lopsided(edit out: [u64], a: [u64], b: [u64], edit scratch: [u64]) {
-  require out.size == a.size + b.size
+  require out.size == a.size + b.size, a.size >= 2
+  decreases (out.size, 0)
 
   half = a.size.ceil_div(2)
   upper_size = out.size - half
@@ -98,6 +101,7 @@ fn multiply_lopsided(edit out: [u64], a: [u64], b: [u64], edit scratch: [u64]) {
 
 fn square_with(edit out: [u64], a: [u64], edit scratch: [u64]) {
   require out.size == 2 * a.size
+  decreases a.size
 
   if a.size < karatsuba_square_size { return square_by_rows(edit out, a) }
 

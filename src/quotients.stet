@@ -9,9 +9,11 @@ const recursive_size = 64
 
 // Divides rest by the divisor, and leaves the remainder in rest. The divisor's top bit has to be
 // set, and the quotient has to fit.
+// allow(deep-input): The sizes halve every few calls, so the depth is logarithmic.
 pub fn divide(edit quotient: [u64], edit rest: [u64], divisor: [u64]) {
   require rest.size == quotient.size + divisor.size
   require divisor.size > 0, divisor[divisor.size - 1] >= 1 << 63
+  decreases (rest.size, 1)
 
   if min(quotient.size, divisor.size) < recursive_size {
     divide_by_steps(edit quotient, edit rest, divisor)
@@ -67,6 +69,7 @@ fn estimate_digit(flipped: [u64], divisor: [u64]) -> u64 {
 // at most 2 too large, which the divisor's other limbs then correct.
 fn divide_by_top(edit quotient: [u64], edit rest: [u64], divisor: [u64]) {
   require rest.size == quotient.size + divisor.size, quotient.size < divisor.size
+  decreases (rest.size, 0)
 
   skipped = divisor.size - quotient.size
   top = divisor[skipped..]

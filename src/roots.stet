@@ -10,6 +10,7 @@ import ./quotients
 pub fn square_root(edit root: [u64], edit rest: [u64], edit scratch: [u64]) {
   require root.size > 0, rest.size == 2 * root.size, scratch.size >= root.size
   require rest[rest.size - 1] >= 1 << 62
+  decreases root.size
 
   if root.size == 1 {
     root[0] = root_of_two_limbs(rest[1], rest[0])
