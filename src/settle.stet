@@ -40,13 +40,16 @@ pub fn to_digits<E>(
   settle(scientific.bits_for(digits), width_limit, enclose, end => end.to_decimal(digits, rounding))
 }
 
-fn settle<T: Owned + Equal, E>(
+fn settle<T: Owned + Equal + Copy, E>(
   precision: Precision,
   width_limit: Precision?,
   enclose: fn(Precision) -> Ball fails E | MathError,
   round: fn(Float) -> T fails MathError,
 ) -> T {
-  claim if fails Unsettled { width: last, .. } and width_limit is some(given) { last == given }
+  claim if succeeds { last agreed<T> returned some(answer) and answer == result }
+  claim if fails Unsettled { width: reached, .. } and width_limit is some(given) {
+    reached == given
+  }
 
   limit = width_limit else default_width_limit(precision)
   var width: Precision = min(precision + guard_bits, limit)
@@ -69,7 +72,7 @@ fn settle<T: Owned + Equal, E>(
 // Only a value that's exactly on a rounding boundary, or a vast cancellation, gets this far.
 fn default_width_limit(precision: Precision) -> Precision { 4 * precision + 16_384 }
 
-fn agreed<T: Owned + Equal>(ends: Interval, round: fn(Float) -> T fails MathError) -> T? {
+fn agreed<T: Owned + Equal + Copy>(ends: Interval, round: fn(Float) -> T fails MathError) -> T? {
   claim if succeeds {
     (result is not none) == (round(ends.low) == round(ends.high))
   }
