@@ -12,3 +12,15 @@
 5. An inductance is that of the coil I described: 0.1 m means exactly a tenth of a metre.
 6. A question with no finite answer, such as 1/0 or the coupling of a loop with itself, is refused and never given a number.
 7. A table of a few hundred inductances, each to a thousand digits, takes seconds.
+
+## Other rules that a user would notice
+- There are no infinities, no NaN and no negative zero. What would give one fails with a `MathError`.
+- A Float's binary exponent stays within ±2^60. A step that would leave that range fails with `:exponent_out_of_range`, even if it's only on the way to an answer that fits.
+- Dividing by a ball that may hold zero, or applying a function to one that may be outside its domain, gives an unbounded ball and not a failure, so that a greater width can be tried. If none helps, `Unsettled` holds that unbounded ball.
+- The width limit is on the width that a calculation is given. A logarithm works with more bits inside, up to about twice as many next to 1.
+- A value that's exactly on a rounding boundary, such as zero, settles only if its bound is exact. ln 1, E(1) and inductances that cancel by symmetry are exact.
+- Decimal text is an optional sign, digits with an optional point, and an optional exponent, with no spaces. Results print as `-1.50e-7` with all their digits, and zero prints as `0`.
+- Decimal conversion of a Float always settles, so it has no width limit.
+- `Fraction.parse` is exact, so its time and memory grow with the exponent's value. `Float.parse` takes any exponent in range at once.
+- Every radius has to be positive. Mutual inductance refuses loops that coincide. Self-inductance refuses wires that overlap, though they may touch, and a wire whose radius isn't less than its loop's. A loop with no turns is checked like any other.
+- A coil with no loops has an inductance of 0.

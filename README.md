@@ -1,2 +1,90 @@
 # coilfloat
-Binary floats of any precision, and coil inductances whose every digit can be trusted. SPEC.md describes it, and NOTES.md has its rules.
+Binary floats of any precision, and coil inductances whose every digit can be trusted. It has its own long integers, arithmetic, square roots, pi, logarithms, complete elliptic integrals and decimal conversion. A calculation carries an error bound, and is repeated at greater width until both ends of the bound round alike.
+
+Add it to a Stet program with `stet add PATH/TO/THIS/FOLDER lab/coilfloat`.
+
+## Inductances
+```stet
+import lab/coilfloat { Fraction, Loop, Winding, Wire }
+
+fn main() {
+  // Lengths are exact fractions of a metre, and inductances are in henries.
+  near = Loop { radius: Fraction.parse("0.25"), position: Fraction.parse("0") }
+  far = Loop { radius: Fraction.parse("0.2"), position: Fraction.parse("0.1") }
+  mutual = coilfloat.mutual_inductance([near], [far])
+  Console.print("{mutual.to_digits(30)}")  // 2.48787359042189326227398867540e-7
+
+  (radius, pitch) = (Fraction.parse("0.02"), Fraction.parse("0.001"))
+  loops = Winding { radius, pitch, turns_per_layer: 4, layers: 2 }.loops()
+  coil = coilfloat.self_inductance(loops, Wire { radius: Fraction.parse("0.0005") })
+  Console.print("{coil.to_digits(20)}")  // 4.6656416116632885690e-6
+}
+```
+The digits are those of a model. Loops act on each other as filaments, by Maxwell's formula. A loop's own inductance is that of a thin ring of wire, μ0 a (ln(8a/r) − 7/4), or with 2 for 7/4 if the wire has `current: :surface`. μ0 is exactly 4π × 10⁻⁷ H/m. A loop may have several `turns`, and negative ones are wound the other way.
+
+## Floats, and calculations of your own
+```stet
+import lab/coilfloat { Ball, Float, Unsettled }
+
+fn main() {
+  // A Float is exact. Each operation is told how many bits to keep, and rounds once.
+  third = Float.from_int(1).div(Float.parse("3", 53), 100, :floor)
+  Console.print("{third.to_decimal(35)}")  // 3.3333333333333333333333333333307038e-1
+  Console.print("{coilfloat.ln(Float.from_int(2), 100).to_decimal(20)}")  // 6.9314718055994530942e-1
+
+  // A Ball has an error bound. Write a formula for any width, and the width is found for you.
+  ln_pi = coilfloat.to_digits(25, width => Ball.pi(width).ln(width))
+  Console.print("{ln_pi}")  // 1.144729885849400174143427e0
+
+  // No width can show that π - π is exactly 0, so this fails, and gives the bound.
+  _ = coilfloat.to_digits(10, width_limit: 256, width => {
+    Ball.pi(width).sub(Ball.pi(width), width)
+  }) catch Unsettled(unsettled) {
+    if unsettled.bound.ends(10) is some(ends) {
+      Console.print("{ends.low.to_decimal(2, :floor)} to {ends.high.to_decimal(2, :ceiling)}")
+    }
+  }
+}
+```
+| For | Use |
+|-|-|
+| Making a Float | `Float.from_int`, `from_f64`, `from_parts`, `parse` |
+| Arithmetic that's rounded once | A Float's `add`, `sub`, `mul`, `div`, `sqrt`, `round`, `to_decimal` |
+| Correctly rounded functions | `pi`, `ln`, `elliptic_k`, `elliptic_e`. The last two take m, which is k² |
+| The same with error bounds | A Ball's methods of those names, and then `to_digits` or `to_bits` |
+| A solver's own inputs, exactly | `Float.from_f64`, and then `Fraction.from_float` |
+| An inductance | Its `to_digits`, its `to_bits`, or its `bound(width)` for use in a formula |
+
+Rounding is `:half_even` unless you pass another `Round`. The `width_limit` is in bits, and by default is 16,384 more than four times the bits that you asked for.
+
+## The demo
+    stet build demo/main.stet -o tmp/table
+    tmp/table       # 300 inductances, each to 1000 digits
+    tmp/table 17    # the same, to 17
+
+The table has pairs of loops, solenoids of up to 800 turns, and pickup coils. These times are for one core of a recent Xeon.
+
+| Job | Time |
+|-|-|
+| The demo's table | 3 s |
+| Two loops, to 1000 digits | 0.2 ms |
+| 20 layers of 50 turns, to 1000 digits | 1 s |
+| 50 layers of 100 turns, to 1000 digits | 13 s |
+| Pi, to a million digits | 7 s |
+
+Multiplication is Karatsuba's, and division and roots are recursions on it. Every pair of a coil's loops is visited, but pairs with the same spacing share one elliptic integral.
+
+## What's proved, and what's tested
+Proved, for every input:
+- Each rounding mode picks the neighbor that it should, given the sign and the bits that were cut off. Finding those bits is only tested.
+- The sum, product and square root of error radii are never rounded down. That they aren't much too large is only tested.
+- The loop that widens returns an answer only if both ends of a bound rounded to it. If it gives up, it has reached the limit that you gave, and it never asks for a width beyond that. Finding the ends and rounding them is only tested.
+
+Only tested:
+- Long integers agree with Stet's `big`, which the package itself doesn't use.
+- Arithmetic, roots and decimal conversion agree with exact fractions rounded once, in all seven modes.
+- The true value lies within the bound. That's tried against exact fractions, power series and mpmath, at widths from 1 bit up, and where terms cancel. The comments derive or cite each error formula, and the prover hasn't checked them.
+- All 300,000 digits of the demo's table agree with mpmath, which uses the textbook formulas. tests/reference/make.py writes those values.
+- What has no finite answer is refused.
+
+Indexes and integer overflow that the compiler can't prove safe are checked at run time.

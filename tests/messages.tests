@@ -1,0 +1,10 @@
+// What a user reads when a call fails.
+
+import coilfloat { Ball, CoilError, MathError, NotANumber, Unsettled }
+
+expect "{MathError.division_by_zero}" == "division by zero"
+expect "{NotANumber { text: "1,5" }}" == "not a decimal number: 1,5"
+expect "{CoilError.wires_overlap(2, 7)}" == "the wires of loops 2 and 7 overlap"
+
+expect "{Unsettled { bound: Ball.unbounded(), width: 99 }}"
+  == "rounding is still unsettled at the width limit of 99 bits"
