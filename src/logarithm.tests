@@ -39,3 +39,9 @@ test "ln 1 is exactly 0, and x has to be positive" {
   expect Ball.from_int(each(0, -1)).ln(50) fails :outside_domain
   expect Ball.around(Float.from_int(1), Float.from_int(2)).ln(50).error() is none
 }
+
+// In use, s is so large that rounding errors would hide a wrong bound on the estimate's own error.
+test "the estimate's error is covered when s is small" (n: u32) {
+  s = Float.from_int(8 + Int(n))
+  expect holds(ln_of_large(s, Ball.pi(300), 300), series.ln(value_of(s)))
+}
