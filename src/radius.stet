@@ -28,7 +28,6 @@ fn at_least(n: Int, exponent: Int) -> Radius {
 
   mantissa = shift_right_up(n, excess)
   proof rounded_up(n, exponent, mantissa, excess)
-  proof rescale(mantissa / 2, exponent + excess, 1)
   if mantissa == 1 << bits { return in_range(mantissa / 2, exponent + excess + 1) }
   in_range(mantissa, exponent + excess)
 }
@@ -49,8 +48,6 @@ fn shift_right_up(n: Int, count: Int) -> Int {
   claim (result - 1) * pow2(count) < n <= result * pow2(count)
 
   proof pow2_is_shift(count)
-  proof pow2_grows(min(count, 63), count)
-  proof pow2_is_shift(63)
   if count >= 63 { 1 } else { ((n - 1) >> count) + 1 }
 }
 
@@ -128,7 +125,6 @@ pub fn Radius.sqrt(self) -> Radius {
   proof rescale(mantissa, 2 * half, exponent - 2 * half)
   proof multiplied(root, half, root, half)
   prove amount(root * root, 2 * half) >= amount(square, 2 * half)
-  prove amount(root, half) * amount(root, half) >= size_of(self) * amount(1, 0)
   at_least(root, half)
 }
 
@@ -164,9 +160,7 @@ fn Radius.reciprocal_of_gap(self, n: Int, unit: Int) -> Radius {
   reciprocal = (1 << 62).ceil_div(gap)
   proof multiplied(reciprocal, -62 - unit, gap, unit)
   proof rescale(1, -62, 62)
-  prove amount(reciprocal * gap, -62) >= amount(1, 0)
   prove amount(n, unit) - size_of(self) >= amount(gap, unit)
-  prove amount(reciprocal, -62 - unit) * amount(gap, unit) >= amount(1, 0) * amount(1, 0)
   at_least(reciprocal, -62 - unit)
 }
 

@@ -54,6 +54,7 @@ fn settle<T: Owned + Equal + Copy, E>(
   limit = width_limit else default_width_limit(precision)
   var width: Precision = min(precision + guard_bits, limit)
   loop {
+    // This is the proof that `enclose` is never given a width beyond the limit.
     invariant width <= limit
     decreases limit - width
 
