@@ -1,5 +1,6 @@
-// The parts of the reference table, as an ordinary caller would write them. Those after `measured_17`
-// aren't in the table. They're tiny or unusual, and show whether tuning has left such input behind.
+// The parts of the reference table, as an ordinary caller would write them. Those after
+// `measured_17` aren't in the table. They're tiny or unusual, and show whether tuning has left such
+// input behind.
 
 import coilfloat { Ball, Float, Fraction, Loop, Winding, Wire, mutual_inductance, self_inductance }
 import random
@@ -114,4 +115,6 @@ fn values(digits: Int, function: fn(Ball, Int) -> Ball fails coilfloat.MathError
 
 fn just_below_one(x: Ball) -> Ball { Ball.from_int(1).sub(Ball.exact(x.center).shift(-200), 1000) }
 
-fn exactly(x: F64) -> Fraction { Fraction.from_float(Float.from_f64(x) else panic("it's finite")) }
+fn exactly(x: F64) -> Fraction {
+  Fraction.from_float(Float.from_f64(x) else panic("it's finite"))
+}

@@ -40,9 +40,18 @@ test "long products agree with lib/big" (seed: u32) {
   expect to_big(a.square()) == to_big(a).mul(to_big(a))
 }
 
+test "products that are long enough to split agree with lib/big" {
+  var rng = random.new(7)
+  for (size, other_size) in [(192, 192), (321, 200), (385, 193), (400, 199), (650, 641)] {
+    (a, b) = (long_natural(edit rng, size), long_natural(edit rng, other_size))
+    expect to_big(a.mul(b)) == to_big(a).mul(to_big(b))
+    expect to_big(a.square()) == to_big(a).mul(to_big(a))
+  }
+}
+
 test "the largest numbers of each size multiply without losing a carry" {
   one = Natural.from_u64(1)
-  for size in 1..=100 {
+  for size in List.filled_by(100, i => i + 1) + [383, 384, 385] {
     a = one.shift_left(64 * size).distance(one)
     for other_size in [size / 2, size / 2 + 1, size / 2 + 2, size] {
       b = one.shift_left(64 * other_size).distance(one)

@@ -1,17 +1,22 @@
-// Multiplication of limbs: row by row for short numbers, and by Karatsuba's method for long ones.
+// Multiplication of limbs: row by row for short numbers, in vectors of digits for longer ones, and
+// by Karatsuba's method for the longest.
 
+import ./digits { Factors }
 import ./limbs
 
 // The sizes, in limbs, from which Karatsuba's method was measured to be the faster.
-const karatsuba_size = 28
-const karatsuba_square_size = 48
+const karatsuba_size = 192
+const karatsuba_square_size = 320
+
+// Vectors repay the conversion to digits once the shorter number has this many limbs.
+const vector_size = 16
 
 // Sets out to a × b.
 pub fn multiply(edit out: [u64], a: [u64], b: [u64]) {
   require out.size == a.size + b.size
 
   (long, short) = if a.size >= b.size { (a, b) } else { (b, a) }
-  if short.size < karatsuba_size { return multiply_by_rows(edit out, long, short) }
+  if short.size < karatsuba_size { return multiply_directly(edit out, long, short) }
   var scratch = scratch_for(long.size)
   multiply_with(edit out, long, short, edit scratch)
 }
@@ -20,7 +25,7 @@ pub fn multiply(edit out: [u64], a: [u64], b: [u64]) {
 pub fn square(edit out: [u64], a: [u64]) {
   require out.size == 2 * a.size
 
-  if a.size < karatsuba_square_size { return square_by_rows(edit out, a) }
+  if a.size < karatsuba_square_size { return square_directly(edit out, a) }
   var scratch = scratch_for(a.size)
   square_with(edit out, a, edit scratch)
 }
@@ -34,6 +39,22 @@ fn scratch_for(size: Size) -> List<u64> {
   }
 
   List.filled(total, u64(0))
+}
+
+fn multiply_directly(edit out: [u64], long: [u64], short: [u64]) {
+  require out.size == long.size + short.size
+
+  if short.size < vector_size { return multiply_by_rows(edit out, long, short) }
+  (x, y) = (digits.from_limbs(short), digits.from_limbs(long))
+  digits.to_limbs(edit out, digits.product(Factors.of(x), Factors.of(y), x.size + y.size))
+}
+
+fn square_directly(edit out: [u64], a: [u64]) {
+  require out.size == 2 * a.size
+
+  if a.size < vector_size { return square_by_rows(edit out, a) }
+  x = digits.from_limbs(a)
+  digits.to_limbs(edit out, digits.square(Factors.of(x), 2 * x.size))
 }
 
 fn multiply_by_rows(edit out: [u64], a: [u64], b: [u64]) {
@@ -71,7 +92,7 @@ fn multiply_with(edit out: [u64], a: [u64], b: [u64], edit scratch: [u64]) {
   decreases (out.size, 1 + Int(a.size < b.size))
 
   if a.size < b.size { return multiply_with(edit out, b, a, edit scratch) }
-  if b.size < karatsuba_size { return multiply_by_rows(edit out, a, b) }
+  if b.size < karatsuba_size { return multiply_directly(edit out, a, b) }
 
   half = a.size.ceil_div(2)
   if b.size <= half { return multiply_lopsided(edit out, a, b, edit scratch) }
@@ -87,6 +108,7 @@ fn multiply_with(edit out: [u64], a: [u64], b: [u64], edit scratch: [u64]) {
 }
 
 // Multiplies each half of a by the whole of b, which is too short to split in the same place.
+// allow(deep-input): This is a step of `multiply_with`.
 fn multiply_lopsided(edit out: [u64], a: [u64], b: [u64], edit scratch: [u64]) {
   require out.size == a.size + b.size, a.size >= 2
   decreases (out.size, 0)
@@ -103,7 +125,7 @@ fn square_with(edit out: [u64], a: [u64], edit scratch: [u64]) {
   require out.size == 2 * a.size
   decreases a.size
 
-  if a.size < karatsuba_square_size { return square_by_rows(edit out, a) }
+  if a.size < karatsuba_square_size { return square_directly(edit out, a) }
 
   half = a.size.ceil_div(2)
   whole = 2 * half
