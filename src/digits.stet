@@ -5,6 +5,7 @@
 // columns are its digits.
 
 import ./columns { Sums, block, digit_bits, max_factor, radix }
+import ./limbs
 
 // Factors have this many zeros on each side, so that a block's window can hang over either end.
 pub const margin = block
@@ -85,20 +86,20 @@ pub simd fn square(x: Factors, size: Size) -> List<Int> {
 const digit_mask: u64 = radix - 1
 
 // Returns how many digits hold any number of this many limbs, with room for a sign.
-pub fn size_for(limbs: Size) -> Size { 4 * limbs.ceil_div(3) + 1 }
+pub fn size_for(count: Size) -> Size { 4 * count.ceil_div(3) + 1 }
 
 // Three limbs make four digits. They come with the lowest first, and digits with the highest.
-pub fn from_limbs(limbs: [u64]) -> List<Int> {
-  var digits = List.filled(size_for(limbs.size), 0)
-  whole = limbs.size / 3
+pub fn from_limbs(number: [u64]) -> List<Int> {
+  var digits = List.filled(size_for(number.size), 0)
+  whole = number.size / 3
   for group in 0..whole {
-    three = limbs[3 * group..3 * group + 3]
+    three = number[3 * group..3 * group + 3]
     end = digits.size - 4 * group
     split(edit digits[end - 4..end], three[0], three[1], three[2])
   }
 
-  if limbs.size > 3 * whole {
-    split(edit digits[1..5], limbs[3 * whole], limbs.get(3 * whole + 1) else 0, 0)
+  if number.size > 3 * whole {
+    split(edit digits[1..5], number[3 * whole], number.get(3 * whole + 1) else 0, 0)
   }
 
   digits
@@ -115,19 +116,32 @@ inline fn split(edit four: [Int], low: u64, middle: u64, high: u64) {
 
 // Sets out to the number's lowest limbs, in two's complement.
 pub fn to_limbs(edit out: [u64], digits: [Int]) {
-  require digits.size >= 4 * out.size.ceil_div(3)
-
   var carry = 0
-  whole = out.size / 3
+  whole = min(out.size / 3, digits.size / 4)
   for group in 0..whole {
     end = digits.size - 4 * group
     out[3 * group..3 * group + 3].copy_from(join(digits[end - 4..end], edit carry))
   }
 
-  if out.size > 3 * whole {
-    end = digits.size - 4 * whole
-    out[3 * whole..].copy_from(join(digits[end - 4..end], edit carry)[..out.size - 3 * whole])
+  for at in 3 * whole..out.size by 3 {
+    var four = [0; 4]
+    left = digits.first_items(max(digits.size - at / 3 * 4, 0)).last_items(4)
+    four[4 - left.size..].copy_from(left)
+    count = min(out.size - at, 3)
+    out[at..at + count].copy_from(join(four, edit carry)[..count])
   }
+}
+
+// Sets out to the number's magnitude, which has to leave its top bit clear. Returns whether the
+// number is negative.
+pub fn to_magnitude(edit out: [u64], digits: [Int]) -> Bool {
+  require out.size > 0
+
+  to_limbs(edit out, digits)
+  if out[out.size - 1] >> 63 == 0 { return false }
+  limbs.complement(edit out)
+  _ = limbs.increment(edit out)
+  true
 }
 
 inline fn join(four: [Int], edit carry: Int) -> [u64; 3] {

@@ -50,6 +50,13 @@ internal fn Natural.top_bits(self) -> u64 {
   (top << zeros) | (@limbs[@limbs.size - 2] >> (64 - zeros))
 }
 
+// Returns the 64 bits that start at this position, with zeros beyond either end.
+internal inline fn Natural.bits_from(self, position: Int) -> u64 {
+  (index, offset) = (position >> 6, position & 63)
+  (low, high) = (@limbs.get(index) else 0, @limbs.get(index + 1) else 0)
+  (low >> offset) | ((high <<% 1) <<% (63 - offset))
+}
+
 // Returns -1, 0 or 1 as this number is less than, equal to or greater than the other.
 pub fn Natural.compare(self, other: Natural) -> Int {
   if @limbs.size != other.limbs.size { return (@limbs.size - other.limbs.size).sign() }
