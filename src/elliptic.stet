@@ -2,8 +2,17 @@
 
 part of ball
 
-// The Gauss-Legendre formula, which is Legendre's relation at m = 1/2.
+// Constants are worked out to this many bits, and a few more, when the package is built.
+const stored_width = 8192
+
+const stored_pi: Ball = gauss_legendre(stored_width + 64) catch _ { panic("pi is in range") }
+
 pub fn Ball.pi(width: Precision) -> Ball fails MathError {
+  if width <= stored_width { stored_pi.round(width) } else { gauss_legendre(width) }
+}
+
+// The Gauss-Legendre formula, which is Legendre's relation at m = 1/2.
+fn gauss_legendre(width: Precision) -> Ball {
   (one, half) = (Ball.from_int(1), Ball.from_int(1).shift(-1))
   limits = agm.converge(one, half, half, width)
   limits.mean.square(width).shift(2).div(one.sub(limits.sum.shift(2), width), width)

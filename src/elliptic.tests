@@ -40,3 +40,10 @@ test "m has to be below 1, though E(1) is 1" {
   expect one.elliptic_e(50) == one
   expect near_one.elliptic_k(50).error() is none and near_one.elliptic_e(50).error() is none
 }
+
+test "the stored pi agrees with one that's worked out, on each side of its width" {
+  truth = value_of(Ball.pi(8400).center)
+  for width in [8191, 8192, 8193] {
+    expect holds(Ball.pi(width), truth) and is_good_to(Ball.pi(width), width - 12)
+  }
+}
