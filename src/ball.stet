@@ -5,6 +5,7 @@ part elliptic, logarithm
 
 import ./agm
 import ./errors { MathError }
+import ./fixed_agm { Mean }
 import ./float { Float, Precision }
 import ./radius { Radius }
 import ./unrounded { Unrounded }
@@ -30,7 +31,7 @@ pub fn Ball.around(take center: Float, error: Float) -> Ball {
 pub fn Ball.unbounded() -> Ball { Ball { center: Float.zero(), radius: :infinite } }
 
 // Rounds an answer to make the center, and adds the rounding error to the radius.
-fn Ball.rounded(take answer: Unrounded, radius: Radius, width: Precision) -> Ball {
+internal fn Ball.rounded(take answer: Unrounded, radius: Radius, width: Precision) -> Ball {
   is_exact = answer.fits(width)
   center = answer.round(width, :half_even)
   error = if is_exact { Radius.zero } else { Radius.power_of_two(center.scale() - width - 1) }

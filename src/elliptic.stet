@@ -20,23 +20,44 @@ fn gauss_legendre(width: Precision) -> Ball {
 
 // K(m), the integral of 1 / sqrt(1 - m sin² θ) from 0 to π/2. It needs m < 1.
 pub fn Ball.elliptic_k(self, width: Precision) -> Ball fails MathError {
-  complement = Ball.from_int(1).sub(self, width)
+  one = Ball.from_int(1)
+  complement = one.sub(self, width + complement_bits)
   sign = complement.sign() else return Ball.unbounded()
   if sign <= 0 { fail MathError.outside_domain }
-  half_pi_over(agm.converge(Ball.from_int(1), complement, self, width).mean, width)
+  if Mean.of_squares(one.center, complement.center, width + 8) is some(mean) {
+    return mean.pi_over(width).shift(-1).for_all_of(complement)
+  }
+
+  half_pi_over(agm.converge(one, complement, self, width).mean, width)
 }
 
 // E(m), the integral of sqrt(1 - m sin² θ) from 0 to π/2. It needs m <= 1.
 pub fn Ball.elliptic_e(self, width: Precision) -> Ball fails MathError {
   one = Ball.from_int(1)
-  complement = one.sub(self, width)
+  complement = one.sub(self, width + complement_bits)
   sign = complement.sign() else return Ball.unbounded()
   if sign < 0 { fail MathError.outside_domain }
   if sign == 0 { return one }
 
+  accuracy = width + fixed_agm.most_steps(width) + 14
+  if Mean.of_squares(one.center, complement.center, accuracy) is some(mean) {
+    return mean.pi_times_rest_over(width).shift(-1).for_all_of(complement)
+  }
+
   limits = agm.converge(one, complement, self, width)
   e_over_k = one.sub(@shift(-1), width).sub(limits.sum, width)
   half_pi_over(limits.mean, width).mul(e_over_k, width)
+}
+
+// 1 - m gets this many more bits than the answer, so that rounding it costs nothing.
+const complement_bits = 8
+
+// Widens K or E from the center of 1 - m to its whole ball. Multiplying 1 - m by t changes their
+// integrands by a factor of at most sqrt(t).
+fn Ball.for_all_of(take self, complement: Ball) -> Ball {
+  relative = complement.radius.mul(complement.largest_reciprocal()).shift(-1)
+  spread = @largest().mul(relative)
+  @widen(spread)
 }
 
 fn half_pi_over(mean: Ball, width: Precision) -> Ball { Ball.pi(width).shift(-1).div(mean, width) }

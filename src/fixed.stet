@@ -17,6 +17,8 @@ import ./unrounded { Unrounded }
 // has to be within 0.6 of zero.
 pub type Fixed { digits: List<Int> } where digits.size > block
 
+type Doublings = Int where 0 <= it <= 4
+
 // With at most this many digits, a product's are below 2^59. It's also about where the quadratic
 // methods here stop being the faster.
 const max_size = 2048
@@ -59,16 +61,23 @@ pub fn Fixed.to_unrounded(self, power: Int) -> Unrounded {
   Unrounded { is_negative, mantissa: Natural.from_limbs(whole), exponent }
 }
 
-// Returns self + factor × other, exactly.
-pub simd fn Fixed.add(take self, other: Fixed, factor: i8 = 1) -> Fixed {
+// Returns self + 2^count × other, exactly.
+pub simd fn Fixed.add(take self, other: Fixed, count: Doublings = 0) -> Fixed {
   require other.digits.size == @digits.size
 
   var sum = take @digits
-  for i in 0..sum.size { sum[i] += other.digits[i] * factor }
+  for i in 0..sum.size { sum[i] += other.digits[i] << count }
   Fixed { digits: sum }
 }
 
-pub fn Fixed.sub(take self, other: Fixed) -> Fixed { @add(other, -1) }
+// Returns self - 2^count × other, exactly.
+pub simd fn Fixed.sub(take self, other: Fixed, count: Doublings = 0) -> Fixed {
+  require other.digits.size == @digits.size
+
+  var difference = take @digits
+  for i in 0..difference.size { difference[i] -= other.digits[i] << count }
+  Fixed { digits: difference }
+}
 
 // Divides by 2^count. That's out by less than 1 in the last digit, which is far less than a unit.
 pub simd fn Fixed.shift_right(self, count: Int) -> Fixed {
@@ -100,7 +109,10 @@ simd fn carried(loose: [Int]) -> Fixed {
 // Returns an n for which |self| < 2^-n. It's within 2 of the largest if this is a product.
 pub fn Fixed.leading_zeros(self) -> Int {
   first = @digits.find_where(digit => digit != 0) else return digit_bits * @digits.size
-  largest = @digits[first].abs() + (@digits.get(first + 1) else 0).abs() / radix + 1
+
+  // The digits after the next add up to less than 2^16 of it.
+  next = (@digits.get(first + 1) else 0).abs() + (1 << 16)
+  largest = @digits[first].abs() + next / radix + 1
   digit_bits * (first + 1) - u64(largest).bit_width()
 }
 

@@ -43,7 +43,7 @@ test "sums, shifts and products are within a unit" (seed: u32) {
   size = any_size(edit rng)
   a = any_fixed(edit rng, size, 1 + rng.below(2) * rng.below(30 * size))
   b = Fixed.zero(size).sub(any_fixed(edit rng, size, 5 + rng.below(2) * rng.below(30 * size)))
-  expect a.add(b, -16).exact().equals(a.exact().sub(b.exact().mul(whole(16))))
+  expect a.sub(b, 4).exact().equals(a.exact().sub(b.exact().mul(whole(16))))
   expect is_within_unit(b.shift_right(3).exact().mul(whole(8)).sub(b.exact()), size)
   expect is_within_unit(a.mul(b).exact().sub(a.exact().mul(b.exact())), size)
   expect is_within_unit(a.square().exact().sub(a.exact().mul(a.exact())), size)

@@ -8,6 +8,7 @@ import ./agm
 import ./ball { Ball }
 import ./coil { CoilError, Current, Loop, Wire }
 import ./errors { MathError }
+import ./fixed_agm { Mean }
 import ./float { Float, Precision, all_bits }
 import ./fraction
 import ./natural { Natural }
@@ -117,10 +118,22 @@ fn Spacing.nearest_squared(self) -> Float {
 // loops. Run the mean from the greatest and least distances between the loops, and K and E are
 // both multiples of π / 2 AGM. What cancels then drops out, and leaves the mean's positive sum.
 fn Spacing.linkage(self, width: Precision) -> Ball {
-  nearest_squared = Ball.exact(@nearest_squared())
-  gap = Ball.exact(@inner_radius.mul(@outer_radius, all_bits)).shift(2)
-  farthest = nearest_squared.add(gap, width).sqrt(width)
-  limits = agm.converge(farthest, nearest_squared, gap, width)
+  nearest_squared = @nearest_squared()
+  gap = @inner_radius.mul(@outer_radius, all_bits).shift(2)
+
+  // The sum is about gap² / 16 of the greater square, and fixed point needs room for its zeros.
+  // Where there are very many, the mean takes few steps, and balls are quicker.
+  zeros = 2 * max(nearest_squared.scale() - gap.scale(), 0)
+  if zeros < width + 256 {
+    accuracy = width + zeros + fixed_agm.most_steps(width) + 20
+    farthest_squared = nearest_squared.add(gap, accuracy + 128)
+    if Mean.of_squares(farthest_squared, nearest_squared, accuracy) is some(mean) {
+      return mean.sum_over(width)
+    }
+  }
+
+  (nearest, exact_gap) = (Ball.exact(nearest_squared), Ball.exact(gap))
+  limits = agm.converge(nearest.add(exact_gap, width).sqrt(width), nearest, exact_gap, width)
   limits.sum.div(limits.mean, width)
 }
 
