@@ -5,7 +5,8 @@ part elliptic, logarithm
 
 import ./agm
 import ./errors { MathError }
-import ./fixed_agm { Mean }
+import ./fixed { Fixed }
+import ./fixed_agm { Mean, Plan }
 import ./float { Float, Precision }
 import ./radius { Radius }
 import ./unrounded { Unrounded }

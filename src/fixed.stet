@@ -116,10 +116,15 @@ pub fn Fixed.leading_zeros(self) -> Int {
   digit_bits * (first + 1) - u64(largest).bit_width()
 }
 
-pub fn Fixed.mul(self, other: Fixed) -> Fixed {
+// If the product will only be multiplied by something below 2^-zeros, it can leave out that many
+// bits, and is then out by up to 2^zeros units.
+pub fn Fixed.mul(self, other: Fixed, zeros: Size = 0) -> Fixed {
   require other.digits.size == @digits.size
 
-  carried(digits.product(Factors.of(@digits), Factors.of(other.digits), @digits.size))
+  kept = max(@digits.size - zeros / digit_bits, 0)
+  var product = digits.product(Factors.of(@digits), Factors.of(other.digits), kept)
+  product.grow_to(@digits.size, 0)
+  carried(product)
 }
 
 pub fn Fixed.square(self) -> Fixed { carried(digits.square(Factors.of(@digits), @digits.size)) }

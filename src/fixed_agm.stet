@@ -60,7 +60,8 @@ pub fn Mean.of_squares(a: Float, b: Float, accuracy: Int) -> Mean? {
   Mean.of_fixed(x, y, power, plan)
 }
 
-// The larger square has to be from 1/16 to 1/4. Each may be out by 64ε, which is one more move.
+// The larger square has to be from 1/16 to 1/4. Each may be out by 16ε divided by the larger,
+// which is one more move.
 pub fn Mean.of_fixed(a: Fixed, b: Fixed, power: Int, plan: Plan) -> Mean {
   first_arithmetic = a.add(b).shift_right(1)
   var arithmetic = copy first_arithmetic, product = a.mul(b)

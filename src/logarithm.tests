@@ -1,5 +1,6 @@
 import ./ball { Ball }
 import ./exact { Sample, holds, is_good_to, value_of, whole }
+import ./fixed
 import ./float { Float, max_scale }
 import ./series
 
@@ -44,4 +45,23 @@ test "ln 1 is exactly 0, and x has to be positive" {
 test "the estimate's error is covered when s is small" (n: u32) {
   s = Float.from_int(8 + Int(n))
   expect holds(ln_of_large(s, Ball.pi(300), 300), series.ln(value_of(s)))
+}
+
+// The answer isn't rounded to anything near the accuracy, so that can't hide a wrong bound.
+test "the theta series and the mean are within their bound" (sample: Sample, spare: u8) {
+  x = sample.float().abs()
+  if x.is_zero() { return }
+  q = x.shift(-x.scale() - nome_zeros)
+  accuracy = fixed.precision_of(9) - nome_zeros - 9 - each(0, Int(spare))
+  plan = Plan.for_accuracy(accuracy, nome_zeros + 5) else panic("the width is in range")
+  expect holds(ln_of_inverse(q, plan, 1000).neg(), series.ln(value_of(q)))
+}
+
+test "it agrees with Salamin's method, on each side of the stored width" {
+  width = each(2000, stored_width - 13, stored_width - 12)
+  wider = width + 100
+  s = Float.from_int(7).sqrt(wider).shift(wider / 2)
+  bound = Ball.exact(s).ln(width)
+  expect holds(bound, value_of(ln_of_large(s, Ball.pi(wider), wider).center))
+  expect is_good_to(bound, width - 4)
 }
