@@ -51,7 +51,7 @@ inline fn Sums.add(edit self, partial: Partial) {
 pub inline fn of_product(xs: [F64], ys: [F64]) -> Sums {
   require ys.size == xs.size + block - 1, xs.size <= max_size
 
-  var sums = Sums { high: [0; block], low: [0; block] }
+  var sums = Sums.zero()
   var left: Size = xs.size
   while left > 0 {
     // Two sums take turns, since each product has to wait for the one before it.
@@ -72,6 +72,20 @@ pub inline fn of_product(xs: [F64], ys: [F64]) -> Sums {
 
     sums.add(even)
     sums.add(odd)
+  }
+
+  sums
+}
+
+// Column k is the sum of xs[i] × rows[i][k]. No product may be larger than max_factor².
+pub inline fn of_rows(xs: [F64], rows: [[F64; block]]) -> Sums {
+  require rows.size == xs.size, xs.size <= max_size
+
+  var sums = Sums.zero()
+  for start in 0..xs.size by max_products {
+    var partial = Partial.new()
+    for i in start..min(start + max_products, xs.size) { partial.add(xs[i], rows[i]) }
+    sums.add(partial)
   }
 
   sums

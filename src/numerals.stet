@@ -1,29 +1,52 @@
 // Long integers as decimal digits. A long number is split at a power of ten, so that converting it
 // costs a few multiplications of its size.
 
+import ./columns { block, radix }
+import ./digits
 import ./limbs
 import ./natural { Natural }
 
-// A group is the most digits that always fit a limb.
+// Text is read in groups of the most digits that always fit a limb.
 const group_digits = 19
-const group_base: u64 = 10_000_000_000_000_000_000
 
-// A number of up to this many digits is converted a group at a time.
-const short_digits = 32 * group_digits
+// A number of up to this many digits is converted without being split.
+const short_digits = 60 * group_digits
+
+// This is the highest power of five that fits a limb.
+const limb_fives = 27
+
+// Item i is 5^(27 i).
+const stored_fives: List<Natural> = List.filled_by(48, i => Natural.from_u64(5).pow(limb_fives * i))
+
+// allow(deep-input): The power halves with each call, so the depth is logarithmic.
+pub fn power_of_five(power: Int) -> Natural {
+  require power >= 0
+  decreases power
+
+  if stored_fives.get(power / limb_fives) is some(stored) {
+    return stored.mul(Natural.from_u64(u64(5).pow(power % limb_fives)))
+  }
+
+  even = power_of_five(power / 2).square()
+  if power % 2 == 0 { even } else { even.mul(Natural.from_u64(5)) }
+}
 
 pub fn power_of_ten(power: Int) -> Natural {
   require power >= 0
 
-  Natural.from_u64(5).pow(power).shift_left(power)
+  power_of_five(power).shift_left(power)
 }
 
 // Returns the number's digits, with no leading zeros.
 pub fn write(n: Natural) -> Text {
+  if n.limbs.size <= 1 { return "{n.limbs.first() else 0}" }
+
   // This is never too few, since log10(2) is less than 0.30103.
   count = Int(i128(n.bit_length()) * 30_103 / 100_000) + 1
-  var padded = ""
+  var padded = List<u8>()
   write_padded(edit padded, n, count, splitting_powers(count))
-  padded[min(padded.skip(0, "0"), count - 1)..]
+  padded.remove_range(0, padded.skip(0, "0"))
+  padded.into_text() else panic("digits are text")
 }
 
 // Returns none unless the text is one or more digits.
@@ -44,10 +67,10 @@ fn splitting_powers(count: Int) -> List<Natural> {
 }
 
 // Writes exactly count digits.
-fn write_padded(edit out: Text, n: Natural, count: Int, powers: [Natural]) {
+fn write_padded(edit out: List<u8>, n: Natural, count: Int, powers: [Natural]) {
   decreases powers.size
 
-  power = powers.last() else return write_short(edit out, copy n.limbs, count)
+  power = powers.last() else return write_short(edit out, n, count)
   smaller = powers[..powers.size - 1]
   low_count = short_digits << smaller.size
   if count <= low_count { return write_padded(edit out, n, count, smaller) }
@@ -57,18 +80,76 @@ fn write_padded(edit out: Text, n: Natural, count: Int, powers: [Natural]) {
   write_padded(edit out, low, low_count, smaller)
 }
 
-fn write_short(edit out: Text, take rest: List<u64>, count: Int) {
-  var groups = List<u64>()
-  for _ in 0..count.ceil_div(group_digits) {
-    var group: u64 = 0
-    for i in reverse 0..rest.size { (rest[i], group) = group.div_wide(rest[i], group_base) }
-    if rest.last() == 0 { _ = rest.pop() }
-    groups.push(group)
+// Text is written in chunks that are small enough to be a factor in a column.
+const chunk_digits = 14
+const chunk_base = 100_000_000_000_000
+
+// One block of chunks of each power of the radix, from the first power that's long enough to have
+// it.
+data Strip { first_power: Size, chunks: List<[F64; block]> }
+
+const strips: List<Strip> = radix_powers(digits.size_for(short_digits / group_digits))
+
+fn radix_powers(count: Size) -> List<Strip> {
+  var found = List<Strip>(), chunks: List<Int> = [1]
+  for power in 0..count {
+    for i, part in chunks.chunks(block).list() {
+      if i == found.size { found.push(Strip { first_power: power, chunks: [] }) }
+      var row = [0.0; block]
+      for k, chunk in part { row[k] = F64(chunk) }
+      found[i].chunks.push(row)
+    }
+
+    var carry: i128 = 0
+    for edit chunk in chunks {
+      carry += i128(chunk) * radix
+      (chunk, carry) = (Int(carry % chunk_base), carry / chunk_base)
+    }
+
+    while carry > 0 {
+      chunks.push(Int(carry % chunk_base))
+      carry /= chunk_base
+    }
   }
 
-  for i, group in reverse groups {
-    out.add(group.zero_pad(min(group_digits, count - i * group_digits)))
+  found
+}
+
+// Multiplies each of the number's digits by its power of the radix, in decimal, and adds those up.
+simd fn write_short(edit out: List<u8>, n: Natural, count: Int) {
+  var factors = digits.from_limbs(n.limbs).map(digit => digits.small_to_f64(digit))
+  factors.reverse()
+
+  // A chunk is written as 16 digits, and the next one overwrites the two zeros.
+  blocks = count.ceil_div(block * chunk_digits)
+  var text = List.filled(blocks * block * chunk_digits + 2, u8(0)), carry: u64 = 0
+  for i, strip in strips[..blocks] {
+    used = factors[min(strip.first_power, factors.size)..]
+    sums = columns.of_rows(used, strip.chunks[..used.size])
+    for k in 0..block {
+      column = i128(sums.high[k]) * radix + sums.low[k]
+      (over, rest) = u64(column >> 64).div_wide(u64.wrap(column), chunk_base)
+      chunk = (rest + carry) % chunk_base
+      carry = over + (rest + carry) / chunk_base
+      end = text.size - (i * block + k) * chunk_digits
+      text.store_le64(end - 8, eight_digits(chunk % 100_000_000))
+      text.store_le64(end - 16, eight_digits(chunk / 100_000_000))
+    }
   }
+
+  out.extend(text[text.size - count..])
+}
+
+// Returns the digits as ASCII bytes, with the first in the lowest. It halves every part of the word
+// at once, and each product and shift there divides by 100 or by 10.
+inline fn eight_digits(n: u64) -> u64 {
+  require n < 100_000_000
+
+  fours = (n / 10_000) | ((n % 10_000) << 32)
+  hundreds = ((fours * 10_486) >> 20) & 0x7f_0000_007f
+  twos = hundreds | ((fours - 100 * hundreds) << 16)
+  tens = ((twos * 103) >> 10) & 0x000f_000f_000f_000f
+  (tens | ((twos - 10 * tens) << 8)) | 0x3030_3030_3030_3030
 }
 
 fn read_digits(digits: [u8], powers: [Natural]) -> Natural {
