@@ -64,14 +64,13 @@ internal fn Scientific.from_float(x: Float, digits: Precision, rounding: Round) 
   if x.is_zero() { return Scientific.zero() }
 
   // The first exponent that leaves few enough digits is the right one, even if rounding carried.
-  too_large = numerals.power_of_ten(digits)
   var exponent = decimal_scale_at_most(x) - digits
   loop {
     coefficient = round_scaled(x, -exponent, bits_for(digits + 2), scaled => {
       scaled.round_to_whole(rounding)
     })
 
-    if coefficient.compare(too_large) < 0 {
+    if is_below_power_of_ten(coefficient, digits) {
       return Scientific { is_negative: x.is_negative, coefficient, exponent }
     }
 
@@ -79,14 +78,29 @@ internal fn Scientific.from_float(x: Float, digits: Precision, rounding: Round) 
   }
 }
 
+fn is_below_power_of_ten(n: Natural, power: Int) -> Bool {
+  // log2(10) is more than 3.3219.
+  i128(n.bit_length()) * 10_000 <= i128(power) * 33_219
+    or n.compare(numerals.power_of_ten(power)) < 0
+}
+
+// Multiplies by 10^power.
+internal fn Scientific.shift(take self, power: Int) -> Scientific {
+  if @coefficient.is_zero() { self } else { Scientific { ..self, exponent: @exponent + power } }
+}
+
 // Returns enough bits for any whole number of this many digits, since log2(10) is less than 3.322.
 pub fn bits_for(digits: Precision) -> Precision { Int(i128(digits) * 3322 / 1000) + 1 }
 
-// Returns the n for which 10^(n - 1) <= |x| < 10^n, or up to 2 less.
-fn decimal_scale_at_most(x: Float) -> Int {
-  // This is log10(2) × 2^64. Its error adds up to less than the 1/8 that's taken off.
+// Returns the n for which 10^(n - 1) <= |x| < 10^n, or 1 less.
+pub fn decimal_scale_at_most(x: Float) -> Int {
+  require not x.is_zero()
+
+  // This is log10(2) × 2^64, to within 1. What's taken off covers that, and the F64's error.
   log_of_two: i128 = 0x4d10_4d42_7de7_fbcc
-  Int(((x.scale() - 1) * log_of_two - (1 << 61)) >> 64) + 1
+  leading = F64(x.mantissa.top_bits() >> 11) / F64(1 << 52)
+  fraction = i128((leading.log10() * F64(1 << 32)).to_int_clamped() - 1) << 32
+  Int(((x.scale() - 1) * log_of_two + fraction - (x.scale() - 1).abs()) >> 64) + 1
 }
 
 // Returns round(x × 10^power), where `round` is monotonic and keeps at most `precision` bits.
@@ -99,11 +113,18 @@ fn round_scaled<T: Owned + Equal>(
   precision: Precision,
   round: fn(take Unrounded) -> T fails MathError,
 ) -> T {
+  if power == 0 { return round(Unrounded.from_float(x)) }
+
   var width = precision + 128
   loop {
+    if 2 * power.abs() < width {
+      fives = Float.from_natural(numerals.power_of_five(power.abs()))
+      return round(scaled_by(x, fives, power, width))
+    }
+
     (low, high) = (power_of_five(power.abs(), width, :down), power_of_five(power.abs(), width, :up))
     answer = round(scaled_by(x, low, power, width))
-    if low == high or answer == round(scaled_by(x, high, power, width)) { return answer }
+    if answer == round(scaled_by(x, high, power, width)) { return answer }
     width *= 2
   }
 }

@@ -107,3 +107,10 @@ expect Float.parse(
   ),
   53,
 ) fails MathError.exponent_out_of_range
+
+test "the decimal scale is never overestimated" (exponent: i8, rounding: Round, bits: u8) {
+  x = Float.parse("1e{5 * Int(exponent)}", Int(bits) + 1, rounding)
+  scale = x.to_decimal(1, :down).exponent + 1
+  expect value_of(x).compare(power(10, decimal_scale_at_most(x) - 1)) >= 0
+  expect decimal_scale_at_most(x) >= scale - 1
+}

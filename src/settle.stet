@@ -3,7 +3,8 @@
 
 import ./ball { Ball, Interval }
 import ./errors { MathError }
-import ./float { Float, Precision }
+import ./float { Float, Precision, all_bits }
+import ./numerals
 import ./scientific { Scientific }
 
 // The first try has this many spare bits, so a second is rare unless terms cancel.
@@ -27,7 +28,7 @@ pub fn to_bits<E>(
   width_limit: Precision?,
   enclose: fn(Precision) -> Ball fails E | MathError,
 ) -> Float {
-  settle(precision, width_limit, enclose, end => end.round(precision, rounding))
+  settle(precision, width_limit, enclose, binary_ends, (end, _) => end.round(precision, rounding))
 }
 
 // The same, for a number of significant decimal digits.
@@ -37,14 +38,48 @@ pub fn to_digits<E>(
   width_limit: Precision?,
   enclose: fn(Precision) -> Ball fails E | MathError,
 ) -> Scientific {
-  settle(scientific.bits_for(digits), width_limit, enclose, end => end.to_decimal(digits, rounding))
+  settle(
+    scientific.bits_for(digits),
+    width_limit,
+    enclose,
+    (bound, width) => decimal_ends(bound, width, digits),
+    (end, tens) => end.to_decimal(digits, rounding).shift(-tens),
+  )
+}
+
+// A bound's ends, multiplied by 10^tens and then rounded outward.
+data Ends { low: Float, high: Float, tens: Int }
+
+fn binary_ends(bound: Ball, width: Precision) -> Ends? fails MathError {
+  Interval { low, high } = try bound.ends(width + guard_bits)
+  Ends { low, high, tens: 0 }
+}
+
+// Moves the digits that are wanted to before the point, so that the two ends share one long
+// product. Where that wouldn't be exact, or would be far longer than the digits, each end is left
+// to itself.
+fn decimal_ends(bound: Ball, width: Precision, digits: Precision) -> Ends? fails MathError {
+  error = try bound.error()
+  if bound.center.is_zero() or error.scale() > 64 { return binary_ends(bound, width) }
+  tens = digits - scientific.decimal_scale_at_most(bound.center)
+  if tens <= 0 or tens > 2 * digits + 64 { return binary_ends(bound, width) }
+
+  factor = Float.from_parts(false, numerals.power_of_five(tens), tens)
+  (center, spread) = (bound.center.mul(factor, all_bits), error.mul(factor, all_bits))
+  precision = max(width, scientific.bits_for(digits)) + guard_bits
+  Ends {
+    low: center.sub(spread, precision, :floor),
+    high: center.add(spread, precision, :ceiling),
+    tens,
+  }
 }
 
 fn settle<T: Owned + Equal + Copy, E>(
   precision: Precision,
   width_limit: Precision?,
   enclose: fn(Precision) -> Ball fails E | MathError,
-  round: fn(Float) -> T fails MathError,
+  ends_of: fn(Ball, Precision) -> Ends? fails MathError,
+  round: fn(Float, Int) -> T fails MathError,
 ) -> T {
   claim if succeeds { last agreed<T> returned some(answer) and answer == result }
   claim if fails Unsettled { width: reached, .. } and width_limit is some(given) {
@@ -59,9 +94,7 @@ fn settle<T: Owned + Equal + Copy, E>(
     decreases limit - width
 
     bound = enclose(width)
-    if bound.ends(width + guard_bits) is some(ends) and agreed(ends, round) is some(answer) {
-      return answer
-    }
+    if ends_of(bound, width) is some(ends) and agreed(ends, round) is some(answer) { return answer }
 
     if width == limit { fail Unsettled { bound, width } }
 
@@ -73,13 +106,13 @@ fn settle<T: Owned + Equal + Copy, E>(
 // Only a value that's exactly on a rounding boundary, or a vast cancellation, gets this far.
 fn default_width_limit(precision: Precision) -> Precision { 4 * precision + 16_384 }
 
-fn agreed<T: Owned + Equal + Copy>(ends: Interval, round: fn(Float) -> T fails MathError) -> T? {
+fn agreed<T: Owned + Equal + Copy>(ends: Ends, round: fn(Float, Int) -> T fails MathError) -> T? {
   claim if succeeds {
-    (result is not none) == (round(ends.low) == round(ends.high))
+    (result is not none) == (round(ends.low, ends.tens) == round(ends.high, ends.tens))
   }
 
-  claim if succeeds and result is some(answer) { answer == round(ends.low) }
+  claim if succeeds and result is some(answer) { answer == round(ends.low, ends.tens) }
 
-  answer = round(ends.low)
-  if answer == round(ends.high) { answer } else { none }
+  answer = round(ends.low, ends.tens)
+  if answer == round(ends.high, ends.tens) { answer } else { none }
 }

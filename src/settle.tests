@@ -1,4 +1,4 @@
-import ./exact { decimal_value, holds, power, value_of, whole }
+import ./exact { Sample, decimal_value, holds, power, value_of, whole }
 
 // Works out (1 + tiny / 3) - 1 for tiny = 2^-depth, so that `depth` bits cancel.
 fn buried_third(depth: Int, width: Precision) -> Ball {
@@ -59,4 +59,36 @@ test "an unbounded ball is tried again, and a failure is passed on" {
     == Float.from_int(3).shift(300)
   expect to_bits(9, :half_even, 99, _ => Ball.unbounded()) fails Unsettled { .. }
   expect to_bits(9, :half_even, none, width => one.neg().sqrt(width)) fails MathError.outside_domain
+}
+
+// This is how it was done before the two ends shared their product.
+fn plain_digits(bound: Ball, digits: Precision, rounding: Round) -> Scientific? {
+  ends = try bound.ends(100_000)
+  answer = ends.low.to_decimal(digits, rounding)
+  if answer == ends.high.to_decimal(digits, rounding) { answer } else { none }
+}
+
+fn check_digits(bound: Ball, digits: Precision, rounding: Round) {
+  answer = to_digits(digits, rounding, 3000, _ => bound) catch Unsettled(_) {
+    expect plain_digits(bound, digits, rounding) is none
+    return
+  }
+
+  expect plain_digits(bound, digits, rounding) == answer
+}
+
+test "digits are given just when both ends round to them" (x: Sample, depth: u8, digits: u8) {
+  center = x.float().shift(-x.float().scale() + Int(x.exponent))
+  bound = Ball.around(center, center.shift(-Int(depth)))
+  check_digits(bound, Int(digits % 80) + 1, each(Round.all))
+}
+
+test "that holds for an end that's on a boundary, or next to a power of ten" {
+  digits = each(1, 2, 3, 30)
+  for n in [4, 5, 6, 38, 39, 40, 41, 399, 400, -400] {
+    for error in [Float.zero(), Float.from_int(1).shift(-2), Float.from_int(1).shift(-90)] {
+      bound = Ball.around(Float.from_int(n).shift(-2), error)
+      for rounding in Round.all { check_digits(bound, digits, rounding) }
+    }
+  }
 }
