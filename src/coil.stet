@@ -49,11 +49,13 @@ pub data Winding {
 // Returns the loops, a layer at a time.
 pub fn Winding.loops(self) -> List<Loop> fails MathError {
   var loops = List<Loop>()
+  if @layers == 0 { return loops }
+  positions =
+    List.filled_by(@turns_per_layer, turn => @start.add(@pitch.mul(Fraction.from_int(turn))))
+  loops.reserve(@layers * @turns_per_layer)
   for layer in 0..@layers {
     radius = @radius.add((@layer_pitch else @pitch).mul(Fraction.from_int(layer)))
-    for turn in 0..@turns_per_layer {
-      loops.push(Loop { radius, position: @start.add(@pitch.mul(Fraction.from_int(turn))) })
-    }
+    for position in positions { loops.push(Loop { radius, position }) }
   }
 
   loops

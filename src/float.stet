@@ -76,7 +76,7 @@ pub fn Float.from_parts(is_negative: Bool, take mantissa: Natural, exponent: Int
 internal fn Float.in_range(is_negative: Bool, take mantissa: Natural, exponent: Int) -> Float {
   zeros = mantissa.lowest_bit() else return Float.zero()
   if zeros == 0 { return Float { is_negative, mantissa, exponent } }
-  Float { is_negative, mantissa: mantissa.shift_right(zeros), exponent: exponent + zeros }
+  Float { is_negative, mantissa: mantissa.into_shifted_right(zeros), exponent: exponent + zeros }
 }
 
 pub fn Float.is_zero(self) -> Bool { @mantissa.is_zero() }

@@ -5,6 +5,7 @@ import ./ball { Ball }
 import ./errors { MathError, NotANumber }
 import ./float { Float, Precision, all_bits }
 import ./natural { Natural }
+import ./numerals
 import ./scientific { Scientific }
 
 // The numerator's exponent holds every factor of 2, so the denominator is odd. They have no common
@@ -24,13 +25,15 @@ pub fn Fraction.from_int(n: Int) -> Fraction { Fraction.from_float(Float.from_in
 // would be if it were written out without an exponent.
 pub fn Fraction.parse(text: Str) -> Fraction fails MathError | NotANumber {
   decimal = Scientific.parse(text)
-  twos = Float.from_parts(decimal.is_negative, decimal.coefficient, decimal.exponent)
-  fives = Natural.from_u64(5).pow(decimal.exponent.abs())
-  if decimal.exponent < 0 { reduced(twos, fives) } else { Fraction.from_float(times(twos, fives)) }
+  (is_negative, exponent) = (decimal.is_negative, decimal.exponent)
+  twos = Float.from_parts(is_negative, decimal.coefficient, exponent)
+  fives = numerals.power_of_five(exponent.abs())
+  if exponent < 0 { reduced(twos, fives) } else { Fraction.from_float(times(twos, fives)) }
 }
 
-fn reduced(numerator: Float, denominator: Natural) -> Fraction {
+fn reduced(take numerator: Float, take denominator: Natural) -> Fraction {
   common = numerator.mantissa.gcd(denominator)
+  if common.to_u64() == 1 { return Fraction { numerator, denominator } }
   mantissa = numerator.mantissa.div_rem(common).0
   Fraction {
     numerator: Float.from_parts(numerator.is_negative, mantissa, numerator.exponent),
@@ -38,7 +41,9 @@ fn reduced(numerator: Float, denominator: Natural) -> Fraction {
   }
 }
 
-fn times(x: Float, n: Natural) -> Float { x.mul(Float.from_natural(n), all_bits) }
+fn times(x: Float, n: Natural) -> Float {
+  Float.from_parts(x.is_negative, x.mantissa.mul(n), x.exponent)
+}
 
 // Returns -1, 0 or 1.
 pub fn Fraction.sign(self) -> Int { @numerator.sign() }
@@ -70,10 +75,7 @@ pub fn Fraction.bound(self, width: Precision) -> Ball fails MathError {
 // Returns the least odd number whose product with each of the fractions is a Float.
 pub fn common_denominator(fractions: [Fraction]) -> Natural {
   var multiple = Natural.from_u64(1)
-  for fraction in fractions {
-    multiple = multiple.mul(fraction.denominator.div_rem(multiple.gcd(fraction.denominator)).0)
-  }
-
+  for fraction in fractions { multiple = multiple.lcm(fraction.denominator) }
   multiple
 }
 

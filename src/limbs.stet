@@ -104,16 +104,12 @@ pub simd fn shift_left(edit out: [u64], a: [u64], count: Int) -> u64 {
   a[a.size - 1] >> (64 - count)
 }
 
-// Sets out to a / 2^count, rounded down.
-pub simd fn shift_right(edit out: [u64], a: [u64], count: Int) {
-  require out.size == a.size, a.size > 0, 0 <= count < 64
+// Divides by 2^count, rounding down.
+pub simd fn shift_right(edit out: [u64], count: Int) {
+  require out.size > 0, 0 <= count < 64
 
-  if count == 0 {
-    out.copy_from(a)
-    return
-  }
-
-  last = a.size - 1
-  for i in 0..last { out[i] = (a[i] >> count) | (a[i + 1] <<% (64 - count)) }
-  out[last] = a[last] >> count
+  if count == 0 { return }
+  last = out.size - 1
+  for i in 0..last { out[i] = (out[i] >> count) | (out[i + 1] <<% (64 - count)) }
+  out[last] = out[last] >> count
 }

@@ -13,7 +13,14 @@ pub Natural is Equal
 
 pub fn Natural.zero() -> Natural { Natural { limbs: [] } }
 
-pub fn Natural.from_u64(n: u64) -> Natural { Natural.from_limbs([n]) }
+pub fn Natural.from_u64(n: u64) -> Natural {
+  if n == 0 { Natural.zero() } else { Natural { limbs: [n] } }
+}
+
+// Returns none if the number is longer than a limb.
+internal fn Natural.to_u64(self) -> u64? {
+  if @limbs.size > 1 { none } else { @limbs.first() else 0 }
+}
 
 // Makes a number from its digits in base 2^64, with the lowest first.
 pub fn Natural.from_limbs(take digits: List<u64>) -> Natural {
@@ -89,6 +96,7 @@ pub fn Natural.distance(take self, other: Natural) -> Natural {
 }
 
 pub fn Natural.mul(self, other: Natural) -> Natural {
+  if @limbs is [x] and other.limbs is [y] { return Natural.from_limbs([x *% y, x.mul_high(y)]) }
   var product = List.filled(@limbs.size + other.limbs.size, u64(0))
   products.multiply(edit product, @limbs, other.limbs)
   Natural.from_limbs(product)
@@ -104,6 +112,7 @@ pub fn Natural.square(self) -> Natural {
 pub fn Natural.pow(self, power: Int) -> Natural {
   require power >= 0
 
+  if @to_u64()?.checked_pow(power) is some(small) { return Natural.from_u64(small) }
   var value = Natural.from_u64(1)
   for bit in reverse 0..u64(power).bit_width() {
     value = value.square()
@@ -119,6 +128,10 @@ pub fn Natural.div_rem(self, divisor: Natural) -> (Natural, Natural) {
 
   size = divisor.limbs.size
   if @limbs.size < size { return (Natural.zero(), self) }
+  if size == 1 {
+    (quotient, remainder) = @div_limb(divisor.limbs[0])
+    return (quotient, Natural.from_u64(remainder))
+  }
 
   // Long division needs the divisor's top bit to be set, so both numbers are scaled up.
   scale = divisor.limbs[size - 1].leading_zeros()
@@ -130,14 +143,32 @@ pub fn Natural.div_rem(self, divisor: Natural) -> (Natural, Natural) {
   (Natural.from_limbs(quotient), Natural.from_limbs(rest).shift_right(scale))
 }
 
+internal fn Natural.div_limb(take self, divisor: u64) -> (Natural, u64) {
+  require divisor > 0
+
+  var quotient = take @limbs, remainder: u64 = 0
+  for i in reverse 0..quotient.size {
+    (quotient[i], remainder) = remainder.div_wide(quotient[i], divisor)
+  }
+
+  (Natural.from_limbs(quotient), remainder)
+}
+
 pub fn Natural.gcd(self, other: Natural) -> Natural {
   var a = copy self, b = copy other
   while not b.is_zero() {
+    if a.to_u64() is some(x) and b.to_u64() is some(y) { return Natural.from_u64(x.gcd(y)) }
     (_, remainder) = a.div_rem(b)
     (a, b) = (b, remainder)
   }
 
   a
+}
+
+// Returns the least common multiple of two positive numbers.
+internal fn Natural.lcm(take self, other: Natural) -> Natural {
+  if @to_u64() is some(x) and other.to_u64() is some(y) and x % y == 0 { return self }
+  @mul(other.div_rem(@gcd(other)).0)
 }
 
 // Returns the square root, rounded down, and whether it's exact.
@@ -169,9 +200,16 @@ pub fn Natural.shift_left(self, count: Int) -> Natural {
 pub fn Natural.shift_right(self, count: Int) -> Natural {
   require count >= 0
 
-  start = count / 64
-  if start >= @limbs.size { return Natural.zero() }
-  var shifted = List.filled(@limbs.size - start, u64(0))
-  limbs.shift_right(edit shifted, @limbs[start..], count % 64)
+  Natural { limbs: @limbs[min(count / 64, @limbs.size)..] }.into_shifted_right(count % 64)
+}
+
+// The same, in this number's own memory.
+internal fn Natural.into_shifted_right(take self, count: Int) -> Natural {
+  require count >= 0
+
+  var shifted = take @limbs
+  if count / 64 >= shifted.size { return Natural.zero() }
+  if count >= 64 { shifted.remove_range(0, count / 64) }
+  limbs.shift_right(edit shifted, count % 64)
   Natural.from_limbs(shifted)
 }

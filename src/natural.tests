@@ -75,6 +75,13 @@ test "short division is exact" (x: List<Limb>, y: List<Limb>) {
   expect divides_correctly(natural_of(x + y), divisor)
 }
 
+test "common divisors and multiples agree with lib/big" (x: List<Limb>, y: List<Limb>, size: u8) {
+  a = natural_of(x.first_items(size % 3)).increment()
+  b = natural_of(y.first_items(size / 3 % 3)).increment()
+  expect to_big(a.gcd(b)) == to_big(a).gcd(to_big(b))
+  expect a.lcm(b).mul(a.gcd(b)) == a.mul(b) and a.mul(b).lcm(b) == a.mul(b)
+}
+
 test "every small pattern of edge limbs divides exactly" {
   edges = [Limb.zero, :one, :half, :full]
   for code in 0..4.pow(7) {

@@ -23,6 +23,7 @@ pub fn power_of_five(power: Int) -> Natural {
   require power >= 0
   decreases power
 
+  if power <= limb_fives { return Natural.from_u64(u64(5).pow(power)) }
   if stored_fives.get(power / limb_fives) is some(stored) {
     return stored.mul(Natural.from_u64(u64(5).pow(power % limb_fives)))
   }
@@ -52,6 +53,7 @@ pub fn write(n: Natural) -> Text {
 // Returns none unless the text is one or more digits.
 pub fn read(digits: Str) -> Natural? {
   if digits.is_empty() or not digits.bytes.all(byte => byte.is_digit()) { return none }
+  if digits.to_u64() is some(small) { return Natural.from_u64(small) }
   read_digits(digits.bytes, splitting_powers(digits.size))
 }
 

@@ -48,7 +48,8 @@ fn divide_by_twice(edit quotient: [u64], edit rest: [u64], divisor: [u64], edit 
   }
 
   if doubled[0] % 2 == 1 { _ = limbs.add(edit rest, divisor) }
-  limbs.shift_right(edit quotient, doubled[..size], 1)
+  quotient.copy_from(doubled[..size])
+  limbs.shift_right(edit quotient, 1)
   quotient[size - 1] |= doubled[size] << 63
 }
 

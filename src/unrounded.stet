@@ -115,24 +115,25 @@ pub fn Unrounded.round(take self, precision: Precision, rounding: Round) -> Floa
 
   cut = @mantissa.bit_length() - precision
   if cut <= 0 { return Float.from_parts(@is_negative, @mantissa, @exponent) }
-  Float.from_parts(@is_negative, @round_off(cut, rounding), @exponent + cut)
+  (is_negative, exponent) = (@is_negative, @exponent + cut)
+  Float.from_parts(is_negative, @round_off(cut, rounding), exponent)
 }
 
 // Rounds to a whole number, and returns its magnitude.
-pub fn Unrounded.round_to_whole(self, rounding: Round) -> Natural {
+pub fn Unrounded.round_to_whole(take self, rounding: Round) -> Natural {
   require not @has_tail or @exponent < 0
 
   if @exponent < 0 { @round_off(-@exponent, rounding) } else { @mantissa.shift_left(@exponent) }
 }
 
 // Returns the magnitude that's left when the mantissa's lowest bits are rounded away.
-fn Unrounded.round_off(self, cut: Int, rounding: Round) -> Natural {
+fn Unrounded.round_off(take self, cut: Int, rounding: Round) -> Natural {
   require cut >= 1
 
-  kept = @mantissa.shift_right(cut)
   half_bit = @mantissa.has_bit(cut - 1)
   has_more = @has_tail or @has_bits_below(cut - 1)
-  goes_up = rounds_away(rounding, @is_negative, kept.has_bit(0), half_bit, has_more)
+  goes_up = rounds_away(rounding, @is_negative, @mantissa.has_bit(cut), half_bit, has_more)
+  kept = @mantissa.into_shifted_right(cut)
   if goes_up { kept.increment() } else { kept }
 }
 
