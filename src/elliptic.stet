@@ -11,6 +11,12 @@ pub fn Ball.pi(width: Precision) -> Ball fails MathError {
   if width <= stored_width { stored_pi.round(width) } else { gauss_legendre(width) }
 }
 
+const stored_pi_squared: Ball = stored_pi.square(stored_width + 64) catch _ { panic("so is pi²") }
+
+internal fn Ball.pi_squared(width: Precision) -> Ball {
+  if width <= stored_width { stored_pi_squared.round(width) } else { Ball.pi(width).square(width) }
+}
+
 // The Gauss-Legendre formula, which is Legendre's relation at m = 1/2.
 fn gauss_legendre(width: Precision) -> Ball {
   (one, half) = (Ball.from_int(1), Ball.from_int(1).shift(-1))

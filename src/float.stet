@@ -41,6 +41,10 @@ pub fn Float.from_int(n: Int) -> Float {
   Float.in_range(n < 0, Natural.from_u64(u64(i128(n).abs())), 0)
 }
 
+internal fn Float.from_i128(n: i128) -> Float {
+  Float.in_range(n < 0, Natural.from_i128(n.abs()), 0)
+}
+
 pub fn Float.from_natural(take n: Natural) -> Float { Float.in_range(false, n, 0) }
 
 // Returns the F64's exact value, or none if it's infinite or NaN.

@@ -72,13 +72,6 @@ pub fn Fraction.bound(self, width: Precision) -> Ball fails MathError {
   Ball.exact(@numerator).div(Ball.exact(Float.from_natural(@denominator)), width)
 }
 
-// Returns the least odd number whose product with each of the fractions is a Float.
-pub fn common_denominator(fractions: [Fraction]) -> Natural {
-  var multiple = Natural.from_u64(1)
-  for fraction in fractions { multiple = multiple.lcm(fraction.denominator) }
-  multiple
-}
-
 // Returns this fraction times a multiple of its denominator.
 internal fn Fraction.scaled_by(self, multiple: Natural) -> Float {
   (factor, remainder) = multiple.div_rem(@denominator)

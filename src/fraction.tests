@@ -14,7 +14,8 @@ test "arithmetic is exact, and equal values are ==" (p: Sample, q: i16, r: Sampl
   expect a.add(b).sub(b) == a
   expect holds(a.bound(40), x)
 
-  scale = common_denominator([a, b])
+  var scale = copy a.denominator
+  scale.make_multiple_of(b.denominator)
   expect value_of(a.scaled_by(scale)).equals(x.mul(value_of(Float.from_natural(scale))))
 }
 

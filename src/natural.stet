@@ -22,6 +22,16 @@ internal fn Natural.to_u64(self) -> u64? {
   if @limbs.size > 1 { none } else { @limbs.first() else 0 }
 }
 
+internal fn Natural.from_i128(n: i128) -> Natural {
+  require n >= 0
+
+  Natural.from_limbs([u64.wrap(n), u64(n >> 64)])
+}
+
+internal fn Natural.to_i128(self) -> i128? {
+  if @bit_length() > 127 { none } else { (i128(@bits_from(64)) << 64) + @bits_from(0) }
+}
+
 // Makes a number from its digits in base 2^64, with the lowest first.
 pub fn Natural.from_limbs(take digits: List<u64>) -> Natural {
   while digits.last() == 0 { _ = digits.pop() }
@@ -165,10 +175,10 @@ pub fn Natural.gcd(self, other: Natural) -> Natural {
   a
 }
 
-// Returns the least common multiple of two positive numbers.
-internal fn Natural.lcm(take self, other: Natural) -> Natural {
-  if @to_u64() is some(x) and other.to_u64() is some(y) and x % y == 0 { return self }
-  @mul(other.div_rem(@gcd(other)).0)
+// Becomes the least common multiple of the two positive numbers.
+internal inline fn Natural.make_multiple_of(edit self, other: Natural) {
+  if @limbs is [x] and other.limbs is [y] and x % y == 0 { return }
+  self = @mul(other.div_rem(@gcd(other)).0)
 }
 
 // Returns the square root, rounded down, and whether it's exact.

@@ -79,7 +79,11 @@ test "common divisors and multiples agree with lib/big" (x: List<Limb>, y: List<
   a = natural_of(x.first_items(size % 3)).increment()
   b = natural_of(y.first_items(size / 3 % 3)).increment()
   expect to_big(a.gcd(b)) == to_big(a).gcd(to_big(b))
-  expect a.lcm(b).mul(a.gcd(b)) == a.mul(b) and a.mul(b).lcm(b) == a.mul(b)
+  var multiple = copy a
+  for _ in 0..2 {
+    multiple.make_multiple_of(b)
+    expect multiple.mul(a.gcd(b)) == a.mul(b)
+  }
 }
 
 test "every small pattern of edge limbs divides exactly" {

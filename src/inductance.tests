@@ -1,0 +1,115 @@
+import random
+import ./coil { Winding }
+import ./exact { holds, value_of }
+import ./fraction { Fraction }
+import ./plain { Total }
+
+// The lengths of one test are small multiples of a unit, so that radii and distances often repeat,
+// and some are then moved by a speck. The smaller specks don't fit a grid.
+data Maker { rng: random.Rng, unit: Fraction, speck: Fraction }
+
+fn Maker.new(seed: u32) -> Maker {
+  var rng = random.new(seed)
+  unit = Fraction.parse(["1", "0.001", "3e-40", "7e12"][rng.below(4)])
+  depth = [1, 7, 30, 58, 70, 92, 97, 150][rng.below(8)]
+  Maker { rng, speck: unit.mul(Fraction.from_float(Float.from_int(1).shift(-depth))), unit }
+}
+
+fn Maker.length(edit self, low: Int, high: Int) -> Fraction {
+  whole = @unit.mul(Fraction.from_int(low + @rng.below(high - low + 1)))
+  if @rng.below(6) == 0 { whole.add(@speck) } else { whole }
+}
+
+// A few loops and windings, some of them far off, in any order.
+fn Maker.coil(edit self) -> List<Loop> {
+  var loops = List<Loop>()
+  for _ in 0..@rng.below(4) {
+    reach = [1, 2, 4, 20, 1_000_000][@rng.below(5)]
+    (radius, start) = (@length(1, 5), @length(-reach, reach))
+    turns = [1, 1, -1, -1, 0, 300, 1 << 24, Int.min_value()][@rng.below(7 + @rng.below(2))]
+    (turns_per_layer, layers) = if @rng.below(2) == 0 {
+      (1, 1)
+    } else {
+      (1 + @rng.below(4), 1 + @rng.below(2))
+    }
+
+    winding = Winding { radius, pitch: @length(1, 2), turns_per_layer, layers, start }
+    loops.append(winding.loops().map(each => Loop { ..each, turns }))
+  }
+
+  @rng.shuffle(edit loops)
+  loops
+}
+
+// Each way of adding up terms has its own range of widths.
+fn Maker.width(edit self) -> Int { [1, 30, 70, 81, 130, 400][@rng.below(6)] + @rng.below(3) }
+
+// The bound has to be true, and to have lost only a few bits beyond those that cancel.
+fn check(inductance: Inductance, total: Total, width: Int) {
+  bound = inductance.bound(width)
+  truth = total.value
+  expect bound.sub(truth, width + 200).contains(Float.zero())
+  expect truth.sign() is none or holds(bound, value_of(truth.center))
+  if width >= 30 {
+    error = bound.error() else panic("the ball is bounded")
+    expect error.shift(width - 12).compare(total.magnitude.center) <= 0
+  }
+}
+
+test "mutual inductance agrees with the plain sum, or is refused for the same reason" (seed: u32) {
+  var maker = Maker.new(seed)
+  (first, second, width) = (maker.coil(), maker.coil(), maker.width())
+  total = plain.between(first, second, width + 200) catch CoilError(reason) {
+    _ = between(first, second) catch CoilError(given) {
+      expect given == reason
+      return
+    }
+
+    panic("it wasn't refused")
+  }
+
+  check(between(first, second), total, width)
+}
+
+test "self-inductance agrees with the plain sum, or is refused for the same reason" (seed: u32) {
+  var maker = Maker.new(seed)
+  (loops, width) = (maker.coil(), maker.width())
+  thickness = Fraction.parse(["0.001", "0.25", "0.5", "0.5", "0.71", "1"][maker.rng.below(6)])
+  wire = Wire { radius: maker.unit.mul(thickness) }
+  total = plain.of_coil(loops, wire, width + 200) catch CoilError(reason) {
+    _ = of_coil(loops, wire) catch CoilError(given) {
+      expect given == reason
+      return
+    }
+
+    panic("it wasn't refused")
+  }
+
+  check(of_coil(loops, wire), total, width)
+}
+
+test "a coil and its opposed mirror image cancel exactly, against a coil that's symmetric" (
+  seed: u32,
+) {
+  var maker = Maker.new(seed)
+  (a, b) = (maker.coil(), maker.coil())
+  opposed = a.flat_map(each => [
+    Loop { ..each, turns: each.turns / 2 },
+    Loop { ..each, position: each.position.neg(), turns: -(each.turns / 2) },
+  ])
+
+  symmetric = b + b.map(each => Loop { ..each, position: each.position.neg() })
+  inductance = between(opposed, symmetric) catch CoilError.loops_coincide(_, _) { return }
+  expect inductance.bound(50) == Ball.from_int(0)
+}
+
+fn loop_at(radius: Int, position: Int, turns: Int) -> Loop {
+  Loop { radius: Fraction.from_int(radius), position: Fraction.from_int(position), turns }
+}
+
+test "pairs whose radii are the other way around cancel exactly too" {
+  first = [loop_at(1, 0, 1), loop_at(2, 0, 1)]
+  second = [loop_at(2, 3, 1), loop_at(1, 3, -1)]
+  :on_grid(pairs) = between(first, second).terms else panic("it fits a grid")
+  expect pairs.size == 2
+}

@@ -1,0 +1,70 @@
+// Sums of many pairs' linkages, on every core. A linkage is a mutual inductance divided by μ0 π
+// / 2.
+
+import parallel
+import ./ball { Ball }
+import ./couplings { Coupling }
+import ./errors { MathError }
+import ./float { Float, Precision }
+import ./pairs { Pairs, Term }
+import ./spacing { Spacing }
+
+// Adds up `count` terms, in parts of this size. The parts don't depend on the number of cores, so
+// the bound doesn't either.
+pub fn sum_of_parts(
+  count: Size,
+  part_size: Size,
+  width: Precision,
+  sum: pure fn(Size, Size) -> Ball fails MathError,
+) -> Ball {
+  require part_size > 0
+
+  if count <= part_size { return sum(0, count) }
+  parts = parallel.filled_by(count.ceil_div(part_size), part => {
+    sum(part * part_size, min((part + 1) * part_size, count))
+  })
+
+  var total = Ball.from_int(0)
+  for part in parts { total = total.add(part, width) }
+  total
+}
+
+// Returns a size that makes enough parts to share out, unless they'd be smaller than this.
+pub fn part_size(count: Size, smallest: Size) -> Size {
+  require smallest > 0
+
+  max(count / 64, 1).round_up(smallest)
+}
+
+pub fn of_couplings(couplings: [Coupling], width: Precision) -> Ball {
+  sum_of_parts(couplings.size, part_size(couplings.size, 4), width, (start, end) => {
+    var total = Ball.from_int(0)
+    for coupling in couplings[start..end] {
+      add_linkage(edit total, coupling.spacing, coupling.weight, width)
+    }
+
+    total
+  })
+}
+
+pub fn of_pairs(pairs: Pairs, width: Precision) -> Ball {
+  sum_of_parts(pairs.size, part_size(pairs.size, 4), width, (start, end) => {
+    var total = Ball.from_int(0)
+    for term in pairs.terms(start, end) { add_term(edit total, term, width) }
+    total
+  })
+}
+
+fn add_term(edit total: Ball, term: Term, width: Precision) {
+  spacing = Spacing.of(
+    Float.from_i128(term.radius.whole()),
+    Float.from_i128(term.other_radius.whole()),
+    Float.from_i128(term.distance.whole()),
+  )
+
+  add_linkage(edit total, spacing, Float.from_int(term.weight.to_int_clamped()), width)
+}
+
+fn add_linkage(edit total: Ball, spacing: Spacing, take weight: Float, width: Precision) {
+  total = total.add(spacing.linkage(width).mul(Ball.exact(weight), width), width)
+}
