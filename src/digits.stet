@@ -139,8 +139,7 @@ pub fn to_magnitude(edit out: [u64], digits: [Int]) -> Bool {
 
   to_limbs(edit out, digits)
   if out[out.size - 1] >> 63 == 0 { return false }
-  limbs.complement(edit out)
-  _ = limbs.increment(edit out)
+  limbs.negate(edit out)
   true
 }
 

@@ -1,10 +1,10 @@
 // Several fixed-point numbers side by side, one in each lane of a vector.
 //
-// A digit is a whole number in an F64, of about 24 bits and either sign. A fused multiply-add of two
-// is exact for as long as the sum stays below 2^52, so a product needs no other instruction.
+// A digit is a whole number in an F64, of about 24 bits and either sign. A fused multiply-add of
+// two is exact for as long as the sum stays below 2^52, so a product needs no other instruction.
 //
-// With a radix of R, digit i is worth R^-(i + 1). A product comes as columns, and column c, which is
-// the sum of x[i] × y[c - i], is worth R^-(c + 2).
+// With a radix of R, digit i is worth R^-(i + 1). A product comes as columns, and column c, which
+// is the sum of x[i] × y[c - i], is worth R^-(c + 2).
 
 // Two of the widest vectors, so that each can work while the other waits for a root's next digit.
 pub const count = 16
@@ -30,13 +30,18 @@ pub fn Base.new(bits: Int) -> Base {
   Base { bits, radix: F64(1 << bits), inverse: 1.0 / F64(1 << bits) }
 }
 
-// Returns the least number of digits, and their base, for which no operation is out by more than
-// 2^-precision. Each leaves out the columns past its size, which add up to under 2^53 of the first.
+// Returns the least number of digits for which no operation is out by more than 2^-precision. Each
+// leaves out the columns past its size, which add up to under 2^53 of the first.
+pub fn Base.size_for(self, precision: Int) -> Size {
+  max((precision + 53).ceil_div(@bits) - 2, 1).round_up(block)
+}
+
+// Returns the best base for this precision, and the size in it, or none if that's too long.
 pub fn layout(precision: Int) -> (Base, Size)? {
-  // Random digits have a norm of size × R² / 12.
-  for (bits, max_size) in [(24, 216), (23, 1008)] {
-    size = max((precision + 53).ceil_div(bits) - 2, 1).round_up(block)
-    if size <= max_size { return (Base.new(bits), size) }
+  // Random digits have a norm of about size × R² / 11.
+  for (bits, max_size) in [(24, 192), (23, 864)] {
+    base = Base.new(bits)
+    if base.size_for(precision) <= max_size { return (base, base.size_for(precision)) }
   }
 
   none
@@ -124,7 +129,7 @@ pub simd fn carry(edit xs: [Row], base: Base) {
   xs[xs.size - 1] = rest
 }
 
-// Returns the largest sum of the digits' squares in any lane, or infinity if one isn't a number.
+// Returns the largest sum of the digits' squares in any lane.
 pub simd fn norm(xs: [Row]) -> F64 {
   var sums = [zero; 6]
   for at in 0..xs.size - 5 by 6 {
@@ -133,9 +138,26 @@ pub simd fn norm(xs: [Row]) -> F64 {
 
   var total = add(add(add(sums[0], sums[1]), add(sums[2], sums[3])), add(sums[4], sums[5]))
   for x in xs[xs.size / 6 * 6..] { total = mul_add(x, x, total) }
-  var largest = 0.0
-  for sum in total { largest = if sum.is_nan() { F64.infinity() } else { max(largest, sum) } }
-  largest
+  largest(total)
+}
+
+pub inline fn is_zero(row: Row) -> Bool {
+  var others: u32 = 0
+  for k in 0..count {
+    others |= if row[k] == 0.0 { 0 } else { u32(1) << k }
+  }
+
+  others == 0
+}
+
+// Returns the largest magnitude in any lane, or infinity if one isn't a number.
+pub inline fn largest(row: Row) -> F64 {
+  var most = 0.0
+  for x in row {
+    most = if x.is_nan() { F64.infinity() } else { max(most, x.abs()) }
+  }
+
+  most
 }
 
 // Adds the sum of xs[i] × ys[k + xs.size - 1 - i] to each sums[k].
@@ -165,8 +187,8 @@ inline fn add_half_square(edit sums: [Row; block], x: [Row], first: Size, middle
   add_products(edit sums, x[first..middle], x[middle + 1..2 * middle - first + block])
 }
 
-// Sets out to the first columns of x², after one carry, which leaves each below 2^31. The carry out of
-// the first is left in it.
+// Sets out to the first columns of x², after one carry, which leaves each below 2^31. The carry out
+// of the first is left in it.
 pub simd fn square(edit out: [Row], x: [Row], base: Base) {
   require out.size % block == 0, out.size > 0, x.size >= out.size
 
@@ -189,8 +211,8 @@ pub simd fn square(edit out: [Row], x: [Row], base: Base) {
   out[out.size - 1] = rest
 }
 
-// Long division's running state. Digits are signed, so one that's a little off is made up for by the
-// next, and none is ever corrected.
+// Long division's running state. Digits are signed, so one that's a little off is made up for by
+// the next, and none is ever corrected.
 data Divider { remainder: Row, reciprocal: Row }
 
 // Returns the next digit, and moves on to the next column. That has `taken` to lose, besides the
@@ -232,31 +254,56 @@ pub simd fn divide(edit out: [Row], dividend: [Row], divisor: [Row], base: Base)
   out[dividend.size] = nearest(divider.remainder, divider.reciprocal)
 }
 
-// Sets out to the digits of the square root of x, which is in columns of under 2^48, and from
-// 2^-26 to 1. That's a quotient whose divisor is twice the root, so the remainder is kept halved.
-pub simd fn root(edit out: [Row], x: [Row], base: Base) {
-  require x.size % block == 0, x.size > 0, out.size == x.size
+// Replaces columns with the digits of their square root. The columns have to be under 2^48, and
+// their value from 2^-26 to 1.
+pub simd fn root(edit xs: [Row], base: Base) {
+  root_with(edit xs, base, (_, x) => x, (_, _) => {})
+}
 
-  var divider = first_digits(edit out[..block], x[..block], base)
-  for at in block..x.size by block {
+// The same, for the columns that `column` makes of those in xs, and with a call for each digit as
+// it's found. Each digit has to wait for the one before, so work that's done in these is nearly
+// free.
+//
+// A root is a quotient whose divisor is twice that root, so the remainder is kept halved.
+pub inline fn root_with(
+  edit xs: [Row],
+  base: Base,
+  column: fn(Size, Row) -> Row,
+  found: fn(Size, Row),
+) {
+  require xs.size % block == 0, xs.size > 0
+
+  var top = [zero; block]
+  for k in 0..block { top[k] = column(k, xs[k]) }
+  var divider = first_digits(edit xs[..block], top, base)
+  for k in 0..block - 1 { found(k, xs[k]) }
+
+  for at in block..xs.size by block {
     // The digits from at - 1 on aren't known yet, and so count as zeros.
     var sums = [zero; block]
     for k in 0..block {
-      sums[k] = scale(x[at + k], -0.5)
-      out[at + k] = zero
+      sums[k] = scale(column(at + k, xs[at + k]), -0.5)
+      xs[at + k] = zero
     }
 
-    add_half_square(edit sums, out, 3, at / 2)
-    sums[0] = mul_add(out[2], out[at - 2], sums[0])
+    add_half_square(edit sums, xs, 3, at / 2)
+    sums[0] = mul_add(xs[2], xs[at - 2], sums[0])
     for k in 0..block {
-      digit = divider.step(sums[k], out[0], out[1], base)
-      for i in k + 1..block { sums[i] = mul_add(digit, out[i - k + 1], sums[i]) }
-      if k == 0 and at == block { sums[block - 2] = mul_add(digit, scale(digit, 0.5), sums[block - 2]) }
-      out[at + k - 1] = digit
+      digit = divider.step(sums[k], xs[0], xs[1], base)
+      for i in k + 1..block { sums[i] = mul_add(digit, xs[i - k + 1], sums[i]) }
+      if k == 0 and at == block {
+        // Only here does a new digit's own square fall in its block.
+        sums[block - 2] = mul_add(digit, scale(digit, 0.5), sums[block - 2])
+      }
+
+      xs[at + k - 1] = digit
+      found(at + k - 1, digit)
     }
   }
 
-  out[x.size - 1] = nearest(divider.remainder, divider.reciprocal)
+  last = nearest(divider.remainder, divider.reciprocal)
+  xs[xs.size - 1] = last
+  found(xs.size - 1, last)
 }
 
 // Finds all but the last digit of the first block. An F64's own root gives two of them.
@@ -266,13 +313,17 @@ inline fn first_digits(edit out: [Row], x: [Row], base: Base) -> Divider {
   estimate = sqrt(scale_add(scale_add(x[2], base.inverse, x[1]), base.inverse, x[0]))
   first = nearest(estimate, [1.0; count])
   second = nearest(sub(estimate, first), [base.radix; count])
-  above = mul_sub(add(first, first), second, scale_add(mul_sub(first, first, x[0]), base.radix, x[1]))
+  above =
+    mul_sub(add(first, first), second, scale_add(mul_sub(first, first, x[0]), base.radix, x[1]))
   remainder = scale(mul_sub(second, second, scale_add(above, base.radix, x[2])), 0.5)
   var divider = Divider { remainder, reciprocal: reciprocal(estimate) }
   (out[0], out[1], out[block - 1]) = (first, second, zero)
   for column in 3..block {
     var sum = scale(x[column], -0.5)
-    if column % 2 == 0 { sum = mul_add(out[column / 2], scale(out[column / 2], 0.5), sum) }
+    if column % 2 == 0 {
+      sum = mul_add(out[column / 2], scale(out[column / 2], 0.5), sum)
+    }
+
     for i in reverse 2..(column + 1) / 2 { sum = mul_add(out[i], out[column - i], sum) }
     out[column - 1] = divider.step(sum, first, second, base)
   }

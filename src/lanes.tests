@@ -56,8 +56,8 @@ test "a root leaves less than a unit over" (seed: u32) {
   var case = Case.new(seed)
   (base, size) = (case.base, case.size)
   x = any_rows(edit case.rng, size, 2 * base.bits - 25, 2 * base.bits, 40)
-  var out = List.filled(size, [7.0; count])
-  root(edit out, x, base)
+  var out = copy x
+  root(edit out, base)
   expect norm(out) <= max_norm
   for lane in 0..count {
     value = value_of(out, lane, 1, base)

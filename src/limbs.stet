@@ -77,6 +77,12 @@ pub fn complement(edit out: [u64]) {
   for edit limb in out { limb = ~limb }
 }
 
+// Takes the two's complement.
+pub fn negate(edit out: [u64]) {
+  complement(edit out)
+  _ = increment(edit out)
+}
+
 // Returns -1, 0 or 1 as a is less than, equal to or greater than b.
 pub fn compare(a: [u64], b: [u64]) -> Int {
   require a.size == b.size

@@ -6,6 +6,8 @@ import ./ball { Ball }
 import ./couplings { Coupling }
 import ./errors { MathError }
 import ./float { Float, Precision }
+import ./lanes
+import ./lanes_agm { Adder, Start }
 import ./pairs { Pairs, Term }
 import ./spacing { Spacing }
 
@@ -48,11 +50,41 @@ pub fn of_couplings(couplings: [Coupling], width: Precision) -> Ball {
 }
 
 pub fn of_pairs(pairs: Pairs, width: Precision) -> Ball {
-  sum_of_parts(pairs.size, part_size(pairs.size, 4), width, (start, end) => {
-    var total = Ball.from_int(0)
-    for term in pairs.terms(start, end) { add_term(edit total, term, width) }
-    total
-  })
+  size = min(part_size(pairs.size, lanes.count), max_lanes_part)
+  sum_of_parts(pairs.size, size, width, (start, end) => of_terms(pairs.terms(start, end), width))
+}
+
+// Each part lists its terms, so this limits the memory.
+const max_lanes_part = 64 * lanes.count
+
+// Lanes take as long as about this many terms do one by one, however few are in use.
+const fewest_in_lanes = 6
+
+fn of_terms(terms: [Term], width: Precision) -> Ball {
+  var total = Ball.from_int(0), starts = List<Start>(), waiting = List<Term>()
+  for term in terms {
+    if terms.size >= fewest_in_lanes and Start.of(term) is some(start) {
+      starts.push(start)
+      waiting.push(term)
+    } else {
+      add_term(edit total, term, width)
+    }
+  }
+
+  if starts.size >= fewest_in_lanes and Adder.new(starts, width) is some(empty) {
+    var adder = empty, left = List<Term>()
+    for at in 0..starts.size by lanes.count {
+      end = min(at + lanes.count, starts.size)
+      if end - at < fewest_in_lanes or not adder.add(starts[at..end]) {
+        left.extend(waiting[at..end])
+      }
+    }
+
+    (total, waiting) = (total.add(adder.total(), width), left)
+  }
+
+  for term in waiting { add_term(edit total, term, width) }
+  total
 }
 
 fn add_term(edit total: Ball, term: Term, width: Precision) {

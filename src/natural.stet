@@ -97,11 +97,7 @@ pub fn Natural.increment(take self) -> Natural {
 pub fn Natural.distance(take self, other: Natural) -> Natural {
   var difference = take @limbs
   difference.grow_to(other.limbs.size, 0)
-  if limbs.subtract(edit difference, other.limbs) {
-    limbs.complement(edit difference)
-    _ = limbs.increment(edit difference)
-  }
-
+  if limbs.subtract(edit difference, other.limbs) { limbs.negate(edit difference) }
   Natural.from_limbs(difference)
 }
 

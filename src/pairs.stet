@@ -23,6 +23,13 @@ pub inline fn Length.sub(self, other: Length) -> Length {
   Length { high: @high - other.high, low: @low - other.low }
 }
 
+// Returns the nearest F64, and exactly what that leaves out, by Knuth's two-sum.
+pub inline fn Length.rounded(self) -> (F64, F64) {
+  sum = @high + @low
+  low = sum - @high
+  (sum, (@high - (sum - low)) + (@low - low))
+}
+
 pub fn Length.whole(self) -> i128 {
   (i128((@high / F64(1 << low_bits)).to_int_clamped()) << low_bits) + @low.to_int_clamped()
 }

@@ -1,0 +1,84 @@
+import random
+import ./exact { holds, is_good_to, value_of }
+import ./float { Float }
+import ./spacing { Spacing }
+
+fn any_length(edit rng: random.Rng, bits: Int) -> i128 {
+  whole = (i128(rng.below(1 << 50)) << 50) + rng.below(1 << 50)
+  (whole >> (100 - bits)) + 1
+}
+
+// Loops of any size on a grid, from nearly touching to very far apart.
+fn any_term(edit rng: random.Rng, largest_weight: Int) -> Term {
+  bits = 1 + rng.below(99)
+  radius = any_length(edit rng, bits)
+  near = any_length(edit rng, max(bits - rng.below(12), 0))
+  other = if rng.below(2) == 0 { radius + near } else { any_length(edit rng, 1 + rng.below(99)) }
+  distance = [0, near, any_length(edit rng, 1 + rng.below(99))][rng.below(3)]
+  Term {
+    radius: Length.of(radius),
+    other_radius: Length.of(other),
+    distance: Length.of(1 << 99).sub(Length.of((1 << 99) - distance)),
+    weight: F64(1 + rng.below(largest_weight)),
+  }
+}
+
+fn plain_sum(terms: [Term], width: Precision) -> Ball {
+  var total = Ball.from_int(0)
+  for term in terms {
+    [a, b, z] = [term.radius, term.other_radius, term.distance].map(x => Float.from_i128(x.whole()))
+      else panic("three")
+    weight = Ball.from_int(term.weight.to_int_clamped())
+    total = total.add(Spacing.of(a, b, z).linkage(width).mul(weight, width), width)
+  }
+
+  total
+}
+
+// The total isn't rounded to anything near the width, so that can't hide a wrong bound.
+fn check(terms: [Term], width: Precision) {
+  kept = terms.filter(term => Start.of(term) is not none)
+  starts = kept.filter_map(term => Start.of(term))
+  if starts.is_empty() { return }
+  var adder = Adder.new(starts, width) else panic("the width is in range")
+  for batch in starts.chunks(count) { expect adder.add(batch) }
+  adder.width = 2 * width + 600
+  expect holds(adder.total(), value_of(plain_sum(kept, width + 600).center))
+  if kept.all(term => term.weight > 0.0) { expect is_good_to(adder.total(), width - 2) }
+}
+
+test "a sum is within its bound, and the bound is tight" (seed: u32, bits: u8) {
+  var rng = random.new(seed)
+  (size, largest) = ([1, 1, 3, 17][rng.below(4)], [1, 1000, (1 << 53) - 1][rng.below(3)])
+  check(List.filled_by(size, _ => any_term(edit rng, largest)), 1 + Int(bits) + 200 * rng.below(2))
+}
+
+test "it is at every width, whatever bits its size has to spare" {
+  (a, z) = each((1000, 1), (1000, 700), (3, 1000))
+  term = Term {
+    radius: Length.of(a),
+    other_radius: Length.of(a + 1),
+    distance: Length.of(z),
+    weight: -3.0,
+  }
+
+  for width in 170..340 { check([term], width) }
+}
+
+test "it is in the smaller base too" {
+  var rng = random.new(5)
+  check(List.filled_by(4, _ => any_term(edit rng, 9)), 5200)
+}
+
+test "loops that are too near, and widths that are too great, are left to others" {
+  term = Term {
+    radius: Length.of(1 << 20),
+    other_radius: Length.of(1 << 20),
+    distance: Length.of(1),
+    weight: 1.0,
+  }
+
+  expect Start.of(term) is none
+  start = Start.of(Term { ..term, distance: term.radius }) else panic("these aren't too near")
+  expect Adder.new([start], 30_000) is none
+}
