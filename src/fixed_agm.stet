@@ -28,6 +28,9 @@ pub data Plan { accuracy: Int, precision: Int, size: Size }
 const max_zeros = 64
 const mean_zeros = 6
 
+// No start needs this many steps, at the greatest size.
+pub const max_steps = 21
+
 // Plans for a P₀ of at least 2^-zeros. Returns none if that's too small, or the numbers too long.
 pub fn Plan.for_accuracy(wanted: Int, zeros: Int) -> Plan? {
   if zeros > max_zeros { return none }
@@ -70,6 +73,9 @@ pub fn Mean.of_fixed(a: Fixed, b: Fixed, power: Int, plan: Plan) -> Mean {
 
   // Once D⁴ / U³ is below ε, one more step is enough. U is over 2^-12.
   while 2 * gap_squared.leading_zeros() < plan.precision + 6 * mean_zeros {
+    decreases max_steps - steps
+
+    if steps >= max_steps { panic("every mean converges") }
     root = product.sqrt()
     gap = arithmetic.sub(root).shift_right(3)
     next_squared = gap.square()

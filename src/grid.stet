@@ -1,7 +1,7 @@
 // Loops whose lengths are whole numbers of one small unit. Nearly every real coil fits, and its
 // geometry can then be worked out in machine integers.
 
-import ./coil { Loop }
+import ./coil { CoilError, Loop }
 import ./float { Float }
 import ./fraction { Fraction }
 import ./natural { Natural }
@@ -18,11 +18,13 @@ pub data Grid { scale: Natural, exponent: Int }
 
 pub data Point { radius: i128, position: i128, turns: Int }
 
-// Returns the unit that every length of these loops, and the other one, is a multiple of.
+// Returns the unit that every length of these loops, and the other one, is a multiple of. It checks
+// the radii on the way.
 pub fn Grid.of(first: [Loop], second: [Loop], other: Fraction?) -> Grid {
   var grid = Grid { scale: Natural.from_u64(1), exponent: float.max_scale }
   for loops in [first, second] {
     for each in loops {
+      if each.radius.sign() <= 0 { fail CoilError.radius_not_positive }
       grid.refine(each.radius)
       grid.refine(each.position)
     }

@@ -26,8 +26,6 @@ type Terms = on_grid(Pairs) | listed(List<Coupling>)
 data Rings { each: List<Ring>, wire_radius: Float, current: Current }
 
 pub fn between(first: [Loop], second: [Loop]) -> Inductance {
-  check_radii(first)
-  check_radii(second)
   unit = Grid.of(first, second, none)
   if unit.points(first) is some(these) and unit.points(second) is some(those) {
     (a, b) = (grid.sorted(these), grid.sorted(those))
@@ -41,7 +39,6 @@ pub fn between(first: [Loop], second: [Loop]) -> Inductance {
 
 pub fn of_coil(loops: [Loop], wire: Wire) -> Inductance {
   if wire.radius.sign() <= 0 { fail CoilError.radius_not_positive }
-  check_radii(loops)
   unit = Grid.of(loops, [], wire.radius)
   if unit.measure(wire.radius) is some(wire_radius) and unit.points(loops) is some(points) {
     if points.find_where(point => point.radius <= wire_radius) is some(i) {
@@ -68,10 +65,6 @@ pub fn of_coil(loops: [Loop], wire: Wire) -> Inductance {
   (listed, each) = couplings.within(couplings.scaled(loops, unit.scale), wire_radius)
   rings = Rings { each, wire_radius, current: wire.current }
   Inductance { grid: Grid { ..unit, exponent: 0 }, terms: :listed(listed), rings }
-}
-
-fn check_radii(loops: [Loop]) {
-  if loops.any(each => each.radius.sign() <= 0) { fail CoilError.radius_not_positive }
 }
 
 fn fail_at_first_coincidence(first: [Point], second: [Point]) {
@@ -141,6 +134,10 @@ pub fn Inductance.bound(self, width: Precision) -> Ball fails MathError {
   scaled.div(Ball.exact(divisor), width).shift(@grid.exponent)
 }
 
+// A bound loses only a few bits unless loops are opposed, so this many spare ones settle all but
+// one in thousands at the first try. They keep a solver's 17 digits within reach of short_agm.stet.
+const spare_bits = 18
+
 // Returns the inductance, correctly rounded to a number of significant decimal digits.
 pub fn Inductance.to_digits(
   self,
@@ -148,7 +145,7 @@ pub fn Inductance.to_digits(
   rounding: Round = :half_even,
   width_limit: Precision? = none,
 ) -> Scientific fails MathError | Unsettled {
-  settle.to_digits(digits, rounding, width_limit, width => @bound(width))
+  settle.to_digits(digits, rounding, width_limit, spare_bits, width => @bound(width))
 }
 
 // Returns the inductance, correctly rounded to a number of bits.
@@ -158,5 +155,5 @@ pub fn Inductance.to_bits(
   rounding: Round = :half_even,
   width_limit: Precision? = none,
 ) -> Float fails MathError | Unsettled {
-  settle.to_bits(precision, rounding, width_limit, width => @bound(width))
+  settle.to_bits(precision, rounding, width_limit, spare_bits, width => @bound(width))
 }

@@ -9,6 +9,7 @@ import ./limbs
 import ./natural { Natural }
 import ./pairs { Length, Term }
 import ./radius { Radius }
+import ./twofold { Twofold }
 import ./unrounded { Unrounded }
 
 // P₀ has to be at least 2^-26, which is in the range of a root. The mean is then over 2^-5.
@@ -22,10 +23,9 @@ const short_size = 2 * block
 // This many hold a weight times a length.
 const factor_size = 7
 
-// A term's lengths, divided by 2^power so that the greater square is from 1/16 to 1/4. Each is the
-// sum of an F64 and one that's too small to change it.
+// A term's lengths, divided by 2^power so that the greater square is from 1/16 to 1/4.
 pub data Start {
-  lengths: [(F64, F64); 3],
+  lengths: [Twofold; 3],
   factor: F64,
   // P₀ and D₀ are at least 2 to the minus these.
   product_zeros: Int,
@@ -35,15 +35,15 @@ pub data Start {
 // Returns none if the loops are too near each other for lanes.
 pub fn Start.of(term: Term) -> Start? {
   (a, b, z) = (term.radius.rounded(), term.other_radius.rounded(), term.distance.rounded())
-  across = term.radius.sub(term.other_radius).rounded().0
-  (nearest, gap) = (across * across + z.0 * z.0, a.0 * b.0)
+  across = term.radius.sub(term.other_radius).rounded().high
+  (nearest, gap) = (across * across + z.high * z.high, a.high * b.high)
   farthest = nearest + 4.0 * gap
   power = (scale_of(farthest) + 2).ceil_div(2)
   down = 1.0.ldexp(-power)
   product_zeros = zeros_of(nearest * farthest) + 4 * power
   if product_zeros > max_zeros { return none }
   Start {
-    lengths: [(a.0 * down, a.1 * down), (b.0 * down, b.1 * down), (z.0 * down, z.1 * down)],
+    lengths: [a.scale(down), b.scale(down), z.scale(down)],
     factor: term.weight.ldexp(power),
     product_zeros,
     gap_zeros: zeros_of(gap) + 2 * power,
@@ -136,6 +136,9 @@ fn Adder.converge(edit self, starts: [Start], size: Size, precision: Int) -> Int
   @begin(starts)
   var steps = 1, first: Size = 0, zeros = 0
   loop {
+    decreases fixed_agm.max_steps - steps
+
+    if steps >= fixed_agm.max_steps { panic("every mean converges") }
     (first, zeros) = leading(@gap[..size], @base)
     @square_gap(first, if steps == 1 { min(size, 2 * short_size) } else { size }, size)
     if 4 * zeros >= precision + 6 * mean_zeros { break }
@@ -208,7 +211,8 @@ fn Adder.begin(edit self, starts: [Start]) {
   for i in 0..3 {
     var high = zero, low = zero
     for lane in 0..count {
-      (high[lane], low[lane]) = (starts.get(lane) else starts[0]).lengths[i]
+      length = (starts.get(lane) else starts[0]).lengths[i]
+      (high[lane], low[lane]) = (length.high, length.low)
     }
 
     add_digits(edit lengths[i], high, @base)

@@ -9,6 +9,7 @@ import ./float { Float, Precision }
 import ./lanes
 import ./lanes_agm { Adder, Start }
 import ./pairs { Pairs, Term }
+import ./short_agm
 import ./spacing { Spacing }
 
 // Adds up `count` terms, in parts of this size. The parts don't depend on the number of cores, so
@@ -27,7 +28,7 @@ pub fn sum_of_parts(
   })
 
   var total = Ball.from_int(0)
-  for part in parts { total = total.add(part, width) }
+  for part in parts { total = total.add(part, width + 32) }
   total
 }
 
@@ -50,6 +51,7 @@ pub fn of_couplings(couplings: [Coupling], width: Precision) -> Ball {
 }
 
 pub fn of_pairs(pairs: Pairs, width: Precision) -> Ball {
+  if short_agm.sum(pairs, width) is some(total) { return total }
   size = min(part_size(pairs.size, lanes.count), max_lanes_part)
   sum_of_parts(pairs.size, size, width, (start, end) => of_terms(pairs.terms(start, end), width))
 }

@@ -4,6 +4,7 @@
 // turns. Layers of a winding have the same positions, so their distances are counted only once.
 
 import ./grid { Point, length_bits }
+import ./twofold { Twofold }
 
 // A whole number, as the exact sum of two F64s. The high one is a multiple of 2^50.
 pub data Length { high: F64, low: F64 }
@@ -23,12 +24,8 @@ pub inline fn Length.sub(self, other: Length) -> Length {
   Length { high: @high - other.high, low: @low - other.low }
 }
 
-// Returns the nearest F64, and exactly what that leaves out, by Knuth's two-sum.
-pub inline fn Length.rounded(self) -> (F64, F64) {
-  sum = @high + @low
-  low = sum - @high
-  (sum, (@high - (sum - low)) + (@low - low))
-}
+// Returns the same number, as the nearest F64 and what that leaves out.
+pub inline fn Length.rounded(self) -> Twofold { Twofold.sum(@high, @low) }
 
 pub fn Length.whole(self) -> i128 {
   (i128((@high / F64(1 << low_bits)).to_int_clamped()) << low_bits) + @low.to_int_clamped()
@@ -68,15 +65,6 @@ pub data Row {
   terms_before: Size,
 }
 
-pub inline fn Row.term(self, radius: Length, position: Length, weight: F64) -> Term {
-  Term {
-    radius: @radius,
-    other_radius: @base.add(radius),
-    distance: position.sub(@position),
-    weight: @weight * weight,
-  }
-}
-
 // No term has a weight of zero, and no two have the same radii and distance.
 pub type Pairs {
   pub readonly spots: Spots = Spots {},
@@ -100,7 +88,12 @@ pub fn Pairs.terms(self, start: Size, end: Size) -> List<Term> {
     for i in from..to {
       radius = Length { high: @spots.radius_highs[i], low: @spots.radius_lows[i] }
       position = Length { high: @spots.position_highs[i], low: @spots.position_lows[i] }
-      terms.push(row.term(radius, position, @spots.weights[i]))
+      terms.push(Term {
+        radius: row.radius,
+        other_radius: row.base.add(radius),
+        distance: position.sub(row.position),
+        weight: row.weight * @spots.weights[i],
+      })
     }
   })
 

@@ -7,7 +7,7 @@ import ./float { Float, Precision, all_bits }
 import ./numerals
 import ./scientific { Scientific }
 
-// The first try has this many spare bits, so a second is rare unless terms cancel.
+// By default the first try has this many spare bits, so a second is rare unless terms cancel.
 const guard_bits = 64
 
 // The width limit was reached, and the ends of the bound still round differently. The true value is
@@ -26,9 +26,17 @@ pub fn to_bits<E>(
   precision: Precision,
   rounding: Round,
   width_limit: Precision?,
+  spare_bits: Size = guard_bits,
   enclose: fn(Precision) -> Ball fails E | MathError,
 ) -> Float {
-  settle(precision, width_limit, enclose, binary_ends, (end, _) => end.round(precision, rounding))
+  settle(
+    precision,
+    width_limit,
+    spare_bits,
+    enclose,
+    binary_ends,
+    (end, _) => end.round(precision, rounding),
+  )
 }
 
 // The same, for a number of significant decimal digits.
@@ -36,11 +44,13 @@ pub fn to_digits<E>(
   digits: Precision,
   rounding: Round,
   width_limit: Precision?,
+  spare_bits: Size = guard_bits,
   enclose: fn(Precision) -> Ball fails E | MathError,
 ) -> Scientific {
   settle(
     scientific.bits_for(digits),
     width_limit,
+    spare_bits,
     enclose,
     (bound, width) => decimal_ends(bound, width, digits),
     (end, tens) => end.to_decimal(digits, rounding).shift(-tens),
@@ -77,6 +87,7 @@ fn decimal_ends(bound: Ball, width: Precision, digits: Precision) -> Ends? fails
 fn settle<T: Owned + Equal + Copy, E>(
   precision: Precision,
   width_limit: Precision?,
+  spare_bits: Size,
   enclose: fn(Precision) -> Ball fails E | MathError,
   ends_of: fn(Ball, Precision) -> Ends? fails MathError,
   round: fn(Float, Int) -> T fails MathError,
@@ -87,7 +98,7 @@ fn settle<T: Owned + Equal + Copy, E>(
   }
 
   limit = width_limit else default_width_limit(precision)
-  var width: Precision = min(precision + guard_bits, limit)
+  var width: Precision = min(precision + spare_bits, limit)
   loop {
     // This is the proof that `enclose` is never given a width beyond the limit.
     invariant width <= limit

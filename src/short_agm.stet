@@ -1,0 +1,219 @@
+// Sums of linkages to about 80 bits, in vectors of Twofolds.
+//
+// A step takes the squares A and B to B' = sqrt(AB) and A' = (U + B') / 2, where U = (A + B) / 2.
+// They start 4-tidy, and each step adds at most 3 to that. So after n steps, each has moved them by
+// at most δ = (3n + 9)² u² of their values. As in fixed_agm.stet, the mean is then right to 32δ of
+// its value, and the sum to 2^(n + 3) δ of the first A.
+
+import parallel
+import ./ball { Ball }
+import ./float { Float, Precision }
+import ./pairs { Length, Pairs, Row, Spots }
+import ./radius { Radius }
+import ./twofold { Twofold }
+
+// Beyond this width, a bound would never be tight enough.
+const max_width = 84
+
+// This many terms go side by side, which keeps the processor busy while each waits for its root.
+const lanes = 32
+
+// Threads take this many terms at a time.
+const part_size = 4096
+
+// Steps go on until A - B is below 2^-20 of B.
+const closeness = 1.0 / F64(1 << 20)
+
+// No two lengths on a grid need this many.
+const max_steps = 13
+
+// What's then left out, and the steps' own errors, come to less than this much of a quotient.
+const relative_error = 1.0 / F64(1 << 43) / F64(1 << 43)
+
+const u_squared = 1.0 / F64(1 << 53) / F64(1 << 53)
+
+// The magnitude is what the value would be if no terms cancelled.
+data Total { value: Twofold, error: F64, magnitude: F64 }
+
+fn Total.zero() -> Total {
+  Total { value: Twofold { high: 0.0, low: 0.0 }, error: 0.0, magnitude: 0.0 }
+}
+
+fn Total.add(edit self, other: Total) {
+  @value = @value.add(other.value.tidied()).tidied()
+  @magnitude += other.magnitude
+  @error += other.error + @magnitude * 4.0 * u_squared
+}
+
+// Returns none if the bound wouldn't be as tight as the width asks, as when all the loops are far
+// apart and so each sum is a tiny part of its A.
+pub fn sum(pairs: Pairs, width: Precision) -> Ball? {
+  if width > max_width { return none }
+  total = total_of(pairs)
+  if total.error > total.magnitude.ldexp(-width) { return none }
+  total.ball(width)
+}
+
+fn total_of(pairs: Pairs) -> Total {
+  if pairs.size <= part_size { return of_part(pairs, 0, pairs.size) }
+  parts = parallel.filled_by(pairs.size.ceil_div(part_size), part => {
+    of_part(pairs, part * part_size, min((part + 1) * part_size, pairs.size))
+  })
+
+  var total = Total.zero()
+  for part in parts { total.add(part) }
+  total
+}
+
+// The error was itself rounded many times, which a hundredth more covers.
+fn Total.ball(self, width: Precision) -> Ball {
+  value = Ball.exact(exactly(@value.high)).add(Ball.exact(exactly(@value.low)), width)
+  value.widen(Radius.covering(exactly(1.01 * @error)))
+}
+
+fn exactly(x: F64) -> Float {
+  Float.from_f64(x) else panic("lengths on a grid can't overflow")
+}
+
+// A Twofold for each lane.
+data Twofolds { highs: [F64; lanes] = [0.0; lanes], lows: [F64; lanes] = [0.0; lanes] }
+
+inline fn Twofolds.get(self, k: Int) -> Twofold { Twofold { high: @highs[k], low: @lows[k] } }
+
+inline fn Twofolds.set(edit self, k: Int, x: Twofold) { (@highs[k], @lows[k]) = (x.high, x.low) }
+
+// A sum for each lane, with the errors of its terms, and how many times it has been added to.
+data Totals {
+  values: Twofolds = Twofolds {},
+  errors: [F64; lanes] = [0.0; lanes],
+  magnitudes: [F64; lanes] = [0.0; lanes],
+  count: Int = 0,
+}
+
+// Adds up the lanes that have been used.
+fn Totals.total(self, used: Int) -> Total {
+  // Each addition left its lane less tidy, and so the next less exact.
+  from_adding = F64(@count + 16) * F64(@count + 16) * u_squared
+  var total = Total.zero()
+  for k in 0..used {
+    error = @errors[k] + (relative_error + from_adding) * @magnitudes[k]
+    total.add(Total { value: @values.get(k), error, magnitude: @magnitudes[k] })
+  }
+
+  total
+}
+
+fn of_part(pairs: Pairs, start: Size, end: Size) -> Total {
+  var totals = Totals {}, used = 0
+  pairs.each_row(start, end, (row, from, to) => {
+    for at in from..to by lanes { totals.add(row, pairs.spots, at, min(to - at, lanes)) }
+    used = max(used, min(to - from, lanes))
+  })
+
+  totals.total(used)
+}
+
+// Returns a value for each lane. The lanes that are left over get the spare one.
+inline fn loaded(values: [F64], spare: F64) -> [F64; lanes] {
+  require values.size <= lanes
+
+  var out = [spare; lanes]
+  if values.size == lanes { out.copy_from(values) } else { out[..values.size].copy_from(values) }
+  out
+}
+
+simd fn Totals.add(edit self, row: Row, spots: Spots, at: Size, count: Size) {
+  require 0 < count <= lanes
+
+  // The spare lanes repeat a spot, with no weight.
+  radius_highs = loaded(spots.radius_highs[at..at + count], spots.radius_highs[at])
+  radius_lows = loaded(spots.radius_lows[at..at + count], spots.radius_lows[at])
+  position_highs = loaded(spots.position_highs[at..at + count], spots.position_highs[at])
+  position_lows = loaded(spots.position_lows[at..at + count], spots.position_lows[at])
+  var weights = loaded(spots.weights[at..at + count], 0.0)
+
+  // Inside a Twofolds, these would keep the loop from being vectorized.
+  var a_highs = [0.0; lanes], a_lows = a_highs, b_highs = a_highs, b_lows = a_highs
+  for k in 0..lanes {
+    other = row.base.add(Length { high: radius_highs[k], low: radius_lows[k] })
+    position = Length { high: position_highs[k], low: position_lows[k] }
+    along = position.sub(row.position).rounded().square()
+    farthest = row.radius.add(other).rounded().square().add(along)
+    nearest = row.radius.sub(other).rounded().square().add(along)
+    (a_highs[k], a_lows[k], b_highs[k], b_lows[k]) =
+      (farthest.high, farthest.low, nearest.high, nearest.low)
+    weights[k] *= row.weight
+  }
+
+  var means = Means {
+    a: Twofolds { highs: a_highs, lows: a_lows },
+    b: Twofolds { highs: b_highs, lows: b_lows },
+  }
+
+  means.converge()
+  step_error = 8.0 * means.times * F64((3 * means.steps + 9) * (3 * means.steps + 9)) * u_squared
+  for k in 0..lanes {
+    limits = means.limits(k)
+    linkage = limits.sum.div(limits.mean, limits.reciprocal)
+    weighted = linkage.mul(Twofold { high: weights[k], low: 0.0 })
+    @values.set(k, @values.get(k).add(weighted))
+    @magnitudes[k] += weighted.high.abs()
+    sum_error = step_error.mul_add(a_highs[k], limits.tail_error)
+    @errors[k] = (weights[k].abs() * limits.reciprocal).mul_add(sum_error, @errors[k])
+  }
+
+  @count += 1
+}
+
+// A mean for each lane.
+data Means {
+  a: Twofolds,
+  b: Twofolds,
+  // The last A - B, and the sum of those so far, each times 2^(n - 1).
+  gaps: [F64; lanes] = [0.0; lanes],
+  sums: Twofolds = Twofolds {},
+  steps: Int = 0,
+  // This is 2^steps.
+  times: F64 = 1.0,
+}
+
+inline fn Means.converge(edit self) {
+  for _ in 0..max_steps {
+    var far = 0
+    for k in 0..lanes {
+      root = @a.get(k).mul(@b.get(k)).sqrt()
+      (half_mean, half_root) = (@a.get(k).add(@b.get(k)).scale(0.25), root.scale(0.5))
+      gap = half_mean.sub(half_root)
+      @a.set(k, half_mean.add(half_root))
+      @b.set(k, root)
+      @sums.set(k, @sums.get(k).add(gap.scale(@times)))
+      @gaps[k] = gap.high + gap.low
+      far |= Int(@gaps[k] > closeness * root.high)
+    }
+
+    (@steps, @times) = (@steps + 1, 2.0 * @times)
+    if far == 0 { return }
+  }
+
+  panic("every mean converges")
+}
+
+data Limits { mean: Twofold, reciprocal: F64, sum: Twofold, tail_error: F64 }
+
+// With g = (A - B)² / 16U, which is below 2^-44 of U, the squared mean is U - 3g / 2, to within
+// 2g² / U. The rest of the sum is 2^steps × g (1 + 9g / 8U), which an F64 has to 2^-46 of itself.
+inline fn Means.limits(self, k: Int) -> Limits {
+  arithmetic = @a.get(k).add(@b.get(k)).scale(0.5)
+  root = arithmetic.high.sqrt()
+  reciprocal = 1.0 / root
+  quarter = 0.25 * @gaps[k] * reciprocal
+  g = quarter * quarter
+  rest = @times * g.mul_add(1.125 * g * reciprocal * reciprocal, g)
+  left = (-root).mul_add(root, arithmetic.high) + (-1.5).mul_add(g, arithmetic.low)
+  Limits {
+    mean: Twofold { high: root, low: 0.5 * left * reciprocal },
+    reciprocal,
+    sum: Twofold.sum(@sums.highs[k], @sums.lows[k] + rest),
+    tail_error: rest / F64(1 << 46),
+  }
+}

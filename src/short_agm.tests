@@ -1,0 +1,67 @@
+import random
+import ./exact { holds, is_good_to, value_of }
+import ./grid { Point }
+import ./spacing { Spacing }
+
+fn any_length(edit rng: random.Rng, bits: Int) -> i128 {
+  whole = (i128(rng.below(1 << 50)) << 50) + rng.below(1 << 50)
+  (whole >> (100 - bits)) + 1
+}
+
+fn plain_sum(pairs: Pairs) -> Float {
+  var total = Ball.from_int(0)
+  for term in pairs.terms(0, pairs.size) {
+    lengths = [term.radius, term.other_radius, term.distance].map(x => Float.from_i128(x.whole()))
+    linkage = Spacing.of(lengths[0], lengths[1], lengths[2]).linkage(200)
+    total = total.add(linkage.mul(Ball.exact(exactly(term.weight)), 200), 200)
+  }
+
+  total.center
+}
+
+// The total isn't rounded, so that can't hide a wrong bound.
+fn check(pairs: Pairs) {
+  expect holds(total_of(pairs).ball(300), value_of(plain_sum(pairs)))
+}
+
+// Loops of any size, from nearly touching to very far apart.
+test "one pair is within its bound" (seed: u32) {
+  var rng = random.new(seed)
+  for _ in 0..20 {
+    bits = 1 + rng.below(98)
+    (radius, apart) = (any_length(edit rng, bits), any_length(edit rng, 1 + rng.below(bits)))
+    other = [radius, radius + apart, any_length(edit rng, 1 + rng.below(99))][rng.below(3)]
+    distance = [apart, any_length(edit rng, min(bits + rng.below(12), 99))][rng.below(2)]
+    start = any_length(edit rng, 99)
+    first = Point { radius, position: start, turns: 1 + rng.below(1 << 25) }
+    check(Pairs.between([first], [Point { radius: other, position: start - distance, turns: -3 }]))
+  }
+}
+
+fn solenoid(size: Size) -> Pairs {
+  var rng = random.new(size)
+  Pairs.within(List.filled_by(size, i => Point {
+    radius: 100_000 + i,
+    position: 1000 * i + rng.below(99),
+    turns: 1,
+  }))
+}
+
+test "sums that end anywhere in a vector, or take several parts, are within their bounds" {
+  pairs = solenoid(each(2, 32, 33, 34, 92))
+  check(pairs)
+  bound = sum(pairs, 80) else panic("loops this near give a tight bound")
+  expect is_good_to(bound, 78)
+}
+
+test "a bound that isn't as tight as the width is left to others" {
+  (near, far) =
+    (Point { radius: 1, position: 0, turns: 1 }, Point { radius: 2, position: 9999, turns: 1 })
+  expect sum(Pairs.between([near], [far]), 75) is none
+  expect sum(solenoid(3), max_width + 1) is none
+}
+
+test "the nearest loops on the largest grid converge" {
+  near = Point { radius: (1 << 100) - 1, position: 0, turns: 1 }
+  check(Pairs.between([near], [Point { ..near, position: 1 }]))
+}
