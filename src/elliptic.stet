@@ -3,7 +3,7 @@
 part of ball
 
 // Constants are worked out to this many bits, and a few more, when the package is built.
-const stored_width = 8192
+internal const stored_width = 8192
 
 const stored_pi: Ball = gauss_legendre(stored_width + 64) catch _ { panic("pi is in range") }
 

@@ -15,6 +15,7 @@ import ./natural { Natural }
 import ./pairs { Pairs }
 import ./scientific { Scientific }
 import ./settle { Unsettled }
+import ./short_agm
 
 // An inductance in henries, which can be worked out to any precision. Its lengths are in units of
 // the grid, though they're whole numbers only if they fit it.
@@ -103,6 +104,10 @@ fn rings_of(points: [Point]) -> List<Ring> {
 
 // Returns the rings' own inductance, divided by μ0.
 fn Rings.length(self, width: Precision) -> Ball {
+  if short_agm.sum_of_rings(@each, @wire_radius, @current.ring_quarters, width) is some(total) {
+    return total
+  }
+
   wire_radius = Ball.exact(@wire_radius)
   offset = Ball.from_int(@current.ring_quarters).shift(-2)
   linkages.sum_of_parts(@each.size, linkages.part_size(@each.size, 1), width, (start, end) => {

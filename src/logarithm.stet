@@ -26,7 +26,13 @@ fn ln_of_exact(x: Float, width: Precision) -> Ball {
   if Plan.for_accuracy(width + nearness + 13, nome_zeros + 5) is some(plan) {
     lift = -x.scale() - nome_zeros
     wider = width + nearness + 12
-    twos = ln_2(plan).mul(Ball.from_int(-lift), wider)
+    two = if plan.accuracy <= stored_width {
+      Ball.ln_2(plan.accuracy)
+    } else {
+      worked_out_ln_2(plan)
+    }
+
+    twos = two.mul(Ball.from_int(-lift), wider)
     return twos.sub(ln_of_inverse(x.shift(lift), plan, wider), width)
   }
 
@@ -79,12 +85,10 @@ const stored_ln_2: Ball = worked_out_ln_2(
   panic("ln 2 is in range")
 }
 
-fn ln_2(plan: Plan) -> Ball {
-  if plan.accuracy <= stored_width {
-    stored_ln_2.round(plan.accuracy)
-  } else {
-    worked_out_ln_2(plan)
-  }
+internal fn Ball.ln_2(width: Precision) -> Ball {
+  require width <= stored_width
+
+  stored_ln_2.round(width)
 }
 
 // Salamin's method. With k = 4 / s, the estimate π / 2 AGM(1, k) is the elliptic integral K'(k).

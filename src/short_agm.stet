@@ -1,4 +1,4 @@
-// Sums of linkages to about 80 bits, in vectors of Twofolds.
+// Sums of linkages, and of rings' logarithms, to about 80 bits, in vectors of Twofolds.
 //
 // A step takes the squares A and B to B' = sqrt(AB) and A' = (U + B') / 2, where U = (A + B) / 2.
 // They start 4-tidy, and each step adds at most 3 to that. So after n steps, each has moved them by
@@ -7,7 +7,9 @@
 
 import parallel
 import ./ball { Ball }
+import ./couplings { Ring }
 import ./float { Float, Precision }
+import ./grid { length_bits }
 import ./pairs { Length, Pairs, Row, Spots }
 import ./radius { Radius }
 import ./twofold { Twofold }
@@ -24,8 +26,8 @@ const part_size = 4096
 // Steps go on until A - B is below 2^-20 of B.
 const closeness = 1.0 / F64(1 << 20)
 
-// No two lengths on a grid need this many.
-const max_steps = 13
+// No lengths on a grid need this many.
+const max_steps = 14
 
 // What's then left out, and the steps' own errors, come to less than this much of a quotient.
 const relative_error = 1.0 / F64(1 << 43) / F64(1 << 43)
@@ -118,7 +120,12 @@ inline fn loaded(values: [F64], spare: F64) -> [F64; lanes] {
   require values.size <= lanes
 
   var out = [spare; lanes]
-  if values.size == lanes { out.copy_from(values) } else { out[..values.size].copy_from(values) }
+  if values.size == lanes {
+    for k in 0..lanes { out[k] = values[k] }
+  } else {
+    out[..values.size].copy_from(values)
+  }
+
   out
 }
 
@@ -160,6 +167,71 @@ simd fn Totals.add(edit self, row: Row, spots: Spots, at: Size, count: Size) {
     @magnitudes[k] += weighted.high.abs()
     sum_error = step_error.mul_add(a_highs[k], limits.tail_error)
     @errors[k] = (weights[k].abs() * limits.reciprocal).mul_add(sum_error, @errors[k])
+  }
+
+  @count += 1
+}
+
+// Salamin's estimate of ln s is too large by less than 4 / s² of itself, and so by under 2^-92 once
+// a ratio of more than 8 has been doubled this many times.
+const lift = 44
+
+// Returns the sum of weight × radius × (ln(8 radius / wire_radius) - quarters / 4), or none if the
+// numbers aren't a grid's or the bound wouldn't be as tight as the width asks.
+pub fn sum_of_rings(rings: [Ring], wire_radius: Float, quarters: Int, width: Precision) -> Ball? {
+  if width > max_width { return none }
+  total = try bound_of_rings(rings, wire_radius, quarters, width + 16)
+  if total.error() is some(error) and error.shift(width).compare(total.center) <= 0 {
+    total
+  } else {
+    none
+  }
+}
+
+fn bound_of_rings(rings: [Ring], wire_radius: Float, quarters: Int, width: Precision) -> Ball? {
+  // The mean from a and this is a × AGM(1, 4 / s), where s is 2^lift × 8a / wire_radius.
+  thin = (try twofold_of(wire_radius)).scale(0.5.ldexp(-lift))
+  var lengths = Total.zero(), totals = Totals {}
+  for batch in rings.chunks(lanes) {
+    var radii = Twofolds { highs: [thin.high; lanes] }, factors = Twofolds {}
+    for k, ring in batch {
+      radius = try twofold_of(ring.radius)
+      factor = radius.mul(try twofold_of(ring.weight)).tidied()
+      radii.set(k, radius)
+      factors.set(k, factor)
+      lengths.add(Total {
+        value: factor,
+        error: 8.0 * u_squared * factor.high,
+        magnitude: factor.high,
+      })
+    }
+
+    totals.add_rings(radii, factors, thin.square())
+  }
+
+  logarithms = totals.total(min(rings.size, lanes)).ball(width).mul(Ball.pi(width), width).shift(-1)
+  lifted = Ball.ln_2(width).mul(Ball.from_int(lift), width)
+  offset = lifted.add(Ball.from_int(quarters).shift(-2), width)
+  logarithms.sub(offset.mul(lengths.ball(width), width), width)
+}
+
+// Returns none unless x is a whole number that would fit a grid.
+fn twofold_of(x: Float) -> Twofold? {
+  if x.exponent < 0 or x.scale() > length_bits { return none }
+  Length.of((try x.mantissa.to_i128()) << x.exponent).rounded()
+}
+
+// Adds factor × radius / mean.
+simd fn Totals.add_rings(edit self, radii: Twofolds, factors: Twofolds, thin_squared: Twofold) {
+  b = Twofolds { highs: [thin_squared.high; lanes], lows: [thin_squared.low; lanes] }
+  var means = Means { a: radii, b }
+  for k in 0..lanes { means.a.set(k, means.a.get(k).square()) }
+  means.converge()
+  for k in 0..lanes {
+    limits = means.limits(k)
+    term = radii.get(k).mul(factors.get(k)).div(limits.mean, limits.reciprocal).tidied()
+    @values.set(k, @values.get(k).add(term))
+    @magnitudes[k] += term.high
   }
 
   @count += 1
