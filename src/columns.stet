@@ -52,22 +52,21 @@ pub inline fn of_product(xs: [F64], ys: [F64]) -> Sums {
   require ys.size == xs.size + block - 1, xs.size <= max_size
 
   var sums = Sums.zero()
-  var left: Size = xs.size
-  while left > 0 {
+  for start in 0..xs.size by 2 * max_products {
     // Two sums take turns, since each product has to wait for the one before it.
     var even = Partial.new(), odd = Partial.new()
-    stop = max(left - 2 * max_products, 0)
-    while left - 2 >= stop {
-      pair = xs[left - 2..left]
-      window = ys[xs.size - left..xs.size - left + block + 1]
-      even.add(pair[1], window[..block])
-      odd.add(pair[0], window[1..])
-      left -= 2
+    end = min(start + 2 * max_products, xs.size)
+    for done in start..end - 3 by 4 {
+      (four, window) = (xs[xs.size - done - 4..xs.size - done], ys[done..done + block + 3])
+      even.add(four[3], window[..block])
+      odd.add(four[2], window[1..block + 1])
+      even.add(four[1], window[2..block + 2])
+      odd.add(four[0], window[3..])
     }
 
-    if left > stop {
-      even.add(xs[left - 1], ys[xs.size - left..xs.size - left + block])
-      left -= 1
+    for done in end - end % 4..end {
+      (x, window) = (xs[xs.size - done - 1], ys[done..done + block])
+      if done % 2 == 0 { even.add(x, window) } else { odd.add(x, window) }
     }
 
     sums.add(even)
@@ -82,10 +81,17 @@ pub inline fn of_rows(xs: [F64], rows: [[F64; block]]) -> Sums {
   require rows.size == xs.size, xs.size <= max_size
 
   var sums = Sums.zero()
-  for start in 0..xs.size by max_products {
-    var partial = Partial.new()
-    for i in start..min(start + max_products, xs.size) { partial.add(xs[i], rows[i]) }
-    sums.add(partial)
+  for start in 0..xs.size by 2 * max_products {
+    var even = Partial.new(), odd = Partial.new()
+    end = min(start + 2 * max_products, xs.size)
+    for i in start..end - 1 by 2 {
+      even.add(xs[i], rows[i])
+      odd.add(xs[i + 1], rows[i + 1])
+    }
+
+    if end % 2 == 1 { even.add(xs[end - 1], rows[end - 1]) }
+    sums.add(even)
+    sums.add(odd)
   }
 
   sums

@@ -26,24 +26,59 @@ pub inline fn small_to_f64(n: Int) -> F64 {
   F64.from_bits(bias.bits() +% u64.wrap(n)) - bias
 }
 
-// The first digit has nowhere to carry to, so the whole number has to be small enough for it.
-pub simd fn Factors.of(digits: [Int]) -> Factors {
-  require digits.size >= 2
+// Has each digit carry to the one before it, all at once, and gives `put` each block of the results
+// after the first digit. That one has nowhere to carry to, and is returned. The others are left
+// within a little over half the radix, so a small number starts with zeros, and not with digits
+// that cancel.
+inline fn carry(digits: [Int], put: fn(Size, [Int; block])) -> Int {
+  require digits.size % block == 1
 
-  var values = List.filled(digits.size + 2 * margin, 0.0)
-  last = digits.size - 1
-  edit balanced = values[margin..margin + digits.size]
-  for i in 0..last {
-    balanced[i] = small_to_f64(rest_of(digits[i]) + carry_of(digits[i + 1]))
+  var later = [0; block]
+  for done in 0..digits.size - block by block {
+    at = digits.size - block - done
+    row = digits[at..at + block]
+    var carries = [0; block], out = [0; block]
+    for k in 0..block { carries[k] = carry_of(row[k]) }
+    for k in 0..block {
+      out[k] = rest_of(row[k]) + (if k == block - 1 { later[0] } else { carries[k + 1] })
+    }
+
+    put(at, out)
+    later = carries
   }
 
-  first = digits[0] + carry_of(digits[1])
+  digits[0] + later[0]
+}
+
+// Returns the same number, after one carry. Its size is one more than a whole number of blocks.
+pub simd fn carried(digits: [Int]) -> List<Int> {
+  var out = List.filled(digits.size, 0)
+  first = carry(digits, (at, row) => out[at..at + block].copy_from(row))
+  out[0] = first
+  out
+}
+
+// The same, for multiplying. The whole number has to be small enough for its first digit.
+pub simd fn Factors.of(digits: [Int]) -> Factors {
+  var values = List.filled(digits.size + 2 * margin, 0.0)
+  edit balanced = values[margin..margin + digits.size]
+  var start: Size = 0, end: Size = 0
+  first = carry(digits, (at, row) => {
+    edit out = balanced[at..at + block]
+    var others: u8 = 0
+    for k in 0..block { out[k] = small_to_f64(row[k]) }
+    for k in 0..block {
+      others |= if row[k] == 0 { 0 } else { u8(1) << k }
+    }
+
+    if others != 0 {
+      (start, end) = (at + others.trailing_zeros(), max(end, at + block - others.leading_zeros()))
+    }
+  })
+
   if first.abs() > max_factor { panic("a factor's first digit is in range") }
   balanced[0] = F64(first)
-  balanced[last] = F64(rest_of(digits[last]))
-
-  start = balanced.find_where(value => value != 0.0) else 0
-  end = (balanced.find_last_where(value => value != 0.0) else -1) + 1
+  if first != 0 { (start, end) = (0, max(end, 1)) }
   Factors { values, start, end }
 }
 
@@ -85,8 +120,9 @@ pub simd fn square(x: Factors, size: Size) -> List<Int> {
 
 const digit_mask: u64 = radix - 1
 
-// Returns how many digits hold any number of this many limbs, with room for a sign.
-pub fn size_for(count: Size) -> Size { 4 * count.ceil_div(3) + 1 }
+// Returns how many digits hold any number of this many limbs, in whole blocks, with one for a
+// carry.
+pub fn size_for(count: Size) -> Size { block * count.ceil_div(6) + 1 }
 
 // Three limbs make four digits. They come with the lowest first, and digits with the highest.
 pub fn from_limbs(number: [u64]) -> List<Int> {
@@ -99,7 +135,8 @@ pub fn from_limbs(number: [u64]) -> List<Int> {
   }
 
   if number.size > 3 * whole {
-    split(edit digits[1..5], number[3 * whole], number.get(3 * whole + 1) else 0, 0)
+    end = digits.size - 4 * whole
+    split(edit digits[end - 4..end], number[3 * whole], number.get(3 * whole + 1) else 0, 0)
   }
 
   digits

@@ -7,7 +7,7 @@
 // |root² - x| and |quotient × divisor - x|.
 
 import ./columns { block, digit_bits, radix }
-import ./digits { Factors, carry_of, rest_of }
+import ./digits { Factors }
 import ./float { Float }
 import ./natural { Natural }
 import ./recurrence
@@ -15,7 +15,7 @@ import ./unrounded { Unrounded }
 
 // The sum of digits[i] / 2^(48 (i + 1)). The two sides of an operation have the same size. A factor
 // has to be within 0.6 of zero.
-pub type Fixed { digits: List<Int> } where digits.size > block
+pub type Fixed { digits: List<Int> } where digits.size > block and digits.size % block == 1
 
 type Doublings = Int where 0 <= it <= 4
 
@@ -62,49 +62,65 @@ pub fn Fixed.to_unrounded(self, power: Int) -> Unrounded {
 }
 
 // Returns self + 2^count × other, exactly.
-pub simd fn Fixed.add(take self, other: Fixed, count: Doublings = 0) -> Fixed {
-  require other.digits.size == @digits.size
-
+pub inline fn Fixed.add(take self, other: Fixed, count: Doublings = 0) -> Fixed {
   var sum = take @digits
-  for i in 0..sum.size { sum[i] += other.digits[i] << count }
+  add_shifted(edit sum, other.digits, count, false)
   Fixed { digits: sum }
 }
 
 // Returns self - 2^count × other, exactly.
-pub simd fn Fixed.sub(take self, other: Fixed, count: Doublings = 0) -> Fixed {
-  require other.digits.size == @digits.size
-
+pub inline fn Fixed.sub(take self, other: Fixed, count: Doublings = 0) -> Fixed {
   var difference = take @digits
-  for i in 0..difference.size { difference[i] -= other.digits[i] << count }
+  add_shifted(edit difference, other.digits, count, true)
   Fixed { digits: difference }
 }
 
+// One test of every digit's range, at the end, stands in for a test of each sum. Nothing can have
+// wrapped if it passes.
+simd fn add_shifted(edit out: [Int], other: [Int], count: Doublings, is_negated: Bool) {
+  require other.size == out.size, out.size % block == 1
+
+  (flip, limit) = (-Int(is_negated), 1 << (61 - count))
+  var beyond = [0; block]
+  for at in 1..out.size - block + 1 by block {
+    edit row = out[at..at + block]
+    terms = other[at..at + block]
+    for k in 0..block {
+      beyond[k] |= ((row[k] +% (1 << 61)) >> 62) | ((terms[k] +% limit) >> (62 - count))
+    }
+
+    for k in 0..block { row[k] = row[k] +% (((terms[k] <<% count) ^ flip) -% flip) }
+  }
+
+  var any = 0
+  for k in 0..block { any |= beyond[k] }
+  if any != 0 { panic("a loose digit stays within 2^61") }
+  out[0] += if is_negated { -(other[0] << count) } else { other[0] << count }
+}
+
 // Divides by 2^count. That's out by less than 1 in the last digit, which is far less than a unit.
-pub simd fn Fixed.shift_right(self, count: Int) -> Fixed {
+pub simd fn Fixed.shift_right(take self, count: Int) -> Fixed {
   require 0 < count < digit_bits
 
-  var out = List.filled(@digits.size, 0)
-  mask = (1 << count) - 1
-  out[0] = @digits[0] >> count
-  for i in 1..out.size {
-    out[i] = (@digits[i] >> count) + ((@digits[i - 1] & mask) <<% (digit_bits - count))
+  var out = take @digits
+  var before = [out[0]; block]
+  out[0] = out[0] >> count
+  for at in 1..out.size - block + 1 by block {
+    edit row = out[at..at + block]
+    var whole = [0; block]
+    for k in 0..block { whole[k] = row[k] }
+    for k in 0..block {
+      cut = if k == 0 { before[block - 1] } else { whole[k - 1] }
+      row[k] = (whole[k] >> count) + ((cut <<% (digit_bits - count)) & (radix - 1))
+    }
+
+    before = whole
   }
 
   Fixed { digits: out }
 }
 
-// Carries once, which leaves each digit within a little over half the radix. A small number then
-// starts with zeros, and not with digits that cancel.
-simd fn carried(loose: [Int]) -> Fixed {
-  require loose.size > block
-
-  var out = List.filled(loose.size, 0)
-  last = loose.size - 1
-  for i in 0..last { out[i] = rest_of(loose[i]) + carry_of(loose[i + 1]) }
-  out[0] = loose[0] + carry_of(loose[1])
-  out[last] = rest_of(loose[last])
-  Fixed { digits: out }
-}
+fn carried(loose: [Int]) -> Fixed { Fixed { digits: digits.carried(loose) } }
 
 // Returns an n for which |self| < 2^-n. It's within 2 of the largest if this is a product.
 pub fn Fixed.leading_zeros(self) -> Int {

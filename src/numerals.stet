@@ -118,7 +118,7 @@ fn radix_powers(count: Size) -> List<Strip> {
 }
 
 // Multiplies each of the number's digits by its power of the radix, in decimal, and adds those up.
-simd fn write_short(edit out: List<u8>, n: Natural, count: Int) {
+fn write_short(edit out: List<u8>, n: Natural, count: Int) {
   var factors = digits.from_limbs(n.limbs).map(digit => digits.small_to_f64(digit))
   factors.reverse()
 
@@ -127,31 +127,50 @@ simd fn write_short(edit out: List<u8>, n: Natural, count: Int) {
   var text = List.filled(blocks * block * chunk_digits + 2, u8(0)), carry: u64 = 0
   for i, strip in strips[..blocks] {
     used = factors[min(strip.first_power, factors.size)..]
-    sums = columns.of_rows(used, strip.chunks[..used.size])
-    for k in 0..block {
-      column = i128(sums.high[k]) * radix + sums.low[k]
-      (over, rest) = u64(column >> 64).div_wide(u64.wrap(column), chunk_base)
-      chunk = (rest + carry) % chunk_base
-      carry = over + (rest + carry) / chunk_base
-      end = text.size - (i * block + k) * chunk_digits
-      text.store_le64(end - 8, eight_digits(chunk % 100_000_000))
-      text.store_le64(end - 16, eight_digits(chunk / 100_000_000))
-    }
+    end = text.size - i * block * chunk_digits
+    write_block(
+      edit text[end - block * chunk_digits - 2..end],
+      used,
+      strip.chunks[..used.size],
+      edit carry,
+    )
   }
 
   out.extend(text[text.size - count..])
 }
 
-// Returns the digits as ASCII bytes, with the first in the lowest. It halves every part of the word
-// at once, and each product and shift there divides by 100 or by 10.
-inline fn eight_digits(n: u64) -> u64 {
-  require n < 100_000_000
+simd fn write_block(edit out: [u8], factors: [F64], rows: [[F64; block]], edit carry: u64) {
+  require out.size == block * chunk_digits + 2
 
-  fours = (n / 10_000) | ((n % 10_000) << 32)
-  hundreds = ((fours * 10_486) >> 20) & 0x7f_0000_007f
-  twos = hundreds | ((fours - 100 * hundreds) << 16)
-  tens = ((twos * 103) >> 10) & 0x000f_000f_000f_000f
-  (tens | ((twos - 10 * tens) << 8)) | 0x3030_3030_3030_3030
+  sums = columns.of_rows(factors, rows)
+  var highs = [u32(0); block], lows = [u32(0); block]
+  for k in 0..block {
+    column = i128(sums.high[k]) * radix + sums.low[k] + carry
+    (over, chunk) = u64(column >> 64).div_wide(u64.wrap(column), chunk_base)
+    (highs[k], lows[k], carry) = (u32(chunk / 100_000_000), u32(chunk % 100_000_000), over)
+  }
+
+  var firsts = [u64(0); block], lasts = [u64(0); block]
+  for k in 0..block {
+    (firsts[k], lasts[k]) = (eight_digits(highs[k]), eight_digits(lows[k]))
+  }
+
+  for k in 0..block {
+    out.store_le64(out.size - k * chunk_digits - 8, lasts[k])
+    out.store_le64(out.size - k * chunk_digits - 16, firsts[k])
+  }
+}
+
+// Returns the digits of a number below 10^8 as ASCII bytes, with the first in the lowest. It halves
+// every part of the word at once, and each product and shift divides by 10^4, 100 or 10. No part's
+// product reaches the next part.
+inline fn eight_digits(n: u32) -> u64 {
+  upper = (u64(n) * 3_518_437_209) >> 45
+  fours = upper | ((u64(n) -% 10_000 * upper) <<% 32)
+  hundreds = ((fours *% 10_486) >> 20) & 0x7f_0000_007f
+  twos = hundreds | ((fours -% 100 * hundreds) <<% 16)
+  tens = ((twos *% 103) >> 10) & 0x000f_000f_000f_000f
+  (tens | ((twos -% 10 * tens) <<% 8)) | 0x3030_3030_3030_3030
 }
 
 fn read_digits(digits: [u8], powers: [Natural]) -> Natural {

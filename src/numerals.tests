@@ -42,7 +42,7 @@ expect read(each("", "-1", "+1", "1.5", " 1", "١")) is none
 
 test "every half of eight digits is written correctly" {
   for n in 0..10_000 {
-    both = u64(n * 10_000 + 9999 - n)
+    both = u32(n * 10_000 + 9999 - n)
     expect eight_digits(both).le_bytes()[..] == both.zero_pad(8).bytes
   }
 }

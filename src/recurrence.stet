@@ -126,7 +126,7 @@ pub simd fn root(x: [Int]) -> List<Int> {
   var last = [0; block]
   last[..block - 1].copy_from(x[x.size - block + 1..])
   for at in block + 1..x.size by block {
-    sums = columns.of_square(values, 2, (at + 1) / 2)
+    sums = columns.of_square(values, 1, (at + 1) / 2)
     incoming = if at + block == x.size { last[..] } else { x[at + 1..at + 1 + block] }
     known = sums.places(before)
     divider.next_block(edit found[at..at + block], edit values[at..at + block], incoming, known)
