@@ -1,5 +1,6 @@
 // Coils, as circular loops around one axis. Every length is in metres.
 
+import parallel
 import ./errors { MathError }
 import ./fraction { Fraction }
 
@@ -48,15 +49,24 @@ pub data Winding {
 
 // Returns the loops, a layer at a time.
 pub fn Winding.loops(self) -> List<Loop> fails MathError {
-  var loops = List<Loop>()
-  if @layers == 0 { return loops }
+  if @layers == 0 { return [] }
+  layer_pitch = @layer_pitch else @pitch
+  radii = List.filled_by(@layers, layer => @radius.add(layer_pitch.mul(Fraction.from_int(layer))))
   positions =
     List.filled_by(@turns_per_layer, turn => @start.add(@pitch.mul(Fraction.from_int(turn))))
-  loops.reserve(@layers * @turns_per_layer)
-  for layer in 0..@layers {
-    radius = @radius.add((@layer_pitch else @pitch).mul(Fraction.from_int(layer)))
-    for position in positions { loops.push(Loop { radius, position }) }
+  count = radii.size * positions.size
+  if count < fewest_on_threads {
+    return List.filled_by(count, i => loop_at(radii, positions, i))
   }
 
-  loops
+  parallel.filled_by(count, i => loop_at(radii, positions, i))
+}
+
+// With fewer loops than this, waking other threads takes longer than making them.
+const fewest_on_threads = 8000
+
+fn loop_at(radii: [Fraction], positions: [Fraction], i: Int) -> Loop {
+  require positions.size > 0
+
+  Loop { radius: radii[i / positions.size], position: positions[i % positions.size] }
 }

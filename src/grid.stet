@@ -75,15 +75,24 @@ pub fn Grid.points(self, loops: [Loop]) -> List<Point>? {
 
 // Orders points by radius, and then by position.
 pub fn sorted(take points: List<Point>) -> List<Point> {
-  points.sort_with((a, b) => (a.radius, a.position) < (b.radius, b.position))
+  // A winding's already are, and sorting would take as much memory again.
+  for i in 1..points.size {
+    if comes_before(points[i], points[i - 1]) {
+      points.sort_with(comes_before)
+      break
+    }
+  }
+
   points
 }
+
+fn comes_before(a: Point, b: Point) -> Bool { (a.radius, a.position) < (b.radius, b.position) }
 
 // Whether any point is in both lists, which are sorted.
 pub fn any_coincide(first: [Point], second: [Point]) -> Bool {
   var at: Size = 0
   for a in first {
-    while second.get(at) is some(b) and (b.radius, b.position) <= (a.radius, a.position) {
+    while second.get(at) is some(b) and not comes_before(a, b) {
       if coincide(a, b) { return true }
       at += 1
     }

@@ -30,7 +30,10 @@ pub fn between(first: [Loop], second: [Loop]) -> Inductance {
   unit = Grid.of(first, second, none)
   if unit.points(first) is some(these) and unit.points(second) is some(those) {
     (a, b) = (grid.sorted(these), grid.sorted(those))
-    if grid.any_coincide(a, b) { fail_at_first_coincidence(these, those) }
+    if grid.any_coincide(a, b) {
+      fail_at_first_coincidence(points_again(unit, first), points_again(unit, second))
+    }
+
     return Inductance { grid: unit, terms: :on_grid(Pairs.between(wound(a), wound(b))) }
   }
 
@@ -49,7 +52,7 @@ pub fn of_coil(loops: [Loop], wire: Wire) -> Inductance {
     // Wires may touch. If they overlapped, the formulas could even give a negative inductance.
     in_order = grid.sorted(points)
     if grid.any_within(in_order, 2 * wire_radius) {
-      fail_at_first_overlap(unit.points(loops) else panic("they fitted before"), 2 * wire_radius)
+      fail_at_first_overlap(points_again(unit, loops), 2 * wire_radius)
     }
 
     kept = wound(in_order)
@@ -66,6 +69,11 @@ pub fn of_coil(loops: [Loop], wire: Wire) -> Inductance {
   (listed, each) = couplings.within(couplings.scaled(loops, unit.scale), wire_radius)
   rings = Rings { each, wire_radius, current: wire.current }
   Inductance { grid: Grid { ..unit, exponent: 0 }, terms: :listed(listed), rings }
+}
+
+// A refusal names loops by their places, which sorting has lost.
+fn points_again(unit: Grid, loops: [Loop]) -> List<Point> {
+  unit.points(loops) else panic("they fitted before")
 }
 
 fn fail_at_first_coincidence(first: [Point], second: [Point]) {

@@ -311,7 +311,7 @@ fn accumulate(edit total: [Row], quotient: [Row], factor: Row, base: Base) {
 
 // Returns the sum of the terms that were added.
 pub fn Adder.total(self) -> Ball {
-  digits = @total.map(row => row.sum(digit => digit.to_int_clamped()))
+  digits = @total.map(row => row.sum().to_int_clamped())
   (is_negative, mantissa) = magnitude_of(digits, @base.bits)
   exponent = @base.bits * (factor_size + 1 - digits.size)
   Ball.rounded(Unrounded { is_negative, mantissa, exponent }, @error, @width)

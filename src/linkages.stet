@@ -57,7 +57,7 @@ pub fn of_pairs(pairs: Pairs, width: Precision) -> Ball {
 }
 
 // Each part lists its terms, so this limits the memory.
-const max_lanes_part = 64 * lanes.count
+const max_lanes_part = 16 * lanes.count
 
 // Lanes take as long as about this many terms do one by one, however few are in use.
 const fewest_in_lanes = 6

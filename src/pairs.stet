@@ -52,6 +52,14 @@ fn Spots.push(edit self, radius: i128, position: i128, weight: Int) {
   @weights.push(F64(weight))
 }
 
+fn Spots.reserve(edit self, count: Size) {
+  @radius_highs.reserve(count)
+  @radius_lows.reserve(count)
+  @position_highs.reserve(count)
+  @position_lows.reserve(count)
+  @weights.reserve(count)
+}
+
 // A range of the spots.
 data Span { start: Size, end: Size }
 
@@ -214,6 +222,7 @@ pub fn Pairs.between(first: [Point], second: [Point]) -> Pairs {
 }
 
 fn Pairs.push_lone_spots(edit self, lone: [Layer]) {
+  @spots.reserve(lone.size)
   for layer in lone {
     @spots.push(layer.radius, layer.points[0].position, layer.points[0].turns)
   }
@@ -233,6 +242,7 @@ fn Pairs.tally(edit self, edit known: Tallies, a: Layer, b: Layer, more: (Layer,
   add_distances(edit weights, a.points, b.points)
   if more is some((c, d)) { add_distances(edit weights, c.points, d.points) }
   start = @spots.weights.size
+  @spots.reserve(weights.size)
   for distance, weight in weights {
     if weight != 0 { @spots.push(0, distance, weight) }
   }

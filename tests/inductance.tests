@@ -144,3 +144,11 @@ test "wire that doesn't fit its coil is refused" {
   expect self_inductance(coil, wire_of("1")) fails CoilError.wire_too_thick(1)
   expect self_inductance(coil, wire_of(each("0", "-0.1"))) fails CoilError.radius_not_positive
 }
+
+test "a large winding's loops are in the same order" {
+  (radius, pitch) = (Fraction.parse("1"), Fraction.parse("0.1"))
+  loops = Winding { radius, pitch, turns_per_layer: 100, layers: 81 }.loops()
+  expect loops.size == 8100 and loops[2037] == loop_at("3", "3.7")
+  expect Winding { radius, pitch, turns_per_layer: each(0, 5), layers: 0 }.loops().is_empty()
+  expect Winding { radius, pitch, turns_per_layer: 0 }.loops().is_empty()
+}
