@@ -23,8 +23,11 @@ const short_size = 2 * block
 // This many hold a weight times a length.
 const factor_size = 7
 
-// A term's lengths, divided by 2^power so that the greater square is from 1/16 to 1/4.
+// A term, and its lengths divided by 2^power so that the greater square is from 1/16 to 1/4.
 pub data Start {
+  term: Term,
+  // The nearer this is to 1, the more steps the mean takes.
+  parameter: F64,
   lengths: [Twofold; 3],
   factor: F64,
   // P₀ and D₀ are at least 2 to the minus these.
@@ -43,6 +46,8 @@ pub fn Start.of(term: Term) -> Start? {
   product_zeros = zeros_of(nearest * farthest) + 4 * power
   if product_zeros > max_zeros { return none }
   Start {
+    term,
+    parameter: 4.0 * gap / farthest,
     lengths: [a.scale(down), b.scale(down), z.scale(down)],
     factor: term.weight.ldexp(power),
     product_zeros,

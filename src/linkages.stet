@@ -63,30 +63,24 @@ const max_lanes_part = 16 * lanes.count
 const fewest_in_lanes = 6
 
 fn of_terms(terms: [Term], width: Precision) -> Ball {
-  var total = Ball.from_int(0), starts = List<Start>(), waiting = List<Term>()
+  var total = Ball.from_int(0), starts = List<Start>()
   for term in terms {
     if terms.size >= fewest_in_lanes and Start.of(term) is some(start) {
       starts.push(start)
-      waiting.push(term)
     } else {
       add_term(edit total, term, width)
     }
   }
 
-  if starts.size >= fewest_in_lanes and Adder.new(starts, width) is some(empty) {
-    var adder = empty, left = List<Term>()
-    for at in 0..starts.size by lanes.count {
-      end = min(at + lanes.count, starts.size)
-      if end - at < fewest_in_lanes or not adder.add(starts[at..end]) {
-        left.extend(waiting[at..end])
-      }
-    }
-
-    (total, waiting) = (total.add(adder.total(), width), left)
+  // Every lane takes as many steps as the slowest beside it.
+  starts.sort_by(start => start.parameter)
+  var adder = if starts.size >= fewest_in_lanes { Adder.new(starts, width) } else { none }
+  for batch in starts.chunks(lanes.count) {
+    if batch.size >= fewest_in_lanes and edit adder is some(room) and room.add(batch) { continue }
+    for start in batch { add_term(edit total, start.term, width) }
   }
 
-  for term in waiting { add_term(edit total, term, width) }
-  total
+  if adder is some(used) { total.add(used.total(), width) } else { total }
 }
 
 fn add_term(edit total: Ball, term: Term, width: Precision) {
