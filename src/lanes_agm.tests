@@ -82,3 +82,14 @@ test "loops that are too near, and widths that are too great, are left to others
   start = Start.of(Term { ..term, distance: term.radius }) else panic("these aren't too near")
   expect Adder.new([start], 30_000) is none
 }
+
+test "digits that are too large to multiply exactly are noticed, and add nothing" {
+  (a, z) = (Length.of(1000), Length.of(700))
+  term = Term { radius: a, other_radius: a, distance: z, weight: 1.0 }
+  start = Start.of(term) else panic("these aren't too near")
+  var adder = Adder.new([start], 8000) else panic("the width is in range")
+
+  // That's far too many digits for this base.
+  adder.base = Base.new(24)
+  expect not adder.add([start]) and adder.total() == Ball.from_int(0)
+}

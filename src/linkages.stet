@@ -1,5 +1,5 @@
-// Sums of many pairs' linkages, on every core. A linkage is a mutual inductance divided by μ0 π
-// / 2.
+// Sums of many pairs' linkages, on every core, by the quickest way that's accurate enough.
+// A linkage is a mutual inductance divided by μ0 π / 2.
 
 import parallel
 import ./ball { Ball }

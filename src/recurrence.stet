@@ -12,8 +12,8 @@ import ./digits { Factors, carry_of, margin, rest_of, small_to_f64 }
 const lift = (64 - digit_bits) / 2
 
 // Long division's running state. Its arithmetic is modulo 2^64, since a digit cancels all but about
-// 48 bits of the remainder's first 96. A good digit is under 0.6 of the radix, and a bad one would
-// make the next far too large, so `lowered` would catch it.
+// 48 bits of the remainder's first 96. Each guess is out by under 0.6, so the next digit is
+// under 0.6 of the radix. `lowered` checks that.
 data Divider {
   // The divisor's first digits, lifted.
   terms: [Int; block + 1],

@@ -26,11 +26,11 @@ const part_size = 4096
 // Steps go on until A - B is below 2^-20 of B.
 const closeness = 1.0 / F64(1 << 20)
 
-// No lengths on a grid need this many.
-const max_steps = 14
-
 // What's then left out, and the steps' own errors, come to less than this much of a quotient.
 const relative_error = 1.0 / F64(1 << 43) / F64(1 << 43)
+
+// No lengths on a grid need this many steps.
+const max_steps = 14
 
 const u_squared = 1.0 / F64(1 << 53) / F64(1 << 53)
 
