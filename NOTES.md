@@ -17,7 +17,8 @@
 - There are no infinities, no NaN and no negative zero. What would give one fails with a `MathError`.
 - A Float's binary exponent stays within ±2^60. A step that would leave that range fails with `:exponent_out_of_range`, even if it's only on the way to an answer that fits.
 - Dividing by a ball that may hold zero, or applying a function to one that may be outside its domain, gives an unbounded ball and not a failure, so that a greater width can be tried. If none helps, `Unsettled` holds that unbounded ball.
-- The width limit is on the width that a calculation is given. A logarithm works with more bits inside, up to about twice as many next to 1.
+- The width limit is on the width that a calculation is given. Logarithms, elliptic integrals and inductances work with more bits inside: usually under a hundred more, but up to about twice as many for a logarithm next to 1 or for very distant loops.
+- A bound may be tighter than its width asks. So near a width limit, whether an answer settles can differ between versions, though its digits can't.
 - A value that's exactly on a rounding boundary, such as zero, settles only if its bound is exact. ln 1, E(1) and inductances that cancel by symmetry are exact.
 - Decimal text is an optional sign, digits with an optional point, and an optional exponent, with no spaces. Results print as `-1.50e-7` with all their digits, and zero prints as `0`.
 - Decimal conversion of a Float always settles, so it has no width limit.

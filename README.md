@@ -62,29 +62,53 @@ Rounding is `:half_even` unless you pass another `Round`. The `width_limit` is i
     tmp/table       # 300 inductances, each to 1000 digits
     tmp/table 17    # the same, to 17
 
-The table has pairs of loops, solenoids of up to 800 turns, and pickup coils. These times are for one core of a recent Xeon.
+The table has pairs of loops, solenoids of up to 800 turns, and pickup coils.
 
-| Job | Time |
-|-|-|
-| The demo's table | 3 s |
-| Two loops, to 1000 digits | 0.2 ms |
-| 20 layers of 50 turns, to 1000 digits | 1 s |
-| 50 layers of 100 turns, to 1000 digits | 13 s |
-| Pi, to a million digits | 7 s |
+## Speed
+    stet build bench/main.stet -o tmp/bench
+    tmp/bench            # every part
+    tmp/bench winding    # just one
 
-Multiplication is Karatsuba's, and division and roots are recursions on it. Every pair of a coil's loops is visited, but pairs with the same spacing share one elliptic integral.
+These times are for a Xeon at 1.9 GHz, with AVX-512. Each includes building the coil and writing its digits. No part needs more than 11 MB.
+
+| Job | Digits | Four cores | One core |
+|-|-|-|-|
+| The demo's table | 1000 | 70 ms | 190 ms |
+| Two loops | 1000 | 26 µs | the same |
+| ln, K and E | 1000 | 38, 23 and 24 µs | the same |
+| 50 layers of 100 turns | 1000 | 180 ms | 670 ms |
+| 200 loops that all differ | 1000 | 29 ms | 110 ms |
+| 40 layers of 500 turns | 17 | 4.5 ms | 10 ms |
+| 1,500 loops that all differ | 17 | 5 ms | 15 ms |
+| Pi | 1,000,000 | 5.6 s | the same |
+
+With only AVX2, long sums take twice as long. The arithmetic relies on fused multiply-adds, so it's far slower in JavaScript and Wasm, which emulate them. A coil's terms are shared among the cores, and its bound doesn't depend on how many there are.
+
+Pairs of loops with the same spacing share one elliptic integral, and layers with the same positions share one count of their distances. That needs lengths of up to 100 bits over their common denominator, which a solver's F64s usually are, and fewer than 2^26 turns. Otherwise every pair is visited, which is much slower for a large winding.
+
+The arithmetic-geometric mean is run in the first of these ways that's accurate enough.
+
+| Way | For | In src/ |
+|-|-|-|
+| Pairs of F64s, 32 at a time | Inductances to about 20 digits | short_agm.stet |
+| 24-bit digits, 16 numbers at a time | Sums of many terms, to about 5,900 digits | lanes_agm.stet |
+| 48-bit digits, in vectors | One value, to about 29,000 digits | fixed_agm.stet |
+| Balls | The rest, and extremes such as loops that all but touch | agm.stet |
+
+Long integers are multiplied in vectors and then by Karatsuba's method, and division and roots are recursions on that.
 
 ## What's proved, and what's tested
 Proved, for every input:
 - Each rounding mode picks the neighbor that it should, given the sign and the bits that were cut off. Finding those bits is only tested.
 - The sum, product and square root of error radii are never rounded down. That they aren't much too large is only tested.
-- The loop that widens returns an answer only if both ends of a bound rounded to it. If it gives up, it has reached the limit that you gave, and it never asks for a width beyond that. Finding the ends and rounding them is only tested.
+- The loop that widens returns an answer only if both ends of a bound rounded to it. If it gives up, it has reached the limit that you gave, and it never asks for a width beyond that. Finding the ends, scaling them by a power of ten and rounding them are only tested.
 
 Only tested:
 - Long integers agree with Stet's `big`, which the package itself doesn't use.
 - Arithmetic, roots and decimal conversion agree with exact fractions rounded once, in all seven modes.
-- The true value lies within the bound. That's tried against exact fractions, power series and mpmath, at widths from 1 bit up, and where terms cancel. The comments derive or cite each error formula, and the prover hasn't checked them.
+- The true value lies within the bound. That's tried against exact fractions, power series and mpmath, at widths from 1 bit up, and where terms cancel. Each of the faster ways to run the mean is tried against a slower one, before its answer is rounded. The comments derive or cite each error formula, and the prover hasn't checked them.
 - All 300,000 digits of the demo's table agree with mpmath, which uses the textbook formulas. tests/reference/make.py writes those values.
+- Inductances, and the reasons for refusing a coil, agree with a plain sum over every pair of loops. The benchmark's digits are the same as before the package was tuned.
 - What has no finite answer is refused.
 
-Indexes and integer overflow that the compiler can't prove safe are checked at run time.
+Indexes and integer overflow that the compiler can't prove safe are checked at run time. So is the size of the digits that vectors multiply, which is what keeps their sums exact. The inner loops of those products, roots and quotients work modulo 2^64, and their comments say why nothing is lost.
