@@ -1,6 +1,16 @@
 // Whole numbers of any size that aren't negative.
 
+part proofs/natural
+
+import ./bits {
+  ends_in_zeros, length_of, length_of_limb, length_of_shifted, shifted_is_quotient, shifted_twice,
+  shifts_to,
+}
 import ./limbs
+import ./places {
+  all_zeros, joined, low_bits, one_more, place, place_grows, place_is_power, sign_of, split_at,
+  straddles, straddles_right, worth,
+}
 import ./products
 import ./quotients
 import ./roots
@@ -11,19 +21,33 @@ pub type Natural { pub readonly limbs: List<u64> }
 
 pub Natural is Equal
 
+// The number itself, for claims.
+pub spec fn Natural.value(self) -> Int {
+  claim result >= 0, (result == 0) == @limbs.is_empty()
+
+  proof if @limbs.size > 0 { length_by_limbs(@limbs) }
+
+  worth(@limbs)
+}
+
 pub fn Natural.zero() -> Natural { Natural { limbs: [] } }
 
 pub fn Natural.from_u64(n: u64) -> Natural {
+  claim result.value() == n
+
   if n == 0 { Natural.zero() } else { Natural { limbs: [n] } }
 }
 
 // Returns none if the number is longer than a limb.
 internal fn Natural.to_u64(self) -> u64? {
+  claim if result is some(n) { n == @value() }
+
   if @limbs.size > 1 { none } else { @limbs.first() else 0 }
 }
 
 internal fn Natural.from_i128(n: i128) -> Natural {
   require n >= 0
+  claim result.value() == n
 
   Natural.from_limbs([u64.wrap(n), u64(n >> 64)])
 }
@@ -34,20 +58,38 @@ internal fn Natural.to_i128(self) -> i128? {
 
 // Makes a number from its digits in base 2^64, with the lowest first.
 pub fn Natural.from_limbs(take digits: List<u64>) -> Natural {
-  while digits.last() == 0 { _ = digits.pop() }
+  claim result.value() == worth(old digits)
+
+  while digits.last() == 0 {
+    invariant worth(digits) == worth(old digits)
+
+    proof one_more(digits, digits.size - 1)
+    _ = digits.pop()
+  }
+
   Natural { limbs: digits }
 }
 
 pub fn Natural.is_zero(self) -> Bool { @limbs.is_empty() }
 
 pub fn Natural.bit_length(self) -> Int {
+  claim result == length_of(@value()), result <= 1 << 54
+
   top = @limbs.last() else return 0
+  proof length_by_limbs(@limbs)
   64 * @limbs.size - top.leading_zeros()
 }
 
 // Whether the bit that's worth 2^position is set.
 pub fn Natural.has_bit(self, position: Int) -> Bool {
   require position >= 0
+  claim result == (@value() / pow2(position) % 2 == 1)
+
+  proof if position / 64 < @limbs.size {
+    bits_in_limb(@limbs, position / 64, position % 64)
+  } else {
+    beyond_limbs(@limbs, position)
+  }
 
   limb = @limbs.get(position / 64) else return false
   ((limb >> (position % 64)) & 1) == 1
@@ -55,7 +97,16 @@ pub fn Natural.has_bit(self, position: Int) -> Bool {
 
 // Returns the position of the lowest bit that's set, or none for zero.
 pub fn Natural.lowest_bit(self) -> Int? {
+  claim (result is none) == (@value() == 0)
+  claim if result is some(position) { ends_in_zeros(@value(), position) }
+
   index = try @limbs.find_where(limb => limb != 0)
+  proof {
+    all_zeros(@limbs[..index])
+    zeros_of_limb(@limbs[index])
+    bits_in_limb(@limbs, index, @limbs[index].trailing_zeros())
+  }
+
   64 * index + @limbs[index].trailing_zeros()
 }
 
@@ -76,27 +127,59 @@ internal inline fn Natural.bits_from(self, position: Int) -> u64 {
 
 // Returns -1, 0 or 1 as this number is less than, equal to or greater than the other.
 pub fn Natural.compare(self, other: Natural) -> Int {
+  claim result == sign_of(@value() - other.value())
+
+  proof if @limbs.size < other.limbs.size {
+    length_by_limbs(other.limbs)
+    place_grows(@limbs.size, other.limbs.size - 1)
+  }
+
+  proof if @limbs.size > other.limbs.size {
+    length_by_limbs(@limbs)
+    place_grows(other.limbs.size, @limbs.size - 1)
+  }
+
   if @limbs.size != other.limbs.size { return (@limbs.size - other.limbs.size).sign() }
   limbs.compare(@limbs, other.limbs)
 }
 
 pub fn Natural.add(take self, other: Natural) -> Natural {
+  claim result.value() == (old self).value() + other.value()
+
   var sum = take @limbs
   sum.grow_to(other.limbs.size, 0)
-  if limbs.add(edit sum, other.limbs) { sum.push(1) }
+  proof padded((old self).limbs, sum)
+  if limbs.add(edit sum, other.limbs) {
+    proof joined(sum, [1])
+    sum.push(1)
+  }
+
   Natural.from_limbs(sum)
 }
 
 pub fn Natural.increment(take self) -> Natural {
+  claim result.value() == (old self).value() + 1
+
   var sum = take @limbs
-  if limbs.increment(edit sum) { sum.push(1) }
+  if limbs.increment(edit sum) {
+    proof joined(sum, [1])
+    sum.push(1)
+  }
+
   Natural.from_limbs(sum)
 }
 
 // Returns |self - other|.
 pub fn Natural.distance(take self, other: Natural) -> Natural {
+  claim result.value() == ((old self).value() - other.value()).abs()
+
   var difference = take @limbs
   difference.grow_to(other.limbs.size, 0)
+  proof {
+    padded((old self).limbs, difference)
+    place_grows(other.limbs.size, difference.size)
+  }
+
   if limbs.subtract(edit difference, other.limbs) { limbs.negate(edit difference) }
   Natural.from_limbs(difference)
 }
@@ -193,29 +276,64 @@ pub fn Natural.sqrt(self) -> (Natural, Bool) {
 // Multiplies by 2^count.
 pub fn Natural.shift_left(self, count: Int) -> Natural {
   require count >= 0
+  claim result.value() == @value() * pow2(count)
 
   if @is_zero() { return self }
   start = count / 64
   end = start + @limbs.size
   var shifted = List.filled(end + 1, u64(0))
   shifted[end] = limbs.shift_left(edit shifted[start..end], @limbs, count % 64)
+  proof {
+    all_zeros(shifted[..start])
+    split_at(shifted, start)
+    one_more(shifted[start..], @limbs.size)
+    prove shifted[start..][..@limbs.size] == shifted[start..end]
+    prove worth(shifted[start..]) == @value() * pow2(count % 64)
+    place_is_power(start)
+    pow2_of_sum(64 * start, count % 64)
+  }
+
   Natural.from_limbs(shifted)
 }
 
 // Divides by 2^count, rounding down.
 pub fn Natural.shift_right(self, count: Int) -> Natural {
   require count >= 0
+  claim shifts_to(@value(), count, result.value())
 
-  Natural { limbs: @limbs[min(count / 64, @limbs.size)..] }.into_shifted_right(count % 64)
+  upper = Natural { limbs: @limbs[min(count / 64, @limbs.size)..] }
+  spec between = upper.value()
+  shifted = upper.into_shifted_right(count % 64)
+  proof {
+    if count / 64 <= @limbs.size {
+      without_limbs(@limbs, count / 64)
+    } else {
+      beyond_limbs(@limbs, count / 64 * 64)
+    }
+
+    shifted_twice(@value(), count / 64 * 64, between, count % 64, shifted.value())
+  }
+
+  shifted
 }
 
 // The same, in this number's own memory.
 internal fn Natural.into_shifted_right(take self, count: Int) -> Natural {
   require count >= 0
+  claim shifts_to((old self).value(), count, result.value())
 
   var shifted = take @limbs
+  proof if count / 64 < shifted.size {
+    without_limbs(shifted, count / 64)
+  } else {
+    beyond_limbs(shifted, count)
+  }
+
   if count / 64 >= shifted.size { return Natural.zero() }
   if count >= 64 { shifted.remove_range(0, count / 64) }
+  prove shifted == (old self).limbs[count / 64..]
+  spec between = worth(shifted)
   limbs.shift_right(edit shifted, count % 64)
+  proof shifted_twice((old self).value(), count / 64 * 64, between, count % 64, worth(shifted))
   Natural.from_limbs(shifted)
 }

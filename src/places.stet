@@ -125,3 +125,10 @@ pub proof fn straddles_right(limb: u64, above: u64, count: Int) {
 pub spec fn sign_of(n: Int) -> Int {
   if n < 0 { -1 } else if n > 0 { 1 } else { 0 }
 }
+
+pub proof fn place_grows(m: Int, n: Int) {
+  require 0 <= m <= n
+  claim place(m) <= place(n)
+
+  place_of_sum(m, n - m)
+}

@@ -1,0 +1,67 @@
+// What a whole number's bits are, for claims. None of this is compiled.
+
+// The number of bits that it takes to write n.
+pub spec fn length_of(n: Int) -> Int {
+  decreases max(n, 0)
+  claim result >= 0, n < pow2(result), (result == 0) == (n <= 0)
+  claim if n > 0 { pow2(result - 1) <= n }
+
+  if n <= 0 { 0 } else { 1 + length_of(n / 2) }
+}
+
+pub proof fn length_is(n: Int, length: Int) {
+  require length >= 1, pow2(length - 1) <= n < pow2(length)
+  claim length_of(n) == length
+
+  if length_of(n) < length { pow2_grows(length_of(n), length - 1) }
+  if length_of(n) > length { pow2_grows(length, length_of(n) - 1) }
+}
+
+// Putting `count` bits after a number makes it that much longer, whatever they are.
+pub proof fn length_of_shifted(n: Int, count: Int, shifted: Int) {
+  require n > 0, count >= 0, n * pow2(count) <= shifted < (n + 1) * pow2(count)
+  claim length_of(shifted) == length_of(n) + count
+
+  pow2_of_sum(length_of(n), count)
+  pow2_of_sum(length_of(n) - 1, count)
+  mul_monotonic(n + 1, pow2(length_of(n)), pow2(count))
+  mul_monotonic(pow2(length_of(n) - 1), n, pow2(count))
+  length_is(shifted, length_of(n) + count)
+}
+
+pub proof fn length_of_limb(limb: u64) {
+  require limb > 0
+  claim length_of(limb) == 64 - limb.leading_zeros()
+
+  zeros = limb.leading_zeros()
+  prove zeros < 64 and 1 << (63 - zeros) <= limb < 1 << (64 - zeros) by { cases zeros }
+  pow2_is_shift(63 - zeros)
+  pow2_is_shift(64 - zeros)
+  length_is(limb, 64 - zeros)
+}
+
+// Whether n / 2^count, rounded down, is `kept`.
+pub spec fn shifts_to(n: Int, count: Int, kept: Int) -> Bool {
+  kept * pow2(count) <= n < (kept + 1) * pow2(count)
+}
+
+pub proof fn shifted_is_quotient(n: Int, count: Int, kept: Int) {
+  require n >= 0, shifts_to(n, count, kept)
+  claim n / pow2(count) == kept, n % pow2(count) == n - kept * pow2(count)
+
+  division_is_unique(n, pow2(count), kept, n - kept * pow2(count))
+}
+
+pub proof fn shifted_twice(n: Int, first: Int, between: Int, second: Int, kept: Int) {
+  require first >= 0, second >= 0, shifts_to(n, first, between), shifts_to(between, second, kept)
+  claim shifts_to(n, first + second, kept)
+
+  pow2_of_sum(first, second)
+  mul_monotonic(kept * pow2(second), between, pow2(first))
+  mul_monotonic(between + 1, (kept + 1) * pow2(second), pow2(first))
+}
+
+// Whether n is an odd number times 2^count.
+pub spec fn ends_in_zeros(n: Int, count: Int) -> Bool {
+  count >= 0 and n % pow2(count) == 0 and n / pow2(count) % 2 == 1
+}

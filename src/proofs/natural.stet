@@ -1,0 +1,91 @@
+// Where a Natural's bits are in its limbs.
+
+part of natural
+
+proof fn length_by_limbs(xs: [u64]) {
+  require xs.size > 0, xs[xs.size - 1] != 0
+  claim length_of(worth(xs)) == 64 * xs.size - xs[xs.size - 1].leading_zeros()
+  claim worth(xs) >= place(xs.size - 1)
+
+  last = xs.size - 1
+  one_more(xs, last)
+  place_is_power(last)
+  scaling_keeps_order(0, xs[last], place(last))
+  length_of_limb(xs[last])
+  length_of_shifted(xs[last], 64 * last, worth(xs))
+}
+
+proof fn without_limbs(xs: [u64], count: Int) {
+  require 0 <= count <= xs.size
+  claim shifts_to(worth(xs), 64 * count, worth(xs[count..]))
+
+  split_at(xs, count)
+  place_is_power(count)
+}
+
+proof fn beyond_limbs(xs: [u64], position: Int) {
+  require position >= 64 * xs.size
+  claim shifts_to(worth(xs), position, 0), worth(xs) / pow2(position) == 0
+
+  place_is_power(xs.size)
+  pow2_grows(64 * xs.size, position)
+  shifted_is_quotient(worth(xs), position, 0)
+}
+
+// A number's bits from any position on start with those of one limb.
+proof fn bits_in_limb(xs: [u64], index: Int, offset: Int) {
+  require 0 <= index < xs.size, 0 <= offset < 64
+
+  spec kept = (xs[index] >> offset) + 2 * pow2(63 - offset) * worth(xs[index + 1..])
+  claim shifts_to(worth(xs), 64 * index + offset, kept)
+  claim worth(xs) / pow2(64 * index + offset) == kept
+  claim kept % 2 == (xs[index] >> offset) % 2
+  claim if worth(xs[..index]) == 0 and low_bits(xs[index], offset) == 0 {
+    worth(xs) % pow2(64 * index + offset) == 0
+  }
+
+  without_limbs(xs, index)
+  prove worth(xs[index..]) == xs[index] + (1 << 64) * worth(xs[index + 1..])
+  if offset > 0 { straddles_right(xs[index], 0, offset) }
+  pow2_of_sum(offset, 63 - offset)
+  pow2_is_shift(63)
+  prove worth(xs[index..]) == kept * pow2(offset) + low_bits(xs[index], offset)
+  shifted_twice(worth(xs), 64 * index, worth(xs[index..]), offset, kept)
+  shifted_is_quotient(worth(xs), 64 * index + offset, kept)
+  split_at(xs, index)
+  place_is_power(index)
+  pow2_of_sum(64 * index, offset)
+}
+
+proof fn zeros_of_limb(limb: u64) {
+  require limb != 0
+
+  spec zeros = limb.trailing_zeros()
+  claim zeros < 64 and (limb >> zeros) % 2 == 1 and low_bits(limb, zeros) == 0 by { cases zeros }
+}
+
+proof fn padded(xs: [u64], longer: [u64]) {
+  require xs.size <= longer.size, longer[..xs.size] == xs
+  require every i in xs.size..longer.size { longer[i] == 0 }
+  claim worth(longer) == worth(xs)
+
+  split_at(longer, xs.size)
+  all_zeros(longer[xs.size..])
+}
+
+// Equal numbers have equal limbs.
+internal proof fn Natural.equals_by_value(self, other: Natural) {
+  claim (self == other) == (@value() == other.value())
+
+  if @limbs.size > 0 { length_by_limbs(@limbs) }
+  if other.limbs.size > 0 { length_by_limbs(other.limbs) }
+  if @limbs.size == other.limbs.size { same_worth(@limbs, other.limbs) }
+}
+
+proof fn same_worth(a: [u64], b: [u64]) {
+  require a.size == b.size
+  decreases a.size
+  claim if worth(a) == worth(b) { a == b }
+
+  if a.size > 0 { same_worth(a[1..], b[1..]) }
+}
