@@ -4,8 +4,17 @@
 // A digit is loose: it may be hundreds of times the radix. So sums need no carries, and a product's
 // columns are its digits.
 
+part proofs/digits
+
 import ./columns { Sums, block, digit_bits, max_factor, radix }
 import ./limbs
+import ./places { joined, place, place_is_power, place_of_sum, split_at, top_bit, worth }
+
+// The whole number that has these digits.
+pub spec fn total(digits: [Int]) -> Int {
+  last = digits.last() else return 0
+  last + radix * total(digits[..digits.size - 1])
+}
 
 // Factors have this many zeros on each side, so that a block's window can hang over either end.
 pub const margin = block
@@ -126,17 +135,35 @@ pub fn size_for(count: Size) -> Size { block * count.ceil_div(6) + 1 }
 
 // Three limbs make four digits. They come with the lowest first, and digits with the highest.
 pub fn from_limbs(number: [u64]) -> List<Int> {
+  claim total(result) == worth(number)
+
   var digits = List.filled(size_for(number.size), 0)
   whole = number.size / 3
+  proof zero_digits(digits)
   for group in 0..whole {
+    invariant total(digits) == worth(number[..3 * group])
+    invariant every i in 0..digits.size - 4 * group { digits[i] == 0 }
+
     three = number[3 * group..3 * group + 3]
     end = digits.size - 4 * group
+    spec before = digits
     split(edit digits[end - 4..end], three[0], three[1], three[2])
+    proof {
+      with_group(before, digits, group)
+      split_at(number[..3 * group + 3], 3 * group)
+      few_limbs(three)
+    }
   }
 
   if number.size > 3 * whole {
     end = digits.size - 4 * whole
+    spec before = digits
     split(edit digits[end - 4..end], number[3 * whole], number.get(3 * whole + 1) else 0, 0)
+    proof {
+      with_group(before, digits, whole)
+      split_at(number, 3 * whole)
+      few_limbs(number[3 * whole..])
+    }
   }
 
   digits
@@ -144,6 +171,7 @@ pub fn from_limbs(number: [u64]) -> List<Int> {
 
 inline fn split(edit four: [Int], low: u64, middle: u64, high: u64) {
   require four.size == 4
+  claim of_four(four) == low + (1 << 64) * middle + (1 << 128) * high
 
   four[0] = Int(high >> 16)
   four[1] = Int(((high <<% 32) | (middle >> 32)) & digit_mask)
@@ -153,19 +181,55 @@ inline fn split(edit four: [Int], low: u64, middle: u64, high: u64) {
 
 // Sets out to the number's lowest limbs, in two's complement.
 pub fn to_limbs(edit out: [u64], digits: [Int]) {
+  claim if 0 <= total(digits) < place(out.size) { worth(out) == total(digits) }
+  claim if -place(out.size) <= total(digits) < 0 { worth(out) == total(digits) + place(out.size) }
+
   var carry = 0
   whole = min(out.size / 3, digits.size / 4)
   for group in 0..whole {
+    invariant worth(out[..3 * group]) + place(3 * group) * (above(digits, group) + carry)
+      == total(digits)
+
     end = digits.size - 4 * group
-    out[3 * group..3 * group + 3].copy_from(join(digits[end - 4..end], edit carry))
+    spec (before, carry_in) = (out, carry)
+    three = join(digits[end - 4..end], edit carry)
+    out[3 * group..3 * group + 3].copy_from(three)
+    proof group_of(digits, group, digits[end - 4..end])
+    prove out[..3 * group + 3] == before[..3 * group] + three[..]
+    proof with_limbs(
+      before[..3 * group],
+      three,
+      3,
+      above(digits, group) + carry_in,
+      above(digits, group + 1) + carry,
+    )
   }
 
+  // What's worth more than out's limbs so far, in units of the next.
+  spec var rest = above(digits, whole) + carry
   for at in 3 * whole..out.size by 3 {
+    invariant at % 3 == 0
+    invariant rest == above(digits, at / 3) + carry
+    invariant worth(out[..at]) + place(at) * rest == total(digits)
+
     var four = [0; 4]
     left = digits.first_items(max(digits.size - at / 3 * 4, 0)).last_items(4)
     four[4 - left.size..].copy_from(left)
     count = min(out.size - at, 3)
-    out[at..at + count].copy_from(join(four, edit carry)[..count])
+    spec before = out
+    three = join(four, edit carry)
+    out[at..at + count].copy_from(three[..count])
+    proof group_of(digits, at / 3, four)
+    spec next = above(digits, at / 3 + 1) + carry
+    prove out[..at + count] == before[..at] + three[..count]
+    proof with_limbs(before[..at], three, count, rest, next)
+    spec rest = worth(three[count..]) + place(3 - count) * next
+  }
+
+  prove worth(out) + place(out.size) * rest == total(digits)
+  proof {
+    scaling_keeps_order(rest, 0, place(out.size))
+    scaling_keeps_order(rest, -1, place(out.size))
   }
 }
 
@@ -173,8 +237,12 @@ pub fn to_limbs(edit out: [u64], digits: [Int]) {
 // number is negative.
 pub fn to_magnitude(edit out: [u64], digits: [Int]) -> Bool {
   require out.size > 0
+  claim if 2 * total(digits).abs() < place(out.size) {
+    result == (total(digits) < 0) and worth(out) == total(digits).abs()
+  }
 
   to_limbs(edit out, digits)
+  proof top_bit(out)
   if out[out.size - 1] >> 63 == 0 { return false }
   limbs.negate(edit out)
   true
@@ -182,6 +250,8 @@ pub fn to_magnitude(edit out: [u64], digits: [Int]) -> Bool {
 
 inline fn join(four: [Int], edit carry: Int) -> [u64; 3] {
   require four.size == 4
+  claim result[0] + (1 << 64) * result[1] + (1 << 128) * result[2] + (1 << 192) * carry
+    == of_four(four) + old carry
 
   var exact = [u64(0); 4]
   for i in 0..4 {

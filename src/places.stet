@@ -132,3 +132,15 @@ pub proof fn place_grows(m: Int, n: Int) {
 
   place_of_sum(m, n - m)
 }
+
+// The top limb shows which half, or quarter, of its range a number is in.
+pub proof fn top_bit(xs: [u64]) {
+  require xs.size > 0
+  claim (xs[xs.size - 1] >= 1 << 63) == (2 * worth(xs) >= place(xs.size))
+  claim (xs[xs.size - 1] >= 1 << 62) == (4 * worth(xs) >= place(xs.size))
+
+  last = xs.size - 1
+  one_more(xs, last)
+  scaling_keeps_order(xs[last], 1 << 63, place(last))
+  scaling_keeps_order(xs[last], 1 << 62, place(last))
+}
