@@ -11,7 +11,7 @@ import ./places {
   all_zeros, joined, low_bits, one_more, place, place_grows, place_is_power, sign_of, split_at,
   straddles, straddles_right, worth,
 }
-import ./products
+import ./products { vectors_are_exact }
 import ./quotients
 import ./roots
 
@@ -185,6 +185,8 @@ pub fn Natural.distance(take self, other: Natural) -> Natural {
 }
 
 pub fn Natural.mul(self, other: Natural) -> Natural {
+  claim if vectors_are_exact() { result.value() == @value() * other.value() }
+
   if @limbs is [x] and other.limbs is [y] { return Natural.from_limbs([x *% y, x.mul_high(y)]) }
   var product = List.filled(@limbs.size + other.limbs.size, u64(0))
   products.multiply(edit product, @limbs, other.limbs)
@@ -193,6 +195,8 @@ pub fn Natural.mul(self, other: Natural) -> Natural {
 
 // This takes little more than half as long as `mul`.
 pub fn Natural.square(self) -> Natural {
+  claim if vectors_are_exact() { result.value() == @value() * @value() }
+
   var product = List.filled(2 * @limbs.size, u64(0))
   products.square(edit product, @limbs)
   Natural.from_limbs(product)

@@ -144,3 +144,33 @@ pub proof fn top_bit(xs: [u64]) {
   scaling_keeps_order(xs[last], 1 << 63, place(last))
   scaling_keeps_order(xs[last], 1 << 62, place(last))
 }
+
+// Changing the limbs from `at` on changes a number by as much, in that place.
+pub proof fn changed_from(before: [u64], after: [u64], at: Int) {
+  require 0 <= at <= before.size, after.size == before.size, after[..at] == before[..at]
+  claim worth(after) - worth(before) == place(at) * (worth(after[at..]) - worth(before[at..]))
+  claim place(before.size) == place(at) * place(before.size - at)
+
+  split_at(before, at)
+  split_at(after, at)
+  place_of_sum(at, before.size - at)
+}
+
+// A number that fits its first few limbs has zeros in the others.
+pub proof fn fits_in(xs: [u64], count: Int) {
+  require 0 <= count <= xs.size
+  claim (worth(xs) < place(count)) == (worth(xs[count..]) == 0)
+  claim if worth(xs) < place(count) { worth(xs[..count]) == worth(xs) }
+
+  split_at(xs, count)
+  scaling_keeps_order(0, worth(xs[count..]), place(count))
+}
+
+// Whether a number is below a multiple of some place depends only on its limbs from there on.
+pub proof fn below_multiple(xs: [u64], at: Int, n: Int) {
+  require 0 <= at <= xs.size
+  claim (worth(xs) < place(at) * n) == (worth(xs[at..]) < n)
+
+  split_at(xs, at)
+  scaling_keeps_order(worth(xs[at..]), n, place(at))
+}
