@@ -8,11 +8,11 @@ import ./bits {
 }
 import ./limbs
 import ./places {
-  all_zeros, joined, low_bits, one_more, place, place_grows, place_is_power, sign_of, split_at,
-  straddles, straddles_right, worth,
+  all_zeros, fits_in, place_of_sum, joined, low_bits, one_more, place, place_grows, place_is_power,
+  sign_of, split_at, straddles, straddles_right, worth,
 }
 import ./products { vectors_are_exact }
-import ./quotients
+import ./quotients { divides }
 import ./roots
 
 // The top limb is never 0, so equal numbers have equal limbs.
@@ -218,8 +218,16 @@ pub fn Natural.pow(self, power: Int) -> Natural {
 // Returns the quotient, rounded down, and the remainder.
 pub fn Natural.div_rem(self, divisor: Natural) -> (Natural, Natural) {
   require not divisor.is_zero()
+  claim if vectors_are_exact() {
+    divides(@value(), divisor.value(), result.0.value(), result.1.value())
+  }
 
   size = divisor.limbs.size
+  proof {
+    length_by_limbs(divisor.limbs)
+    if @limbs.size < size { place_grows(@limbs.size, size - 1) }
+  }
+
   if @limbs.size < size { return (Natural.zero(), self) }
   if size == 1 {
     (quotient, remainder) = @div_limb(divisor.limbs[0])
@@ -231,17 +239,36 @@ pub fn Natural.div_rem(self, divisor: Natural) -> (Natural, Natural) {
   var rest = List.filled(@limbs.size + 1, u64(0))
   rest[@limbs.size] = limbs.shift_left(edit rest[..@limbs.size], @limbs, scale)
   var quotient = List.filled(rest.size - size, u64(0))
-  quotients.divide(edit quotient, edit rest, divisor.shift_left(scale).limbs)
+  scaled = divisor.shift_left(scale)
+  proof {
+    one_more(rest, @limbs.size)
+    quotient_fits(@limbs, divisor.limbs, pow2(scale))
+  }
+
+  prove worth(rest) == @value() * pow2(scale)
+  quotients.divide(edit quotient, edit rest, scaled.limbs)
+  proof fits_in(rest, size)
   rest.truncate(size)
-  (Natural.from_limbs(quotient), Natural.from_limbs(rest).shift_right(scale))
+  remainder = Natural.from_limbs(rest).shift_right(scale)
+  proof if vectors_are_exact() {
+    scaled_back(@value(), divisor.value(), worth(quotient), remainder.value(), scale)
+  }
+
+  (Natural.from_limbs(quotient), remainder)
 }
 
 internal fn Natural.div_limb(take self, divisor: u64) -> (Natural, u64) {
   require divisor > 0
+  claim divides((old self).value(), divisor, result.0.value(), result.1)
 
   var quotient = take @limbs, remainder: u64 = 0
   for i in reverse 0..quotient.size {
+    invariant quotient[..i] == (old self).limbs[..i]
+    invariant divides(worth((old self).limbs[i..]), divisor, worth(quotient[i..]), remainder)
+
+    spec upper = worth(quotient[i + 1..])
     (quotient[i], remainder) = remainder.div_wide(quotient[i], divisor)
+    prove worth(quotient[i..]) == quotient[i] + (1 << 64) * upper
   }
 
   (Natural.from_limbs(quotient), remainder)

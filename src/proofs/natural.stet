@@ -89,3 +89,27 @@ proof fn same_worth(a: [u64], b: [u64]) {
 
   if a.size > 0 { same_worth(a[1..], b[1..]) }
 }
+
+proof fn quotient_fits(xs: [u64], divisor: [u64], factor: Int) {
+  require 0 < divisor.size <= xs.size, worth(divisor) >= place(divisor.size - 1), factor > 0
+
+  spec size = xs.size + 1 - divisor.size
+  claim worth(xs) * factor < place(size) * (worth(divisor) * factor)
+
+  place_of_sum(size, divisor.size - 1)
+  mul_monotonic(place(divisor.size - 1), worth(divisor), place(size))
+  scaling_keeps_order(worth(xs), place(size) * worth(divisor), factor)
+}
+
+// Scaling both numbers leaves the quotient as it was, and scales the remainder.
+proof fn scaled_back(n: Int, divisor: Int, quotient: Int, remainder: Int, scale: Int) {
+  spec left = n * pow2(scale) - quotient * (divisor * pow2(scale))
+
+  require 0 <= left < divisor * pow2(scale), shifts_to(left, scale, remainder)
+
+  claim divides(n, divisor, quotient, remainder)
+
+  scaling_keeps_order(n - quotient * divisor, remainder, pow2(scale))
+  scaling_keeps_order(n - quotient * divisor, divisor, pow2(scale))
+  scaling_keeps_order(n - quotient * divisor, 0, pow2(scale))
+}
