@@ -13,7 +13,7 @@ import ./places {
 }
 import ./products { vectors_are_exact }
 import ./quotients { divides }
-import ./roots
+import ./roots { has_root }
 
 // The top limb is never 0, so equal numbers have equal limbs.
 pub type Natural { pub readonly limbs: List<u64> }
@@ -293,6 +293,12 @@ internal inline fn Natural.make_multiple_of(edit self, other: Natural) {
 
 // Returns the square root, rounded down, and whether it's exact.
 pub fn Natural.sqrt(self) -> (Natural, Bool) {
+  spec found = result.0.value()
+  claim if vectors_are_exact() {
+    found * found <= @value() < (found + 1) * (found + 1)
+      and result.1 == (found * found == @value())
+  }
+
   if @is_zero() { return (Natural.zero(), true) }
 
   // Scaling by a power of 4 fills the top limb, and doesn't change whether this is a square.
@@ -301,7 +307,14 @@ pub fn Natural.sqrt(self) -> (Natural, Bool) {
   var rest = @shift_left(2 * scale).limbs
   var root = List.filled(size, u64(0)), scratch = List.filled(size, u64(0))
   roots.square_root(edit root, edit rest, edit scratch)
-  (Natural.from_limbs(root).shift_right(scale), rest.all(limb => limb == 0))
+  spec scaled = worth(root)
+  unscaled = Natural.from_limbs(root).shift_right(scale)
+  proof all_zeros(rest)
+  proof if vectors_are_exact() {
+    root_scaled_back(@value(), scale, scaled, worth(rest), unscaled.value())
+  }
+
+  (unscaled, rest.all(limb => limb == 0))
 }
 
 // Multiplies by 2^count.

@@ -113,3 +113,39 @@ proof fn scaled_back(n: Int, divisor: Int, quotient: Int, remainder: Int, scale:
   scaling_keeps_order(n - quotient * divisor, divisor, pow2(scale))
   scaling_keeps_order(n - quotient * divisor, 0, pow2(scale))
 }
+
+proof fn root_scaled_back(n: Int, scale: Int, scaled: Int, remainder: Int, root: Int) {
+  require scale >= 0,
+    root >= 0,
+    has_root(n * pow2(2 * scale), scaled, remainder),
+    shifts_to(scaled, scale, root)
+  claim root * root <= n < (root + 1) * (root + 1), (remainder == 0) == (root * root == n)
+
+  spec k = pow2(scale)
+  pow2_of_sum(scale, scale)
+  product_grows(root * k, root * k, scaled, scaled)
+  product_grows(scaled + 1, scaled + 1, (root + 1) * k, (root + 1) * k)
+  scaling_keeps_order(root * root, n, k * k)
+  scaling_keeps_order(n, (root + 1) * (root + 1), k * k)
+  if remainder == 0 {
+    root_has_factor(n, scale, scaled)
+    shifted_is_quotient(scaled, scale, root)
+    prove scaled == root * k
+  }
+}
+
+// A square that's a multiple of 4^count has a root that's a multiple of 2^count.
+proof fn root_has_factor(n: Int, count: Int, root: Int) {
+  require count >= 0, root >= 0, root * root == n * pow2(2 * count)
+  decreases count
+  claim root % pow2(count) == 0
+
+  if count > 0 {
+    spec half = root / 2
+    prove pow2(2 * count) == 4 * pow2(2 * count - 2)
+    if root % 2 == 1 { prove root * root == 4 * (half * half + half) + 1 }
+    prove root == 2 * half
+    root_has_factor(n, count - 1, half)
+    division_is_unique(root, pow2(count), half / pow2(count - 1), 0)
+  }
+}
