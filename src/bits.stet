@@ -65,3 +65,10 @@ pub proof fn shifted_twice(n: Int, first: Int, between: Int, second: Int, kept: 
 pub spec fn ends_in_zeros(n: Int, count: Int) -> Bool {
   count >= 0 and n % pow2(count) == 0 and n / pow2(count) % 2 == 1
 }
+
+// A shorter number is a smaller one.
+pub proof fn ordered_by_length(a: Int, b: Int) {
+  claim if length_of(a) < length_of(b) { a < b }
+
+  if length_of(a) < length_of(b) { pow2_grows(length_of(a), length_of(b) - 1) }
+}

@@ -1,10 +1,13 @@
 // Binary floats of any precision. A Float is an exact number, and has no precision of its own. Each
 // operation is told how many bits to keep, and rounds the exact answer once.
 
+import ./bits { length_of, length_of_shifted, ordered_by_length, shifted_is_quotient }
 import ./errors { MathError, NotANumber }
 import ./natural { Natural }
 import ./numerals
+import ./places { sign_of }
 import ./scientific { Scientific }
+import ./units { amount, length_of_amount, lowest_exponent, rescale, signed, unity }
 import ./unrounded { Unrounded }
 
 // A number of significant bits or digits.
@@ -23,6 +26,20 @@ pub type Float {
   pub readonly mantissa: Natural,
   pub readonly exponent: Int,
 } where if mantissa.is_zero() { not is_negative and exponent == 0 } else { mantissa.has_bit(0) }
+  claim -max_scale <= @exponent + length_of(@mantissa.value()) <= max_scale
+
+// The number itself, for claims. They count in the units of units.stet.
+pub spec fn Float.value(self) -> Int {
+  claim (result < 0) == @is_negative, (result == 0) == (@mantissa.value() == 0)
+
+  signed(@is_negative, @magnitude())
+}
+
+pub spec fn Float.magnitude(self) -> Int {
+  claim result >= 0, (result == 0) == (@mantissa.value() == 0)
+
+  amount(@mantissa.value(), @exponent)
+}
 
 pub Float is Equal
 
@@ -38,14 +55,22 @@ pub fn Float.zero() -> Float {
 }
 
 pub fn Float.from_int(n: Int) -> Float {
+  claim result.value() == n * unity()
+
   Float.in_range(n < 0, Natural.from_u64(u64(i128(n).abs())), 0)
 }
 
 internal fn Float.from_i128(n: i128) -> Float {
+  claim result.value() == n * unity()
+
   Float.in_range(n < 0, Natural.from_i128(n.abs()), 0)
 }
 
-pub fn Float.from_natural(take n: Natural) -> Float { Float.in_range(false, n, 0) }
+pub fn Float.from_natural(take n: Natural) -> Float {
+  claim result.value() == (old n).value() * unity()
+
+  Float.in_range(false, n, 0)
+}
 
 // Returns the F64's exact value, or none if it's infinite or NaN.
 pub fn Float.from_f64(x: F64) -> Float? {
@@ -71,6 +96,12 @@ pub fn Float.to_decimal(self, digits: Precision, rounding: Round = :half_even) -
 // Returns exactly ±mantissa × 2^exponent.
 pub fn Float.from_parts(is_negative: Bool, take mantissa: Natural, exponent: Int) -> Float
     fails MathError {
+  spec size = (old mantissa).value()
+  claim fails == (size != 0 and (exponent + length_of(size)).abs() > max_scale)
+  claim if succeeds {
+    result.value() == signed(is_negative, amount(size, exponent))
+  }
+
   scale = i128(exponent) + mantissa.bit_length()
   if scale.abs() > max_scale and not mantissa.is_zero() { fail MathError.exponent_out_of_range }
   Float.in_range(is_negative, mantissa, exponent)
@@ -78,43 +109,92 @@ pub fn Float.from_parts(is_negative: Bool, take mantissa: Natural, exponent: Int
 
 // The same, for a caller that knows the scale to be in range.
 internal fn Float.in_range(is_negative: Bool, take mantissa: Natural, exponent: Int) -> Float {
+  spec size = (old mantissa).value()
+  proved require size == 0 or (exponent + length_of(size)).abs() <= max_scale
+  claim result.value() == signed(is_negative, amount(size, exponent))
+
   zeros = mantissa.lowest_bit() else return Float.zero()
   if zeros == 0 { return Float { is_negative, mantissa, exponent } }
-  Float { is_negative, mantissa: mantissa.into_shifted_right(zeros), exponent: exponent + zeros }
+  odd = mantissa.into_shifted_right(zeros)
+  proof {
+    shifted_is_quotient(size, zeros, odd.value())
+    length_of_shifted(odd.value(), zeros, size)
+    rescale(odd.value(), exponent, zeros)
+  }
+
+  Float { is_negative, mantissa: odd, exponent: exponent + zeros }
 }
 
 pub fn Float.is_zero(self) -> Bool { @mantissa.is_zero() }
 
 // Returns -1, 0 or 1.
 pub fn Float.sign(self) -> Int {
+  claim result == sign_of(@value())
+
   if @is_negative { -1 } else { Int(not @is_zero()) }
 }
 
 // Returns the n for which 2^(n - 1) <= |self| < 2^n, or 0 for zero.
-pub fn Float.scale(self) -> Int { @exponent + @mantissa.bit_length() }
+pub fn Float.scale(self) -> Int {
+  claim result == @exponent + length_of(@mantissa.value())
+  claim if @value() != 0 { length_of(@magnitude()) == result - lowest_exponent }
+
+  proof if @value() != 0 { length_of_amount(@mantissa.value(), @exponent) }
+  @exponent + @mantissa.bit_length()
+}
 
 pub fn Float.neg(take self) -> Float {
+  claim result.value() == -(old self).value()
+
   Float { is_negative: @sign() > 0, exponent: @exponent, mantissa: @mantissa }
 }
 
-pub fn Float.abs(take self) -> Float { Float { ..self, is_negative: false } }
+pub fn Float.abs(take self) -> Float {
+  claim result.value() == (old self).value().abs()
+
+  Float { ..self, is_negative: false }
+}
 
 // Multiplies by 2^power, exactly.
 pub fn Float.shift(take self, power: Int) -> Float fails MathError {
+  claim if succeeds and power >= 0 { result.value() == (old self).value() * pow2(power) }
+  claim if succeeds and power < 0 { result.value() * pow2(-power) == (old self).value() }
+  claim fails == ((old self).value() != 0 and ((old self).scale() + power).abs() > max_scale)
+
   exponent = @exponent.checked_add(power) else fail MathError.exponent_out_of_range
+  proof if exponent >= lowest_exponent {
+    rescale(@mantissa.value(), min(@exponent, exponent), power.abs())
+  }
+
   Float.from_parts(@is_negative, @mantissa, exponent)
 }
 
 // Returns -1, 0 or 1 as this number is less than, equal to or greater than the other.
 pub fn Float.compare(self, other: Float) -> Int {
+  claim result == sign_of(@value() - other.value())
+
+  proof {
+    ordered_by_length(@magnitude(), other.magnitude())
+    ordered_by_length(other.magnitude(), @magnitude())
+  }
+
   if @sign() != other.sign() { return (@sign() - other.sign()).sign() }
   if @scale() != other.scale() { return @sign() * (@scale() - other.scale()).sign() }
   lowest = min(@exponent, other.exponent)
-  @sign() * @in_units_of(lowest).compare(other.in_units_of(lowest))
+  (these, those) = (@in_units_of(lowest), other.in_units_of(lowest))
+  proof scaling_keeps_order(these.value(), those.value(), pow2(lowest - lowest_exponent))
+  @sign() * these.compare(those)
 }
 
 // Returns |self| / 2^exponent, which has to be a whole number.
 internal fn Float.in_units_of(self, exponent: Int) -> Natural {
+  require exponent <= @exponent
+  claim if exponent >= lowest_exponent { amount(result.value(), exponent) == @magnitude() }
+
+  proof if exponent >= lowest_exponent {
+    rescale(@mantissa.value(), exponent, @exponent - exponent)
+  }
+
   @mantissa.shift_left(@exponent - exponent)
 }
 

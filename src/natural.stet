@@ -23,7 +23,7 @@ pub Natural is Equal
 
 // The number itself, for claims.
 pub spec fn Natural.value(self) -> Int {
-  claim result >= 0, (result == 0) == @limbs.is_empty()
+  claim result >= 0, (result == 0) == @limbs.is_empty(), length_of(result) <= 1 << 54
 
   proof if @limbs.size > 0 { length_by_limbs(@limbs) }
 
@@ -73,7 +73,7 @@ pub fn Natural.from_limbs(take digits: List<u64>) -> Natural {
 pub fn Natural.is_zero(self) -> Bool { @limbs.is_empty() }
 
 pub fn Natural.bit_length(self) -> Int {
-  claim result == length_of(@value()), result <= 1 << 54
+  claim result == length_of(@value())
 
   top = @limbs.last() else return 0
   proof length_by_limbs(@limbs)
@@ -112,8 +112,11 @@ pub fn Natural.lowest_bit(self) -> Int? {
 
 // Returns the 64 bits that start at the highest set one, with zeros after a short number.
 internal fn Natural.top_bits(self) -> u64 {
+  claim shifts_to((1 << 64) * @value(), length_of(@value()), result)
+
   top = @limbs.last() else return 0
   zeros = top.leading_zeros()
+  proof top_of_limbs(@limbs)
   if zeros == 0 or @limbs.size == 1 { return top << zeros }
   (top << zeros) | (@limbs[@limbs.size - 2] >> (64 - zeros))
 }

@@ -3,6 +3,7 @@
 
 import ./float { Float, max_scale }
 import ./natural { Natural }
+import ./units { amount, is_at_least_scaled, lowest_exponent, multiplied, rescale, unity }
 
 // Two mantissas of this many bits have a product that fits an Int.
 pub const bits = 31
@@ -96,7 +97,7 @@ pub fn Radius.add(self, other: Radius) -> Radius {
 
 pub fn Radius.mul(self, other: Radius) -> Radius {
   claim if self is :infinite or other is :infinite { result is :infinite }
-  claim result is :infinite or size_of(result) * amount(1, 0) >= size_of(self) * size_of(other)
+  claim result is :infinite or size_of(result) * unity() >= size_of(self) * size_of(other)
 
   match (self, other) {
     (:infinite, _) | (_, :infinite) => :infinite
@@ -116,7 +117,7 @@ pub fn Radius.shift(self, power: Int) -> Radius {
 
 pub fn Radius.sqrt(self) -> Radius {
   claim (result is :infinite) == (self is :infinite)
-  claim result is :infinite or size_of(result) * size_of(result) >= size_of(self) * amount(1, 0)
+  claim result is :infinite or size_of(result) * size_of(result) >= size_of(self) * unity()
 
   :finite(mantissa, exponent) = self else return self
   half = exponent.floor_div(2) - 15
@@ -139,7 +140,7 @@ fn Radius.reciprocal_of_gap(self, n: Int, unit: Int) -> Radius {
   require 0 <= n < 1 << bits, -2 * max_scale <= unit <= max_scale
   claim if self is :infinite { result is :infinite }
   claim result is :infinite
-    or size_of(result) * (amount(n, unit) - size_of(self)) >= amount(1, 0) * amount(1, 0)
+    or size_of(result) * (amount(n, unit) - size_of(self)) >= unity() * unity()
 
   reach = match self {
     :zero => 0
@@ -161,31 +162,26 @@ fn Radius.reciprocal_of_gap(self, n: Int, unit: Int) -> Radius {
   proof multiplied(reciprocal, -62 - unit, gap, unit)
   proof rescale(1, -62, 62)
   prove amount(n, unit) - size_of(self) >= amount(gap, unit)
-  at_least(reciprocal, -62 - unit)
+  prove amount(reciprocal, -62 - unit) * amount(gap, unit) >= unity() * unity()
+  bound = at_least(reciprocal, -62 - unit)
+  proof product_grows(
+    amount(reciprocal, -62 - unit),
+    amount(gap, unit),
+    size_of(bound),
+    amount(n, unit) - size_of(self),
+  )
+  bound
 }
 
-// The claims count in units of 2^lowest_exponent. That's so small that every Radius, and every
-// product of two, is a whole number of them. The number 1 is amount(1, 0).
-const lowest_exponent = -4 * max_scale
+// What a Radius that isn't infinite is worth, in the units of units.stet.
+pub spec fn size_of(radius: Radius) -> Int {
+  claim result >= 0
 
-spec fn amount(n: Int, exponent: Int) -> Int { n * pow2(exponent - lowest_exponent) }
-
-spec fn size_of(radius: Radius) -> Int {
   if radius is :finite(m, e) { amount(m, e) } else { 0 }
 }
 
-spec fn reaches(radius: Radius, size: Int) -> Bool {
+pub spec fn reaches(radius: Radius, size: Int) -> Bool {
   radius is :infinite or size_of(radius) >= size
-}
-
-// Factors of 2 can move between a number and its exponent.
-proof fn rescale(n: Int, exponent: Int, count: Int) {
-  require exponent >= lowest_exponent, count >= 0
-  claim amount(n, exponent + count) == amount(n * pow2(count), exponent)
-  claim pow2(count) == 1 << count
-
-  pow2_of_sum(exponent - lowest_exponent, count)
-  pow2_is_shift(count)
 }
 
 proof fn rounded_up(n: Int, exponent: Int, shifted: Int, count: Int) {
@@ -193,12 +189,4 @@ proof fn rounded_up(n: Int, exponent: Int, shifted: Int, count: Int) {
   claim amount(shifted, exponent + count) >= amount(n, exponent)
 
   rescale(shifted, exponent, count)
-}
-
-proof fn multiplied(a: Int, e: Int, b: Int, f: Int) {
-  require e >= lowest_exponent, f >= lowest_exponent, e + f >= lowest_exponent
-  claim amount(a, e) * amount(b, f) == amount(a * b, e + f) * amount(1, 0)
-
-  pow2_of_sum(e - lowest_exponent, f - lowest_exponent)
-  pow2_of_sum(e + f - lowest_exponent, -lowest_exponent)
 }

@@ -149,3 +149,39 @@ proof fn root_has_factor(n: Int, count: Int, root: Int) {
     division_is_unique(root, pow2(count), half / pow2(count - 1), 0)
   }
 }
+
+proof fn top_of_limbs(xs: [u64]) {
+  require xs.size > 0, xs[xs.size - 1] != 0
+
+  spec top = xs[xs.size - 1]
+  spec zeros = top.leading_zeros()
+  spec second = if xs.size == 1 { u64(0) } else { xs[xs.size - 2] }
+  spec first_bits = if zeros == 0 {
+    Int(top)
+  } else {
+    Int((top <<% zeros) | (second >> (64 - zeros)))
+  }
+
+  claim shifts_to((1 << 64) * worth(xs), length_of(worth(xs)), first_bits)
+
+  spec two = (1 << 64) * top + second
+  length_by_limbs(xs)
+  pow2_is_shift(64)
+  if xs.size == 1 {
+    prove shifts_to((1 << 64) * worth(xs), 64 * (xs.size - 1), two)
+  } else {
+    without_limbs(xs, xs.size - 2)
+    prove worth(xs[xs.size - 2..]) == two by { unfold worth(xs[xs.size - 2..]) 3 }
+    pow2_of_sum(64 * (xs.size - 2), 64)
+    prove shifts_to((1 << 64) * worth(xs), 64 * (xs.size - 1), two)
+  }
+
+  prove zeros < 64 and (zeros == 0 or top >> (64 - zeros) == 0) by { cases zeros }
+  if zeros > 0 {
+    straddles(top, second, zeros)
+    straddles_right(second, 0, 64 - zeros)
+    prove two == first_bits * pow2(64 - zeros) + low_bits(second, 64 - zeros)
+  }
+
+  shifted_twice((1 << 64) * worth(xs), 64 * (xs.size - 1), two, 64 - zeros, first_bits)
+}
