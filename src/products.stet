@@ -17,8 +17,9 @@ const karatsuba_square_size = 320
 // Vectors repay the conversion to digits once the shorter number has this many limbs.
 const vector_size = 16
 
-// The two `tested claim`s below, for every call. They depend on sums of F64s being exact, which the
-// prover can't follow. So each claim that rests on a long product says that it supposes this.
+// Whether every product that's worked out in vectors is right. That depends on sums of F64s being
+// exact, which the prover can't follow. So products.tests tests this, and each claim that rests on
+// a long product says that it supposes it.
 pub spec fn vectors_are_exact() -> Bool {
   opaque
 
@@ -36,7 +37,6 @@ pub spec fn vectors_are_exact() -> Bool {
 
 fn digits_of_product(long: [u64], short: [u64]) -> List<Int> {
   require short.size < karatsuba_size
-  tested claim total(result) == worth(long) * worth(short)
 
   (x, y) = (digits.from_limbs(short), digits.from_limbs(long))
   digits.product(Factors.of(x), Factors.of(y), x.size + y.size)
@@ -44,7 +44,6 @@ fn digits_of_product(long: [u64], short: [u64]) -> List<Int> {
 
 fn digits_of_square(a: [u64]) -> List<Int> {
   require a.size < karatsuba_square_size
-  tested claim total(result) == worth(a) * worth(a)
 
   x = digits.from_limbs(a)
   digits.square(Factors.of(x), 2 * x.size)
