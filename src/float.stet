@@ -6,6 +6,7 @@ import ./errors { MathError, NotANumber }
 import ./natural { Natural }
 import ./numerals
 import ./places { sign_of }
+import ./rounding { rounds_to }
 import ./scientific { Scientific }
 import ./units { amount, length_of_amount, lowest_exponent, rescale, signed, unity }
 import ./unrounded { Unrounded }
@@ -198,9 +199,21 @@ internal fn Float.in_units_of(self, exponent: Int) -> Natural {
   @mantissa.shift_left(@exponent - exponent)
 }
 
+// Whether the fraction over / under is so large or so small that, rounded, it may not be a Float.
+pub spec fn is_extreme(over: Int, under: Int) -> Bool {
+  require under > 0
+
+  over != 0 and not -max_scale <= length_of(over.abs() / under) + lowest_exponent < max_scale
+}
+
 pub fn Float.round(self, precision: Precision, rounding: Round = :half_even) -> Float
     fails MathError {
-  Unrounded.from_float(self).round(precision, rounding)
+  claim if succeeds { rounds_to(@value(), 1, precision, rounding, result.value()) }
+  claim if fails { is_extreme(@value(), 1) }
+
+  answer = Unrounded.from_float(self)
+  proof answer.rounds_as(@value(), 1, precision, rounding)
+  answer.round(precision, rounding)
 }
 
 pub fn Float.add(self, other: Float, precision: Precision, rounding: Round = :half_even) -> Float

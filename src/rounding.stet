@@ -1,4 +1,6 @@
-// Which way each rounding mode goes.
+// Which way each rounding mode goes, and what it means for an answer to be rounded once.
+
+import ./bits { length_is, length_of }
 
 // Whether to add 1 to a magnitude that was cut down to a whole number. half_bit is the first bit
 // that was cut off, and has_more says whether anything after it wasn't zero.
@@ -22,7 +24,7 @@ pub fn rounds_away(
 }
 
 // Whether the whole number `rounded` is what this mode makes of the fraction exact / unit.
-spec fn is_rounding(rounded: Int, exact: Int, unit: Int, rounding: Round) -> Bool {
+pub spec fn is_rounding(rounded: Int, exact: Int, unit: Int, rounding: Round) -> Bool {
   error = rounded * unit - exact
   outward = if exact < 0 { -error } else { error }
   is_nearest = -unit < 2 * error < unit
@@ -47,4 +49,62 @@ pub proof fn picks_the_right_neighbor(kept: Int, cut: Int, unit: Int, sign: Int,
   spec step = if rounds_away(rounding, sign < 0, kept % 2 == 1, half_bit, has_more) { 1 } else { 0 }
 
   claim is_rounding(sign * (kept + step), sign * (kept * unit + cut), unit, rounding)
+}
+
+// The gap between numbers of this precision that have the same highest bit as over / under.
+pub spec fn spacing_at(over: Int, under: Int, precision: Int) -> Int {
+  require under > 0
+
+  pow2(length_of(over.abs() / under) - precision)
+}
+
+// Whether `rounded` is the fraction over / under, rounded once to a number of significant bits.
+pub spec fn rounds_to(
+  over: Int,
+  under: Int,
+  precision: Int,
+  rounding: Round,
+  rounded: Int,
+) -> Bool {
+  opaque
+
+  require under > 0
+
+  spacing = spacing_at(over, under, precision)
+  rounded % spacing == 0 and is_rounding(rounded / spacing, over, under * spacing, rounding)
+}
+
+pub proof fn rounds_to_multiple(
+  over: Int,
+  under: Int,
+  precision: Int,
+  rounding: Round,
+  count: Int,
+) {
+  require under > 0
+
+  spec spacing = spacing_at(over, under, precision)
+
+  require is_rounding(count, over, under * spacing, rounding)
+
+  claim rounds_to(over, under, precision, rounding, count * spacing)
+
+  division_is_unique(count.abs() * spacing, spacing, count.abs(), 0)
+  prove count * spacing / spacing == count and count * spacing % spacing == 0
+  unfold rounds_to(over, under, precision, rounding, count * spacing)
+}
+
+// What that definition rules out, whatever the mode: the answer is less than one spacing away, on
+// the side that was asked for, and within half of one if it's the nearest.
+pub proof fn stays_close(over: Int, under: Int, precision: Int, rounding: Round, rounded: Int) {
+  require under > 0, rounds_to(over, under, precision, rounding, rounded)
+
+  spec error = rounded * under - over
+  spec spacing = spacing_at(over, under, precision)
+  claim error.abs() < under * spacing
+  claim if rounding is :floor { error <= 0 }, if rounding is :ceiling { error >= 0 }
+  claim if rounding is :half_even | :half_up | :half_down { 2 * error.abs() <= under * spacing }
+
+  unfold rounds_to(over, under, precision, rounding, rounded)
+  prove rounded * under == rounded / spacing * (under * spacing)
 }

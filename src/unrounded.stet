@@ -1,15 +1,38 @@
 // The answers of arithmetic before they're rounded, and the one place that rounds them.
 
+part proofs/unrounded
+
+import ./bits {
+  ends_in_zeros, length_of, shifted_is_quotient, shifted_twice, shifts_to, length_of_shifted,
+}
 import ./errors { MathError }
-import ./float { Float, Precision }
+import ./float { Float, Precision, is_extreme, max_scale }
 import ./natural { Natural }
-import ./rounding { rounds_away }
+import ./rounding {
+  is_rounding, picks_the_right_neighbor, rounds_away, rounds_to, rounds_to_multiple, spacing_at,
+}
+import ./units { amount, length_of_amount, lowest_exponent, rescale, signed }
 
 // The number ±(mantissa + tail) × 2^exponent, where the tail is 0 unless has_tail, and then is
 // between 0 and 1. That's enough to round it anywhere above the mantissa's lowest bit.
 pub data Unrounded { is_negative: Bool, mantissa: Natural, exponent: Int, has_tail: Bool = false }
 
+// Its magnitude without the tail, and with the whole of one if it has any.
+pub spec fn Unrounded.least(self) -> Int { amount(@mantissa.value(), @exponent) }
+
+pub spec fn Unrounded.most(self) -> Int { amount(@mantissa.value() + Int(@has_tail), @exponent) }
+
+// Whether the fraction over / under is a number that this describes.
+pub spec fn Unrounded.stands_for(self, over: Int, under: Int) -> Bool {
+  size = signed(@is_negative, over)
+  under > 0
+    and @exponent >= lowest_exponent
+    and if @has_tail { @least() * under < size < @most() * under } else { size == @least() * under }
+}
+
 pub fn Unrounded.from_float(take x: Float) -> Unrounded {
+  claim result.stands_for((old x).value(), 1), not result.has_tail
+
   Unrounded { is_negative: x.is_negative, exponent: x.exponent, mantissa: x.mantissa }
 }
 
@@ -107,13 +130,21 @@ fn lifted(x: Float, lift: Int) -> Natural {
 
 // Whether rounding to this precision would change nothing.
 pub fn Unrounded.fits(self, precision: Precision) -> Bool {
+  claim if result {
+    not @has_tail and @mantissa.value() % pow2(@cut_for(precision)) == 0
+  }
+
+  prove pow2(0) == 1
   not @has_tail and not @has_bits_below(@mantissa.bit_length() - precision)
 }
 
 pub fn Unrounded.round(take self, precision: Precision, rounding: Round) -> Float {
   require not @has_tail or @mantissa.bit_length() > precision
+  claim if succeeds { result.value() == (old self).rounded(precision, rounding) }
+  claim if fails { (old self).is_at_limit() }
 
   cut = @mantissa.bit_length() - precision
+  proof @rounding_keeps_length(precision, rounding)
   if cut <= 0 { return Float.from_parts(@is_negative, @mantissa, @exponent) }
   (is_negative, exponent) = (@is_negative, @exponent + cut)
   Float.from_parts(is_negative, @round_off(cut, rounding), exponent)
@@ -129,14 +160,21 @@ pub fn Unrounded.round_to_whole(take self, rounding: Round) -> Natural {
 // Returns the magnitude that's left when the mantissa's lowest bits are rounded away.
 fn Unrounded.round_off(take self, cut: Int, rounding: Round) -> Natural {
   require cut >= 1
+  claim result.value() == (old self).rounded_off(cut, rounding)
 
+  proof bits_that_are_cut(@mantissa.value(), cut)
   half_bit = @mantissa.has_bit(cut - 1)
   has_more = @has_tail or @has_bits_below(cut - 1)
   goes_up = rounds_away(rounding, @is_negative, @mantissa.has_bit(cut), half_bit, has_more)
   kept = @mantissa.into_shifted_right(cut)
+  proof shifted_is_quotient((old self).mantissa.value(), cut, kept.value())
   if goes_up { kept.increment() } else { kept }
 }
 
 fn Unrounded.has_bits_below(self, position: Int) -> Bool {
-  @mantissa.lowest_bit() is some(lowest) and lowest < position
+  claim result == (@mantissa.value() % pow2(position) != 0)
+
+  lowest = @mantissa.lowest_bit() else return false
+  proof divides_by_zeros(@mantissa.value(), lowest, position)
+  lowest < position
 }
