@@ -6,7 +6,8 @@ import ./errors { MathError, NotANumber }
 import ./natural { Natural }
 import ./numerals
 import ./places { sign_of }
-import ./rounding { rounds_to }
+import ./products { vectors_are_exact }
+import ./rounding { doubled_root, rounds_to }
 import ./scientific { Scientific }
 import ./units { amount, length_of_amount, lowest_exponent, rescale, signed, unity }
 import ./unrounded { Unrounded }
@@ -98,6 +99,7 @@ pub fn Float.to_decimal(self, digits: Precision, rounding: Round = :half_even) -
 pub fn Float.from_parts(is_negative: Bool, take mantissa: Natural, exponent: Int) -> Float
     fails MathError {
   spec size = (old mantissa).value()
+  claim if fails { fails :exponent_out_of_range }
   claim fails == (size != 0 and (exponent + length_of(size)).abs() > max_scale)
   claim if succeeds {
     result.value() == signed(is_negative, amount(size, exponent))
@@ -218,27 +220,73 @@ pub fn Float.round(self, precision: Precision, rounding: Round = :half_even) -> 
 
 pub fn Float.add(self, other: Float, precision: Precision, rounding: Round = :half_even) -> Float
     fails MathError {
-  Unrounded.sum(self, other, precision).round(precision, rounding)
+  spec exact = @value() + other.value()
+  claim if succeeds { rounds_to(exact, 1, precision, rounding, result.value()) }
+  claim if fails { is_extreme(exact, 1) }
+
+  answer = Unrounded.sum(self, other, precision)
+  proof answer.rounds_as(exact, 1, precision, rounding)
+  answer.round(precision, rounding)
 }
 
 pub fn Float.sub(self, other: Float, precision: Precision, rounding: Round = :half_even) -> Float
     fails MathError {
-  Unrounded.difference(self, other, precision).round(precision, rounding)
+  spec exact = @value() - other.value()
+  claim if succeeds { rounds_to(exact, 1, precision, rounding, result.value()) }
+  claim if fails { is_extreme(exact, 1) }
+
+  answer = Unrounded.difference(self, other, precision)
+  proof answer.rounds_as(exact, 1, precision, rounding)
+  answer.round(precision, rounding)
 }
 
 pub fn Float.mul(self, other: Float, precision: Precision, rounding: Round = :half_even) -> Float
     fails MathError {
-  Unrounded.product(self, other).round(precision, rounding)
+  spec exact = @value() * other.value()
+  claim if succeeds and vectors_are_exact() {
+    rounds_to(exact, unity(), precision, rounding, result.value())
+  }
+
+  claim if fails and vectors_are_exact() { is_extreme(exact, unity()) }
+
+  answer = Unrounded.product(self, other)
+  proof if vectors_are_exact() { answer.rounds_as(exact, unity(), precision, rounding) }
+  answer.round(precision, rounding)
 }
 
 // Fails with :division_by_zero if the divisor is zero.
 pub fn Float.div(self, divisor: Float, precision: Precision, rounding: Round = :half_even) -> Float
     fails MathError {
-  Unrounded.quotient(self, divisor, precision).round(precision, rounding)
+  spec exact = signed(divisor.is_negative, @value()) * unity()
+  claim (fails :division_by_zero) == (divisor.value() == 0), not fails :outside_domain
+  claim if succeeds and vectors_are_exact() {
+    rounds_to(exact, divisor.magnitude(), precision, rounding, result.value())
+  }
+
+  claim if fails :exponent_out_of_range and vectors_are_exact() {
+    is_extreme(exact, divisor.magnitude())
+  }
+
+  answer = Unrounded.quotient(self, divisor, precision)
+  proof if vectors_are_exact() {
+    answer.rounds_as(exact, divisor.magnitude(), precision, rounding)
+  }
+
+  answer.round(precision, rounding)
 }
 
 // Fails with :outside_domain if this number is negative.
 pub fn Float.sqrt(self, precision: Precision, rounding: Round = :half_even) -> Float
     fails MathError {
-  Unrounded.root(self, precision).round(precision, rounding)
+  spec exact = doubled_root(@value() * unity())
+  claim (fails :outside_domain) == (@value() < 0), not fails :division_by_zero
+  claim if succeeds and vectors_are_exact() {
+    rounds_to(exact, 2, precision, rounding, result.value())
+  }
+
+  claim if fails :exponent_out_of_range and vectors_are_exact() { is_extreme(exact, 2) }
+
+  answer = Unrounded.root(self, precision)
+  proof if vectors_are_exact() { answer.rounds_as(exact, 2, precision, rounding) }
+  answer.round(precision, rounding)
 }

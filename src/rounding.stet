@@ -108,3 +108,19 @@ pub proof fn stays_close(over: Int, under: Int, precision: Int, rounding: Round,
   unfold rounds_to(over, under, precision, rounding, rounded)
   prove rounded * under == rounded / spacing * (under * spacing)
 }
+
+// The square root of n, rounded down.
+pub spec fn whole_root(n: Int) -> Int {
+  decreases max(n, 0)
+  claim result >= 0, if n >= 0 { result * result <= n < (result + 1) * (result + 1) }
+
+  if n <= 0 { return 0 }
+  root = whole_root(n - 1)
+  if (root + 1) * (root + 1) <= n { root + 1 } else { root }
+}
+
+// Twice the square root of n, if that's whole. Otherwise the root is no fraction, and this is twice
+// the midpoint of the whole numbers around it. Those round alike, if they have bits to spare.
+pub spec fn doubled_root(n: Int) -> Int {
+  2 * whole_root(n) + Int(whole_root(n) * whole_root(n) != n)
+}

@@ -8,10 +8,12 @@ import ./bits {
 import ./errors { MathError }
 import ./float { Float, Precision, is_extreme, max_scale }
 import ./natural { Natural }
+import ./products { vectors_are_exact }
 import ./rounding {
-  is_rounding, picks_the_right_neighbor, rounds_away, rounds_to, rounds_to_multiple, spacing_at,
+  doubled_root, whole_root, is_rounding, picks_the_right_neighbor, rounds_away, rounds_to,
+  rounds_to_multiple, spacing_at,
 }
-import ./units { amount, length_of_amount, lowest_exponent, rescale, signed }
+import ./units { multiplied, unity, amount, length_of_amount, lowest_exponent, rescale, signed }
 
 // The number ±(mantissa + tail) × 2^exponent, where the tail is 0 unless has_tail, and then is
 // between 0 and 1. That's enough to round it anywhere above the mantissa's lowest bit.
@@ -39,19 +41,27 @@ pub fn Unrounded.from_float(take x: Float) -> Unrounded {
 // The next two return a value that rounds, to this precision or less, as the exact answer does.
 
 pub fn Unrounded.sum(a: Float, b: Float, precision: Precision) -> Unrounded {
+  claim result.stands_for(a.value() + b.value(), 1), result.is_long_enough(precision)
+
   signed_sum(Term.of(a), Term.of(b), precision)
 }
 
 pub fn Unrounded.difference(a: Float, b: Float, precision: Precision) -> Unrounded {
+  claim result.stands_for(a.value() - b.value(), 1), result.is_long_enough(precision)
+
   signed_sum(Term.of(a), Term { size: b, is_negative: not b.is_negative }, precision)
 }
 
 // A Float's magnitude with a sign of its own, so that subtracting it needs no copy.
 data Term { size: read Float, is_negative: Bool }
 
+spec fn Term.value(self) -> Int { signed(@is_negative, @size.magnitude()) }
+
 fn Term.of(x: Float) -> Term { Term { size: x, is_negative: x.is_negative } }
 
 fn signed_sum(a: Term, b: Term, precision: Precision) -> Unrounded {
+  claim result.stands_for(a.value() + b.value(), 1), result.is_long_enough(precision)
+
   is_a_larger = b.size.is_zero() or (not a.size.is_zero() and a.size.scale() >= b.size.scale())
   (large, small) = if is_a_larger { (a, b) } else { (b, a) }
   if small.size.is_zero() {
@@ -63,11 +73,14 @@ fn signed_sum(a: Term, b: Term, precision: Precision) -> Unrounded {
   exponent = min(large.size.exponent, large.size.scale() - precision - 2)
   if small.size.scale() > exponent { return exact_sum(a, b) }
   units = large.size.in_units_of(exponent)
+  proof only_a_tail(large.size, small.size, units.value(), exponent, precision)
   mantissa = if is_subtraction { units.distance(Natural.from_u64(1)) } else { units }
   Unrounded { is_negative: large.is_negative, mantissa, exponent, has_tail: true }
 }
 
 fn exact_sum(a: Term, b: Term) -> Unrounded {
+  claim result.stands_for(a.value() + b.value(), 1), not result.has_tail
+
   (coarse, fine) = if a.size.exponent >= b.size.exponent { (a, b) } else { (b, a) }
   exponent = fine.size.exponent
   units = coarse.size.in_units_of(exponent)
@@ -89,6 +102,15 @@ fn exact_sum(a: Term, b: Term) -> Unrounded {
 }
 
 pub fn Unrounded.product(a: Float, b: Float) -> Unrounded {
+  claim if vectors_are_exact() { result.stands_for(a.value() * b.value(), unity()) }
+  claim not result.has_tail
+
+  proof multiplied(a.mantissa.value(), a.exponent, b.mantissa.value(), b.exponent)
+  prove signed(a.is_negative != b.is_negative, a.value() * b.value())
+      == a.magnitude() * b.magnitude() by {
+    cases a.is_negative, b.is_negative
+  }
+
   mantissa = if a.mantissa == b.mantissa { a.mantissa.square() } else { a.mantissa.mul(b.mantissa) }
   Unrounded {
     is_negative: a.is_negative != b.is_negative,
@@ -99,11 +121,28 @@ pub fn Unrounded.product(a: Float, b: Float) -> Unrounded {
 
 // Returns a / b to more bits than the precision.
 pub fn Unrounded.quotient(a: Float, b: Float, precision: Precision) -> Unrounded {
+  claim fails == (b.value() == 0), if fails { fails :division_by_zero }
+  claim if succeeds and vectors_are_exact() {
+    result.stands_for(signed(b.is_negative, a.value()) * unity(), b.magnitude())
+      and result.is_long_enough(precision)
+  }
+
   if b.is_zero() { fail MathError.division_by_zero }
   if a.is_zero() { return Unrounded.from_float(a) }
 
   lift = precision + 1 + b.mantissa.bit_length() - a.mantissa.bit_length()
-  (mantissa, remainder) = lifted(a, lift).div_rem(b.mantissa)
+  dividend = lifted(a, lift)
+  (mantissa, remainder) = dividend.div_rem(b.mantissa)
+  proof if vectors_are_exact() {
+    quotient_of_lifted(a, b, lift, dividend.value(), mantissa.value(), remainder.value())
+  }
+
+  proof if vectors_are_exact() {
+    quotient_is_long(dividend.value(), b.mantissa.value(), mantissa.value(), precision)
+  }
+
+  prove signed(a.is_negative != b.is_negative, signed(b.is_negative, a.value()) * unity())
+    == a.magnitude() * unity()
   Unrounded {
     is_negative: a.is_negative != b.is_negative,
     mantissa,
@@ -114,18 +153,41 @@ pub fn Unrounded.quotient(a: Float, b: Float, precision: Precision) -> Unrounded
 
 // Returns the square root of x to more bits than the precision.
 pub fn Unrounded.root(x: Float, precision: Precision) -> Unrounded {
+  spec square = x.value() * unity()
+  claim fails == (x.value() < 0), if fails { fails :outside_domain }
+  claim if succeeds and vectors_are_exact() {
+    result.stands_for(doubled_root(square), 2) and result.is_long_enough(precision)
+  }
+
+  claim if succeeds and vectors_are_exact() {
+    not result.is_negative
+      and result.least() * result.least() <= square <= result.most() * result.most()
+  }
+
   if x.is_negative { fail MathError.outside_domain }
   if x.is_zero() { return Unrounded.from_float(x) }
 
   exponent = x.scale().ceil_div(2) - precision - 1
   lift = x.exponent - 2 * exponent
-  (mantissa, is_exact) = lifted(x, lift).sqrt()
+  radicand = lifted(x, lift)
+  (mantissa, is_exact) = radicand.sqrt()
+  proof if vectors_are_exact() {
+    root_of_lifted(x, exponent, radicand.value(), mantissa.value())
+    root_is_long(radicand.value(), mantissa.value(), precision)
+  }
+
   Unrounded { is_negative: false, mantissa, exponent, has_tail: lift < 0 or not is_exact }
 }
 
 // Returns x's mantissa times 2^lift, rounded down. It's odd, so any negative lift loses something.
 fn lifted(x: Float, lift: Int) -> Natural {
-  if lift < 0 { x.mantissa.shift_right(-lift) } else { x.mantissa.shift_left(lift) }
+  require not x.is_zero()
+  claim is_lifted(x.mantissa.value(), lift, result.value())
+  claim length_of(result.value()) == max(length_of(x.mantissa.value()) + lift, 0)
+
+  moved = if lift < 0 { x.mantissa.shift_right(-lift) } else { x.mantissa.shift_left(lift) }
+  proof lifts_odd_number(x.mantissa.value(), lift, moved.value())
+  moved
 }
 
 // Whether rounding to this precision would change nothing.
@@ -141,7 +203,7 @@ pub fn Unrounded.fits(self, precision: Precision) -> Bool {
 pub fn Unrounded.round(take self, precision: Precision, rounding: Round) -> Float {
   require not @has_tail or @mantissa.bit_length() > precision
   claim if succeeds { result.value() == (old self).rounded(precision, rounding) }
-  claim if fails { (old self).is_at_limit() }
+  claim if fails { fails :exponent_out_of_range and (old self).is_at_limit() }
 
   cut = @mantissa.bit_length() - precision
   proof @rounding_keeps_length(precision, rounding)

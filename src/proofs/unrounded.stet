@@ -171,3 +171,173 @@ pub proof fn Unrounded.rounds_as(self, over: Int, under: Int, precision: Int, ro
     prove @rounded(precision, rounding) == count * pow2(zeros + cut)
   }
 }
+
+// A term that's below the other's last unit moves it by less than one of those.
+proof fn only_a_tail(large: Float, small: Float, units: Int, exponent: Int, precision: Int) {
+  require large.value() != 0, exponent >= lowest_exponent, precision >= 1
+  require small.exponent + length_of(small.mantissa.value()) <= exponent
+  require exponent <= large.exponent + length_of(large.mantissa.value()) - precision - 2
+  require amount(units, exponent) == large.magnitude()
+  claim small.magnitude() < amount(1, exponent)
+  claim units > 1, length_of(units) > precision, length_of(units - 1) > precision
+
+  if small.value() != 0 { length_of_amount(small.mantissa.value(), small.exponent) }
+  pow2_grows(length_of(small.magnitude()), exponent - lowest_exponent)
+  scaling_keeps_order(0, units, amount(1, exponent))
+  length_of_amount(large.mantissa.value(), large.exponent)
+  length_of_amount(units, exponent)
+  pow2_grows(2, length_of(units) - 1)
+  one_longer_at_most(units - 1)
+}
+
+// Whether `moved` is n × 2^lift, or for a negative lift, the whole number that's just below that.
+spec fn is_lifted(n: Int, lift: Int, moved: Int) -> Bool {
+  if lift >= 0 {
+    moved == n * pow2(lift)
+  } else {
+    moved * pow2(-lift) < n < (moved + 1) * pow2(-lift)
+  }
+}
+
+proof fn lifts_odd_number(n: Int, lift: Int, moved: Int) {
+  require n > 0, n % 2 == 1, moved >= 0
+  require if lift < 0 { shifts_to(n, -lift, moved) } else { moved == n * pow2(lift) }
+  claim is_lifted(n, lift, moved), length_of(moved) == max(length_of(n) + lift, 0)
+
+  if lift >= 0 {
+    length_of_shifted(n, lift, moved)
+  } else {
+    prove moved * pow2(-lift) == 2 * (moved * pow2(-lift - 1))
+    if moved > 0 { length_of_shifted(moved, -lift, n) }
+    if length_of(n) > -lift { pow2_grows(-lift, length_of(n) - 1) }
+  }
+}
+
+// The lifted mantissa, at an exponent that's lower by as much, is the number or just below it.
+proof fn lifted_amount(n: Int, exponent: Int, lift: Int, moved: Int) {
+  require is_lifted(n, lift, moved), exponent >= lowest_exponent, exponent - lift >= lowest_exponent
+  claim if lift >= 0 {
+    amount(n, exponent) == amount(moved, exponent - lift)
+  } else {
+    amount(moved, exponent - lift) < amount(n, exponent) < amount(moved + 1, exponent - lift)
+  }
+
+  if lift >= 0 {
+    rescale(n, exponent - lift, lift)
+  } else {
+    rescale(moved, exponent, -lift)
+    rescale(moved + 1, exponent, -lift)
+    scaling_keeps_order(moved * pow2(-lift), n, amount(1, exponent))
+    scaling_keeps_order(n, (moved + 1) * pow2(-lift), amount(1, exponent))
+  }
+}
+
+// The same, for comparing with a product of two numbers.
+proof fn lifted_against(x: Float, lift: Int, moved: Int, n: Int) {
+  require is_lifted(x.mantissa.value(), lift, moved), x.exponent - lift >= lowest_exponent
+
+  spec product = amount(n, x.exponent - lift) * unity()
+  spec number = x.magnitude() * unity()
+  claim if n > moved {
+    number < product
+  } else if n == moved and lift >= 0 {
+    number == product
+  } else {
+    number > product
+  }
+
+  lifted_amount(x.mantissa.value(), x.exponent, lift, moved)
+  scaling_keeps_order(n, moved, amount(1, x.exponent - lift))
+  scaling_keeps_order(x.magnitude(), amount(n, x.exponent - lift), unity())
+}
+
+proof fn quotient_of_lifted(
+  a: Float,
+  b: Float,
+  lift: Int,
+  dividend: Int,
+  quotient: Int,
+  remainder: Int,
+) {
+  spec exponent = a.exponent - lift - b.exponent
+  spec divisor = b.mantissa.value()
+
+  require is_lifted(a.mantissa.value(), lift, dividend), lift.abs() <= max_scale
+  require dividend == quotient * divisor + remainder, 0 <= remainder < divisor
+
+  spec over = a.magnitude() * unity()
+  claim if lift < 0 or remainder != 0 {
+    amount(quotient, exponent) * b.magnitude()
+      < over
+      < amount(quotient + 1, exponent) * b.magnitude()
+  } else {
+    over == amount(quotient, exponent) * b.magnitude()
+  }
+
+  multiplied(quotient, exponent, divisor, b.exponent)
+  multiplied(quotient + 1, exponent, divisor, b.exponent)
+  lifted_against(a, lift, dividend, quotient * divisor)
+  lifted_against(a, lift, dividend, (quotient + 1) * divisor)
+}
+
+proof fn quotient_is_long(dividend: Int, divisor: Int, quotient: Int, precision: Int) {
+  require precision >= 0, divisor > 0, quotient >= 0, dividend < (quotient + 1) * divisor
+  require length_of(dividend) == precision + 1 + length_of(divisor)
+  claim length_of(quotient) > precision
+
+  pow2_of_sum(precision, length_of(divisor))
+  if length_of(quotient) <= precision {
+    pow2_grows(length_of(quotient), precision)
+    product_grows(quotient + 1, divisor, pow2(precision), pow2(length_of(divisor)))
+  }
+}
+
+proof fn root_of_lifted(x: Float, exponent: Int, radicand: Int, root: Int) {
+  spec lift = x.exponent - 2 * exponent
+
+  require is_lifted(x.mantissa.value(), lift, radicand), exponent >= -max_scale
+  require root >= 0, root * root <= radicand < (root + 1) * (root + 1)
+
+  spec square = x.magnitude() * unity()
+  spec low = amount(root, exponent)
+  spec high = amount(root + 1, exponent)
+  claim if lift < 0 or root * root != radicand {
+    low * low < square < high * high and 2 * low < doubled_root(square) < 2 * high
+  } else {
+    low * low == square and doubled_root(square) == 2 * low
+  }
+
+  multiplied(root, exponent, root, exponent)
+  multiplied(root + 1, exponent, root + 1, exponent)
+  lifted_against(x, lift, radicand, root * root)
+  lifted_against(x, lift, radicand, (root + 1) * (root + 1))
+  against_root(square, low)
+  against_root(square, high)
+}
+
+// The stand-in for a root is on the same side of every whole number as the root is.
+proof fn against_root(square: Int, n: Int) {
+  require square >= 0, n >= 0
+  claim (2 * n < doubled_root(square)) == (n * n < square)
+  claim (2 * n > doubled_root(square)) == (n * n > square)
+
+  spec root = whole_root(square)
+  product_grows(n + 1, n + 1, root, root)
+  product_grows(root + 1, root + 1, n, n)
+  cases n < root, n == root
+}
+
+proof fn root_is_long(radicand: Int, root: Int, precision: Int) {
+  require precision >= 0,
+    root >= 0,
+    radicand < (root + 1) * (root + 1),
+    length_of(radicand) > 2 * precision
+  claim length_of(root) > precision
+
+  pow2_of_sum(precision, precision)
+  pow2_grows(2 * precision, length_of(radicand) - 1)
+  if length_of(root) <= precision {
+    pow2_grows(length_of(root), precision)
+    product_grows(root + 1, root + 1, pow2(precision), pow2(precision))
+  }
+}
