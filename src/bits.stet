@@ -72,3 +72,12 @@ pub proof fn ordered_by_length(a: Int, b: Int) {
 
   if length_of(a) < length_of(b) { pow2_grows(length_of(a), length_of(b) - 1) }
 }
+
+// Rounding n × 2^count down, after dividing by 2^length, loses nothing unless the length is more.
+pub proof fn shift_is_exact(n: Int, count: Int, length: Int, kept: Int) {
+  require 0 <= length <= count, shifts_to(n * pow2(count), length, kept)
+  claim kept * pow2(length) == n * pow2(count)
+
+  pow2_of_sum(length, count - length)
+  scaling_keeps_order(kept, n * pow2(count - length), pow2(length))
+}

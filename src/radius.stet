@@ -1,6 +1,7 @@
 // Error bounds. A Radius is a short float that lives in registers, and all of its arithmetic rounds
 // up, so it can overstate an error but never understate one.
 
+import ./bits as binary { length_of, shift_is_exact, shifts_to }
 import ./float { Float, max_scale }
 import ./natural { Natural }
 import ./units { amount, is_at_least_scaled, lowest_exponent, multiplied, rescale, unity }
@@ -53,23 +54,67 @@ fn shift_right_up(n: Int, count: Int) -> Int {
 }
 
 pub fn Radius.power_of_two(power: Int) -> Radius {
+  claim if power >= lowest_exponent + bits { reaches(result, amount(1, power)) }
+
+  proof if power >= lowest_exponent + bits { rescale(1, power - (bits - 1), bits - 1) }
   in_range(1 << (bits - 1), i128(power) - (bits - 1))
 }
 
 // Returns a Radius of at least |x|.
 pub fn Radius.covering(x: Float) -> Radius {
+  claim reaches(result, x.magnitude())
+
   if x.is_zero() { return :zero }
   at_least(leading_bits(x) + Int(x.mantissa.bit_length() > bits), x.scale() - bits)
 }
 
 // Returns |x| / 2^(x.scale() - bits), rounded down.
-fn leading_bits(x: Float) -> Int { Int(x.mantissa.top_bits() >> (64 - bits)) }
+fn leading_bits(x: Float) -> Int {
+  spec length = length_of(x.mantissa.value())
+  spec unit = x.exponent + length - bits
+  claim 0 <= result < 1 << bits
+  claim amount(result, unit) <= x.magnitude() <= amount(result + Int(length > bits), unit)
+
+  top = x.mantissa.top_bits()
+  leading = Int(top >> (64 - bits))
+  proof {
+    pow2_is_shift(bits)
+    mul_monotonic(leading << (64 - bits), top, pow2(length))
+    mul_monotonic(top + 1, (leading + 1) << (64 - bits), pow2(length))
+    prove shifts_to(x.mantissa.value() * pow2(bits), length, leading)
+    if length <= bits { shift_is_exact(x.mantissa.value(), bits, length, leading) }
+    rescale(x.mantissa.value(), x.exponent - bits, bits)
+    rescale(leading, x.exponent - bits, length)
+    rescale(leading + 1, x.exponent - bits, length)
+    scaling_keeps_order(
+      leading * pow2(length),
+      x.mantissa.value() * pow2(bits),
+      amount(1, x.exponent - bits),
+    )
+    scaling_keeps_order(
+      x.mantissa.value() * pow2(bits),
+      (leading + 1) * pow2(length),
+      amount(1, x.exponent - bits),
+    )
+  }
+
+  leading
+}
 
 // Returns none if the radius is larger than any Float.
 pub fn Radius.to_float(self) -> Float? {
+  claim if result is some(x) { self is not :infinite and x.value() == size_of(self) }
+  claim (result is none) == (self is :infinite or self is :finite(_, e) and e + bits > max_scale)
+
   match self {
     :zero => Float.zero()
     :finite(mantissa, exponent) if exponent + bits <= max_scale => {
+      proof {
+        pow2_is_shift(bits - 1)
+        pow2_is_shift(bits)
+        binary.length_is(mantissa, bits)
+      }
+
       Float.in_range(false, Natural.from_u64(u64(mantissa)), exponent)
     }
     :finite(_, _) | :infinite => none
@@ -111,7 +156,11 @@ pub fn Radius.mul(self, other: Radius) -> Radius {
 
 // Multiplies by 2^power.
 pub fn Radius.shift(self, power: Int) -> Radius {
+  claim if self is :infinite { result is :infinite }
+  claim result is :infinite or is_at_least_scaled(size_of(result), size_of(self), power)
+
   :finite(mantissa, exponent) = self else return self
+  proof shifted_amount(mantissa, exponent, power)
   in_range(mantissa, i128(exponent) + power)
 }
 
@@ -132,7 +181,18 @@ pub fn Radius.sqrt(self) -> Radius {
 // Returns at least 1 / |x| for every x that's within this radius of the center. It's infinite if x
 // may be zero, or too near zero for a Radius to tell.
 pub fn Radius.largest_reciprocal(self, center: Float) -> Radius {
-  @reciprocal_of_gap(leading_bits(center), center.scale() - bits)
+  claim if self is :infinite { result is :infinite }
+  claim result is :infinite
+    or size_of(result) * (center.magnitude() - size_of(self)) >= unity() * unity()
+
+  (leading, unit) = (leading_bits(center), center.scale() - bits)
+  bound = @reciprocal_of_gap(leading, unit)
+  proof mul_monotonic(
+    amount(leading, unit) - size_of(self),
+    center.magnitude() - size_of(self),
+    size_of(bound),
+  )
+  bound
 }
 
 // Returns at least 1 / (n × 2^unit - self), or :infinite unless that gap is positive.
@@ -189,4 +249,17 @@ proof fn rounded_up(n: Int, exponent: Int, shifted: Int, count: Int) {
   claim amount(shifted, exponent + count) >= amount(n, exponent)
 
   rescale(shifted, exponent, count)
+}
+
+// An exponent that's below the lowest counts as the lowest, which only overstates it.
+proof fn shifted_amount(n: Int, exponent: Int, power: Int) {
+  require n >= 0, exponent >= lowest_exponent
+  claim is_at_least_scaled(amount(n, exponent + power), amount(n, exponent), power)
+
+  if exponent + power >= lowest_exponent {
+    rescale(n, min(exponent, exponent + power), power.abs())
+  } else {
+    pow2_grows(exponent - lowest_exponent, -power)
+    mul_monotonic(pow2(exponent - lowest_exponent), pow2(-power), n)
+  }
 }
