@@ -341,3 +341,30 @@ proof fn root_is_long(radicand: Int, root: Int, precision: Int) {
     product_grows(root + 1, root + 1, pow2(precision), pow2(precision))
   }
 }
+
+// The nearest Float is within half of its own last bit of the answer, whatever the tail is.
+pub proof fn Unrounded.nearest_is_close(self, precision: Int) {
+  require precision >= 1, @exponent >= lowest_exponent
+
+  spec cut = @cut_for(precision)
+  spec size = signed(@is_negative, @rounded(precision, :half_even))
+  spec half = pow2(length_of(size) - precision - 1)
+  claim if not @has_tail and @mantissa.value() % pow2(cut) == 0 { size == @least() }
+  claim if cut > 0 {
+    size > 0 and (size - @least()).abs() <= half and (size - @most()).abs() <= half
+  }
+
+  spec (m, kept, unit) = (@mantissa.value(), @rounded_off(cut, :half_even), amount(1, @exponent))
+  rescale(kept, @exponent, cut)
+  if cut > 0 {
+    prove pow2(cut) == 2 * pow2(cut - 1)
+    spec error = kept * pow2(cut) - m
+    prove -pow2(cut - 1) + Int(@has_tail) <= error <= pow2(cut - 1)
+    mul_monotonic(error, pow2(cut - 1), unit)
+    mul_monotonic(-pow2(cut - 1) + Int(@has_tail), error, unit)
+    @rounding_keeps_length(precision, :half_even)
+    length_of_amount(kept, @exponent + cut)
+    pow2_of_sum(cut - 1, @exponent - lowest_exponent)
+    pow2_grows(cut - 1 + @exponent - lowest_exponent, length_of(size) - precision - 1)
+  }
+}
