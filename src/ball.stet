@@ -44,6 +44,7 @@ pub fn Ball.unbounded() -> Ball { Ball { center: Float.zero(), radius: :infinite
 
 // Rounds an answer to make the center, and adds the rounding error to the radius.
 internal fn Ball.rounded(take answer: Unrounded, radius: Radius, width: Precision) -> Ball {
+  claim if fails { fails :exponent_out_of_range }
   claim if succeeds and radius is :infinite { result.radius is :infinite }
   claim if succeeds and (old answer).exponent >= lowest_exponent {
     result.covers_answer(old answer, size_of(radius))
@@ -219,21 +220,99 @@ pub fn Ball.square(self, width: Precision) -> Ball fails MathError { @mul(self, 
 
 // Fails if the divisor is exactly zero, and is unbounded if it only may be.
 pub fn Ball.div(self, divisor: Ball, width: Precision) -> Ball fails MathError {
+  spec a = signed(divisor.center.is_negative, @center.value())
+  spec b = divisor.center.magnitude()
+  spec gap = b - size_of(divisor.radius)
+  spec needed = size_of(@radius) * b + a.abs() * size_of(divisor.radius)
+  claim if succeeds and result.radius is not :infinite {
+    @radius is not :infinite and divisor.radius is not :infinite and gap > 0
+  }
+
+  claim if succeeds and vectors_are_exact() {
+    result.covers(a * unity() * gap, needed * unity(), b * gap)
+  }
+
   if divisor.sign() is none { return Ball.unbounded() }
 
   // For centers a and b, x/y - a/b = ((x - a) - (a/b)(y - b)) / y.
-  quotient = Ball.rounded(Unrounded.quotient(@center, divisor.center, width), :zero, width)
-  spread = @radius.add(quotient.largest().mul(divisor.radius)).mul(divisor.largest_reciprocal())
-  quotient.widen(spread)
+  answer = Unrounded.quotient(@center, divisor.center, width)
+  spec exact = answer
+  quotient = Ball.rounded(answer, :zero, width)
+  (largest, reciprocal) = (quotient.largest(), divisor.largest_reciprocal())
+  from_divisor = largest.mul(divisor.radius)
+  numerator = @radius.add(from_divisor)
+  spread = numerator.mul(reciprocal)
+  spec narrow = quotient
+  widened = quotient.widen(spread)
+  proof if vectors_are_exact() and widened.radius is not :infinite {
+    narrow.covers_fraction(exact, 0, a * unity(), b)
+    quotient_is_at_most(
+      a * unity(),
+      b,
+      narrow.center.value(),
+      size_of(narrow.radius),
+      size_of(largest),
+    )
+    size_of_multiple(a, unity())
+    prove size_of(numerator) * unity()
+        >= size_of(@radius) * unity() + size_of(largest) * size_of(divisor.radius) by {
+      mul_monotonic(size_of(@radius) + size_of(from_divisor), size_of(numerator), unity())
+    }
+
+    divided_by_gap(size_of(numerator), gap, size_of(reciprocal), size_of(spread))
+    widened.covers_quotient(
+      a,
+      b,
+      size_of(@radius),
+      size_of(divisor.radius),
+      size_of(narrow.radius),
+      size_of(largest),
+      size_of(spread),
+    )
+  }
+
+  widened
+}
+
+// Whether the square root of every number from low to high is in this ball.
+pub spec fn Ball.holds_roots(self, low: Int, high: Int) -> Bool {
+  (bottom, top) = (@center.value() - size_of(@radius), @center.value() + size_of(@radius))
+  @radius is :infinite
+    or ((bottom <= 0 or bottom * bottom <= low) and top >= 0 and high <= top * top)
 }
 
 // Fails if the value is certainly negative, and is unbounded if it only may be.
 pub fn Ball.sqrt(self, width: Precision) -> Ball fails MathError {
+  spec low = @center.value() - size_of(@radius)
+  spec high = @center.value() + size_of(@radius)
+  claim if fails :outside_domain { @radius is not :infinite and high < 0 }
+  claim if succeeds and result.radius is not :infinite { @radius is not :infinite and low >= 0 }
+  claim if succeeds and vectors_are_exact() { result.holds_roots(low * unity(), high * unity()) }
+
   sign = @sign() else return Ball.unbounded()
   if sign < 0 { fail MathError.outside_domain }
   if sign == 0 { return self }
 
   // The slope, 1 / (2 sqrt(x)), is steepest at the ball's lower end.
-  spread = @radius.mul(@largest_reciprocal().sqrt()).shift(-1)
-  Ball.rounded(Unrounded.root(@center, width), spread, width)
+  reciprocal = @largest_reciprocal()
+  twice_slope = reciprocal.sqrt()
+  twice_spread = @radius.mul(twice_slope)
+  spread = twice_spread.shift(-1)
+  answer = Unrounded.root(@center, width)
+  spec exact = answer
+  root = Ball.rounded(answer, spread, width)
+  proof if vectors_are_exact() and root.radius is not :infinite {
+    prove pow2(1) == 2
+    mul_monotonic(size_of(twice_spread), 2 * size_of(spread), unity())
+    steep_enough(size_of(@radius), low, size_of(reciprocal), size_of(twice_slope), size_of(spread))
+    root.holds_roots_near(
+      low * unity(),
+      size_of(@radius) * unity(),
+      exact.least(),
+      exact.most(),
+      size_of(spread),
+    )
+  }
+
+  root
 }

@@ -66,3 +66,24 @@ pub proof fn product_is_held(a: Ball, b: Ball, width: Precision, x: Int, y: Int,
     product.holds_near(c * d, spread, unity(), x * y, under * under)
   }
 }
+
+// A divisor that may be zero never gives a bounded quotient.
+pub proof fn quotient_is_held(a: Ball, b: Ball, width: Precision, x: Int, y: Int, under: Int) {
+  require vectors_are_exact(), under > 0, a.holds(x, under), b.holds(y, under)
+  claim if a.div(b, width) returns quotient and quotient.radius is not :infinite {
+    y != 0 and quotient.holds(signed(y < 0, x) * unity(), y.abs())
+  }
+
+  if a.div(b, width) returns quotient and quotient.radius is not :infinite {
+    spec flips = b.center.is_negative
+    quotient.holds_quotient(
+      signed(flips, a.center.value()),
+      b.center.magnitude(),
+      size_of(a.radius),
+      size_of(b.radius),
+      signed(flips, x),
+      signed(flips, y),
+      under,
+    )
+  }
+}

@@ -192,9 +192,7 @@ fn lifted(x: Float, lift: Int) -> Natural {
 
 // Whether rounding to this precision would change nothing.
 pub fn Unrounded.fits(self, precision: Precision) -> Bool {
-  claim if result {
-    not @has_tail and @mantissa.value() % pow2(@cut_for(precision)) == 0
-  }
+  claim result == (not @has_tail and @mantissa.value() % pow2(@cut_for(precision)) == 0)
 
   prove pow2(0) == 1
   not @has_tail and not @has_bits_below(@mantissa.bit_length() - precision)
