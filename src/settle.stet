@@ -4,7 +4,10 @@
 import ./ball { Ball, Interval }
 import ./errors { MathError }
 import ./float { Float, Precision, all_bits }
+import ./monotonic { Ratio, as_ratio, bits_between }
 import ./numerals
+import ./radius { size_of }
+import ./rounding { rounds_to }
 import ./scientific { Scientific }
 
 // By default the first try has this many spare bits, so a second is rare unless terms cancel.
@@ -29,14 +32,63 @@ pub fn to_bits<E>(
   spare_bits: Size = guard_bits,
   enclose: fn(Precision) -> Ball fails E | MathError,
 ) -> Float {
-  settle(
+  claim if succeeds {
+    last bound_at returned bound and has_bits(bound, precision, rounding, result)
+  }
+
+  settle(precision, width_limit, spare_bits, enclose, (bound, width) => {
+    bits_of(bound, width, precision, rounding)
+  })
+}
+
+// Whether both of the bound's own ends round to this answer.
+spec fn has_bits(bound: Ball, precision: Int, rounding: Round, answer: Float) -> Bool {
+  (center, error) = (bound.center.value(), size_of(bound.radius))
+  bound.radius is not :infinite
+    and rounds_to(center - error, 1, precision, rounding, answer.value())
+    and rounds_to(center + error, 1, precision, rounding, answer.value())
+}
+
+// Wherever the true value is in such a bound, the answer is that value correctly rounded.
+pub proof fn bits_are_right(
+  bound: Ball,
+  over: Int,
+  under: Int,
+  precision: Int,
+  rounding: Round,
+  answer: Float,
+) {
+  require under > 0,
+    precision >= 1,
+    bound.holds(over, under),
+    has_bits(bound, precision, rounding, answer)
+  claim rounds_to(over, under, precision, rounding, answer.value())
+
+  spec (center, error) = (bound.center.value(), size_of(bound.radius))
+  bits_between(
+    as_ratio(center - error),
+    Ratio { over, under },
+    as_ratio(center + error),
     precision,
-    width_limit,
-    spare_bits,
-    enclose,
-    binary_ends,
-    (end, _) => end.round(precision, rounding),
+    rounding,
+    answer.value(),
   )
+}
+
+fn bits_of(bound: Ball, width: Precision, precision: Precision, rounding: Round) -> Float?
+    fails MathError {
+  claim if succeeds and result is some(answer) { has_bits(bound, precision, rounding, answer) }
+
+  ends = try binary_ends(bound, width)
+  answer = try agreed(ends, (end, _) => end.round(precision, rounding))
+  proof {
+    spec (center, error) = (bound.center.value(), size_of(bound.radius))
+    spec (low, high) = (as_ratio(ends.low.value()), as_ratio(ends.high.value()))
+    bits_between(low, as_ratio(center - error), high, precision, rounding, answer.value())
+    bits_between(low, as_ratio(center + error), high, precision, rounding, answer.value())
+  }
+
+  answer
 }
 
 // The same, for a number of significant decimal digits.
@@ -47,20 +99,25 @@ pub fn to_digits<E>(
   spare_bits: Size = guard_bits,
   enclose: fn(Precision) -> Ball fails E | MathError,
 ) -> Scientific {
-  settle(
-    scientific.bits_for(digits),
-    width_limit,
-    spare_bits,
-    enclose,
-    (bound, width) => decimal_ends(bound, width, digits),
-    (end, tens) => end.to_decimal(digits, rounding).shift(-tens),
-  )
+  settle(scientific.bits_for(digits), width_limit, spare_bits, enclose, (bound, width) => {
+    digits_of(bound, width, digits, rounding)
+  })
+}
+
+fn digits_of(bound: Ball, width: Precision, digits: Precision, rounding: Round) -> Scientific?
+    fails MathError {
+  ends = try decimal_ends(bound, width, digits)
+  agreed(ends, (end, tens) => end.to_decimal(digits, rounding).shift(-tens))
 }
 
 // A bound's ends, multiplied by 10^tens and then rounded outward.
 data Ends { low: Float, high: Float, tens: Int }
 
 fn binary_ends(bound: Ball, width: Precision) -> Ends? fails MathError {
+  claim if succeeds and result is some(ends) {
+    ends.tens == 0 and bound.is_between(ends.low.value(), ends.high.value(), 1)
+  }
+
   Interval { low, high } = try bound.ends(width + guard_bits)
   Ends { low, high, tens: 0 }
 }
@@ -89,10 +146,23 @@ fn settle<T: Owned + Equal + Copy, E>(
   width_limit: Precision?,
   spare_bits: Size,
   enclose: fn(Precision) -> Ball fails E | MathError,
-  ends_of: fn(Ball, Precision) -> Ends? fails MathError,
-  round: fn(Float, Int) -> T fails MathError,
+  answer_of: fn(Ball, Precision) -> T? fails MathError,
 ) -> T {
-  claim if succeeds { last agreed<T> returned some(answer) and answer == result }
+  // The answer, or the bound in a failure, is from the last try and no other.
+  claim if succeeds {
+    last bound_at(width, _) returned bound
+      and answer_of(bound, width) returns some(answer)
+      and answer == result
+  }
+
+  claim if fails Unsettled { bound: given, width: reached } {
+    last bound_at(width, _) returned bound
+      and bound == given
+      and width == reached
+      and answer_of(bound, width) returns none
+  }
+
+  claim before bound_at(width, _) { width <= (width_limit else default_width_limit(precision)) }
   claim if fails Unsettled { width: reached, .. } and width_limit is some(given) {
     reached == given
   }
@@ -100,18 +170,21 @@ fn settle<T: Owned + Equal + Copy, E>(
   limit = width_limit else default_width_limit(precision)
   var width: Precision = min(precision + spare_bits, limit)
   loop {
-    // This is the proof that `enclose` is never given a width beyond the limit.
     invariant width <= limit
     decreases limit - width
 
-    bound = enclose(width)
-    if ends_of(bound, width) is some(ends) and agreed(ends, round) is some(answer) { return answer }
-
+    bound = bound_at(width, enclose)
+    if answer_of(bound, width) is some(answer) { return answer }
     if width == limit { fail Unsettled { bound, width } }
 
     // Doubling keeps the work of all the earlier tries below that of the last.
     width = min(2 * width, limit)
   }
+}
+
+// Claims can't name the calls of a parameter, so every call of `enclose` goes through this.
+fn bound_at<E>(width: Precision, enclose: fn(Precision) -> Ball fails E | MathError) -> Ball {
+  enclose(width)
 }
 
 // Only a value that's exactly on a rounding boundary, or a vast cancellation, gets this far.
