@@ -254,6 +254,14 @@ pub fn Float.mul(self, other: Float, precision: Precision, rounding: Round = :ha
   answer.round(precision, rounding)
 }
 
+// The same as `mul` with all_bits.
+internal fn Float.exact_mul(self, other: Float) -> Float fails MathError {
+  claim if succeeds and vectors_are_exact() { result.value() * unity() == @value() * other.value() }
+
+  Unrounded { is_negative, mantissa, exponent, .. } = Unrounded.product(self, other)
+  Float.from_parts(is_negative, mantissa, exponent)
+}
+
 // Fails with :division_by_zero if the divisor is zero.
 pub fn Float.div(self, divisor: Float, precision: Precision, rounding: Round = :half_even) -> Float
     fails MathError {

@@ -5,6 +5,7 @@ import ./columns { block, radix }
 import ./digits
 import ./limbs
 import ./natural { Natural }
+import ./products { vectors_are_exact }
 
 // Text is read in groups of the most digits that always fit a limb.
 const group_digits = 19
@@ -15,27 +16,68 @@ const short_digits = 60 * group_digits
 // This is the highest power of five that fits a limb.
 const limb_fives = 27
 
-// Item i is 5^(27 i).
-const stored_fives: List<Natural> = List.filled_by(48, i => Natural.from_u64(5).pow(limb_fives * i))
+type Fives { powers: List<Natural> }
+  claim if vectors_are_exact() {
+    every i, power in @powers { power.value() == 5.power(limb_fives * i) }
+  }
+
+const stored_fives: Fives = first_fives(48)
+
+fn first_fives(count: Size) -> Fives {
+  var powers = List<Natural>(), next = Natural.from_u64(1)
+  for done in 0..count {
+    invariant powers.size == done
+    invariant if vectors_are_exact() {
+      next.value() == 5.power(limb_fives * done)
+        and every i, power in powers { power.value() == 5.power(limb_fives * i) }
+    }
+
+    powers.push(next)
+    next = next.mul(short_power_of_five(limb_fives))
+    proof power_of_sum(5, limb_fives * done, limb_fives)
+  }
+
+  Fives { powers }
+}
+
+fn short_power_of_five(power: Int) -> Natural {
+  require 0 <= power <= limb_fives
+  claim result.value() == 5.power(power)
+
+  Natural.from_u64(u64(5).pow(power))
+}
 
 // allow(deep-input): The power halves with each call, so the depth is logarithmic.
 pub fn power_of_five(power: Int) -> Natural {
   require power >= 0
   decreases power
+  claim if vectors_are_exact() { result.value() == 5.power(power) }
 
-  if power <= limb_fives { return Natural.from_u64(u64(5).pow(power)) }
-  if stored_fives.get(power / limb_fives) is some(stored) {
-    return stored.mul(Natural.from_u64(u64(5).pow(power % limb_fives)))
+  if power <= limb_fives { return short_power_of_five(power) }
+  if stored_fives.powers.get(power / limb_fives) is some(stored) {
+    proof power_of_sum(5, power / limb_fives * limb_fives, power % limb_fives)
+    return stored.mul(short_power_of_five(power % limb_fives))
   }
 
+  proof power_of_sum(5, power / 2, power / 2)
   even = power_of_five(power / 2).square()
   if power % 2 == 0 { even } else { even.mul(Natural.from_u64(5)) }
 }
 
 pub fn power_of_ten(power: Int) -> Natural {
   require power >= 0
+  claim if vectors_are_exact() { result.value() == 10.power(power) }
 
+  proof tens_are_fives_and_twos(power)
   power_of_five(power).shift_left(power)
+}
+
+pub proof fn tens_are_fives_and_twos(n: Int) {
+  require n >= 0
+  decreases n
+  claim 10.power(n) == 5.power(n) * pow2(n)
+
+  if n > 0 { tens_are_fives_and_twos(n - 1) }
 }
 
 // Returns the number's digits, with no leading zeros.

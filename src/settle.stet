@@ -3,11 +3,13 @@
 
 import ./ball { Ball, Interval }
 import ./errors { MathError }
-import ./float { Float, Precision, all_bits }
+import ./float { Float, Precision }
 import ./monotonic { Ratio, as_ratio, bits_between }
 import ./numerals
+import ./products { vectors_are_exact }
 import ./radius { size_of }
-import ./rounding { rounds_to }
+import ./rounding { rounds_to, stays_close }
+import ./units { rescale, unity }
 import ./scientific { Scientific }
 
 // By default the first try has this many spare bits, so a second is rare unless terms cancel.
@@ -126,19 +128,33 @@ fn binary_ends(bound: Ball, width: Precision) -> Ends? fails MathError {
 // product. Where that wouldn't be exact, or would be far longer than the digits, each end is left
 // to itself.
 fn decimal_ends(bound: Ball, width: Precision, digits: Precision) -> Ends? fails MathError {
+  claim if succeeds and result is some(ends) and vectors_are_exact() {
+    ends.tens >= 0 and bound.is_between(ends.low.value(), ends.high.value(), 10.power(ends.tens))
+  }
+
   error = try bound.error()
   if bound.center.is_zero() or error.scale() > 64 { return binary_ends(bound, width) }
   tens = digits - scientific.decimal_scale_at_most(bound.center)
   if tens <= 0 or tens > 2 * digits + 64 { return binary_ends(bound, width) }
 
   factor = Float.from_parts(false, numerals.power_of_five(tens), tens)
-  (center, spread) = (bound.center.mul(factor, all_bits), error.mul(factor, all_bits))
-  precision = max(width, scientific.bits_for(digits)) + guard_bits
-  Ends {
-    low: center.sub(spread, precision, :floor),
-    high: center.add(spread, precision, :ceiling),
-    tens,
+  (center, spread) = (bound.center.exact_mul(factor), error.exact_mul(factor))
+  proof if vectors_are_exact() {
+    numerals.tens_are_fives_and_twos(tens)
+    rescale(5.power(tens), 0, tens)
+    prove factor.value() == 10.power(tens) * unity()
+    scaling_keeps_order(center.value(), bound.center.value() * 10.power(tens), unity())
+    scaling_keeps_order(spread.value(), error.value() * 10.power(tens), unity())
   }
+
+  precision = max(width, scientific.bits_for(digits)) + guard_bits
+  (low, high) = (center.sub(spread, precision, :floor), center.add(spread, precision, :ceiling))
+  proof {
+    stays_close(center.value() - spread.value(), 1, precision, :floor, low.value())
+    stays_close(center.value() + spread.value(), 1, precision, :ceiling, high.value())
+  }
+
+  Ends { low, high, tens }
 }
 
 fn settle<T: Owned + Equal + Copy, E>(
