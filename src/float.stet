@@ -3,6 +3,7 @@
 
 import ./bits { length_of, length_of_shifted, ordered_by_length, shifted_is_quotient }
 import ./errors { MathError, NotANumber }
+import ./monotonic { as_ratio }
 import ./natural { Natural }
 import ./numerals
 import ./places { sign_of }
@@ -92,6 +93,8 @@ pub fn Float.parse(text: Str, precision: Precision, rounding: Round = :half_even
 // Rounds to a number of significant decimal digits.
 pub fn Float.to_decimal(self, digits: Precision, rounding: Round = :half_even) -> Scientific
     fails MathError {
+  claim if succeeds and vectors_are_exact() { result.is_rounding_of(as_ratio(@value()), rounding) }
+
   Scientific.from_float(self, digits, rounding)
 }
 

@@ -101,12 +101,13 @@ pub proof fn stays_close(over: Int, under: Int, precision: Int, rounding: Round,
 
   spec error = rounded * under - over
   spec spacing = spacing_at(over, under, precision)
-  claim error.abs() < under * spacing
+  claim error.abs() < under * spacing, if over >= 0 { rounded >= 0 }
   claim if rounding is :floor { error <= 0 }, if rounding is :ceiling { error >= 0 }
   claim if rounding is :half_even | :half_up | :half_down { 2 * error.abs() <= under * spacing }
 
   unfold rounds_to(over, under, precision, rounding, rounded)
   prove rounded * under == rounded / spacing * (under * spacing)
+  scaling_keeps_order(rounded / spacing, 0, under * spacing)
 }
 
 // The square root of n, rounded down.

@@ -1,9 +1,15 @@
 // Decimal numbers, and their conversion to and from Floats.
 
+part proofs/scientific
+
 import ./errors { MathError, NotANumber }
-import ./float { Float, Precision }
+import ./float { Float, Precision, max_scale }
+import ./monotonic { Ratio, as_ratio, bits_between, is_between, whole_between }
 import ./natural { Natural }
 import ./numerals
+import ./products { vectors_are_exact }
+import ./rounding { is_rounding, rounds_to, stays_close }
+import ./units { signed, unity }
 import ./unrounded { Unrounded }
 
 // Ten to this power is well beyond the range of a Float.
@@ -56,22 +62,37 @@ fn split_sign(text: Str) -> (Bool, Str) {
 
 pub fn Scientific.to_float(self, precision: Precision, rounding: Round = :half_even) -> Float
     fails MathError {
+  spec exact =
+    times_ten_to(as_ratio(signed(@is_negative, @coefficient.value()) * unity()), @exponent)
+  claim if succeeds and vectors_are_exact() {
+    rounds_to(exact.over, exact.under, precision, rounding, result.value())
+  }
+
   coefficient = Float.from_parts(@is_negative, @coefficient, 0)
-  round_scaled(coefficient, @exponent, precision, scaled => scaled.round(precision, rounding))
+  answer = round_scaled(coefficient, @exponent, precision, :bits(precision), rounding)
+  Float.from_parts(answer.is_negative, answer.mantissa, answer.exponent)
+}
+
+// Whether this is x, rounded once to a multiple of its own last digit's worth. Zero has no digits,
+// and is only the rounding of itself.
+pub spec fn Scientific.is_rounding_of(self, x: Ratio, rounding: Round) -> Bool {
+  if @coefficient.value() == 0 { return x.over == 0 }
+  rounds_to_ones(times_ten_to(x, -@exponent), rounding, signed(@is_negative, @coefficient.value()))
 }
 
 internal fn Scientific.from_float(x: Float, digits: Precision, rounding: Round) -> Scientific {
+  claim if succeeds and vectors_are_exact() { result.is_rounding_of(as_ratio(x.value()), rounding) }
+
   if x.is_zero() { return Scientific.zero() }
 
   // The first exponent that leaves few enough digits is the right one, even if rounding carried.
   var exponent = decimal_scale_at_most(x) - digits
   loop {
-    coefficient = round_scaled(x, -exponent, bits_for(digits + 2), scaled => {
-      scaled.round_to_whole(rounding)
-    })
-
+    Unrounded { is_negative, mantissa: coefficient, .. } =
+      round_scaled(x, -exponent, bits_for(digits + 2), :whole, rounding)
+    if coefficient.is_zero() { panic("the decimal scale is never overestimated") }
     if is_below_power_of_ten(coefficient, digits) {
-      return Scientific { is_negative: x.is_negative, coefficient, exponent }
+      return Scientific { is_negative, coefficient, exponent }
     }
 
     exponent += 1
@@ -103,50 +124,164 @@ pub fn decimal_scale_at_most(x: Float) -> Int {
   Int(((x.scale() - 1) * log_of_two + fraction - (x.scale() - 1).abs()) >> 64) + 1
 }
 
-// Returns round(x × 10^power), where `round` is monotonic and keeps at most `precision` bits.
+// What to round to.
+type Target = bits(Precision) | whole
+
+// Whether an answer, which has no tail, is x rounded once.
+spec fn Target.is_answer(self, x: Ratio, rounding: Round, answer: Unrounded) -> Bool {
+  match self {
+    :bits(precision) =>
+      rounds_to(x.over, x.under, precision, rounding, signed(answer.is_negative, answer.least()))
+    :whole => rounds_to_ones(x, rounding, signed(answer.is_negative, answer.mantissa.value()))
+  }
+}
+
+// `exact` is the number that x stands for.
+fn Target.round(self, take x: Unrounded, exact: ProofOnly<Ratio>, rounding: Round) -> Unrounded {
+  claim if succeeds and (old x).stands_for(exact.over, exact.under) {
+    @is_answer(exact, rounding, result)
+  }
+
+  match self {
+    :bits(precision) => {
+      proof if x.stands_for(exact.over, exact.under) {
+        x.rounds_as(exact.over, exact.under, precision, rounding)
+      }
+
+      Unrounded.from_float(x.round(precision, rounding))
+    }
+    :whole => {
+      proof if x.stands_for(exact.over, exact.under) {
+        x.rounds_to_whole_as(exact.over, exact.under, rounding)
+      }
+
+      Unrounded { is_negative: x.is_negative, mantissa: x.round_to_whole(rounding), exponent: 0 }
+    }
+  }
+}
+
+// Returns x × 10^power, rounded to a target that keeps at most `precision` bits.
 //
 // The power of five can be far too long to write out, so it's bracketed, and the bracket narrows
 // until both sides give one answer. That has to happen once the power of five is exact.
-fn round_scaled<T: Owned + Equal>(
+fn round_scaled(
   x: Float,
   power: Int,
   precision: Precision,
-  round: fn(take Unrounded) -> T fails MathError,
-) -> T {
-  if power == 0 { return round(Unrounded.from_float(x)) }
+  target: Target,
+  rounding: Round,
+) -> Unrounded {
+  spec exact = times_ten_to(as_ratio(x.value()), power)
+  claim if succeeds and vectors_are_exact() { target.is_answer(exact, rounding, result) }
+
+  if power == 0 {
+    return target.round(Unrounded.from_float(x), proof_only(exact), rounding)
+  }
 
   var width = precision + 128
   loop {
     if 2 * power.abs() < width {
       fives = Float.from_natural(numerals.power_of_five(power.abs()))
-      return round(scaled_by(x, fives, power, width))
+      answer = round_with(x, fives, power, width, target, rounding)
+      proof if vectors_are_exact() {
+        is_bracketed(x.value(), fives.value(), fives.value(), power)
+        target.takes_between(
+          times_fives(x.value(), fives.value(), power),
+          exact,
+          times_fives(x.value(), fives.value(), power),
+          rounding,
+          answer,
+        )
+      }
+
+      return answer
     }
 
-    (low, high) = (power_of_five(power.abs(), width, :down), power_of_five(power.abs(), width, :up))
-    answer = round(scaled_by(x, low, power, width))
-    if answer == round(scaled_by(x, high, power, width)) { return answer }
+    (low, high) =
+      (power_of_five(power.abs(), width, :floor), power_of_five(power.abs(), width, :ceiling))
+    answer = round_with(x, low, power, width, target, rounding)
+    if answer == round_with(x, high, power, width, target, rounding) {
+      proof if vectors_are_exact() {
+        is_bracketed(x.value(), low.value(), high.value(), power)
+        target.takes_between(
+          times_fives(x.value(), low.value(), power),
+          exact,
+          times_fives(x.value(), high.value(), power),
+          rounding,
+          answer,
+        )
+      }
+
+      return answer
+    }
+
     width *= 2
   }
 }
 
-// Returns x × 10^power, given that fives is 5^|power|.
-fn scaled_by(x: Float, fives: Float, power: Int, width: Precision) -> Unrounded {
-  var scaled = if power < 0 {
+// Rounds x × 10^power, as if `fives` were 5^|power|.
+fn round_with(
+  x: Float,
+  fives: Float,
+  power: Int,
+  width: Precision,
+  target: Target,
+  rounding: Round,
+) -> Unrounded {
+  require fives.sign() > 0, power.abs() <= max_scale
+  spec exact = times_fives(x.value(), fives.value(), power)
+  claim if succeeds and vectors_are_exact() { target.is_answer(exact, rounding, result) }
+
+  unshifted = if power < 0 {
     Unrounded.quotient(x, fives, width)
   } else {
     Unrounded.product(x, fives)
   }
 
-  scaled.exponent += power
-  scaled
+  spec before = unshifted
+  scaled = unshifted.shift(power)
+  proof if vectors_are_exact() {
+    if power < 0 {
+      before.shifts_as(x.value() * unity(), fives.value(), power, scaled)
+    } else {
+      before.shifts_as(x.value() * fives.value(), unity(), power, scaled)
+    }
+  }
+
+  target.round(scaled, proof_only(exact), rounding)
 }
 
-// Every step rounds the same way, so :down gives a lower bound and :up an upper one.
-fn power_of_five(power: Int, width: Precision, rounding: Round) -> Float {
+// Whether a number is on this side of 5^power.
+spec fn is_bound(n: Int, power: Int, side: Round) -> Bool {
+  n >= 0
+    and if side is :floor { n <= 5.power(power) * unity() } else { n >= 5.power(power) * unity() }
+}
+
+// Every step rounds the same way, so :floor gives a lower bound and :ceiling an upper one.
+fn power_of_five(power: Int, width: Precision, side: Round) -> Float {
+  require power >= 0, side is :floor | :ceiling
+  claim if succeeds and vectors_are_exact() { is_bound(result.value(), power, side) }
+
   var value = Float.from_int(1)
-  for bit in reverse 0..u64(power).bit_width() {
-    value = value.mul(value, width, rounding)
-    if ((power >> bit) & 1) == 1 { value = value.mul(Float.from_int(5), width, rounding) }
+  length = u64(power).bit_width()
+  prove power >> length == 0 by { cases length }
+  for bit in reverse 0..length {
+    invariant if vectors_are_exact() { is_bound(value.value(), power >> bit, side) }
+
+    spec (half, root) = (power >> (bit + 1), value.value())
+    prove half >= 0 and power >> bit == 2 * half + ((power >> bit) & 1) by { cases bit }
+    value = value.mul(value, width, side)
+    proof if vectors_are_exact() {
+      keeps_side(root, half, root, half, width, side, value.value())
+    }
+
+    if ((power >> bit) & 1) == 1 {
+      spec even = value.value()
+      value = value.mul(Float.from_int(5), width, side)
+      proof if vectors_are_exact() {
+        keeps_side(even, 2 * half, 5 * unity(), 1, width, side, value.value())
+      }
+    }
   }
 
   value

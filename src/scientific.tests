@@ -1,4 +1,4 @@
-import ./exact { Sample, decimal_value, power, signed, value_of }
+import ./exact { Sample, decimal_value, power, value_of }
 import ./float { max_scale }
 import ./samples { Limb, natural_of, to_big }
 
@@ -42,10 +42,10 @@ test "reading is the exact fraction rounded once" (
 ) {
   coefficient = natural_of(pattern)
   text = "{if is_negative { "-" } else { "" }}{to_big(coefficient)}e{3 * Int(exponent)}"
-  exact = signed(is_negative, coefficient).mul(power(10, 3 * Int(exponent)))
+  expected = exact.signed(is_negative, coefficient).mul(power(10, 3 * Int(exponent)))
   for rounding in Round.all {
     read = Float.parse(text, Int(bits) + 1, rounding)
-    expect value_of(read).equals(exact.round(2, Int(bits) + 1, rounding))
+    expect value_of(read).equals(expected.round(2, Int(bits) + 1, rounding))
   }
 }
 

@@ -32,6 +32,13 @@ pub spec fn Unrounded.stands_for(self, over: Int, under: Int) -> Bool {
     and if @has_tail { @least() * under < size < @most() * under } else { size == @least() * under }
 }
 
+// Multiplies by 2^power.
+pub fn Unrounded.shift(take self, power: Int) -> Unrounded {
+  claim result == Unrounded { ..old self, exponent: (old self).exponent + power }
+
+  Unrounded { ..self, exponent: @exponent + power }
+}
+
 pub fn Unrounded.from_float(take x: Float) -> Unrounded {
   claim result.stands_for((old x).value(), 1), not result.has_tail
 
@@ -103,7 +110,7 @@ fn exact_sum(a: Term, b: Term) -> Unrounded {
 
 pub fn Unrounded.product(a: Float, b: Float) -> Unrounded {
   claim if vectors_are_exact() { result.stands_for(a.value() * b.value(), unity()) }
-  claim not result.has_tail
+  claim not result.has_tail, result.exponent >= -3 * max_scale
 
   proof multiplied(a.mantissa.value(), a.exponent, b.mantissa.value(), b.exponent)
   prove signed(a.is_negative != b.is_negative, a.value() * b.value())
@@ -122,6 +129,7 @@ pub fn Unrounded.product(a: Float, b: Float) -> Unrounded {
 // Returns a / b to more bits than the precision.
 pub fn Unrounded.quotient(a: Float, b: Float, precision: Precision) -> Unrounded {
   claim fails == (b.value() == 0), if fails { fails :division_by_zero }
+  claim if succeeds { result.exponent >= -3 * max_scale }
   claim if succeeds and vectors_are_exact() {
     result.stands_for(signed(b.is_negative, a.value()) * unity(), b.magnitude())
       and result.is_long_enough(precision)
@@ -213,6 +221,7 @@ pub fn Unrounded.round(take self, precision: Precision, rounding: Round) -> Floa
 // Rounds to a whole number, and returns its magnitude.
 pub fn Unrounded.round_to_whole(take self, rounding: Round) -> Natural {
   require not @has_tail or @exponent < 0
+  claim result.value() == (old self).rounded_to_whole(rounding)
 
   if @exponent < 0 { @round_off(-@exponent, rounding) } else { @mantissa.shift_left(@exponent) }
 }

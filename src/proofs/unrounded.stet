@@ -368,3 +368,47 @@ pub proof fn Unrounded.nearest_is_close(self, precision: Int) {
     pow2_grows(cut - 1 + @exponent - lowest_exponent, length_of(size) - precision - 1)
   }
 }
+
+// What `round_to_whole` returns.
+pub spec fn Unrounded.rounded_to_whole(self, rounding: Round) -> Int {
+  if @exponent < 0 {
+    @rounded_off(-@exponent, rounding)
+  } else {
+    @mantissa.value() * pow2(@exponent)
+  }
+}
+
+pub proof fn Unrounded.rounds_to_whole_as(self, over: Int, under: Int, rounding: Round) {
+  require @stands_for(over, under)
+  claim if not @has_tail or @exponent < 0 {
+    is_rounding(signed(@is_negative, @rounded_to_whole(rounding)), over, under * unity(), rounding)
+  }
+
+  if @exponent < 0 {
+    rescale(1, @exponent, -@exponent)
+    @picks_neighbor(signed(@is_negative, over), amount(1, @exponent) * under, -@exponent, rounding)
+    prove amount(1, @exponent) * under * pow2(-@exponent) == under * unity()
+  } else if not @has_tail {
+    rescale(@mantissa.value(), 0, @exponent)
+    prove signed(@is_negative, @rounded_to_whole(rounding)) * (under * unity()) == over
+  }
+}
+
+pub proof fn Unrounded.shifts_as(self, over: Int, under: Int, power: Int, shifted: Unrounded) {
+  require @stands_for(over, under),
+    shifted.exponent == @exponent + power,
+    shifted.exponent >= lowest_exponent
+  require shifted.is_negative == @is_negative,
+    shifted.mantissa == @mantissa,
+    shifted.has_tail == @has_tail
+  claim if power >= 0 {
+    shifted.stands_for(over * pow2(power), under)
+  } else {
+    shifted.stands_for(over, under * pow2(-power))
+  }
+
+  rescale(@mantissa.value(), min(@exponent, shifted.exponent), power.abs())
+  rescale(@mantissa.value() + Int(@has_tail), min(@exponent, shifted.exponent), power.abs())
+  scaling_keeps_order(@least() * under, signed(@is_negative, over), pow2(power))
+  scaling_keeps_order(signed(@is_negative, over), @most() * under, pow2(power))
+}
