@@ -18,9 +18,6 @@ import ./src/inductance
 import ./src/natural
 import ./src/scientific
 import ./src/settle
-import ./src/monotonic
-
-pub type Ratio = monotonic.Ratio
 
 pub type Natural = natural.Natural
 pub type Float = float.Float

@@ -75,7 +75,7 @@ pub fn Scientific.to_float(self, precision: Precision, rounding: Round = :half_e
 
 // Whether this is x, rounded once to a multiple of its own last digit's worth. Zero has no digits,
 // and is only the rounding of itself.
-pub spec fn Scientific.is_rounding_of(self, x: Ratio, rounding: Round) -> Bool {
+internal spec fn Scientific.is_rounding_of(self, x: Ratio, rounding: Round) -> Bool {
   if @coefficient.value() == 0 { return x.over == 0 }
   rounds_to_ones(times_ten_to(x, -@exponent), rounding, signed(@is_negative, @coefficient.value()))
 }
@@ -107,6 +107,8 @@ fn is_below_power_of_ten(n: Natural, power: Int) -> Bool {
 
 // Multiplies by 10^power.
 internal fn Scientific.shift(take self, power: Int) -> Scientific {
+  claim (old self).is_shifted_to(result, power)
+
   if @coefficient.is_zero() { self } else { Scientific { ..self, exponent: @exponent + power } }
 }
 

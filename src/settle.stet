@@ -101,15 +101,76 @@ pub fn to_digits<E>(
   spare_bits: Size = guard_bits,
   enclose: fn(Precision) -> Ball fails E | MathError,
 ) -> Scientific {
+  claim if succeeds and vectors_are_exact() {
+    last bound_at returned bound and has_digits(bound, rounding, result)
+  }
+
   settle(scientific.bits_for(digits), width_limit, spare_bits, enclose, (bound, width) => {
     digits_of(bound, width, digits, rounding)
   })
 }
 
+spec fn has_digits(bound: Ball, rounding: Round, answer: Scientific) -> Bool {
+  (center, error) = (bound.center.value(), size_of(bound.radius))
+  bound.radius is not :infinite
+    and answer.is_rounding_of(as_ratio(center - error), rounding)
+    and answer.is_rounding_of(as_ratio(center + error), rounding)
+}
+
+pub proof fn digits_are_right(
+  bound: Ball,
+  over: Int,
+  under: Int,
+  rounding: Round,
+  answer: Scientific,
+) {
+  require under > 0, bound.holds(over, under), has_digits(bound, rounding, answer)
+  claim answer.is_rounding_of(Ratio { over, under }, rounding)
+
+  spec (center, error) = (bound.center.value(), size_of(bound.radius))
+  answer.rounds_between(
+    as_ratio(center - error),
+    Ratio { over, under },
+    as_ratio(center + error),
+    rounding,
+  )
+}
+
 fn digits_of(bound: Ball, width: Precision, digits: Precision, rounding: Round) -> Scientific?
     fails MathError {
+  claim if succeeds and vectors_are_exact() and result is some(answer) {
+    has_digits(bound, rounding, answer)
+  }
+
   ends = try decimal_ends(bound, width, digits)
-  agreed(ends, (end, tens) => end.to_decimal(digits, rounding).shift(-tens))
+  answer = try agreed(ends, (end, tens) => unscaled_digits(end, tens, digits, rounding))
+  proof if vectors_are_exact() {
+    spec (center, error) = (bound.center.value(), size_of(bound.radius))
+    spec low = Ratio { over: ends.low.value(), under: 10.power(ends.tens) }
+    spec high = Ratio { over: ends.high.value(), under: 10.power(ends.tens) }
+    mul_nonnegative(error, 10.power(ends.tens))
+    answer.rounds_between(low, as_ratio(center - error), high, rounding)
+    answer.rounds_between(low, as_ratio(center + error), high, rounding)
+  }
+
+  answer
+}
+
+// Rounds end / 10^tens.
+fn unscaled_digits(end: Float, tens: Int, digits: Precision, rounding: Round) -> Scientific
+    fails MathError {
+  claim if succeeds and vectors_are_exact() and tens >= 0 {
+    result.is_rounding_of(Ratio { over: end.value(), under: 10.power(tens) }, rounding)
+  }
+
+  scaled = end.to_decimal(digits, rounding)
+  spec before = scaled
+  unscaled = scaled.shift(-tens)
+  proof if vectors_are_exact() and tens >= 0 {
+    before.rounds_shifted(end.value(), tens, unscaled, rounding)
+  }
+
+  unscaled
 }
 
 // A bound's ends, multiplied by 10^tens and then rounded outward.

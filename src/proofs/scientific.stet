@@ -93,3 +93,64 @@ proof fn keeps_side(a: Int, m: Int, b: Int, n: Int, width: Int, rounding: Round,
   mul_nonnegative(a, b)
   scaling_keeps_order(product, 5.power(m + n) * unity(), unity())
 }
+
+internal proof fn Scientific.rounds_between(self, a: Ratio, x: Ratio, b: Ratio, rounding: Round) {
+  require is_between(a, x, b), @is_rounding_of(a, rounding), @is_rounding_of(b, rounding)
+  claim @is_rounding_of(x, rounding)
+
+  if @coefficient.value() == 0 {
+    scaling_keeps_order(x.over, 0, a.under)
+    scaling_keeps_order(x.over, 0, b.under)
+  } else {
+    spec power = -@exponent
+    scaling_keeps_order(x.over * a.under, a.over * x.under, 10.power(power.abs()))
+    scaling_keeps_order(b.over * x.under, x.over * b.under, 10.power(power.abs()))
+    prove is_between(times_ten_to(a, power), times_ten_to(x, power), times_ten_to(b, power)) by {
+      cases power >= 0
+    }
+
+    ones_between(
+      times_ten_to(a, power),
+      times_ten_to(x, power),
+      times_ten_to(b, power),
+      rounding,
+      signed(@is_negative, @coefficient.value()),
+    )
+  }
+}
+
+// Dividing a number and its digits by the same power of ten leaves one the rounding of the other.
+internal proof fn Scientific.rounds_shifted(
+  self,
+  n: Int,
+  tens: Int,
+  shifted: Scientific,
+  rounding: Round,
+) {
+  require tens >= 0, @is_rounding_of(as_ratio(n), rounding), @is_shifted_to(shifted, -tens)
+  claim shifted.is_rounding_of(Ratio { over: n, under: 10.power(tens) }, rounding)
+
+  if @coefficient.value() != 0 {
+    spec power = -@exponent
+    spec (a, x) = (
+      times_ten_to(as_ratio(n), power),
+      times_ten_to(Ratio { over: n, under: 10.power(tens) }, power + tens),
+    )
+    if power >= 0 {
+      power_of_sum(10, power, tens)
+    } else if power + tens >= 0 {
+      power_of_sum(10, power + tens, -power)
+    } else {
+      power_of_sum(10, -power - tens, tens)
+    }
+
+    prove x.over * a.under == a.over * x.under
+    ones_between(a, x, a, rounding, signed(@is_negative, @coefficient.value()))
+  }
+}
+
+internal spec fn Scientific.is_shifted_to(self, shifted: Scientific, power: Int) -> Bool {
+  shifted.is_negative == @is_negative
+    and shifted.coefficient == @coefficient
+    and (@coefficient.value() == 0 or shifted.exponent == @exponent + power)
+}
