@@ -1,10 +1,13 @@
 // Loops whose lengths are whole numbers of one small unit. Nearly every real coil fits, and its
 // geometry can then be worked out in machine integers.
 
+part proofs/grid
+
 import ./coil { CoilError, Loop }
 import ./float { Float }
 import ./fraction { Fraction }
 import ./natural { Natural }
+import ./products { vectors_are_exact }
 
 // A length has at most this many bits, so two F64s can hold it with room for a few sums.
 pub const length_bits = 100
@@ -73,10 +76,20 @@ pub fn Grid.points(self, loops: [Loop]) -> List<Point>? {
   if turns < max_turns { points } else { none }
 }
 
+pub spec fn is_in_order(points: [Point]) -> Bool {
+  every j in 0..points.size {
+    every i in 0..j { not comes_before(points[j], points[i]) }
+  }
+}
+
 // Orders points by radius, and then by position.
 pub fn sorted(take points: List<Point>) -> List<Point> {
+  claim is_in_order(result), is_permutation(result, old points)
+
   // A winding's already are, and sorting would take as much memory again.
   for i in 1..points.size {
+    invariant is_in_order(points.first_items(i))
+
     if comes_before(points[i], points[i - 1]) {
       points.sort_with(comes_before)
       break
@@ -88,20 +101,48 @@ pub fn sorted(take points: List<Point>) -> List<Point> {
 
 fn comes_before(a: Point, b: Point) -> Bool { (a.radius, a.position) < (b.radius, b.position) }
 
+pub spec fn share_a_place(first: [Point], second: [Point]) -> Bool {
+  any a in first {
+    any b in second { a.radius == b.radius and a.position == b.position }
+  }
+}
+
 // Whether any point is in both lists, which are sorted.
 pub fn any_coincide(first: [Point], second: [Point]) -> Bool {
+  proved require is_in_order(first), is_in_order(second)
+  claim result == share_a_place(first, second)
+
   var at: Size = 0
-  for a in first {
+  for i, a in first {
+    invariant at <= second.size, not share_a_place(first[..i], second)
+    invariant at == 0 or (i > 0 and comes_before(second[at - 1], first[i - 1]))
+
     while second.get(at) is some(b) and not comes_before(a, b) {
+      invariant at <= second.size, at == 0 or comes_before(second[at - 1], a)
+
       if coincide(a, b) { return true }
       at += 1
     }
+
+    prove every j in 0..second.size { not coincide(a, second[j]) }
   }
 
   false
 }
 
 pub fn coincide(a: Point, b: Point) -> Bool { a.radius == b.radius and a.position == b.position }
+
+pub spec fn are_near(a: Point, b: Point, distance: Int) -> Bool {
+  (across, along) = (a.radius - b.radius, a.position - b.position)
+  across * across + along * along < distance * distance
+}
+
+// Whether no two of the points are less than this distance apart.
+pub spec fn are_apart(points: [Point], distance: Int) -> Bool {
+  every j in 0..points.size {
+    every i in 0..j { not are_near(points[i], points[j], distance) }
+  }
+}
 
 // Whether any two of the sorted points are less than this distance apart.
 //
@@ -110,28 +151,70 @@ pub fn coincide(a: Point, b: Point) -> Bool { a.radius == b.radius and a.positio
 // too near.
 pub fn any_within(points: [Point], distance: i128) -> Bool {
   require distance > 0
+  proved require is_in_order(points)
+  claim if vectors_are_exact() { result == not are_apart(points, distance) }
 
   var rest = points, strip = List<Point>()
   while rest.first() is some(first) {
+    spec done = points.size - rest.size
+
+    invariant done >= 0, rest == points[done..]
+    invariant if vectors_are_exact() { are_apart_up_to(points, done, distance) }
+
     size = rest.partition_point(point => point.radius < first.radius + distance)
     reach = rest[size - 1].radius + distance
     strip.clear()
     strip.extend(rest[..rest.partition_point(point => point.radius < reach)])
+    spec end = done + strip.size
+    prove strip == points[done..end] and (end == points.size or points[end].radius >= reach)
     strip.sort_with((a, b) => a.position < b.position)
-    for i, a in strip {
-      for b in strip[i + 1..] {
-        if b.position - a.position >= distance { break }
-        if are_within(a, b, distance) { return true }
-      }
-    }
-
+    proof apart_in_any_order(strip, points[done..end], distance)
+    if any_along_within(strip, distance) { return true }
+    proof if vectors_are_exact() { past_strip(points, done, done + size, end, distance) }
     rest = rest[size..]
   }
 
   false
 }
 
+// The same, for points that are in order of position.
+fn any_along_within(points: [Point], distance: i128) -> Bool {
+  require distance > 0
+  proved require every j in 0..points.size {
+    every i in 0..j { points[i].position <= points[j].position }
+  }
+
+  claim if vectors_are_exact() { result == not are_apart(points, distance) }
+
+  for i, a in points {
+    invariant if vectors_are_exact() { are_apart_up_to(points, i, distance) }
+
+    for j in i + 1..points.size {
+      invariant if vectors_are_exact() {
+        every k in i + 1..j { not are_near(a, points[k], distance) }
+      }
+
+      b = points[j]
+      if b.position - a.position >= distance {
+        prove every k in j..points.size { not are_near(a, points[k], distance) } by {
+          far_either_way(a, points[k], distance)
+        }
+
+        break
+      }
+
+      if are_within(a, b, distance) { return true }
+    }
+  }
+
+  false
+}
+
 pub fn are_within(a: Point, b: Point, distance: i128) -> Bool {
+  require distance > 0
+  claim if vectors_are_exact() { result == are_near(a, b, distance) }
+
+  proof far_either_way(a, b, distance)
   (across, along) = ((a.radius - b.radius).abs(), (a.position - b.position).abs())
   if across >= distance or along >= distance { return false }
   if distance < 1 << 62 { return across * across + along * along < distance * distance }

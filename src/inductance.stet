@@ -9,10 +9,11 @@ import ./coil { CoilError, Current, Loop, Wire }
 import ./couplings { Coupling, Ring }
 import ./errors { MathError }
 import ./float { Float, Precision, all_bits }
-import ./grid { Grid, Point }
+import ./grid { Grid, Point, apart_in_any_order, are_apart, share_a_place }
 import ./linkages
 import ./natural { Natural }
 import ./pairs { Pairs }
+import ./products { vectors_are_exact }
 import ./scientific { Scientific }
 import ./settle { Unsettled }
 import ./short_agm
@@ -27,6 +28,13 @@ type Terms = on_grid(Pairs) | listed(List<Coupling>)
 data Rings { each: List<Ring>, wire_radius: Float, current: Current }
 
 pub fn between(first: [Loop], second: [Loop]) -> Inductance {
+  // On a grid, coils are refused for loops that coincide just when some do.
+  claim if Grid.of(first, second, none) returns unit
+      and unit.points(first) returns some(these)
+      and unit.points(second) returns some(those) {
+    fails == share_a_place(these, those)
+  }
+
   unit = Grid.of(first, second, none)
   if unit.points(first) is some(these) and unit.points(second) is some(those) {
     (a, b) = (grid.sorted(these), grid.sorted(those))
@@ -42,6 +50,15 @@ pub fn between(first: [Loop], second: [Loop]) -> Inductance {
 }
 
 pub fn of_coil(loops: [Loop], wire: Wire) -> Inductance {
+  // On a grid, a coil is refused just when its wires overlap, or one is as thick as its loop.
+  claim if vectors_are_exact()
+      and wire.radius.sign() > 0
+      and Grid.of(loops, [], wire.radius) returns unit
+      and unit.measure(wire.radius) returns some(thickness)
+      and unit.points(loops) returns some(points) {
+    succeeds == (points.all(point => point.radius > thickness) and are_apart(points, 2 * thickness))
+  }
+
   if wire.radius.sign() <= 0 { fail CoilError.radius_not_positive }
   unit = Grid.of(loops, [], wire.radius)
   if unit.measure(wire.radius) is some(wire_radius) and unit.points(loops) is some(points) {
@@ -50,7 +67,9 @@ pub fn of_coil(loops: [Loop], wire: Wire) -> Inductance {
     }
 
     // Wires may touch. If they overlapped, the formulas could even give a negative inductance.
+    spec given = points
     in_order = grid.sorted(points)
+    proof apart_in_any_order(in_order, given, 2 * wire_radius)
     if grid.any_within(in_order, 2 * wire_radius) {
       fail_at_first_overlap(points_again(unit, loops), 2 * wire_radius)
     }
@@ -77,6 +96,8 @@ fn points_again(unit: Grid, loops: [Loop]) -> List<Point> {
 }
 
 fn fail_at_first_coincidence(first: [Point], second: [Point]) {
+  claim fails
+
   for i, a in first {
     if second.find_where(b => grid.coincide(a, b)) is some(j) {
       fail CoilError.loops_coincide(i, j)
@@ -87,6 +108,8 @@ fn fail_at_first_coincidence(first: [Point], second: [Point]) {
 }
 
 fn fail_at_first_overlap(points: [Point], distance: i128) {
+  claim fails
+
   for j, b in points {
     if points[..j].find_where(a => grid.are_within(a, b, distance)) is some(i) {
       fail CoilError.wires_overlap(i, j)
