@@ -8,6 +8,7 @@ import ./float { Float }
 import ./fraction { Fraction }
 import ./natural { Natural }
 import ./products { vectors_are_exact }
+import ./units { amount, lowest_exponent, rescale, signed }
 
 // A length has at most this many bits, so two F64s can hold it with room for a few sums.
 pub const length_bits = 100
@@ -17,7 +18,7 @@ pub const length_bits = 100
 const max_turns = 1 << 26
 
 // The unit is 2^exponent / scale metres.
-pub data Grid { scale: Natural, exponent: Int }
+pub data Grid { scale: Natural, exponent: Int } where exponent >= lowest_exponent
 
 pub data Point { radius: i128, position: i128, turns: Int }
 
@@ -43,31 +44,85 @@ inline fn Grid.refine(edit self, length: Fraction) {
   @exponent = min(@exponent, length.numerator.exponent)
 }
 
+// Whether the length is exactly n of this grid's units, and n is short enough.
+pub spec fn Grid.measures(self, length: Fraction, n: Int) -> Bool {
+  amount(n, @exponent) * length.denominator.value() == length.numerator.value() * @scale.value()
+    and n.abs() < 1 << length_bits
+}
+
 // Returns the length in units, or none if that has too many bits.
 pub inline fn Grid.measure(self, length: Fraction) -> i128? {
+  claim if vectors_are_exact() and result is some(n) { @measures(length, n) }
+
   if length.sign() == 0 { return 0 }
   odd = try @odd_part(length)
   twos = length.numerator.exponent - @exponent
   if twos > length_bits or odd >> (length_bits - twos) != 0 { return none }
-  if length.sign() < 0 { -(odd << twos) } else { odd << twos }
+  size = odd << twos
+  proof if vectors_are_exact() {
+    rescale(odd, @exponent, twos)
+    prove size == odd * pow2(twos)
+    prove size < 1 << length_bits by { cases twos }
+    multiply_both_sides(
+      odd * length.denominator.value(),
+      length.numerator.mantissa.value() * @scale.value(),
+      amount(1, length.numerator.exponent),
+    )
+    prove amount(size, @exponent) * length.denominator.value()
+      == length.numerator.magnitude() * @scale.value()
+  }
+
+  if length.sign() < 0 { -size } else { size }
 }
 
 inline fn Grid.odd_part(self, length: Fraction) -> i128? {
+  claim if vectors_are_exact() and result is some(odd) {
+    odd >= 0
+      and odd * length.denominator.value() == length.numerator.mantissa.value() * @scale.value()
+  }
+
   if @scale.limbs is [scale]
       and length.denominator.limbs is [denominator]
       and length.numerator.mantissa.limbs is [mantissa]
-      and mantissa < 1 << 63 {
+      and mantissa < 1 << 63
+      and scale % denominator == 0 {
+    prove @scale.value() == scale
+      and length.denominator.value() == denominator
+      and length.numerator.mantissa.value() == mantissa
     return i128(mantissa) * (scale / denominator)
   }
 
-  length.numerator.mantissa.mul(@scale.div_rem(length.denominator).0).to_i128()
+  (factor, remainder) = @scale.div_rem(length.denominator)
+  if not remainder.is_zero() { panic("the scale is a multiple of the denominator") }
+  length.numerator.mantissa.mul(factor).to_i128()
+}
+
+pub spec fn Grid.places(self, given: Loop, point: Point) -> Bool {
+  @measures(given.radius, point.radius)
+    and @measures(given.position, point.position)
+    and point.turns == given.turns
 }
 
 // Returns none if the loops don't fit.
 pub fn Grid.points(self, loops: [Loop]) -> List<Point>? {
+  claim if result is some(found) {
+    found.size == loops.size
+      and found.sum(point => max(point.turns, -point.turns)) < max_turns
+      and if vectors_are_exact() {
+        every i, point in found { @places(loops[i], point) }
+      } else {
+        true
+      }
+  }
+
   var points = List<Point>(), turns: i128 = 0
   points.reserve(loops.size)
-  for each in loops {
+  for done, each in loops {
+    invariant points.size == done, turns == points.sum(point => max(point.turns, -point.turns))
+    invariant if vectors_are_exact() {
+      every i, point in points { @places(loops[i], point) }
+    }
+
     (radius, position) = (try @measure(each.radius), try @measure(each.position))
     points.push(Point { radius, position, turns: each.turns })
     turns += i128(each.turns).abs()

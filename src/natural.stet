@@ -53,6 +53,13 @@ internal fn Natural.from_i128(n: i128) -> Natural {
 }
 
 internal fn Natural.to_i128(self) -> i128? {
+  claim if result is some(n) { n == @value() }
+
+  proof if @limbs.size > 0 {
+    length_by_limbs(@limbs)
+    unfold worth(@limbs) 3
+  }
+
   if @bit_length() > 127 { none } else { (i128(@bits_from(64)) << 64) + @bits_from(0) }
 }
 
