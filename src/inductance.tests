@@ -113,3 +113,25 @@ test "pairs whose radii are the other way around cancel exactly too" {
   :on_grid(pairs) = between(first, second).terms else panic("it fits a grid")
   expect pairs.size == 2
 }
+
+// An odd product of more than 53 bits would be rounded if it were put in an F64.
+test "turns are counted exactly, on each side of the most that a grid has" {
+  turns = each((1 << 26) - 1, 1 << 26, (1 << 27) - 1, Int.max_value())
+  (first, second) = ([loop_at(1, 0, turns)], [loop_at(2, 1, -turns)])
+  expect (between(first, second).terms is :on_grid(_)) == (turns < 1 << 26)
+  for width in [70, 200] {
+    check(between(first, second), plain.between(first, second, width + 200), width)
+  }
+}
+
+// The loops are 5 × step apart, by 3 steps across and 4 along.
+test "wires that overlap by one unit are found, up to the longest lengths and beyond" {
+  step = Fraction.parse("{(i128(1) << each(2, 57, 58, 59, 61, 95, 99)) + 2}")
+  (one, half) = (Fraction.from_int(1), Fraction.parse("0.5"))
+  [four, five, seven] = [4, 5, 7].map(n => step.mul(Fraction.from_int(n))) else panic("three")
+  wire = Wire { radius: five.mul(half) }
+  (inner, outer) =
+    (Loop { radius: four, position: one }, Loop { radius: seven, position: four.add(one) })
+  expect of_coil([outer, inner], wire) succeeds
+  expect of_coil([Loop { ..outer, position: four }, inner], wire) fails :wires_overlap(0, 1)
+}

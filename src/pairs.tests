@@ -1,0 +1,131 @@
+// The terms are compared with a plain count over every pair, in whole numbers. A wrong weight on a
+// distant pair could hide in an inductance's error bound, but not here.
+
+import random
+
+// The smaller radius, the larger one, and the distance.
+type Counts = Map<(i128, i128, i128), Int>
+
+fn count(edit counts: Counts, a: i128, b: i128, distance: i128, weight: Int) {
+  counts.get_or_insert((min(a, b), max(a, b), distance.abs()), 0) += weight
+}
+
+fn plain_counts(first: [Point], second: [Point], is_one_coil: Bool) -> Counts {
+  var counts = Counts()
+  for i, a in first {
+    for j, b in second {
+      if not (is_one_coil and i == j) {
+        count(edit counts, a.radius, b.radius, a.position - b.position, a.turns * b.turns)
+      }
+    }
+  }
+
+  counts.retain((_, weight) => weight != 0)
+  counts
+}
+
+// Reads the terms in parts of this size, as threads do.
+fn check(pairs: Pairs, expected: Counts, part: Size) {
+  var counts = Counts()
+  for start in 0..pairs.size.ceil_div(part) {
+    for term in pairs.terms(start * part, min((start + 1) * part, pairs.size)) {
+      (a, b, z) = (term.radius.whole(), term.other_radius.whole(), term.distance.whole())
+      count(edit counts, a, b, z, term.weight.to_int_clamped())
+    }
+  }
+
+  // So no two terms have the same spacing, and none has a weight of zero.
+  expect counts == expected and pairs.size == expected.size
+}
+
+fn check_coils(first: [Point], second: [Point], part: Size) {
+  check(Pairs.between(first, second), plain_counts(first, second, false), part)
+  check(Pairs.within(first), plain_counts(first, first, true), part)
+}
+
+// Each digit of the code is the turns at one of two positions, on one of two radii.
+fn small_coil(code: Int, gap: i128) -> List<Point> {
+  var points = List<Point>()
+  for i in 0..4 {
+    turns = code / 3.pow(i) % 3 - 1
+    if turns != 0 {
+      points.push(Point { radius: 1 + i / 2, position: gap * (i % 2), turns })
+    }
+  }
+
+  points
+}
+
+test "every two coils of up to four loops have each pair counted once" {
+  gap: i128 = each(1, 3)
+  for first in 0..81 {
+    for second in 0..81 {
+      check_coils(small_coil(first, 1), small_coil(second, gap), 3)
+    }
+  }
+}
+
+// A coil's layers come from a few profiles, which differ only a little, so that tallies are often
+// shared and a mix-up between two shows.
+data Maker { rng: random.Rng, unit: i128, origin: i128, profiles: List<List<(Int, Int)>> }
+
+fn Maker.new(seed: u32) -> Maker {
+  var rng = random.new(seed)
+  (step, size) = (1 + rng.below(3), 1 + rng.below(7))
+  even = List.filled_by(size, i => (step * i, 1))
+  var profiles: List<List<(Int, Int)>> = [even, [(1, 1)], [(1, -1)], [(2, 1)]]
+  for _ in 0..3 {
+    var other = copy even
+    other[rng.below(size)].1 = [-1, 2, 1][rng.below(3)]
+    other[size - 1].0 += [0, 0, 1, step, 40][rng.below(5)]
+    profiles.push(other)
+  }
+
+  // The largest of these reach both ends of a grid.
+  unit = [i128(1), (1 << 50) - 1, (1 << 94) + 12_345][rng.below(3)]
+  origin = [i128(0), 1 - (1 << length_bits), (1 << length_bits) - 1 - 58 * unit][rng.below(3)]
+  Maker { rng, unit, origin, profiles }
+}
+
+fn Maker.coil(edit self) -> List<Point> {
+  var points = List<Point>()
+  times = [1, 1, 1_000_003][@rng.below(3)]
+  for layer in 0..6 {
+    if @rng.below(4) == 0 { continue }
+    for (at, turns) in @profiles[@rng.below(@profiles.size)] {
+      radius = (1 << length_bits) - 1 - @unit * (5 - layer)
+      points.push(Point { radius, position: @origin + @unit * at, turns: times * turns })
+    }
+  }
+
+  points
+}
+
+test "so do coils whose layers are alike, or nearly" (seed: u32, part: u8) {
+  var maker = Maker.new(seed)
+  for _ in 0..5 { check_coils(maker.coil(), maker.coil(), Int(part) + 1) }
+}
+
+test "and those with the longest distances and the most turns that a grid has" {
+  (far, most) = ((i128(1) << length_bits) - 1, (1 << 26) - 1)
+  (low, high) = (
+    Point { radius: far, position: -far, turns: most },
+    Point { radius: each(far, 1), position: far, turns: -most },
+  )
+  check_coils([low], [high], 1)
+  halves = grid.sorted([Point { ..low, turns: most / 2 }, Point { ..high, turns: most / 2 + 1 }])
+  check_coils(halves, halves, 1)
+}
+
+test "a length is exact in two F64s, and so is a sum or a difference" (a: i128, b: i128) {
+  (x, y) = (a >> (127 - length_bits), b % (1 << length_bits))
+  expect Length.of(x).add(Length.of(y)).whole() == x + y
+  expect Length.of(x).sub(Length.of(y)).whole() == x - y
+  rounded = Length.of(x).sub(Length.of(y)).rounded()
+  expect whole_of(rounded.high) + whole_of(rounded.low) == x - y
+}
+
+fn whole_of(x: F64) -> i128 {
+  high = (x / F64(1 << low_bits)).floor()
+  Length { high: high * F64(1 << low_bits), low: x - high * F64(1 << low_bits) }.whole()
+}
