@@ -1,11 +1,11 @@
 import random
-import ./exact { holds, is_good_to, value_of }
+import ./exact { Exact, holds, is_good_to, power, value_of, whole }
 import ./float { Float }
 import ./spacing { Spacing }
 
 fn any_length(edit rng: random.Rng, bits: Int) -> i128 {
-  whole = (i128(rng.below(1 << 50)) << 50) + rng.below(1 << 50)
-  (whole >> (100 - bits)) + 1
+  longest = (i128(rng.below(1 << 50)) << 50) + rng.below(1 << 50)
+  (longest >> (100 - bits)) + 1
 }
 
 // Loops of any size on a grid, from nearly touching to very far apart.
@@ -92,4 +92,72 @@ test "digits that are too large to multiply exactly are noticed, and add nothing
   // That's far too many digits for this base.
   adder.base = Base.new(24)
   expect not adder.add([start]) and adder.total() == Ball.from_int(0)
+}
+
+// Real errors are far below this, so only the formula itself can show that none is left out.
+test "the bound covers what the derivation allows, for every term of every batch" (
+  seed: u32,
+  bits: u8,
+) {
+  var rng = random.new(seed)
+  terms = List.filled_by(40, _ => any_term(edit rng, 1000))
+  starts = terms.filter_map(term => Start.of(Term {
+    ..term,
+    weight: term.weight * F64(2 * rng.below(2) - 1),
+  }))
+
+  var adder = Adder.new(starts, Int(bits) + 1) else panic("the width is in range")
+  var allowed = whole(0)
+  for batch in starts.chunks(1 + rng.below(count)) {
+    precision = precision_for(batch, adder.width)
+    steps = adder.converge(batch, max(adder.base.size_for(precision), short_size), precision)
+      else panic("the digits are ordinary")
+    expect adder.add(batch)
+    for start in batch {
+      (a, b, z) = (scaled(start, 0), scaled(start, 1), scaled(start, 2))
+      (nearest, farthest) =
+        (a.sub(b).mul(a.sub(b)).add(z.mul(z)), a.add(b).mul(a.add(b)).add(z.mul(z)))
+      expect farthest.compare(power(2, -4).mul(whole(999)).div(whole(1000))) >= 0
+        and farthest.compare(whole(1001).div(whole(4000))) <= 0
+      expect nearest.mul(farthest).compare(power(2, -start.product_zeros)) >= 0
+
+      // (2^(steps + 2) δ + 2ε) / mean + 32δ × linkage, where δ = 16ε / P₀.
+      delta = whole(16).div(nearest.mul(farthest)).round(2, 30, :down)
+      units = power(2, steps + 2)
+        .mul(delta)
+        .add(whole(2))
+        .mul(power(2, mean_zeros))
+        .add(whole(64).mul(delta))
+      allowed = allowed.add(units.mul(power(2, -precision)).mul(exact_f64(start.factor.abs())))
+        .round(2, 60, :down)
+    }
+  }
+
+  expect value_of(adder.error.to_float() else panic("it's finite")).compare(allowed) >= 0
+}
+
+fn exact_f64(x: F64) -> Exact { value_of(Float.from_f64(x) else panic("it's finite")) }
+
+fn scaled(start: Start, i: Int) -> Exact {
+  exact_f64(start.lengths[i].high).add(exact_f64(start.lengths[i].low))
+}
+
+test "a sum is within its bound for the nearest and longest loops, with the largest weights" {
+  radius = each(i128(1) << 20, (1 << 100) - 1, i128(23) << 95)
+  var term = Term {
+    radius: Length.of(radius),
+    other_radius: Length.of(radius),
+    distance: Length.of(2 * radius),
+    weight: F64((1 << 52) - 1),
+  }
+
+  farthest = term
+  while Start.of(Term { ..term, distance: Length.of(term.distance.whole() * 9 / 10) }) is not none {
+    term.distance = Length.of(term.distance.whole() * 9 / 10)
+  }
+
+  for width in [1, 100, 3400] {
+    check([term], width)
+    check([term, farthest, Term { ..term, weight: -term.weight }], width)
+  }
 }

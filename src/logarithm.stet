@@ -50,10 +50,16 @@ const nome_zeros = 36
 
 // Sasaki and Kanada's formula, ln(1 / q) = π / AGM(θ₃², θ₂²), for a q with `nome_zeros` leading
 // zeros. Here θ₃ and θ₄ are 1 + 2 Σ (±q)^(n²), and θ₂⁴ = θ₃⁴ - θ₄⁴ is at least 16q.
+fn ln_of_inverse(q: Float, plan: Plan, width: Precision) -> Ball {
+  (third, fourth) = theta_powers(q, plan)
+  Mean.of_fixed(third, third.sub(fourth), 2, plan).pi_over(width)
+}
+
+// Returns θ₃⁴ / 16 and θ₄⁴ / 16.
 //
 // Each term is out by about two units, and a Fixed is too short for 54 terms to count. So the two
 // squares are out by less than half of the 256 units that the mean allows.
-fn ln_of_inverse(q: Float, plan: Plan, width: Precision) -> Ball {
+fn theta_powers(q: Float, plan: Plan) -> (Fixed, Fixed) {
   require q.scale() == -nome_zeros
 
   var odd = Fixed.from_float(q, 0, plan.size)
@@ -69,8 +75,7 @@ fn ln_of_inverse(q: Float, plan: Plan, width: Precision) -> Ball {
   }
 
   // These are halves of the theta functions, and the first is just over 1/2.
-  (third, fourth) = (even.add(odd).square().square(), even.sub(odd).square().square())
-  Mean.of_fixed(third, third.sub(fourth), 2, plan).pi_over(width)
+  (even.add(odd).square().square(), even.sub(odd).square().square())
 }
 
 fn worked_out_ln_2(plan: Plan) -> Ball {

@@ -1,7 +1,9 @@
+import random
 import ./ball { Ball }
 import ./exact { Sample, holds, is_good_to, value_of, whole }
 import ./fixed
-import ./float { Float, max_scale }
+import ./float { Float, all_bits, max_scale }
+import ./samples { long_natural }
 import ./series
 
 fn check_ln(x: Float, width: Int) {
@@ -64,4 +66,33 @@ test "it agrees with Salamin's method, on each side of the stored width" {
   bound = Ball.exact(s).ln(width)
   expect holds(bound, value_of(ln_of_large(s, Ball.pi(wider), wider).center))
   expect is_good_to(bound, width - 4)
+}
+
+fn plain_theta_power(q: Float, width: Int) -> Float {
+  var theta = Float.from_int(1), term = copy q, ratio = copy q
+  while term.scale() > -width {
+    theta = theta.add(term.shift(1), width)
+    ratio = ratio.mul(q, width).mul(q, width)
+    term = term.mul(ratio, width)
+  }
+
+  squared = theta.mul(theta, width)
+  squared.mul(squared, width).shift(-4)
+}
+
+// The mean's own bound has so much to spare that it would hide a theta series that was too rough.
+test "the theta functions are within the 64 units that leave their difference within 128" (
+  seed: u32,
+) {
+  var rng = random.new(seed)
+  precision = fixed.precision_of([9, 17, 41, 81][rng.below(4)]) - rng.below(2) * rng.below(300)
+  plan = Plan.for_accuracy(precision - nome_zeros - 9, nome_zeros + 5) else panic("it's in range")
+  mantissa = long_natural(edit rng, 1 + rng.below(plan.size))
+  q = Float.from_parts(false, mantissa, -mantissa.bit_length() - nome_zeros)
+  (third, fourth) = theta_powers(q, plan)
+  for (found, nome) in [(third, q), (fourth, q.neg())] {
+    truth =
+      Ball.around(plain_theta_power(nome, precision + 100), Float.from_int(64).shift(-precision))
+    expect truth.contains(found.to_unrounded(0).round(all_bits, :down))
+  }
 }
