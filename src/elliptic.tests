@@ -47,3 +47,20 @@ test "the stored pi agrees with one that's worked out, on each side of its width
     expect holds(Ball.pi(width), truth) and is_good_to(Ball.pi(width), width - 12)
   }
 }
+
+test "K and E hold on each side of the greatest width that fixed point takes" {
+  set_time_limit(120s)
+  m = Ball.from_int(-3).shift(-12)
+  (k, e) =
+    (series.elliptic_k(value_of(m.center), 98_200), series.elliptic_e(value_of(m.center), 98_200))
+  for width in [97_800, 98_000] {
+    for (bound, truth) in [(m.elliptic_k(width), k), (m.elliptic_e(width), e)] {
+      expect holds(bound, truth) and is_good_to(bound, width - 12)
+    }
+  }
+}
+
+test "pi² holds on each side of the stored width" {
+  pi = series.pi(8400)
+  for width in [8192, 8193] { expect holds(Ball.pi_squared(width), pi.mul(pi)) }
+}

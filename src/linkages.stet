@@ -72,6 +72,11 @@ fn of_terms(terms: [Term], width: Precision) -> Ball {
     }
   }
 
+  with_starts(total, starts, width)
+}
+
+// Adds these terms to the total, in lanes where it can.
+fn with_starts(take total: Ball, take starts: List<Start>, width: Precision) -> Ball {
   // Every lane takes as many steps as the slowest beside it.
   starts.sort_by(start => start.parameter)
   var adder = if starts.size >= fewest_in_lanes { Adder.new(starts, width) } else { none }

@@ -96,3 +96,13 @@ test "the theta functions are within the 64 units that leave their difference wi
     expect truth.contains(found.to_unrounded(0).round(all_bits, :down))
   }
 }
+
+test "it holds on each side of the greatest width that fixed point takes" {
+  set_time_limit(120s)
+  x = Float.from_int(257).shift(-8)
+  truth = series.ln(value_of(x), 98_200)
+  for width in [97_800, 98_000] {
+    bound = Ball.exact(x).ln(width)
+    expect holds(bound, truth) and is_good_to(bound, width - 12)
+  }
+}

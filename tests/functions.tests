@@ -1,6 +1,6 @@
 // The functions as a user sees them, against values from mpmath.
 
-import coilfloat { Ball, Float, MathError, Scientific, Unsettled }
+import coilfloat { Ball, Float, MathError, Precision, Scientific, Unsettled }
 
 const reference: Str = embed "reference/functions.txt"
 
@@ -23,12 +23,12 @@ fn Case.bound(self, width: Int) -> Ball {
   }
 }
 
-fn Case.rounded(self, precision: Int, rounding: Round) -> Float {
+fn Case.rounded(self, precision: Int, rounding: Round, limit: Precision? = none) -> Float {
   match @name {
-    "pi" => coilfloat.pi(precision, rounding)
-    "ln" => coilfloat.ln(@x, precision, rounding)
-    "elliptic_k" => coilfloat.elliptic_k(@x, precision, rounding)
-    else => coilfloat.elliptic_e(@x, precision, rounding)
+    "pi" => coilfloat.pi(precision, rounding, limit)
+    "ln" => coilfloat.ln(@x, precision, rounding, limit)
+    "elliptic_k" => coilfloat.elliptic_k(@x, precision, rounding, limit)
+    else => coilfloat.elliptic_e(@x, precision, rounding, limit)
   }
 }
 
@@ -68,4 +68,28 @@ test "the exact values settle in every mode" {
   expect coilfloat.ln(one, 53, rounding) == Float.zero()
   expect coilfloat.elliptic_e(one, 53, rounding) == one
   expect coilfloat.elliptic_k(one, 53, rounding) fails MathError.outside_domain
+}
+
+test "each function uses the rounding mode and the width limit that it's given" {
+  (case, rounding) = (case_of(each(reference.lines())), each(Round.all))
+
+  // A thousand digits can't show the direction of a value that's within them of a boundary.
+  truth = Float.parse(case.digits, 3300)
+  if truth.round(3000) != truth.round(20) {
+    expect case.rounded(20, rounding) == truth.round(20, rounding)
+    expect coilfloat.to_bits(20, rounding, width => case.bound(width)) == truth.round(20, rounding)
+    expect coilfloat.to_digits(9, rounding, width => case.bound(width))
+      == truth.to_decimal(9, rounding)
+  }
+
+  expect case.rounded(900, rounding, 7) fails Unsettled { width: 7, .. }
+  expect coilfloat.to_bits(900, rounding, 7, width => case.bound(width)) fails Unsettled {
+    width: 7,
+    ..,
+  }
+
+  expect coilfloat.to_digits(900, rounding, 7, width => case.bound(width)) fails Unsettled {
+    width: 7,
+    ..,
+  }
 }

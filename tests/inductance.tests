@@ -29,6 +29,20 @@ test "two loops agree with Maxwell's formula, however near or far they are" {
   expect inductance.to_digits(30, width_limit: 140) succeeds
 }
 
+test "an inductance uses the rounding mode and the width limit that it's given" {
+  [a, b, distance, digits] = loop_pairs.lines()[0].words().list() else panic("four words")
+  turns = each(1, -1)
+  inductance = mutual_inductance([loop_at(a, "0")], [loop_at(b, distance, turns)])
+  truth = Float.parse(digits, 3300).mul(Float.from_int(turns), 3300)
+  for rounding in Round.all {
+    expect inductance.to_bits(53, rounding) == truth.round(53, rounding)
+    expect inductance.to_digits(17, rounding) == truth.to_decimal(17, rounding)
+  }
+
+  expect inductance.to_bits(53, width_limit: 9) fails Unsettled { width: 9, .. }
+  expect inductance.to_digits(17, width_limit: 9) fails Unsettled { width: 9, .. }
+}
+
 // A small grid, so that spacings often repeat.
 data Spot { radius: u8, position: i8, turns: i8 }
 

@@ -1,0 +1,64 @@
+// Every way of running the mean, against a series that has nothing to do with it.
+
+import random
+import ./exact { Exact, holds, is_good_to, power, whole }
+import ./grid { Point }
+import ./series
+
+const center = Point { radius: 30, position: 0, turns: 1 }
+
+// The series is short for these loops, which are further from the center one than its radius.
+fn far_points(seed: u32, size: Size) -> List<Point> {
+  var rng = random.new(seed)
+  List.filled_by(size, i => Point {
+    radius: 1 + i,
+    position: 40 + rng.below(1 << rng.below(12)),
+    turns: 1 + rng.below(9),
+  })
+}
+
+fn plain_sum(points: [Point], width: Int) -> Exact {
+  places = width + 200
+  var total = Exact { ..whole(0), under: power(2, places).over }
+  for point in points {
+    linkage = series.linkage(Int(center.radius), Int(point.radius), Int(point.position), places)
+    term = linkage.mul(whole(point.turns)).mul(power(2, places))
+    total.over = total.over.add(term.over.div_rounded(term.under, :down) else panic("it isn't 0"))
+  }
+
+  total
+}
+
+fn check(points: [Point], width: Int) {
+  bound = of_pairs(Pairs.between([center], points), width)
+  expect holds(bound, plain_sum(points, width)) and (width < 20 or is_good_to(bound, width - 8))
+}
+
+test "a sum holds the series' value, however many terms it has" (seed: u32, size: u8, bits: u8) {
+  check(far_points(seed, 1 + Int(size % 40)), 1 + Int(bits))
+}
+
+fn starts_of(points: [Point]) -> List<Start> {
+  Pairs.between([center], points).terms(0, points.size).filter_map(term => Start.of(term))
+}
+
+// The larger base runs out between the first two widths, and the smaller between the last two.
+test "it does at the greatest widths that lanes take, and beyond" {
+  points = far_points(1, fewest_in_lanes)
+  width = each(4500, 4600, 19_750, 19_900)
+  expect (Adder.new(starts_of(points), width) is none) == (width > 19_800)
+  check(points, width)
+}
+
+test "it does at the greatest width that fixed point takes, and beyond" {
+  set_time_limit(120s)
+  check([Point { radius: 1, position: 900, turns: 1 }], each(97_800, 98_000))
+}
+
+// Digits that are too large for lanes are far too rare to meet by chance, so this spoils some.
+test "terms that lanes refuse are added one by one" {
+  points = far_points(2, 2 * lanes.count)
+  var starts = starts_of(points)
+  starts[3].lengths[0].low = F64.nan()
+  expect holds(with_starts(Ball.from_int(0), starts, 200), plain_sum(points, 200))
+}
