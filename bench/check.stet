@@ -1,5 +1,6 @@
 // Works out every part of the benchmark, and compares it by its hash with what the package wrote
 // before it was tuned, when every pair of loops was visited and every mean was run on balls.
+// It also fails if a part takes more than seconds.
 
 import codec
 import sha256 { Sha256 }
@@ -24,11 +25,20 @@ table expected(part: Part) -> Str {
   :winding_17    => "b951464f61d3"
 }
 
+// The slowest part takes under a second on one core, so only a real slowdown gets here.
+const time_limit = 10s
+
 fn main() -> u8 {
   var status: u8 = 0
   for part in Part.all {
     var hash = Sha256.new()
+    start = Clock.monotonic()
     part.write(line => hash.add(line))
+    if Clock.monotonic() - start > time_limit {
+      Log.line("{part.name} took over {time_limit}")
+      status = 1
+    }
+
     if not codec.hex(hash.digest()).starts_with(expected(part)) {
       Log.line("{part.name} has changed")
       status = 1

@@ -1,5 +1,5 @@
 #!/bin/sh
-# Checks the benchmark's digits in an optimized build, which has the real vector code and threads,
+# Checks the benchmark's digits and times in an optimized build, which has the real vector code and threads,
 # and then on one core.
 set -e
 stet build bench/check.stet -o tmp/check
