@@ -3,6 +3,8 @@
 // Pairs with the same radii and distance are one term, whose weight is the sum of their products of
 // turns. Layers of a winding have the same positions, so their distances are counted only once.
 
+part proofs/distances
+
 import ./grid { Point, length_bits }
 import ./twofold { Twofold }
 
@@ -255,41 +257,155 @@ fn Pairs.tally(edit self, edit known: Tallies, a: Layer, b: Layer, more: (Layer,
 // Adds each pair's product of turns to the weight of its distance. The positions are in order.
 fn add_distances(edit weights: Map<i128, Int>, first: [Point], second: [Point]) {
   require first.size > 0, second.size > 0
+  claim every d: i128 {
+    weight_in(weights, d) == weight_in(old weights, d) + at_distance(first, second, d)
+  }
 
   // Where the pairs far outnumber their distances, a table is quicker to count them in.
-  step = common_step(second, common_step(first, 0))
+  first_step = common_step(first, 0)
+  step = common_step(second, first_step)
   (lowest, highest) = (first[0].position, second[second.size - 1].position)
   span = first[first.size - 1].position - lowest + highest - second[0].position
   if step == 0 or span / step > i128(first.size) * second.size {
-    for a in first {
-      for b in second {
-        weights.get_or_insert((a.position - b.position).abs(), 0) += a.turns * b.turns
-      }
-    }
-
-    return
+    return add_each_distance(edit weights, first, second)
   }
 
-  var counts = List.filled(Int(span / step) + 1, 0)
-  places = second.map(b => (Int((highest - b.position) / step), b.turns))
-  for a in first {
-    edit row = counts[Int((a.position - lowest) / step)..]
-    for (place, turns) in places { row[place] += a.turns * turns }
+  prove every a in first { is_multiple(a.position - lowest, step) } by {
+    multiple_of_multiple(a.position - lowest, first_step, step)
+  }
+
+  counts = count_offsets(first, second, step, Int(span / step) + 1)
+  spec table = Table { least: lowest - highest, step }
+  prove every d: i128 {
+    table.count_before(first, second, 0, d) == 0
+      and table.count_before(first, second, counts.size, d) == at_distance(first, second, d)
+  } by {
+    table.count_grows(first, second, counts.size, 0, d)
   }
 
   for i, count in counts {
+    invariant every d: i128 {
+      weight_in(weights, d) == weight_in(old weights, d) + table.count_before(first, second, i, d)
+    }
+
     if count != 0 {
       weights.get_or_insert((lowest - highest + step * i).abs(), 0) += count
+    }
+
+    prove every d: i128 {
+      weight_in(weights, d)
+        == weight_in(old weights, d) + table.count_before(first, second, i + 1, d)
+    } by {
+      table.count_grows(first, second, counts.size, i, d)
     }
   }
 }
 
+fn add_each_distance(edit weights: Map<i128, Int>, first: [Point], second: [Point]) {
+  claim every d: i128 {
+    weight_in(weights, d) == weight_in(old weights, d) + at_distance(first, second, d)
+  }
+
+  for i, a in first {
+    invariant every d: i128 {
+      weight_in(weights, d) == weight_in(old weights, d) + at_distance(first[..i], second, d)
+    }
+
+    spec before = weights
+    for j, b in second {
+      invariant every d: i128 {
+        weight_in(weights, d) == weight_in(before, d) + from_point(a, second[..j], d)
+      }
+
+      weights.get_or_insert((a.position - b.position).abs(), 0) += a.turns * b.turns
+    }
+  }
+}
+
+// Returns the weight of each offset from a second point to a first, from the least on, a step
+// apart.
+fn count_offsets(first: [Point], second: [Point], step: i128, size: Size) -> List<Int> {
+  require first.size > 0, second.size > 0, step != 0
+  proved require is_stepped(first, step), is_stepped(second, step)
+  spec table = Table { least: first[0].position - second[second.size - 1].position, step }
+  claim result.size == size, table.holds_all(first, second, size)
+  claim every place in 0..size { result[place] == table.count_at(first, second, place) }
+
+  (lowest, highest) = (first[0].position, second[second.size - 1].position)
+  var counts = List.filled(size, 0)
+  places = second.map(b => (Int((highest - b.position) / step), b.turns))
+  for i, a in first {
+    invariant table.holds_all(first[..i], second, size)
+    invariant every place in 0..size { counts[place] == table.count_at(first[..i], second, place) }
+
+    start = Int((a.position - lowest) / step)
+    spec before = counts
+    for j, (place, turns) in places {
+      invariant every b in second[..j] { table.holds(a, b, size) }
+      invariant every k in 0..size { counts[k] == before[k] + table.row_at(a, second[..j], k) }
+
+      proof table.places_pair(a, second[j], first, second)
+      prove table.place_of(a, second[j]) == start + place and turns == second[j].turns
+      counts[start + place] += a.turns * turns
+    }
+  }
+
+  counts
+}
+
 // Returns the greatest common divisor of `step` and the gaps between the points.
 fn common_step(points: [Point], step: i128) -> i128 {
+  require points.size > 0
+  claim is_multiple(step, result), is_stepped(points, result)
+
   var divisor = step
+  proof {
+    multiple_of(step, step, 1)
+    multiple_of(0, step, 0)
+  }
+
   for i in 1..points.size {
-    var gap = points[i].position - points[i - 1].position
-    while gap != 0 and gap != divisor { (divisor, gap) = (gap, divisor % gap) }
+    invariant is_multiple(step, divisor), is_stepped(points[..i], divisor)
+
+    gap = points[i].position - points[i - 1].position
+    spec before = divisor
+    divisor = common_divisor(divisor, gap)
+    proof {
+      multiple_of_multiple(step, before, divisor)
+      prove every k in 0..i {
+        is_multiple(points[k].position - points[0].position, divisor)
+      } by {
+        multiple_of_multiple(points[k].position - points[0].position, before, divisor)
+      }
+
+      combined(gap, points[i - 1].position - points[0].position, 1, divisor)
+    }
+  }
+
+  divisor
+}
+
+inline fn common_divisor(a: i128, b: i128) -> i128 {
+  claim is_multiple(a, result), is_multiple(b, result)
+
+  var divisor = a, gap = b
+  while gap != 0 and gap != divisor {
+    invariant every n: i128 {
+      if is_multiple(divisor, n) and is_multiple(gap, n) { is_multiple(a, n) and is_multiple(b, n) }
+    }
+
+    prove every n: i128 {
+      if is_multiple(gap, n) and is_multiple(divisor % gap, n) { is_multiple(divisor, n) }
+    } by {
+      combined(gap, divisor % gap, divisor / gap, n)
+    }
+
+    (divisor, gap) = (gap, divisor % gap)
+  }
+
+  proof {
+    multiple_of(divisor, divisor, 1)
+    multiple_of(0, divisor, 0)
   }
 
   divisor
