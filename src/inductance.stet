@@ -9,7 +9,7 @@ import ./coil { CoilError, Current, Loop, Wire }
 import ./couplings { Coupling, Ring }
 import ./errors { MathError }
 import ./float { Float, Precision, all_bits }
-import ./grid { Grid, Point, apart_in_any_order, are_apart, share_a_place }
+import ./grid { Grid, Point, apart_in_any_order, are_apart, is_in_order, share_a_place }
 import ./linkages
 import ./natural { Natural }
 import ./pairs { Pairs }
@@ -121,6 +121,9 @@ fn fail_at_first_overlap(points: [Point], distance: i128) {
 
 // Leaves out the loops that have no turns.
 fn wound(take points: List<Point>) -> List<Point> {
+  claim if is_in_order(old points) { is_in_order(result) }
+  claim result == (old points).filter(point => point.turns != 0)
+
   points.retain(point => point.turns != 0)
   points
 }

@@ -3,9 +3,9 @@
 // Pairs with the same radii and distance are one term, whose weight is the sum of their products of
 // turns. Layers of a winding have the same positions, so their distances are counted only once.
 
-part proofs/distances
+part proofs/distances, proofs/layers
 
-import ./grid { Point, length_bits }
+import ./grid { Point, is_in_order, length_bits }
 import ./twofold { Twofold }
 
 // A whole number, as the exact sum of two F64s. The high one is a multiple of 2^50.
@@ -132,30 +132,70 @@ type Profile = one(i128, Int) | several(Int)
 
 // A loop is lone if no other, in either coil, has its radius. A pair of lone loops can't share its
 // term, so they need no tally.
-data Layers { lone: List<Layer>, shared: List<Layer> }
+data Layers { lone: List<Layer>, shared: List<Layer>, samples: ProofOnly<List<List<Point>>> }
 
 fn Layers.of(points: [Point], other: [Point]) -> Layers {
+  proved require is_in_order(points)
+  claim result.are_sound(), is_permutation(points_in(result.lone + result.shared), points)
+
   var lone = List<Layer>(), shared = List<Layer>(), profiles = Map<List<(i128, Int)>, Int>()
-  for run in points.chunks_by(point => point.radius) {
+  spec var samples: List<List<Point>> = []
+  runs = points.chunks_by(point => point.radius)
+  proof runs_by_radius(points)
+  for done, run in runs {
+    invariant samples.size == profiles.size
+    invariant every key, number in profiles {
+      0 <= number < samples.size and has_profile(samples[number], key)
+    }
+
+    invariant every layer in lone { layer.fits(samples) and layer.points.size == 1 }
+    invariant every layer in shared {
+      layer.fits(samples) and layer.radius <= runs[done - 1][0].radius
+    }
+
+    invariant is_rising(shared), done > 0 or shared.size == 0
+    invariant every point: Point {
+      times_in(lone, point) + times_in(shared, point)
+        == runs[..done].sum(run => run.count_of(point))
+    }
+
     radius = run[0].radius
     profile: Profile = if run is [only] {
       :one(only.position, only.turns)
     } else {
       count = profiles.size
-      :several(profiles.get_or_insert(run.map(point => (point.position, point.turns)), count))
+      number = profiles.get_or_insert(run.map(point => (point.position, point.turns)), count)
+      spec samples = if number == count { samples + [run] } else { samples }
+      :several(number)
     }
 
     twin = other.get(other.partition_point(point => point.radius < radius))
     layer = Layer { radius, points: run, profile }
+    prove layer.fits(samples)
     if run.size == 1 and twin?.radius != radius { lone.push(layer) } else { shared.push(layer) }
   }
 
   // Neighbors then need about as many steps of the mean, which suits vectors.
+  spec unsorted = lone
   lone.sort_with((a, b) => a.points[0].position < b.points[0].position)
-  Layers { lone, shared }
+  prove every point: Point {
+    points_in(lone + shared).count_of(point) == points.count_of(point)
+  } by {
+    permutation_sum(lone, unsorted, layer => layer.points.count_of(point))
+    times_in_points(lone + shared, point)
+  }
+
+  Layers { lone, shared, samples: proof_only(samples) }
 }
 
 fn Layers.shared_at(self, radius: i128) -> read Layer? {
+  proved require is_rising(@shared)
+  claim if result is some(layer) {
+    @shared.has(layer) and layer.radius == radius
+  } else {
+    every layer in @shared { layer.radius != radius }
+  }
+
   layer = try @shared.get(@shared.partition_point(layer => layer.radius < radius))
   if layer.radius == radius { layer } else { none }
 }
@@ -166,6 +206,8 @@ type Tallies = Map<(Profile, Profile, (Profile, Profile)?), Span>
 // Returns each pair of different loops twice, since each links the other. The points are sorted,
 // and all have turns.
 pub fn Pairs.within(points: [Point]) -> Pairs {
+  proved require is_in_order(points)
+
   layers = Layers.of(points, [])
   var pairs = Pairs {}, tallies = Tallies()
   pairs.push_lone_spots(layers.lone)
@@ -191,6 +233,8 @@ pub fn Pairs.within(points: [Point]) -> Pairs {
 // Returns each pair of a loop from the first coil and one from the second. The points are sorted,
 // and all have turns.
 pub fn Pairs.between(first: [Point], second: [Point]) -> Pairs {
+  proved require is_in_order(first), is_in_order(second)
+
   (these, those) = (Layers.of(first, second), Layers.of(second, first))
   var pairs = Pairs {}, tallies = Tallies()
   pairs.push_lone_spots(those.lone)
