@@ -3,7 +3,7 @@
 // Pairs with the same radii and distance are one term, whose weight is the sum of their products of
 // turns. Layers of a winding have the same positions, so their distances are counted only once.
 
-part proofs/distances, proofs/layers
+part proofs/coils, proofs/distances, proofs/layers, proofs/terms
 
 import ./grid { Point, is_in_order, length_bits }
 import ./twofold { Twofold }
@@ -80,7 +80,41 @@ pub type Pairs {
   pub readonly spots: Spots = Spots {},
   rows: List<Row> = [],
   pub readonly size: Size = 0,
+  // The same spots and rows, before their numbers were put in F64s.
+  exact_spots: ProofOnly<List<Point>>,
+  exact_rows: ProofOnly<List<ExactRow>>,
 }
+  claim @exact_spots.size == @spots.weights.size,
+    every row in @exact_rows { row.spots.end <= @exact_spots.size }
+
+// All that a pair's term depends on. The claims are about the weight that each of these gets.
+pub data Separation { inner: i128, outer: i128, distance: i128 }
+
+pub spec fn Pairs.weight_at(self, at: Separation) -> Int { at.in_rows(@exact_rows, @exact_spots) }
+
+// The plain count, over every pair of a point from the first list and one from the second.
+pub spec fn Separation.weight_between(self, first: [Point], second: [Point]) -> Int {
+  first.sum(a => @weight_from(a, second))
+}
+
+spec fn Separation.weight_from(self, a: Point, second: [Point]) -> Int {
+  second.sum(b => @weight_of(a, b))
+}
+
+spec fn Separation.weight_of(self, a: Point, b: Point) -> Int {
+  if @joins(a.radius, b.radius) and is_apart(a.position - b.position, @distance) {
+    a.turns * b.turns
+  } else {
+    0
+  }
+}
+
+spec fn Separation.joins(self, radius: Int, other: Int) -> Bool {
+  min(radius, other) == @inner and max(radius, other) == @outer
+}
+
+// Whether it's that of a loop from itself.
+pub spec fn Separation.is_none(self) -> Bool { @inner == @outer and @distance == 0 }
 
 // Visits the terms from start to end, as rows with ranges of the spots.
 pub inline fn Pairs.each_row(self, start: Size, end: Size, visit: fn(Row, Size, Size)) {
@@ -110,7 +144,20 @@ pub fn Pairs.terms(self, start: Size, end: Size) -> List<Term> {
   terms
 }
 
+fn Pairs.push_spot(edit self, spot: Point) {
+  claim @exact_spots == (old self).exact_spots + [spot], @exact_rows == (old self).exact_rows
+
+  @spots.push(spot.radius, spot.position, spot.turns)
+  @exact_spots = proof_only(@exact_spots + [spot])
+}
+
 fn Pairs.push_row(edit self, near: Point, base: i128, spots: Span) {
+  proved require spots.end <= @exact_spots.size
+  claim @exact_spots == (old self).exact_spots
+  claim every at: Separation {
+    @weight_at(at) == (old self).weight_at(at) + at.in_row(near, base, spots.of(@exact_spots))
+  }
+
   if spots.start == spots.end { return }
   @rows.push(Row {
     radius: Length.of(near.radius),
@@ -121,6 +168,7 @@ fn Pairs.push_row(edit self, near: Point, base: i128, spots: Span) {
     terms_before: @size,
   })
 
+  @exact_rows = proof_only(@exact_rows + [ExactRow { near, base, spots }])
   @size += spots.end - spots.start
 }
 
@@ -190,41 +238,75 @@ fn Layers.of(points: [Point], other: [Point]) -> Layers {
 
 fn Layers.shared_at(self, radius: i128) -> read Layer? {
   proved require is_rising(@shared)
-  claim if result is some(layer) {
-    @shared.has(layer) and layer.radius == radius
-  } else {
-    every layer in @shared { layer.radius != radius }
-  }
+  claim result == layer_at(@shared, radius),
+    if result is some(layer) { @shared.has(layer) and layer.radius == radius }
 
   layer = try @shared.get(@shared.partition_point(layer => layer.radius < radius))
   if layer.radius == radius { layer } else { none }
 }
 
-// The two layers' profiles, and those of the layers with the same radii in the opposite coils.
-type Tallies = Map<(Profile, Profile, (Profile, Profile)?), Span>
+// Two layers' profiles, and those of the layers with the same radii in the opposite coils.
+type TallyKey = (Profile, Profile, (Profile, Profile)?)
+
+// The spots for the distances between two layers' loops, and those of them that aren't 0.
+data Tally { all: Span, apart: Span }
+
+// The tallies so far, and the samples of the two coils' profiles.
+data Tallies {
+  known: Map<TallyKey, Tally> = Map(),
+  first: ProofOnly<List<List<Point>>>,
+  second: ProofOnly<List<List<Point>>>,
+}
 
 // Returns each pair of different loops twice, since each links the other. The points are sorted,
 // and all have turns.
 pub fn Pairs.within(points: [Point]) -> Pairs {
   proved require is_in_order(points)
-
-  layers = Layers.of(points, [])
-  var pairs = Pairs {}, tallies = Tallies()
-  pairs.push_lone_spots(layers.lone)
-  for i, a in layers.lone {
-    near = a.points[0]
-    pairs.push_row(Point { ..near, turns: 2 * near.turns }, 0, Span { start: 0, end: i })
+  claim every at: Separation {
+    at.is_none() or result.weight_at(at) == at.weight_between(points, points)
   }
 
-  for i, a in layers.shared {
-    // A layer's tally with itself has each pair twice already, and starts with each loop's own.
-    own = pairs.tally(edit tallies, a, a, none)
-    pairs.push_layer_row(a, a, 1, Span { ..own, start: own.start + 1 })
-    for others in [layers.shared[..i], layers.lone[..]] {
-      for b in others {
-        pairs.push_layer_row(a, b, 2, pairs.tally(edit tallies, a, b, none))
-      }
+  layers = Layers.of(points, [])
+  (lone, shared) = (layers.lone[..], layers.shared[..])
+  var pairs = Pairs.of_lone(lone)
+  var tallies = Tallies { first: layers.samples, second: layers.samples }
+  for i, a in lone {
+    invariant start_with(pairs.exact_spots, lone)
+    invariant every at: Separation {
+      at.is_none() or pairs.weight_at(at) == at.of_layers(lone[..i], lone[..i])
     }
+
+    pairs.push_lone_row(a, 2, lone[..i])
+    prove every at: Separation {
+      at.is_none() or pairs.weight_at(at) == at.of_layers(lone[..i + 1], lone[..i + 1])
+    } by {
+      at.grows_by_layer(lone, i)
+    }
+  }
+
+  for i, a in shared {
+    invariant tallies.are_right(pairs.exact_spots), tallies.is_for(layers, layers)
+    invariant every at: Separation {
+      at.is_none() or pairs.weight_at(at) == at.of_shared(lone, shared[..i])
+    }
+
+    // A layer's tally with itself has each pair twice already, and each loop's own at distance 0.
+    own = pairs.tally(edit tallies, a, a, none)
+    pairs.push_layer_row(a, a, 1, own.apart)
+    pairs.push_layer_rows(edit tallies, a, 2, shared[..i])
+    pairs.push_layer_rows(edit tallies, a, 2, lone)
+    prove every at: Separation {
+      at.is_none() or pairs.weight_at(at) == at.of_shared(lone, shared[..i + 1])
+    } by {
+      at.grows_by_layer(shared, i)
+    }
+  }
+
+  prove every at: Separation {
+    at.weight_between(points, points) == at.of_shared(lone, shared)
+  } by {
+    at.covers_coils(layers, layers, points, points)
+    at.layers_are_symmetric(lone, shared)
   }
 
   pairs
@@ -234,68 +316,268 @@ pub fn Pairs.within(points: [Point]) -> Pairs {
 // and all have turns.
 pub fn Pairs.between(first: [Point], second: [Point]) -> Pairs {
   proved require is_in_order(first), is_in_order(second)
+  claim every at: Separation { result.weight_at(at) == at.weight_between(first, second) }
 
   (these, those) = (Layers.of(first, second), Layers.of(second, first))
-  var pairs = Pairs {}, tallies = Tallies()
-  pairs.push_lone_spots(those.lone)
-  for a in these.lone {
-    pairs.push_row(a.points[0], 0, Span { start: 0, end: those.lone.size })
-    for b in those.shared {
-      pairs.push_layer_row(a, b, 1, pairs.tally(edit tallies, a, b, none))
+  var pairs = Pairs.of_lone(those.lone)
+  var tallies = Tallies { first: these.samples, second: those.samples }
+  for i, a in these.lone {
+    invariant tallies.are_right(pairs.exact_spots),
+      tallies.is_for(these, those),
+      start_with(pairs.exact_spots, those.lone)
+    invariant every at: Separation {
+      pairs.weight_at(at)
+        == at.of_layers(these.lone[..i], those.lone) + at.of_layers(these.lone[..i], those.shared)
     }
+
+    pairs.push_lone_row(a, 1, those.lone)
+    pairs.push_layer_rows(edit tallies, a, 1, those.shared)
   }
 
-  for a in these.shared {
-    for b in those.lone {
-      pairs.push_layer_row(a, b, 1, pairs.tally(edit tallies, a, b, none))
+  spec from_lone = pairs
+  for i, a in these.shared {
+    invariant tallies.are_right(pairs.exact_spots), tallies.is_for(these, those)
+    invariant every at: Separation {
+      pairs.weight_at(at)
+        == from_lone.weight_at(at)
+          + at.of_layers(these.shared[..i], those.lone)
+          + at.of_all_twins(these.shared[..i], these.shared, those.shared)
     }
 
-    for b in those.shared {
-      // If both coils have both radii, the pairs that have them the other way around share terms.
-      if a.radius != b.radius
-          and these.shared_at(b.radius) is some(c)
-          and those.shared_at(a.radius) is some(d) {
-        if a.radius < b.radius {
-          pairs.push_layer_row(a, b, 1, pairs.tally(edit tallies, a, b, (c, d)))
-        }
-      } else {
-        pairs.push_layer_row(a, b, 1, pairs.tally(edit tallies, a, b, none))
-      }
-    }
+    pairs.push_layer_rows(edit tallies, a, 1, those.lone)
+    pairs.push_shared_rows(edit tallies, a, these, those)
+  }
+
+  prove every at: Separation { pairs.weight_at(at) == at.weight_between(first, second) } by {
+    at.covers_coils(these, those, first, second)
+    at.twins_add_up(these.shared.size, these.shared, those.shared)
+    prove at.moved(these.shared, those.shared) == 0
+      or (has_radius(these.shared, at.inner) and has_radius(these.shared, at.outer))
   }
 
   pairs
 }
 
-fn Pairs.push_lone_spots(edit self, lone: [Layer]) {
-  @spots.reserve(lone.size)
-  for layer in lone {
-    @spots.push(layer.radius, layer.points[0].position, layer.points[0].turns)
+// Starts with a spot for each lone loop, and no rows.
+fn Pairs.of_lone(lone: [Layer]) -> Pairs {
+  proved require every layer in lone { layer.is_flat() and layer.points.size == 1 }
+  claim start_with(result.exact_spots, lone), result.exact_rows.size == 0
+
+  var pairs = Pairs { exact_spots: proof_only([]), exact_rows: proof_only([]) }
+  pairs.spots.reserve(lone.size)
+  for i, layer in lone {
+    invariant pairs.exact_spots.size == i,
+      start_with(pairs.exact_spots, lone[..i]),
+      pairs.exact_rows.size == 0
+
+    pairs.push_spot(layer.points[0])
+  }
+
+  pairs
+}
+
+// Adds a lone loop's pairs with the first few lone spots.
+fn Pairs.push_lone_row(edit self, a: Layer, times: Int, lone: [Layer]) {
+  proved require a.is_flat(), a.points.size == 1, start_with(@exact_spots, lone)
+  claim @exact_spots == (old self).exact_spots
+  claim every at: Separation {
+    @weight_at(at) == (old self).weight_at(at) + times * at.from_layer(a, lone)
+  }
+
+  near = Point { ..a.points[0], turns: times * a.points[0].turns }
+  prove every at: Separation {
+    at.in_row(near, 0, @exact_spots[..lone.size]) == times * at.from_layer(a, lone)
+  } by {
+    at.in_lone_row(a, near, times, lone, @exact_spots)
+  }
+
+  @push_row(near, 0, Span { start: 0, end: lone.size })
+}
+
+// Adds a layer's pairs with each of the others.
+fn Pairs.push_layer_rows(edit self, edit tallies: Tallies, a: Layer, times: Int, others: [Layer]) {
+  proved require tallies.are_right(@exact_spots),
+    a.fits(tallies.first),
+    every b in others { b.fits(tallies.second) }
+  claim tallies.follows(old tallies, @exact_spots, (old self).exact_spots)
+  claim every at: Separation {
+    @weight_at(at) == (old self).weight_at(at) + times * at.from_layer(a, others)
+  }
+
+  for i, b in others {
+    invariant tallies.follows(old tallies, @exact_spots, (old self).exact_spots)
+    invariant every at: Separation {
+      @weight_at(at) == (old self).weight_at(at) + times * at.from_layer(a, others[..i])
+    }
+
+    spec before = self
+    tally = @tally(edit tallies, a, b, none)
+    @push_layer_row(a, b, times, tally.all)
+    prove every at: Separation {
+      @weight_at(at) == before.weight_at(at) + times * at.of_pair(a, b)
+    }
+
+    prove every at: Separation {
+      at.from_layer(a, others[..i + 1]) == at.from_layer(a, others[..i]) + at.of_pair(a, b)
+    }
+  }
+}
+
+// Adds a shared layer's pairs with the second coil's shared ones.
+fn Pairs.push_shared_rows(
+  edit self,
+  edit tallies: Tallies,
+  a: Layer,
+  these: Layers,
+  those: Layers,
+) {
+  proved require tallies.are_right(@exact_spots),
+    tallies.is_for(these, those),
+    these.are_sound(),
+    those.are_sound(),
+    a.fits(these.samples)
+  claim tallies.follows(old tallies, @exact_spots, (old self).exact_spots)
+  claim every at: Separation {
+    @weight_at(at)
+      == (old self).weight_at(at) + at.from_twins(a, those.shared, these.shared, those.shared)
+  }
+
+  for i, b in those.shared {
+    invariant tallies.follows(old tallies, @exact_spots, (old self).exact_spots)
+    invariant every at: Separation {
+      @weight_at(at)
+        == (old self).weight_at(at)
+          + at.from_twins(a, those.shared[..i], these.shared, those.shared)
+    }
+
+    // If both coils have both radii, the pairs that have them the other way around share terms.
+    spec before = self
+    if a.radius != b.radius
+        and these.shared_at(b.radius) is some(c)
+        and those.shared_at(a.radius) is some(d) {
+      if a.radius < b.radius {
+        tally = @tally(edit tallies, a, b, (c, d))
+        @push_layer_row(a, b, 1, tally.all)
+        prove every at: Separation {
+          @weight_at(at) == before.weight_at(at) + at.of_pair(a, b) + at.of_pair(c, d)
+        }
+      }
+    } else {
+      tally = @tally(edit tallies, a, b, none)
+      @push_layer_row(a, b, 1, tally.all)
+      prove every at: Separation { @weight_at(at) == before.weight_at(at) + at.of_pair(a, b) }
+    }
+
+    prove every at: Separation {
+      @weight_at(at) == before.weight_at(at) + at.of_twins(a, b, these.shared, those.shared)
+    }
   }
 }
 
 fn Pairs.push_layer_row(edit self, a: Layer, b: Layer, times: Int, distances: Span) {
-  @push_row(Point { radius: a.radius, position: 0, turns: times }, b.radius, distances)
+  spec spots = distances.of((old self).exact_spots)
+  proved require distances.end <= @exact_spots.size, every spot in spots { spot.radius == 0 }
+  claim @exact_spots == (old self).exact_spots
+  claim every at: Separation {
+    @weight_at(at)
+      == (old self).weight_at(at)
+        + if at.joins(a.radius, b.radius) { times * tallied(spots, at.distance) } else { 0 }
+  }
+
+  near = Point { radius: a.radius, position: 0, turns: times }
+  prove every at: Separation {
+    at.in_row(near, b.radius, spots)
+      == if at.joins(a.radius, b.radius) { times * tallied(spots, at.distance) } else { 0 }
+  } by {
+    at.in_tallied_row(near, b.radius, spots)
+  }
+
+  @push_row(near, b.radius, distances)
 }
 
 // Returns spots for the distances between two layers' loops, and maybe between two more layers'.
-fn Pairs.tally(edit self, edit known: Tallies, a: Layer, b: Layer, more: (Layer, Layer)?) -> Span {
-  key = (a.profile, b.profile, more.map(((c, d)) => (c.profile, d.profile)))
-  if known.get(key) is some(span) { return span }
+fn Pairs.tally(
+  edit self,
+  edit tallies: Tallies,
+  a: Layer,
+  b: Layer,
+  more: (Layer, Layer)?,
+) -> Tally {
+  spec third = if more is some((c, _)) { c.points } else { [] }
+  spec fourth = if more is some((_, d)) { d.points } else { [] }
+  proved require tallies.are_right(@exact_spots), a.fits(tallies.first), b.fits(tallies.second)
+  proved require if more is some((c, d)) { c.fits(tallies.first) and d.fits(tallies.second) }
+  claim tallies.follows(old tallies, @exact_spots, (old self).exact_spots)
+  claim result.counts(@exact_spots, a.points, b.points, third, fourth)
+  claim every at: Separation { @weight_at(at) == (old self).weight_at(at) }
 
-  var weights = Map<i128, Int>()
-  weights[0] = 0
-  add_distances(edit weights, a.points, b.points)
-  if more is some((c, d)) { add_distances(edit weights, c.points, d.points) }
-  start = @spots.weights.size
-  @spots.reserve(weights.size)
-  for distance, weight in weights {
-    if weight != 0 { @spots.push(0, distance, weight) }
+  key = (a.profile, b.profile, more.map(((c, d)) => (c.profile, d.profile)))
+  if tallies.known.get(key) is some(tally) {
+    proof tallies.serves(key, tally, @exact_spots, a, b, more)
+    return tally
   }
 
-  span = Span { start, end: @spots.weights.size }
-  known[key] = span
-  span
+  var weights = Map<i128, Int>()
+  add_distances(edit weights, a.points, b.points)
+  if more is some((c, d)) { add_distances(edit weights, c.points, d.points) }
+  prove every d: i128 { d >= 0 or weight_in(weights, d) == 0 } by {
+    no_negative_distance(a.points, b.points, d)
+    no_negative_distance(third, fourth, d)
+  }
+
+  tally = @push_distances(weights)
+  prove tally.counts(@exact_spots, a.points, b.points, third, fourth)
+  proof tallies.serves(key, tally, @exact_spots, a, b, more)
+  prove every other, known in tallies.known { tallies.has_right(other, known, @exact_spots) } by {
+    tallies.stays_right(other, known, (old self).exact_spots, @exact_spots)
+  }
+
+  prove every at: Separation { @weight_at(at) == (old self).weight_at(at) } by {
+    at.ignores_new_spots(@exact_rows, (old self).exact_spots, @exact_spots)
+  }
+
+  tallies.known[key] = tally
+  tally
+}
+
+// Adds a spot for each distance that has a weight, with any for distance 0 first.
+fn Pairs.push_distances(edit self, weights: Map<i128, Int>) -> Tally {
+  proved require every d: i128 { d >= 0 or weight_in(weights, d) == 0 }
+  claim (old self).exact_spots.is_prefix_of(@exact_spots), @exact_rows == (old self).exact_rows
+  claim result.is_within(@exact_spots)
+  claim every d: i128 { result.gives(@exact_spots, d, weight_in(weights, d)) }
+
+  start = @spots.weights.size
+  @spots.reserve(weights.size)
+  if weights.get(0) is some(weight) and weight != 0 {
+    @push_spot(Point { radius: 0, position: 0, turns: weight })
+  }
+
+  apart = @spots.weights.size
+  spec with_zero = @exact_spots
+  prove every d: i128 {
+    tallied(with_zero[start..], d) == if d == 0 { weight_in(weights, 0) } else { 0 }
+  }
+
+  for distance, weight in weights {
+    invariant with_zero.is_prefix_of(@exact_spots), @exact_rows == (old self).exact_rows
+    invariant every spot in @exact_spots[start..] { spot.radius == 0 }
+    invariant every d: i128 {
+      tallied(@exact_spots[apart..], d)
+        == if d == 0 or _rest.has(d) { 0 } else { weight_in(weights, d) }
+    }
+
+    if distance != 0 and weight != 0 {
+      spec before = @exact_spots
+      spot = Point { radius: 0, position: distance, turns: weight }
+      @push_spot(spot)
+      prove distance > 0 and @exact_spots[apart..] == before[apart..] + [spot]
+    }
+  }
+
+  end = @spots.weights.size
+  prove @exact_spots[start..end] == with_zero[start..] + @exact_spots[apart..]
+  Tally { all: Span { start, end }, apart: Span { start: apart, end } }
 }
 
 // Adds each pair's product of turns to the weight of its distance. The positions are in order.
