@@ -12,7 +12,7 @@ import ./float { Float, Precision, all_bits }
 import ./grid { Grid, Point, apart_in_any_order, are_apart, is_in_order, share_a_place }
 import ./linkages
 import ./natural { Natural }
-import ./pairs { Pairs }
+import ./pairs { Pairs, Separation }
 import ./products { vectors_are_exact }
 import ./scientific { Scientific }
 import ./settle { Unsettled }
@@ -28,18 +28,30 @@ type Terms = on_grid(Pairs) | listed(List<Coupling>)
 data Rings { each: List<Ring>, wire_radius: Float, current: Current }
 
 pub fn between(first: [Loop], second: [Loop]) -> Inductance {
-  // On a grid, coils are refused for loops that coincide just when some do.
+  // On a grid, coils are refused just when two loops coincide. Otherwise each pair is counted once.
   claim if Grid.of(first, second, none) returns unit
       and unit.points(first) returns some(these)
       and unit.points(second) returns some(those) {
     fails == share_a_place(these, those)
+      and (fails
+        or (result.grid == unit
+          and result.terms is :on_grid(pairs)
+          and every at: Separation { pairs.weight_at(at) == at.weight_between(these, those) }))
   }
 
   unit = Grid.of(first, second, none)
   if unit.points(first) is some(these) and unit.points(second) is some(those) {
+    spec (given_first, given_second) = (these, those)
     (a, b) = (grid.sorted(these), grid.sorted(those))
     if grid.any_coincide(a, b) {
       fail_at_first_coincidence(points_again(unit, first), points_again(unit, second))
+    }
+
+    prove every at: Separation {
+      at.weight_between(wound(a), wound(b)) == at.weight_between(given_first, given_second)
+    } by {
+      at.ignores_unwound(a, b)
+      at.ignores_order(a, b, given_first, given_second)
     }
 
     return Inductance { grid: unit, terms: :on_grid(Pairs.between(wound(a), wound(b))) }
@@ -51,12 +63,17 @@ pub fn between(first: [Loop], second: [Loop]) -> Inductance {
 
 pub fn of_coil(loops: [Loop], wire: Wire) -> Inductance {
   // On a grid, a coil is refused just when its wires overlap, or one is as thick as its loop.
+  // Otherwise each loop is counted once with each of the others.
   claim if vectors_are_exact()
       and wire.radius.sign() > 0
       and Grid.of(loops, [], wire.radius) returns unit
       and unit.measure(wire.radius) returns some(thickness)
       and unit.points(loops) returns some(points) {
     succeeds == (points.all(point => point.radius > thickness) and are_apart(points, 2 * thickness))
+      and (fails
+        or (result.grid == unit and result.terms is :on_grid(pairs) and every at: Separation {
+          at.is_none() or pairs.weight_at(at) == at.weight_between(points, points)
+        }))
   }
 
   if wire.radius.sign() <= 0 { fail CoilError.radius_not_positive }
@@ -72,6 +89,13 @@ pub fn of_coil(loops: [Loop], wire: Wire) -> Inductance {
     proof apart_in_any_order(in_order, given, 2 * wire_radius)
     if grid.any_within(in_order, 2 * wire_radius) {
       fail_at_first_overlap(points_again(unit, loops), 2 * wire_radius)
+    }
+
+    prove every at: Separation {
+      at.weight_between(wound(in_order), wound(in_order)) == at.weight_between(given, given)
+    } by {
+      at.ignores_unwound(in_order, in_order)
+      at.ignores_order(in_order, in_order, given, given)
     }
 
     kept = wound(in_order)
@@ -96,8 +120,6 @@ fn points_again(unit: Grid, loops: [Loop]) -> List<Point> {
 }
 
 fn fail_at_first_coincidence(first: [Point], second: [Point]) {
-  claim fails
-
   for i, a in first {
     if second.find_where(b => grid.coincide(a, b)) is some(j) {
       fail CoilError.loops_coincide(i, j)
@@ -108,8 +130,6 @@ fn fail_at_first_coincidence(first: [Point], second: [Point]) {
 }
 
 fn fail_at_first_overlap(points: [Point], distance: i128) {
-  claim fails
-
   for j, b in points {
     if points[..j].find_where(a => grid.are_within(a, b, distance)) is some(i) {
       fail CoilError.wires_overlap(i, j)
