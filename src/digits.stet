@@ -27,7 +27,11 @@ pub data Factors { values: List<F64>, start: Size, end: Size }
 pub inline fn carry_of(digit: Int) -> Int { ((digit >> (digit_bits - 1)) + 1) >> 1 }
 
 // Returns what's left of a digit once it has carried.
-pub inline fn rest_of(digit: Int) -> Int { (digit <<% (64 - digit_bits)) >> (64 - digit_bits) }
+pub inline fn rest_of(digit: Int) -> Int {
+  claim carry_of(digit) * radix + result == digit, -radix / 2 <= result < radix / 2
+
+  (digit <<% (64 - digit_bits)) >> (64 - digit_bits)
+}
 
 // Converts a number of less than 2^51, in a way that every kind of vector has instructions for.
 pub inline fn small_to_f64(n: Int) -> F64 {

@@ -25,6 +25,10 @@ const max_size = 2048
 
 // Returns the least size whose unit is at most 2^-bits, or none if that's too large.
 pub fn size_for(bits: Int) -> Size? {
+  claim if result is some(size) {
+    precision_of(size) >= bits and size % block == 1 and block < size <= max_size
+  }
+
   var size = max((bits - 1) / (digit_bits * block), 0) * block + block + 1
   if precision_of(size) < bits { size += block }
   if size <= max_size { size } else { none }
@@ -79,23 +83,87 @@ pub inline fn Fixed.sub(take self, other: Fixed, count: Doublings = 0) -> Fixed 
 // wrapped if it passes.
 simd fn add_shifted(edit out: [Int], other: [Int], count: Doublings, is_negated: Bool) {
   require other.size == out.size, out.size % block == 1
+  claim every i in 0..out.size { out[i] == (old out)[i] + times(other[i], count, is_negated) }
 
   (flip, limit) = (-Int(is_negated), 1 << (61 - count))
   var beyond = [0; block]
   for at in 1..out.size - block + 1 by block {
-    edit row = out[at..at + block]
-    terms = other[at..at + block]
-    for k in 0..block {
-      beyond[k] |= ((row[k] +% (1 << 61)) >> 62) | ((terms[k] +% limit) >> (62 - count))
+    invariant at % block == 1,
+      out[0] == (old out)[0],
+      every i in at..out.size { out[i] == (old out)[i] }
+    invariant if beyond == [0; block] {
+      every i in 1..at { out[i] == (old out)[i] + times(other[i], count, is_negated) }
     }
 
-    for k in 0..block { row[k] = row[k] +% (((terms[k] <<% count) ^ flip) -% flip) }
+    edit row = out[at..at + block]
+    terms = other[at..at + block]
+    spec (earlier, digits_before) = (beyond, row)
+    for k in 0..block {
+      invariant every j in 0..block {
+        if j < k {
+          if beyond[j] == 0 { earlier[j] == 0 and is_in_range(row[j], terms[j], count) }
+        } else {
+          beyond[j] == earlier[j]
+        }
+      }
+
+      beyond[k] |= beyond_range(row[k], terms[k], count, limit)
+    }
+
+    for k in 0..block {
+      invariant every j in 0..block {
+        if j < k {
+          if beyond[j] == 0 {
+            row[j] == digits_before[j] + times(terms[j], count, is_negated)
+          }
+        } else {
+          row[j] == digits_before[j]
+        }
+      }
+
+      row[k] = wrapped_sum(row[k], terms[k], count, flip)
+    }
   }
 
   var any = 0
-  for k in 0..block { any |= beyond[k] }
+  for k in 0..block {
+    invariant if any == 0 {
+      every j in 0..k { beyond[j] == 0 }
+    }
+
+    any |= beyond[k]
+  }
+
   if any != 0 { panic("a loose digit stays within 2^61") }
   out[0] += if is_negated { -(other[0] << count) } else { other[0] << count }
+}
+
+spec fn times(term: Int, count: Doublings, is_negated: Bool) -> Int {
+  if is_negated { -(term << count) } else { term << count }
+}
+
+spec fn is_in_range(digit: Int, term: Int, count: Doublings) -> Bool {
+  -(1 << 61) <= digit < 1 << 61 and -(1 << 61) <= term << count < 1 << 61
+}
+
+// This is 0 only if both are in range.
+inline fn beyond_range(digit: Int, term: Int, count: Doublings, limit: Int) -> Int {
+  claim if result == 0 and limit == 1 << (61 - count) { is_in_range(digit, term, count) } by {
+    cases count
+  }
+
+  ((digit +% (1 << 61)) >> 62) | ((term +% limit) >> (62 - count))
+}
+
+// `flip` is -1 to subtract, and 0 to add.
+inline fn wrapped_sum(digit: Int, term: Int, count: Doublings, flip: Int) -> Int {
+  claim if is_in_range(digit, term, count) and flip is -1 | 0 {
+    result == digit + times(term, count, flip == -1)
+  } by {
+    cases count, flip == 0
+  }
+
+  digit +% (((term <<% count) ^ flip) -% flip)
 }
 
 // Divides by 2^count. That's out by less than 1 in the last digit, which is far less than a unit.

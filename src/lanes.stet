@@ -33,6 +33,8 @@ pub fn Base.new(bits: Int) -> Base {
 // Returns the least number of digits for which no operation is out by more than 2^-precision. Each
 // leaves out the columns past its size, which add up to under 2^53 of the first.
 pub fn Base.size_for(self, precision: Int) -> Size {
+  claim @bits * (result + 2) - 53 >= precision, result % block == 0, result > 0
+
   max((precision + 53).ceil_div(@bits) - 2, 1).round_up(block)
 }
 
