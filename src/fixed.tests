@@ -87,3 +87,34 @@ test "a size is the least that's precise enough" (bits: u16) {
 }
 
 expect size_for(1 << 60) is none
+
+// Random digits cancel, and leave every sum far inside its limits. These don't.
+fn strained(edit rng: random.Rng, size: Size, first: Int, kind: Int) -> Fixed {
+  Fixed {
+    digits: List.filled_by(size, i => match (i, kind) {
+      (0, _) => first
+      (_, 0) => radix / 2 - 1
+      (_, 1) => -radix / 2
+      (_, 2) => if i % 2 == 0 { radix / 2 - 1 } else { -radix / 2 }
+      else => radix / 2 - 1 - rng.below(1 << 26)
+    }),
+  }
+}
+
+// The answers have the largest digits, and start with the least and the most that they may.
+test "roots and quotients are within a unit at the greatest size, with the largest digits" {
+  var rng = random.new(3)
+  (size, kind) = (each(block + 1, 73, max_size - block + 1), each(0..4))
+  for first in [(1 << 17) + 1, 1 << 18, 1 << 33, radix / 2 - 1] {
+    x = strained(edit rng, size, first, kind)
+    squared = x.square()
+    root = squared.sqrt().exact()
+    expect is_within_unit(squared.exact().sub(x.exact().mul(x.exact())), size)
+    expect is_within_unit(root.mul(root).sub(squared.exact()), size)
+
+    factor = strained(edit rng, size, radix / 2 - 2, 3 - kind)
+    product = x.mul(factor)
+    expect is_within_unit(product.exact().sub(x.exact().mul(factor.exact())), size)
+    expect is_within_unit(product.div(x).exact().mul(x.exact()).sub(product.exact()), size)
+  }
+}

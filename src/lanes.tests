@@ -91,3 +91,39 @@ test "a layout is precise enough" (precision: u16) {
   (base, size) = layout(precision) else return
   expect base.bits * (size + 2) - 53 >= precision and size % block == 0
 }
+
+// Every lane's digits are of one size, and all but as large as the norm allows.
+fn strained(edit rng: random.Rng, size: Size, first: Int, base: Base) -> List<Row> {
+  largest = min(
+    1 << (base.bits - 1),
+    (0.99 * (max_norm - F64(first * first)) / F64(size)).sqrt().to_int_clamped(),
+  )
+  var rows = List.filled(size, [F64(first); count])
+  for i in 1..size {
+    for lane in 0..count {
+      sign = [1, -1, 1 - 2 * (i % 2), 2 * rng.below(2) - 1][lane % 4]
+      rows[i][lane] = F64(sign * (largest - 1 - rng.below(largest / 256)))
+    }
+  }
+
+  rows
+}
+
+test "at the greatest sizes and norm, a square, its root and a quotient are within a unit" {
+  (bits, size) = each((24, 192), (23, 864))
+  var case = Case { rng: random.new(4), base: Base.new(bits), size }
+  x = strained(edit case.rng, size + 1, each((1 << (bits - 13)) + 1, 1 << (bits - 1)), case.base)
+  var squared = List.filled(size, zero), quotient = List.filled(size + 1, zero)
+  square(edit squared, x, case.base)
+  var rooted = copy squared
+  root(edit rooted, case.base)
+  divide(edit quotient, squared, x, case.base)
+  expect max(norm(x), max(norm(rooted), norm(quotient))) <= max_norm
+  for lane in 0..4 {
+    (value, product) = (value_of(x, lane, 1, case.base), value_of(squared, lane, 2, case.base))
+    found = value_of(rooted, lane, 1, case.base)
+    expect case.is_within_unit(product.sub(value.mul(value)))
+    expect case.is_within_unit(found.mul(found).sub(product))
+    expect case.is_within_unit(value_of(quotient, lane, 0, case.base).mul(value).sub(product))
+  }
+}
