@@ -11,7 +11,6 @@ import ./float { Float, Precision }
 import ./places { sign_of }
 import ./products { vectors_are_exact }
 import ./radius { Radius, reaches, size_of }
-import ./rounding { stays_close }
 import ./units { is_at_least_scaled, lowest_exponent, signed, unity }
 import ./unrounded { Unrounded }
 
@@ -81,13 +80,10 @@ pub fn Ball.ends(self, precision: Precision) -> Interval? fails MathError {
   claim if succeeds and result is some(ends) { @is_between(ends.low.value(), ends.high.value(), 1) }
 
   error = try @error()
-  (low, high) = (@center.sub(error, precision, :floor), @center.add(error, precision, :ceiling))
-  proof {
-    stays_close(@center.value() - error.value(), 1, precision, :floor, low.value())
-    stays_close(@center.value() + error.value(), 1, precision, :ceiling, high.value())
+  Interval {
+    low: @center.sub(error, precision, :floor),
+    high: @center.add(error, precision, :ceiling),
   }
-
-  Interval { low, high }
 }
 
 pub fn Ball.contains(self, x: Float) -> Bool fails MathError {
@@ -203,7 +199,6 @@ pub fn Ball.mul(self, other: Ball, width: Precision) -> Ball fails MathError {
     mul_monotonic(other.center.magnitude() + s, size_of(y), r)
     mul_monotonic(@center.magnitude(), size_of(a), s)
     mul_monotonic(size_of(first) + size_of(second), size_of(spread), unity())
-    prove needed <= size_of(spread) * unity()
   }
 
   answer = Unrounded.product(@center, other.center)
@@ -253,11 +248,6 @@ pub fn Ball.div(self, divisor: Ball, width: Precision) -> Ball fails MathError {
       size_of(narrow.radius),
       size_of(largest),
     )
-    size_of_multiple(a, unity())
-    prove size_of(numerator) * unity()
-        >= size_of(@radius) * unity() + size_of(largest) * size_of(divisor.radius) by {
-      mul_monotonic(size_of(@radius) + size_of(from_divisor), size_of(numerator), unity())
-    }
 
     divided_by_gap(size_of(numerator), gap, size_of(reciprocal), size_of(spread))
     widened.covers_quotient(
@@ -302,8 +292,6 @@ pub fn Ball.sqrt(self, width: Precision) -> Ball fails MathError {
   spec exact = answer
   root = Ball.rounded(answer, spread, width)
   proof if vectors_are_exact() and root.radius is not :infinite {
-    prove pow2(1) == 2
-    mul_monotonic(size_of(twice_spread), 2 * size_of(spread), unity())
     steep_enough(size_of(@radius), low, size_of(reciprocal), size_of(twice_slope), size_of(spread))
     root.holds_roots_near(
       low * unity(),

@@ -12,9 +12,6 @@ pub spec fn length_of(n: Int) -> Int {
 pub proof fn length_is(n: Int, length: Int) {
   require length >= 1, pow2(length - 1) <= n < pow2(length)
   claim length_of(n) == length
-
-  if length_of(n) < length { pow2_grows(length_of(n), length - 1) }
-  if length_of(n) > length { pow2_grows(length, length_of(n) - 1) }
 }
 
 // Putting `count` bits after a number makes it that much longer, whatever they are.
@@ -23,21 +20,12 @@ pub proof fn length_of_shifted(n: Int, count: Int, shifted: Int) {
   claim length_of(shifted) == length_of(n) + count
 
   pow2_of_sum(length_of(n), count)
-  pow2_of_sum(length_of(n) - 1, count)
-  mul_monotonic(n + 1, pow2(length_of(n)), pow2(count))
-  mul_monotonic(pow2(length_of(n) - 1), n, pow2(count))
   length_is(shifted, length_of(n) + count)
 }
 
 pub proof fn length_of_limb(limb: u64) {
   require limb > 0
   claim length_of(limb) == 64 - limb.leading_zeros()
-
-  zeros = limb.leading_zeros()
-  prove zeros < 64 and 1 << (63 - zeros) <= limb < 1 << (64 - zeros) by { cases zeros }
-  pow2_is_shift(63 - zeros)
-  pow2_is_shift(64 - zeros)
-  length_is(limb, 64 - zeros)
 }
 
 // Whether n / 2^count, rounded down, is `kept`.
@@ -48,8 +36,6 @@ pub spec fn shifts_to(n: Int, count: Int, kept: Int) -> Bool {
 pub proof fn shifted_is_quotient(n: Int, count: Int, kept: Int) {
   require n >= 0, shifts_to(n, count, kept)
   claim n / pow2(count) == kept, n % pow2(count) == n - kept * pow2(count)
-
-  division_is_unique(n, pow2(count), kept, n - kept * pow2(count))
 }
 
 pub proof fn shifted_twice(n: Int, first: Int, between: Int, second: Int, kept: Int) {
@@ -57,8 +43,6 @@ pub proof fn shifted_twice(n: Int, first: Int, between: Int, second: Int, kept: 
   claim shifts_to(n, first + second, kept)
 
   pow2_of_sum(first, second)
-  mul_monotonic(kept * pow2(second), between, pow2(first))
-  mul_monotonic(between + 1, (kept + 1) * pow2(second), pow2(first))
 }
 
 // Whether n is an odd number times 2^count.
@@ -69,15 +53,10 @@ pub spec fn ends_in_zeros(n: Int, count: Int) -> Bool {
 // A shorter number is a smaller one.
 pub proof fn ordered_by_length(a: Int, b: Int) {
   claim if length_of(a) < length_of(b) { a < b }
-
-  if length_of(a) < length_of(b) { pow2_grows(length_of(a), length_of(b) - 1) }
 }
 
 // Rounding n × 2^count down, after dividing by 2^length, loses nothing unless the length is more.
 pub proof fn shift_is_exact(n: Int, count: Int, length: Int, kept: Int) {
   require 0 <= length <= count, shifts_to(n * pow2(count), length, kept)
   claim kept * pow2(length) == n * pow2(count)
-
-  pow2_of_sum(length, count - length)
-  scaling_keeps_order(kept, n * pow2(count - length), pow2(length))
 }

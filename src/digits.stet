@@ -8,7 +8,7 @@ part proofs/digits
 
 import ./columns { Sums, block, digit_bits, max_factor, radix }
 import ./limbs
-import ./places { joined, place, place_is_power, place_of_sum, split_at, top_bit, worth }
+import ./places { joined, place, place_of_sum, split_at, top_bit, worth }
 
 // The whole number that has these digits.
 pub spec fn total(digits: [Int]) -> Int {
@@ -143,10 +143,8 @@ pub fn from_limbs(number: [u64]) -> List<Int> {
 
   var digits = List.filled(size_for(number.size), 0)
   whole = number.size / 3
-  proof zero_digits(digits)
   for group in 0..whole {
     invariant total(digits) == worth(number[..3 * group])
-    invariant every i in 0..digits.size - 4 * group { digits[i] == 0 }
 
     three = number[3 * group..3 * group + 3]
     end = digits.size - 4 * group
@@ -155,7 +153,6 @@ pub fn from_limbs(number: [u64]) -> List<Int> {
     proof {
       with_group(before, digits, group)
       split_at(number[..3 * group + 3], 3 * group)
-      few_limbs(three)
     }
   }
 
@@ -199,7 +196,6 @@ pub fn to_limbs(edit out: [u64], digits: [Int]) {
     three = join(digits[end - 4..end], edit carry)
     out[3 * group..3 * group + 3].copy_from(three)
     proof group_of(digits, group, digits[end - 4..end])
-    prove out[..3 * group + 3] == before[..3 * group] + three[..]
     proof with_limbs(
       before[..3 * group],
       three,
@@ -231,10 +227,7 @@ pub fn to_limbs(edit out: [u64], digits: [Int]) {
   }
 
   prove worth(out) + place(out.size) * rest == total(digits)
-  proof {
-    scaling_keeps_order(rest, 0, place(out.size))
-    scaling_keeps_order(rest, -1, place(out.size))
-  }
+  proof scaling_keeps_order(rest, 0, place(out.size))
 }
 
 // Sets out to the number's magnitude, which has to leave its top bit clear. Returns whether the

@@ -41,14 +41,7 @@ pub proof fn shift_is_held(a: Ball, power: Int, x: Int, under: Int) {
   if a.shift(power) returns shifted and shifted.radius is not :infinite {
     spec (error, r, wider) =
       (x - a.center.value() * under, size_of(a.radius), size_of(shifted.radius))
-    if power >= 0 {
-      size_of_product(error, pow2(power), r * under, pow2(power))
-      mul_monotonic(r * pow2(power), wider, under)
-      prove x * pow2(power) - shifted.center.value() * under == error * pow2(power)
-    } else {
-      mul_monotonic(r, wider * pow2(-power), under)
-      prove x - shifted.center.value() * (under * pow2(-power)) == error
-    }
+    if power >= 0 { mul_monotonic(r * pow2(power), wider, under) }
   }
 }
 
@@ -59,10 +52,7 @@ pub proof fn product_is_held(a: Ball, b: Ball, width: Precision, x: Int, y: Int,
   if a.mul(b, width) returns product and product.radius is not :infinite {
     spec (c, d, r, s) = (a.center.value(), b.center.value(), size_of(a.radius), size_of(b.radius))
     product_spread(c * under, d * under, x, y, r * under, s * under)
-    size_of_multiple(c, under)
-    size_of_multiple(d, under)
     spec spread = r * (d.abs() + s) + c.abs() * s
-    prove (x * y - c * d * (under * under)).abs() <= spread * (under * under)
     product.holds_near(c * d, spread, unity(), x * y, under * under)
   }
 }

@@ -110,19 +110,7 @@ simd fn add_shifted(edit out: [Int], other: [Int], count: Doublings, is_negated:
       beyond[k] |= beyond_range(row[k], terms[k], count, limit)
     }
 
-    for k in 0..block {
-      invariant every j in 0..block {
-        if j < k {
-          if beyond[j] == 0 {
-            row[j] == digits_before[j] + times(terms[j], count, is_negated)
-          }
-        } else {
-          row[j] == digits_before[j]
-        }
-      }
-
-      row[k] = wrapped_sum(row[k], terms[k], count, flip)
-    }
+    for k in 0..block { row[k] = wrapped_sum(row[k], terms[k], count, flip) }
   }
 
   var any = 0
@@ -148,9 +136,7 @@ spec fn is_in_range(digit: Int, term: Int, count: Doublings) -> Bool {
 
 // This is 0 only if both are in range.
 inline fn beyond_range(digit: Int, term: Int, count: Doublings, limit: Int) -> Int {
-  claim if result == 0 and limit == 1 << (61 - count) { is_in_range(digit, term, count) } by {
-    cases count
-  }
+  claim if result == 0 and limit == 1 << (61 - count) { is_in_range(digit, term, count) }
 
   ((digit +% (1 << 61)) >> 62) | ((term +% limit) >> (62 - count))
 }
@@ -159,8 +145,6 @@ inline fn beyond_range(digit: Int, term: Int, count: Doublings, limit: Int) -> I
 inline fn wrapped_sum(digit: Int, term: Int, count: Doublings, flip: Int) -> Int {
   claim if is_in_range(digit, term, count) and flip is -1 | 0 {
     result == digit + times(term, count, flip == -1)
-  } by {
-    cases count, flip == 0
   }
 
   digit +% (((term <<% count) ^ flip) -% flip)

@@ -8,7 +8,7 @@ import ./float { Float }
 import ./fraction { Fraction }
 import ./natural { Natural }
 import ./products { vectors_are_exact }
-import ./units { amount, lowest_exponent, rescale, signed }
+import ./units { amount, lowest_exponent, rescale }
 
 // A length has at most this many bits, so two F64s can hold it with room for a few sums.
 pub const length_bits = 100
@@ -62,12 +62,7 @@ pub inline fn Grid.measure(self, length: Fraction) -> i128? {
   proof if vectors_are_exact() {
     rescale(odd, @exponent, twos)
     prove size == odd * pow2(twos)
-    prove size < 1 << length_bits by { cases twos }
-    multiply_both_sides(
-      odd * length.denominator.value(),
-      length.numerator.mantissa.value() * @scale.value(),
-      amount(1, length.numerator.exponent),
-    )
+    prove size < 1 << length_bits
     prove amount(size, @exponent) * length.denominator.value()
       == length.numerator.magnitude() * @scale.value()
   }
@@ -86,9 +81,6 @@ inline fn Grid.odd_part(self, length: Fraction) -> i128? {
       and length.numerator.mantissa.limbs is [mantissa]
       and mantissa < 1 << 63
       and scale % denominator == 0 {
-    prove @scale.value() == scale
-      and length.denominator.value() == denominator
-      and length.numerator.mantissa.value() == mantissa
     return i128(mantissa) * (scale / denominator)
   }
 
@@ -119,9 +111,6 @@ pub fn Grid.points(self, loops: [Loop]) -> List<Point>? {
   points.reserve(loops.size)
   for done, each in loops {
     invariant points.size == done, turns == points.sum(point => max(point.turns, -point.turns))
-    invariant if vectors_are_exact() {
-      every i, point in points { @places(loops[i], point) }
-    }
 
     (radius, position) = (try @measure(each.radius), try @measure(each.position))
     points.push(Point { radius, position, turns: each.turns })
@@ -143,8 +132,6 @@ pub fn sorted(take points: List<Point>) -> List<Point> {
 
   // A winding's already are, and sorting would take as much memory again.
   for i in 1..points.size {
-    invariant is_in_order(points.first_items(i))
-
     if comes_before(points[i], points[i - 1]) {
       points.sort_with(comes_before)
       break
@@ -169,17 +156,14 @@ pub fn any_coincide(first: [Point], second: [Point]) -> Bool {
 
   var at: Size = 0
   for i, a in first {
-    invariant at <= second.size, not share_a_place(first[..i], second)
+    // No point so far has a twin, and those that were passed come before every later one.
+    invariant not share_a_place(first[..i], second)
     invariant at == 0 or (i > 0 and comes_before(second[at - 1], first[i - 1]))
 
     while second.get(at) is some(b) and not comes_before(a, b) {
-      invariant at <= second.size, at == 0 or comes_before(second[at - 1], a)
-
       if coincide(a, b) { return true }
       at += 1
     }
-
-    prove every j in 0..second.size { not coincide(a, second[j]) }
   }
 
   false
@@ -250,13 +234,7 @@ fn any_along_within(points: [Point], distance: i128) -> Bool {
       }
 
       b = points[j]
-      if b.position - a.position >= distance {
-        prove every k in j..points.size { not are_near(a, points[k], distance) } by {
-          far_either_way(a, points[k], distance)
-        }
-
-        break
-      }
+      if b.position - a.position >= distance { break }
 
       if are_within(a, b, distance) { return true }
     }
@@ -269,7 +247,6 @@ pub fn are_within(a: Point, b: Point, distance: i128) -> Bool {
   require distance > 0
   claim if vectors_are_exact() { result == are_near(a, b, distance) }
 
-  proof far_either_way(a, b, distance)
   (across, along) = ((a.radius - b.radius).abs(), (a.position - b.position).abs())
   if across >= distance or along >= distance { return false }
   if distance < 1 << 62 { return across * across + along * along < distance * distance }

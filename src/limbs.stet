@@ -107,7 +107,6 @@ pub fn increment(edit out: [u64]) -> Bool {
   claim worth(out) + (if result { place(out.size) } else { 0 }) == worth(old out) + 1
 
   for i in 0..out.size {
-    invariant out[i..] == (old out)[i..]
     invariant worth(out[..i]) + place(i) == worth((old out)[..i]) + 1
 
     spec before = out
@@ -157,12 +156,9 @@ pub fn add_product(edit out: [u64], a: [u64], factor: u64) -> u64 {
 
   var carry: u64 = 0
   for i in 0..a.size {
-    invariant out[i..] == (old out)[i..]
     invariant worth(out[..i]) + place(i) * carry == worth((old out)[..i]) + worth(a[..i]) * factor
 
-    spec before = out
     (out[i], carry) = product_step(a[i], factor, out[i], carry)
-    prove out[..i] == before[..i]
     proof {
       one_more(out, i)
       one_more(old out, i)
@@ -178,12 +174,9 @@ pub fn complement(edit out: [u64]) {
   claim worth(out) == place(out.size) - 1 - worth(old out)
 
   for i in 0..out.size {
-    invariant out[i..] == (old out)[i..]
     invariant worth(out[..i]) == place(i) - 1 - worth((old out)[..i])
 
-    spec before = out
     out[i] = ~out[i]
-    prove out[..i] == before[..i]
     proof {
       one_more(out, i)
       one_more(old out, i)
@@ -205,8 +198,6 @@ pub fn compare(a: [u64], b: [u64]) -> Int {
   claim result == sign_of(worth(a) - worth(b))
 
   for i in reverse 0..a.size {
-    invariant a[i..] == b[i..]
-
     if a[i] != b[i] {
       proof if a[i] < b[i] { ordered_at(a, b, i) } else { ordered_at(b, a, i) }
       return if a[i] < b[i] { -1 } else { 1 }
@@ -227,11 +218,7 @@ pub simd fn shift_left(edit out: [u64], a: [u64], count: Int) -> u64 {
   }
 
   out[0] = a[0] <<% count
-  proof {
-    straddles(a[0], 0, count)
-    one_more(out, 0)
-    one_more(a, 0)
-  }
+  proof straddles(a[0], 0, count)
 
   for i in 1..a.size {
     invariant worth(out[..i]) + place(i) * (a[i - 1] >> (64 - count)) == worth(a[..i]) * pow2(count)
@@ -262,10 +249,8 @@ pub simd fn shift_right(edit out: [u64], count: Int) {
     invariant worth(out[..i]) * pow2(count) + lost
       == worth((old out)[..i]) + place(i) * low_bits(out[i], count)
 
-    spec before = out
     proof straddles_right(out[i], out[i + 1], count)
     out[i] = (out[i] >> count) | (out[i + 1] <<% (64 - count))
-    prove out[..i] == before[..i]
     proof {
       one_more(out, i)
       one_more(old out, i)

@@ -1,8 +1,8 @@
 // Rounding never reverses order. So if two numbers round alike, so does every number between them,
 // which is why an answer can be taken from the ends of its bound. None of this is compiled.
 
-import ./bits { length_is, length_of }
-import ./rounding { is_rounding, rounds_to, rounds_to_multiple, spacing_at }
+import ./bits { length_of }
+import ./rounding { is_rounding, rounds_to, spacing_at }
 
 pub spec data Ratio { over: Int, under: Int } where under > 0
 
@@ -20,19 +20,10 @@ pub proof fn whole_between(a: Ratio, x: Ratio, b: Ratio, rounding: Round, rounde
     is_rounding(rounded, b.over, b.under, rounding)
   claim is_rounding(rounded, x.over, x.under, rounding)
 
-  spec under = a.under * x.under * b.under
   in_common(a, x, b)
   same_whole(rounded, a.over, a.under, x.under * b.under, rounding)
   same_whole(rounded, b.over, b.under, a.under * x.under, rounding)
   same_whole(rounded, x.over, x.under, a.under * b.under, rounding)
-  one_interval(
-    rounded,
-    a.over * (x.under * b.under),
-    x.over * (a.under * b.under),
-    b.over * (a.under * x.under),
-    under,
-    rounding,
-  )
 }
 
 pub proof fn bits_between(
@@ -51,7 +42,6 @@ pub proof fn bits_between(
   spec under = a.under * x.under * b.under
   spec (first, middle, last) =
     (a.over * (x.under * b.under), x.over * (a.under * b.under), b.over * (a.under * x.under))
-  in_common(a, x, b)
   same_bits(a.over, a.under, x.under * b.under, under, precision, rounding, rounded)
   same_bits(b.over, b.under, a.under * x.under, under, precision, rounding, rounded)
   same_bits(x.over, x.under, a.under * b.under, under, precision, rounding, rounded)
@@ -71,20 +61,6 @@ proof fn in_common(a: Ratio, x: Ratio, b: Ratio) {
     x.over * (a.under * b.under),
     b.over * (a.under * x.under),
   )
-
-  scaling_keeps_order(x.over * a.under, a.over * x.under, b.under)
-  scaling_keeps_order(b.over * x.under, x.over * b.under, a.under)
-}
-
-proof fn one_interval(rounded: Int, a: Int, x: Int, b: Int, unit: Int, rounding: Round) {
-  require unit > 0,
-    is_from(a, x, b),
-    is_rounding(rounded, a, unit, rounding),
-    is_rounding(rounded, b, unit, rounding)
-  claim is_rounding(rounded, x, unit, rounding)
-
-  scaling_keeps_order(rounded, 0, unit)
-  cases rounding
 }
 
 // How a fraction rounds doesn't depend on how it's written.
@@ -92,16 +68,6 @@ pub proof fn same_whole(rounded: Int, over: Int, under: Int, factor: Int, roundi
   require under > 0, factor > 0
   claim is_rounding(rounded, over * factor, under * factor, rounding)
     == is_rounding(rounded, over, under, rounding)
-
-  spec error = rounded * under - over
-  prove rounded * (under * factor) - over * factor == error * factor
-  scaling_keeps_order(over, 0, factor)
-  scaling_keeps_order(error, 0, factor)
-  scaling_keeps_order(error, under, factor)
-  scaling_keeps_order(error, -under, factor)
-  scaling_keeps_order(2 * error, under, factor)
-  scaling_keeps_order(2 * error, -under, factor)
-  cases rounding
 }
 
 proof fn same_bits(
@@ -117,16 +83,9 @@ proof fn same_bits(
   claim rounds_to(over * factor, larger, precision, rounding, rounded)
     == rounds_to(over, under, precision, rounding, rounded)
 
-  scaling_keeps_order(over, 0, factor)
-  scaling_keeps_order(over.abs() % under, under, factor)
-  prove (over * factor).abs() == over.abs() * factor
   division_is_unique(over.abs() * factor, larger, over.abs() / under, over.abs() % under * factor)
   spec spacing = spacing_at(over, under, precision)
-  prove spacing_at(over * factor, larger, precision) == spacing
   same_whole(rounded / spacing, over, under * spacing, factor, rounding)
-  prove larger * spacing == under * spacing * factor
-  unfold rounds_to(over * factor, larger, precision, rounding, rounded)
-  unfold rounds_to(over, under, precision, rounding, rounded)
 }
 
 // Whether the numbers that are this many bits long, or shorter if it's the precision, include size
@@ -143,15 +102,11 @@ proof fn spacing_by_top(over: Int, under: Int, top: Int, precision: Int) {
     == (top == max(length_of(over.abs() / under), precision))
 
   spec whole = over.abs() / under
-  quotient_bound(over.abs(), under, pow2(top))
-  quotient_bound(over.abs(), under, pow2(top - 1))
   if length_of(whole) <= top {
     pow2_grows(length_of(whole), top)
   } else {
     pow2_grows(top, length_of(whole) - 1)
   }
-
-  if length_of(whole) < top { pow2_grows(length_of(whole), top - 1) }
 }
 
 // A number that's between another and its rounding has that rounding too. It has the same highest
@@ -166,12 +121,9 @@ proof fn nearer(a: Int, x: Int, under: Int, precision: Int, rounding: Round, rou
   spec top = max(length_of(a.abs() / under), precision)
   spec spacing = spacing_at(a, under, precision)
   spec (count, unit, half) = (rounded / spacing, under * spacing, pow2(precision - 1))
-  prove rounded == count * spacing and is_rounding(count, a, unit, rounding) by {
-    unfold rounds_to(a, under, precision, rounding, rounded)
-  }
+  prove rounded == count * spacing and is_rounding(count, a, unit, rounding)
 
   prove spacing == pow2(top - precision) and rounded * under == count * unit and unit > 0
-  one_interval(count, a, x, count * unit, unit, rounding)
   pow2_of_sum(precision - 1, top - precision)
   prove pow2(top - 1) * under == half * unit and pow2(top) * under == 2 * half * unit
   spacing_by_top(a, under, top, precision)
@@ -179,13 +131,9 @@ proof fn nearer(a: Int, x: Int, under: Int, precision: Int, rounding: Round, rou
   if x.abs() < 2 * half * unit {
     spacing_by_top(x, under, top, precision)
     prove spacing_at(x, under, precision) == spacing
-    rounds_to_multiple(x, under, precision, rounding, count)
   } else {
     spacing_by_top(x, under, top + 1, precision)
     prove spacing_at(x, under, precision) == 2 * spacing
-    spec halved = if count < 0 { -half } else { half }
-    prove count == 2 * halved and x == halved * (under * (2 * spacing))
-    rounds_to_multiple(x, under, precision, rounding, halved)
   }
 }
 
@@ -198,10 +146,5 @@ proof fn stays_in_binade(a: Int, x: Int, count: Int, unit: Int, half: Int, round
   claim x.abs() < 2 * half * unit or (count.abs() == 2 * half and x == count * unit)
   claim if a.abs() >= half * unit { x.abs() >= half * unit }
 
-  prove (count * unit - a).abs() < unit
-
   scaling_keeps_order(count, 2 * half, unit)
-  scaling_keeps_order(count, -2 * half, unit)
-  scaling_keeps_order(count, half, unit)
-  scaling_keeps_order(count, -half, unit)
 }

@@ -8,8 +8,8 @@ import ./bits {
 }
 import ./limbs
 import ./places {
-  all_zeros, fits_in, place_of_sum, joined, low_bits, one_more, place, place_grows, place_is_power,
-  sign_of, split_at, straddles, straddles_right, worth,
+  all_zeros, fits_in, joined, low_bits, one_more, place, place_grows, place_is_power, sign_of,
+  split_at, straddles, straddles_right, worth,
 }
 import ./products { vectors_are_exact }
 import ./quotients { divides }
@@ -55,11 +55,6 @@ internal fn Natural.from_i128(n: i128) -> Natural {
 internal fn Natural.to_i128(self) -> i128? {
   claim if result is some(n) { n == @value() }
 
-  proof if @limbs.size > 0 {
-    length_by_limbs(@limbs)
-    unfold worth(@limbs) 3
-  }
-
   if @bit_length() > 127 { none } else { (i128(@bits_from(64)) << 64) + @bits_from(0) }
 }
 
@@ -68,8 +63,6 @@ pub fn Natural.from_limbs(take digits: List<u64>) -> Natural {
   claim result.value() == worth(old digits)
 
   while digits.last() == 0 {
-    invariant worth(digits) == worth(old digits)
-
     proof one_more(digits, digits.size - 1)
     _ = digits.pop()
   }
@@ -273,12 +266,9 @@ internal fn Natural.div_limb(take self, divisor: u64) -> (Natural, u64) {
 
   var quotient = take @limbs, remainder: u64 = 0
   for i in reverse 0..quotient.size {
-    invariant quotient[..i] == (old self).limbs[..i]
     invariant divides(worth((old self).limbs[i..]), divisor, worth(quotient[i..]), remainder)
 
-    spec upper = worth(quotient[i + 1..])
     (quotient[i], remainder) = remainder.div_wide(quotient[i], divisor)
-    prove worth(quotient[i..]) == quotient[i] + (1 << 64) * upper
   }
 
   (Natural.from_limbs(quotient), remainder)
@@ -341,8 +331,6 @@ pub fn Natural.shift_left(self, count: Int) -> Natural {
     all_zeros(shifted[..start])
     split_at(shifted, start)
     one_more(shifted[start..], @limbs.size)
-    prove shifted[start..][..@limbs.size] == shifted[start..end]
-    prove worth(shifted[start..]) == @value() * pow2(count % 64)
     place_is_power(start)
     pow2_of_sum(64 * start, count % 64)
   }
@@ -385,7 +373,6 @@ internal fn Natural.into_shifted_right(take self, count: Int) -> Natural {
 
   if count / 64 >= shifted.size { return Natural.zero() }
   if count >= 64 { shifted.remove_range(0, count / 64) }
-  prove shifted == (old self).limbs[count / 64..]
   spec between = worth(shifted)
   limbs.shift_right(edit shifted, count % 64)
   proof shifted_twice((old self).value(), count / 64 * 64, between, count % 64, worth(shifted))

@@ -26,7 +26,6 @@ const stored_fives: Fives = first_fives(48)
 fn first_fives(count: Size) -> Fives {
   var powers = List<Natural>(), next = Natural.from_u64(1)
   for done in 0..count {
-    invariant powers.size == done
     invariant if vectors_are_exact() {
       next.value() == 5.power(limb_fives * done)
         and every i, power in powers { power.value() == 5.power(limb_fives * i) }

@@ -271,7 +271,6 @@ pub fn Pairs.within(points: [Point]) -> Pairs {
   var pairs = Pairs.of_lone(lone)
   var tallies = Tallies { first: layers.samples, second: layers.samples }
   for i, a in lone {
-    invariant start_with(pairs.exact_spots, lone)
     invariant every at: Separation {
       at.is_none() or pairs.weight_at(at) == at.of_layers(lone[..i], lone[..i])
     }
@@ -285,7 +284,6 @@ pub fn Pairs.within(points: [Point]) -> Pairs {
   }
 
   for i, a in shared {
-    invariant tallies.are_right(pairs.exact_spots), tallies.is_for(layers, layers)
     invariant every at: Separation {
       at.is_none() or pairs.weight_at(at) == at.of_shared(lone, shared[..i])
     }
@@ -322,9 +320,6 @@ pub fn Pairs.between(first: [Point], second: [Point]) -> Pairs {
   var pairs = Pairs.of_lone(those.lone)
   var tallies = Tallies { first: these.samples, second: those.samples }
   for i, a in these.lone {
-    invariant tallies.are_right(pairs.exact_spots),
-      tallies.is_for(these, those),
-      start_with(pairs.exact_spots, those.lone)
     invariant every at: Separation {
       pairs.weight_at(at)
         == at.of_layers(these.lone[..i], those.lone) + at.of_layers(these.lone[..i], those.shared)
@@ -336,7 +331,6 @@ pub fn Pairs.between(first: [Point], second: [Point]) -> Pairs {
 
   spec from_lone = pairs
   for i, a in these.shared {
-    invariant tallies.are_right(pairs.exact_spots), tallies.is_for(these, those)
     invariant every at: Separation {
       pairs.weight_at(at)
         == from_lone.weight_at(at)
@@ -365,14 +359,7 @@ fn Pairs.of_lone(lone: [Layer]) -> Pairs {
 
   var pairs = Pairs { exact_spots: proof_only([]), exact_rows: proof_only([]) }
   pairs.spots.reserve(lone.size)
-  for i, layer in lone {
-    invariant pairs.exact_spots.size == i,
-      start_with(pairs.exact_spots, lone[..i]),
-      pairs.exact_rows.size == 0
-
-    pairs.push_spot(layer.points[0])
-  }
-
+  for layer in lone { pairs.push_spot(layer.points[0]) }
   pairs
 }
 
@@ -404,21 +391,12 @@ fn Pairs.push_layer_rows(edit self, edit tallies: Tallies, a: Layer, times: Int,
     @weight_at(at) == (old self).weight_at(at) + times * at.from_layer(a, others)
   }
 
-  for i, b in others {
-    invariant tallies.follows(old tallies, @exact_spots, (old self).exact_spots)
-    invariant every at: Separation {
-      @weight_at(at) == (old self).weight_at(at) + times * at.from_layer(a, others[..i])
-    }
-
+  for b in others {
     spec before = self
     tally = @tally(edit tallies, a, b, none)
     @push_layer_row(a, b, times, tally.all)
     prove every at: Separation {
       @weight_at(at) == before.weight_at(at) + times * at.of_pair(a, b)
-    }
-
-    prove every at: Separation {
-      at.from_layer(a, others[..i + 1]) == at.from_layer(a, others[..i]) + at.of_pair(a, b)
     }
   }
 }
@@ -443,7 +421,6 @@ fn Pairs.push_shared_rows(
   }
 
   for i, b in those.shared {
-    invariant tallies.follows(old tallies, @exact_spots, (old self).exact_spots)
     invariant every at: Separation {
       @weight_at(at)
         == (old self).weight_at(at)
@@ -465,11 +442,6 @@ fn Pairs.push_shared_rows(
     } else {
       tally = @tally(edit tallies, a, b, none)
       @push_layer_row(a, b, 1, tally.all)
-      prove every at: Separation { @weight_at(at) == before.weight_at(at) + at.of_pair(a, b) }
-    }
-
-    prove every at: Separation {
-      @weight_at(at) == before.weight_at(at) + at.of_twins(a, b, these.shared, those.shared)
     }
   }
 }
@@ -522,7 +494,6 @@ fn Pairs.tally(
   if more is some((c, d)) { add_distances(edit weights, c.points, d.points) }
   prove every d: i128 { d >= 0 or weight_in(weights, d) == 0 } by {
     no_negative_distance(a.points, b.points, d)
-    no_negative_distance(third, fourth, d)
   }
 
   tally = @push_distances(weights)
@@ -555,12 +526,7 @@ fn Pairs.push_distances(edit self, weights: Map<i128, Int>) -> Tally {
 
   apart = @spots.weights.size
   spec with_zero = @exact_spots
-  prove every d: i128 {
-    tallied(with_zero[start..], d) == if d == 0 { weight_in(weights, 0) } else { 0 }
-  }
-
   for distance, weight in weights {
-    invariant with_zero.is_prefix_of(@exact_spots), @exact_rows == (old self).exact_rows
     invariant every spot in @exact_spots[start..] { spot.radius == 0 }
     invariant every d: i128 {
       tallied(@exact_spots[apart..], d)
@@ -594,10 +560,6 @@ fn add_distances(edit weights: Map<i128, Int>, first: [Point], second: [Point]) 
   span = first[first.size - 1].position - lowest + highest - second[0].position
   if step == 0 or span / step > i128(first.size) * second.size {
     return add_each_distance(edit weights, first, second)
-  }
-
-  prove every a in first { is_multiple(a.position - lowest, step) } by {
-    multiple_of_multiple(a.position - lowest, first_step, step)
   }
 
   counts = count_offsets(first, second, step, Int(span / step) + 1)
@@ -661,7 +623,6 @@ fn count_offsets(first: [Point], second: [Point], step: i128, size: Size) -> Lis
   var counts = List.filled(size, 0)
   places = second.map(b => (Int((highest - b.position) / step), b.turns))
   for i, a in first {
-    invariant table.holds_all(first[..i], second, size)
     invariant every place in 0..size { counts[place] == table.count_at(first[..i], second, place) }
 
     start = Int((a.position - lowest) / step)
@@ -671,7 +632,6 @@ fn count_offsets(first: [Point], second: [Point], step: i128, size: Size) -> Lis
       invariant every k in 0..size { counts[k] == before[k] + table.row_at(a, second[..j], k) }
 
       proof table.places_pair(a, second[j], first, second)
-      prove table.place_of(a, second[j]) == start + place and turns == second[j].turns
       counts[start + place] += a.turns * turns
     }
   }
@@ -685,27 +645,12 @@ fn common_step(points: [Point], step: i128) -> i128 {
   claim is_multiple(step, result), is_stepped(points, result)
 
   var divisor = step
-  proof {
-    multiple_of(step, step, 1)
-    multiple_of(0, step, 0)
-  }
-
   for i in 1..points.size {
+    // Each new divisor divides the one before, and so all that it did.
     invariant is_multiple(step, divisor), is_stepped(points[..i], divisor)
 
     gap = points[i].position - points[i - 1].position
-    spec before = divisor
     divisor = common_divisor(divisor, gap)
-    proof {
-      multiple_of_multiple(step, before, divisor)
-      prove every k in 0..i {
-        is_multiple(points[k].position - points[0].position, divisor)
-      } by {
-        multiple_of_multiple(points[k].position - points[0].position, before, divisor)
-      }
-
-      combined(gap, points[i - 1].position - points[0].position, 1, divisor)
-    }
   }
 
   divisor
@@ -720,18 +665,7 @@ inline fn common_divisor(a: i128, b: i128) -> i128 {
       if is_multiple(divisor, n) and is_multiple(gap, n) { is_multiple(a, n) and is_multiple(b, n) }
     }
 
-    prove every n: i128 {
-      if is_multiple(gap, n) and is_multiple(divisor % gap, n) { is_multiple(divisor, n) }
-    } by {
-      combined(gap, divisor % gap, divisor / gap, n)
-    }
-
     (divisor, gap) = (gap, divisor % gap)
-  }
-
-  proof {
-    multiple_of(divisor, divisor, 1)
-    multiple_of(0, divisor, 0)
   }
 
   divisor

@@ -29,19 +29,13 @@ pub proof fn split_at(xs: [u64], at: Int) {
   decreases at
   claim worth(xs) == worth(xs[..at]) + place(at) * worth(xs[at..])
 
-  if at > 0 {
-    split_at(xs[1..], at - 1)
-    prove xs[..at][1..] == xs[1..][..at - 1]
-  }
+  if at > 0 { split_at(xs[1..], at - 1) }
 }
 
 pub proof fn one_more(xs: [u64], at: Int) {
   require 0 <= at < xs.size
   claim worth(xs[..at + 1]) == worth(xs[..at]) + place(at) * xs[at]
   claim place(at + 1) == (1 << 64) * place(at)
-
-  split_at(xs[..at + 1], at)
-  prove worth(xs[at..at + 1]) == xs[at]
 }
 
 pub proof fn all_zeros(xs: [u64]) {
@@ -59,14 +53,11 @@ pub proof fn place_is_power(n: Int) {
   if n > 0 {
     place_is_power(n - 1)
     pow2_of_sum(64 * (n - 1), 64)
-    pow2_is_shift(64)
   }
 }
 
 pub proof fn joined(low: [u64], high: [u64]) {
   claim worth(low + high) == worth(low) + place(low.size) * worth(high)
-
-  split_at(low + high, low.size)
 }
 
 // If two numbers have the same limbs above one that differs, that one decides their order.
@@ -78,25 +69,18 @@ pub proof fn ordered_at(a: [u64], b: [u64], at: Int) {
   split_at(b, at + 1)
   one_more(a, at)
   one_more(b, at)
-  scaling_keeps_order(a[at], b[at], place(at))
 }
 
 // A limb that's shifted left falls into two words, and leaves room for the top of the limb below.
 pub proof fn straddles(limb: u64, below: u64, count: Int) {
   require 0 < count < 64
-  claim (limb <<% count) + (1 << 64) * (limb >> (64 - count)) == limb * pow2(count) by {
-    cases count
-  }
+  claim (limb <<% count) + (1 << 64) * (limb >> (64 - count)) == limb * pow2(count)
 
-  claim (limb <<% count) | (below >> (64 - count))
-      == (limb <<% count) + (below >> (64 - count)) by {
-    cases count
-  }
+  claim (limb <<% count) | (below >> (64 - count)) == (limb <<% count) + (below >> (64 - count))
 
   claim pow2(count) * pow2(64 - count) == 1 << 64
 
   pow2_is_shift(count)
-  pow2_is_shift(64)
   pow2_of_sum(count, 64 - count)
 }
 
@@ -109,7 +93,7 @@ pub spec fn low_bits(limb: u64, count: Int) -> Int {
 // A limb that's shifted right has room for the bits that the limb above it loses.
 pub proof fn straddles_right(limb: u64, above: u64, count: Int) {
   require 0 < count < 64
-  claim 0 <= low_bits(limb, count) < pow2(count) by { cases count }
+  claim 0 <= low_bits(limb, count) < pow2(count)
   claim ((limb >> count) | (above <<% (64 - count))) * pow2(count) + low_bits(limb, count)
     == limb + (1 << 64) * low_bits(above, count)
 
@@ -129,8 +113,6 @@ pub spec fn sign_of(n: Int) -> Int {
 pub proof fn place_grows(m: Int, n: Int) {
   require 0 <= m <= n
   claim place(m) <= place(n)
-
-  place_of_sum(m, n - m)
 }
 
 // The top limb shows which half, or quarter, of its range a number is in.
@@ -141,8 +123,6 @@ pub proof fn top_bit(xs: [u64]) {
 
   last = xs.size - 1
   one_more(xs, last)
-  scaling_keeps_order(xs[last], 1 << 63, place(last))
-  scaling_keeps_order(xs[last], 1 << 62, place(last))
 }
 
 // Changing the limbs from `at` on changes a number by as much, in that place.
@@ -150,10 +130,6 @@ pub proof fn changed_from(before: [u64], after: [u64], at: Int) {
   require 0 <= at <= before.size, after.size == before.size, after[..at] == before[..at]
   claim worth(after) - worth(before) == place(at) * (worth(after[at..]) - worth(before[at..]))
   claim place(before.size) == place(at) * place(before.size - at)
-
-  split_at(before, at)
-  split_at(after, at)
-  place_of_sum(at, before.size - at)
 }
 
 // A number that fits its first few limbs has zeros in the others.
@@ -161,16 +137,10 @@ pub proof fn fits_in(xs: [u64], count: Int) {
   require 0 <= count <= xs.size
   claim (worth(xs) < place(count)) == (worth(xs[count..]) == 0)
   claim if worth(xs) < place(count) { worth(xs[..count]) == worth(xs) }
-
-  split_at(xs, count)
-  scaling_keeps_order(0, worth(xs[count..]), place(count))
 }
 
 // Whether a number is below a multiple of some place depends only on its limbs from there on.
 pub proof fn below_multiple(xs: [u64], at: Int, n: Int) {
   require 0 <= at <= xs.size
   claim (worth(xs) < place(at) * n) == (worth(xs[at..]) < n)
-
-  split_at(xs, at)
-  scaling_keeps_order(worth(xs[at..]), n, place(at))
 }

@@ -6,8 +6,7 @@ part proofs/products
 import ./digits { Factors, total }
 import ./limbs
 import ./places {
-  all_zeros, below_multiple, changed_from, fits_in, one_more, place, place_grows, place_of_sum,
-  split_at, straddles, worth,
+  all_zeros, changed_from, fits_in, one_more, place, place_grows, place_of_sum, split_at, worth,
 }
 
 // The sizes, in limbs, from which Karatsuba's method was measured to be the faster.
@@ -86,10 +85,7 @@ fn multiply_directly(edit out: [u64], long: [u64], short: [u64]) {
   claim if vectors_are_exact() { worth(out) == worth(long) * worth(short) }
 
   if short.size < vector_size { return multiply_by_rows(edit out, long, short) }
-  proof {
-    product_fits(long, short)
-    unfold vectors_are_exact()
-  }
+  proof product_fits(long, short)
 
   digits.to_limbs(edit out, digits_of_product(long, short))
 }
@@ -99,10 +95,7 @@ fn square_directly(edit out: [u64], a: [u64]) {
   claim if vectors_are_exact() { worth(out) == worth(a) * worth(a) }
 
   if a.size < vector_size { return square_by_rows(edit out, a) }
-  proof {
-    product_fits(a, a)
-    unfold vectors_are_exact()
-  }
+  proof product_fits(a, a)
 
   digits.to_limbs(edit out, digits_of_square(a))
 }
@@ -141,7 +134,6 @@ fn square_by_rows(edit out: [u64], a: [u64]) {
     out[row + a.size] = limbs.add_product(edit out[2 * row + 1..row + a.size], a[row + 1..], factor)
     proof {
       with_row(before, out, 2 * row + 1, row + a.size, worth(a[row + 1..]) * factor)
-      row_of_square(a, row)
     }
   }
 
@@ -193,14 +185,11 @@ fn multiply_with(edit out: [u64], a: [u64], b: [u64], edit scratch: [u64]) {
   a_rises = difference_of_halves(edit out[..half], a)
   b_rises = difference_of_halves(edit out[half..whole], b)
   spec (a_gap, b_gap) = (worth(a[..half]) - worth(a[half..]), worth(b[..half]) - worth(b[half..]))
-  prove worth(out[..half]) == a_gap.abs() and worth(out[half..whole]) == b_gap.abs()
   multiply_with(edit scratch[..whole], out[..half], out[half..whole], edit scratch[whole..])
   spec cross = worth(scratch[..whole])
   proof if vectors_are_exact() { signed_product(a_gap, b_gap, cross) }
   multiply_with(edit out[..whole], a[..half], b[..half], edit scratch[whole..])
   multiply_with(edit out[whole..], a[half..], b[half..], edit scratch[whole..])
-  prove worth(scratch[..whole]) == cross
-  prove if vectors_are_exact() { worth(out[..whole]) == worth(a[..half]) * worth(b[..half]) }
   proof if vectors_are_exact() {
     three_products(a, b, half, out, if a_rises != b_rises { -cross } else { cross })
   }
@@ -224,7 +213,6 @@ fn multiply_lopsided(edit out: [u64], a: [u64], b: [u64], edit scratch: [u64]) {
     split_at(out, half + b.size)
   }
 
-  prove if vectors_are_exact() { worth(out) == worth(a[..half]) * worth(b) }
   multiply_with(edit scratch[..upper_size], a[half..], b, edit scratch[upper_size..])
   proof {
     split_at(a, half)
@@ -258,8 +246,6 @@ fn square_with(edit out: [u64], a: [u64], edit scratch: [u64]) {
   proof if vectors_are_exact() { signed_product(gap, gap, cross) }
   square_with(edit out[..whole], a[..half], edit scratch[whole..])
   square_with(edit out[whole..], a[half..], edit scratch[whole..])
-  prove worth(scratch[..whole]) == cross
-  prove if vectors_are_exact() { worth(out[..whole]) == worth(a[..half]) * worth(a[..half]) }
   proof if vectors_are_exact() { three_products(a, a, half, out, cross) }
   add_middle(edit out, scratch[..whole], false, edit scratch[whole..2 * whole + 1])
 }
@@ -280,15 +266,10 @@ fn difference_of_halves(edit out: [u64], a: [u64]) -> Bool {
     fits_in(low, high.size)
   }
 
-  prove is_negative == (gap < 0)
   out[..larger.size].copy_from(larger)
   out[larger.size..].fill(0)
-  proof {
-    all_zeros(out[larger.size..])
-    split_at(out, larger.size)
-  }
+  proof split_at(out, larger.size)
 
-  prove worth(out) == worth(larger)
   _ = limbs.subtract(edit out, smaller)
   is_negative
 }
@@ -310,9 +291,7 @@ fn add_middle(edit out: [u64], cross: [u64], is_negative: Bool, edit middle: [u6
     place_grows(out.size - cross.size, cross.size)
   }
 
-  prove worth(middle) == low
   _ = limbs.add(edit middle, out[cross.size..])
-  prove worth(middle) == low + high
   _ = if is_negative { limbs.add(edit middle, cross) } else { limbs.subtract(edit middle, cross) }
 
   // The whole product fits, so if out has no room for the middle's top limb, that limb is 0.

@@ -5,8 +5,7 @@ part proofs/quotients
 
 import ./limbs
 import ./places {
-  all_zeros, below_multiple, changed_from, fits_in, one_more, place, place_grows, place_of_sum,
-  split_at, worth,
+  all_zeros, below_multiple, changed_from, fits_in, place, place_of_sum, split_at, worth,
 }
 import ./products { vectors_are_exact }
 
@@ -135,22 +134,15 @@ fn estimate_digit(flipped: [u64], divisor: [u64]) -> u64 {
   (digit, left_over) = (~flipped[size]).div_wide(~flipped[size - 1], top)
   proof {
     top_limbs(flipped[size - 1..])
-    top_limbs(divisor[size - 1..])
     exceeds_by_top(flipped, divisor, size - 1, digit + 1)
   }
 
-  prove unflipped(flipped) < (digit + 1) * worth(divisor)
   if size == 1 { return digit }
 
   second = divisor[size - 2]
   is_too_large = (digit.mul_high(second), digit *% second) > (left_over, ~flipped[size - 2])
-  proof {
-    top_limbs(flipped[size - 2..])
-    top_limbs(divisor[size - 2..])
-    exceeds_by_top(flipped, divisor, size - 2, digit)
-  }
+  proof exceeds_by_top(flipped, divisor, size - 2, digit)
 
-  prove if is_too_large { digit * second > (1 << 64) * left_over + ~flipped[size - 2] }
   digit - u64(is_too_large)
 }
 
@@ -169,7 +161,6 @@ fn divide_by_top(edit quotient: [u64], edit rest: [u64], divisor: [u64]) {
   top = divisor[skipped..]
   proof {
     top_is_not_above(rest, divisor, skipped)
-    below_multiple(rest[skipped..], quotient.size, worth(top))
     split_at(rest[skipped..], quotient.size)
   }
 
@@ -184,10 +175,8 @@ fn divide_by_top(edit quotient: [u64], edit rest: [u64], divisor: [u64]) {
       all_ones(quotient)
       all_zeros(rest[divisor.size..])
       split_at(rest[skipped..], quotient.size)
-      place_grows(quotient.size + 1, 2 * quotient.size)
     }
 
-    prove worth(rest[skipped..]) == worth((old rest)[skipped..divisor.size])
     _ = limbs.add(edit rest[skipped..], top)
     prove worth(rest[skipped..]) == worth((old rest)[skipped..divisor.size]) + worth(top)
   }
@@ -206,7 +195,6 @@ fn divide_by_top(edit quotient: [u64], edit rest: [u64], divisor: [u64]) {
       worth(old rest) == worth(quotient) * worth(divisor) + left and left < worth(divisor)
     }
 
-    prove if is_sound { worth(quotient) != 0 }
     _ = limbs.decrement(edit quotient)
     is_negative = not limbs.add(edit rest, divisor)
   }

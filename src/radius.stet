@@ -1,7 +1,7 @@
 // Error bounds. A Radius is a short float that lives in registers, and all of its arithmetic rounds
 // up, so it can overstate an error but never understate one.
 
-import ./bits as binary { length_of, shift_is_exact, shifts_to }
+import ./bits as binary { length_of, shift_is_exact }
 import ./float { Float, max_scale }
 import ./natural { Natural }
 import ./units { amount, is_at_least_scaled, lowest_exponent, multiplied, rescale, unity }
@@ -78,10 +78,8 @@ fn leading_bits(x: Float) -> Int {
   top = x.mantissa.top_bits()
   leading = Int(top >> (64 - bits))
   proof {
-    pow2_is_shift(bits)
     mul_monotonic(leading << (64 - bits), top, pow2(length))
     mul_monotonic(top + 1, (leading + 1) << (64 - bits), pow2(length))
-    prove shifts_to(x.mantissa.value() * pow2(bits), length, leading)
     if length <= bits { shift_is_exact(x.mantissa.value(), bits, length, leading) }
     rescale(x.mantissa.value(), x.exponent - bits, bits)
     rescale(leading, x.exponent - bits, length)
@@ -89,11 +87,6 @@ fn leading_bits(x: Float) -> Int {
     scaling_keeps_order(
       leading * pow2(length),
       x.mantissa.value() * pow2(bits),
-      amount(1, x.exponent - bits),
-    )
-    scaling_keeps_order(
-      x.mantissa.value() * pow2(bits),
-      (leading + 1) * pow2(length),
       amount(1, x.exponent - bits),
     )
   }
@@ -109,12 +102,6 @@ pub fn Radius.to_float(self) -> Float? {
   match self {
     :zero => Float.zero()
     :finite(mantissa, exponent) if exponent + bits <= max_scale => {
-      proof {
-        pow2_is_shift(bits - 1)
-        pow2_is_shift(bits)
-        binary.length_is(mantissa, bits)
-      }
-
       Float.in_range(false, Natural.from_u64(u64(mantissa)), exponent)
     }
     :finite(_, _) | :infinite => none
@@ -187,11 +174,6 @@ pub fn Radius.largest_reciprocal(self, center: Float) -> Radius {
 
   (leading, unit) = (leading_bits(center), center.scale() - bits)
   bound = @reciprocal_of_gap(leading, unit)
-  proof mul_monotonic(
-    amount(leading, unit) - size_of(self),
-    center.magnitude() - size_of(self),
-    size_of(bound),
-  )
   bound
 }
 
@@ -221,7 +203,6 @@ fn Radius.reciprocal_of_gap(self, n: Int, unit: Int) -> Radius {
   reciprocal = (1 << 62).ceil_div(gap)
   proof multiplied(reciprocal, -62 - unit, gap, unit)
   proof rescale(1, -62, 62)
-  prove amount(n, unit) - size_of(self) >= amount(gap, unit)
   prove amount(reciprocal, -62 - unit) * amount(gap, unit) >= unity() * unity()
   bound = at_least(reciprocal, -62 - unit)
   proof product_grows(
@@ -260,6 +241,5 @@ proof fn shifted_amount(n: Int, exponent: Int, power: Int) {
     rescale(n, min(exponent, exponent + power), power.abs())
   } else {
     pow2_grows(exponent - lowest_exponent, -power)
-    mul_monotonic(pow2(exponent - lowest_exponent), pow2(-power), n)
   }
 }

@@ -5,7 +5,7 @@
 // at a time, and only the products of a block's own new digits are worked out one by one.
 
 import ./columns { Sums, block, digit_bits, max_factor, radix }
-import ./digits { Factors, carry_of, margin, rest_of, small_to_f64 }
+import ./digits { Factors, carry_of, margin, rest_of }
 
 // While digits are being found, they're kept times 2^8. A product of two then has its high part in
 // one word, and its low part at the top of the other.

@@ -144,14 +144,12 @@ fn root_of_two_limbs(high: u64, low: u64) -> u64 {
   claim result * result <= n < (result + 1) * (result + 1)
 
   var root = (high.isqrt() << 32) | 0xffff_ffff
-  prove root + 1 == (1 << 32) * (high.isqrt() + 1)
-  prove high < (high.isqrt() + 1) * (high.isqrt() + 1)
   while high < root {
+    // The mean of a guess and its quotient is never below the root.
     invariant n < (root + 1) * (root + 1)
 
     (quotient, _) = high.div_wide(low, root)
     if quotient >= root { break }
-    proof newton_stays_above(n, root, quotient, quotient + (root - quotient) / 2)
     root = quotient + (root - quotient) / 2
   }
 

@@ -1,6 +1,6 @@
 // Which way each rounding mode goes, and what it means for an answer to be rounded once.
 
-import ./bits { length_is, length_of }
+import ./bits { length_of }
 
 // Whether to add 1 to a magnitude that was cut down to a whole number. half_bit is the first bit
 // that was cut off, and has_more says whether anything after it wasn't zero.
@@ -88,10 +88,6 @@ pub proof fn rounds_to_multiple(
   require is_rounding(count, over, under * spacing, rounding)
 
   claim rounds_to(over, under, precision, rounding, count * spacing)
-
-  division_is_unique(count.abs() * spacing, spacing, count.abs(), 0)
-  prove count * spacing / spacing == count and count * spacing % spacing == 0
-  unfold rounds_to(over, under, precision, rounding, count * spacing)
 }
 
 // What that definition rules out, whatever the mode: the answer is less than one spacing away, on
@@ -104,10 +100,6 @@ pub proof fn stays_close(over: Int, under: Int, precision: Int, rounding: Round,
   claim error.abs() < under * spacing, if over >= 0 { rounded >= 0 }
   claim if rounding is :floor { error <= 0 }, if rounding is :ceiling { error >= 0 }
   claim if rounding is :half_even | :half_up | :half_down { 2 * error.abs() <= under * spacing }
-
-  unfold rounds_to(over, under, precision, rounding, rounded)
-  prove rounded * under == rounded / spacing * (under * spacing)
-  scaling_keeps_order(rounded / spacing, 0, under * spacing)
 }
 
 // The square root of n, rounded down.

@@ -186,7 +186,6 @@ fn round_scaled(
       fives = Float.from_natural(numerals.power_of_five(power.abs()))
       answer = round_with(x, fives, power, width, target, rounding)
       proof if vectors_are_exact() {
-        is_bracketed(x.value(), fives.value(), fives.value(), power)
         target.takes_between(
           times_fives(x.value(), fives.value(), power),
           exact,
@@ -266,12 +265,11 @@ fn power_of_five(power: Int, width: Precision, side: Round) -> Float {
 
   var value = Float.from_int(1)
   length = u64(power).bit_width()
-  prove power >> length == 0 by { cases length }
   for bit in reverse 0..length {
     invariant if vectors_are_exact() { is_bound(value.value(), power >> bit, side) }
 
     spec (half, root) = (power >> (bit + 1), value.value())
-    prove half >= 0 and power >> bit == 2 * half + ((power >> bit) & 1) by { cases bit }
+    prove half >= 0 and power >> bit == 2 * half + ((power >> bit) & 1)
     value = value.mul(value, width, side)
     proof if vectors_are_exact() {
       keeps_side(root, half, root, half, width, side, value.value())

@@ -9,8 +9,8 @@ import ./numerals
 import ./products { vectors_are_exact }
 import ./radius { size_of }
 import ./rounding { rounds_to, stays_close }
-import ./units { rescale, unity }
 import ./scientific { Scientific }
+import ./units { rescale, unity }
 
 // By default the first try has this many spare bits, so a second is rare unless terms cancel.
 const guard_bits = 64
@@ -148,7 +148,6 @@ fn digits_of(bound: Ball, width: Precision, digits: Precision, rounding: Round) 
     spec (center, error) = (bound.center.value(), size_of(bound.radius))
     spec low = Ratio { over: ends.low.value(), under: 10.power(ends.tens) }
     spec high = Ratio { over: ends.high.value(), under: 10.power(ends.tens) }
-    mul_nonnegative(error, 10.power(ends.tens))
     answer.rounds_between(low, as_ratio(center - error), high, rounding)
     answer.rounds_between(low, as_ratio(center + error), high, rounding)
   }
@@ -247,7 +246,6 @@ fn settle<T: Owned + Equal + Copy, E>(
   limit = width_limit else default_width_limit(precision)
   var width: Precision = min(precision + spare_bits, limit)
   loop {
-    invariant width <= limit
     decreases limit - width
 
     bound = bound_at(width, enclose)

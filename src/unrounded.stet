@@ -2,18 +2,15 @@
 
 part proofs/unrounded
 
-import ./bits {
-  ends_in_zeros, length_of, shifted_is_quotient, shifted_twice, shifts_to, length_of_shifted,
-}
+import ./bits { ends_in_zeros, length_of, length_of_shifted, shifts_to }
 import ./errors { MathError }
 import ./float { Float, Precision, is_extreme, max_scale }
 import ./natural { Natural }
 import ./products { vectors_are_exact }
 import ./rounding {
-  doubled_root, whole_root, is_rounding, picks_the_right_neighbor, rounds_away, rounds_to,
-  rounds_to_multiple, spacing_at,
+  doubled_root, is_rounding, rounds_away, rounds_to, rounds_to_multiple, spacing_at,
 }
-import ./units { multiplied, unity, amount, length_of_amount, lowest_exponent, rescale, signed }
+import ./units { amount, length_of_amount, lowest_exponent, multiplied, rescale, signed, unity }
 
 // The number ±(mantissa + tail) × 2^exponent, where the tail is 0 unless has_tail, and then is
 // between 0 and 1. That's enough to round it anywhere above the mantissa's lowest bit.
@@ -113,10 +110,6 @@ pub fn Unrounded.product(a: Float, b: Float) -> Unrounded {
   claim not result.has_tail, result.exponent >= -3 * max_scale
 
   proof multiplied(a.mantissa.value(), a.exponent, b.mantissa.value(), b.exponent)
-  prove signed(a.is_negative != b.is_negative, a.value() * b.value())
-      == a.magnitude() * b.magnitude() by {
-    cases a.is_negative, b.is_negative
-  }
 
   mantissa = if a.mantissa == b.mantissa { a.mantissa.square() } else { a.mantissa.mul(b.mantissa) }
   Unrounded {
@@ -149,8 +142,6 @@ pub fn Unrounded.quotient(a: Float, b: Float, precision: Precision) -> Unrounded
     quotient_is_long(dividend.value(), b.mantissa.value(), mantissa.value(), precision)
   }
 
-  prove signed(a.is_negative != b.is_negative, signed(b.is_negative, a.value()) * unity())
-    == a.magnitude() * unity()
   Unrounded {
     is_negative: a.is_negative != b.is_negative,
     mantissa,
@@ -202,7 +193,6 @@ fn lifted(x: Float, lift: Int) -> Natural {
 pub fn Unrounded.fits(self, precision: Precision) -> Bool {
   claim result == (not @has_tail and @mantissa.value() % pow2(@cut_for(precision)) == 0)
 
-  prove pow2(0) == 1
   not @has_tail and not @has_bits_below(@mantissa.bit_length() - precision)
 }
 
@@ -236,7 +226,6 @@ fn Unrounded.round_off(take self, cut: Int, rounding: Round) -> Natural {
   has_more = @has_tail or @has_bits_below(cut - 1)
   goes_up = rounds_away(rounding, @is_negative, @mantissa.has_bit(cut), half_bit, has_more)
   kept = @mantissa.into_shifted_right(cut)
-  proof shifted_is_quotient((old self).mantissa.value(), cut, kept.value())
   if goes_up { kept.increment() } else { kept }
 }
 

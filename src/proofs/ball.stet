@@ -21,18 +21,12 @@ proof fn Ball.covers_fraction(self, answer: Unrounded, spread: Int, over: Int, u
     spec (center, room) = (signed(answer.is_negative, @center.value()), size_of(@radius) - spread)
     mul_monotonic(center - room, answer.least(), under)
     mul_monotonic(answer.most(), center + room, under)
-    cases answer.is_negative
   }
 }
 
 proof fn Ball.holds_near(self, over: Int, spread: Int, under: Int, x: Int, factor: Int) {
   require @covers(over, spread, under), factor > 0, (x - over * factor).abs() <= spread * factor
   claim @holds(x, factor * under)
-
-  if @radius is not :infinite {
-    spec error = over - @center.value() * under
-    size_of_product(error, factor, size_of(@radius) * under - spread, factor)
-  }
 }
 
 // For centers a and b, xy - ab = (x - a) y + a (y - b).
@@ -41,30 +35,16 @@ proof fn product_spread(a: Int, b: Int, x: Int, y: Int, r: Int, s: Int) {
   claim (x * y - a * b).abs() <= r * (b.abs() + s) + a.abs() * s
 
   size_of_product(x - a, y, r, b.abs() + s)
-  size_of_product(a, y - b, a.abs(), s)
 }
 
 proof fn size_of_product(x: Int, y: Int, most_x: Int, most_y: Int) {
   require x.abs() <= most_x, y.abs() <= most_y
   claim (x * y).abs() <= most_x * most_y
-
-  product_grows(x.abs(), y.abs(), most_x, most_y)
-  cases x < 0, y < 0
-}
-
-proof fn size_of_multiple(x: Int, factor: Int) {
-  require factor >= 0
-  claim (x * factor).abs() == x.abs() * factor
-
-  scaling_keeps_order(x, 0, factor)
 }
 
 proof fn quotient_is_at_most(over: Int, under: Int, center: Int, error: Int, largest: Int) {
   require under > 0, (over - center * under).abs() <= error * under, center.abs() + error <= largest
   claim over.abs() <= largest * under
-
-  size_of_multiple(center, under)
-  mul_monotonic(center.abs() + error, largest, under)
 }
 
 // Multiplying by at least 1 / gap gives at least the quotient.
@@ -76,8 +56,6 @@ proof fn divided_by_gap(n: Int, gap: Int, reciprocal: Int, product: Int) {
   claim product * gap >= n * unity()
 
   mul_monotonic(n * reciprocal, product * unity(), gap)
-  mul_monotonic(unity() * unity(), reciprocal * gap, n)
-  scaling_keeps_order(product * gap, n * unity(), unity())
 }
 
 // The centers are a and b, and the radii r and s.
@@ -98,8 +76,6 @@ proof fn Ball.covers_quotient(
 
   size_of_product(a * unity() - @center.value() * b, b - s, error * b, b - s)
   mul_monotonic(r * unity() + largest * s, spread * (b - s), b)
-  mul_monotonic(a.abs() * unity(), largest * b, s)
-  mul_monotonic(error + spread, size_of(@radius), b * (b - s))
 }
 
 // For centers a and b, x/y - a/b = ((x - a) b - a (y - b)) / by.
@@ -118,13 +94,9 @@ proof fn Ball.holds_quotient(self, a: Int, b: Int, r: Int, s: Int, x: Int, y: In
   prove y >= gap * under and gap * under > 0
   size_of_product(x - a * under, b, r * under, b)
   size_of_product(a, y - b * under, a.abs(), s * under)
-  prove cross.abs() <= needed * under
-  prove needed >= 0
   mul_monotonic(gap * under, y, needed * unity())
   size_of_product(cross, unity() * gap, needed * under, unity() * gap)
-  prove (cross * (unity() * gap)).abs() <= needed * unity() * y
   size_of_product(off * gap, y, radius * (b * gap) - needed * unity(), y)
-  prove error * (b * gap) == cross * (unity() * gap) + off * gap * y
   scaling_keeps_order(error, radius * y, b * gap)
   scaling_keeps_order(-error, radius * y, b * gap)
 }
@@ -136,10 +108,7 @@ proof fn steep_enough(radius: Int, low: Int, reciprocal: Int, root: Int, spread:
   claim 4 * spread * spread * (low * unity()) >= (radius * unity()) * (radius * unity())
 
   product_grows(radius * root, radius * root, 2 * spread * unity(), 2 * spread * unity())
-  mul_monotonic(reciprocal * unity(), root * root, radius * radius)
   scaling_keeps_order(4 * spread * spread * unity(), radius * radius * reciprocal, unity())
-  mul_monotonic(radius * radius * reciprocal, 4 * spread * spread * unity(), low)
-  mul_monotonic(unity() * unity(), reciprocal * low, radius * radius)
 }
 
 // From any root that's at least that of `low`, a step of `spread` adds at least `radius` to its
@@ -149,7 +118,6 @@ proof fn step_covers(low: Int, radius: Int, root: Int, spread: Int) {
   claim 2 * root * spread >= radius
 
   mul_monotonic(low, root * root, 4 * spread * spread)
-  product_grows(2 * root * spread + 1, 2 * root * spread + 1, radius, radius)
 }
 
 proof fn Ball.holds_roots_near(self, low: Int, radius: Int, least: Int, most: Int, spread: Int) {

@@ -30,10 +30,6 @@ proof fn Separation.between_flat(self, first: [Point], radius: Int, b: Layer) {
 proof fn Separation.is_symmetric(self, first: [Point], second: [Point]) {
   claim @weight_between(first, second) == @weight_between(second, first)
 
-  prove every b in second { @weight_from(b, first) == first.sum(a => @weight_of(a, b)) } by {
-    sum_same(first, a => @weight_of(b, a), a => @weight_of(a, b))
-  }
-
   sum_by_rows_or_columns(
     first,
     second,
@@ -78,11 +74,6 @@ pub proof fn Separation.ignores_order(
 ) {
   require is_permutation(first, given_first), is_permutation(second, given_second)
   claim @weight_between(first, second) == @weight_between(given_first, given_second)
-
-  permutation_sum(first, given_first, a => @weight_from(a, second))
-  @is_symmetric(given_first, second)
-  permutation_sum(second, given_second, b => @weight_from(b, given_first))
-  @is_symmetric(given_first, given_second)
 }
 
 pub proof fn Separation.ignores_unwound(self, first: [Point], second: [Point]) {
@@ -90,10 +81,8 @@ pub proof fn Separation.ignores_unwound(self, first: [Point], second: [Point]) {
   spec those = second.filter(point => point.turns != 0)
   claim @weight_between(these, those) == @weight_between(first, second)
 
-  @ignores_unwound_first(first, those)
   @is_symmetric(first, those)
   @ignores_unwound_first(second, first)
-  @is_symmetric(first, second)
 }
 
 proof fn Separation.ignores_unwound_first(self, first: [Point], second: [Point]) {
@@ -101,8 +90,6 @@ proof fn Separation.ignores_unwound_first(self, first: [Point], second: [Point])
     == @weight_between(first, second)
 
   prove every a in first { a.turns != 0 or @weight_from(a, second) == 0 }
-
-  filter_sum(first, point => point.turns != 0, a => @weight_from(a, second))
 }
 
 proof fn Separation.layers_are_symmetric(self, first: [Layer], second: [Layer]) {
@@ -110,7 +97,6 @@ proof fn Separation.layers_are_symmetric(self, first: [Layer], second: [Layer]) 
   claim @of_layers(first, second) == @of_layers(second, first)
 
   @layers_are_plain(first, second)
-  @layers_are_plain(second, first)
   @is_symmetric(points_in(first), points_in(second))
 }
 
@@ -159,11 +145,8 @@ proof fn Separation.grows_by_layer(self, layers: [Layer], i: Int) {
       + @of_pair(layers[i], layers[i])
   claim if layers[i].points.size == 1 and not @is_none() { @of_pair(layers[i], layers[i]) == 0 }
 
-  prove layers[..i + 1] == layers[..i] + [layers[i]]
-
   @splits_second(layers[..i + 1], layers[..i], [layers[i]])
   @layers_are_symmetric(layers[..i], [layers[i]])
-  if layers[i].points.size == 1 { prove layers[i].points == [layers[i].points[0]] }
 }
 
 spec fn layer_at(layers: [Layer], radius: Int) -> Layer? {
@@ -212,12 +195,6 @@ spec fn has_radius(layers: [Layer], radius: Int) -> Bool {
   any layer in layers { layer.radius == radius }
 }
 
-proof fn found_at(layers: [Layer], i: Int) {
-  require is_rising(layers), 0 <= i < layers.size
-  claim layer_at(layers, layers[i].radius) == layers[i],
-    not has_radius(layers[..i], layers[i].radius)
-}
-
 proof fn Separation.twins_of_layer(self, i: Int, count: Int, these: [Layer], those: [Layer]) {
   require is_rising(these), is_rising(those), 0 <= i < these.size, 0 <= count <= those.size
   decreases count
@@ -241,9 +218,6 @@ proof fn Separation.twins_of_layer(self, i: Int, count: Int, these: [Layer], tho
   if count > 0 {
     spec b = those[count - 1]
     @twins_of_layer(i, count - 1, these, those)
-    found_at(these, i)
-    found_at(those, count - 1)
-    prove those[..count] == those[..count - 1] + [b]
     prove @of_twins(a, b, these, those)
       == @of_pair(a, b)
         + (if a.radius == @inner and b.radius == @outer { @moved(these, those) } else { 0 })
@@ -263,8 +237,5 @@ proof fn Separation.twins_add_up(self, count: Int, these: [Layer], those: [Layer
   if count > 0 {
     @twins_add_up(count - 1, these, those)
     @twins_of_layer(count - 1, those.size, these, those)
-    found_at(these, count - 1)
-    prove these[..count] == these[..count - 1] + [these[count - 1]]
-    prove @moved(these, those) == 0 or (has_radius(those, @inner) and has_radius(those, @outer))
   }
 }

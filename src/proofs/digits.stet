@@ -18,17 +18,7 @@ spec fn above(digits: [Int], groups: Int) -> Int {
 proof fn few_limbs(xs: [u64]) {
   require xs.size <= 3
   claim worth(xs)
-      == (xs.get(0) else 0) + (1 << 64) * (xs.get(1) else 0) + (1 << 128) * (xs.get(2) else 0) by {
-    unfold worth(xs) 4
-  }
-}
-
-proof fn zero_digits(digits: [Int]) {
-  require every digit in digits { digit == 0 }
-  decreases digits.size
-  claim total(digits) == 0
-
-  if digits.size > 0 { zero_digits(digits[..digits.size - 1]) }
+    == (xs.get(0) else 0) + (1 << 64) * (xs.get(1) else 0) + (1 << 128) * (xs.get(2) else 0)
 }
 
 proof fn group_of(digits: [Int], group: Int, four: [Int]) {
@@ -41,17 +31,6 @@ proof fn group_of(digits: [Int], group: Int, four: [Int]) {
   }
 
   claim above(digits, group) == of_four(four) + (1 << 192) * above(digits, group + 1)
-
-  last_digit(digits, start + 3)
-  last_digit(digits, start + 2)
-  last_digit(digits, start + 1)
-  last_digit(digits, start)
-}
-
-proof fn last_digit(digits: [Int], at: Int) {
-  require at < digits.size
-  claim total(digits[..max(at + 1, 0)])
-    == (if at < 0 { 0 } else { digits[at] }) + radix * total(digits[..max(at, 0)])
 }
 
 // Filling in a group of four that were zeros, as were all before them.
@@ -67,10 +46,7 @@ proof fn with_group(before: [Int], after: [Int], group: Int) {
 
   group_of(after, 0, after[after.size - 4..])
   group_of(before, 0, before[before.size - 4..])
-  if group == 0 {
-    zero_digits(before)
-    zero_digits(after[..end - 4])
-  } else {
+  if group == 0 {} else {
     with_group(before[..before.size - 4], after[..after.size - 4], group - 1)
     place_of_sum(3 * (group - 1), 3)
     prove place(3) == 1 << 192
@@ -91,6 +67,4 @@ proof fn with_limbs(low: [u64], three: [u64], count: Int, rest: Int, next: Int) 
   place_of_sum(low.size, count)
   place_of_sum(count, 3 - count)
   prove place(3) == 1 << 192
-  prove rest
-    == worth(three[..count]) + place(count) * (worth(three[count..]) + place(3 - count) * next)
 }

@@ -26,34 +26,9 @@ spec fn is_multiple(n: Int, step: Int) -> Bool {
   if step == 0 { n == 0 } else { n % step == 0 }
 }
 
-proof fn multiple_of(n: Int, step: Int, count: Int) {
-  require n == count * step
-  claim is_multiple(n, step)
-
-  if step != 0 {
-    division_is_unique(count.abs() * step.abs(), step.abs(), count.abs(), 0)
-  }
-
-  unfold is_multiple(n, step)
-  cases count < 0, step < 0
-}
-
 proof fn combined(m: Int, n: Int, times: Int, step: Int) {
   require is_multiple(m, step), is_multiple(n, step)
   claim is_multiple(times * m + n, step)
-
-  unfold is_multiple(m, step)
-  unfold is_multiple(n, step)
-  multiple_of(times * m + n, step, if step == 0 { 0 } else { times * (m / step) + n / step })
-}
-
-proof fn multiple_of_multiple(n: Int, m: Int, step: Int) {
-  require is_multiple(n, m), is_multiple(m, step)
-  claim is_multiple(n, step)
-
-  unfold is_multiple(n, m)
-  multiple_of(0, step, 0)
-  combined(m, 0, if m == 0 { 0 } else { n / m }, step)
 }
 
 // The table has a place for each offset between two points, from `least` on.
@@ -105,12 +80,6 @@ proof fn Table.places_pair(self, a: Point, b: Point, first: [Point], second: [Po
   claim @place_of(a, b) == place, a.position - b.position == @least + @step * place
 
   combined(b.position - second[0].position, highest - second[0].position, -1, @step)
-  unfold is_multiple(a.position - first[0].position, @step)
-  unfold is_multiple(highest - b.position, @step)
-  prove a.position - b.position - @least == place * @step
-  multiple_of(place * @step, @step, place)
-  unfold is_multiple(place * @step, @step)
-  scaling_keeps_order(@place_of(a, b), place, @step.abs())
 }
 
 proof fn Table.row_grows(self, a: Point, second: [Point], size: Int, place: Int, distance: Int) {

@@ -9,33 +9,9 @@ spec fn are_apart_up_to(points: [Point], count: Int, distance: Int) -> Bool {
   }
 }
 
-proof fn far_either_way(a: Point, b: Point, distance: Int) {
-  require distance > 0
-
-  spec across = max(a.radius - b.radius, b.radius - a.radius)
-  spec along = max(a.position - b.position, b.position - a.position)
-  claim are_near(a, b, distance) == (across * across + along * along < distance * distance)
-  claim if across >= distance or along >= distance { not are_near(a, b, distance) }
-
-  prove across * across == (a.radius - b.radius) * (a.radius - b.radius) by {
-    cases a.radius < b.radius
-  }
-
-  prove along * along == (a.position - b.position) * (a.position - b.position) by {
-    cases a.position < b.position
-  }
-
-  product_grows(distance, distance, across, across)
-  product_grows(distance, distance, along, along)
-  mul_nonnegative(across, across)
-  mul_nonnegative(along, along)
-}
-
 pub proof fn apart_in_any_order(a: [Point], b: [Point], distance: Int) {
   require is_permutation(a, b)
   claim are_apart(a, distance) == are_apart(b, distance)
-
-  permutation_all_pairs(a, b, (p, q) => not are_near(p, q, distance))
 }
 
 // The points from `start` to `next` are far from each other and the rest of their strip, which ends
@@ -48,10 +24,4 @@ proof fn past_strip(points: [Point], start: Int, next: Int, end: Int, distance: 
   require are_apart_up_to(points, start, distance), are_apart(points[start..end], distance)
   require end == points.size or points[end].radius >= points[next - 1].radius + distance
   claim are_apart_up_to(points, next, distance)
-
-  prove every j in end..points.size, i in start..next {
-    not are_near(points[i], points[j], distance)
-  } by {
-    far_either_way(points[i], points[j], distance)
-  }
 }

@@ -69,14 +69,7 @@ proof fn runs_by_radius(points: [Point]) {
     spec end = runs[0].size
     spec later = points[end..].chunks_by(point => point.radius)
     prove identical(runs, [points[..end]] + later)
-    prove every i in 0..end { points[i].radius == points[0].radius }
-    prove end == points.size or points[end].radius > points[0].radius
     runs_by_radius(points[end..])
-    prove every point: Point {
-      points.count_of(point) == points[..end].count_of(point) + points[end..].count_of(point)
-    } by {
-      count_of_concat(points[..end], points[end..], point)
-    }
   }
 }
 
@@ -88,8 +81,5 @@ proof fn times_in_points(layers: [Layer], point: Point) {
   decreases layers.size
   claim points_in(layers).count_of(point) == times_in(layers, point)
 
-  if layers.size > 0 {
-    times_in_points(layers[..layers.size - 1], point)
-    count_of_concat(points_in(layers[..layers.size - 1]), layers[layers.size - 1].points, point)
-  }
+  if layers.size > 0 { times_in_points(layers[..layers.size - 1], point) }
 }

@@ -10,7 +10,6 @@ proof fn length_by_limbs(xs: [u64]) {
   last = xs.size - 1
   one_more(xs, last)
   place_is_power(last)
-  scaling_keeps_order(0, xs[last], place(last))
   length_of_limb(xs[last])
   length_of_shifted(xs[last], 64 * last, worth(xs))
 }
@@ -29,7 +28,6 @@ proof fn beyond_limbs(xs: [u64], position: Int) {
 
   place_is_power(xs.size)
   pow2_grows(64 * xs.size, position)
-  shifted_is_quotient(worth(xs), position, 0)
 }
 
 // A number's bits from any position on start with those of one limb.
@@ -44,14 +42,9 @@ proof fn bits_in_limb(xs: [u64], index: Int, offset: Int) {
     worth(xs) % pow2(64 * index + offset) == 0
   }
 
-  without_limbs(xs, index)
-  prove worth(xs[index..]) == xs[index] + (1 << 64) * worth(xs[index + 1..])
   if offset > 0 { straddles_right(xs[index], 0, offset) }
   pow2_of_sum(offset, 63 - offset)
-  pow2_is_shift(63)
   prove worth(xs[index..]) == kept * pow2(offset) + low_bits(xs[index], offset)
-  shifted_twice(worth(xs), 64 * index, worth(xs[index..]), offset, kept)
-  shifted_is_quotient(worth(xs), 64 * index + offset, kept)
   split_at(xs, index)
   place_is_power(index)
   pow2_of_sum(64 * index, offset)
@@ -68,9 +61,6 @@ proof fn padded(xs: [u64], longer: [u64]) {
   require xs.size <= longer.size, longer[..xs.size] == xs
   require every i in xs.size..longer.size { longer[i] == 0 }
   claim worth(longer) == worth(xs)
-
-  split_at(longer, xs.size)
-  all_zeros(longer[xs.size..])
 }
 
 // Equal numbers have equal limbs.
@@ -95,10 +85,6 @@ proof fn quotient_fits(xs: [u64], divisor: [u64], factor: Int) {
 
   spec size = xs.size + 1 - divisor.size
   claim worth(xs) * factor < place(size) * (worth(divisor) * factor)
-
-  place_of_sum(size, divisor.size - 1)
-  mul_monotonic(place(divisor.size - 1), worth(divisor), place(size))
-  scaling_keeps_order(worth(xs), place(size) * worth(divisor), factor)
 }
 
 // Scaling both numbers leaves the quotient as it was, and scales the remainder.
@@ -108,10 +94,6 @@ proof fn scaled_back(n: Int, divisor: Int, quotient: Int, remainder: Int, scale:
   require 0 <= left < divisor * pow2(scale), shifts_to(left, scale, remainder)
 
   claim divides(n, divisor, quotient, remainder)
-
-  scaling_keeps_order(n - quotient * divisor, remainder, pow2(scale))
-  scaling_keeps_order(n - quotient * divisor, divisor, pow2(scale))
-  scaling_keeps_order(n - quotient * divisor, 0, pow2(scale))
 }
 
 proof fn root_scaled_back(n: Int, scale: Int, scaled: Int, remainder: Int, root: Int) {
@@ -124,13 +106,9 @@ proof fn root_scaled_back(n: Int, scale: Int, scaled: Int, remainder: Int, root:
   spec k = pow2(scale)
   pow2_of_sum(scale, scale)
   product_grows(root * k, root * k, scaled, scaled)
-  product_grows(scaled + 1, scaled + 1, (root + 1) * k, (root + 1) * k)
-  scaling_keeps_order(root * root, n, k * k)
-  scaling_keeps_order(n, (root + 1) * (root + 1), k * k)
   if remainder == 0 {
     root_has_factor(n, scale, scaled)
     shifted_is_quotient(scaled, scale, root)
-    prove scaled == root * k
   }
 }
 
@@ -166,21 +144,15 @@ proof fn top_of_limbs(xs: [u64]) {
 
   spec two = (1 << 64) * top + second
   length_by_limbs(xs)
-  pow2_is_shift(64)
-  if xs.size == 1 {
-    prove shifts_to((1 << 64) * worth(xs), 64 * (xs.size - 1), two)
-  } else {
+  if xs.size == 1 {} else {
     without_limbs(xs, xs.size - 2)
-    prove worth(xs[xs.size - 2..]) == two by { unfold worth(xs[xs.size - 2..]) 3 }
-    pow2_of_sum(64 * (xs.size - 2), 64)
-    prove shifts_to((1 << 64) * worth(xs), 64 * (xs.size - 1), two)
+    prove worth(xs[xs.size - 2..]) == two
   }
 
-  prove zeros < 64 and (zeros == 0 or top >> (64 - zeros) == 0) by { cases zeros }
+  prove zeros < 64 and (zeros == 0 or top >> (64 - zeros) == 0)
   if zeros > 0 {
     straddles(top, second, zeros)
     straddles_right(second, 0, 64 - zeros)
-    prove two == first_bits * pow2(64 - zeros) + low_bits(second, 64 - zeros)
   }
 
   shifted_twice((1 << 64) * worth(xs), 64 * (xs.size - 1), two, 64 - zeros, first_bits)

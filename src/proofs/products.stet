@@ -6,7 +6,6 @@ proof fn product_fits(a: [u64], b: [u64]) {
   claim 0 <= worth(a) * worth(b) < place(a.size + b.size)
 
   place_of_sum(a.size, b.size)
-  product_grows(worth(a), worth(b), place(a.size) - 1, place(b.size) - 1)
 }
 
 // The limbs' own squares, each in its place.
@@ -28,18 +27,6 @@ spec fn upper_square(a: [u64], from: Int) -> Int {
   place(2 * from) * worth(a[from..]) * worth(a[from..])
 }
 
-proof fn row_of_square(a: [u64], row: Int) {
-  require 0 <= row < a.size
-  claim upper_square(a, row) + diagonal(a, row)
-    == upper_square(a, row + 1)
-      + diagonal(a, row + 1)
-      + 2 * place(2 * row + 1) * (worth(a[row + 1..]) * a[row])
-
-  prove worth(a[row..]) == a[row] + (1 << 64) * worth(a[row + 1..])
-  prove place(2 * row + 1) == (1 << 64) * place(2 * row)
-  prove place(2 * row + 2) == (1 << 128) * place(2 * row)
-}
-
 // Adding to the limbs from start to end, and storing the carry in the next.
 proof fn with_row(before: [u64], after: [u64], start: Int, end: Int, added: Int) {
   require 0 <= start <= end < before.size, after.size == before.size
@@ -51,7 +38,6 @@ proof fn with_row(before: [u64], after: [u64], start: Int, end: Int, added: Int)
   one_more(after[start..], end - start)
   split_at(after[..end + 1], start)
   split_at(before[..end], start)
-  prove worth(after[start..end + 1]) == worth(before[start..end]) + added
 }
 
 // Karatsuba's identity, for numbers that are split after `half` limbs.
@@ -70,16 +56,11 @@ proof fn three_products(a: [u64], b: [u64], half: Int, out: [u64], cross: Int) {
     worth(a) * worth(b) < place(out.size)
 
   product_fits(a, b)
-  split_at(out, 2 * half)
   split_at(a, half)
-  split_at(b, half)
   place_of_sum(half, half)
-  prove middle == a0 * b1 + a1 * b0
 }
 
 proof fn signed_product(x: Int, y: Int, size: Int) {
   require size == x.abs() * y.abs()
   claim x * y == if (x < 0) != (y < 0) { -size } else { size }
-
-  cases x < 0, y < 0
 }

@@ -23,7 +23,6 @@ proof fn exceeds_by_top(flipped: [u64], divisor: [u64], at: Int, guess: Int) {
   split_flipped(flipped, at)
   split_at(divisor, at)
   scaling_keeps_order(unflipped(flipped[at..]), guess * worth(divisor[at..]), place(at))
-  mul_nonnegative(guess, worth(divisor[..at]))
 }
 
 proof fn top_limbs(xs: [u64]) {
@@ -35,8 +34,6 @@ proof fn top_limbs(xs: [u64]) {
   claim if xs.size == 3 {
     worth(xs) == xs[0] + (1 << 64) * xs[1] + (1 << 128) * xs[2] and place(3) == 1 << 192
   }
-
-  unfold worth(xs) 4
 }
 
 // What's left to divide lies within the window for digit `at`, and the limbs below it.
@@ -49,9 +46,7 @@ proof fn in_window(rest: [u64], at: Int, divisor: [u64]) {
 
   split_flipped(rest, at)
   scaling_keeps_order(unflipped(rest[at..]), (1 << 64) * worth(divisor), place(at))
-  prove unflipped(rest[at..]) < (1 << 64) * worth(divisor)
   split_flipped(rest[at..], divisor.size + 1)
-  scaling_keeps_order(0, unflipped(rest[end..]), place(divisor.size + 1))
 }
 
 proof fn after_window(before: [u64], after: [u64], at: Int, divisor: [u64], digit: Int) {
@@ -69,9 +64,6 @@ proof fn after_window(before: [u64], after: [u64], at: Int, divisor: [u64], digi
   split_flipped(after, at)
   split_flipped(before[at..], divisor.size + 1)
   split_flipped(after[at..], divisor.size + 1)
-  prove unflipped(before[at..]) == unflipped(before[at..end])
-    and unflipped(after[at..]) == unflipped(after[at..end])
-  scaling_keeps_order(unflipped(after[at..]), worth(divisor), place(at))
 }
 
 // After the quotient's upper limbs are found, what's left is in the lower ones of rest.
@@ -102,7 +94,6 @@ proof fn top_is_not_above(rest: [u64], divisor: [u64], skipped: Int) {
 
   split_at(divisor, skipped)
   place_of_sum(size, skipped)
-  mul_monotonic(worth(divisor), place(skipped) * (worth(divisor[skipped..]) + 1), place(size))
   below_multiple(rest, divisor.size, worth(divisor[skipped..]) + 1)
 }
 
@@ -131,6 +122,4 @@ proof fn guess_is_enough(start: [u64], rest: [u64], divisor: [u64], skipped: Int
   changed_from(start, rest, skipped)
   split_at(divisor, skipped)
   below_multiple(rest, skipped, worth(divisor[skipped..]))
-  mul_nonnegative(guess, worth(divisor[..skipped]))
-  prove worth(start) == guess * worth(divisor) + left
 }

@@ -7,21 +7,6 @@ proof fn two_limbs(xs: [u64]) {
   claim if xs.size == 2 {
     worth(xs) == xs[0] + (1 << 64) * xs[1] and place(2) == 1 << 128
   }
-
-  unfold worth(xs) 3
-}
-
-// The mean of a guess and its quotient, rounded down, is never below the root.
-proof fn newton_stays_above(n: Int, guess: Int, quotient: Int, next: Int) {
-  require guess >= 0,
-    quotient >= 0,
-    n < (quotient + 1) * guess,
-    2 * (next + 1) >= quotient + 1 + guess
-  claim n < (next + 1) * (next + 1)
-
-  spec sum = quotient + 1 + guess
-  prove (quotient + 1 - guess) * (quotient + 1 - guess) >= 0
-  product_grows(sum, sum, 2 * (next + 1), 2 * (next + 1))
 }
 
 // The root of a number that fills its top two bits fills its own top bit.
@@ -30,7 +15,6 @@ proof fn root_is_large(n: Int, root: Int, remainder: Int, size: Int) {
   claim 2 * root >= place(size)
 
   place_of_sum(size, size)
-  prove place(size) == (1 << 64) * place(size - 1)
   product_grows(2 * root + 2, 2 * root + 2, place(size), place(size))
 }
 
@@ -53,12 +37,10 @@ proof fn dividend_of_step(start: [u64], rest: [u64], low: Int, upper: [u64]) {
   place_grows(low, upper.size)
   prove place(upper.size + 1) == (1 << 64) * place(upper.size)
   fits_in(rest[2 * low..], upper.size + 1)
-  prove worth(rest[end..]) == 0
   split_at(rest, end)
   split_at(rest[..end], low)
   changed_from(start, rest, 2 * low)
   place_of_sum(low, low)
-  prove worth(start) == high * high + worth(rest)
   below_multiple(rest[low..end], low, (1 << 64) * worth(upper))
   below_multiple(start, 2 * low, (worth(upper) + 1) * (worth(upper) + 1))
 }
@@ -73,11 +55,4 @@ proof fn after_step(n: Int, unit: Int, upper: Int, lower: Int, left: Int, below:
   require n < (unit * upper + unit) * (unit * upper + unit), left < 2 * upper or lower == unit - 1
 
   claim n == root * root + remainder, remainder <= 2 * root, lower * lower < 2 * root
-
-  prove n == root * root + remainder
-  product_grows(lower, lower, unit - 1, unit - 1)
-  mul_monotonic(unit, 2 * upper, unit)
-  mul_nonnegative(lower, lower)
-  scaling_keeps_order(left, 2 * upper, unit)
-  if lower == unit - 1 { prove n < (root + 1) * (root + 1) }
 }

@@ -37,7 +37,6 @@ proof fn is_bracketed(x: Int, low: Int, high: Int, power: Int) {
   spec size = x.abs() * pow2(power.abs())
   mul_monotonic(low, fives, size)
   mul_monotonic(fives, high, size)
-  cases x < 0, power < 0
 }
 
 proof fn Target.takes_between(
@@ -64,8 +63,6 @@ proof fn ones_between(a: Ratio, x: Ratio, b: Ratio, rounding: Round, rounded: In
     rounds_to_ones(b, rounding, rounded)
   claim rounds_to_ones(x, rounding, rounded)
 
-  scaling_keeps_order(x.over * a.under, a.over * x.under, unity())
-  scaling_keeps_order(b.over * x.under, x.over * b.under, unity())
   whole_between(in_ones(a), in_ones(x), in_ones(b), rounding, rounded)
 }
 
@@ -90,8 +87,6 @@ proof fn keeps_side(a: Int, m: Int, b: Int, n: Int, width: Int, rounding: Round,
   stays_close(a * b, unity(), width, rounding, product)
   product_grows(a, b, 5.power(m) * unity(), 5.power(n) * unity())
   product_grows(5.power(m) * unity(), 5.power(n) * unity(), a, b)
-  mul_nonnegative(a, b)
-  scaling_keeps_order(product, 5.power(m + n) * unity(), unity())
 }
 
 internal proof fn Scientific.rounds_between(self, a: Ratio, x: Ratio, b: Ratio, rounding: Round) {
@@ -99,15 +94,12 @@ internal proof fn Scientific.rounds_between(self, a: Ratio, x: Ratio, b: Ratio, 
   claim @is_rounding_of(x, rounding)
 
   if @coefficient.value() == 0 {
-    scaling_keeps_order(x.over, 0, a.under)
     scaling_keeps_order(x.over, 0, b.under)
   } else {
     spec power = -@exponent
     scaling_keeps_order(x.over * a.under, a.over * x.under, 10.power(power.abs()))
     scaling_keeps_order(b.over * x.under, x.over * b.under, 10.power(power.abs()))
-    prove is_between(times_ten_to(a, power), times_ten_to(x, power), times_ten_to(b, power)) by {
-      cases power >= 0
-    }
+    prove is_between(times_ten_to(a, power), times_ten_to(x, power), times_ten_to(b, power))
 
     ones_between(
       times_ten_to(a, power),
@@ -144,7 +136,6 @@ internal proof fn Scientific.rounds_shifted(
       power_of_sum(10, -power - tens, tens)
     }
 
-    prove x.over * a.under == a.over * x.under
     ones_between(a, x, a, rounding, signed(@is_negative, @coefficient.value()))
   }
 }

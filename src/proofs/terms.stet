@@ -29,10 +29,7 @@ proof fn Separation.ignores_new_spots(self, rows: [ExactRow], spots: [Point], lo
   decreases rows.size
   claim @in_rows(rows, longer) == @in_rows(rows, spots)
 
-  if rows.size > 0 {
-    @ignores_new_spots(rows[..rows.size - 1], spots, longer)
-    prove rows[rows.size - 1].spots.of(longer) == rows[rows.size - 1].spots.of(spots)
-  }
+  if rows.size > 0 { @ignores_new_spots(rows[..rows.size - 1], spots, longer) }
 }
 
 // The weight of the pairs between two layers, between one and several, and between two lists of
@@ -89,9 +86,6 @@ spec fn Tallies.are_right(self, spots: [Point]) -> Bool {
 proof fn Tallies.stays_right(self, key: TallyKey, tally: Tally, spots: [Point], longer: [Point]) {
   require @has_right(key, tally, spots), spots.is_prefix_of(longer)
   claim @has_right(key, tally, longer)
-
-  prove tally.all.of(longer) == tally.all.of(spots)
-    and tally.apart.of(longer) == tally.apart.of(spots)
 }
 
 proof fn alike_from_point(
@@ -130,10 +124,6 @@ proof fn alike_at_distance(
 
 proof fn no_negative_distance(first: [Point], second: [Point], distance: Int) {
   claim if distance < 0 { at_distance(first, second, distance) == 0 }
-
-  if distance < 0 {
-    prove every a in first { from_point(a, second, distance) == 0 }
-  }
 }
 
 proof fn Separation.in_tallied_row(self, near: Point, base: Int, spots: [Point]) {
@@ -170,9 +160,7 @@ proof fn Separation.in_lone_row(
   if lone.size > 0 {
     spec last = lone.size - 1
     @in_lone_row(a, near, times, lone[..last], spots)
-    prove a.points == [a.points[0]] and lone[last].points == [spots[last]]
     prove @in_row(near, 0, [spots[last]]) == times * @of_pair(a, lone[last])
-    prove spots[..lone.size] == spots[..last] + [spots[last]]
   }
 }
 
@@ -210,7 +198,6 @@ proof fn Tallies.serves(
 
   claim @has_right(key, tally, spots) == tally.counts(spots, a.points, b.points, third, fourth)
 
-  @same_distances(a, b)
   if more is some((c, d)) { @same_distances(c, d) }
 }
 

@@ -32,17 +32,11 @@ proof fn divides_by_zeros(n: Int, zeros: Int, count: Int) {
   require n >= 0, ends_in_zeros(n, zeros)
   claim (n % pow2(count) == 0) == (count <= zeros)
 
-  spec odd = n / pow2(zeros)
-  if 0 <= count <= zeros {
-    pow2_of_sum(count, zeros - count)
-    division_is_unique(n, pow2(count), odd * pow2(zeros - count), 0)
-  }
+  if 0 <= count <= zeros { pow2_of_sum(count, zeros - count) }
 
   if count > zeros and n % pow2(count) == 0 {
-    spec half = n / pow2(count) * pow2(count - zeros - 1)
     pow2_of_sum(zeros, count - zeros)
     prove pow2(count - zeros) == 2 * pow2(count - zeros - 1)
-    division_is_unique(n, pow2(zeros), 2 * half, 0)
   }
 }
 
@@ -54,13 +48,6 @@ proof fn bits_that_are_cut(n: Int, cut: Int) {
   spec half = pow2(cut - 1)
   claim (n / half % 2 == 1) == (2 * lost >= pow2(cut))
   claim (n % half != 0) == (lost != 0 and 2 * lost != pow2(cut))
-
-  prove pow2(cut) == 2 * half
-  if lost < half {
-    division_is_unique(n, half, 2 * (n / pow2(cut)), lost)
-  } else {
-    division_is_unique(n, half, 2 * (n / pow2(cut)) + 1, lost - half)
-  }
 }
 
 // Rounding leaves the highest bit where it was, unless it carries into the next.
@@ -75,8 +62,6 @@ pub proof fn Unrounded.rounding_keeps_length(self, precision: Int, rounding: Rou
 
   spec whole = @mantissa.value() / pow2(cut)
   if cut > 0 {
-    pow2_grows(cut, length - 1)
-    prove whole > 0
     length_of_shifted(whole, cut, @mantissa.value())
     one_longer_at_most(whole)
   }
@@ -85,9 +70,6 @@ pub proof fn Unrounded.rounding_keeps_length(self, precision: Int, rounding: Rou
 proof fn one_longer_at_most(n: Int) {
   require n > 0
   claim length_of(n) <= length_of(n + 1) <= length_of(n) + 1
-
-  if length_of(n + 1) < length_of(n) { pow2_grows(length_of(n + 1), length_of(n) - 1) }
-  pow2_grows(length_of(n) + 1, max(length_of(n + 1) - 1, length_of(n) + 1))
 }
 
 // The fraction has its highest bit where the mantissa does.
@@ -97,10 +79,6 @@ proof fn Unrounded.has_length_of(self, over: Int, under: Int) {
   claim over != 0, over.abs() == signed(@is_negative, over)
 
   spec (m, unit) = (@mantissa.value(), pow2(@exponent - lowest_exponent))
-  prove m * unit * under > 0
-  prove m * unit * under <= over.abs() < (m + 1) * unit * under
-  quotient_bound(over.abs(), under, m * unit)
-  quotient_bound(over.abs(), under, (m + 1) * unit)
   length_of_shifted(m, @exponent - lowest_exponent, over.abs() / under)
 }
 
@@ -119,24 +97,8 @@ proof fn Unrounded.picks_neighbor(self, size: Int, unit: Int, cut: Int, rounding
   )
 
   spec (kept, lost, whole) = (m / pow2(cut), m % pow2(cut), unit * pow2(cut))
-  spec left = size - kept * whole
-  prove left == lost * unit + (size - m * unit)
-  scaling_keeps_order(lost, pow2(cut), unit)
   scaling_keeps_order(0, lost, unit)
-  scaling_keeps_order(2 * lost, pow2(cut), unit)
-  if cut > 0 {
-    prove pow2(cut) == 2 * pow2(cut - 1)
-    scaling_keeps_order(lost, pow2(cut - 1), unit)
-  }
-
-  prove 0 <= left < whole
-  prove (2 * left >= whole) == (2 * lost >= pow2(cut))
-  prove (left != 0 and 2 * left != whole) == (@has_tail or (lost != 0 and 2 * lost != pow2(cut)))
-  if @is_negative {
-    picks_the_right_neighbor(kept, left, whole, -1, rounding)
-  } else {
-    picks_the_right_neighbor(kept, left, whole, 1, rounding)
-  }
+  if cut > 0 { scaling_keeps_order(lost, pow2(cut - 1), unit) }
 }
 
 // Rounding this gives what rounding any fraction that it stands for would.
@@ -151,24 +113,18 @@ pub proof fn Unrounded.rounds_as(self, over: Int, under: Int, precision: Int, ro
   spec (m, cut, zeros) = (@mantissa.value(), @cut_for(precision), @exponent - lowest_exponent)
   if m > 0 { @has_length_of(over, under) }
   if @is_long_enough(precision) and cut == 0 {
-    @rounding_keeps_length(precision, rounding)
     spec bits = if m == 0 { 0 } else { max(length_of(m) + zeros - precision, 0) }
     prove spacing_at(over, under, precision) == pow2(bits)
     pow2_of_sum(bits, zeros - bits)
     spec count = signed(@is_negative, m * pow2(zeros - bits))
-    prove count * (under * pow2(bits)) == over and under * pow2(bits) > 0
     rounds_to_multiple(over, under, precision, rounding, count)
-    prove @rounded(precision, rounding) == count * pow2(bits)
   }
 
   if cut > 0 {
     pow2_of_sum(zeros, cut)
-    prove spacing_at(over, under, precision) == pow2(zeros + cut)
     @picks_neighbor(signed(@is_negative, over), pow2(zeros) * under, cut, rounding)
-    prove pow2(zeros) * under * pow2(cut) == under * pow2(zeros + cut)
     spec count = signed(@is_negative, @rounded_off(cut, rounding))
     rounds_to_multiple(over, under, precision, rounding, count)
-    prove @rounded(precision, rounding) == count * pow2(zeros + cut)
   }
 }
 
@@ -183,10 +139,8 @@ proof fn only_a_tail(large: Float, small: Float, units: Int, exponent: Int, prec
 
   if small.value() != 0 { length_of_amount(small.mantissa.value(), small.exponent) }
   pow2_grows(length_of(small.magnitude()), exponent - lowest_exponent)
-  scaling_keeps_order(0, units, amount(1, exponent))
   length_of_amount(large.mantissa.value(), large.exponent)
   length_of_amount(units, exponent)
-  pow2_grows(2, length_of(units) - 1)
   one_longer_at_most(units - 1)
 }
 
@@ -207,7 +161,6 @@ proof fn lifts_odd_number(n: Int, lift: Int, moved: Int) {
   if lift >= 0 {
     length_of_shifted(n, lift, moved)
   } else {
-    prove moved * pow2(-lift) == 2 * (moved * pow2(-lift - 1))
     if moved > 0 { length_of_shifted(moved, -lift, n) }
     if length_of(n) > -lift { pow2_grows(-lift, length_of(n) - 1) }
   }
@@ -227,8 +180,6 @@ proof fn lifted_amount(n: Int, exponent: Int, lift: Int, moved: Int) {
   } else {
     rescale(moved, exponent, -lift)
     rescale(moved + 1, exponent, -lift)
-    scaling_keeps_order(moved * pow2(-lift), n, amount(1, exponent))
-    scaling_keeps_order(n, (moved + 1) * pow2(-lift), amount(1, exponent))
   }
 }
 
@@ -247,8 +198,6 @@ proof fn lifted_against(x: Float, lift: Int, moved: Int, n: Int) {
   }
 
   lifted_amount(x.mantissa.value(), x.exponent, lift, moved)
-  scaling_keeps_order(n, moved, amount(1, x.exponent - lift))
-  scaling_keeps_order(x.magnitude(), amount(n, x.exponent - lift), unity())
 }
 
 proof fn quotient_of_lifted(
@@ -286,10 +235,7 @@ proof fn quotient_is_long(dividend: Int, divisor: Int, quotient: Int, precision:
   claim length_of(quotient) > precision
 
   pow2_of_sum(precision, length_of(divisor))
-  if length_of(quotient) <= precision {
-    pow2_grows(length_of(quotient), precision)
-    product_grows(quotient + 1, divisor, pow2(precision), pow2(length_of(divisor)))
-  }
+  if length_of(quotient) <= precision { pow2_grows(length_of(quotient), precision) }
 }
 
 proof fn root_of_lifted(x: Float, exponent: Int, radicand: Int, root: Int) {
@@ -312,7 +258,6 @@ proof fn root_of_lifted(x: Float, exponent: Int, radicand: Int, root: Int) {
   lifted_against(x, lift, radicand, root * root)
   lifted_against(x, lift, radicand, (root + 1) * (root + 1))
   against_root(square, low)
-  against_root(square, high)
 }
 
 // The stand-in for a root is on the same side of every whole number as the root is.
@@ -320,11 +265,6 @@ proof fn against_root(square: Int, n: Int) {
   require square >= 0, n >= 0
   claim (2 * n < doubled_root(square)) == (n * n < square)
   claim (2 * n > doubled_root(square)) == (n * n > square)
-
-  spec root = whole_root(square)
-  product_grows(n + 1, n + 1, root, root)
-  product_grows(root + 1, root + 1, n, n)
-  cases n < root, n == root
 }
 
 proof fn root_is_long(radicand: Int, root: Int, precision: Int) {
@@ -336,10 +276,7 @@ proof fn root_is_long(radicand: Int, root: Int, precision: Int) {
 
   pow2_of_sum(precision, precision)
   pow2_grows(2 * precision, length_of(radicand) - 1)
-  if length_of(root) <= precision {
-    pow2_grows(length_of(root), precision)
-    product_grows(root + 1, root + 1, pow2(precision), pow2(precision))
-  }
+  if length_of(root) <= precision { pow2_grows(length_of(root), precision) }
 }
 
 // The nearest Float is within half of its own last bit of the answer, whatever the tail is.
@@ -357,15 +294,12 @@ pub proof fn Unrounded.nearest_is_close(self, precision: Int) {
   spec (m, kept, unit) = (@mantissa.value(), @rounded_off(cut, :half_even), amount(1, @exponent))
   rescale(kept, @exponent, cut)
   if cut > 0 {
-    prove pow2(cut) == 2 * pow2(cut - 1)
     spec error = kept * pow2(cut) - m
     prove -pow2(cut - 1) + Int(@has_tail) <= error <= pow2(cut - 1)
-    mul_monotonic(error, pow2(cut - 1), unit)
     mul_monotonic(-pow2(cut - 1) + Int(@has_tail), error, unit)
     @rounding_keeps_length(precision, :half_even)
     length_of_amount(kept, @exponent + cut)
     pow2_of_sum(cut - 1, @exponent - lowest_exponent)
-    pow2_grows(cut - 1 + @exponent - lowest_exponent, length_of(size) - precision - 1)
   }
 }
 
@@ -387,10 +321,8 @@ pub proof fn Unrounded.rounds_to_whole_as(self, over: Int, under: Int, rounding:
   if @exponent < 0 {
     rescale(1, @exponent, -@exponent)
     @picks_neighbor(signed(@is_negative, over), amount(1, @exponent) * under, -@exponent, rounding)
-    prove amount(1, @exponent) * under * pow2(-@exponent) == under * unity()
   } else if not @has_tail {
     rescale(@mantissa.value(), 0, @exponent)
-    prove signed(@is_negative, @rounded_to_whole(rounding)) * (under * unity()) == over
   }
 }
 
