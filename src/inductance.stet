@@ -72,7 +72,7 @@ pub fn of_coil(loops: [Loop], wire: Wire) -> Inductance {
     succeeds == (points.all(point => point.radius > thickness) and are_apart(points, 2 * thickness))
       and (fails
         or (result.grid == unit and result.terms is :on_grid(pairs) and every at: Separation {
-          at.is_none() or pairs.weight_at(at) == at.weight_between(points, points)
+          at.is_own() or pairs.weight_at(at) == at.weight_between(points, points)
         }))
   }
 

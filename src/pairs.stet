@@ -113,8 +113,8 @@ spec fn Separation.joins(self, radius: Int, other: Int) -> Bool {
   min(radius, other) == @inner and max(radius, other) == @outer
 }
 
-// Whether it's that of a loop from itself.
-pub spec fn Separation.is_none(self) -> Bool { @inner == @outer and @distance == 0 }
+// Whether it is the separation of a loop from itself.
+pub spec fn Separation.is_own(self) -> Bool { @inner == @outer and @distance == 0 }
 
 // Visits the terms from start to end, as rows with ranges of the spots.
 pub inline fn Pairs.each_row(self, start: Size, end: Size, visit: fn(Row, Size, Size)) {
@@ -263,7 +263,7 @@ data Tallies {
 pub fn Pairs.within(points: [Point]) -> Pairs {
   proved require is_in_order(points)
   claim every at: Separation {
-    at.is_none() or result.weight_at(at) == at.weight_between(points, points)
+    at.is_own() or result.weight_at(at) == at.weight_between(points, points)
   }
 
   layers = Layers.of(points, [])
@@ -272,12 +272,12 @@ pub fn Pairs.within(points: [Point]) -> Pairs {
   var tallies = Tallies { first: layers.samples, second: layers.samples }
   for i, a in lone {
     invariant every at: Separation {
-      at.is_none() or pairs.weight_at(at) == at.of_layers(lone[..i], lone[..i])
+      at.is_own() or pairs.weight_at(at) == at.of_layers(lone[..i], lone[..i])
     }
 
     pairs.push_lone_row(a, 2, lone[..i])
     prove every at: Separation {
-      at.is_none() or pairs.weight_at(at) == at.of_layers(lone[..i + 1], lone[..i + 1])
+      at.is_own() or pairs.weight_at(at) == at.of_layers(lone[..i + 1], lone[..i + 1])
     } by {
       at.grows_by_layer(lone, i)
     }
@@ -285,7 +285,7 @@ pub fn Pairs.within(points: [Point]) -> Pairs {
 
   for i, a in shared {
     invariant every at: Separation {
-      at.is_none() or pairs.weight_at(at) == at.of_shared(lone, shared[..i])
+      at.is_own() or pairs.weight_at(at) == at.of_shared(lone, shared[..i])
     }
 
     // A layer's tally with itself has each pair twice already, and each loop's own at distance 0.
@@ -294,7 +294,7 @@ pub fn Pairs.within(points: [Point]) -> Pairs {
     pairs.push_layer_rows(edit tallies, a, 2, shared[..i])
     pairs.push_layer_rows(edit tallies, a, 2, lone)
     prove every at: Separation {
-      at.is_none() or pairs.weight_at(at) == at.of_shared(lone, shared[..i + 1])
+      at.is_own() or pairs.weight_at(at) == at.of_shared(lone, shared[..i + 1])
     } by {
       at.grows_by_layer(shared, i)
     }

@@ -239,8 +239,8 @@ fn settle<T: Owned + Equal + Copy, E>(
   }
 
   claim before bound_at(width, _) { width <= (width_limit else default_width_limit(precision)) }
-  claim if fails Unsettled { width: reached, .. } and width_limit is some(given) {
-    reached == given
+  claim if fails Unsettled { width: reached, .. } {
+    reached == (width_limit else default_width_limit(precision))
   }
 
   limit = width_limit else default_width_limit(precision)

@@ -143,7 +143,7 @@ proof fn Separation.grows_by_layer(self, layers: [Layer], i: Int) {
     == @of_layers(layers[..i], layers[..i])
       + 2 * @from_layer(layers[i], layers[..i])
       + @of_pair(layers[i], layers[i])
-  claim if layers[i].points.size == 1 and not @is_none() { @of_pair(layers[i], layers[i]) == 0 }
+  claim if layers[i].points.size == 1 and not @is_own() { @of_pair(layers[i], layers[i]) == 0 }
 
   @splits_second(layers[..i + 1], layers[..i], [layers[i]])
   @layers_are_symmetric(layers[..i], [layers[i]])
