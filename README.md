@@ -98,17 +98,34 @@ The arithmetic-geometric mean is run in the first of these ways that's accurate 
 Long integers are multiplied in vectors and then by Karatsuba's method, and division and roots are recursions on that.
 
 ## What's proved, and what's tested
-Proved, for every input:
-- Each rounding mode picks the neighbor that it should, given the sign and the bits that were cut off. Finding those bits is only tested.
-- The sum, product and square root of error radii are never rounded down. That they aren't much too large is only tested.
-- The loop that widens returns an answer only if both ends of a bound rounded to it. If it gives up, it has reached the limit that you gave, and it never asks for a width beyond that. Finding the ends, scaling them by a power of ten and rounding them are only tested.
+The proofs cover every call that returns or fails. They don't show that a call never panics.
 
-Only tested:
-- Long integers agree with Stet's `big`, which the package itself doesn't use.
-- Arithmetic, roots and decimal conversion agree with exact fractions rounded once, in all seven modes.
-- The true value lies within the bound. That's tried against exact fractions, power series and mpmath, at widths from 1 bit up, and where terms cancel. Each of the faster ways to run the mean is tried against a slower one, before its answer is rounded. The comments derive or cite each error formula, and the prover hasn't checked them.
+The prover can't follow exact sums of F64s, so **that a product in vectors is right is only tested.** Each statement with a † supposes it, by the name `vectors_are_exact`. src/products.tests tries it at every size, with the digits that strain it most.
+
+| | Proved | Where the proof stops |
+|-|-|-|
+| Long integers | Sums, differences, order, shifts and bits are exact. So are products, squares, quotients with their remainders, and square roots †. | `pow`, `gcd`, and reading and writing decimal text are only tested. |
+| Floats | `round`, `add` and `sub` give the exact answer rounded once, in every mode. So do `mul`, `div` and `sqrt` †. They fail only for a zero divisor, a negative square, or an answer at the ends of the exponent's range. | `from_f64` is only tested. |
+| Decimal conversion † | A decimal number becomes its exact value, rounded once. A Float becomes its exact value, rounded once at the last digit that's given. | That it has as many digits as you asked for is only tested, and so are parsing and printing. |
+| Balls | Whatever fractions the inputs hold, the ball from `add`, `sub`, `neg`, `shift` or `round` holds the exact answer. So does that from `mul`, `div` or `sqrt` †. A divisor that may be zero never gives a bounded ball. `ends` are outside the ball. | That a ball isn't needlessly wide, or unbounded, is only tested. So is `contains`. |
+| Widening | An answer is the rounding of every fraction in the bound that was last worked out, in bits or in digits †. `Unsettled` comes only at the limit, and holds that last bound. No width passes the limit. | That it settles when it can is only tested, as is that each public function passes on your mode and limit. |
+| Coils on a grid, which is up to 100 bits and fewer than 2^26 turns | Each loop's lengths are measured exactly †. Two coils are refused just when loops coincide, and one just when its wires overlap or are too thick †. Each pair of loops is counted once, with the product of its turns, or once each way within a coil. | Those weights are whole numbers. Putting them in F64s, and sharing them among cores, is only tested. So are the rings' own terms, that no loop is paired with itself, which loops a refusal names, and coils that don't fit a grid. |
+
+**That pi, a logarithm, an elliptic integral or an inductance lies within its bound is only tested.** The comments derive or cite the error formulas of the four ways to run the mean. On balls, each step's arithmetic is proved, but not what the steps converge to. In fixed point, only that sums lose nothing is proved. The tests are these.
+- Values are compared with power series and mpmath, at widths from 1 bit up, where terms cancel, and on each side of the greatest width that lanes and fixed point take.
+- Each operation on pairs of F64s, on lanes and in fixed point is within its stated error. That includes the roots and quotients that work modulo 2^64, at their greatest sizes and with the largest digits.
+- Real errors are usually far below their bounds, and so would hide a mistake in one. So src/derivation.tests takes the fixed-point steps with every rounding at its worst, and other tests give a formula the largest errors that it allows for.
 - All 300,000 digits of the demo's table agree with mpmath, which uses the textbook formulas. tests/reference/make.py writes those values.
-- Inductances, and the reasons for refusing a coil, agree with a plain sum over every pair of loops. The benchmark's digits are the same as before the package was tuned.
-- What has no finite answer is refused.
 
-Indexes and integer overflow that the compiler can't prove safe are checked at run time. So is the size of the digits that vectors multiply, which is what keeps their sums exact. The inner loops of those products, roots and quotients work modulo 2^64, and their comments say why nothing is lost.
+Also only tested:
+- A `Fraction` is read exactly, and its arithmetic and a `Winding`'s loops are exact.
+- Inductances, and the reasons for refusing a coil, agree with a plain sum over every pair of loops. The terms on a grid agree with a plain count, up to its limits.
+- A logarithm or an elliptic integral with no finite value is refused.
+- Each part of the benchmark has the digits that it had before the package was tuned, and takes less than ten seconds.
+
+Checked at run time:
+- Indexes and integer overflow that the compiler can't prove safe.
+- The size of the digits that vectors multiply, which is what keeps their sums exact.
+- That a coil's common denominator is a multiple of each length's.
+
+The claims count in the terms of src/places.stet and src/units.stet, and src/rounding.stet defines "rounded once". Most lemmas are in src/proofs/.
