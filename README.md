@@ -107,9 +107,9 @@ The prover can't follow exact sums of F64s, so **that a product in vectors is ri
 | Long integers | Sums, differences, order, shifts and bits are exact. So are products, squares, quotients with their remainders, and square roots †. | `pow`, `gcd`, and reading and writing decimal text are only tested. |
 | Floats | `round`, `add` and `sub` give the exact answer rounded once, in every mode. So do `mul`, `div` and `sqrt` †. They fail only for a zero divisor, a negative square, or an answer at the ends of the exponent's range. | `from_f64` is only tested. |
 | Decimal conversion † | A decimal number becomes its exact value, rounded once. A Float becomes its exact value, rounded once at the last digit that's given. | That it has as many digits as you asked for is only tested, and so are parsing and printing. |
-| Balls | Whatever fractions the inputs hold, the ball from `add`, `sub`, `neg`, `shift` or `round` holds the exact answer. So does that from `mul`, `div` or `sqrt` †. A divisor that may be zero never gives a bounded ball. `ends` are outside the ball. | That a ball isn't needlessly wide, or unbounded, is only tested. So is `contains`. |
-| Widening | An answer is the rounding of every fraction in the bound that was last worked out, in bits or in digits †. `Unsettled` comes only at the limit, and holds that last bound. No width passes the limit. | That it settles when it can is only tested, as is that each public function passes on your mode and limit. |
-| Coils on a grid, which is up to 100 bits and fewer than 2^26 turns | Each loop's lengths are measured exactly †. Two coils are refused just when loops coincide, and one just when its wires overlap or are too thick †. Each pair of loops is counted once, with the product of its turns, or once each way within a coil. | Those weights are whole numbers. Putting them in F64s, and sharing them among cores, is only tested. So are the rings' own terms, that no loop is paired with itself, which loops a refusal names, and coils that don't fit a grid. |
+| Balls | Whatever fractions the inputs hold, the ball from `add`, `sub`, `neg`, `shift` or `round` holds the exact answer. So does that from `mul`, `div` or `sqrt` †. A divisor that may be zero never gives a bounded ball. `ends` encloses the whole ball. | That a ball isn't needlessly wide, or unbounded, is only tested. So is `contains`. |
+| Widening | An answer in bits is the rounding of every fraction in the bound that was last worked out. So is one in digits †, at its last digit. `Unsettled` comes only at the limit, and holds that last bound. No width passes the limit. | That it settles when it can is only tested, as is that each public function passes on your mode and limit. |
+| Coils on a grid, which is up to 100 bits and fewer than 2^26 turns | Each loop's lengths are measured exactly †. If every radius is positive, two coils are refused just when loops coincide, and one coil just when its wires overlap or are too thick †. Each pair of loops is counted once, with the product of its turns, or once each way within a coil. | Those weights are whole numbers. Putting them in F64s, and sharing them among cores, is only tested. So are the rings' own terms, that no loop is paired with itself, which loops a refusal names, and coils that don't fit a grid. |
 
 **That pi, a logarithm, an elliptic integral or an inductance lies within its bound is only tested.** The comments derive or cite the error formulas of the four ways to run the mean. On balls, each step's arithmetic is proved, but not what the steps converge to. In fixed point, only that sums lose nothing is proved. The tests are these.
 - Values are compared with power series and mpmath, at widths from 1 bit up, where terms cancel, and on each side of the greatest width that lanes and fixed point take.

@@ -126,7 +126,7 @@ test "turns are counted exactly, on each side of the most that a grid has" {
 
 // The loops are 5 × step apart, by 3 steps across and 4 along.
 test "wires that overlap by one unit are found, up to the longest lengths and beyond" {
-  step = Fraction.parse("{(i128(1) << each(2, 57, 58, 59, 61, 95, 99)) + 2}")
+  step = Fraction.from_float(Float.from_i128((i128(1) << each(2, 57, 58, 59, 61, 95, 99)) + 2))
   (one, half) = (Fraction.from_int(1), Fraction.parse("0.5"))
   [four, five, seven] = [4, 5, 7].map(n => step.mul(Fraction.from_int(n))) else panic("three")
   wire = Wire { radius: five.mul(half) }
