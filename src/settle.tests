@@ -92,3 +92,13 @@ test "that holds for an end that's on a boundary, or next to a power of ten" {
     }
   }
 }
+
+test "an exact bound settles, though it's longer than the width limit" {
+  above_one = Ball.exact(Float.from_int(1).add(Float.from_int(1).shift(-20_000), 20_001))
+  expect to_bits(2, :ceiling, none, _ => above_one) == Float.from_int(3).shift(-1)
+}
+
+test "so does an exact power of ten, in digits" {
+  power_of_ten = Ball.exact(Float.parse("1e8000", 20_000))
+  expect "{to_digits(5, :floor, none, _ => power_of_ten)}" == "1.0000e8000"
+}
