@@ -80,6 +80,9 @@ pub proof fn bits_are_right(
 fn bits_of(bound: Ball, width: Precision, precision: Precision, rounding: Round) -> Float?
     fails MathError {
   claim if succeeds and result is some(answer) { has_bits(bound, precision, rounding, answer) }
+  claim if succeeds and result is none and bound.error() is not none {
+    every other: Float { not has_bits(bound, precision, rounding, other) }
+  }
 
   ends = try binary_ends(bound, width)
   answer = try agreed(ends, (end, _) => end.round(precision, rounding))

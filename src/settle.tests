@@ -1,4 +1,6 @@
-import ./exact { Sample, decimal_value, holds, power, value_of, whole }
+import random
+import ./exact { Exact, Sample, decimal_value, holds, power, value_of, whole }
+import ./natural { Natural }
 
 // Works out (1 + tiny / 3) - 1 for tiny = 2^-depth, so that `depth` bits cancel.
 fn buried_third(depth: Int, width: Precision) -> Ball {
@@ -101,4 +103,59 @@ test "an exact bound settles, though it's longer than the width limit" {
 test "so does an exact power of ten, in digits" {
   power_of_ten = Ball.exact(Float.parse("1e8000", 20_000))
   expect "{to_digits(5, :floor, none, _ => power_of_ten)}" == "1.0000e8000"
+}
+
+// The center is a rounding boundary, or as near to one as its length allows. The error is zero, or
+// anywhere from well above the center's last bit to far below it.
+fn near_boundary(edit rng: random.Rng, base: Int, precision: Precision) -> Ball {
+  halves = whole([-2, 2, 1 + rng.below(2 * base.pow(precision))][rng.below(3)])
+  boundary = halves.div(whole(2)).mul(power(base, rng.below(401) - 200))
+  length = 1 + rng.below(600)
+  over =
+    Float.from_parts(boundary.over.sign() < 0, Natural.from_limbs(boundary.over.magnitude.limbs), 0)
+  under = Float.from_natural(Natural.from_limbs(boundary.under.magnitude.limbs))
+  last_bit = Float.from_int(1).shift(over.scale() - under.scale() - length)
+  center =
+    over.div(under, length).add(last_bit.mul(Float.from_int(rng.below(3) - 1), 1), length + 2)
+  error = if rng.below(4) == 0 {
+    Float.zero()
+  } else {
+    last_bit.shift([9, 1, 0, -1, -90, -900][rng.below(6)])
+  }
+
+  Ball.around(center, error)
+}
+
+fn settled(
+  bound: Ball,
+  base: Int,
+  precision: Precision,
+  rounding: Round,
+  limit: Precision,
+) -> Exact? {
+  if base == 2 {
+    value_of(to_bits(precision, rounding, limit, _ => bound) catch Unsettled(_) { return none })
+  } else {
+    decimal_value(to_digits(precision, rounding, limit, _ => bound) catch Unsettled(_) {
+      return none
+    })
+  }
+}
+
+test "whatever the limit, an answer is given just when the exact ends round alike" (seed: u32) {
+  var rng = random.new(seed)
+  (precision, limit) = (1 + rng.below(15), 1 + rng.below(200))
+  for base in [2, 10] {
+    bound = near_boundary(edit rng, base, precision)
+    (center, error) = (value_of(bound.center), value_of(bound.error() else panic("it's bounded")))
+    for rounding in Round.all {
+      low = center.sub(error).round(base, precision, rounding)
+      high = center.add(error).round(base, precision, rounding)
+      if settled(bound, base, precision, rounding, limit) is some(answer) {
+        expect answer.equals(low) and answer.equals(high)
+      } else {
+        expect not low.equals(high)
+      }
+    }
+  }
 }
