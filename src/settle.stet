@@ -8,7 +8,7 @@ import ./monotonic { Ratio, as_ratio, bits_between }
 import ./numerals
 import ./products { vectors_are_exact }
 import ./radius { size_of }
-import ./rounding { rounds_to, stays_close }
+import ./rounding { rounds_one_way, rounds_to, stays_close }
 import ./scientific { Scientific }
 import ./units { rescale, unity }
 
@@ -38,9 +38,7 @@ pub fn to_bits<E>(
     last bound_at returned bound and has_bits(bound, precision, rounding, result)
   }
 
-  settle(precision, width_limit, spare_bits, enclose, (bound, width) => {
-    bits_of(bound, width, precision, rounding)
-  })
+  settle(precision, width_limit, spare_bits, enclose, bound => bits_of(bound, precision, rounding))
 }
 
 // Whether both of the bound's own ends round to this answer.
@@ -77,23 +75,24 @@ pub proof fn bits_are_right(
   )
 }
 
-fn bits_of(bound: Ball, width: Precision, precision: Precision, rounding: Round) -> Float?
-    fails MathError {
+fn bits_of(bound: Ball, precision: Precision, rounding: Round) -> Float? fails MathError {
   claim if succeeds and result is some(answer) { has_bits(bound, precision, rounding, answer) }
   claim if succeeds and result is none and bound.error() is not none {
     every other: Float { not has_bits(bound, precision, rounding, other) }
   }
 
-  ends = try binary_ends(bound, width)
-  answer = try agreed(ends, (end, _) => end.round(precision, rounding))
-  proof {
-    spec (center, error) = (bound.center.value(), size_of(bound.radius))
-    spec (low, high) = (as_ratio(ends.low.value()), as_ratio(ends.high.value()))
-    bits_between(low, as_ratio(center - error), high, precision, rounding, answer.value())
-    bits_between(low, as_ratio(center + error), high, precision, rounding, answer.value())
+  error = try bound.error()
+  low = bound.center.sub(error, precision, rounding)
+  high = bound.center.add(error, precision, rounding)
+  prove every other: Float {
+    if has_bits(bound, precision, rounding, other) { low.value() == high.value() }
+  } by {
+    spec center = bound.center.value()
+    rounds_one_way(center - error.value(), precision, rounding, low.value(), other.value())
+    rounds_one_way(center + error.value(), precision, rounding, high.value(), other.value())
   }
 
-  answer
+  if low.compare(high) == 0 { low } else { none }
 }
 
 // The same, for a number of significant decimal digits.
@@ -108,8 +107,8 @@ pub fn to_digits<E>(
     last bound_at returned bound and has_digits(bound, rounding, result)
   }
 
-  settle(scientific.bits_for(digits), width_limit, spare_bits, enclose, (bound, width) => {
-    digits_of(bound, width, digits, rounding)
+  settle(scientific.bits_for(digits), width_limit, spare_bits, enclose, bound => {
+    digits_of(bound, digits, rounding)
   })
 }
 
@@ -139,14 +138,14 @@ pub proof fn digits_are_right(
   )
 }
 
-fn digits_of(bound: Ball, width: Precision, digits: Precision, rounding: Round) -> Scientific?
-    fails MathError {
+fn digits_of(bound: Ball, digits: Precision, rounding: Round) -> Scientific? fails MathError {
   claim if succeeds and vectors_are_exact() and result is some(answer) {
     has_digits(bound, rounding, answer)
   }
 
-  ends = try decimal_ends(bound, width, digits)
-  answer = try agreed(ends, (end, tens) => unscaled_digits(end, tens, digits, rounding))
+  ends = try decimal_ends(bound, digits)
+  answer = unscaled_digits(ends.low, ends.tens, digits, rounding)
+  if answer != unscaled_digits(ends.high, ends.tens, digits, rounding) { return none }
   proof if vectors_are_exact() {
     spec (center, error) = (bound.center.value(), size_of(bound.radius))
     spec low = Ratio { over: ends.low.value(), under: 10.power(ends.tens) }
@@ -178,27 +177,33 @@ fn unscaled_digits(end: Float, tens: Int, digits: Precision, rounding: Round) ->
 // A bound's ends, multiplied by 10^tens and then rounded outward.
 data Ends { low: Float, high: Float, tens: Int }
 
-fn binary_ends(bound: Ball, width: Precision) -> Ends? fails MathError {
+// Rounding an end outward could move it onto a boundary, and so hide that the bound has settled.
+// With this many bits, it's exact unless the error is too far below the center to write out.
+fn end_precision(center: Float, digits: Precision) -> Precision {
+  center.mantissa.bit_length() + default_width_limit(scientific.bits_for(digits))
+}
+
+fn unscaled_ends(bound: Ball, digits: Precision) -> Ends? fails MathError {
   claim if succeeds and result is some(ends) {
     ends.tens == 0 and bound.is_between(ends.low.value(), ends.high.value(), 1)
   }
 
-  Interval { low, high } = try bound.ends(width + guard_bits)
+  Interval { low, high } = try bound.ends(end_precision(bound.center, digits))
   Ends { low, high, tens: 0 }
 }
 
 // Moves the digits that are wanted to before the point, so that the two ends share one long
 // product. Where that wouldn't be exact, or would be far longer than the digits, each end is left
 // to itself.
-fn decimal_ends(bound: Ball, width: Precision, digits: Precision) -> Ends? fails MathError {
+fn decimal_ends(bound: Ball, digits: Precision) -> Ends? fails MathError {
   claim if succeeds and result is some(ends) and vectors_are_exact() {
     ends.tens >= 0 and bound.is_between(ends.low.value(), ends.high.value(), 10.power(ends.tens))
   }
 
   error = try bound.error()
-  if bound.center.is_zero() or error.scale() > 64 { return binary_ends(bound, width) }
+  if bound.center.is_zero() or error.scale() > 64 { return unscaled_ends(bound, digits) }
   tens = digits - scientific.decimal_scale_at_most(bound.center)
-  if tens <= 0 or tens > 2 * digits + 64 { return binary_ends(bound, width) }
+  if tens <= 0 or tens > 2 * digits + 64 { return unscaled_ends(bound, digits) }
 
   factor = Float.from_parts(false, numerals.power_of_five(tens), tens)
   (center, spread) = (bound.center.exact_mul(factor), error.exact_mul(factor))
@@ -210,7 +215,7 @@ fn decimal_ends(bound: Ball, width: Precision, digits: Precision) -> Ends? fails
     scaling_keeps_order(spread.value(), error.value() * 10.power(tens), unity())
   }
 
-  precision = max(width, scientific.bits_for(digits)) + guard_bits
+  precision = end_precision(center, digits)
   (low, high) = (center.sub(spread, precision, :floor), center.add(spread, precision, :ceiling))
   proof {
     stays_close(center.value() - spread.value(), 1, precision, :floor, low.value())
@@ -225,20 +230,18 @@ fn settle<T: Owned + Equal + Copy, E>(
   width_limit: Precision?,
   spare_bits: Size,
   enclose: fn(Precision) -> Ball fails E | MathError,
-  answer_of: fn(Ball, Precision) -> T? fails MathError,
+  answer_of: fn(Ball) -> T? fails MathError,
 ) -> T {
   // The answer, or the bound in a failure, is from the last try and no other.
   claim if succeeds {
-    last bound_at(width, _) returned bound
-      and answer_of(bound, width) returns some(answer)
-      and answer == result
+    last bound_at returned bound and answer_of(bound) returns some(answer) and answer == result
   }
 
   claim if fails Unsettled { bound: given, width: reached } {
     last bound_at(width, _) returned bound
       and bound == given
       and width == reached
-      and answer_of(bound, width) returns none
+      and answer_of(bound) returns none
   }
 
   claim before bound_at(width, _) { width <= (width_limit else default_width_limit(precision)) }
@@ -252,7 +255,7 @@ fn settle<T: Owned + Equal + Copy, E>(
     decreases limit - width
 
     bound = bound_at(width, enclose)
-    if answer_of(bound, width) is some(answer) { return answer }
+    if answer_of(bound) is some(answer) { return answer }
     if width == limit { fail Unsettled { bound, width } }
 
     // Doubling keeps the work of all the earlier tries below that of the last.
@@ -267,14 +270,3 @@ fn bound_at<E>(width: Precision, enclose: fn(Precision) -> Ball fails E | MathEr
 
 // Only a value that's exactly on a rounding boundary, or a vast cancellation, gets this far.
 fn default_width_limit(precision: Precision) -> Precision { 4 * precision + 16_384 }
-
-fn agreed<T: Owned + Equal + Copy>(ends: Ends, round: fn(Float, Int) -> T fails MathError) -> T? {
-  claim if succeeds {
-    (result is not none) == (round(ends.low, ends.tens) == round(ends.high, ends.tens))
-  }
-
-  claim if succeeds and result is some(answer) { answer == round(ends.low, ends.tens) }
-
-  answer = round(ends.low, ends.tens)
-  if answer == round(ends.high, ends.tens) { answer } else { none }
-}

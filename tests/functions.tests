@@ -54,6 +54,7 @@ test "directed rounding lands on the right side" {
   expect coilfloat.ln(x, 4, :floor) == Float.from_int(15).shift(-2004)
   expect coilfloat.ln(x, 4, :ceiling) == d
   expect coilfloat.ln(x, 4, :floor, width_limit: 1000) fails Unsettled { width: 1000, .. }
+  expect coilfloat.ln(x, 900, :half_even, width_limit: 7) == d
 }
 
 test "a value that's nearer to a tie than a thousand digits can show still rounds correctly" {
@@ -82,13 +83,14 @@ test "each function uses the rounding mode and the width limit that it's given" 
       == truth.to_decimal(9, rounding)
   }
 
-  expect case.rounded(900, rounding, 7) fails Unsettled { width: 7, .. }
-  expect coilfloat.to_bits(900, rounding, 7, width => case.bound(width)) fails Unsettled {
+  // Even at this width, the logarithm that's nearest to 0 has a bound that's good to 4000 bits.
+  expect case.rounded(5000, rounding, 7) fails Unsettled { width: 7, .. }
+  expect coilfloat.to_bits(5000, rounding, 7, width => case.bound(width)) fails Unsettled {
     width: 7,
     ..,
   }
 
-  expect coilfloat.to_digits(900, rounding, 7, width => case.bound(width)) fails Unsettled {
+  expect coilfloat.to_digits(1500, rounding, 7, width => case.bound(width)) fails Unsettled {
     width: 7,
     ..,
   }
