@@ -1,19 +1,60 @@
-// Refusing a large coil has to be quick, as working out its inductance is.
+// Spoils a large winding in each way that gets it refused, near its start, middle and end, with its
+// loops in order and shuffled. Each refusal has to name the right loops, and to come within
+// seconds.
 
-import coilfloat { CoilError, Fraction, Winding, Wire, self_inductance }
+import coilfloat {
+  CoilError, Fraction, Inductance, Loop, MathError, Winding, Wire, mutual_inductance,
+  self_inductance,
+}
+import random
 
-const time_limit = 5s
+// The slowest refusal takes under a second, and trying every pair of loops would take a minute.
+const time_limit = 10s
 
-fn main() -> u8 {
-  (radius, pitch) = (Fraction.parse("0.05"), Fraction.parse("0.001"))
-  loops = Winding { radius, pitch, turns_per_layer: 1000, layers: 100 }.loops()
+type Fault = accepted(CoilError) | misnamed(CoilError) | slow(CoilError)
+
+fn check(expected: CoilError, build: fn() -> Inductance fails CoilError | MathError) {
   start = Clock.monotonic()
-  _ = self_inductance(loops + [loops[99_999]], Wire {
-    radius: Fraction.parse("0.0004"),
-  }) catch CoilError(given) {
-    Console.print("{given}, after {Clock.monotonic() - start}")
-    return u8(given != :wires_overlap(99_999, 100_000) or Clock.monotonic() - start > time_limit)
+  _ = build() catch CoilError(given) {
+    if given != expected { fail Fault.misnamed(given) }
+    if Clock.monotonic() - start > time_limit { fail Fault.slow(given) }
+    return
   }
 
-  1
+  fail Fault.accepted(expected)
+}
+
+fn replaced(take loops: List<Loop>, at: Size, take other: Loop) -> List<Loop> {
+  loops[at] = other
+  loops
+}
+
+fn check_refusals(loops: List<Loop>) {
+  wire = Wire { radius: Fraction.parse("0.0004") }
+  beside = loops.map(each => Loop { ..each, position: each.position.add(wire.radius) })
+  for at in [1, loops.size / 2, loops.size - 1] {
+    (flat, thin) = (
+      Loop { ..loops[at], radius: Fraction.from_int(0) },
+      Loop { ..loops[at], radius: copy wire.radius },
+    )
+    check(:radius_not_positive, () => self_inductance(replaced(loops, at, flat), wire))
+    check(:wire_too_thick(at), () => self_inductance(replaced(loops, at, thin), wire))
+    check(
+      :loops_coincide(at, at - 1),
+      () => mutual_inductance(replaced(loops, at, beside[at - 1]), beside),
+    )
+    check(
+      :wires_overlap(at - 1, at),
+      () => self_inductance(replaced(loops, at, loops[at - 1]), wire),
+    )
+  }
+}
+
+fn main() {
+  (radius, pitch) = (Fraction.parse("0.05"), Fraction.parse("0.001"))
+  var loops = Winding { radius, pitch, turns_per_layer: 1000, layers: 200 }.loops()
+  check_refusals(loops)
+  var rng = random.new(1)
+  rng.shuffle(edit loops)
+  check_refusals(loops)
 }
