@@ -169,7 +169,7 @@ pub fn any_coincide(first: [Point], second: [Point]) -> Bool {
   false
 }
 
-pub fn coincide(a: Point, b: Point) -> Bool { a.radius == b.radius and a.position == b.position }
+fn coincide(a: Point, b: Point) -> Bool { a.radius == b.radius and a.position == b.position }
 
 pub spec fn are_near(a: Point, b: Point, distance: Int) -> Bool {
   (across, along) = (a.radius - b.radius, a.position - b.position)

@@ -120,23 +120,23 @@ fn points_again(unit: Grid, loops: [Loop]) -> List<Point> {
 }
 
 fn fail_at_first_coincidence(first: [Point], second: [Point]) {
+  var places = Map<(i128, i128), Int>()
+  for j, b in reverse second { places[(b.radius, b.position)] = j }
   for i, a in first {
-    if second.find_where(b => grid.coincide(a, b)) is some(j) {
-      fail CoilError.loops_coincide(i, j)
-    }
+    if places.get((a.radius, a.position)) is some(j) { fail CoilError.loops_coincide(i, j) }
   }
 
   panic("two loops coincide")
 }
 
+// Finds the first loop that overlaps an earlier one, by halving.
 fn fail_at_first_overlap(points: [Point], distance: i128) {
-  for j, b in points {
-    if points[..j].find_where(a => grid.are_within(a, b, distance)) is some(i) {
-      fail CoilError.wires_overlap(i, j)
-    }
-  }
+  j = points.size.partition_point(last => {
+    not grid.any_within(grid.sorted(copy points[..=last]), distance)
+  })
 
-  panic("two wires overlap")
+  earlier = points[..j].find_where(a => grid.are_within(a, points[j], distance))
+  fail CoilError.wires_overlap(earlier else panic("two wires overlap"), j)
 }
 
 // Leaves out the loops that have no turns.
