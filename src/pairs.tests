@@ -129,3 +129,19 @@ fn whole_of(x: F64) -> i128 {
   high = (x / F64(1 << low_bits)).floor()
   Length { high: high * F64(1 << low_bits), low: x - high * F64(1 << low_bits) }.whole()
 }
+
+// A solenoid as it was measured: its turns are about evenly spaced, and its radii often repeat.
+fn measured(edit rng: random.Rng, size: Size, radii: Size) -> List<Point> {
+  grid.sorted(List.filled_by(size, i => Point {
+    radius: 1_000_000 + rng.below(radii),
+    position: 12_000 * i + rng.below(2000),
+    turns: 1,
+  }))
+}
+
+fn Pairs.stored(self) -> Int { @spots.weights.size + @rows.size }
+
+test "a measured coil's memory grows with its loops, though its radii repeat" {
+  var rng = random.new(1)
+  expect Pairs.within(measured(edit rng, 600, 300)).stored() <= 2 * 600
+}
