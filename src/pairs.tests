@@ -145,3 +145,16 @@ test "a measured coil's memory grows with its loops, though its radii repeat" {
   var rng = random.new(1)
   expect Pairs.within(measured(edit rng, 600, 300)).stored() <= 2 * 600
 }
+
+test "that holds however many radii there are, for two coils, and with opposed turns" {
+  (radii, is_opposed) = (each(1, 2, 30, 300, 5000), each(false, true))
+  var rng = random.new(radii)
+  (first, second) = (measured(edit rng, 600, radii), measured(edit rng, 500, radii))
+  coil = first.map(point => Point {
+    ..point,
+    turns: if is_opposed and point.position < 300 * 12_000 { -1 } else { 1 },
+  })
+
+  expect Pairs.between(coil, second).stored() <= 600 + 500
+  expect Pairs.within(coil).stored() <= 2 * 600
+}
