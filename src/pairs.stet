@@ -2,10 +2,12 @@
 //
 // Pairs with the same radii and distance are one term, whose weight is the sum of their products of
 // turns. Layers of a winding have the same positions, so their distances are counted only once.
+// Large, irregular coils have a term for each pair instead, which needs no memory of its own.
 
 part proofs/coils, proofs/distances, proofs/layers, proofs/terms
 
 import ./grid { Point, is_in_order, length_bits }
+import ./regularity
 import ./twofold { Twofold }
 
 // A whole number, as the exact sum of two F64s. The high one is a multiple of 2^50.
@@ -75,7 +77,8 @@ pub data Row {
   terms_before: Size,
 }
 
-// No term has a weight of zero, and no two have the same radii and distance.
+// No term has a weight of zero, and where pairs are merged, no two have the same radii and
+// distance.
 pub type Pairs {
   pub readonly spots: Spots = Spots {},
   rows: List<Row> = [],
@@ -179,7 +182,7 @@ data Layer { radius: i128, points: [Point], profile: Profile }
 type Profile = one(i128, Int) | several(Int)
 
 // A loop is lone if no other, in either coil, has its radius. A pair of lone loops can't share its
-// term, so they need no tally.
+// term, so they need no tally. Where merging isn't worthwhile, every loop counts as lone.
 data Layers { lone: List<Layer>, shared: List<Layer>, samples: ProofOnly<List<List<Point>>> }
 
 fn Layers.of(points: [Point], other: [Point]) -> Layers {
@@ -236,6 +239,29 @@ fn Layers.of(points: [Point], other: [Point]) -> Layers {
   Layers { lone, shared, samples: proof_only(samples) }
 }
 
+// Makes each loop a lone layer.
+fn Layers.of_each(points: [Point]) -> Layers {
+  claim result.are_sound(), is_permutation(points_in(result.lone + result.shared), points)
+
+  var lone = List<Layer>()
+  for i, only in points {
+    invariant every layer in lone { layer.fits([]) and layer.points.size == 1 }
+    invariant every point: Point { times_in(lone, point) == points[..i].count_of(point) }
+
+    profile: Profile = :one(only.position, only.turns)
+    lone.push(Layer { radius: only.radius, points: points[i..=i], profile })
+  }
+
+  spec unsorted = lone
+  lone.sort_with((a, b) => a.points[0].position < b.points[0].position)
+  prove every point: Point { points_in(lone).count_of(point) == points.count_of(point) } by {
+    permutation_sum(lone, unsorted, layer => layer.points.count_of(point))
+    times_in_points(lone, point)
+  }
+
+  Layers { lone, shared: [], samples: proof_only([]) }
+}
+
 fn Layers.shared_at(self, radius: i128) -> read Layer? {
   proved require is_rising(@shared)
   claim result == layer_at(@shared, radius),
@@ -266,7 +292,8 @@ pub fn Pairs.within(points: [Point]) -> Pairs {
     at.is_own() or result.weight_at(at) == at.weight_between(points, points)
   }
 
-  layers = Layers.of(points, [])
+  merges = regularity.is_worth_merging_within(points)
+  layers = if merges { Layers.of(points, []) } else { Layers.of_each(points) }
   (lone, shared) = (layers.lone[..], layers.shared[..])
   var pairs = Pairs.of_lone(lone)
   var tallies = Tallies { first: layers.samples, second: layers.samples }
@@ -316,7 +343,12 @@ pub fn Pairs.between(first: [Point], second: [Point]) -> Pairs {
   proved require is_in_order(first), is_in_order(second)
   claim every at: Separation { result.weight_at(at) == at.weight_between(first, second) }
 
-  (these, those) = (Layers.of(first, second), Layers.of(second, first))
+  (these, those) = if regularity.is_worth_merging_between(first, second) {
+    (Layers.of(first, second), Layers.of(second, first))
+  } else {
+    (Layers.of_each(first), Layers.of_each(second))
+  }
+
   var pairs = Pairs.of_lone(those.lone)
   var tallies = Tallies { first: these.samples, second: those.samples }
   for i, a in these.lone {

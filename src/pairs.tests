@@ -25,7 +25,7 @@ fn plain_counts(first: [Point], second: [Point], is_one_coil: Bool) -> Counts {
 }
 
 // Reads the terms in parts of this size, as threads do.
-fn check(pairs: Pairs, expected: Counts, part: Size) {
+fn counts_of(pairs: Pairs, part: Size) -> Counts {
   var counts = Counts()
   for start in 0..pairs.size.ceil_div(part) {
     for term in pairs.terms(start * part, min((start + 1) * part, pairs.size)) {
@@ -34,8 +34,12 @@ fn check(pairs: Pairs, expected: Counts, part: Size) {
     }
   }
 
+  counts
+}
+
+fn check(pairs: Pairs, expected: Counts, part: Size) {
   // So no two terms have the same spacing, and none has a weight of zero.
-  expect counts == expected and pairs.size == expected.size
+  expect counts_of(pairs, part) == expected and pairs.size == expected.size
 }
 
 fn check_coils(first: [Point], second: [Point], part: Size) {
@@ -157,4 +161,44 @@ test "that holds however many radii there are, for two coils, and with opposed t
 
   expect Pairs.between(coil, second).stored() <= 600 + 500
   expect Pairs.within(coil).stored() <= 2 * 600
+}
+
+test "coils whose pairs aren't merged have each counted once" {
+  set_time_limit(120s)
+  var rng = random.new(2)
+  (first, second) = (measured(edit rng, 520, 30), measured(edit rng, 510, 30))
+  is_one_coil = each(false, true)
+  pairs = if is_one_coil { Pairs.within(first) } else { Pairs.between(first, second) }
+  expect pairs.size == if is_one_coil { 520 * 519 / 2 } else { 520 * 510 }
+  expect counts_of(pairs, 4096)
+    == plain_counts(first, if is_one_coil { first } else { second }, is_one_coil)
+}
+
+fn with_mirror_image(points: [Point], turns: Int) -> List<Point> {
+  grid.sorted(points + points.map(point => Point { ..point, position: -1 - point.position, turns }))
+}
+
+fn scaled(points: [Point], unit: i128) -> List<Point> {
+  points.map(point => Point {
+    ..point,
+    radius: unit * point.radius,
+    position: unit * point.position,
+  })
+}
+
+test "large measured coils that cancel by symmetry have no terms" {
+  var rng = random.new(3)
+  unit: i128 = each(1, (1 << 77) + 12_345)
+  opposed = scaled(with_mirror_image(measured(edit rng, 260, 5), -1), unit)
+  symmetric = scaled(with_mirror_image(measured(edit rng, 260, 5), 1), unit)
+  expect Pairs.between(opposed, symmetric).size == 0
+  expect Pairs.between(symmetric, opposed).size == 0
+}
+
+test "a large winding's pairs are merged, whether its layers are long or many" {
+  (layers, turns) = each((1, 600), (20, 30), (300, 2))
+  coil = List.filled_by(600, i => Point { radius: 9 + i / turns, position: i % turns, turns: 1 })
+  moved = coil.map(point => Point { ..point, radius: point.radius + 1000 })
+  expect Pairs.within(coil).size == layers * (layers + 1) / 2 * turns - layers
+  expect Pairs.between(coil, moved).size == layers * layers * turns
 }
