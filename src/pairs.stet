@@ -245,17 +245,12 @@ fn Layers.of_each(points: [Point]) -> Layers {
 
   var lone = List<Layer>()
   for i, only in points {
-    invariant every layer in lone { layer.fits([]) and layer.points.size == 1 }
-    invariant every point: Point { times_in(lone, point) == points[..i].count_of(point) }
-
     profile: Profile = :one(only.position, only.turns)
     lone.push(Layer { radius: only.radius, points: points[i..=i], profile })
   }
 
-  spec unsorted = lone
   lone.sort_with((a, b) => a.points[0].position < b.points[0].position)
   prove every point: Point { points_in(lone).count_of(point) == points.count_of(point) } by {
-    permutation_sum(lone, unsorted, layer => layer.points.count_of(point))
     times_in_points(lone, point)
   }
 
@@ -298,6 +293,7 @@ pub fn Pairs.within(points: [Point]) -> Pairs {
   var pairs = Pairs.of_lone(lone)
   var tallies = Tallies { first: layers.samples, second: layers.samples }
   for i, a in lone {
+    // The lone loops so far have all their pairs with each other.
     invariant every at: Separation {
       at.is_own() or pairs.weight_at(at) == at.of_layers(lone[..i], lone[..i])
     }

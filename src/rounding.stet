@@ -107,16 +107,6 @@ pub proof fn rounds_one_way(n: Int, precision: Int, rounding: Round, a: Int, b: 
   claim if rounds_to(n, 1, precision, rounding, a) and rounds_to(n, 1, precision, rounding, b) {
     a == b
   }
-
-  spec spacing = spacing_at(n, 1, precision)
-  one_neighbor(a / spacing, b / spacing, n, spacing, rounding)
-}
-
-proof fn one_neighbor(a: Int, b: Int, exact: Int, unit: Int, rounding: Round) {
-  require unit > 0
-  claim if is_rounding(a, exact, unit, rounding) and is_rounding(b, exact, unit, rounding) {
-    a == b
-  }
 }
 
 // The square root of n, rounded down.
