@@ -3,6 +3,13 @@
 ## Open questions
 - **Which magnetic constant?** Since 2019 the SI's μ0 is measured, and known to about ten digits. A thousand digits need an exact one, so inductances use the classical μ0 = 4π × 10⁻⁷ H/m. The two differ by less than one part in 10⁹.
 - **What is a loop's own inductance?** A filament's is infinite, so the spec's model needs a wire. Each loop counts as a thin ring of round wire, μ0 a (ln(8a/r) − 7/4), and acts on the others as a filament. The digits are those of that model. A real ring differs from it by terms of order (r/a)².
+- **Should very thick wire be refused?** Any wire that's thinner than its loop gets the model's digits. With surface current and r/a above about 0.8, those can be negative, which no real coil is: opposed loops of radius 1 m, 1.98 m apart, in wire of radius 0.99 m, give −6.5e-8 H. The alternative is a limit on r/a, which the spec doesn't give.
+- **Which way do layers go if the pitch is negative?** They go inward, since the pitch separates the layers too unless `layer_pitch` is given. So negating the pitch gives a smaller coil, and not a mirror image. The alternative is to use the pitch's size.
+- **How large a coil has to be quick and small?** The spec gives no size, and these get their right digits at a high cost. Each would need another way of counting pairs.
+  - One tiny length takes a coil off the grid. With a start of 6.123233995736766e-18 m in place of 0, 40 layers of 500 turns take 70 s and not 5 ms.
+  - One layer of 100,000 turns takes 20 s.
+  - 5,000 layers of two turns take 1 GB. So can one long, uneven layer: 10,000 measured positions at one radius take 13 s and 1.8 GB.
+- **Should a number that can't fit in memory be refused?** Nothing limits an exact number's size. `Fraction.parse("1e999999999999")` runs until it's stopped, and a precision near its greatest, 2^56, can panic. That matters if the text comes from strangers. The alternative is a limit that the caller can set.
 
 ## Rules that must always hold
 1. The true value always lies within the bound, even when nearly equal terms cancel.

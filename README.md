@@ -84,7 +84,9 @@ These times are for a Xeon at 1.9 GHz, with AVX-512. Each includes building the 
 
 With only AVX2, long sums take twice as long. The arithmetic relies on fused multiply-adds, so it's far slower in JavaScript and Wasm, which emulate them. A coil's terms are shared among the cores, and its bound doesn't depend on how many there are.
 
-Pairs of loops with the same spacing share one elliptic integral, and layers with the same positions share one count of their distances. That needs lengths of up to 100 bits over their common denominator, which a solver's F64s usually are, and fewer than 2^26 turns. Otherwise every pair is visited, which is much slower for a large winding.
+Pairs of loops with the same spacing share one elliptic integral, and layers with the same positions share one count of their distances. That needs lengths of up to 100 bits over their common denominator, which a solver's F64s usually are, and fewer than 2^26 turns. Otherwise every pair is visited, which is much slower for a large winding: 40 layers of 500 turns take over a minute.
+
+Large irregular coils, such as measured ones, have few pairs alike. So each pair gets its own integral, and memory grows only with the loops. In other coils, memory grows with the pairs of layers and with the different distances, which can come to a gigabyte or two at 10,000 loops.
 
 The arithmetic-geometric mean is run in the first of these ways that's accurate enough.
 
@@ -98,7 +100,7 @@ The arithmetic-geometric mean is run in the first of these ways that's accurate 
 Long integers are multiplied in vectors and then by Karatsuba's method, and division and roots are recursions on that.
 
 ## What's proved, and what's tested
-The proofs cover every call that returns or fails. They don't show that a call never panics.
+The proofs cover every call that returns or fails. They don't show that a call never panics. And unless a row says when a call fails, it's only tested that the call gives an answer.
 
 The prover can't follow exact sums of F64s, so **that a product in vectors is right is only tested.** Each statement with a † supposes it, by the name `vectors_are_exact`. src/products.tests tries it at every size, with the digits that strain it most.
 
@@ -107,9 +109,9 @@ The prover can't follow exact sums of F64s, so **that a product in vectors is ri
 | Long integers | Sums, differences, order, shifts and bits are exact. So are products, squares, quotients with their remainders, and square roots †. | `pow`, `gcd`, and reading and writing decimal text are only tested. |
 | Floats | `round`, `add` and `sub` give the exact answer rounded once, in every mode. So do `mul`, `div` and `sqrt` †. They fail only for a zero divisor, a negative square, or an answer at the ends of the exponent's range. | `from_f64` is only tested. |
 | Decimal conversion † | A decimal number becomes its exact value, rounded once. A Float becomes its exact value, rounded once at the last digit that's given. | That it has as many digits as you asked for is only tested, and so are parsing and printing. |
-| Balls | Whatever fractions the inputs hold, the ball from `add`, `sub`, `neg`, `shift` or `round` holds the exact answer. So does that from `mul`, `div` or `sqrt` †. A divisor that may be zero never gives a bounded ball. `ends` encloses the whole ball. | That a ball isn't needlessly wide, or unbounded, is only tested. So is `contains`. |
-| Widening | An answer in bits is the rounding of every fraction in the bound that was last worked out. So is one in digits †, at its last digit. `Unsettled` comes only at the limit, and holds that last bound. No width passes the limit. | That it settles when it can is only tested, as is that each public function passes on your mode and limit. |
-| Coils on a grid, which is up to 100 bits and fewer than 2^26 turns | Each loop's lengths are measured exactly †. If every radius is positive, two coils are refused just when loops coincide, and one coil just when its wires overlap or are too thick †. Each pair of loops is counted once, with the product of its turns, or once each way within a coil. | Those weights are whole numbers. Putting them in F64s, and sharing them among cores, is only tested. So are the rings' own terms, that no loop is paired with itself, which loops a refusal names, and coils that don't fit a grid. |
+| Balls | Whatever fractions the inputs hold, the ball from `add`, `sub`, `neg`, `shift` or `round` holds the exact answer. So does that from `mul`, `div` or `sqrt` †. A divisor that may be zero never gives a bounded ball. `ends` encloses the whole ball. | That a ball isn't needlessly wide, or unbounded, is only tested. So are `contains`, and that a center is cut to the width. |
+| Widening | An answer in bits is the rounding of every fraction in the bound that was last worked out. So is one in digits †, at its last digit. `Unsettled` comes only at the limit, and holds that last bound. In bits, it comes only if that bound is unbounded or its ends round differently. No width passes the limit. | That digits settle when they can is only tested, as is that each public function passes on your mode and limit. |
+| Coils on a grid, which is up to 100 bits and fewer than 2^26 turns | Each loop's lengths are measured exactly †. If every radius is positive, two coils are refused just when loops coincide, and one coil just when its wires overlap or are too thick †. Each pair of loops is counted once, with the product of its turns, or once each way within a coil. | Those weights are whole numbers. Putting them in F64s, and sharing them among cores, is only tested. So are the rings' own terms, that no loop is paired with itself, which loops a refusal names, that a coil within those limits gets a grid, and coils that don't fit a grid. |
 
 **That pi, a logarithm, an elliptic integral or an inductance lies within its bound is only tested.** The comments derive or cite the error formulas of the four ways to run the mean. On balls, each step's arithmetic is proved, but not what the steps converge to. In fixed point, only that sums lose nothing is proved. The tests are these.
 - Values are compared with power series and mpmath, at widths from 1 bit up, where terms cancel, and on each side of the greatest width that lanes and fixed point take.
@@ -118,10 +120,11 @@ The prover can't follow exact sums of F64s, so **that a product in vectors is ri
 - All 300,000 digits of the demo's table agree with mpmath, which uses the textbook formulas. tests/reference/make.py writes those values.
 
 Also only tested:
-- A `Fraction` is read exactly, and its arithmetic and a `Winding`'s loops are exact.
+- A `Fraction` is read exactly, and its arithmetic and a `Winding`'s loops are exact. Its `bound` holds it.
 - Inductances, and the reasons for refusing a coil, agree with a plain sum over every pair of loops. The terms on a grid agree with a plain count, up to its limits.
 - A logarithm or an elliptic integral with no finite value is refused.
-- Each part of the benchmark has the digits that it had before the package was tuned, and takes less than ten seconds.
+- Each part of the benchmark has the digits that it had before the package was tuned, and takes less than ten seconds. A coil of 200,000 turns is refused within that time too.
+- Inductances that cancel by symmetry are exactly zero.
 
 Checked at run time:
 - Indexes and integer overflow that the compiler can't prove safe.
