@@ -35,6 +35,18 @@ test "arithmetic holds the answer for every value of its inputs" (
   }
 }
 
+test "a center is the nearest number of its width" (x: Blurred, y: Blurred, bits: u8) {
+  (a, b, width) = (x.ball(), y.ball(), Int(bits) + 1)
+  expect a.round(width).center == a.center.round(width)
+  expect a.add(b, width).center == a.center.add(b.center, width)
+  expect a.sub(b, width).center == a.center.sub(b.center, width)
+  expect a.mul(b, width).center == a.center.mul(b.center, width)
+  if b.sign() == 1 {
+    expect a.div(b, width).center == a.center.div(b.center, width)
+    expect b.sqrt(width).center == b.center.sqrt(width)
+  }
+}
+
 test "a root holds the answer for every value of its input" (x: Blurred, bits: u8) {
   ball = if x.ball().center.is_negative { x.ball().neg() } else { x.ball() }
   root = ball.sqrt(Int(bits) + 1)
