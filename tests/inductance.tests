@@ -166,3 +166,15 @@ test "a large winding's loops are in the same order" {
   expect Winding { radius, pitch, turns_per_layer: each(0, 5), layers: 0 }.loops().is_empty()
   expect Winding { radius, pitch, turns_per_layer: 0 }.loops().is_empty()
 }
+
+fn opposed_pair(distance: Str, wire_radius: Str) -> Inductance {
+  loops = [loop_at("1", "0"), loop_at("1", distance, turns: -1)]
+  self_inductance(loops, Wire { ..wire_of(wire_radius), current: :surface })
+}
+
+test "a wire's radius may be half of a loop's, and no more" {
+  expect "{opposed_pair("1", "0.5").to_digits(20)}" == "9.5357031706820402169e-7"
+  expect opposed_pair("1.98", "0.99") fails CoilError.wire_too_thick(0)
+  coil = [loop_at("2", "0"), loop_at("1", "5"), loop_at("0.9", "10")]
+  expect self_inductance(coil, wire_of("0.5000001")) fails CoilError.wire_too_thick(1)
+}
