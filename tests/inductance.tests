@@ -1,8 +1,8 @@
 // Inductances as a user sees them, against values from mpmath and the laws that they obey.
 
 import coilfloat {
-  Ball, CoilError, Float, Fraction, Inductance, Loop, Unsettled, Winding, Wire, mutual_inductance,
-  self_inductance,
+  Ball, CoilError, Current, Float, Fraction, Inductance, Loop, Unsettled, Winding, Wire,
+  mutual_inductance, self_inductance,
 }
 
 const loop_pairs: Str = embed "reference/loop_pairs.txt"
@@ -177,4 +177,22 @@ test "a wire's radius may be half of a loop's, and no more" {
   expect opposed_pair("1.98", "0.99") fails CoilError.wire_too_thick(0)
   coil = [loop_at("2", "0"), loop_at("1", "5"), loop_at("0.9", "10")]
   expect self_inductance(coil, wire_of("0.5000001")) fails CoilError.wire_too_thick(1)
+}
+
+// Wires that touch, and are wound against their neighbors, cancel the most.
+test "no wire that's accepted gives a negative self-inductance" (rows: u8, columns: u8, size: u8) {
+  (layers, turns_per_layer) = (1 + Int(rows % 3), 1 + Int(columns % 12))
+  (radius, pitch) = (Fraction.from_int(100 + Int(size)), Fraction.from_int(200))
+  var loops = Winding { radius, pitch, turns_per_layer, layers }.loops()
+  for i, edit each in loops {
+    each.turns = (-1).pow(i / turns_per_layer + i % turns_per_layer)
+  }
+
+  wire = Wire { ..wire_of("100"), current: each(Current.all) }
+  inductance = self_inductance(loops, wire) catch CoilError.wire_too_thick(_) {
+    expect size < 100
+    return
+  }
+
+  expect inductance.bound(60).sign() == 1
 }
