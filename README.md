@@ -20,7 +20,7 @@ fn main() {
   Console.print("{coil.to_digits(20)}")  // 4.6656416116632885690e-6
 }
 ```
-The digits are those of a model. Loops act on each other as filaments, by Maxwell's formula. A loop's own inductance is that of a thin ring of wire, μ0 a (ln(8a/r) − 7/4), or with 2 for 7/4 if the wire has `current: :surface`. μ0 is exactly 4π × 10⁻⁷ H/m. A loop may have several `turns`, and negative ones are wound the other way.
+The digits are those of a model. Loops act on each other as filaments, by Maxwell's formula. A loop's own inductance is that of a thin ring of wire, μ0 a (ln(8a/r) − 7/4), or with 2 for 7/4 if the wire has `current: :surface`. The wire's radius may be at most half of any loop's. μ0 is exactly 4π × 10⁻⁷ H/m. A loop may have several `turns`, and negative ones are wound the other way.
 
 ## Floats, and calculations of your own
 ```stet

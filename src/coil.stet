@@ -31,7 +31,7 @@ CoilError is Shown {
       :radius_not_positive => "a radius has to be more than 0"
       :loops_coincide(i, j) => "loops {i} and {j} coincide, so their mutual inductance is infinite"
       :wires_overlap(i, j) => "the wires of loops {i} and {j} overlap"
-      :wire_too_thick(i) => "the radius of loop {i} isn't more than its wire's"
+      :wire_too_thick(i) => "the radius of loop {i} is less than twice its wire's"
     }
   }
 }

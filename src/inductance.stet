@@ -62,14 +62,15 @@ pub fn between(first: [Loop], second: [Loop]) -> Inductance {
 }
 
 pub fn of_coil(loops: [Loop], wire: Wire) -> Inductance {
-  // On a grid, a coil is refused just when its wires overlap, or one is as thick as its loop.
-  // Otherwise each loop is counted once with each of the others.
+  // On a grid, a coil is refused just when its wires overlap, or a wire's radius is over half of
+  // its loop's. Otherwise each loop is counted once with each of the others.
   claim if vectors_are_exact()
       and wire.radius.sign() > 0
       and Grid.of(loops, [], wire.radius) returns unit
       and unit.measure(wire.radius) returns some(thickness)
       and unit.points(loops) returns some(points) {
-    succeeds == (points.all(point => point.radius > thickness) and are_apart(points, 2 * thickness))
+    succeeds
+        == (points.all(point => point.radius >= 2 * thickness) and are_apart(points, 2 * thickness))
       and (fails
         or (result.grid == unit and result.terms is :on_grid(pairs) and every at: Separation {
           at.is_own() or pairs.weight_at(at) == at.weight_between(points, points)
@@ -79,7 +80,8 @@ pub fn of_coil(loops: [Loop], wire: Wire) -> Inductance {
   if wire.radius.sign() <= 0 { fail CoilError.radius_not_positive }
   unit = Grid.of(loops, [], wire.radius)
   if unit.measure(wire.radius) is some(wire_radius) and unit.points(loops) is some(points) {
-    if points.find_where(point => point.radius <= wire_radius) is some(i) {
+    // A thin ring's formula is too small for thick wire, and could make the inductance negative.
+    if points.find_where(point => point.radius < 2 * wire_radius) is some(i) {
       fail CoilError.wire_too_thick(i)
     }
 

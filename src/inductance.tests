@@ -128,10 +128,10 @@ test "turns are counted exactly, on each side of the most that a grid has" {
 test "wires that overlap by one unit are found, up to the longest lengths and beyond" {
   step = Fraction.from_float(Float.from_i128((i128(1) << each(2, 57, 58, 59, 61, 95, 99)) + 2))
   (one, half) = (Fraction.from_int(1), Fraction.parse("0.5"))
-  [four, five, seven] = [4, 5, 7].map(n => step.mul(Fraction.from_int(n))) else panic("three")
+  [four, five, eight] = [4, 5, 8].map(n => step.mul(Fraction.from_int(n))) else panic("three")
   wire = Wire { radius: five.mul(half) }
   (inner, outer) =
-    (Loop { radius: four, position: one }, Loop { radius: seven, position: four.add(one) })
+    (Loop { radius: five, position: one }, Loop { radius: eight, position: four.add(one) })
   expect of_coil([outer, inner], wire) succeeds
   expect of_coil([Loop { ..outer, position: four }, inner], wire) fails :wires_overlap(0, 1)
 }

@@ -51,7 +51,8 @@ pub fn of_coil(loops: [Loop], wire: Wire, width: Int) -> Total {
     fail CoilError.radius_not_positive
   }
 
-  if loops.find_where(a => a.radius.sub(wire.radius).sign() <= 0) is some(i) {
+  if loops.find_where(a => wire.radius.sub(a.radius.div(Fraction.from_int(2))).sign() > 0)
+      is some(i) {
     fail CoilError.wire_too_thick(i)
   }
 

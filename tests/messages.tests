@@ -5,6 +5,7 @@ import coilfloat { Ball, CoilError, MathError, NotANumber, Unsettled }
 expect "{MathError.division_by_zero}" == "division by zero"
 expect "{NotANumber { text: "1,5" }}" == "not a decimal number: 1,5"
 expect "{CoilError.wires_overlap(2, 7)}" == "the wires of loops 2 and 7 overlap"
+expect "{CoilError.wire_too_thick(3)}" == "the radius of loop 3 is less than twice its wire's"
 
 expect "{Unsettled { bound: Ball.unbounded(), width: 99 }}"
   == "rounding is still unsettled at the width limit of 99 bits"
