@@ -196,3 +196,23 @@ test "no wire that's accepted gives a negative self-inductance" (rows: u8, colum
 
   expect inductance.bound(60).sign() == 1
 }
+
+fn layered(radius: Str, layers: Size, turns_per_layer: Size) -> Winding {
+  Winding {
+    radius: Fraction.parse(radius),
+    pitch: Fraction.parse("0.001"),
+    turns_per_layer,
+    layers,
+  }
+}
+
+fn digits_of(loops: [Loop], digits: Int) -> Text {
+  "{self_inductance(loops, wire_of("0.0004")).to_digits(digits)}"
+}
+
+test "layers go outward whatever the pitch's sign, unless their own pitch is negative" {
+  winding = Winding { ..layered("0.05", 20, 50), pitch: Fraction.parse(each("0.001", "-0.001")) }
+  expect digits_of(winding.loops(), 20) == "1.1033680007122465914e-1"
+  inward = Winding { ..winding, layer_pitch: Fraction.parse("-0.001") }
+  expect digits_of(inward.loops(), 20) == "5.8075139476891985061e-2"
+}
