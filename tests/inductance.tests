@@ -216,3 +216,23 @@ test "layers go outward whatever the pitch's sign, unless their own pitch is neg
   inward = Winding { ..winding, layer_pitch: Fraction.parse("-0.001") }
   expect digits_of(inward.loops(), 20) == "5.8075139476891985061e-2"
 }
+
+test "negating the pitch mirrors a winding about its start, and changes no digit" (
+  step: i8,
+  layer_step: i8?,
+  first: i8,
+  size: u8,
+) {
+  (unit, start) = (Fraction.parse("0.001"), Fraction.from_int(first))
+  winding = Winding {
+    ..layered("1", 1 + Int(size % 3), 1 + Int(size % 4)),
+    pitch: unit.mul(Fraction.from_int(2 * Int(step) + 1)),
+    layer_pitch: layer_step.map(n => unit.mul(Fraction.from_int(2 * Int(n) + 1))),
+    start,
+  }
+
+  (loops, negated) = (winding.loops(), Winding { ..winding, pitch: winding.pitch.neg() }.loops())
+  expect digits_of(negated, 25) == digits_of(loops, 25)
+  expect negated
+    == loops.map(each => Loop { ..each, position: start.add(start).sub(each.position) })
+}
