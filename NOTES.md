@@ -3,7 +3,6 @@
 ## Open questions
 - **Which magnetic constant?** Since 2019 the SI's μ0 is measured, and known to about ten digits. A thousand digits need an exact one, so inductances use the classical μ0 = 4π × 10⁻⁷ H/m. The two differ by less than one part in 10⁹.
 - **What is a loop's own inductance?** A filament's is infinite, so the spec's model needs a wire. Each loop counts as a thin ring of round wire, μ0 a (ln(8a/r) − 7/4), and acts on the others as a filament. The digits are those of that model. A real ring differs from it by terms of order (r/a)².
-- **Which way do layers go if the pitch is negative?** They go inward, since the pitch separates the layers too unless `layer_pitch` is given. So negating the pitch gives a smaller coil, and not a mirror image. The alternative is to use the pitch's size.
 - **How large a coil has to be quick and small?** The spec gives no size, and these get their right digits at a high cost. Each would need another way of counting pairs.
   - One tiny length takes a coil off the grid. With a start of 6.123233995736766e-18 m in place of 0, 40 layers of 500 turns take 70 s and not 5 ms.
   - One layer of 100,000 turns takes 20 s.
@@ -19,6 +18,7 @@
 6. A question with no finite answer, such as 1/0 or the coupling of a loop with itself, is refused and never given a number.
 7. A table of a few hundred inductances, each to a thousand digits, takes seconds.
 8. A self-inductance is never negative.
+9. Moving every loop the same distance along the axis, or negating a winding's pitch, changes no digit of a coil's self-inductance.
 
 ## Other rules that a user would notice
 - There are no infinities, no NaN and no negative zero. What would give one fails with a `MathError`.
@@ -31,4 +31,5 @@
 - Decimal conversion of a Float always settles, so it has no width limit.
 - `Fraction.parse` is exact, so its time and memory grow with the exponent's value. `Float.parse` takes any exponent in range at once.
 - Every radius has to be positive. Mutual inductance refuses loops that coincide. Self-inductance refuses wires that overlap, though they may touch, and a wire whose radius is more than half of any loop's. That refusal names the first such loop, and comes before any overlap. A loop with no turns is checked like any other.
+- Where no layer pitch is given, a winding's layers go outward by the size of its pitch. A layer pitch that is given keeps its sign.
 - A coil with no loops has an inductance of 0.

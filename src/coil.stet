@@ -37,7 +37,8 @@ CoilError is Shown {
 }
 
 // Evenly spaced loops. The first is at `radius` and `start`, and the pitch separates each turn from
-// the next. It separates the layers too, unless they have a pitch of their own.
+// the next. The layers go outward by the pitch's size, unless they have a pitch of their own,
+// which keeps its sign.
 pub data Winding {
   radius: Fraction,
   pitch: Fraction,
@@ -50,7 +51,7 @@ pub data Winding {
 // Returns the loops, a layer at a time.
 pub fn Winding.loops(self) -> List<Loop> fails MathError {
   if @layers == 0 { return [] }
-  layer_pitch = @layer_pitch else @pitch
+  layer_pitch = @layer_pitch else if @pitch.sign() < 0 { @pitch.neg() } else { @pitch }
   radii = List.filled_by(@layers, layer => @radius.add(layer_pitch.mul(Fraction.from_int(layer))))
   positions =
     List.filled_by(@turns_per_layer, turn => @start.add(@pitch.mul(Fraction.from_int(turn))))
