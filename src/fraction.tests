@@ -25,3 +25,11 @@ test "a decimal is read exactly" (n: Int, exponent: i8) {
 
 expect Fraction.parse("0.1").add(Fraction.parse("0.20")) == Fraction.parse("3e-1")
 expect Fraction.from_int(1).div(Fraction.parse("0.0")) fails MathError.division_by_zero
+
+// A test that fails then doesn't print a million digits.
+fn sign_of(text: Str) -> Int { Fraction.parse(text).sign() }
+
+test "a decimal whose exponent is beyond a million is refused" {
+  text = each("1e1000001", "10e1000000", "0.1e-1000000", "1e999999999999", "-1e-999999999999")
+  expect sign_of(text) fails MathError.exponent_out_of_range
+}
