@@ -33,3 +33,32 @@ test "a decimal whose exponent is beyond a million is refused" {
   text = each("1e1000001", "10e1000000", "0.1e-1000000", "1e999999999999", "-1e-999999999999")
   expect sign_of(text) fails MathError.exponent_out_of_range
 }
+
+test "the limit is on the first nonzero digit's place, however the number is written" {
+  set_time_limit(120s)
+  (digits, place) = each(("1", 0), ("-0099.9", 1), ("10000000000000000000000", 22), (".00100", -3))
+  side = each(1, -1)
+  expect sign_of("{digits}e{side * 1_000_001 - place}") fails MathError.exponent_out_of_range
+  expect sign_of("{digits}e{side * 1_000_000 - place}") != 0
+}
+
+test "any number beyond the limit is refused, and is still a Float" (
+  before: i32,
+  after: u64,
+  excess: u32,
+) {
+  digits = "{before}.{after}1"
+  place = if before == 0 { -1 - Int(after == 0) } else { "{Int(before).abs()}".size - 1 }
+  text = "{digits}e{each(1, -1) * (1_000_001 + Int(excess)) - place}"
+  expect sign_of(text) fails MathError.exponent_out_of_range
+  expect Float.parse(text, 53) succeeds
+}
+
+test "numbers at the limit, and zeros beyond it, are read exactly" {
+  set_time_limit(120s)
+  (large, small) = (Fraction.parse("1e1000000"), Fraction.parse("1e-1000000"))
+  fives = Natural.from_u64(5).pow(1_000_000)
+  expect large == Fraction.from_float(Float.from_parts(false, fives, 1_000_000))
+  expect small.numerator == Float.from_int(1).shift(-1_000_000) and small.denominator == fives
+  expect Fraction.parse("0e999999999") == Fraction.from_int(0)
+}
