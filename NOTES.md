@@ -7,7 +7,6 @@
   - One tiny length takes a coil off the grid. With a start of 6.123233995736766e-18 m in place of 0, 40 layers of 500 turns take 70 s and not 5 ms.
   - One layer of 100,000 turns takes 20 s.
   - 5,000 layers of two turns take 1 GB. So can one long, uneven layer: 10,000 measured positions at one radius take 13 s and 1.8 GB.
-- **Should a number that can't fit in memory be refused?** Nothing limits an exact number's size. `Fraction.parse("1e999999999999")` runs until it's stopped, and a precision near its greatest, 2^56, can panic. That matters if the text comes from strangers. The alternative is a limit that the caller can set.
 
 ## Rules that must always hold
 1. The true value always lies within the bound, even when nearly equal terms cancel.
@@ -29,7 +28,7 @@
 - A value that's exactly on a rounding boundary, such as zero, settles only if its bound is exact. ln 1, E(1) and inductances that cancel by symmetry are exact.
 - Decimal text is an optional sign, digits with an optional point, and an optional exponent, with no spaces. Results print as `-1.50e-7` with all their digits, and zero prints as `0`.
 - Decimal conversion of a Float always settles, so it has no width limit.
-- `Fraction.parse` is exact, so its time and memory grow with the exponent's value. `Float.parse` takes any exponent in range at once.
+- `Fraction.parse` is exact, so its time and memory grow with the exponent's value. It refuses a number other than zero, with `:exponent_out_of_range`, if its exponent is beyond ±1,000,000 when one nonzero digit is before the point. `Float.parse` takes any exponent in range at once.
 - Every radius has to be positive. Mutual inductance refuses loops that coincide. Self-inductance refuses wires that overlap, though they may touch, and a wire whose radius is more than half of any loop's. That refusal names the first such loop, and comes before any overlap. A loop with no turns is checked like any other.
 - Where no layer pitch is given, a winding's layers go outward by the size of its pitch. A layer pitch that is given keeps its sign.
 - A coil with no loops has an inductance of 0.

@@ -57,6 +57,8 @@ fn main() {
 
 Rounding is `:half_even` unless you pass another `Round`. The `width_limit` is in bits, and by default is 16,384 more than four times the bits that you asked for.
 
+A precision is your own choice, and one that's too large for memory can panic. `Fraction.parse` refuses a number whose exponent is beyond ±1,000,000 when it's written with one nonzero digit before the point.
+
 ## The demo
     stet build demo/main.stet -o tmp/table
     tmp/table       # 300 inductances, each to 1000 digits

@@ -7,7 +7,8 @@ MathError is Shown {
     match self {
       :division_by_zero => "division by zero"
       :outside_domain => "the function has no finite real value there"
-      :exponent_out_of_range => "the binary exponent is beyond ±2^60"
+      :exponent_out_of_range =>
+        "the exponent is out of range: ±2^60 in binary, or ±1,000,000 in a fraction's text"
     }
   }
 }

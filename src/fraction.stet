@@ -21,10 +21,15 @@ pub fn Fraction.from_float(take x: Float) -> Fraction {
 
 pub fn Fraction.from_int(n: Int) -> Fraction { Fraction.from_float(Float.from_int(n)) }
 
+// An exact number's size grows with its exponent, so a mistyped one could fill the memory.
+const max_decimal_exponent = 1_000_000
+
 // Reads a decimal number such as 0.025 or 25e-3, exactly. The fraction is as long as that number
-// would be if it were written out without an exponent.
+// would be if it were written out without an exponent. It fails with :exponent_out_of_range if the
+// exponent is beyond ±1,000,000 when one nonzero digit is before the point.
 pub fn Fraction.parse(text: Str) -> Fraction fails MathError | NotANumber {
   decimal = Scientific.parse(text)
+  if not decimal.prints_within(max_decimal_exponent) { fail MathError.exponent_out_of_range }
   (is_negative, exponent) = (decimal.is_negative, decimal.exponent)
   twos = Float.from_parts(is_negative, decimal.coefficient, exponent)
   fives = numerals.power_of_five(exponent.abs())

@@ -99,6 +99,17 @@ internal fn Scientific.from_float(x: Float, digits: Precision, rounding: Round) 
   }
 }
 
+// Whether the exponent that it prints with, if any, is at most this far from 0.
+internal fn Scientific.prints_within(self, limit: Size) -> Bool {
+  @coefficient.is_zero() or (@reaches_power_of_ten(-limit) and not @reaches_power_of_ten(limit + 1))
+}
+
+fn Scientific.reaches_power_of_ten(self, power: Int) -> Bool {
+  require not @coefficient.is_zero()
+
+  power <= @exponent or not is_below_power_of_ten(@coefficient, power - @exponent)
+}
+
 fn is_below_power_of_ten(n: Natural, power: Int) -> Bool {
   // log2(10) is more than 3.3219.
   i128(n.bit_length()) * 10_000 <= i128(power) * 33_219

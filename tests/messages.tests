@@ -3,6 +3,10 @@
 import coilfloat { Ball, CoilError, MathError, NotANumber, Unsettled }
 
 expect "{MathError.division_by_zero}" == "division by zero"
+
+expect "{MathError.exponent_out_of_range}"
+  == "the exponent is out of range: ±2^60 in binary, or ±1,000,000 in a fraction's text"
+
 expect "{NotANumber { text: "1,5" }}" == "not a decimal number: 1,5"
 expect "{CoilError.wires_overlap(2, 7)}" == "the wires of loops 2 and 7 overlap"
 expect "{CoilError.wire_too_thick(3)}" == "the radius of loop 3 is less than twice its wire's"
