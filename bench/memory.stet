@@ -1,18 +1,48 @@
 // Works out one awkward job to 17 digits, and checks them and the memory that it took. With no
 // argument, it lists the jobs.
 
-import coilfloat { Fraction, Inductance, Loop, Wire, self_inductance }
+import coilfloat { Fraction, Inductance, Loop, Wire, mutual_inductance, self_inductance }
 import unix { Process }
 
 const max_bytes = 200_000_000
 
-table Job | digits: Str {
-  uneven  | "6.5447361530804633e-2"
+table Job          | digits: Str {
+  uneven           | "6.5447361530804633e-2"
+  many_layers      | "3.5880572886905425e2"
+  ragged_layers    | "9.7284538826942387e1"
+  uneven_layers    | "7.5910297292825362e-2"
+  layer_and_spiral | "1.9747205834129166e-2"
+  unlike_pitches   | "4.9242281896087084e-2"
+  cancelling       | "0"
+  many_turns       | "1.6223470428630155e8"
+  no_common_grid   | "1.9118456769918603e-11"
 }
 
+// Each has very many distances, pairs of layers or pairs of profiles. The last two don't get a
+// grid, and have fewer loops since they're slow.
 fn Job.inductance(self) -> Inductance {
   match self {
     :uneven => alone(uneven(10_000, 500_000))
+    :many_layers => alone(layered(5000, 2, (_, turn) => 10_000 * turn))
+    :ragged_layers => alone(layered(1250, 8, (layer, turn) => 10_000 * turn + layer))
+    :uneven_layers => alone(layered(10, 1000, (layer, turn) => {
+      150_000 * turn + (turn + layer / 2).pow(3) % 100_003
+    }))
+    :layer_and_spiral =>
+      mutual_inductance(uneven(10_000, 400_000), layered(10_000, 1, (layer, _) => 7 * layer))
+    :unlike_pitches => mutual_inductance(
+      layered(1, 10_000, (_, turn) => 20_000 * turn),
+      layered(2, 5000, (_, turn) => 20_014 * turn + 1),
+    )
+    :cancelling => mutual_inductance(
+      with_mirror_image(uneven(2500, 500_000), -1),
+      with_mirror_image(uneven(2500, 600_000), 1),
+    )
+    :many_turns => alone(uneven(2500, 500_000).map(each => Loop { ..each, turns: 100_000 }))
+    :no_common_grid => mutual_inductance(
+      scaled(uneven(1200, 500_000), "1.000000000000000001"),
+      scaled(layered(1200, 1, (layer, _) => 7 * layer), "1e9"),
+    )
   }
 }
 
@@ -23,6 +53,21 @@ fn loop_at(radius: Int, position: Int) -> Loop {
 
 fn uneven(count: Size, radius: Int) -> List<Loop> {
   List.filled_by(count, i => loop_at(radius, 15_000 * i + i.pow(3) % 2003))
+}
+
+fn layered(layers: Size, turns: Size, position: fn(Int, Int) -> Int) -> List<Loop> {
+  List.filled_by(layers * turns, i => {
+    loop_at(500_000 + 10_000 * (i / turns), position(i / turns, i % turns))
+  })
+}
+
+fn with_mirror_image(loops: [Loop], turns: Int) -> List<Loop> {
+  loops + loops.map(each => Loop { ..each, position: each.position.neg(), turns })
+}
+
+fn scaled(loops: [Loop], factor: Str) -> List<Loop> {
+  times = Fraction.parse(factor)
+  loops.map(each => Loop { radius: each.radius.mul(times), position: each.position.mul(times) })
 }
 
 fn alone(loops: [Loop]) -> Inductance {
