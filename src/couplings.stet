@@ -41,8 +41,9 @@ pub fn between(first: [ScaledLoop], second: [ScaledLoop]) -> List<Coupling> {
 
 pub fn within(loops: [ScaledLoop], wire_radius: Float) -> (List<Coupling>, List<Ring>) {
   var tally = Tally(), weights = Map<Float, Float>()
+  diameter = wire_radius.shift(1)
   for j, b in loops {
-    if b.radius.compare(wire_radius.shift(1)) < 0 { fail CoilError.wire_too_thick(j) }
+    if b.radius.compare(diameter) < 0 { fail CoilError.wire_too_thick(j) }
     add_product(edit weights.get_or_insert(b.radius, Float.zero()), b.turns, b.turns)
 
     // Each of a pair links the other, so the pair counts twice.

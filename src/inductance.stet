@@ -5,6 +5,7 @@
 // cancel by symmetry vanish.
 
 import ./ball { Ball }
+import ./batches { Batches }
 import ./coil { CoilError, Current, Loop, Wire }
 import ./couplings { Coupling, Ring }
 import ./errors { MathError }
@@ -12,7 +13,7 @@ import ./float { Float, Precision, all_bits }
 import ./grid { Grid, Point, apart_in_any_order, are_apart, is_in_order, share_a_place }
 import ./linkages
 import ./natural { Natural }
-import ./pairs { Pairs, Separation }
+import ./pairs { Separation }
 import ./products { vectors_are_exact }
 import ./scientific { Scientific }
 import ./settle { Unsettled }
@@ -22,7 +23,7 @@ import ./short_agm
 // the grid, though they're whole numbers only if they fit it.
 pub type Inductance { grid: Grid, terms: Terms, rings: Rings? = none }
 
-type Terms = on_grid(Pairs) | listed(List<Coupling>)
+type Terms = on_grid(Batches) | listed(List<Coupling>)
 
 // What the loops of one coil contribute by themselves.
 data Rings { each: List<Ring>, wire_radius: Float, current: Current }
@@ -54,7 +55,7 @@ pub fn between(first: [Loop], second: [Loop]) -> Inductance {
       at.ignores_order(a, b, given_first, given_second)
     }
 
-    return Inductance { grid: unit, terms: :on_grid(Pairs.between(wound(a), wound(b))) }
+    return Inductance { grid: unit, terms: :on_grid(Batches.between(wound(a), wound(b))) }
   }
 
   (these, those) = (couplings.scaled(first, unit.scale), couplings.scaled(second, unit.scale))
@@ -107,7 +108,7 @@ pub fn of_coil(loops: [Loop], wire: Wire) -> Inductance {
       current: wire.current,
     }
 
-    return Inductance { grid: unit, terms: :on_grid(Pairs.within(kept)), rings }
+    return Inductance { grid: unit, terms: :on_grid(Batches.within(kept)), rings }
   }
 
   wire_radius = wire.radius.scaled_by(unit.scale)

@@ -110,7 +110,7 @@ fn loop_at(radius: Int, position: Int, turns: Int) -> Loop {
 test "pairs whose radii are the other way around cancel exactly too" {
   first = [loop_at(1, 0, 1), loop_at(2, 0, 1)]
   second = [loop_at(2, 3, 1), loop_at(1, 3, -1)]
-  :on_grid(pairs) = between(first, second).terms else panic("it fits a grid")
+  :on_grid(:stored(pairs)) = between(first, second).terms else panic("it fits a grid")
   expect pairs.size == 2
 }
 

@@ -3,12 +3,13 @@
 
 import parallel
 import ./ball { Ball }
+import ./batches { Batches }
 import ./couplings { Coupling }
 import ./errors { MathError }
 import ./float { Float, Precision }
 import ./lanes
 import ./lanes_agm { Adder, Start }
-import ./pairs { Pairs, Term }
+import ./pairs { Term }
 import ./short_agm
 import ./spacing { Spacing }
 
@@ -50,10 +51,21 @@ pub fn of_couplings(couplings: [Coupling], width: Precision) -> Ball {
   })
 }
 
-pub fn of_pairs(pairs: Pairs, width: Precision) -> Ball {
-  if short_agm.sum(pairs, width) is some(total) { return total }
-  size = min(part_size(pairs.size, lanes.count), max_lanes_part)
-  sum_of_parts(pairs.size, size, width, (start, end) => of_terms(pairs.terms(start, end), width))
+pub fn of_pairs(batches: Batches, width: Precision) -> Ball {
+  if short_agm.sum(batches, width) is some(total) { return total }
+  var total = Ball.from_int(0)
+  batches.each(pairs => {
+    size = min(part_size(pairs.size, lanes.count), max_lanes_part)
+    sum = sum_of_parts(
+      pairs.size,
+      size,
+      width,
+      (start, end) => of_terms(pairs.terms(start, end), width),
+    )
+    total = total.add(sum, width + 32)
+  })
+
+  total
 }
 
 // Each part lists its terms, so this limits the memory.

@@ -3,6 +3,7 @@
 import random
 import ./exact { Exact, holds, is_good_to, power, whole }
 import ./grid { Point }
+import ./pairs { Pairs }
 import ./series
 
 const center = Point { radius: 30, position: 0, turns: 1 }
@@ -30,7 +31,7 @@ fn plain_sum(points: [Point], width: Int) -> Exact {
 }
 
 fn check(points: [Point], width: Int) {
-  bound = of_pairs(Pairs.between([center], points), width)
+  bound = of_pairs(Batches.between([center], points), width)
   expect holds(bound, plain_sum(points, width)) and (width < 20 or is_good_to(bound, width - 8))
 }
 

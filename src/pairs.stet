@@ -3,6 +3,7 @@
 // Pairs with the same radii and distance are one term, whose weight is the sum of their products of
 // turns. Layers of a winding have the same positions, so their distances are counted only once.
 // Large, irregular coils have a term for each pair instead, which needs no memory of its own.
+// Terms that would take too much memory together are handed over in batches.
 
 part proofs/coils, proofs/distances, proofs/layers, proofs/terms
 
@@ -64,6 +65,14 @@ fn Spots.reserve(edit self, count: Size) {
   @weights.reserve(count)
 }
 
+fn Spots.clear(edit self) {
+  @radius_highs.clear()
+  @radius_lows.clear()
+  @position_highs.clear()
+  @position_lows.clear()
+  @weights.clear()
+}
+
 // A range of the spots.
 data Span { start: Size, end: Size }
 
@@ -78,22 +87,43 @@ pub data Row {
 }
 
 // No term has a weight of zero, and where pairs are merged, no two have the same radii and
-// distance.
+// distance. It holds only the latest batch of terms.
 pub type Pairs {
   pub readonly spots: Spots = Spots {},
   rows: List<Row> = [],
   pub readonly size: Size = 0,
-  // The same spots and rows, before their numbers were put in F64s.
+  // A batch ends when it has about this many spots.
+  room: Size,
+  // A row's span counts from the first spot that's still here, and any other from the first of all.
+  dropped_spots: Size = 0,
+  // The spots and rows of every batch so far, before their numbers were put in F64s.
   exact_spots: ProofOnly<List<Point>>,
   exact_rows: ProofOnly<List<ExactRow>>,
 }
-  claim @exact_spots.size == @spots.weights.size,
+  claim @exact_spots.size == @dropped_spots + @spots.weights.size,
     every row in @exact_rows { row.spots.end <= @exact_spots.size }
+
+// There are more terms than there's room to store.
+pub data NoRoom {}
+
+// Returns the room for a coil of this many loops. A spot takes 40 bytes.
+pub fn room_for(loops: Size) -> Size { 64 * max(loops, 10_000) }
 
 // All that a pair's term depends on. The claims are about the weight that each of these gets.
 pub data Separation { inner: i128, outer: i128, distance: i128 }
 
 pub spec fn Pairs.weight_at(self, at: Separation) -> Int { at.in_rows(@exact_rows, @exact_spots) }
+
+// Whether each loop is counted once with each of the others.
+pub spec fn Pairs.are_within(self, points: [Point]) -> Bool {
+  every at: Separation {
+    at.is_own() or @weight_at(at) == at.weight_between(points, points)
+  }
+}
+
+pub spec fn Pairs.are_between(self, first: [Point], second: [Point]) -> Bool {
+  every at: Separation { @weight_at(at) == at.weight_between(first, second) }
+}
 
 // The plain count, over every pair of a point from the first list and one from the second.
 pub spec fn Separation.weight_between(self, first: [Point], second: [Point]) -> Int {
@@ -167,13 +197,31 @@ fn Pairs.push_row(edit self, near: Point, base: i128, spots: Span) {
     base: Length.of(base),
     position: Length.of(near.position),
     weight: F64(near.turns),
-    spots,
+    spots: Span { start: spots.start - @dropped_spots, end: spots.end - @dropped_spots },
     terms_before: @size,
   })
 
   @exact_rows = proof_only(@exact_rows + [ExactRow { near, base, spots }])
   @size += spots.end - spots.start
 }
+
+fn Pairs.end_batch<E>(edit self, spill: fn(Pairs) fails E) {
+  claim @exact_spots == (old self).exact_spots, @exact_rows == (old self).exact_rows
+
+  spill(self)
+  @rows.clear()
+  @size = 0
+}
+
+fn Pairs.drop_spots(edit self) {
+  require @rows.is_empty()
+  claim @exact_spots == (old self).exact_spots, @exact_rows == (old self).exact_rows
+
+  @dropped_spots += @spots.weights.size
+  @spots.clear()
+}
+
+fn Pairs.spots_so_far(self) -> Size { @dropped_spots + @spots.weights.size }
 
 // The loops of a coil that have one radius.
 data Layer { radius: i128, points: [Point], profile: Profile }
@@ -281,16 +329,25 @@ data Tallies {
 
 // Returns each pair of different loops twice, since each links the other. The points are sorted,
 // and all have turns.
-pub fn Pairs.within(points: [Point]) -> Pairs {
+pub fn Pairs.within(points: [Point]) -> Pairs fails NoRoom {
   proved require is_in_order(points)
-  claim every at: Separation {
-    at.is_own() or result.weight_at(at) == at.weight_between(points, points)
-  }
+  claim if succeeds { result.are_within(points) }
+
+  Pairs.batches_within(points, room_for(points.size), refuse_batch)
+}
+
+fn refuse_batch(_batch: Pairs) { fail NoRoom {} }
+
+// The same, in as many batches as it takes. It gives each to `spill`, except that it returns the
+// last.
+pub fn Pairs.batches_within<E>(points: [Point], room: Size, spill: fn(Pairs) fails E) -> Pairs {
+  proved require is_in_order(points)
+  claim if succeeds { result.are_within(points) }
 
   merges = regularity.is_worth_merging_within(points)
   layers = if merges { Layers.of(points, []) } else { Layers.of_each(points) }
   (lone, shared) = (layers.lone[..], layers.shared[..])
-  var pairs = Pairs.of_lone(lone)
+  var pairs = Pairs.of_lone(lone, room)
   var tallies = Tallies { first: layers.samples, second: layers.samples }
   for i, a in lone {
     // The lone loops so far have all their pairs with each other.
@@ -312,10 +369,10 @@ pub fn Pairs.within(points: [Point]) -> Pairs {
     }
 
     // A layer's tally with itself has each pair twice already, and each loop's own at distance 0.
-    own = pairs.tally(edit tallies, a, a, none)
+    own = pairs.tally(edit tallies, a, a, none, spill)
     pairs.push_layer_row(a, a, 1, own.apart)
-    pairs.push_layer_rows(edit tallies, a, 2, shared[..i])
-    pairs.push_layer_rows(edit tallies, a, 2, lone)
+    pairs.push_layer_rows(edit tallies, a, 2, shared[..i], spill)
+    pairs.push_layer_rows(edit tallies, a, 2, lone, spill)
     prove every at: Separation {
       at.is_own() or pairs.weight_at(at) == at.of_shared(lone, shared[..i + 1])
     } by {
@@ -335,9 +392,23 @@ pub fn Pairs.within(points: [Point]) -> Pairs {
 
 // Returns each pair of a loop from the first coil and one from the second. The points are sorted,
 // and all have turns.
-pub fn Pairs.between(first: [Point], second: [Point]) -> Pairs {
+pub fn Pairs.between(first: [Point], second: [Point]) -> Pairs fails NoRoom {
   proved require is_in_order(first), is_in_order(second)
-  claim every at: Separation { result.weight_at(at) == at.weight_between(first, second) }
+  claim if succeeds { result.are_between(first, second) }
+
+  Pairs.batches_between(first, second, room_for(max(first.size, second.size)), refuse_batch)
+}
+
+// The same, in as many batches as it takes. It gives each to `spill`, except that it returns the
+// last.
+pub fn Pairs.batches_between<E>(
+  first: [Point],
+  second: [Point],
+  room: Size,
+  spill: fn(Pairs) fails E,
+) -> Pairs {
+  proved require is_in_order(first), is_in_order(second)
+  claim if succeeds { result.are_between(first, second) }
 
   (these, those) = if regularity.is_worth_merging_between(first, second) {
     (Layers.of(first, second), Layers.of(second, first))
@@ -345,16 +416,25 @@ pub fn Pairs.between(first: [Point], second: [Point]) -> Pairs {
     (Layers.of_each(first), Layers.of_each(second))
   }
 
-  var pairs = Pairs.of_lone(those.lone)
+  var pairs = Pairs.of_lone(those.lone, room)
   var tallies = Tallies { first: these.samples, second: those.samples }
+
+  // These rows come first, since a tally may drop their spots.
   for i, a in these.lone {
     invariant every at: Separation {
-      pairs.weight_at(at)
-        == at.of_layers(these.lone[..i], those.lone) + at.of_layers(these.lone[..i], those.shared)
+      pairs.weight_at(at) == at.of_layers(these.lone[..i], those.lone)
     }
 
     pairs.push_lone_row(a, 1, those.lone)
-    pairs.push_layer_rows(edit tallies, a, 1, those.shared)
+  }
+
+  for i, a in these.lone {
+    invariant every at: Separation {
+      pairs.weight_at(at)
+        == at.of_layers(these.lone, those.lone) + at.of_layers(these.lone[..i], those.shared)
+    }
+
+    pairs.push_layer_rows(edit tallies, a, 1, those.shared, spill)
   }
 
   spec from_lone = pairs
@@ -366,8 +446,8 @@ pub fn Pairs.between(first: [Point], second: [Point]) -> Pairs {
           + at.of_all_twins(these.shared[..i], these.shared, those.shared)
     }
 
-    pairs.push_layer_rows(edit tallies, a, 1, those.lone)
-    pairs.push_shared_rows(edit tallies, a, these, those)
+    pairs.push_layer_rows(edit tallies, a, 1, those.lone, spill)
+    pairs.push_shared_rows(edit tallies, a, these, those, spill)
   }
 
   prove every at: Separation { pairs.weight_at(at) == at.weight_between(first, second) } by {
@@ -381,11 +461,11 @@ pub fn Pairs.between(first: [Point], second: [Point]) -> Pairs {
 }
 
 // Starts with a spot for each lone loop, and no rows.
-fn Pairs.of_lone(lone: [Layer]) -> Pairs {
+fn Pairs.of_lone(lone: [Layer], room: Size) -> Pairs {
   proved require every layer in lone { layer.is_flat() and layer.points.size == 1 }
   claim start_with(result.exact_spots, lone), result.exact_rows.size == 0
 
-  var pairs = Pairs { exact_spots: proof_only([]), exact_rows: proof_only([]) }
+  var pairs = Pairs { room, exact_spots: proof_only([]), exact_rows: proof_only([]) }
   pairs.spots.reserve(lone.size)
   for layer in lone { pairs.push_spot(layer.points[0]) }
   pairs
@@ -410,18 +490,25 @@ fn Pairs.push_lone_row(edit self, a: Layer, times: Int, lone: [Layer]) {
 }
 
 // Adds a layer's pairs with each of the others.
-fn Pairs.push_layer_rows(edit self, edit tallies: Tallies, a: Layer, times: Int, others: [Layer]) {
+fn Pairs.push_layer_rows<E>(
+  edit self,
+  edit tallies: Tallies,
+  a: Layer,
+  times: Int,
+  others: [Layer],
+  spill: fn(Pairs) fails E,
+) {
   proved require tallies.are_right(@exact_spots),
     a.fits(tallies.first),
     every b in others { b.fits(tallies.second) }
-  claim tallies.follows(old tallies, @exact_spots, (old self).exact_spots)
-  claim every at: Separation {
+  claim fails or tallies.follows(old tallies, @exact_spots, (old self).exact_spots)
+  claim fails or every at: Separation {
     @weight_at(at) == (old self).weight_at(at) + times * at.from_layer(a, others)
   }
 
   for b in others {
     spec before = self
-    tally = @tally(edit tallies, a, b, none)
+    tally = @tally(edit tallies, a, b, none, spill)
     @push_layer_row(a, b, times, tally.all)
     prove every at: Separation {
       @weight_at(at) == before.weight_at(at) + times * at.of_pair(a, b)
@@ -430,20 +517,21 @@ fn Pairs.push_layer_rows(edit self, edit tallies: Tallies, a: Layer, times: Int,
 }
 
 // Adds a shared layer's pairs with the second coil's shared ones.
-fn Pairs.push_shared_rows(
+fn Pairs.push_shared_rows<E>(
   edit self,
   edit tallies: Tallies,
   a: Layer,
   these: Layers,
   those: Layers,
+  spill: fn(Pairs) fails E,
 ) {
   proved require tallies.are_right(@exact_spots),
     tallies.is_for(these, those),
     these.are_sound(),
     those.are_sound(),
     a.fits(these.samples)
-  claim tallies.follows(old tallies, @exact_spots, (old self).exact_spots)
-  claim every at: Separation {
+  claim fails or tallies.follows(old tallies, @exact_spots, (old self).exact_spots)
+  claim fails or every at: Separation {
     @weight_at(at)
       == (old self).weight_at(at) + at.from_twins(a, those.shared, these.shared, those.shared)
   }
@@ -461,14 +549,14 @@ fn Pairs.push_shared_rows(
         and these.shared_at(b.radius) is some(c)
         and those.shared_at(a.radius) is some(d) {
       if a.radius < b.radius {
-        tally = @tally(edit tallies, a, b, (c, d))
+        tally = @tally(edit tallies, a, b, (c, d), spill)
         @push_layer_row(a, b, 1, tally.all)
         prove every at: Separation {
           @weight_at(at) == before.weight_at(at) + at.of_pair(a, b) + at.of_pair(c, d)
         }
       }
     } else {
-      tally = @tally(edit tallies, a, b, none)
+      tally = @tally(edit tallies, a, b, none, spill)
       @push_layer_row(a, b, 1, tally.all)
     }
   }
@@ -496,25 +584,34 @@ fn Pairs.push_layer_row(edit self, a: Layer, b: Layer, times: Int, distances: Sp
 }
 
 // Returns spots for the distances between two layers' loops, and maybe between two more layers'.
-fn Pairs.tally(
+fn Pairs.tally<E>(
   edit self,
   edit tallies: Tallies,
   a: Layer,
   b: Layer,
   more: (Layer, Layer)?,
+  spill: fn(Pairs) fails E,
 ) -> Tally {
   spec third = if more is some((c, _)) { c.points } else { [] }
   spec fourth = if more is some((_, d)) { d.points } else { [] }
   proved require tallies.are_right(@exact_spots), a.fits(tallies.first), b.fits(tallies.second)
   proved require if more is some((c, d)) { c.fits(tallies.first) and d.fits(tallies.second) }
-  claim tallies.follows(old tallies, @exact_spots, (old self).exact_spots)
-  claim result.counts(@exact_spots, a.points, b.points, third, fourth)
-  claim every at: Separation { @weight_at(at) == (old self).weight_at(at) }
+  claim fails or tallies.follows(old tallies, @exact_spots, (old self).exact_spots)
+  claim fails or result.counts(@exact_spots, a.points, b.points, third, fourth)
+  claim fails or every at: Separation { @weight_at(at) == (old self).weight_at(at) }
 
+  // A row takes about twice a spot's memory, and a known tally eight times.
+  if 2 * @rows.size >= @room { @end_batch(spill) }
   key = (a.profile, b.profile, more.map(((c, d)) => (c.profile, d.profile)))
   if tallies.known.get(key) is some(tally) {
     proof tallies.serves(key, tally, @exact_spots, a, b, more)
     return tally
+  }
+
+  if @spots.weights.size + 8 * tallies.known.size >= @room {
+    @end_batch(spill)
+    @drop_spots()
+    tallies.known.clear()
   }
 
   var weights = Map<i128, Int>()
@@ -546,13 +643,13 @@ fn Pairs.push_distances(edit self, weights: Map<i128, Int>) -> Tally {
   claim result.is_within(@exact_spots)
   claim every d: i128 { result.gives(@exact_spots, d, weight_in(weights, d)) }
 
-  start = @spots.weights.size
+  start = @spots_so_far()
   @spots.reserve(weights.size)
   if weights.get(0) is some(weight) and weight != 0 {
     @push_spot(Point { radius: 0, position: 0, turns: weight })
   }
 
-  apart = @spots.weights.size
+  apart = @spots_so_far()
   spec with_zero = @exact_spots
   for distance, weight in weights {
     invariant every spot in @exact_spots[start..] { spot.radius == 0 }
@@ -569,7 +666,7 @@ fn Pairs.push_distances(edit self, weights: Map<i128, Int>) -> Tally {
     }
   }
 
-  end = @spots.weights.size
+  end = @spots_so_far()
   prove @exact_spots[start..end] == with_zero[start..] + @exact_spots[apart..]
   Tally { all: Span { start, end }, apart: Span { start: apart, end } }
 }

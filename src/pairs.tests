@@ -110,6 +110,27 @@ test "so do coils whose layers are alike, or nearly" (seed: u32, part: u8) {
   for _ in 0..5 { check_coils(maker.coil(), maker.coil(), Int(part) + 1) }
 }
 
+// The batches have each term once between them, and none holds much more than its room.
+fn check_batches(expected: Counts, room: Size, batches: [Pairs]) {
+  var counts = Counts()
+  for batch in batches {
+    for key, weight in counts_of(batch, 5) { counts[key] = weight }
+    expect batch.spots.weights.size <= room + 100 and batch.rows.size <= room + 7
+  }
+
+  expect counts == expected and batches.sum(batch => batch.size) == expected.size
+}
+
+test "so do coils whose terms come in batches, however small" (seed: u32, room: u8) {
+  var maker = Maker.new(seed), batches = List<Pairs>()
+  (first, second) = (maker.coil(), maker.coil())
+  between = Pairs.batches_between(first, second, room, batch => batches.push(batch))
+  check_batches(plain_counts(first, second, false), room, batches + [between])
+  batches.clear()
+  within = Pairs.batches_within(first, room, batch => batches.push(batch))
+  check_batches(plain_counts(first, first, true), room, batches + [within])
+}
+
 test "and those with the longest distances and the most turns that a grid has" {
   (far, most) = ((i128(1) << length_bits) - 1, (1 << 26) - 1)
   (low, high) = (

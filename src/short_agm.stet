@@ -7,6 +7,7 @@
 
 import parallel
 import ./ball { Ball }
+import ./batches { Batches }
 import ./couplings { Ring }
 import ./float { Float, Precision }
 import ./grid { length_bits }
@@ -49,9 +50,10 @@ fn Total.add(edit self, other: Total) {
 
 // Returns none if the bound wouldn't be as tight as the width asks, as when all the loops are far
 // apart and so each sum is a tiny part of its A.
-pub fn sum(pairs: Pairs, width: Precision) -> Ball? {
+pub fn sum(batches: Batches, width: Precision) -> Ball? {
   if width > max_width { return none }
-  total = total_of(pairs)
+  var total = Total.zero()
+  batches.each(pairs => total.add(total_of(pairs)))
   if total.error > total.magnitude.ldexp(-width) { return none }
   total.ball(width)
 }

@@ -1,0 +1,58 @@
+// All the terms of a job on a grid. If they fit one batch, they're counted once and stored.
+// Otherwise only the loops are kept, and the terms are counted again for each sum.
+
+import ./grid { Point, is_in_order }
+import ./pairs { NoRoom, Pairs, Separation, room_for }
+
+pub type Batches = stored(Pairs) | of_coil(Sorted) | of_coils(Sorted, Sorted)
+
+pub type Sorted { points: List<Point> }
+  claim is_in_order(@points)
+
+// The points are sorted, and all have turns.
+pub fn Batches.within(take points: List<Point>) -> Batches {
+  proved require is_in_order(points)
+  claim every at: Separation {
+    at.is_own() or result.weight_at(at) == at.weight_between(old points, old points)
+  }
+
+  :stored(Pairs.within(points) catch NoRoom(_) { return :of_coil(Sorted { points }) })
+}
+
+pub fn Batches.between(take first: List<Point>, take second: List<Point>) -> Batches {
+  proved require is_in_order(first), is_in_order(second)
+  claim result is not :of_coil(_)
+  claim every at: Separation {
+    result.weight_at(at) == at.weight_between(old first, old second)
+  }
+
+  :stored(Pairs.between(first, second) catch NoRoom(_) {
+    return :of_coils(Sorted { points: first }, Sorted { points: second })
+  })
+}
+
+pub spec fn Batches.weight_at(self, at: Separation) -> Int {
+  match self {
+    :stored(all) => all.weight_at(at)
+    :of_coil(coil) => at.weight_between(coil.points, coil.points)
+    :of_coils(first, second) => at.weight_between(first.points, second.points)
+  }
+}
+
+pub fn Batches.each<E>(self, visit: fn(Pairs) fails E) {
+  last = match self {
+    :stored(all) => return visit(all)
+    :of_coil(coil) => Pairs.batches_within(coil.points, room_for(coil.points.size), visit)
+    :of_coils(first, second) => {
+      room = room_for(max(first.points.size, second.points.size))
+      Pairs.batches_between(first.points, second.points, room, visit)
+    }
+  }
+
+  // This is what `weight_at` promises, for terms that aren't stored.
+  prove every at: Separation {
+    (self is :of_coil(_) and at.is_own()) or last.weight_at(at) == @weight_at(at)
+  }
+
+  visit(last)
+}
