@@ -2,10 +2,11 @@
 //
 // Pairs with the same radii and distance are one term, whose weight is the sum of their products of
 // turns. Layers of a winding have the same positions, so their distances are counted only once.
-// Large, irregular coils have a term for each pair instead, which needs no memory of its own.
-// Terms that would take too much memory together are handed over in batches.
+// Large, irregular coils have a term for each pair instead, which needs no memory of its own. So
+// do layers with too many distances to store. Terms that would take too much memory together are
+// handed over in batches.
 
-part proofs/coils, proofs/distances, proofs/layers, proofs/terms
+part cancellation, proofs/coils, proofs/distances, proofs/layers, proofs/terms
 
 import ./grid { Point, is_in_order, length_bits }
 import ./regularity
@@ -323,6 +324,7 @@ data Tally { all: Span, apart: Span }
 // The tallies so far, and the samples of the two coils' profiles.
 data Tallies {
   known: Map<TallyKey, Tally> = Map(),
+  too_long: Set<TallyKey> = Set(),
   first: ProofOnly<List<List<Point>>>,
   second: ProofOnly<List<List<Point>>>,
 }
@@ -368,9 +370,7 @@ pub fn Pairs.batches_within<E>(points: [Point], room: Size, spill: fn(Pairs) fai
       at.is_own() or pairs.weight_at(at) == at.of_shared(lone, shared[..i])
     }
 
-    // A layer's tally with itself has each pair twice already, and each loop's own at distance 0.
-    own = pairs.tally(edit tallies, a, a, none, spill)
-    pairs.push_layer_row(a, a, 1, own.apart)
+    pairs.push_own_rows(edit tallies, a, spill)
     pairs.push_layer_rows(edit tallies, a, 2, shared[..i], spill)
     pairs.push_layer_rows(edit tallies, a, 2, lone, spill)
     prove every at: Separation {
@@ -489,6 +489,59 @@ fn Pairs.push_lone_row(edit self, a: Layer, times: Int, lone: [Layer]) {
   @push_row(near, 0, Span { start: 0, end: lone.size })
 }
 
+// Adds the pairs of different loops within a layer.
+fn Pairs.push_own_rows<E>(edit self, edit tallies: Tallies, a: Layer, spill: fn(Pairs) fails E) {
+  proved require tallies.are_right(@exact_spots), a.fits(tallies.first), a.fits(tallies.second)
+  claim fails or tallies.follows(old tallies, @exact_spots, (old self).exact_spots)
+  claim fails or every at: Separation {
+    at.is_own() or @weight_at(at) == (old self).weight_at(at) + at.of_pair(a, a)
+  }
+
+  // A layer's tally with itself has each pair twice already, and each loop's own at distance 0.
+  if @tally(edit tallies, a, a, none, spill) is some(own) {
+    @push_layer_row(a, a, 1, own.apart)
+  } else {
+    @push_each_within(a.points)
+  }
+}
+
+// Adds the pairs between two layers, and maybe between two more that have the same radii.
+fn Pairs.push_layer_pair<E>(
+  edit self,
+  edit tallies: Tallies,
+  a: Layer,
+  b: Layer,
+  more: (Layer, Layer)?,
+  times: Int,
+  spill: fn(Pairs) fails E,
+) {
+  if @tally(edit tallies, a, b, more, spill) is some(tally) {
+    @push_layer_row(a, b, times, tally.all)
+  } else {
+    @push_each_between(a.points, b.points, times)
+    if more is some((c, d)) { @push_each_between(c.points, d.points, times) }
+  }
+}
+
+// Gives each pair a term of its own.
+fn Pairs.push_each_between(edit self, first: [Point], second: [Point], times: Int) {
+  spots = @push_spots(second)
+  for a in first { @push_row(Point { ..a, turns: times * a.turns }, 0, spots) }
+}
+
+fn Pairs.push_each_within(edit self, points: [Point]) {
+  start = @push_spots(points).start
+  for i, a in points {
+    @push_row(Point { ..a, turns: 2 * a.turns }, 0, Span { start, end: start + i })
+  }
+}
+
+fn Pairs.push_spots(edit self, points: [Point]) -> Span {
+  start = @spots_so_far()
+  for point in points { @push_spot(point) }
+  Span { start, end: @spots_so_far() }
+}
+
 // Adds a layer's pairs with each of the others.
 fn Pairs.push_layer_rows<E>(
   edit self,
@@ -506,14 +559,7 @@ fn Pairs.push_layer_rows<E>(
     @weight_at(at) == (old self).weight_at(at) + times * at.from_layer(a, others)
   }
 
-  for b in others {
-    spec before = self
-    tally = @tally(edit tallies, a, b, none, spill)
-    @push_layer_row(a, b, times, tally.all)
-    prove every at: Separation {
-      @weight_at(at) == before.weight_at(at) + times * at.of_pair(a, b)
-    }
-  }
+  for b in others { @push_layer_pair(edit tallies, a, b, none, times, spill) }
 }
 
 // Adds a shared layer's pairs with the second coil's shared ones.
@@ -544,20 +590,12 @@ fn Pairs.push_shared_rows<E>(
     }
 
     // If both coils have both radii, the pairs that have them the other way around share terms.
-    spec before = self
     if a.radius != b.radius
         and these.shared_at(b.radius) is some(c)
         and those.shared_at(a.radius) is some(d) {
-      if a.radius < b.radius {
-        tally = @tally(edit tallies, a, b, (c, d), spill)
-        @push_layer_row(a, b, 1, tally.all)
-        prove every at: Separation {
-          @weight_at(at) == before.weight_at(at) + at.of_pair(a, b) + at.of_pair(c, d)
-        }
-      }
+      if a.radius < b.radius { @push_layer_pair(edit tallies, a, b, (c, d), 1, spill) }
     } else {
-      tally = @tally(edit tallies, a, b, none, spill)
-      @push_layer_row(a, b, 1, tally.all)
+      @push_layer_pair(edit tallies, a, b, none, 1, spill)
     }
   }
 }
@@ -584,6 +622,7 @@ fn Pairs.push_layer_row(edit self, a: Layer, b: Layer, times: Int, distances: Sp
 }
 
 // Returns spots for the distances between two layers' loops, and maybe between two more layers'.
+// It returns none if there are too many.
 fn Pairs.tally<E>(
   edit self,
   edit tallies: Tallies,
@@ -591,13 +630,16 @@ fn Pairs.tally<E>(
   b: Layer,
   more: (Layer, Layer)?,
   spill: fn(Pairs) fails E,
-) -> Tally {
+) -> Tally? {
   spec third = if more is some((c, _)) { c.points } else { [] }
   spec fourth = if more is some((_, d)) { d.points } else { [] }
   proved require tallies.are_right(@exact_spots), a.fits(tallies.first), b.fits(tallies.second)
   proved require if more is some((c, d)) { c.fits(tallies.first) and d.fits(tallies.second) }
   claim fails or tallies.follows(old tallies, @exact_spots, (old self).exact_spots)
-  claim fails or result.counts(@exact_spots, a.points, b.points, third, fourth)
+  claim if succeeds and result is some(found) {
+    found.counts(@exact_spots, a.points, b.points, third, fourth)
+  }
+
   claim fails or every at: Separation { @weight_at(at) == (old self).weight_at(at) }
 
   // A row takes about twice a spot's memory, and a known tally eight times.
@@ -614,11 +656,20 @@ fn Pairs.tally<E>(
     tallies.known.clear()
   }
 
-  var weights = Map<i128, Int>()
-  add_distances(edit weights, a.points, b.points)
-  if more is some((c, d)) { add_distances(edit weights, c.points, d.points) }
-  prove every d: i128 { d >= 0 or weight_in(weights, d) == 0 } by {
-    no_negative_distance(a.points, b.points, d)
+  if tallies.too_long.has(key) { return none }
+  (c, d) = if more is some(both) {
+    (both.0.points, both.1.points)
+  } else {
+    (a.points[..0], b.points[..0])
+  }
+
+  weights = distances_of(a.points, b.points, c, d, @room) else {
+    tallies.too_long.add(key)
+    return none
+  }
+
+  prove every distance: i128 { distance >= 0 or weight_in(weights, distance) == 0 } by {
+    no_negative_distance(a.points, b.points, distance)
   }
 
   tally = @push_distances(weights)
@@ -634,6 +685,26 @@ fn Pairs.tally<E>(
 
   tallies.known[key] = tally
   tally
+}
+
+// Returns the weight of each distance from a to b and from c to d, unless there's no room.
+fn distances_of(a: [Point], b: [Point], c: [Point], d: [Point], room: Size) -> Map<i128, Int>? {
+  claim if result is some(weights) {
+    every distance: i128 {
+      weight_in(weights, distance) == at_distance(a, b, distance) + at_distance(c, d, distance)
+    }
+  }
+
+  var weights = Map<i128, Int>()
+  {
+    add_distances(edit weights, a, b, room)
+    if not c.is_empty() { add_distances(edit weights, c, d, room) }
+  } catch NoRoom(_) {
+    // Small bands stay in the processor's cache.
+    return if all_cancel(a, b, c, d, room / 8 + 1) { Map() } else { none }
+  }
+
+  weights
 }
 
 // Adds a spot for each distance that has a weight, with any for distance 0 first.
@@ -672,9 +743,9 @@ fn Pairs.push_distances(edit self, weights: Map<i128, Int>) -> Tally {
 }
 
 // Adds each pair's product of turns to the weight of its distance. The positions are in order.
-fn add_distances(edit weights: Map<i128, Int>, first: [Point], second: [Point]) {
+fn add_distances(edit weights: Map<i128, Int>, first: [Point], second: [Point], room: Size) {
   require first.size > 0, second.size > 0
-  claim every d: i128 {
+  claim fails or every d: i128 {
     weight_in(weights, d) == weight_in(old weights, d) + at_distance(first, second, d)
   }
 
@@ -683,8 +754,8 @@ fn add_distances(edit weights: Map<i128, Int>, first: [Point], second: [Point]) 
   step = common_step(second, first_step)
   (lowest, highest) = (first[0].position, second[second.size - 1].position)
   span = first[first.size - 1].position - lowest + highest - second[0].position
-  if step == 0 or span / step > i128(first.size) * second.size {
-    return add_each_distance(edit weights, first, second)
+  if step == 0 or span / step > min(i128(first.size) * second.size, 4 * room) {
+    return add_each_distance(edit weights, first, second, room)
   }
 
   counts = count_offsets(first, second, step, Int(span / step) + 1)
@@ -703,6 +774,7 @@ fn add_distances(edit weights: Map<i128, Int>, first: [Point], second: [Point]) 
 
     if count != 0 {
       weights.get_or_insert((lowest - highest + step * i).abs(), 0) += count
+      if weights.size > room { fail NoRoom {} }
     }
 
     prove every d: i128 {
@@ -714,8 +786,8 @@ fn add_distances(edit weights: Map<i128, Int>, first: [Point], second: [Point]) 
   }
 }
 
-fn add_each_distance(edit weights: Map<i128, Int>, first: [Point], second: [Point]) {
-  claim every d: i128 {
+fn add_each_distance(edit weights: Map<i128, Int>, first: [Point], second: [Point], room: Size) {
+  claim fails or every d: i128 {
     weight_in(weights, d) == weight_in(old weights, d) + at_distance(first, second, d)
   }
 
@@ -732,6 +804,8 @@ fn add_each_distance(edit weights: Map<i128, Int>, first: [Point], second: [Poin
 
       weights.get_or_insert((a.position - b.position).abs(), 0) += a.turns * b.turns
     }
+
+    if weights.size > room { fail NoRoom {} }
   }
 }
 

@@ -110,15 +110,20 @@ test "so do coils whose layers are alike, or nearly" (seed: u32, part: u8) {
   for _ in 0..5 { check_coils(maker.coil(), maker.coil(), Int(part) + 1) }
 }
 
-// The batches have each term once between them, and none holds much more than its room.
+// No two layers of a Maker's coils have more distances than this.
+const longest_tally = 100
+
+// The batches have each pair once between them, and none holds much more than its room.
 fn check_batches(expected: Counts, room: Size, batches: [Pairs]) {
   var counts = Counts()
   for batch in batches {
-    for key, weight in counts_of(batch, 5) { counts[key] = weight }
-    expect batch.spots.weights.size <= room + 100 and batch.rows.size <= room + 7
+    for key, weight in counts_of(batch, 5) { counts.get_or_insert(key, 0) += weight }
+    expect batch.spots.weights.size <= room + longest_tally and batch.rows.size <= room + 14
   }
 
-  expect counts == expected and batches.sum(batch => batch.size) == expected.size
+  counts.retain((_, weight) => weight != 0)
+  expect counts == expected
+  expect room < longest_tally or batches.sum(batch => batch.size) == expected.size
 }
 
 test "so do coils whose terms come in batches, however small" (seed: u32, room: u8) {
@@ -222,4 +227,36 @@ test "a large winding's pairs are merged, whether its layers are long or many" {
   moved = coil.map(point => Point { ..point, radius: point.radius + 1000 })
   expect Pairs.within(coil).size == layers * (layers + 1) / 2 * turns - layers
   expect Pairs.between(coil, moved).size == layers * layers * turns
+}
+
+test "coils that cancel by symmetry have no terms, however little room there is" (
+  seed: u32,
+  room: u8,
+) {
+  var rng = random.new(seed)
+  opposed = with_mirror_image(measured(edit rng, 9, 2), -1)
+  symmetric = with_mirror_image(measured(edit rng, 9, 2), 1)
+  last = Pairs.batches_between(opposed, symmetric, room, batch => { expect batch.size == 0 })
+  expect last.size == 0
+}
+
+// Each digit of the code is the turns at one of three positions.
+fn small_layer(code: Int, positions: [i128]) -> List<Point> {
+  List.filled_by(3, i => Point {
+    radius: 1,
+    position: positions[i],
+    turns: code / 3.pow(i) % 3 - 1,
+  })
+}
+
+test "layers are found to cancel just when a plain count does" {
+  (room, shift) = (each(1, 2, 50), i128(each(0, 1, -40)))
+  for first in 0..27 {
+    for second in 0..27 {
+      (a, b) = (small_layer(first, [-9, 0, 9]), small_layer(second, [shift - 2, shift, shift + 2]))
+      cancels = plain_counts(a, b, false).is_empty()
+      expect all_cancel(a, b, [], [], room) == cancels and all_cancel([], [], a, b, room) == cancels
+      expect all_cancel(a, b, b, small_layer(26 - first, [-9, 0, 9]), room)
+    }
+  }
 }
