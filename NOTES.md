@@ -6,7 +6,6 @@
 - **How large a coil has to be quick and small?** The spec gives no size, and these get their right digits at a high cost. Each would need another way of counting pairs.
   - One tiny length takes a coil off the grid. With a start of 6.123233995736766e-18 m in place of 0, 40 layers of 500 turns take 70 s and not 5 ms.
   - One layer of 100,000 turns takes 20 s.
-  - 5,000 layers of two turns take 1 GB. So can one long, uneven layer: 10,000 measured positions at one radius take 13 s and 1.8 GB.
 
 ## Rules that must always hold
 1. The true value always lies within the bound, even when nearly equal terms cancel.
@@ -31,4 +30,5 @@
 - `Fraction.parse` is exact, so its time and memory grow with the exponent's value. It refuses a number other than zero, with `:exponent_out_of_range`, if its exponent is beyond ±1,000,000 when one nonzero digit is before the point. `Float.parse` takes any exponent in range at once.
 - Every radius has to be positive. Mutual inductance refuses loops that coincide. Self-inductance refuses wires that overlap, though they may touch, and a wire whose radius is more than half of any loop's. That refusal names the first such loop, and comes before any overlap. A loop with no turns is checked like any other.
 - Where no layer pitch is given, a winding's layers go outward by the size of its pitch. A layer pitch that is given keeps its sign.
+- Any coil of up to 10,000 loops whose lengths fit the grid needs under 200 MB for 17 digits, alone or against another such coil.
 - A coil with no loops has an inductance of 0.

@@ -1,13 +1,12 @@
-// The pairs of a coil's loops, where they don't fit a grid. Every length is multiplied by a common
-// denominator to make it a Float, and every pair is visited.
+// The pairs of a coil's loops, where they don't fit a grid. Pairs with the same spacing are one
+// term, and the terms are made as they're needed.
 
-import ./coil { CoilError, Loop }
+import ./errors { MathError }
+import ./facings { Facing, Site }
 import ./float { Float, all_bits }
-import ./natural { Natural }
+import ./pairs { NoRoom }
+import ./ranks { Ranked, RankedLoop }
 import ./spacing { Spacing }
-
-// A Loop whose lengths have been multiplied by the scale.
-pub data ScaledLoop { radius: Float, position: Float, turns: Float }
 
 // The sum of the products of turns, over the pairs with one spacing.
 pub data Coupling { spacing: Spacing, weight: Float }
@@ -15,62 +14,131 @@ pub data Coupling { spacing: Spacing, weight: Float }
 // What the loops of one radius contribute by themselves. The weight is the sum of their turns².
 pub data Ring { radius: Float, weight: Float }
 
-// Each spacing's weight, and the first pair that has it.
-type Tally = Map<Spacing, (Float, (Int, Int))>
+// No more couplings than this are stored at once.
+pub const batch_size = 1 << 16
 
-pub fn scaled(loops: [Loop], scale: Natural) -> List<ScaledLoop> {
-  loops.map(each => ScaledLoop {
-    radius: each.radius.scaled_by(scale),
-    position: each.position.scaled_by(scale),
-    turns: Float.from_int(each.turns),
+// Radii at which the first coil has one and the same layer, and so does the second.
+data Sleeve { radii: List<Float>, first: List<Site>, second: List<Site> }
+
+pub type Couplings { sleeves: List<Sleeve>, is_one_coil: Bool }
+
+pub fn Couplings.between(coils: Ranked) -> Couplings {
+  Couplings { sleeves: sleeves_of(coils), is_one_coil: false }
+}
+
+pub fn Couplings.within(coil: Ranked) -> Couplings {
+  Couplings { sleeves: sleeves_of(coil), is_one_coil: true }
+}
+
+// The ranks of a layer's positions, in order, with their turns.
+type Profile = List<(Size, Int)>
+
+fn sleeves_of(coils: Ranked) -> List<Sleeve> {
+  (these, those) =
+    (profiles_of(coils.first, coils.radii.size), profiles_of(coils.second, coils.radii.size))
+  var alike = Map<(Profile, Profile), List<Float>>()
+  for rank, radius in coils.radii {
+    alike.get_or_insert((these[rank], those[rank]), []).push(radius)
+  }
+
+  alike.map(((first, second), radii) => Sleeve {
+    radii,
+    first: sites_of(first, coils.positions),
+    second: sites_of(second, coils.positions),
   })
 }
 
-pub fn between(first: [ScaledLoop], second: [ScaledLoop]) -> List<Coupling> {
-  var tally = Tally()
-  for i, a in first {
-    for j, b in second { couple(edit tally, a, b, (i, j)) }
+fn profiles_of(loops: [RankedLoop], radii: Size) -> List<Profile> {
+  var profiles = List.filled(radii, Profile())
+  for each in loops {
+    if each.turns != 0 { profiles[each.radius].push((each.position, each.turns)) }
   }
 
-  for spacing, (_, (i, j)) in tally {
-    if spacing.nearest_squared().is_zero() { fail CoilError.loops_coincide(i, j) }
-  }
-
-  listed(tally)
+  for edit profile in profiles { profile.sort() }
+  profiles
 }
 
-pub fn within(loops: [ScaledLoop], wire_radius: Float) -> (List<Coupling>, List<Ring>) {
-  var tally = Tally(), weights = Map<Float, Float>()
-  diameter = wire_radius.shift(1)
-  for j, b in loops {
-    if b.radius.compare(diameter) < 0 { fail CoilError.wire_too_thick(j) }
-    add_product(edit weights.get_or_insert(b.radius, Float.zero()), b.turns, b.turns)
-
-    // Each of a pair links the other, so the pair counts twice.
-    doubled = ScaledLoop { ..b, turns: b.turns.shift(1) }
-    for i, a in loops[..j] { couple(edit tally, a, doubled, (i, j)) }
-  }
-
-  squared = wire_radius.mul(wire_radius, all_bits).shift(2)
-  for spacing, (_, (i, j)) in tally {
-    if spacing.nearest_squared().compare(squared) < 0 { fail CoilError.wires_overlap(i, j) }
-  }
-
-  (listed(tally), weights.map((radius, weight) => Ring { radius, weight }))
+fn sites_of(profile: Profile, positions: [Float]) -> List<Site> {
+  profile.map(((rank, turns)) => Site { position: positions[rank], turns: Float.from_int(turns) })
 }
 
-fn couple(edit tally: Tally, a: ScaledLoop, b: ScaledLoop, pair: (Int, Int)) {
-  spacing = Spacing.of(a.radius, b.radius, a.position.sub(b.position, all_bits))
-  edit entry = tally.get_or_insert(spacing, (Float.zero(), pair))
-  add_product(edit entry.0, a.turns, b.turns)
-}
+// Returns the first coil's rings.
+pub fn Couplings.rings(self) -> List<Ring> {
+  @sleeves.flat_map(sleeve => {
+    var weight = Float.zero()
+    for site in sleeve.first {
+      weight = weight.add(site.turns.exact_mul(site.turns), all_bits)
+    }
 
-fn add_product(edit total: Float, a: Float, b: Float) {
-  total = total.add(a.mul(b, all_bits), all_bits)
-}
-
-fn listed(tally: Tally) -> List<Coupling> {
-  tally.filter_map((spacing, (weight, _)) => {
-    if weight.is_zero() { none } else { Coupling { spacing, weight } }
+    sleeve.radii.map(radius => Ring { radius, weight })
   })
+}
+
+// Returns all the terms, unless there are more than this many.
+pub fn Couplings.list(self, most: Size) -> List<Coupling>? {
+  @batches(most, refuse_batch) catch NoRoom(_) { return none }
+}
+
+fn refuse_batch(_batch: [Coupling]) { fail NoRoom {} }
+
+// Gives the terms to `spill` in batches of this size, except that it returns the last batch.
+pub fn Couplings.batches<E>(
+  self,
+  size: Size,
+  spill: fn([Coupling]) fails E | MathError,
+) -> List<Coupling> {
+  var batch = List<Coupling>()
+  @each_term((radius, other, distance, weight) => {
+    if batch.size >= size {
+      spill(batch)
+      batch.clear()
+    }
+
+    batch.push(Coupling { spacing: Spacing.of(radius, other, distance), weight })
+  })
+
+  batch
+}
+
+// Visits each term's two radii, distance and weight.
+fn Couplings.each_term<E>(self, visit: fn(Float, Float, Float, Float) fails E | MathError) {
+  for i, a in @sleeves {
+    own = Facing { first: a.first, second: if @is_one_coil { a.first } else { a.second } }
+    facings.each_distance([own], (distance, weight) => {
+      // Two radii can be either way around. One radius at a distance of 0 is a loop and itself.
+      doubled = weight.shift(1)
+      for k, radius in a.radii {
+        if not distance.is_zero() { visit(radius, radius, distance, weight) }
+        for other in a.radii[..k] { visit(other, radius, distance, doubled) }
+      }
+    })
+
+    for b in @sleeves[..i] {
+      @each_distance(a, b, (distance, weight) => {
+        for radius in a.radii {
+          for other in b.radii { visit(other, radius, distance, weight) }
+        }
+      })
+    }
+  }
+}
+
+// Visits the distances between a radius of one sleeve and a radius of another, either way around.
+fn Couplings.each_distance<E>(
+  self,
+  a: Sleeve,
+  b: Sleeve,
+  visit: fn(Float, Float) fails E | MathError,
+) {
+  if @is_one_coil {
+    facings.each_distance(
+      [Facing { first: a.first, second: b.first }],
+      (distance, weight) => visit(distance, weight.shift(1)),
+    )
+  } else {
+    facings.each_distance(
+      [Facing { first: a.first, second: b.second }, Facing { first: b.first, second: a.second }],
+      visit,
+    )
+  }
 }

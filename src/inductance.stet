@@ -7,7 +7,7 @@
 import ./ball { Ball }
 import ./batches { Batches }
 import ./coil { CoilError, Current, Loop, Wire }
-import ./couplings { Coupling, Ring }
+import ./couplings { Coupling, Couplings, Ring }
 import ./errors { MathError }
 import ./float { Float, Precision, all_bits }
 import ./grid { Grid, Point, apart_in_any_order, are_apart, is_in_order, share_a_place }
@@ -15,6 +15,7 @@ import ./linkages
 import ./natural { Natural }
 import ./pairs { Separation }
 import ./products { vectors_are_exact }
+import ./ranks { Ranked }
 import ./scientific { Scientific }
 import ./settle { Unsettled }
 import ./short_agm
@@ -23,7 +24,7 @@ import ./short_agm
 // the grid, though they're whole numbers only if they fit it.
 pub type Inductance { grid: Grid, terms: Terms, rings: Rings? = none }
 
-type Terms = on_grid(Batches) | listed(List<Coupling>)
+type Terms = on_grid(Batches) | listed(List<Coupling>) | unlisted(Couplings)
 
 // What the loops of one coil contribute by themselves.
 data Rings { each: List<Ring>, wire_radius: Float, current: Current }
@@ -58,8 +59,9 @@ pub fn between(first: [Loop], second: [Loop]) -> Inductance {
     return Inductance { grid: unit, terms: :on_grid(Batches.between(wound(a), wound(b))) }
   }
 
-  (these, those) = (couplings.scaled(first, unit.scale), couplings.scaled(second, unit.scale))
-  Inductance { grid: Grid { ..unit, exponent: 0 }, terms: :listed(couplings.between(these, those)) }
+  coils = Ranked.of(first, second, unit.scale)
+  coils.check_none_coincide()
+  Inductance { grid: Grid { ..unit, exponent: 0 }, terms: terms_of(Couplings.between(coils)) }
 }
 
 pub fn of_coil(loops: [Loop], wire: Wire) -> Inductance {
@@ -112,9 +114,15 @@ pub fn of_coil(loops: [Loop], wire: Wire) -> Inductance {
   }
 
   wire_radius = wire.radius.scaled_by(unit.scale)
-  (listed, each) = couplings.within(couplings.scaled(loops, unit.scale), wire_radius)
-  rings = Rings { each, wire_radius, current: wire.current }
-  Inductance { grid: Grid { ..unit, exponent: 0 }, terms: :listed(listed), rings }
+  coil = Ranked.of(loops, [], unit.scale)
+  coil.check_wire(wire_radius)
+  all = Couplings.within(coil)
+  rings = Rings { each: all.rings(), wire_radius, current: wire.current }
+  Inductance { grid: Grid { ..unit, exponent: 0 }, terms: terms_of(all), rings }
+}
+
+fn terms_of(take all: Couplings) -> Terms {
+  :listed(all.list(couplings.batch_size) else return :unlisted(all))
 }
 
 // A refusal names loops by their places, which sorting has lost.
@@ -184,6 +192,7 @@ pub fn Inductance.bound(self, width: Precision) -> Ball fails MathError {
   linked = match @terms {
     :on_grid(pairs) => linkages.of_pairs(pairs, width)
     :listed(listed) => linkages.of_couplings(listed, width)
+    :unlisted(all) => linkages.of_unlisted(all, width)
   }
 
   // μ0 is 4π / 10^7 henries per metre.

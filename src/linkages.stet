@@ -4,7 +4,7 @@
 import parallel
 import ./ball { Ball }
 import ./batches { Batches }
-import ./couplings { Coupling }
+import ./couplings { Coupling, Couplings, batch_size }
 import ./errors { MathError }
 import ./float { Float, Precision }
 import ./lanes
@@ -49,6 +49,13 @@ pub fn of_couplings(couplings: [Coupling], width: Precision) -> Ball {
 
     total
   })
+}
+
+pub fn of_unlisted(all: Couplings, width: Precision) -> Ball {
+  var total = Ball.from_int(0)
+  last =
+    all.batches(batch_size, batch => { total = total.add(of_couplings(batch, width), width + 32) })
+  total.add(of_couplings(last, width), width + 32)
 }
 
 pub fn of_pairs(batches: Batches, width: Precision) -> Ball {

@@ -1,0 +1,117 @@
+// Loops that don't fit a grid. Every length is multiplied by a common denominator to make it a
+// Float. A large coil has few different lengths, so each is worked out once, and a loop has only
+// their ranks.
+
+import ./coil { CoilError, Loop }
+import ./float { Float, all_bits }
+import ./fraction { Fraction }
+import ./natural { Natural }
+
+// The radius and the position are indexes into the lists of lengths.
+pub data RankedLoop { radius: Size, position: Size, turns: Int }
+
+// Two coils, of which the second is empty for a self-inductance. The lengths are in order.
+pub data Ranked {
+  radii: List<Float>,
+  positions: List<Float>,
+  first: List<RankedLoop>,
+  second: List<RankedLoop>,
+}
+
+pub fn Ranked.of(first: [Loop], second: [Loop], scale: Natural) -> Ranked {
+  var seen_radii = Map<Fraction, Size>(), seen_positions = Map<Fraction, Size>()
+  var loops = List<RankedLoop>()
+  for given in [first, second] {
+    for each in given {
+      radius = seen_radii.get_or_insert(each.radius, seen_radii.size)
+      position = seen_positions.get_or_insert(each.position, seen_positions.size)
+      loops.push(RankedLoop { radius, position, turns: each.turns })
+    }
+  }
+
+  (radii, radius_ranks) = in_order(seen_radii, scale)
+  (positions, position_ranks) = in_order(seen_positions, scale)
+  for edit each in loops {
+    (each.radius, each.position) = (radius_ranks[each.radius], position_ranks[each.position])
+  }
+
+  rest = loops.split_off(first.size)
+  Ranked { radii, positions, first: loops, second: rest }
+}
+
+// Returns the scaled lengths in order, and the rank for each length's number.
+fn in_order(numbers: Map<Fraction, Size>, scale: Natural) -> (List<Float>, List<Size>) {
+  var lengths = numbers.map((length, number) => (length.scaled_by(scale), number))
+  lengths.sort_with((a, b) => a.0.compare(b.0) < 0)
+  var ranks = List<Size>.filled(lengths.size, 0)
+  for rank, (_, number) in lengths { ranks[number] = rank }
+  (lengths.map(entry => entry.0), ranks)
+}
+
+pub fn Ranked.check_none_coincide(self) {
+  var places = Map<(Size, Size), Int>()
+  for j, b in reverse @second { places[(b.radius, b.position)] = j }
+  for i, a in @first {
+    if places.get((a.radius, a.position)) is some(j) { fail CoilError.loops_coincide(i, j) }
+  }
+}
+
+// Refuses the first coil if the wire is too thick for it, or would overlap itself.
+pub fn Ranked.check_wire(self, wire_radius: Float) {
+  diameter = wire_radius.shift(1)
+  too_small = @radii.partition_point(radius => radius.compare(diameter) < 0)
+  if @first.find_where(each => each.radius < too_small) is some(i) {
+    fail CoilError.wire_too_thick(i)
+  }
+
+  // A loop can only overlap those in the cells around it, and until one does, a cell holds few.
+  (across, along) = (Axis.of(@radii, diameter), Axis.of(@positions, diameter))
+  var cells = Map<(Int, Int), List<Size>>(), overlaps = List<Size>()
+  for j, b in @first {
+    (column, row) = (across.cells[b.radius], along.cells[b.position])
+    for around in 0..9 {
+      earlier = cells.get((column + around / 3 - 1, row + around % 3 - 1)) else continue
+      for i in earlier {
+        a = @first[i]
+        if across.are_near(a.radius, b.radius)
+            and along.are_near(a.position, b.position)
+            and @are_within(a, b, diameter) {
+          overlaps.push(i)
+        }
+      }
+    }
+
+    if overlaps.min() is some(i) { fail CoilError.wires_overlap(i, j) }
+    cells.get_or_insert((column, row), []).push(j)
+  }
+}
+
+fn Ranked.are_within(self, a: RankedLoop, b: RankedLoop, distance: Float) -> Bool {
+  across = @radii[a.radius].sub(@radii[b.radius], all_bits)
+  along = @positions[a.position].sub(@positions[b.position], all_bits)
+  squared = across.exact_mul(across).add(along.exact_mul(along), all_bits)
+  squared.compare(distance.exact_mul(distance)) < 0
+}
+
+// For each rank, the first that's at least a diameter beyond it, and its cell. Lengths that are
+// less than a diameter apart are in the same cell or neighboring ones.
+data Axis { reaches: List<Size>, cells: List<Int> }
+
+fn Axis.of(lengths: [Float], diameter: Float) -> Axis {
+  var axis = Axis { reaches: [], cells: [] }, reach: Size = 0, cell = 0, cell_end: Size = 0
+  for rank, length in lengths {
+    while lengths.get(reach) is some(next) and next.sub(length, all_bits).compare(diameter) < 0 {
+      reach += 1
+    }
+
+    if rank == cell_end { (cell, cell_end) = (cell + 1, reach) }
+    axis.reaches.push(reach)
+    axis.cells.push(cell)
+  }
+
+  axis
+}
+
+fn Axis.are_near(self, rank: Size, other: Size) -> Bool {
+  max(rank, other) < @reaches[min(rank, other)]
+}
