@@ -1,0 +1,79 @@
+// Checks that windings take about as long wherever along the axis they start.
+
+import coilfloat { Fraction, Inductance, Loop, Winding, Wire, mutual_inductance, self_inductance }
+import unix { Process }
+
+type Fault = wrong(Text) | slow(Text)
+
+fn winding(
+  radius: Str,
+  layers: Size,
+  turns_per_layer: Size,
+  start: Fraction,
+  pitch: Str = "0.001",
+) -> List<Loop> {
+  Winding {
+    radius: Fraction.parse(radius),
+    pitch: Fraction.parse(pitch),
+    turns_per_layer,
+    layers,
+    start,
+  }.loops()
+}
+
+fn wire() -> Wire { Wire { radius: Fraction.parse("0.0004") } }
+
+// A solver exports this for zero.
+const solver_zero = "6.123233995736766e-18"
+
+table Job | digits: Int {
+  alone   | 17
+  coupled | 30
+}
+
+fn Job.inductance(self, start: Fraction) -> Inductance {
+  zero = Fraction.from_int(0)
+  match self {
+    :alone => self_inductance(winding("0.05", 40, 500, start), wire())
+    :coupled => mutual_inductance(winding("0.05", 40, 500, zero), winding("0.02", 10, 200, start))
+  }
+}
+
+fn Job.answer(self, start: Str) -> Text {
+  "{@inductance(Fraction.parse(start)).to_digits(@digits)}"
+}
+
+fn processor_micros() -> Int {
+  :ok(user, _, _) = Process.resource_usage() else panic("a process can read its own usage")
+  user
+}
+
+// Returns the least processor time of a few runs, which depends little on what else is running.
+fn Job.micros(self, start: Str) -> Int {
+  var least = Int.max_value()
+  for _ in 0..3 {
+    before = processor_micros()
+    _ = @answer(start)
+    least = min(least, processor_micros() - before)
+  }
+
+  least
+}
+
+fn Job.check_time(self, start: Str) {
+  (usual, taken) = (@micros("0"), @micros(start))
+  report = "{@name} took {taken / 1000} ms from {start}, and {usual / 1000} ms from 0"
+  if taken > 5 * usual + 50_000 { fail Fault.slow(report) }
+  Console.print(report)
+}
+
+fn Job.check_answer(self, expected: Str) {
+  answer = @answer(solver_zero)
+  if answer != expected { fail Fault.wrong(answer) }
+}
+
+fn main() {
+  Job.alone.check_answer("1.1130420666111257e1")
+  Job.coupled.check_answer("1.63584924228778224968343664952e-1")
+  for job in Job.all { job.check_time(solver_zero) }
+}
