@@ -1,6 +1,7 @@
 // Checks that windings take about as long wherever along the axis they start.
 
 import coilfloat { Fraction, Inductance, Loop, Winding, Wire, mutual_inductance, self_inductance }
+import random
 import unix { Process }
 
 type Fault = wrong(Text) | slow(Text)
@@ -26,16 +27,48 @@ fn wire() -> Wire { Wire { radius: Fraction.parse("0.0004") } }
 // A solver exports this for zero.
 const solver_zero = "6.123233995736766e-18"
 
-table Job | digits: Int {
-  alone   | 17
-  coupled | 30
+table Job        | digits: Int {
+  alone          | 17
+  coupled        | 30
+  shuffled       | 17
+  in_series      | 17
+  same_radii     | 40
+  unlike_pitches | 17
+  spirals        | 17
+  bifilar        | 17
+  balanced       | 17
 }
 
 fn Job.inductance(self, start: Fraction) -> Inductance {
-  zero = Fraction.from_int(0)
+  (zero, beyond) = (Fraction.from_int(0), start.add(Fraction.parse("0.3")))
   match self {
     :alone => self_inductance(winding("0.05", 40, 500, start), wire())
     :coupled => mutual_inductance(winding("0.05", 40, 500, zero), winding("0.02", 10, 200, start))
+    :shuffled => {
+      var loops = winding("0.05", 10, 500, start) + winding("0.07", 10, 500, zero)
+      var rng = random.new(1)
+      rng.shuffle(edit loops)
+      self_inductance(loops, wire())
+    }
+    :in_series =>
+      self_inductance(winding("0.05", 20, 250, zero) + winding("0.05", 20, 250, beyond), wire())
+    :same_radii =>
+      mutual_inductance(winding("0.05", 10, 250, beyond), winding("0.05", 10, 250, zero))
+    :unlike_pitches =>
+      mutual_inductance(winding("0.5", 1, 1000, zero), winding("0.6", 1, 1000, start, "-0.001737"))
+    :spirals => mutual_inductance(winding("0.5", 1000, 1, zero), winding("0.5005", 1000, 1, beyond))
+    :bifilar => {
+      between = start.add(Fraction.parse("0.001"))
+      self_inductance(
+        winding("0.5", 1, 3000, zero, "0.002") + winding("0.5", 1, 3000, between, "0.002"),
+        wire(),
+      )
+    }
+    :balanced => {
+      half = winding("0.02", 2, 2000, beyond)
+      opposed = half.map(each => Loop { ..each, position: each.position.neg(), turns: -1 })
+      mutual_inductance(half + opposed, winding("0.05", 2, 4001, Fraction.from_int(-2)))
+    }
   }
 }
 
@@ -75,5 +108,9 @@ fn Job.check_answer(self, expected: Str) {
 fn main() {
   Job.alone.check_answer("1.1130420666111257e1")
   Job.coupled.check_answer("1.63584924228778224968343664952e-1")
-  for job in Job.all { job.check_time(solver_zero) }
+  for job in Job.all {
+    for start in [solver_zero, "1e-12", "-4.9e-324"] { job.check_time(start) }
+  }
+
+  Job.alone.check_time("1e300")
 }

@@ -236,3 +236,10 @@ test "negating the pitch mirrors a winding about its start, and changes no digit
   expect negated
     == loops.map(each => Loop { ..each, position: start.add(start).sub(each.position) })
 }
+
+test "moving every loop along the axis changes no digit" (spots: List<Spot>, size: Int, power: i8) {
+  loops = without_repeats(coil_of(spots, "0")) + layered("0.05", 2, 9).loops()
+  distance = Fraction.parse("{size}e{power}")
+  moved = loops.map(each => Loop { ..each, position: each.position.add(distance) })
+  for digits in [17, 40] { expect digits_of(moved, digits) == digits_of(loops, digits) }
+}
