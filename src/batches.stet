@@ -1,8 +1,21 @@
 // All the terms of a job on a grid. If they fit one batch, they're counted once and stored.
 // Otherwise only the loops are kept, and the terms are counted again for each sum.
 
+import ./errors { MathError }
 import ./grid { Point, is_in_order }
+import ./offset { Offset }
 import ./pairs { NoRoom, Pairs, Separation, room_for }
+
+pub trait Batched {
+  // Visits each batch of terms, with any offset that's to be added to their distances.
+  each(self, visit: fn(Pairs, Offset?) fails MathError) fails MathError
+}
+
+pub Batches is Batched {
+  fn each(self, visit: fn(Pairs, Offset?) fails MathError) fails MathError {
+    @each_batch(batch => visit(batch, none))
+  }
+}
 
 pub type Batches = stored(Pairs) | of_coil(Sorted) | of_coils(Sorted, Sorted)
 
@@ -39,7 +52,7 @@ pub spec fn Batches.weight_at(self, at: Separation) -> Int {
   }
 }
 
-pub fn Batches.each<E>(self, visit: fn(Pairs) fails E) {
+pub fn Batches.each_batch<E>(self, visit: fn(Pairs) fails E) {
   last = match self {
     :stored(all) => return visit(all)
     :of_coil(coil) => Pairs.batches_within(coil.points, room_for(coil.points.size), visit)

@@ -7,6 +7,7 @@ import ./float { Precision }
 import ./lanes { Base, Row, block, count, zero }
 import ./limbs
 import ./natural { Natural }
+import ./offset { Offset }
 import ./pairs { Length, Term }
 import ./radius { Radius }
 import ./twofold { Twofold }
@@ -29,17 +30,21 @@ pub data Start {
   // The nearer this is to 1, the more steps the mean takes.
   parameter: F64,
   lengths: [Twofold; 3],
+  // This is 2^-power.
+  unit: F64,
   factor: F64,
   // P₀ and D₀ are at least 2 to the minus these.
   product_zeros: Int,
   gap_zeros: Int,
 }
 
-// Returns none if the loops are too near each other for lanes.
-pub fn Start.of(term: Term) -> Start? {
+// Returns none if the loops are too near each other for lanes. `rest` is what an offset adds to
+// their distance.
+pub fn Start.of(term: Term, rest: F64 = 0.0) -> Start? {
   (a, b, z) = (term.radius.rounded(), term.other_radius.rounded(), term.distance.rounded())
   across = term.radius.sub(term.other_radius).rounded().high
-  (nearest, gap) = (across * across + z.high * z.high, a.high * b.high)
+  along = z.high + rest
+  (nearest, gap) = (across * across + along * along, a.high * b.high)
   farthest = nearest + 4.0 * gap
   power = (scale_of(farthest) + 2).ceil_div(2)
   down = 1.0.ldexp(-power)
@@ -49,6 +54,7 @@ pub fn Start.of(term: Term) -> Start? {
     term,
     parameter: 4.0 * gap / farthest,
     lengths: [a.scale(down), b.scale(down), z.scale(down)],
+    unit: down,
     factor: term.weight.ldexp(power),
     product_zeros,
     gap_zeros: zeros_of(gap) + 2 * power,
@@ -71,6 +77,8 @@ fn accuracy_for(width: Precision, gap_zeros: Int) -> Int {
 pub type Adder {
   width: Precision,
   base: Base,
+  // The digits of an offset's rest, which is added to every distance.
+  rest: List<Row>?,
   // U, D and the sum, in digits.
   arithmetic: List<Row>,
   gap: List<Row>,
@@ -85,12 +93,14 @@ pub type Adder {
 }
 
 // Makes room for any of these terms. Returns none if the width is too great for lanes.
-pub fn Adder.new(starts: [Start], width: Precision) -> Adder? {
+// An offset has to suit vectors, and its whole part to be in the terms already.
+pub fn Adder.new(starts: [Start], width: Precision, offset: Offset? = none) -> Adder? {
   (base, size) = try lanes.layout(precision_for(starts, width))
   rows = List.filled(max(size, 2 * short_size) + 2 * block, zero)
   Adder {
     width,
     base,
+    rest: offset.map(given => given.rest_digits(base.bits, rows.size).map(digit => [digit; count])),
     arithmetic: rows,
     gap: rows,
     sum: rows,
@@ -138,7 +148,7 @@ pub fn Adder.add(edit self, starts: [Start]) -> Bool {
 
 // Leaves sum / (2 × mean) in `gap`, and returns the number of steps.
 fn Adder.converge(edit self, starts: [Start], size: Size, precision: Int) -> Int? {
-  @begin(starts)
+  if not @begin(starts, size) { return none }
   var steps = 1, first: Size = 0, zeros = 0
   loop {
     decreases fixed_agm.max_steps - steps
@@ -210,8 +220,9 @@ simd fn Adder.step(edit self, number: Int, size: Size) -> F64 {
   max(lanes.largest(root_norm), lanes.largest(gap_norm))
 }
 
-// Sets U = a² + b² + z² and D = ab, which are exact, and W = U².
-fn Adder.begin(edit self, starts: [Start]) {
+// Sets U = a² + b² + z² and D = ab, which are exact for whole lengths, and W = U². Returns false if
+// digits are too large to multiply exactly.
+fn Adder.begin(edit self, starts: [Start], size: Size) -> Bool {
   var lengths = [[zero; length_size]; 3]
   for i in 0..3 {
     var high = zero, low = zero
@@ -229,14 +240,38 @@ fn Adder.begin(edit self, starts: [Start]) {
   @gap.fill(zero)
   @sum.fill(zero)
   @partial.fill(zero)
-  for length in lengths { add_product(edit @arithmetic[1..], length, length) }
+  has_rest = @rest is not none
+  if has_rest and not @square_distance(starts, lengths[2], size) { return false }
+  for length in lengths[..if has_rest { 2 } else { 3 }] {
+    add_product(edit @arithmetic[1..], length, length)
+  }
+
   add_product(edit @gap[1..], lengths[0], lengths[1])
+  (used, squared) = if has_rest { (size, size) } else { (short_size, 2 * short_size) }
   for _ in 0..3 {
-    lanes.carry(edit @arithmetic[..short_size], @base)
+    lanes.carry(edit @arithmetic[..used], @base)
     lanes.carry(edit @gap[..short_size], @base)
   }
 
-  lanes.square(edit @partial[..2 * short_size], @arithmetic, @base)
+  lanes.square(edit @partial[..squared], @arithmetic, @base)
+  not has_rest or lanes.norm(@arithmetic[..size]) <= lanes.max_norm
+}
+
+// Sets U = z², where z is a whole length and the rest. That's out by less than 2ε, which moves A
+// and B by less than δ of their values, and so counts as one more of the derivation's moves.
+fn Adder.square_distance(edit self, starts: [Start], whole: [Row], size: Size) -> Bool {
+  rest = @rest else panic("there's an offset")
+  var units = zero, digits = [zero; length_size]
+  for lane in 0..count { units[lane] = (starts.get(lane) else starts[0]).unit }
+  add_digits(edit digits, units, @base)
+  @work.fill(zero)
+  @work[..length_size].copy_from(whole)
+  add_product(edit @work[1..], digits, rest[..size])
+  for _ in 0..3 { lanes.carry(edit @work[..size + length_size], @base) }
+  lanes.square(edit @arithmetic[1..=size], @work, @base)
+  lanes.carry(edit @arithmetic[size - 1..=size], @base)
+  @arithmetic[size] = zero
+  lanes.norm(@work[..size]) <= lanes.max_norm
 }
 
 // Adds the digits of x, which is between -1 and 1 and has no more digits than out.

@@ -3,12 +3,13 @@
 
 import parallel
 import ./ball { Ball }
-import ./batches { Batches }
+import ./batches { Batched }
 import ./couplings { Coupling, Couplings, batch_size }
 import ./errors { MathError }
-import ./float { Float, Precision }
+import ./float { Float, Precision, all_bits }
 import ./lanes
 import ./lanes_agm { Adder, Start }
+import ./offset { Offset }
 import ./pairs { Term }
 import ./short_agm
 import ./spacing { Spacing }
@@ -58,16 +59,16 @@ pub fn of_unlisted(all: Couplings, width: Precision) -> Ball {
   total.add(of_couplings(last, width), width + 32)
 }
 
-pub fn of_pairs(batches: Batches, width: Precision) -> Ball {
-  if short_agm.sum(batches, width) is some(total) { return total }
+pub fn of_pairs(terms: any Batched, width: Precision) -> Ball {
+  if short_agm.sum(terms, width) is some(total) { return total }
   var total = Ball.from_int(0)
-  batches.each(pairs => {
+  terms.each((pairs, offset) => {
     size = min(part_size(pairs.size, lanes.count), max_lanes_part)
     sum = sum_of_parts(
       pairs.size,
       size,
       width,
-      (start, end) => of_terms(pairs.terms(start, end), width),
+      (start, end) => of_terms(pairs.terms(start, end), offset, width),
     )
     total = total.add(sum, width + 32)
   })
@@ -81,40 +82,54 @@ const max_lanes_part = 16 * lanes.count
 // Lanes take as long as about this many terms do one by one, however few are in use.
 const fewest_in_lanes = 6
 
-fn of_terms(terms: [Term], width: Precision) -> Ball {
+fn of_terms(take terms: List<Term>, offset: Offset?, width: Precision) -> Ball {
+  var suits_lanes = terms.size >= fewest_in_lanes, rest = 0.0
+  if offset is some(given) {
+    for edit term in terms { term.distance = term.distance.add(given.whole) }
+    if given.suits_vectors() { rest = given.rounded_rest().high } else { suits_lanes = false }
+  }
+
   var total = Ball.from_int(0), starts = List<Start>()
   for term in terms {
-    if terms.size >= fewest_in_lanes and Start.of(term) is some(start) {
+    if suits_lanes and Start.of(term, rest) is some(start) {
       starts.push(start)
     } else {
-      add_term(edit total, term, width)
+      add_term(edit total, term, offset, width)
     }
   }
 
-  with_starts(total, starts, width)
+  with_starts(total, starts, width, offset)
 }
 
 // Adds these terms to the total, in lanes where it can.
-fn with_starts(take total: Ball, take starts: List<Start>, width: Precision) -> Ball {
+fn with_starts(
+  take total: Ball,
+  take starts: List<Start>,
+  width: Precision,
+  offset: Offset? = none,
+) -> Ball {
   // Every lane takes as many steps as the slowest beside it.
   starts.sort_by(start => start.parameter)
-  var adder = if starts.size >= fewest_in_lanes { Adder.new(starts, width) } else { none }
+  var adder = if starts.size >= fewest_in_lanes { Adder.new(starts, width, offset) } else { none }
   for batch in starts.chunks(lanes.count) {
     if batch.size >= fewest_in_lanes and edit adder is some(room) and room.add(batch) { continue }
-    for start in batch { add_term(edit total, start.term, width) }
+    for start in batch { add_term(edit total, start.term, offset, width) }
   }
 
   if adder is some(used) { total.add(used.total(), width) } else { total }
 }
 
-fn add_term(edit total: Ball, term: Term, width: Precision) {
-  spacing = Spacing.of(
-    Float.from_i128(term.radius.whole()),
-    Float.from_i128(term.other_radius.whole()),
-    Float.from_i128(term.distance.whole()),
-  )
+fn add_term(edit total: Ball, term: Term, offset: Offset?, width: Precision) {
+  (a, b) = (Float.from_i128(term.radius.whole()), Float.from_i128(term.other_radius.whole()))
+  (z, weight) =
+    (Float.from_i128(term.distance.whole()), Float.from_int(term.weight.to_int_clamped()))
+  given = offset else return add_linkage(edit total, Spacing.of(a, b, z), weight, width)
 
-  add_linkage(edit total, spacing, Float.from_int(term.weight.to_int_clamped()), width)
+  // A linkage is in proportion to its lengths, and these are Floats once they're scaled.
+  scale = Float.from_natural(given.rest.denominator)
+  distance = z.exact_mul(scale).add(given.rest.numerator, all_bits)
+  scaled = Spacing.of(a.exact_mul(scale), b.exact_mul(scale), distance).linkage(width)
+  total = total.add(scaled.mul(Ball.exact(weight), width).div(Ball.exact(scale), width), width)
 }
 
 fn add_linkage(edit total: Ball, spacing: Spacing, take weight: Float, width: Precision) {

@@ -3,14 +3,16 @@
 // A step takes the squares A and B to B' = sqrt(AB) and A' = (U + B') / 2, where U = (A + B) / 2.
 // They start 4-tidy, and each step adds at most 3 to that. So after n steps, each has moved them by
 // at most δ = (3n + 9)² u² of their values. As in fixed_agm.stet, the mean is then right to 32δ of
-// its value, and the sum to 2^(n + 3) δ of the first A.
+// its value, and the sum to 2^(n + 3) δ of the first A. The first squares are right to 50u², even
+// with an offset, which is less than a step moves them.
 
 import parallel
 import ./ball { Ball }
-import ./batches { Batches }
+import ./batches { Batched }
 import ./couplings { Ring }
 import ./float { Float, Precision }
 import ./grid { length_bits }
+import ./offset { Offset }
 import ./pairs { Length, Pairs, Row, Spots }
 import ./radius { Radius }
 import ./twofold { Twofold }
@@ -50,18 +52,27 @@ fn Total.add(edit self, other: Total) {
 
 // Returns none if the bound wouldn't be as tight as the width asks, as when all the loops are far
 // apart and so each sum is a tiny part of its A.
-pub fn sum(batches: Batches, width: Precision) -> Ball? {
+pub fn sum(terms: any Batched, width: Precision) -> Ball? {
   if width > max_width { return none }
   var total = Total.zero()
-  batches.each(pairs => total.add(total_of(pairs)))
+  terms.each((pairs, offset) => total.add(total_of(pairs, offset)))
   if total.error > total.magnitude.ldexp(-width) { return none }
   total.ball(width)
 }
 
-fn total_of(pairs: Pairs) -> Total {
-  if pairs.size <= part_size { return of_part(pairs, 0, pairs.size) }
+// An Offset, with its rest rounded.
+data Shift { whole: Length, rest: Twofold }
+
+// The error is infinite if the offset needs more than F64s can hold.
+fn total_of(pairs: Pairs, offset: Offset? = none) -> Total {
+  if offset is some(given) and not given.suits_vectors() {
+    return Total { ..Total.zero(), error: F64.infinity() }
+  }
+
+  shift = offset.map(given => Shift { whole: given.whole, rest: given.rounded_rest() })
+  if pairs.size <= part_size { return of_part(pairs, shift, 0, pairs.size) }
   parts = parallel.filled_by(pairs.size.ceil_div(part_size), part => {
-    of_part(pairs, part * part_size, min((part + 1) * part_size, pairs.size))
+    of_part(pairs, shift, part * part_size, min((part + 1) * part_size, pairs.size))
   })
 
   var total = Total.zero()
@@ -107,10 +118,10 @@ fn Totals.total(self, used: Int) -> Total {
   total
 }
 
-fn of_part(pairs: Pairs, start: Size, end: Size) -> Total {
+fn of_part(pairs: Pairs, shift: Shift?, start: Size, end: Size) -> Total {
   var totals = Totals {}, used = 0
   pairs.each_row(start, end, (row, from, to) => {
-    for at in from..to by lanes { totals.add(row, pairs.spots, at, min(to - at, lanes)) }
+    for at in from..to by lanes { totals.add(row, pairs.spots, shift, at, min(to - at, lanes)) }
     used = max(used, min(to - from, lanes))
   })
 
@@ -131,7 +142,7 @@ inline fn loaded(values: [F64], spare: F64) -> [F64; lanes] {
   out
 }
 
-simd fn Totals.add(edit self, row: Row, spots: Spots, at: Size, count: Size) {
+simd fn Totals.add(edit self, row: Row, spots: Spots, shift: Shift?, at: Size, count: Size) {
   require 0 < count <= lanes
 
   // The spare lanes repeat a spot, with no weight.
@@ -141,17 +152,37 @@ simd fn Totals.add(edit self, row: Row, spots: Spots, at: Size, count: Size) {
   position_lows = loaded(spots.position_lows[at..at + count], spots.position_lows[at])
   var weights = loaded(spots.weights[at..at + count], 0.0)
 
-  // Inside a Twofolds, these would keep the loop from being vectorized.
+  // Inside a Twofolds, these would keep the loops from being vectorized.
+  var z_highs = [0.0; lanes], z_lows = [0.0; lanes]
+  if shift is some(Shift { whole, rest }) {
+    from = row.position.sub(whole)
+    for k in 0..lanes {
+      position = Length { high: position_highs[k], low: position_lows[k] }
+      z = position.sub(from).rounded().add(rest).tidied()
+      (z_highs[k], z_lows[k]) = (z.high, z.low)
+    }
+  } else {
+    for k in 0..lanes {
+      z = Length { high: position_highs[k], low: position_lows[k] }.sub(row.position).rounded()
+      (z_highs[k], z_lows[k]) = (z.high, z.low)
+    }
+  }
+
   var a_highs = [0.0; lanes], a_lows = a_highs, b_highs = a_highs, b_lows = a_highs
   for k in 0..lanes {
     other = row.base.add(Length { high: radius_highs[k], low: radius_lows[k] })
-    position = Length { high: position_highs[k], low: position_lows[k] }
-    along = position.sub(row.position).rounded().square()
+    along = Twofold { high: z_highs[k], low: z_lows[k] }.square()
     farthest = row.radius.add(other).rounded().square().add(along)
     nearest = row.radius.sub(other).rounded().square().add(along)
     (a_highs[k], a_lows[k], b_highs[k], b_lows[k]) =
       (farthest.high, farthest.low, nearest.high, nearest.low)
     weights[k] *= row.weight
+  }
+
+  // Only a rest that was rounded to 0 can seem to put two loops in one place.
+  if shift is some(given) and given.rest.high == 0.0 and b_highs.any(b => b == 0.0) {
+    @errors[0] = F64.infinity()
+    return
   }
 
   var means = Means {

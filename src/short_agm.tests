@@ -1,5 +1,6 @@
 import random
 import ./agm
+import ./batches { Batches }
 import ./exact { holds, is_good_to, value_of }
 import ./grid { Point }
 import ./spacing { Spacing }
@@ -51,7 +52,7 @@ fn solenoid(size: Size) -> Pairs {
 test "sums that end anywhere in a vector, or take several parts, are within their bounds" {
   pairs = solenoid(each(2, 32, 33, 34, 92))
   check(pairs)
-  bound = sum(:stored(pairs), 80) else panic("loops this near give a tight bound")
+  bound = sum(Batches.stored(pairs), 80) else panic("loops this near give a tight bound")
   expect is_good_to(bound, 78)
 }
 
@@ -59,7 +60,7 @@ test "a bound that isn't as tight as the width is left to others" {
   (near, far) =
     (Point { radius: 1, position: 0, turns: 1 }, Point { radius: 2, position: 9999, turns: 1 })
   expect sum(Batches.between([near], [far]), 75) is none
-  expect sum(:stored(solenoid(3)), max_width + 1) is none
+  expect sum(Batches.stored(solenoid(3)), max_width + 1) is none
 }
 
 test "the nearest loops on the largest grid converge" {
