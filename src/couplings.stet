@@ -20,7 +20,7 @@ pub const batch_size = 1 << 16
 // Radii at which the first coil has one and the same layer, and so does the second.
 data Sleeve { radii: List<Float>, first: List<Site>, second: List<Site> }
 
-pub type Couplings { sleeves: List<Sleeve>, is_one_coil: Bool }
+pub type Couplings { sleeves: List<Sleeve>, pub readonly is_one_coil: Bool }
 
 pub fn Couplings.between(coils: Ranked) -> Couplings {
   Couplings { sleeves: sleeves_of(coils), is_one_coil: false }

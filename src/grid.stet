@@ -15,7 +15,7 @@ pub const length_bits = 100
 
 // A coil's turns add up to less than this, whatever their signs, so that any sum of their products
 // is exact in an F64.
-const max_turns = 1 << 26
+pub const max_turns = 1 << 26
 
 // The unit is 2^exponent / scale metres.
 pub data Grid { scale: Natural, exponent: Int } where exponent >= lowest_exponent

@@ -17,6 +17,7 @@ import ./pairs { Separation }
 import ./products { vectors_are_exact }
 import ./ranks { Ranked }
 import ./scientific { Scientific }
+import ./sections { Sections }
 import ./settle { Unsettled }
 import ./short_agm
 
@@ -24,7 +25,7 @@ import ./short_agm
 // the grid, though they're whole numbers only if they fit it.
 pub type Inductance { grid: Grid, terms: Terms, rings: Rings? = none }
 
-type Terms = on_grid(Batches) | listed(List<Coupling>) | unlisted(Couplings)
+type Terms = on_grid(Batches) | in_sections(Sections) | listed(List<Coupling>) | unlisted(Couplings)
 
 // What the loops of one coil contribute by themselves.
 data Rings { each: List<Ring>, wire_radius: Float, current: Current }
@@ -61,7 +62,11 @@ pub fn between(first: [Loop], second: [Loop]) -> Inductance {
 
   coils = Ranked.of(first, second, unit.scale)
   coils.check_none_coincide()
-  Inductance { grid: Grid { ..unit, exponent: 0 }, terms: terms_of(Couplings.between(coils)) }
+  all = Couplings.between(coils)
+
+  // Sections would miss an exact zero, whose terms may cancel from one section to another.
+  terms: Terms = if all.list(few_terms) is some(few) { :listed(few) } else { terms_of(coils, all) }
+  Inductance { grid: Grid { ..unit, exponent: 0 }, terms }
 }
 
 pub fn of_coil(loops: [Loop], wire: Wire) -> Inductance {
@@ -118,10 +123,14 @@ pub fn of_coil(loops: [Loop], wire: Wire) -> Inductance {
   coil.check_wire(wire_radius)
   all = Couplings.within(coil)
   rings = Rings { each: all.rings(), wire_radius, current: wire.current }
-  Inductance { grid: Grid { ..unit, exponent: 0 }, terms: terms_of(all), rings }
+  Inductance { grid: Grid { ..unit, exponent: 0 }, terms: terms_of(coil, all), rings }
 }
 
-fn terms_of(take all: Couplings) -> Terms {
+// Vectors gain nothing for this many.
+const few_terms = 6
+
+fn terms_of(coils: Ranked, take all: Couplings) -> Terms {
+  if Sections.of(coils, all.is_one_coil) is some(found) { return :in_sections(found) }
   :listed(all.list(couplings.batch_size) else return :unlisted(all))
 }
 
@@ -191,6 +200,7 @@ fn Rings.length(self, width: Precision) -> Ball {
 pub fn Inductance.bound(self, width: Precision) -> Ball fails MathError {
   linked = match @terms {
     :on_grid(pairs) => linkages.of_pairs(pairs, width)
+    :in_sections(found) => linkages.of_pairs(found, width).mul(Ball.exact(found.unit), width)
     :listed(listed) => linkages.of_couplings(listed, width)
     :unlisted(all) => linkages.of_unlisted(all, width)
   }

@@ -58,7 +58,10 @@ fn check(inductance: Inductance, total: Total, width: Int) {
 
 test "mutual inductance agrees with the plain sum, or is refused for the same reason" (seed: u32) {
   var maker = Maker.new(seed)
-  (first, second, width) = (maker.coil(), maker.coil(), maker.width())
+  check_between(maker.coil(), maker.coil(), maker.width())
+}
+
+fn check_between(first: [Loop], second: [Loop], width: Int) {
   total = plain.between(first, second, width + 200) catch CoilError(reason) {
     _ = between(first, second) catch CoilError(given) {
       expect given == reason
@@ -75,7 +78,10 @@ test "self-inductance agrees with the plain sum, or is refused for the same reas
   var maker = Maker.new(seed)
   (loops, width) = (maker.coil(), maker.width())
   thickness = Fraction.parse(["0.001", "0.25", "0.5", "0.5", "0.71", "1"][maker.rng.below(6)])
-  wire = Wire { radius: maker.unit.mul(thickness) }
+  check_coil(loops, Wire { radius: maker.unit.mul(thickness) }, width)
+}
+
+fn check_coil(loops: [Loop], wire: Wire, width: Int) {
   total = plain.of_coil(loops, wire, width + 200) catch CoilError(reason) {
     _ = of_coil(loops, wire) catch CoilError(given) {
       expect given == reason
@@ -134,4 +140,52 @@ test "wires that overlap by one unit are found, up to the longest lengths and be
     (Loop { radius: five, position: one }, Loop { radius: eight, position: four.add(one) })
   expect of_coil([outer, inner], wire) succeeds
   expect of_coil([Loop { ..outer, position: four }, inner], wire) fails :wires_overlap(0, 1)
+}
+
+// Small windings whose starts are each some way off the grid. Their radii and positions often
+// match.
+fn Maker.windings(edit self) -> List<Loop> {
+  var loops = List<Loop>()
+  for _ in 0..=@rng.below(2) {
+    off = Fraction.parse(["0", "6.123233995736766e-18", "-1e-70", "0.5", "-1e40"][@rng.below(5)])
+    [radius, pitch, start] = [2 + @rng.below(3), [1, 2, -1][@rng.below(3)], @rng.below(9)].map(
+      n => @unit.mul(Fraction.from_int(n))
+    ) else panic("three")
+    winding = Winding {
+      radius,
+      pitch,
+      turns_per_layer: 1 + @rng.below(5),
+      layers: 1 + @rng.below(2),
+      start: start.add(@unit.mul(off)),
+    }
+
+    turns = [1, 1, -1, 300, 0][@rng.below(5)]
+    loops.append(winding.loops().map(each => Loop { ..each, turns }))
+  }
+
+  if @rng.below(2) == 0 { @rng.shuffle(edit loops) }
+  loops
+}
+
+test "windings agree with the plain sum, or are refused for the same reason, wherever they start" (
+  seed: u32,
+) {
+  var maker = Maker.new(seed)
+  (first, second, width) = (maker.windings(), maker.windings(), maker.width())
+  check_between(first, second, width)
+  check_coil(first + second, Wire { radius: maker.unit.mul(Fraction.parse("0.5")) }, width)
+}
+
+test "windings that are off the grid only by their starts are split into sections" {
+  one = Fraction.from_int(1)
+  winding = Winding { radius: one, pitch: one, turns_per_layer: 20 }
+  moved = Winding {
+    ..winding,
+    radius: one.add(one),
+    start: Fraction.parse(each("1e-40", "-1e300")),
+  }.loops()
+
+  expect between(winding.loops(), moved).terms is :in_sections(_)
+  expect of_coil(winding.loops() + moved, Wire { radius: Fraction.parse("0.1") }).terms
+    is :in_sections(_)
 }
