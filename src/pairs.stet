@@ -755,7 +755,7 @@ fn add_distances(edit weights: Map<i128, Int>, first: [Point], second: [Point], 
   (lowest, highest) = (first[0].position, second[second.size - 1].position)
   span = first[first.size - 1].position - lowest + highest - second[0].position
   if step == 0 or span / step > min(i128(first.size) * second.size, 4 * room) {
-    return add_each_distance(edit weights, first, second, room)
+    return add_by_strands(edit weights, first, second, room)
   }
 
   counts = count_offsets(first, second, step, Int(span / step) + 1)
@@ -784,6 +784,51 @@ fn add_distances(edit weights: Map<i128, Int>, first: [Point], second: [Point], 
       table.count_grows(first, second, counts.size, i, d)
     }
   }
+}
+
+// A layer may hold several windings, which have no common step only because of where they start.
+fn add_by_strands(edit weights: Map<i128, Int>, first: [Point], second: [Point], room: Size) {
+  require first.size > 0, second.size > 0
+  claim fails or every d: i128 {
+    weight_in(weights, d) == weight_in(old weights, d) + at_distance(first, second, d)
+  }
+
+  if min(first.size, second.size) < 64 {
+    add_each_distance(edit weights, first, second, room)
+  } else if split_strand(first) is some((strand, rest)) {
+    add_distances(edit weights, strand, second, room)
+    add_distances(edit weights, rest, second, room)
+  } else if split_strand(second) is some((strand, rest)) {
+    add_distances(edit weights, first, strand, room)
+    add_distances(edit weights, first, rest, room)
+  } else {
+    add_each_distance(edit weights, first, second, room)
+  }
+}
+
+// Returns the points that are whole pitches from the first, and the others, if there are many of
+// the former and any of the latter. Up to four windings may be interleaved.
+fn split_strand(points: [Point]) -> (List<Point>, List<Point>)? {
+  require points.size > 4
+  claim if result is some((strand, rest)) { is_permutation(strand + rest, points) }
+
+  for next in points[1..=4] {
+    pitch = next.position - points[0].position
+    if pitch == 0 { continue }
+    var strand = List<Point>(), rest = List<Point>()
+    for point in points {
+      if (point.position - points[0].position) % pitch == 0 {
+        strand.push(point)
+      } else {
+        rest.push(point)
+      }
+    }
+
+    if rest.is_empty() { return none }
+    if strand.size >= max(16, points.size / 64) { return (strand, rest) }
+  }
+
+  none
 }
 
 fn add_each_distance(edit weights: Map<i128, Int>, first: [Point], second: [Point], room: Size) {

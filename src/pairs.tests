@@ -260,3 +260,15 @@ test "layers are found to cancel just when a plain count does" {
     }
   }
 }
+
+test "layers that hold several windings have each pair counted once" {
+  (windings, gap) = (each(2, 3), each(1_000_001, 500_000_007))
+  layer = grid.sorted(List.filled_by(35 * windings, i => Point {
+    radius: 1,
+    position: 4_000_000 * (i % 35) + gap * (i / 35),
+    turns: 1 + i % 3,
+  }))
+
+  expect split_strand(layer) is some((strand, _)) and strand.size == 35
+  check_coils(layer, layer[3..].map(point => Point { ..point, radius: 2 }), 100)
+}
