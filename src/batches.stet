@@ -13,7 +13,9 @@ pub trait Batched {
 
 pub Batches is Batched {
   fn each(self, visit: fn(Pairs, Offset?) fails MathError) fails MathError {
-    @each_batch(batch => visit(batch, none))
+    // This saves copying them.
+    if self is :stored(all) { return visit(all, none) }
+    visit(@count(batch => visit(batch, none)), none)
   }
 }
 
@@ -52,20 +54,18 @@ pub spec fn Batches.weight_at(self, at: Separation) -> Int {
   }
 }
 
-pub fn Batches.each_batch<E>(self, visit: fn(Pairs) fails E) {
-  last = match self {
-    :stored(all) => return visit(all)
-    :of_coil(coil) => Pairs.batches_within(coil.points, room_for(coil.points.size), visit)
+// Gives each batch to `spill`, except that it returns the last.
+fn Batches.count<E>(self, spill: fn(Pairs) fails E) -> Pairs {
+  claim fails or every at: Separation {
+    (self is :of_coil(_) and at.is_own()) or result.weight_at(at) == @weight_at(at)
+  }
+
+  match self {
+    :stored(all) => all
+    :of_coil(coil) => Pairs.batches_within(coil.points, room_for(coil.points.size), spill)
     :of_coils(first, second) => {
       room = room_for(max(first.points.size, second.points.size))
-      Pairs.batches_between(first.points, second.points, room, visit)
+      Pairs.batches_between(first.points, second.points, room, spill)
     }
   }
-
-  // This is what `weight_at` promises, for terms that aren't stored.
-  prove every at: Separation {
-    (self is :of_coil(_) and at.is_own()) or last.weight_at(at) == @weight_at(at)
-  }
-
-  visit(last)
 }

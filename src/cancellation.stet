@@ -35,16 +35,19 @@ fn all_cancel(a: [Point], b: [Point], c: [Point], d: [Point], room: Size) -> Boo
     if 4 * weights.size < room { width *= 2 }
   }
 
+  prove every distance: i128 { distance <= end or at_distance(a, b, distance) == 0 }
+  prove every distance: i128 { distance <= end or at_distance(c, d, distance) == 0 }
+
   true
 }
 
 fn rises(points: [Point]) -> Bool {
   claim if result { is_along(points) }
 
-  for i in 1..points.size {
+  for i, point in points {
     invariant is_along(points[..i])
 
-    if points[i].position < points[i - 1].position { return false }
+    if i > 0 and point.position < points[i - 1].position { return false }
   }
 
   true
@@ -74,16 +77,60 @@ fn add_band(
   high: i128,
   room: Size,
 ) {
-  for a in first {
-    behind = placed_in(second, a.position - high + 1, a.position - max(low, 1) + 1)
-    ahead = placed_in(second, a.position + low, a.position + high)
+  require 0 <= low < high
+  proved require is_along(second)
+  claim fails or every d: i128 {
+    if low <= d < high {
+      weight_in(weights, d) == weight_in(old weights, d) + at_distance(first, second, d)
+    }
+  }
+
+  for i, a in first {
+    invariant every d: i128 {
+      if low <= d < high {
+        weight_in(weights, d) == weight_in(old weights, d) + at_distance(first[..i], second, d)
+      }
+    }
+
+    (behind, ahead) = in_band(a, second, low, high)
     add_each_distance(edit weights, [a], behind, room)
     add_each_distance(edit weights, [a], ahead, room)
   }
 }
 
-fn placed_in(points: [Point], low: i128, high: i128) -> [Point] {
-  start = points.partition_point(point => point.position < low)
-  end = points.partition_point(point => point.position < high)
-  points[start..end]
+// Returns the points on each side of `a` whose distance from it is in the band.
+fn in_band(a: Point, points: [Point], low: i128, high: i128) -> ([Point], [Point]) {
+  require 0 <= low < high
+  proved require is_along(points)
+  claim every d: i128 {
+    if low <= d < high {
+      from_point(a, points, d) == from_point(a, result.0, d) + from_point(a, result.1, d)
+    }
+  }
+
+  (start, gap) = (
+    count_before(points, a.position - high + 1),
+    count_before(points, a.position - max(low, 1) + 1),
+  )
+  (resume, end) = (count_before(points, a.position + low), count_before(points, a.position + high))
+  prove every d: i128 {
+    if low <= d < high {
+      from_point(a, points, d)
+        == from_point(a, points[start..gap], d) + from_point(a, points[resume..end], d)
+    }
+  } by {
+    only_in_range(a, points[..gap], start, gap, d)
+    only_in_range(a, points[gap..], resume - gap, end - gap, d)
+    prove points == points[..gap] + points[gap..]
+  }
+
+  (points[start..gap], points[resume..end])
+}
+
+fn count_before(points: [Point], position: i128) -> Size {
+  proved require is_along(points)
+  claim result <= points.size,
+    every i, point in points { (i < result) == (point.position < position) }
+
+  points.partition_point(point => point.position < position)
 }

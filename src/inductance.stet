@@ -39,6 +39,7 @@ pub fn between(first: [Loop], second: [Loop]) -> Inductance {
       and (fails
         or (result.grid == unit
           and result.terms is :on_grid(pairs)
+          and pairs is not :of_coil(_)
           and every at: Separation { pairs.weight_at(at) == at.weight_between(these, those) }))
   }
 

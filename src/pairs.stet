@@ -502,6 +502,9 @@ fn Pairs.push_own_rows<E>(edit self, edit tallies: Tallies, a: Layer, spill: fn(
     @push_layer_row(a, a, 1, own.apart)
   } else {
     @push_each_within(a.points)
+    prove every at: Separation { at.weight_between(a.points, a.points) == at.of_pair(a, a) } by {
+      at.between_flat(a.points, a.radius, a)
+    }
   }
 }
 
@@ -515,30 +518,115 @@ fn Pairs.push_layer_pair<E>(
   times: Int,
   spill: fn(Pairs) fails E,
 ) {
+  proved require tallies.are_right(@exact_spots), a.fits(tallies.first), b.fits(tallies.second)
+  proved require if more is some((c, d)) {
+    c.fits(tallies.first)
+      and d.fits(tallies.second)
+      and c.radius == b.radius
+      and d.radius == a.radius
+  }
+
+  claim fails or tallies.follows(old tallies, @exact_spots, (old self).exact_spots)
+  claim fails or every at: Separation {
+    @weight_at(at)
+      == (old self).weight_at(at)
+        + times * at.of_pair(a, b)
+        + if more is some((c, d)) { times * at.of_pair(c, d) } else { 0 }
+  }
+
   if @tally(edit tallies, a, b, more, spill) is some(tally) {
     @push_layer_row(a, b, times, tally.all)
   } else {
-    @push_each_between(a.points, b.points, times)
-    if more is some((c, d)) { @push_each_between(c.points, d.points, times) }
+    @push_each_between(a, b, times)
+    if more is some((c, d)) { @push_each_between(c, d, times) }
   }
 }
 
 // Gives each pair a term of its own.
-fn Pairs.push_each_between(edit self, first: [Point], second: [Point], times: Int) {
-  spots = @push_spots(second)
-  for a in first { @push_row(Point { ..a, turns: times * a.turns }, 0, spots) }
-}
+fn Pairs.push_each_between(edit self, a: Layer, b: Layer, times: Int) {
+  proved require a.is_flat(), b.is_flat()
+  claim (old self).exact_spots.is_prefix_of(@exact_spots)
+  claim every at: Separation {
+    @weight_at(at) == (old self).weight_at(at) + times * at.of_pair(a, b)
+  }
 
-fn Pairs.push_each_within(edit self, points: [Point]) {
-  start = @push_spots(points).start
-  for i, a in points {
-    @push_row(Point { ..a, turns: 2 * a.turns }, 0, Span { start, end: start + i })
+  spots = @push_spots(b.points)
+  spec all_spots = @exact_spots
+  for i, point in a.points {
+    invariant @exact_spots == all_spots
+    invariant every at: Separation {
+      @weight_at(at)
+        == (old self).weight_at(at) + times * at.weight_between(a.points[..i], b.points)
+    }
+
+    @push_point_row(point, times, spots)
+  }
+
+  prove every at: Separation { at.weight_between(a.points, b.points) == at.of_pair(a, b) } by {
+    at.between_flat(a.points, a.radius, b)
   }
 }
 
+fn Pairs.push_each_within(edit self, points: [Point]) {
+  claim (old self).exact_spots.is_prefix_of(@exact_spots)
+  claim every at: Separation {
+    at.is_own() or @weight_at(at) == (old self).weight_at(at) + at.weight_between(points, points)
+  }
+
+  start = @push_spots(points).start
+  spec all_spots = @exact_spots
+  for i, point in points {
+    invariant @exact_spots == all_spots
+    invariant every at: Separation {
+      at.is_own()
+        or @weight_at(at) == (old self).weight_at(at) + at.weight_between(points[..i], points[..i])
+    }
+
+    earlier = Span { start, end: start + i }
+    prove earlier.of(@exact_spots) == points[..i]
+    @push_point_row(point, 2, earlier)
+    prove every at: Separation {
+      at.is_own()
+        or @weight_at(at)
+          == (old self).weight_at(at) + at.weight_between(points[..i + 1], points[..i + 1])
+    } by {
+      at.grows_by_point(points, i)
+    }
+  }
+}
+
+fn Pairs.push_point_row(edit self, a: Point, times: Int, spots: Span) {
+  proved require spots.end <= @exact_spots.size
+  claim @exact_spots == (old self).exact_spots
+  claim every at: Separation {
+    @weight_at(at) == (old self).weight_at(at) + times * at.weight_from(a, spots.of(@exact_spots))
+  }
+
+  near = Point { ..a, turns: times * a.turns }
+  prove every at: Separation {
+    at.in_row(near, 0, spots.of(@exact_spots)) == times * at.weight_from(a, spots.of(@exact_spots))
+  } by {
+    at.in_point_row(a, near, times, spots.of(@exact_spots))
+  }
+
+  @push_row(near, 0, spots)
+}
+
 fn Pairs.push_spots(edit self, points: [Point]) -> Span {
+  claim @exact_spots == (old self).exact_spots + points
+  claim result.start == (old self).exact_spots.size, result.end == @exact_spots.size
+  claim every at: Separation { @weight_at(at) == (old self).weight_at(at) } by {
+    at.ignores_new_spots(@exact_rows, (old self).exact_spots, @exact_spots)
+  }
+
   start = @spots_so_far()
-  for point in points { @push_spot(point) }
+  for i, point in points {
+    invariant @exact_spots == (old self).exact_spots + points[..i],
+      @exact_rows == (old self).exact_rows
+
+    @push_spot(point)
+  }
+
   Span { start, end: @spots_so_far() }
 }
 
@@ -744,6 +832,7 @@ fn Pairs.push_distances(edit self, weights: Map<i128, Int>) -> Tally {
 
 // Adds each pair's product of turns to the weight of its distance. The positions are in order.
 fn add_distances(edit weights: Map<i128, Int>, first: [Point], second: [Point], room: Size) {
+  decreases 2 * (first.size + second.size) + 1
   require first.size > 0, second.size > 0
   claim fails or every d: i128 {
     weight_in(weights, d) == weight_in(old weights, d) + at_distance(first, second, d)
@@ -755,6 +844,7 @@ fn add_distances(edit weights: Map<i128, Int>, first: [Point], second: [Point], 
   (lowest, highest) = (first[0].position, second[second.size - 1].position)
   span = first[first.size - 1].position - lowest + highest - second[0].position
   if step == 0 or span / step > min(i128(first.size) * second.size, 4 * room) {
+    // allow(deep-input): each split takes at least 1/64 of a layer.
     return add_by_strands(edit weights, first, second, room)
   }
 
@@ -788,6 +878,7 @@ fn add_distances(edit weights: Map<i128, Int>, first: [Point], second: [Point], 
 
 // A layer may hold several windings, which have no common step only because of where they start.
 fn add_by_strands(edit weights: Map<i128, Int>, first: [Point], second: [Point], room: Size) {
+  decreases 2 * (first.size + second.size)
   require first.size > 0, second.size > 0
   claim fails or every d: i128 {
     weight_in(weights, d) == weight_in(old weights, d) + at_distance(first, second, d)
@@ -796,9 +887,21 @@ fn add_by_strands(edit weights: Map<i128, Int>, first: [Point], second: [Point],
   if min(first.size, second.size) < 64 {
     add_each_distance(edit weights, first, second, room)
   } else if split_strand(first) is some((strand, rest)) {
+    prove every d: i128 {
+      at_distance(first, second, d) == at_distance(strand, second, d) + at_distance(rest, second, d)
+    } by {
+      splits_first(first, strand, rest, second, d)
+    }
+
     add_distances(edit weights, strand, second, room)
     add_distances(edit weights, rest, second, room)
   } else if split_strand(second) is some((strand, rest)) {
+    prove every d: i128 {
+      at_distance(first, second, d) == at_distance(first, strand, d) + at_distance(first, rest, d)
+    } by {
+      splits_second(first, second, strand, rest, d)
+    }
+
     add_distances(edit weights, first, strand, room)
     add_distances(edit weights, first, rest, room)
   } else {
@@ -811,12 +914,18 @@ fn add_by_strands(edit weights: Map<i128, Int>, first: [Point], second: [Point],
 fn split_strand(points: [Point]) -> (List<Point>, List<Point>)? {
   require points.size > 4
   claim if result is some((strand, rest)) { is_permutation(strand + rest, points) }
+  claim if result is some((strand, rest)) { strand.size < points.size and rest.size < points.size }
 
   for next in points[1..=4] {
     pitch = next.position - points[0].position
     if pitch == 0 { continue }
     var strand = List<Point>(), rest = List<Point>()
-    for point in points {
+    for i, point in points {
+      invariant strand.size + rest.size == i
+      invariant every each: Point {
+        strand.count_of(each) + rest.count_of(each) == points[..i].count_of(each)
+      }
+
       if (point.position - points[0].position) % pitch == 0 {
         strand.push(point)
       } else {

@@ -239,3 +239,13 @@ proof fn Separation.twins_add_up(self, count: Int, these: [Layer], those: [Layer
     @twins_of_layer(count - 1, those.size, these, those)
   }
 }
+
+// One more loop of a coil adds twice its pairs with the earlier ones.
+proof fn Separation.grows_by_point(self, points: [Point], i: Int) {
+  require 0 <= i < points.size
+  claim @is_own()
+    or @weight_between(points[..i + 1], points[..i + 1])
+      == @weight_between(points[..i], points[..i]) + 2 * @weight_from(points[i], points[..i])
+
+  @is_symmetric(points[..i], points[..i + 1])
+}

@@ -135,6 +135,14 @@ proof fn Separation.in_tallied_row(self, near: Point, base: Int, spots: [Point])
   if spots.size > 0 { @in_tallied_row(near, base, spots[..spots.size - 1]) }
 }
 
+proof fn Separation.in_point_row(self, a: Point, near: Point, times: Int, spots: [Point]) {
+  require near.radius == a.radius, near.position == a.position, near.turns == times * a.turns
+  decreases spots.size
+  claim @in_row(near, 0, spots) == times * @weight_from(a, spots)
+
+  if spots.size > 0 { @in_point_row(a, near, times, spots[..spots.size - 1]) }
+}
+
 spec fn Layer.is_spot(self, spot: Point) -> Bool { @points == [spot] and spot.radius == @radius }
 
 spec fn start_with(spots: [Point], lone: [Layer]) -> Bool {
