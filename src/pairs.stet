@@ -108,7 +108,7 @@ pub type Pairs {
 pub data NoRoom {}
 
 // Returns the room for a coil of this many loops. A spot takes 40 bytes.
-pub fn room_for(loops: Size) -> Size { 64 * max(loops, 10_000) }
+pub fn room_for(loops: Size) -> Size { 100 * max(loops, 10_000) }
 
 // All that a pair's term depends on. The claims are about the weight that each of these gets.
 pub data Separation { inner: i128, outer: i128, distance: i128 }
@@ -730,15 +730,15 @@ fn Pairs.tally<E>(
 
   claim fails or every at: Separation { @weight_at(at) == (old self).weight_at(at) }
 
-  // A row takes about twice a spot's memory, and a known tally eight times.
-  if 2 * @rows.size >= @room { @end_batch(spill) }
+  // Spots get most of the memory, since they take the longest to count again.
+  if 8 * @rows.size >= @room { @end_batch(spill) }
   key = (a.profile, b.profile, more.map(((c, d)) => (c.profile, d.profile)))
   if tallies.known.get(key) is some(tally) {
     proof tallies.serves(key, tally, @exact_spots, a, b, more)
     return tally
   }
 
-  if @spots.weights.size + 8 * tallies.known.size >= @room {
+  if @spots.weights.size + 32 * tallies.known.size >= @room {
     @end_batch(spill)
     @drop_spots()
     tallies.known.clear()
@@ -843,9 +843,31 @@ fn add_distances(edit weights: Map<i128, Int>, first: [Point], second: [Point], 
   step = common_step(second, first_step)
   (lowest, highest) = (first[0].position, second[second.size - 1].position)
   span = first[first.size - 1].position - lowest + highest - second[0].position
-  if step == 0 or span / step > min(i128(first.size) * second.size, 4 * room) {
+  if step == 0 or span / step > i128(first.size) * second.size {
     // allow(deep-input): each split takes at least 1/64 of a layer.
     return add_by_strands(edit weights, first, second, room)
+  }
+
+  // A table that would take too much memory is halved, by halving the longer layer.
+  if span / step > 2 * room {
+    if 2 * (first[first.size - 1].position - lowest) > span and first.size > 1 {
+      half = first.size / 2
+      add_distances(edit weights, first[..half], second, room)
+      return add_distances(edit weights, first[half..], second, room)
+    }
+
+    if second.size > 1 {
+      half = second.size / 2
+      prove every d: i128 {
+        at_distance(first, second, d)
+          == at_distance(first, second[..half], d) + at_distance(first, second[half..], d)
+      } by {
+        splits_second(first, second, second[..half], second[half..], d)
+      }
+
+      add_distances(edit weights, first, second[..half], room)
+      return add_distances(edit weights, first, second[half..], room)
+    }
   }
 
   counts = count_offsets(first, second, step, Int(span / step) + 1)
