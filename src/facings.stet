@@ -59,9 +59,9 @@ fn add_pairs(edit weights: Weights, a: Site, others: [Site]) {
 }
 
 // The pairs that are left between one site and those on one side of it, and their least distance.
-data Cursor { site: read Site, others: [Site], is_ahead: Bool, distance: Float }
+data Cursor { site: Site, others: [Site], is_ahead: Bool, distance: Float }
 
-fn Cursor.of(site: read Site, others: [Site], is_ahead: Bool) -> Cursor? {
+fn Cursor.of(take site: Site, others: [Site], is_ahead: Bool) -> Cursor? {
   nearest = try others.get(if is_ahead { 0 } else { others.size - 1 })
   Cursor { site, others, is_ahead, distance: site.distance_to(nearest) }
 }
@@ -78,10 +78,20 @@ fn cursors_of(facings: [Facing]) -> Heap<Cursor> {
       (facing.second, facing.first)
     }
 
-    for site in fewer {
-      behind = more.partition_point(other => other.position.compare(site.position) < 0)
-      if Cursor.of(site, more[..behind], false) is some(cursor) { cursors.push(cursor, is_nearer) }
-      if Cursor.of(site, more[behind..], true) is some(cursor) { cursors.push(cursor, is_nearer) }
+    // Between equal layers, the pairs behind repeat those ahead.
+    are_equal = fewer == more
+    for i, site in fewer {
+      sides = if are_equal {
+        doubled = Site { ..site, turns: site.turns.shift(1) }
+        [Cursor.of(site, more[i..=i], false), Cursor.of(doubled, more[i + 1..], true)]
+      } else {
+        behind = more.partition_point(other => other.position.compare(site.position) < 0)
+        [Cursor.of(site, more[..behind], false), Cursor.of(site, more[behind..], true)]
+      }
+
+      for side in sides {
+        if side is some(cursor) { cursors.push(cursor, is_nearer) }
+      }
     }
   }
 

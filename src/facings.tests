@@ -16,7 +16,8 @@ fn any_layer(edit rng: random.Rng) -> List<(Int, Int)> {
 
 test "each distance comes once, with the weight that a plain count gives it" (seed: u32) {
   var rng = random.new(seed), expected = Map<Int, Int>(), found = Weights()
-  layers = List.filled_by(4, _ => any_layer(edit rng))
+  var layers = List.filled_by(4, _ => any_layer(edit rng))
+  if each(false, true) { layers[1] = layers[0] }
   for i in [0, 2] {
     for (at, turns) in layers[i] {
       for (other, other_turns) in layers[i + 1] {
