@@ -1,11 +1,7 @@
 # Notes
 
 ## Open questions
-- **Which magnetic constant?** Since 2019 the SI's μ0 is measured, and known to about ten digits. A thousand digits need an exact one, so inductances use the classical μ0 = 4π × 10⁻⁷ H/m. The two differ by less than one part in 10⁹.
-- **What is a loop's own inductance?** A filament's is infinite, so the spec's model needs a wire. Each loop counts as a thin ring of round wire, μ0 a (ln(8a/r) − 7/4), and acts on the others as a filament. The digits are those of that model. A real ring differs from it by terms of order (r/a)².
-- **How large a coil has to be quick and small?** The spec gives no size, and these get their right digits at a high cost. Each would need another way of counting pairs.
-  - One tiny length takes a coil off the grid. With a start of 6.123233995736766e-18 m in place of 0, 40 layers of 500 turns take 70 s and not 5 ms.
-  - One layer of 100,000 turns takes 20 s.
+None.
 
 ## Rules that must always hold
 1. The true value always lies within the bound, even when nearly equal terms cancel.
@@ -19,6 +15,8 @@
 9. Moving every loop the same distance along the axis, or negating a winding's pitch, changes no digit of a coil's self-inductance.
 
 ## Other rules that a user would notice
+- μ0 is exactly 4π × 10⁻⁷ H/m.
+- A loop's own inductance is that of a thin ring of round wire, and it acts on other loops as a filament. A real ring differs from that by terms of order (r/a)².
 - There are no infinities, no NaN and no negative zero. What would give one fails with a `MathError`.
 - A Float's binary exponent stays within ±2^60. A step that would leave that range fails with `:exponent_out_of_range`, even if it's only on the way to an answer that fits.
 - Dividing by a ball that may hold zero, or applying a function to one that may be outside its domain, gives an unbounded ball and not a failure, so that a greater width can be tried. If none helps, `Unsettled` holds that unbounded ball.
@@ -30,5 +28,6 @@
 - `Fraction.parse` is exact, so its time and memory grow with the exponent's value. It refuses a number other than zero, with `:exponent_out_of_range`, if its exponent is beyond ±1,000,000 when one nonzero digit is before the point. `Float.parse` takes any exponent in range at once.
 - Every radius has to be positive. Mutual inductance refuses loops that coincide. Self-inductance refuses wires that overlap, though they may touch, and a wire whose radius is more than half of any loop's. That refusal names the first such loop, and comes before any overlap. A loop with no turns is checked like any other.
 - Where no layer pitch is given, a winding's layers go outward by the size of its pitch. A layer pitch that is given keeps its sign.
+- Wherever along the axis its windings start, a job takes about as long, and each start counts exactly. README.md gives the limits on time and memory.
 - Any coil of up to 10,000 loops whose lengths fit the grid needs under 200 MB for 17 digits, alone or against another such coil.
 - A coil with no loops has an inductance of 0.

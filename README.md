@@ -86,9 +86,15 @@ These times are for a Xeon at 1.9 GHz, with AVX-512. Each includes building the 
 
 With only AVX2, long sums take twice as long. The arithmetic relies on fused multiply-adds, so it's far slower in JavaScript and Wasm, which emulate them. A coil's terms are shared among the cores, and its bound doesn't depend on how many there are.
 
-Pairs of loops with the same spacing share one elliptic integral, and layers with the same positions share one count of their distances. That needs lengths of up to 100 bits over their common denominator, which a solver's F64s usually are, and fewer than 2^26 turns. Otherwise every pair is visited, which is much slower for a large winding: 40 layers of 500 turns take over a minute.
+Pairs of loops with the same spacing share one elliptic integral, and layers with the same positions share one count of their distances. That's quickest on a grid, which needs lengths of up to 100 bits over their common denominator, as a solver's F64s usually are, and fewer than 2^26 turns. A winding's start needn't fit. From 6.123233995736766e-18 m, 40 layers of 500 turns take about 20 ms, and the start counts exactly.
 
-Large irregular coils, such as measured ones, have few pairs alike. So each pair gets its own integral, and memory grows only with the loops. In other coils, memory grows with the pairs of layers and with the different distances, which can come to a gigabyte or two at 10,000 loops.
+Any coil of up to 10,000 loops whose lengths fit the grid needs under 200 MB for 17 digits, alone or against another such coil. Terms that are too many to store are counted again for each sum, a batch at a time.
+
+These are the limits.
+- One layer of 100,000 turns takes up to 20 s.
+- Coils that don't fit the grid for any reason but their starts may be slow and large. Two uneven layers of 10,000 loops, with over 2^26 turns, take three minutes.
+- Each pair gets its own integral in a large irregular coil, and between layers with over a million different distances. For 10,000 loops that takes under a second at 17 digits, but a minute or more at 1000.
+- Windings that are far apart take longer for each term: up to 15 times at a thousand radii, and up to 200 times if the gap itself has more than 98 bits of the grid's units, as 1e30 m does.
 
 The arithmetic-geometric mean is run in the first of these ways that's accurate enough.
 
@@ -113,7 +119,7 @@ The prover can't follow exact sums of F64s, so **that a product in vectors is ri
 | Decimal conversion † | A decimal number becomes its exact value, rounded once. A Float becomes its exact value, rounded once at the last digit that's given. | That it has as many digits as you asked for is only tested, and so are parsing and printing. |
 | Balls | Whatever fractions the inputs hold, the ball from `add`, `sub`, `neg`, `shift` or `round` holds the exact answer. So does that from `mul`, `div` or `sqrt` †. A divisor that may be zero never gives a bounded ball. `ends` encloses the whole ball. | That a ball isn't needlessly wide, or unbounded, is only tested. So are `contains`, and that a center is cut to the width. |
 | Widening | An answer in bits is the rounding of every fraction in the bound that was last worked out. So is one in digits †, at its last digit. `Unsettled` comes only at the limit, and holds that last bound. In bits, it comes only if that bound is unbounded or its ends round differently. No width passes the limit. | That digits settle when they can is only tested, as is that each public function passes on your mode and limit. |
-| Coils on a grid, which is up to 100 bits and fewer than 2^26 turns | Each loop's lengths are measured exactly †. If every radius is positive, two coils are refused just when loops coincide, and one coil just when its wires overlap or are too thick †. Each pair of loops is counted once, with the product of its turns, or once each way within a coil. | Those weights are whole numbers. Putting them in F64s, and sharing them among cores, is only tested. So are the rings' own terms, that no loop is paired with itself, which loops a refusal names, that a coil within those limits gets a grid, and coils that don't fit a grid. |
+| Coils on a grid, which is up to 100 bits and fewer than 2^26 turns | Each loop's lengths are measured exactly †. If every radius is positive, two coils are refused just when loops coincide, and one coil just when its wires overlap or are too thick †. Each pair of loops is counted once, with the product of its turns, or once each way within a coil. | Those weights are whole numbers, added up over all the batches. Putting them in F64s, handing each batch over once, and sharing them among cores, is only tested. So are the rings' own terms, that no loop is paired with itself, which loops a refusal names, that a coil within those limits gets a grid, and coils that don't fit a grid, even if only by their starts. |
 
 **That pi, a logarithm, an elliptic integral or an inductance lies within its bound is only tested.** The comments derive or cite the error formulas of the four ways to run the mean. On balls, each step's arithmetic is proved, but not what the steps converge to. In fixed point, only that sums lose nothing is proved. The tests are these.
 - Values are compared with power series and mpmath, at widths from 1 bit up, where terms cancel, and on each side of the greatest width that lanes and fixed point take.
@@ -122,15 +128,19 @@ The prover can't follow exact sums of F64s, so **that a product in vectors is ri
 - All 300,000 digits of the demo's table agree with mpmath, which uses the textbook formulas. tests/reference/make.py writes those values.
 
 Also only tested:
-- A `Fraction` is read exactly, and its arithmetic and a `Winding`'s loops are exact. Its `bound` holds it.
+- A `Fraction` is read exactly, or refused if its exponent is beyond the limit, and its arithmetic and a `Winding`'s loops are exact. Its `bound` holds it.
 - Inductances, and the reasons for refusing a coil, agree with a plain sum over every pair of loops. The terms on a grid agree with a plain count, up to its limits.
 - A logarithm or an elliptic integral with no finite value is refused.
 - Each part of the benchmark has the digits that it had before the package was tuned, and takes less than ten seconds. A coil of 200,000 turns is refused within that time too.
 - Inductances that cancel by symmetry are exactly zero.
+- A self-inductance is never negative, even in the thickest wire, tightly packed and opposed.
+- Moving a coil along the axis, or negating a winding's pitch, changes no digit.
+- Nine kinds of awkward coil each need under 200 MB, and nine arrangements of windings take about as long from odd starts as from 0.
 
 Checked at run time:
 - Indexes and integer overflow that the compiler can't prove safe.
 - The size of the digits that vectors multiply, which is what keeps their sums exact.
+- That a layer's positions are in order, where that's used to show that its terms cancel.
 - That a coil's common denominator is a multiple of each length's.
 
 The claims count in the terms of src/places.stet and src/units.stet, and src/rounding.stet defines "rounded once". Most lemmas are in src/proofs/.
