@@ -16,7 +16,6 @@ fn all_cancel(a: [Point], b: [Point], c: [Point], d: [Point], room: Size) -> Boo
   end = extent(a) + extent(b) + extent(c) + extent(d)
   var weights = Map<i128, Int>(), low: i128 = 0, width: i128 = 1
   while low <= end {
-    invariant low >= 0, width > 0
     invariant every distance: i128 {
       distance >= low or at_distance(a, b, distance) + at_distance(c, d, distance) == 0
     }
@@ -35,9 +34,6 @@ fn all_cancel(a: [Point], b: [Point], c: [Point], d: [Point], room: Size) -> Boo
     if 4 * weights.size < room { width *= 2 }
   }
 
-  prove every distance: i128 { distance <= end or at_distance(a, b, distance) == 0 }
-  prove every distance: i128 { distance <= end or at_distance(c, d, distance) == 0 }
-
   true
 }
 
@@ -45,8 +41,6 @@ fn rises(points: [Point]) -> Bool {
   claim if result { is_along(points) }
 
   for i, point in points {
-    invariant is_along(points[..i])
-
     if i > 0 and point.position < points[i - 1].position { return false }
   }
 
@@ -85,13 +79,7 @@ fn add_band(
     }
   }
 
-  for i, a in first {
-    invariant every d: i128 {
-      if low <= d < high {
-        weight_in(weights, d) == weight_in(old weights, d) + at_distance(first[..i], second, d)
-      }
-    }
-
+  for a in first {
     (behind, ahead) = in_band(a, second, low, high)
     add_each_distance(edit weights, [a], behind, room)
     add_each_distance(edit weights, [a], ahead, room)
@@ -121,7 +109,6 @@ fn in_band(a: Point, points: [Point], low: i128, high: i128) -> ([Point], [Point
   } by {
     only_in_range(a, points[..gap], start, gap, d)
     only_in_range(a, points[gap..], resume - gap, end - gap, d)
-    prove points == points[..gap] + points[gap..]
   }
 
   (points[start..gap], points[resume..end])

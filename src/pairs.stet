@@ -551,9 +551,7 @@ fn Pairs.push_each_between(edit self, a: Layer, b: Layer, times: Int) {
   }
 
   spots = @push_spots(b.points)
-  spec all_spots = @exact_spots
   for i, point in a.points {
-    invariant @exact_spots == all_spots
     invariant every at: Separation {
       @weight_at(at)
         == (old self).weight_at(at) + times * at.weight_between(a.points[..i], b.points)
@@ -574,16 +572,13 @@ fn Pairs.push_each_within(edit self, points: [Point]) {
   }
 
   start = @push_spots(points).start
-  spec all_spots = @exact_spots
   for i, point in points {
-    invariant @exact_spots == all_spots
     invariant every at: Separation {
       at.is_own()
         or @weight_at(at) == (old self).weight_at(at) + at.weight_between(points[..i], points[..i])
     }
 
     earlier = Span { start, end: start + i }
-    prove earlier.of(@exact_spots) == points[..i]
     @push_point_row(point, 2, earlier)
     prove every at: Separation {
       at.is_own()
@@ -620,12 +615,7 @@ fn Pairs.push_spots(edit self, points: [Point]) -> Span {
   }
 
   start = @spots_so_far()
-  for i, point in points {
-    invariant @exact_spots == (old self).exact_spots + points[..i],
-      @exact_rows == (old self).exact_rows
-
-    @push_spot(point)
-  }
+  for point in points { @push_spot(point) }
 
   Span { start, end: @spots_so_far() }
 }
@@ -909,12 +899,6 @@ fn add_by_strands(edit weights: Map<i128, Int>, first: [Point], second: [Point],
   if min(first.size, second.size) < 64 {
     add_each_distance(edit weights, first, second, room)
   } else if split_strand(first) is some((strand, rest)) {
-    prove every d: i128 {
-      at_distance(first, second, d) == at_distance(strand, second, d) + at_distance(rest, second, d)
-    } by {
-      splits_first(first, strand, rest, second, d)
-    }
-
     add_distances(edit weights, strand, second, room)
     add_distances(edit weights, rest, second, room)
   } else if split_strand(second) is some((strand, rest)) {
@@ -943,6 +927,7 @@ fn split_strand(points: [Point]) -> (List<Point>, List<Point>)? {
     if pitch == 0 { continue }
     var strand = List<Point>(), rest = List<Point>()
     for i, point in points {
+      // So each part is smaller than the whole, which is what ends the recursion.
       invariant strand.size + rest.size == i
       invariant every each: Point {
         strand.count_of(each) + rest.count_of(each) == points[..i].count_of(each)

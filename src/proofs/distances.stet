@@ -130,20 +130,6 @@ proof fn Table.count_grows(
   }
 }
 
-proof fn splits_first(
-  first: [Point],
-  strand: [Point],
-  rest: [Point],
-  second: [Point],
-  distance: Int,
-) {
-  require is_permutation(strand + rest, first)
-  claim at_distance(first, second, distance)
-    == at_distance(strand, second, distance) + at_distance(rest, second, distance)
-
-  permutation_sum(strand + rest, first, a => from_point(a, second, distance))
-}
-
 proof fn splits_second(
   first: [Point],
   second: [Point],
@@ -157,9 +143,7 @@ proof fn splits_second(
     == at_distance(first, strand, distance) + at_distance(first, rest, distance)
 
   if first.size > 0 {
-    spec a = first[first.size - 1]
     splits_second(first[..first.size - 1], second, strand, rest, distance)
-    prove from_point(a, second, distance) == from_point(a, strand + rest, distance)
   }
 }
 
@@ -172,6 +156,4 @@ proof fn only_in_range(a: Point, points: [Point], start: Int, end: Int, distance
   claim from_point(a, points, distance) == from_point(a, points[start..end], distance)
 
   prove from_point(a, points[..start], distance) == 0
-  prove from_point(a, points[end..], distance) == 0
-  prove points == points[..start] + points[start..end] + points[end..]
 }
