@@ -12,7 +12,8 @@ None.
 6. A question with no finite answer, such as 1/0 or the coupling of a loop with itself, is refused and never given a number.
 7. A table of a few hundred inductances, each to a thousand digits, takes seconds.
 8. A self-inductance is never negative.
-9. Moving every loop the same distance along the axis, or negating a winding's pitch, changes no digit of a coil's self-inductance.
+9. Moving every loop and sheet the same distance along the axis, or negating a winding's pitch, changes no digit of a coil's self-inductance.
+10. Cutting a sheet in two, with its turns shared in proportion to length, changes no digit of any inductance.
 
 ## Other rules that a user would notice
 - μ0 is exactly 4π × 10⁻⁷ H/m.
@@ -20,14 +21,20 @@ None.
 - There are no infinities, no NaN and no negative zero. What would give one fails with a `MathError`.
 - A Float's binary exponent stays within ±2^60. A step that would leave that range fails with `:exponent_out_of_range`, even if it's only on the way to an answer that fits.
 - Dividing by a ball that may hold zero, or applying a function to one that may be outside its domain, gives an unbounded ball and not a failure, so that a greater width can be tried. If none helps, `Unsettled` holds that unbounded ball.
-- The width limit is on the width that a calculation is given. Logarithms, elliptic integrals and inductances work with more bits inside: usually under a hundred more, but up to about twice as many for a logarithm next to 1 or for very distant loops.
+- The width limit is on the width that a calculation is given. Logarithms, elliptic integrals and inductances work with more bits inside: usually under a hundred more, but up to about twice as many for a logarithm next to 1 or for very distant loops. Very short or distant sheets get the further bits that their formula cancels, however many those are.
 - A bound may be tighter than its width asks. So near a width limit, whether an answer settles can differ between versions, though its digits can't.
-- A value that's exactly on a rounding boundary, such as zero, settles only if its bound is exact. ln 1, E(1) and inductances that cancel by symmetry are exact.
+- A value that's exactly on a rounding boundary, such as zero, settles only if its bound is exact. ln 1, E(1), inductances that cancel by symmetry and a sheet in series with its opposite are exact.
 - Decimal text is an optional sign, digits with an optional point, and an optional exponent, with no spaces. Results print as `-1.50e-7` with all their digits, and zero prints as `0`.
 - Decimal conversion of a Float always settles, so it has no width limit.
 - `Fraction.parse` is exact, so its time and memory grow with the exponent's value. It refuses a number other than zero, with `:exponent_out_of_range`, if its exponent is beyond ±1,000,000 when one nonzero digit is before the point. `Float.parse` takes any exponent in range at once.
 - Every radius has to be positive. Mutual inductance refuses loops that coincide. Self-inductance refuses wires that overlap, though they may touch, and a wire whose radius is more than half of any loop's. That refusal names the first such loop, and comes before any overlap. A loop with no turns is checked like any other.
+- A sheet's turns may be fractional, zero or negative, and its ends may come in either order. Equal ends are refused, naming the first such sheet, and in a mutual inductance its coil. A sheet with no turns is checked like any other. Sheets and loops are each numbered from 0, in their own lists.
+- Sheets may abut, overlap or be identical. In a mutual inductance, a loop may lie on a sheet or its rim. In a self-inductance, a sheet that's anywhere less than a wire's diameter from a loop's filament is refused, naming the first such sheet and the first loop that it's too near.
+- A coil of sheets alone needs no wire, though a wire that's given must have a positive radius. The self-inductance of a coil with loops and no wire is refused.
+- Refusals come in this order: a radius that isn't positive, a sheet's equal ends, a missing wire, the loops' own refusals, and last a sheet that's too near a loop.
+- A winding's sheets are one for each layer, with the lower end first. Each reaches half a pitch beyond the layer's first and last turns, so a pitch of 0 gives equal ends. A winding with no turns gives no sheets.
+- Π(n, m) is refused unless n < 1 and m < 1. On balls, it's refused if either is certainly outside that, whatever the other is.
 - Where no layer pitch is given, a winding's layers go outward by the size of its pitch. A layer pitch that is given keeps its sign.
 - Wherever along the axis its windings start, a job takes about as long, and each start counts exactly. README.md gives the limits on time and memory.
-- Any coil of up to 10,000 loops whose lengths fit the grid needs under 200 MB for 17 digits, alone or against another such coil.
-- A coil with no loops has an inductance of 0.
+- Any coil of up to 10,000 loops whose lengths fit the grid needs under 200 MB for 17 digits, alone or against another such coil. The loops keep that limit, and their speed, when a sheet joins them.
+- A coil with no loops and no sheets has an inductance of 0.
