@@ -50,7 +50,7 @@ fn main() {
 |-|-|
 | Making a Float | `Float.from_int`, `from_f64`, `from_parts`, `parse` |
 | Arithmetic that's rounded once | A Float's `add`, `sub`, `mul`, `div`, `sqrt`, `round`, `to_decimal` |
-| Correctly rounded functions | `pi`, `ln`, `elliptic_k`, `elliptic_e`. The last two take m, which is k² |
+| Correctly rounded functions | `pi`, `ln`, `elliptic_k`, `elliptic_e`, `elliptic_pi`. K and E take m, which is k², and Π takes n and then m |
 | The same with error bounds | A Ball's methods of those names, and then `to_digits` or `to_bits` |
 | A solver's own inputs, exactly | `Float.from_f64`, and then `Fraction.from_float` |
 | An inductance | Its `to_digits`, its `to_bits`, or its `bound(width)` for use in a formula |

@@ -99,6 +99,20 @@ pub fn elliptic_e(
   settle.to_bits(precision, rounding, width_limit, width => Ball.exact(m).elliptic_e(width))
 }
 
+// The complete elliptic integral of the third kind, Π(n, m), whose integrand is that of the first
+// divided by 1 - n sin² θ. It fails with :outside_domain unless n < 1 and m < 1.
+pub fn elliptic_pi(
+  n: Float,
+  m: Float,
+  precision: Precision,
+  rounding: Round = :half_even,
+  width_limit: Precision? = none,
+) -> Float fails MathError | Unsettled {
+  settle.to_bits(precision, rounding, width_limit, width => {
+    Ball.exact(n).elliptic_pi(Ball.exact(m), width)
+  })
+}
+
 // The mutual inductance of two coils on one axis, whose loops are filaments.
 pub fn mutual_inductance(first: [Loop], second: [Loop]) -> Inductance fails CoilError | MathError {
   inductance.between(first, second)

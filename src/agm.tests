@@ -20,5 +20,8 @@ test "the tails cover every step that wasn't taken" (n: i8) {
     sum = sum.add(term, width)
     limits = with_tails(a, sum, c, term)
     expect holds(limits.mean, true_mean) and holds(limits.sum, true_sum)
+
+    // An integral of the third kind relies on this.
+    expect limits.mean.contains(a.center) and limits.mean.contains(b.center)
   }
 }

@@ -3,7 +3,7 @@
 
 part elliptic, enclosure, logarithm, proofs/ball
 
-import ./agm
+import ./agm { Factor }
 import ./errors { MathError }
 import ./fixed { Fixed }
 import ./fixed_agm { Mean, Plan }

@@ -55,6 +55,22 @@ pub fn Ball.elliptic_e(self, width: Precision) -> Ball fails MathError {
   half_pi_over(limits.mean, width).mul(e_over_k, width)
 }
 
+// Π(n, m), the integral of 1 / ((1 - n sin² θ) sqrt(1 - m sin² θ)) from 0 to π/2, where n is this
+// ball. It needs n < 1 and m < 1.
+pub fn Ball.elliptic_pi(self, m: Ball, width: Precision) -> Ball fails MathError {
+  (one, wider) = (Ball.from_int(1), width + 16)
+  (n_complement, complement) = (one.sub(self, wider), one.sub(m, wider))
+  signs = [n_complement.sign(), complement.sign()]
+  if signs.any(sign => sign is some(-1 | 0)) { fail MathError.outside_domain }
+  if signs.any(sign => sign is none) { return Ball.unbounded() }
+
+  // With x = cot θ, 1 / (1 - n sin² θ) is (x² + 1) / (x² + 1 - n).
+  p = n_complement.sqrt(wider)
+  factor = Factor { u: one, w: one.div(p, wider), p }
+  (_, integral) = agm.integrate(factor, one, complement, m, wider)
+  integral.mul(Ball.pi(wider), width).shift(-1)
+}
+
 // 1 - m gets this many more bits than the answer, so that rounding it costs nothing.
 const complement_bits = 8
 

@@ -64,3 +64,36 @@ test "pi² holds on each side of the stored width" {
   pi = series.pi(8400)
   for width in [8192, 8193] { expect holds(Ball.pi_squared(width), pi.mul(pi)) }
 }
+
+test "Π is within its bound, for every n and m in two balls" (i: i16, j: i16, depth: u8, bits: u8) {
+  (n, m) = (Float.from_int(i).shift(-17), Float.from_int(j).shift(-17 - Int(depth % 4).pow(4)))
+  error = each(Float.zero(), Float.from_int(1).shift(-2 - Int(depth % 32)))
+  bound = Ball.around(n, error).elliptic_pi(Ball.around(m, error), Int(bits) + 1)
+
+  // It grows with both, so these are its extremes.
+  for step in [value_of(error), value_of(error.neg())] {
+    expect holds(bound, series.elliptic_pi(value_of(n).add(step), value_of(m).add(step)))
+  }
+
+  expect not error.is_zero() or is_good_to(bound, Int(bits) - 1)
+}
+
+test "Π(m, m) is E(m) / (1 - m), from far below 0 to just below 1" (n: u16, power: i16, bits: u8) {
+  (complement, width) = (Float.from_int(Int(n) + 1).shift(power / 8), Int(bits) + 1)
+  m = Ball.exact(Float.from_int(1).sub(complement, 5000))
+  bound = m.elliptic_pi(m, width)
+  expect holds(bound, value_of(m.elliptic_e(600).center).div(value_of(complement)))
+  expect is_good_to(bound, width - 2)
+}
+
+test "Π needs both n and m to be below 1" {
+  (inside, outside) = (Ball.from_int(0), Ball.from_int(each(1, 2)))
+  unsure = each(Ball.around(Float.from_int(1), Float.from_int(1).shift(-9)), Ball.unbounded())
+  for other in [inside, unsure, outside] {
+    expect outside.elliptic_pi(other, 50) fails :outside_domain
+    expect other.elliptic_pi(outside, 50) fails :outside_domain
+  }
+
+  expect unsure.elliptic_pi(inside, 50).error() is none
+  expect inside.elliptic_pi(unsure, 50).error() is none
+}

@@ -40,6 +40,20 @@ pub fn elliptic_e(m: Exact, places: Int = usual_places) -> Exact {
   pi(places).mul(series(places, n => elliptic_ratio(m, n), n => fraction(1, 2 - 4 * n)))
 }
 
+// Term j is the average of sin^2j θ, times the coefficient of s^j in 1 / ((1 - ns) sqrt(1 - ms)).
+// For |n| and |m| up to 1/2, it's below (j + 1) / 2^j.
+pub fn elliptic_pi(n: Exact, m: Exact) -> Exact {
+  unit = power(2, usual_places).over
+  var of_k = copy unit, term = copy unit, total = copy unit
+  for j in 1..usual_places {
+    of_k = times(of_k, elliptic_ratio(m, j))
+    term = times(term, n.mul(fraction(2 * j - 1, 2 * j))).add(of_k)
+    total = total.add(term)
+  }
+
+  pi().mul(Exact { over: total, under: unit.mul_int(2) })
+}
+
 fn elliptic_ratio(m: Exact, n: Int) -> Exact { m.mul(fraction((2 * n - 1).pow(2), 4 * n * n)) }
 
 // Takes out a power of 2, and then uses ln y = 2 atanh((y - 1) / (y + 1)).

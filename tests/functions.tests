@@ -3,15 +3,19 @@
 import coilfloat { Ball, Float, MathError, Precision, Scientific, Unsettled }
 
 const reference: Str = embed "reference/functions.txt"
+const third_kind: Str = embed "reference/third_kind.txt"
 
 data Case { name: Str, x: Float, digits: Str }
 
 fn number(text: Str) -> Int { text.to_int() else panic("the reference has whole numbers") }
 
+fn argument(a: Str, b: Str, c: Str) -> Float {
+  Float.from_int(number(a)).add(Float.from_int(number(b)).shift(number(c)), 6000)
+}
+
 fn case_of(line: Str) -> Case {
   [name, a, b, c, digits] = line.words().list() else panic("a reference line has five words")
-  x = Float.from_int(number(a)).add(Float.from_int(number(b)).shift(number(c)), 6000)
-  Case { name, x, digits }
+  Case { name, x: argument(a, b, c), digits }
 }
 
 fn Case.bound(self, width: Int) -> Ball {
@@ -94,4 +98,31 @@ test "each function uses the rounding mode and the width limit that it's given" 
     width: 7,
     ..,
   }
+}
+
+test "Π agrees with mpmath, and uses the rounding mode and the width limit that it's given" {
+  [a, b, c, d, e, f, digits] = each(third_kind.lines()).words().list() else panic("seven words")
+  (n, m) = (argument(a, b, c), argument(d, e, f))
+  found = coilfloat.to_digits(1000, width => Ball.exact(n).elliptic_pi(Ball.exact(m), width))
+  expect "{found}" == digits
+  for rounding in Round.all {
+    expect coilfloat.elliptic_pi(n, m, 53, rounding) == Float.parse(digits, 53, rounding)
+  }
+
+  expect coilfloat.elliptic_pi(n, m, 53, width_limit: 7) fails Unsettled { width: 7, .. }
+}
+
+fn elliptic_pi(n: Str, m: Str) -> Text {
+  "{coilfloat.elliptic_pi(Float.parse(n, 53), Float.parse(m, 53), 200).to_decimal(20)}"
+}
+
+expect elliptic_pi("0.5", "0.25") == "2.4136715042011946407e0"
+expect elliptic_pi("-3", "0.75") == "9.6600735601439463619e-1"
+expect elliptic_pi("1", "0.5") fails MathError.outside_domain
+expect elliptic_pi("0.5", "1") fails MathError.outside_domain
+
+test "Π(0, m) has the same bits as K(m)" (size: u16, power: i8, bits: u8, rounding: Round) {
+  m = Float.from_int(1).sub(Float.from_int(Int(size) + 1).shift(power), 200)
+  expect coilfloat.elliptic_pi(Float.zero(), m, Int(bits) + 1, rounding)
+    == coilfloat.elliptic_k(m, Int(bits) + 1, rounding)
 }

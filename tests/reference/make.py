@@ -4,7 +4,7 @@ from functools import cache
 from hashlib import sha256
 from pathlib import Path
 
-from mpmath import ellipe, ellipk, ldexp, log, mp, mpf, nstr, pi, sqrt
+from mpmath import ellipe, ellipk, ellippi, ldexp, log, mp, mpf, nstr, pi, sqrt
 
 DIGITS = 1000
 mp.dps = 2500
@@ -28,6 +28,15 @@ def functions():
     for a, b, c in [(0, 1, -1), (0, 5, -1500), (1, -1, -3000), (-3, 0, 0), (0, -7, 200)]:
         yield f"elliptic_k {a} {b} {c}", ellipk(a + ldexp(mpf(b), c))
         yield f"elliptic_e {a} {b} {c}", ellipe(a + ldexp(mpf(b), c))
+
+
+def third_kind():
+    """Each label is a, b and c for n, and then for m."""
+    half, near_one, far_below, tiny = (0, 1, -1), (1, -1, -300), (0, -7, 200), (0, 5, -150)
+    for n in [half, near_one, far_below, tiny]:
+        for m in [(0, 1, -2), (1, -3, -500), (0, -5, 100)]:
+            values = [a + ldexp(mpf(b), c) for a, b, c in [n, m]]
+            yield " ".join(map(str, n + m)), ellippi(*values)
 
 
 def maxwell(a, b, z):
@@ -102,6 +111,7 @@ def demo_table():
 
 
 write("functions.txt", functions())
+write("third_kind.txt", third_kind())
 write("coils.txt", coils())
 write("loop_pairs.txt", loop_pairs())
 
