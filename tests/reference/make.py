@@ -4,7 +4,7 @@ from functools import cache
 from hashlib import sha256
 from pathlib import Path
 
-from mpmath import ellipe, ellipk, ellippi, ldexp, log, mp, mpf, nstr, pi, sqrt
+from mpmath import ellipe, ellipk, ellippi, ldexp, log, mp, mpf, nstr, pi, quad, sqrt
 
 DIGITS = 1000
 mp.dps = 2500
@@ -79,6 +79,25 @@ def coils():
     yield "opposed", self_inductance(opposed, 5 * mm, 2)
 
 
+def along_axis(a, b, z, weight):
+    """Integrates Maxwell's formula numerically, over the distances from 0 to z."""
+
+    def integrand(t):
+        with mp.workdps(300):
+            return weight(t) * maxwell(a, b, t)
+
+    with mp.workdps(60):
+        return quad(integrand, [0] + [z / 4**n for n in range(12, -1, -1)])
+
+
+def integrals():
+    """Each line is two radii, a distance, and the linkage integrated once and twice from 0."""
+    for label in ["5 2 7", "5 5 10", "5 5 1", "1000 1001 300", "1 300 40", "3 4 90000", "7 9 1"]:
+        a, b, z = map(mpf, label.split())
+        values = [along_axis(a, b, z, weight) for weight in [lambda t: 1, lambda t: z - t]]
+        yield " ".join([label] + [nstr(value * 10**7 / (2 * pi**2), 50) for value in values]) + "\n"
+
+
 @cache
 def maxwell_mm(a, b, z):
     return maxwell(mpf(a), mpf(b), mpf(z)) / 1000
@@ -114,6 +133,7 @@ write("functions.txt", functions())
 write("third_kind.txt", third_kind())
 write("coils.txt", coils())
 write("loop_pairs.txt", loop_pairs())
+(Path(__file__).parent / "integrals.txt").write_text("".join(integrals()))
 
 mp.dps = DIGITS + 100
 table = "".join(f"{name}\t{digits_of(value)}\n" for name, value in demo_table())
