@@ -28,12 +28,15 @@ pub type Ball = ball.Ball
 pub type Interval = ball.Interval
 
 pub type Loop = coil.Loop
+pub type Sheet = coil.Sheet
+pub type Coil = coil.Coil
 pub type Winding = coil.Winding
 pub type Wire = coil.Wire
 pub type Current = coil.Current
 pub type Inductance = inductance.Inductance
 
 pub type CoilError = coil.CoilError
+pub type SheetError = coil.SheetError
 pub type MathError = errors.MathError
 pub type NotANumber = errors.NotANumber
 pub type Unsettled = settle.Unsettled
@@ -122,4 +125,10 @@ pub fn mutual_inductance(first: [Loop], second: [Loop]) -> Inductance fails Coil
 // as a filament.
 pub fn self_inductance(loops: [Loop], wire: Wire) -> Inductance fails CoilError | MathError {
   inductance.of_coil(loops, wire)
+}
+
+// The mutual inductance of two coils that may have sheets as well as loops.
+pub fn coil_mutual_inductance(first: Coil, second: Coil) -> Inductance
+    fails CoilError | MathError | SheetError {
+  inductance.between_coils(first, second)
 }

@@ -1,4 +1,4 @@
-// Coils, as circular loops around one axis. Every length is in metres.
+// Coils, as circular loops and current sheets around one axis. Every length is in metres.
 
 import parallel
 import ./errors { MathError }
@@ -7,6 +7,13 @@ import ./fraction { Fraction }
 // The position is measured along the axis. Several turns count as one bundle in the same place, and
 // negative turns are wound the other way.
 pub data Loop { radius: Fraction, position: Fraction, turns: Int = 1 }
+
+// A cylinder of no thickness, with its turns spread evenly from one end to the other. It doesn't
+// matter which end is which.
+pub data Sheet { radius: Fraction, start: Fraction, end: Fraction, turns: Fraction }
+
+// Loops and sheets, all in series.
+pub data Coil { loops: List<Loop> = [], sheets: List<Sheet> = [] }
 
 // How the current is spread over a wire's cross-section: evenly, as at low frequencies, or on its
 // surface, as at high ones. A thin ring has the inductance μ0 a (ln(8a / r) - ring_quarters / 4).
@@ -34,6 +41,27 @@ CoilError is Shown {
       :wire_too_thick(i) => "the radius of loop {i} is less than twice its wire's"
     }
   }
+}
+
+// Why else a Coil has no inductance. These aren't cases of CoilError, so that a program with only
+// loops needn't handle them. The numbers are places in a coil's lists, with the sheet's first.
+pub type SheetError = equal_ends(Int) | equal_ends_in_second_coil(Int)
+
+SheetError is Shown {
+  fn text(self) -> Text {
+    match self {
+      :equal_ends(i) => "sheet {i} has equal ends"
+      :equal_ends_in_second_coil(i) => "sheet {i} of the second coil has equal ends"
+    }
+  }
+}
+
+internal fn Coil.has_positive_radii(self) -> Bool {
+  @loops.all(each => each.radius.sign() > 0) and @sheets.all(sheet => sheet.radius.sign() > 0)
+}
+
+internal fn Coil.find_equal_ends(self) -> Int? {
+  @sheets.find_where(sheet => sheet.start == sheet.end)
 }
 
 // Evenly spaced loops. The first is at `radius` and `start`, and the pitch separates each turn from

@@ -1,4 +1,4 @@
-// Inductances of coaxial loops.
+// Inductances of coaxial loops and sheets.
 //
 // The geometry is worked out exactly, once, and pairs of loops with the same spacing become one
 // term. A winding of n turns then needs about n elliptic integrals and not n², and terms that
@@ -6,7 +6,7 @@
 
 import ./ball { Ball }
 import ./batches { Batches }
-import ./coil { CoilError, Current, Loop, Wire }
+import ./coil { Coil, CoilError, Current, Loop, SheetError, Wire }
 import ./couplings { Coupling, Couplings, Ring }
 import ./errors { MathError }
 import ./float { Float, Precision, all_bits }
@@ -19,11 +19,13 @@ import ./ranks { Ranked }
 import ./scientific { Scientific }
 import ./sections { Sections }
 import ./settle { Unsettled }
+import ./sheets { SheetTerms }
 import ./short_agm
 
-// An inductance in henries, which can be worked out to any precision. Its lengths are in units of
-// the grid, though they're whole numbers only if they fit it.
-pub type Inductance { grid: Grid, terms: Terms, rings: Rings? = none }
+// An inductance in henries, which can be worked out to any precision. Its loops' lengths are in
+// units of the grid, though they're whole numbers only if they fit it. Sheets are kept apart, so
+// that they can't push the loops off their grid.
+pub type Inductance { grid: Grid, terms: Terms, rings: Rings? = none, sheets: SheetTerms? = none }
 
 type Terms = on_grid(Batches) | in_sections(Sections) | listed(List<Coupling>) | unlisted(Couplings)
 
@@ -127,6 +129,20 @@ pub fn of_coil(loops: [Loop], wire: Wire) -> Inductance {
   Inductance { grid: Grid { ..unit, exponent: 0 }, terms: terms_of(coil, all), rings }
 }
 
+pub fn between_coils(first: Coil, second: Coil) -> Inductance {
+  if not (first.has_positive_radii() and second.has_positive_radii()) {
+    fail CoilError.radius_not_positive
+  }
+
+  if first.find_equal_ends() is some(i) { fail SheetError.equal_ends(i) }
+  if second.find_equal_ends() is some(i) { fail SheetError.equal_ends_in_second_coil(i) }
+
+  // This saves arranging a large coil's loops when there are none to pair them with.
+  has_pairs = not (first.loops.is_empty() or second.loops.is_empty())
+  of_loops = if has_pairs { between(first.loops, second.loops) } else { between([], []) }
+  Inductance { ..of_loops, sheets: SheetTerms.between(first, second) }
+}
+
 // Vectors gain nothing for this many.
 const few_terms = 6
 
@@ -199,6 +215,13 @@ fn Rings.length(self, width: Precision) -> Ball {
 
 // Returns a ball that holds the inductance.
 pub fn Inductance.bound(self, width: Precision) -> Ball fails MathError {
+  of_loops = @bound_of_loops(width)
+  terms = @sheets else return of_loops
+  scaled = terms.linkage(width).mul(Ball.pi_squared(width), width).shift(1)
+  of_loops.add(in_henries(scaled, terms.scale, width), width)
+}
+
+fn Inductance.bound_of_loops(self, width: Precision) -> Ball {
   linked = match @terms {
     :on_grid(pairs) => linkages.of_pairs(pairs, width)
     :in_sections(found) => linkages.of_pairs(found, width).mul(Ball.exact(found.unit), width)
@@ -206,14 +229,18 @@ pub fn Inductance.bound(self, width: Precision) -> Ball fails MathError {
     :unlisted(all) => linkages.of_unlisted(all, width)
   }
 
-  // μ0 is 4π / 10^7 henries per metre.
   var scaled = linked.mul(Ball.pi_squared(width), width).shift(1)
   if @rings is some(rings) {
     scaled = scaled.add(rings.length(width).mul(Ball.pi(width), width).shift(2), width)
   }
 
-  divisor = Float.from_natural(@grid.scale.mul(Natural.from_u64(10_000_000)))
-  scaled.div(Ball.exact(divisor), width).shift(@grid.exponent)
+  in_henries(scaled, @grid.scale, width).shift(@grid.exponent)
+}
+
+// μ0 is 4π / 10^7 henries per metre, and `scaled` already has the 4π.
+fn in_henries(scaled: Ball, scale: Natural, width: Precision) -> Ball {
+  divisor = Float.from_natural(scale.mul(Natural.from_u64(10_000_000)))
+  scaled.div(Ball.exact(divisor), width)
 }
 
 // A bound loses only a few bits unless loops are opposed, so this many spare ones settle all but

@@ -9,6 +9,19 @@ import ./fraction { Fraction }
 // A rim or a loop.
 pub data Mark { position: Float, weight: Fraction }
 
+// Puts the marks in order, adds up those in one place, and drops any with no weight.
+pub fn merge(edit marks: List<Mark>) {
+  marks.sort_with((a, b) => a.position.compare(b.position) < 0)
+  for i in 1..marks.size {
+    if marks[i].position == marks[i - 1].position {
+      earlier = replace(edit marks[i - 1].weight, Fraction.from_int(0))
+      marks[i].weight = marks[i].weight.add(earlier)
+    }
+  }
+
+  marks.retain(mark => mark.weight.sign() != 0)
+}
+
 // Every pair of a mark from each list. The second is in order of position.
 pub data Pairing { first: [Mark], second: [Mark] }
 

@@ -1,6 +1,6 @@
 // What a user reads when a call fails.
 
-import coilfloat { Ball, CoilError, MathError, NotANumber, Unsettled }
+import coilfloat { Ball, CoilError, MathError, NotANumber, SheetError, Unsettled }
 
 expect "{MathError.division_by_zero}" == "division by zero"
 
@@ -10,6 +10,8 @@ expect "{MathError.exponent_out_of_range}"
 expect "{NotANumber { text: "1,5" }}" == "not a decimal number: 1,5"
 expect "{CoilError.wires_overlap(2, 7)}" == "the wires of loops 2 and 7 overlap"
 expect "{CoilError.wire_too_thick(3)}" == "the radius of loop 3 is less than twice its wire's"
+expect "{SheetError.equal_ends(1)}" == "sheet 1 has equal ends"
+expect "{SheetError.equal_ends_in_second_coil(1)}" == "sheet 1 of the second coil has equal ends"
 
 expect "{Unsettled { bound: Ball.unbounded(), width: 99 }}"
   == "rounding is still unsettled at the width limit of 99 bits"

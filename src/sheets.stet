@@ -1,0 +1,163 @@
+// The couplings between two coils that involve a sheet.
+//
+// Averaging a linkage over a sheet leaves only its integral's values at the two rims. So a sheet is
+// kept as its rims, each weighted by the rise there in turns per length. Rims in one place are
+// added up exactly, which leaves nothing of a cut, or of a sheet and its opposite.
+
+import ./ball { Ball }
+import ./coil { Coil }
+import ./errors { MathError }
+import ./float { Float, Precision, all_bits }
+import ./fraction { Fraction }
+import ./linkages
+import ./marks { Mark, Pairing }
+import ./natural { Natural }
+import ./spacing { Spacing }
+
+// Every length is multiplied by the scale, to make it a Float. The terms aren't stored, but are
+// made again for each sum.
+pub type SheetTerms { pub readonly scale: Natural, cylinders: List<Cylinder> }
+
+// What each coil has at one radius.
+data Cylinder { radius: Float, first: Layer, second: Layer }
+
+data Layer { rims: List<Mark> = [], loops: List<Mark> = [] }
+
+// Returns none if neither coil has a sheet.
+pub fn SheetTerms.between(first: Coil, second: Coil) -> SheetTerms? {
+  if first.sheets.is_empty() and second.sheets.is_empty() { return none }
+  var scale = common_denominator(first)
+  scale.make_multiple_of(common_denominator(second))
+
+  var those = layers_of(second, scale)
+  var cylinders = layers_of(first, scale).map((radius, layer) => {
+    Cylinder { radius, first: layer, second: those.swap_remove(radius) else Layer {} }
+  })
+
+  for radius, layer in those {
+    cylinders.push(Cylinder { radius, first: Layer {}, second: layer })
+  }
+
+  SheetTerms { scale, cylinders }
+}
+
+fn common_denominator(coil: Coil) -> Natural {
+  var scale = Natural.from_u64(1)
+  for sheet in coil.sheets {
+    for length in [sheet.radius, sheet.start, sheet.end] {
+      scale.make_multiple_of(length.denominator)
+    }
+  }
+
+  for each in coil.loops {
+    scale.make_multiple_of(each.radius.denominator)
+    scale.make_multiple_of(each.position.denominator)
+  }
+
+  scale
+}
+
+// Returns the layer at each radius.
+fn layers_of(coil: Coil, scale: Natural) -> Map<Float, Layer> {
+  var layers = Map<Float, Layer>()
+  for sheet in coil.sheets {
+    (start, end) = (sheet.start.scaled_by(scale), sheet.end.scaled_by(scale))
+    rise = sheet.turns.div(Fraction.from_float(end.sub(start, all_bits)))
+    edit layer = layers.get_or_insert(sheet.radius.scaled_by(scale), Layer {})
+    layer.rims.push(Mark { position: end, weight: rise.neg() })
+    layer.rims.push(Mark { position: start, weight: rise })
+  }
+
+  for each in coil.loops {
+    mark = Mark { position: each.position.scaled_by(scale), weight: Fraction.from_int(each.turns) }
+    layers.get_or_insert(each.radius.scaled_by(scale), Layer {}).loops.push(mark)
+  }
+
+  for _, edit layer in layers {
+    marks.merge(edit layer.rims)
+    marks.merge(edit layer.loops)
+  }
+
+  layers
+}
+
+// The pairs of one kind that have the same spacing. Those that cancel by symmetry make no term.
+data Term { kind: Kind, spacing: Spacing, weight: Fraction }
+
+type Kind = two_rims | rim_and_loop
+
+fn SheetTerms.each_term(self, visit: fn(take Term) fails MathError) {
+  for i, a in @cylinders {
+    if not a.has_rims() { continue }
+    for j, b in @cylinders {
+      // Two cylinders that both have rims come up twice.
+      if j >= i or not b.has_rims() { a.each_term(b, visit) }
+    }
+  }
+}
+
+fn Cylinder.has_rims(self) -> Bool { not (@first.rims.is_empty() and @second.rims.is_empty()) }
+
+// A linkage is the same whichever coil has which radius, and whichever radius has the rim, so all
+// of those are counted together.
+fn Cylinder.each_term(self, other: Cylinder, visit: fn(take Term) fails MathError) {
+  var of_rims = List<Pairing>(), with_loops = List<Pairing>()
+  add_pairings(edit of_rims, edit with_loops, @first, other.second)
+  if @radius != other.radius {
+    add_pairings(edit of_rims, edit with_loops, other.first, @second)
+  }
+
+  marks.each_distance(of_rims, :even, (distance, weight) => {
+    visit(Term { kind: :two_rims, spacing: Spacing.of(@radius, other.radius, distance), weight })
+  })
+
+  marks.each_distance(with_loops, :odd, (distance, weight) => {
+    visit(Term {
+      kind: :rim_and_loop,
+      spacing: Spacing.of(@radius, other.radius, distance),
+      weight,
+    })
+  })
+}
+
+fn add_pairings(edit of_rims: List<Pairing>, edit with_loops: List<Pairing>, a: Layer, b: Layer) {
+  from a, b
+
+  of_rims.push(Pairing { first: a.rims, second: b.rims })
+  with_loops.push(Pairing { first: a.rims, second: b.loops })
+  with_loops.push(Pairing { first: b.rims, second: a.loops })
+}
+
+fn Term.linkage(self, width: Precision) -> Ball {
+  integral = match @kind {
+    :two_rims => @spacing.linkage_double_integral(width).neg()
+    :rim_and_loop => @spacing.linkage_integral(width)
+  }
+
+  integral.mul(@weight.bound(width), width)
+}
+
+fn sum_of(terms: [Term], width: Precision) -> Ball {
+  linkages.sum_of_parts(terms.size, linkages.part_size(terms.size, 4), width, (start, end) => {
+    var total = Ball.from_int(0)
+    for term in terms[start..end] { total = total.add(term.linkage(width), width) }
+    total
+  })
+}
+
+// No more terms than this are stored at once.
+const batch_size = 4096
+
+// Returns the sum of the linkages, times the scale.
+pub fn SheetTerms.linkage(self, width: Precision) -> Ball {
+  var total = Ball.from_int(0), batch = List<Term>()
+  @each_term(term => {
+    batch.push(term)
+    if batch.size == batch_size {
+      total = total.add(sum_of(batch, width), width)
+      batch.clear()
+    }
+  })
+
+  total.add(sum_of(batch, width), width)
+}

@@ -1,0 +1,184 @@
+// Current sheets as a user sees them, against known values and the laws that they obey.
+
+import coilfloat {
+  Ball, Coil, CoilError, Float, Fraction, Inductance, Loop, Sheet, SheetError,
+  coil_mutual_inductance,
+}
+
+fn loop_at(radius: Str, position: Str, turns: Int = 1) -> Loop {
+  Loop { radius: Fraction.parse(radius), position: Fraction.parse(position), turns }
+}
+
+fn sheet_at(radius: Str, start: Str, end: Str, turns: Str = "1") -> Sheet {
+  Sheet {
+    radius: Fraction.parse(radius),
+    start: Fraction.parse(start),
+    end: Fraction.parse(end),
+    turns: Fraction.parse(turns),
+  }
+}
+
+fn solenoid() -> Sheet { sheet_at("0.05", "0", "0.1", "100") }
+
+fn with_solenoid(other: Coil, digits: Int = 20) -> Text {
+  coil = Coil { sheets: [solenoid()] }
+  answer = coil_mutual_inductance(coil, other).to_digits(digits)
+  expect coil_mutual_inductance(other, coil).to_digits(digits) == answer
+  "{answer}"
+}
+
+test "a sheet couples with itself, and with one that's inside it or abuts it" {
+  expect with_solenoid(Coil { sheets: [solenoid()] }) == "6.7944587950186010537e-4"
+  (inside, abutting) =
+    (sheet_at("0.02", "0.03", "0.15", "240"), sheet_at("0.05", "0.1", "0.2", "100"))
+  expect with_solenoid(Coil { sheets: [inside] }) == "1.8297058952260367203e-4"
+  expect with_solenoid(Coil { sheets: [abutting] }) == "1.2802174229646970361e-4"
+}
+
+test "a sheet couples with a loop that's inside it, on it or on its rim" {
+  expect with_solenoid(Coil { loops: [loop_at("0.02", "0.03")] }) == "1.0665818177987344749e-6"
+  expect with_solenoid(Coil { loops: [loop_at("0.05", "0.05")] }) == "7.5777758500334590123e-6"
+  expect with_solenoid(Coil { loops: [loop_at("0.05", "0.1")] }) == "4.4733681904380571431e-6"
+}
+
+test "a balanced gradiometer couples with a sheet by exactly zero" {
+  loops = [loop_at("0.02", "0.01"), loop_at("0.02", "0.09", turns: -1)]
+  expect with_solenoid(Coil { loops }) == "0"
+}
+
+test "two coils are refused for a radius, then for equal ends, and then for loops that coincide" {
+  flat = sheet_at("1", "0.2", "2e-1", each("0", "3"))
+  good = Coil { loops: [loop_at("1", "0")], sheets: [solenoid()] }
+  short = Coil { ..good, sheets: [solenoid(), flat, flat] }
+  radius = each("0", "-1")
+  for thin in [
+    Coil { sheets: [sheet_at(radius, "0", "1", "0")] },
+    Coil { loops: [loop_at(radius, "0")] },
+  ] {
+    expect coil_mutual_inductance(short, thin) fails CoilError.radius_not_positive
+    expect coil_mutual_inductance(thin, Coil {}) fails CoilError.radius_not_positive
+  }
+
+  expect coil_mutual_inductance(short, Coil { sheets: [flat] }) fails SheetError.equal_ends(1)
+  expect coil_mutual_inductance(good, short) fails SheetError.equal_ends_in_second_coil(1)
+  expect coil_mutual_inductance(good, good) fails CoilError.loops_coincide(0, 0)
+}
+
+// A loop if its ends come out equal, and otherwise a sheet. They're on a small grid, so they often
+// touch or overlap, and spacings often repeat.
+data Piece { radius: u8, start: i8, end: i8, turns: i8 }
+
+fn ratio(over: Int, under: Int) -> Fraction {
+  Fraction.from_int(over).div(Fraction.from_int(under))
+}
+
+// No two of its loops coincide, and none coincides with one of the other coil's.
+fn coil_of(pieces: [Piece], other: Coil = Coil {}) -> Coil {
+  var coil = Coil {}
+  for piece in pieces.first_items(5) {
+    radius = ratio(1 + Int(piece.radius % 3), 7)
+    (start, end) = (ratio(piece.start % 3, 10), ratio(piece.end % 2, 10))
+    if start != end {
+      coil.sheets.push(Sheet { radius, start, end, turns: ratio(piece.turns, 3) })
+    } else if not (coil.loops + other.loops).any(at => at.radius == radius and at.position == end) {
+      coil.loops.push(Loop { radius, position: end, turns: piece.turns })
+    }
+  }
+
+  coil
+}
+
+fn in_series(a: Coil, b: Coil) -> Coil {
+  Coil { loops: a.loops + b.loops, sheets: a.sheets + b.sheets }
+}
+
+fn moved(take coil: Coil, place: fn(Fraction) -> Fraction fails coilfloat.MathError) -> Coil {
+  for edit each in coil.loops { each.position = place(each.position) }
+  for edit sheet in coil.sheets {
+    (sheet.start, sheet.end) = (place(sheet.start), place(sheet.end))
+  }
+
+  coil
+}
+
+fn opposite(take coil: Coil) -> Coil {
+  for edit each in coil.loops { each.turns = -each.turns }
+  for edit sheet in coil.sheets { sheet.turns = sheet.turns.neg() }
+  coil
+}
+
+// Cuts each sheet in two, and gives the second part's ends the other way around.
+fn cut(coil: Coil, at: u8) -> Coil {
+  share = ratio(Int(at) + 1, 257)
+  sheets = coil.sheets.flat_map(sheet => {
+    (end, turns) = (sheet.start.add(sheet.end.sub(sheet.start).mul(share)), sheet.turns.mul(share))
+    [
+      Sheet { ..sheet, end, turns },
+      Sheet { ..sheet, start: sheet.end, end, turns: sheet.turns.sub(turns) },
+    ]
+  })
+
+  Coil { ..coil, sheets }
+}
+
+fn parts_of(coil: Coil) -> List<Coil> {
+  coil.loops.map(each => Coil { loops: [each] })
+    + coil.sheets.map(sheet => Coil { sheets: [sheet] })
+}
+
+fn agree(inductance: Inductance, sum: Ball) -> Bool {
+  difference = inductance.bound(100).sub(sum, 100)
+  difference.contains(Float.zero())
+    and difference.error() is some(error)
+    and error.compare(Float.from_int(1).shift(-80)) < 0
+}
+
+test "two coils couple as the sum of their loops and sheets" (a: List<Piece>, b: List<Piece>) {
+  first = coil_of(a)
+  second = coil_of(b, first)
+  var sum = Ball.from_int(0)
+  for x in parts_of(first) {
+    for y in parts_of(second) { sum = sum.add(coil_mutual_inductance(y, x).bound(100), 100) }
+  }
+
+  expect agree(coil_mutual_inductance(first, second), sum)
+}
+
+test "cutting sheets or moving both coils changes no digit of a mutual inductance" (
+  a: List<Piece>,
+  b: List<Piece>,
+  at: u8,
+  power: i8,
+) {
+  first = coil_of(a)
+  second = coil_of(b, first)
+  digits = coil_mutual_inductance(first, second).to_digits(25)
+  expect coil_mutual_inductance(cut(first, at), cut(second, at / 2)).to_digits(25) == digits
+
+  distance = Fraction.parse("7e{power}")
+  (x, y) = (moved(first, z => z.add(distance)), moved(second, z => z.add(distance)))
+  expect coil_mutual_inductance(x, y).to_digits(25) == digits
+}
+
+test "what cancels in a mirror is exactly zero, however its sheets are cut" (
+  a: List<Piece>,
+  b: List<Piece>,
+  at: u8,
+) {
+  first = coil_of(a)
+  second = coil_of(b, first)
+  first_image = cut(moved(first, z => ratio(1, 3).sub(z)), at)
+  second_image = cut(moved(second, z => ratio(1, 3).sub(z)), at / 2)
+  (even, odd) = (in_series(first, first_image), in_series(second, opposite(second_image)))
+  expect coil_mutual_inductance(even, odd).bound(30) == Ball.from_int(0)
+}
+
+test "the sum of two like sets of sheets couples with their difference by exactly zero" (
+  pieces: List<Piece>,
+) {
+  // This needs terms to cancel that have their radii the other way around.
+  coil = Coil { sheets: coil_of(pieces).sheets }
+  other = moved(coil, z => z.add(ratio(1, 3)))
+  expect coil_mutual_inductance(in_series(coil, other), in_series(coil, opposite(other))).bound(30)
+    == Ball.from_int(0)
+}
