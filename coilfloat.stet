@@ -132,3 +132,10 @@ pub fn coil_mutual_inductance(first: Coil, second: Coil) -> Inductance
     fails CoilError | MathError | SheetError {
   inductance.between_coils(first, second)
 }
+
+// The self-inductance of loops and sheets in series. The wire is that of the loops, so a coil of
+// sheets alone needs none.
+pub fn coil_self_inductance(coil: Coil, wire: Wire? = none) -> Inductance
+    fails CoilError | MathError | SheetError {
+  inductance.within_coil(coil, wire)
+}

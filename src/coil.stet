@@ -3,6 +3,7 @@
 import parallel
 import ./errors { MathError }
 import ./fraction { Fraction }
+import ./natural { Natural }
 
 // The position is measured along the axis. Several turns count as one bundle in the same place, and
 // negative turns are wound the other way.
@@ -45,13 +46,19 @@ CoilError is Shown {
 
 // Why else a Coil has no inductance. These aren't cases of CoilError, so that a program with only
 // loops needn't handle them. The numbers are places in a coil's lists, with the sheet's first.
-pub type SheetError = equal_ends(Int) | equal_ends_in_second_coil(Int)
+pub type SheetError =
+  | equal_ends(Int)
+  | equal_ends_in_second_coil(Int)
+  | wire_missing
+  | too_near(Int, Int)
 
 SheetError is Shown {
   fn text(self) -> Text {
     match self {
       :equal_ends(i) => "sheet {i} has equal ends"
       :equal_ends_in_second_coil(i) => "sheet {i} of the second coil has equal ends"
+      :wire_missing => "the self-inductance of a coil with loops needs a wire"
+      :too_near(i, j) => "sheet {i} is too near loop {j}, at less than the wire's diameter"
     }
   }
 }
@@ -62,6 +69,22 @@ internal fn Coil.has_positive_radii(self) -> Bool {
 
 internal fn Coil.find_equal_ends(self) -> Int? {
   @sheets.find_where(sheet => sheet.start == sheet.end)
+}
+
+internal fn Coil.common_denominator(self) -> Natural {
+  var scale = Natural.from_u64(1)
+  for sheet in @sheets {
+    for length in [sheet.radius, sheet.start, sheet.end] {
+      scale.make_multiple_of(length.denominator)
+    }
+  }
+
+  for each in @loops {
+    scale.make_multiple_of(each.radius.denominator)
+    scale.make_multiple_of(each.position.denominator)
+  }
+
+  scale
 }
 
 // Evenly spaced loops. The first is at `radius` and `start`, and the pitch separates each turn from

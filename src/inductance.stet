@@ -6,6 +6,7 @@
 
 import ./ball { Ball }
 import ./batches { Batches }
+import ./clearance
 import ./coil { Coil, CoilError, Current, Loop, SheetError, Wire }
 import ./couplings { Coupling, Couplings, Ring }
 import ./errors { MathError }
@@ -141,6 +142,22 @@ pub fn between_coils(first: Coil, second: Coil) -> Inductance {
   has_pairs = not (first.loops.is_empty() or second.loops.is_empty())
   of_loops = if has_pairs { between(first.loops, second.loops) } else { between([], []) }
   Inductance { ..of_loops, sheets: SheetTerms.between(first, second) }
+}
+
+pub fn within_coil(coil: Coil, wire: Wire?) -> Inductance {
+  if not coil.has_positive_radii() or (wire is some(thin) and thin.radius.sign() <= 0) {
+    fail CoilError.radius_not_positive
+  }
+
+  if coil.find_equal_ends() is some(i) { fail SheetError.equal_ends(i) }
+  given = wire else {
+    if not coil.loops.is_empty() { fail SheetError.wire_missing }
+    return Inductance { ..between([], []), sheets: SheetTerms.within(coil) }
+  }
+
+  of_loops = of_coil(coil.loops, given)
+  clearance.check(coil, given)
+  Inductance { ..of_loops, sheets: SheetTerms.within(coil) }
 }
 
 // Vectors gain nothing for this many.

@@ -1,4 +1,4 @@
-// The couplings between two coils that involve a sheet.
+// The couplings that involve a sheet, within a coil or between two.
 //
 // Averaging a linkage over a sheet leaves only its integral's values at the two rims. So a sheet is
 // kept as its rims, each weighted by the rise there in turns per length. Rims in one place are
@@ -26,11 +26,27 @@ data Layer { rims: List<Mark> = [], loops: List<Mark> = [] }
 // Returns none if neither coil has a sheet.
 pub fn SheetTerms.between(first: Coil, second: Coil) -> SheetTerms? {
   if first.sheets.is_empty() and second.sheets.is_empty() { return none }
-  var scale = common_denominator(first)
-  scale.make_multiple_of(common_denominator(second))
+  var scale = first.common_denominator()
+  scale.make_multiple_of(second.common_denominator())
+  cylinders = cylinders_of(layers_of(first, scale), layers_of(second, scale))
+  SheetTerms { scale, cylinders }
+}
 
-  var those = layers_of(second, scale)
-  var cylinders = layers_of(first, scale).map((radius, layer) => {
+// Each sheet couples once with every sheet, and twice with every loop.
+pub fn SheetTerms.within(coil: Coil) -> SheetTerms? {
+  if coil.sheets.is_empty() { return none }
+  scale = coil.common_denominator()
+  var all = layers_of(coil, scale)
+  for _, edit layer in all {
+    for edit each in layer.loops { each.weight = each.weight.add(each.weight) }
+  }
+
+  cylinders = cylinders_of(layers_of(Coil { sheets: coil.sheets }, scale), all)
+  SheetTerms { scale, cylinders }
+}
+
+fn cylinders_of(these: Map<Float, Layer>, take those: Map<Float, Layer>) -> List<Cylinder> {
+  var cylinders = these.map((radius, layer) => {
     Cylinder { radius, first: layer, second: those.swap_remove(radius) else Layer {} }
   })
 
@@ -38,23 +54,7 @@ pub fn SheetTerms.between(first: Coil, second: Coil) -> SheetTerms? {
     cylinders.push(Cylinder { radius, first: Layer {}, second: layer })
   }
 
-  SheetTerms { scale, cylinders }
-}
-
-fn common_denominator(coil: Coil) -> Natural {
-  var scale = Natural.from_u64(1)
-  for sheet in coil.sheets {
-    for length in [sheet.radius, sheet.start, sheet.end] {
-      scale.make_multiple_of(length.denominator)
-    }
-  }
-
-  for each in coil.loops {
-    scale.make_multiple_of(each.radius.denominator)
-    scale.make_multiple_of(each.position.denominator)
-  }
-
-  scale
+  cylinders
 }
 
 // Returns the layer at each radius.

@@ -12,6 +12,10 @@ expect "{CoilError.wires_overlap(2, 7)}" == "the wires of loops 2 and 7 overlap"
 expect "{CoilError.wire_too_thick(3)}" == "the radius of loop 3 is less than twice its wire's"
 expect "{SheetError.equal_ends(1)}" == "sheet 1 has equal ends"
 expect "{SheetError.equal_ends_in_second_coil(1)}" == "sheet 1 of the second coil has equal ends"
+expect "{SheetError.wire_missing}" == "the self-inductance of a coil with loops needs a wire"
+
+expect "{SheetError.too_near(2, 7)}"
+  == "sheet 2 is too near loop 7, at less than the wire's diameter"
 
 expect "{Unsettled { bound: Ball.unbounded(), width: 99 }}"
   == "rounding is still unsettled at the width limit of 99 bits"

@@ -1,8 +1,8 @@
 // Current sheets as a user sees them, against known values and the laws that they obey.
 
 import coilfloat {
-  Ball, Coil, CoilError, Float, Fraction, Inductance, Loop, Sheet, SheetError,
-  coil_mutual_inductance,
+  Ball, Coil, CoilError, Float, Fraction, Inductance, Loop, MathError, Sheet, SheetError, Wire,
+  coil_mutual_inductance, coil_self_inductance,
 }
 
 fn loop_at(radius: Str, position: Str, turns: Int = 1) -> Loop {
@@ -92,7 +92,7 @@ fn in_series(a: Coil, b: Coil) -> Coil {
   Coil { loops: a.loops + b.loops, sheets: a.sheets + b.sheets }
 }
 
-fn moved(take coil: Coil, place: fn(Fraction) -> Fraction fails coilfloat.MathError) -> Coil {
+fn moved(take coil: Coil, place: fn(Fraction) -> Fraction fails MathError) -> Coil {
   for edit each in coil.loops { each.position = place(each.position) }
   for edit sheet in coil.sheets {
     (sheet.start, sheet.end) = (place(sheet.start), place(sheet.end))
@@ -181,4 +181,149 @@ test "the sum of two like sets of sheets couples with their difference by exactl
   other = moved(coil, z => z.add(ratio(1, 3)))
   expect coil_mutual_inductance(in_series(coil, other), in_series(coil, opposite(other))).bound(30)
     == Ball.from_int(0)
+}
+
+fn wire_of(radius: Str) -> Wire { Wire { radius: Fraction.parse(radius) } }
+
+fn own_digits(take sheets: List<Sheet>) -> Text {
+  "{coil_self_inductance(Coil { sheets }).to_digits(20)}"
+}
+
+test "a sheet has Lorenz's inductance, whole or in two parts, and needs no wire" {
+  parts = [sheet_at("0.05", "0", "0.0375", "37.5"), sheet_at("0.05", "0.1", "0.0375", "62.5")]
+  expect own_digits([solenoid()]) == "6.7944587950186010537e-4"
+  expect own_digits(parts) == "6.7944587950186010537e-4"
+}
+
+expect own_digits([solenoid(), sheet_at("0.05", "0", "0.1", "-100")]) == "0"
+expect own_digits([]) == "0"
+
+test "a loop may be a wire's diameter from a sheet's rim, and no nearer" {
+  coil = Coil { sheets: [solenoid()], loops: [loop_at("0.0506", "0.1008", turns: -3)] }
+  wire = wire_of("0.0005")
+  expect "{coil_self_inductance(coil, wire).to_digits(20)}" == "6.5676626602039179496e-4"
+  nearer = Coil { ..coil, loops: [loop_at("0.0506", "0.1007", turns: -3)] }
+  expect coil_self_inductance(nearer, wire) fails SheetError.too_near(0, 0)
+}
+
+test "the same goes for each side and end of a sheet, even with no turns" {
+  sheet = each(sheet_at("50", "0", "100", "0"), sheet_at("50", "100", "0"))
+  (radius, position) =
+    each(("55", "30"), ("45", "0"), ("50", "-5"), ("50", "105"), ("47", "-4"), ("54", "103"))
+  coil = Coil { sheets: [sheet], loops: [loop_at(radius, position, turns: 0)] }
+  expect coil_self_inductance(coil, wire_of("2.5")) succeeds
+  thicker = Wire { radius: Fraction.parse("2.5").add(Fraction.parse("1e-60")) }
+  expect coil_self_inductance(coil, thicker) fails SheetError.too_near(0, 0)
+}
+
+test "the first sheet that's too near is named, with the first loop that it's too near" {
+  sheets = [sheet_at("9", "0", "9"), sheet_at("5", "0", "9"), sheet_at("2", "0", "9")]
+  loops = [loop_at("2", "1"), loop_at("7", "1"), loop_at("5.1", "8"), loop_at("5", "1")]
+  expect coil_self_inductance(Coil { loops, sheets }, wire_of("0.1")) fails SheetError.too_near(
+    1,
+    2,
+  )
+}
+
+test "a sheet with equal ends or no radius is refused, even with no turns" {
+  turns = each("0", "100")
+  expect own_digits([
+    solenoid(),
+    sheet_at("0.05", "0.2", "0.2", turns),
+  ]) fails SheetError.equal_ends(1)
+  expect own_digits([sheet_at("0", "0", "1", turns)]) fails CoilError.radius_not_positive
+}
+
+// Adds to a coil whose loop lies on its sheet.
+fn spoiled(extra: Coil, wire: Wire? = wire_of("0.001")) -> Inductance {
+  coil = Coil { sheets: [solenoid()], loops: [loop_at("0.05", "0.05")] }
+  coil_self_inductance(in_series(coil, extra), wire)
+}
+
+test "every other refusal comes before a sheet that's too near" {
+  flat = Coil { sheets: [sheet_at("1", "2", "2")] }
+  doubled = Coil { loops: [loop_at("1", "0"), loop_at("1", "0")] }
+  expect spoiled(Coil {}) fails SheetError.too_near(0, 0)
+  expect spoiled(doubled) fails CoilError.wires_overlap(1, 2)
+  expect spoiled(Coil { loops: [loop_at("0.001", "0")] }) fails CoilError.wire_too_thick(1)
+  expect spoiled(doubled, none) fails SheetError.wire_missing
+  expect spoiled(in_series(flat, doubled)) fails SheetError.equal_ends(1)
+  expect spoiled(flat, none) fails SheetError.equal_ends(1)
+  expect spoiled(flat, wire_of("0")) fails CoilError.radius_not_positive
+  expect spoiled(Coil { ..flat, loops: [loop_at("0", "0")] }) fails CoilError.radius_not_positive
+}
+
+// Moves the loops off the sheets, to leave room for wire of radius 0.025.
+fn wound_coil_of(pieces: [Piece]) -> Coil {
+  var coil = coil_of(pieces)
+  for edit each in coil.loops { each.radius = each.radius.add(ratio(1, 20)) }
+  coil
+}
+
+test "a self-inductance is the sum over every pair of parts, and is never negative" (
+  pieces: List<Piece>,
+) {
+  (coil, wire) = (wound_coil_of(pieces), wire_of("0.025"))
+  var sum = Ball.from_int(0)
+  for i, x in parts_of(coil) {
+    for j, y in parts_of(coil) {
+      is_ring = i == j and x.sheets.is_empty()
+      part = if is_ring {
+        coilfloat.self_inductance(x.loops, wire)
+      } else {
+        coil_mutual_inductance(x, y)
+      }
+
+      sum = sum.add(part.bound(100), 100)
+    }
+  }
+
+  whole = coil_self_inductance(coil, wire)
+  expect agree(whole, sum) and whole.to_bits(20).sign() >= 0
+}
+
+test "cutting sheets, or moving or mirroring a coil, changes no digit of its self-inductance" (
+  pieces: List<Piece>,
+  at: u8,
+  power: i8,
+) {
+  (coil, wire, distance) = (wound_coil_of(pieces), wire_of("0.025"), Fraction.parse("7e{power}"))
+  digits = coil_self_inductance(coil, wire).to_digits(25)
+  for other in [cut(coil, at), moved(coil, z => z.add(distance)), moved(coil, z => z.neg())] {
+    expect coil_self_inductance(other, wire).to_digits(25) == digits
+  }
+}
+
+test "sheets in series with their opposites are exactly zero, however they're cut" (
+  pieces: List<Piece>,
+  at: u8,
+) {
+  coil = Coil { sheets: coil_of(pieces).sheets }
+  both = in_series(coil, opposite(cut(coil, at)))
+  expect coil_self_inductance(both).bound(30) == Ball.from_int(0)
+  expect coil_mutual_inductance(both, coil_of(pieces)).bound(30) == Ball.from_int(0)
+}
+
+test "sheets that screen the thickest wire as well as they can leave its inductance positive" {
+  wire = Wire { ..wire_of("0.5"), current: :surface }
+  var coil = Coil { loops: [loop_at("1", "0")] }
+  for _ in 0..3 {
+    for (radius, start) in [
+      ("2", "0"),
+      ("1.6", "0.8"),
+      ("1", "1"),
+      ("0.4", "0.8"),
+      ("0.2", "0.6"),
+    ] {
+      // The inductance is least if the screen has -M / L turns.
+      half = Coil { sheets: [sheet_at(radius, start, "1.1")] }
+      var screen = in_series(half, moved(half, z => z.neg()))
+      mutual = coil_mutual_inductance(coil, screen).to_bits(20)
+      best = mutual.div(coil_self_inductance(screen).to_bits(20), 20).neg()
+      for edit sheet in screen.sheets { sheet.turns = Fraction.from_float(best) }
+      coil = in_series(coil, screen)
+    }
+  }
+
+  expect coil_self_inductance(coil, wire).bound(60).sign() == 1
 }
