@@ -102,8 +102,7 @@ pub data Winding {
 // Returns the loops, a layer at a time.
 pub fn Winding.loops(self) -> List<Loop> fails MathError {
   if @layers == 0 { return [] }
-  layer_pitch = @layer_pitch else if @pitch.sign() < 0 { @pitch.neg() } else { @pitch }
-  radii = List.filled_by(@layers, layer => @radius.add(layer_pitch.mul(Fraction.from_int(layer))))
+  radii = @radii()
   positions =
     List.filled_by(@turns_per_layer, turn => @start.add(@pitch.mul(Fraction.from_int(turn))))
   count = radii.size * positions.size
@@ -112,6 +111,21 @@ pub fn Winding.loops(self) -> List<Loop> fails MathError {
   }
 
   parallel.filled_by(count, i => loop_at(radii, positions, i))
+}
+
+// Returns a sheet for each layer, which reaches half a pitch beyond its first and last turns.
+pub fn Winding.sheets(self) -> List<Sheet> fails MathError {
+  if @turns_per_layer == 0 { return [] }
+  turns = Fraction.from_int(@turns_per_layer)
+  before = @start.sub(@pitch.div(Fraction.from_int(2)))
+  after = before.add(@pitch.mul(turns))
+  (start, end) = if @pitch.sign() < 0 { (after, before) } else { (before, after) }
+  @radii().map(radius => Sheet { radius, start, end, turns })
+}
+
+fn Winding.radii(self) -> List<Fraction> {
+  layer_pitch = @layer_pitch else if @pitch.sign() < 0 { @pitch.neg() } else { @pitch }
+  List.filled_by(@layers, layer => @radius.add(layer_pitch.mul(Fraction.from_int(layer))))
 }
 
 // With fewer loops than this, waking other threads takes longer than making them.

@@ -1,8 +1,8 @@
 // Current sheets as a user sees them, against known values and the laws that they obey.
 
 import coilfloat {
-  Ball, Coil, CoilError, Float, Fraction, Inductance, Loop, MathError, Sheet, SheetError, Wire,
-  coil_mutual_inductance, coil_self_inductance,
+  Ball, Coil, CoilError, Float, Fraction, Inductance, Loop, MathError, Sheet, SheetError, Winding,
+  Wire, coil_mutual_inductance, coil_self_inductance,
 }
 
 fn loop_at(radius: Str, position: Str, turns: Int = 1) -> Loop {
@@ -326,4 +326,43 @@ test "sheets that screen the thickest wire as well as they can leave its inducta
   }
 
   expect coil_self_inductance(coil, wire).bound(60).sign() == 1
+}
+
+fn winding_from(start: Str, pitch: Str) -> Winding {
+  Winding {
+    radius: Fraction.parse("0.05"),
+    pitch: Fraction.parse(pitch),
+    turns_per_layer: 100,
+    start: Fraction.parse(start),
+  }
+}
+
+expect winding_from("0.0005", "0.001").sheets() == [solenoid()]
+expect winding_from("0.0995", "-0.001").sheets() == [solenoid()]
+expect Winding { ..winding_from("0", "1"), layers: 0 }.sheets().is_empty()
+expect Winding { ..winding_from("0", "1"), turns_per_layer: 0 }.sheets().is_empty()
+expect own_digits(winding_from("0", "0").sheets()) fails SheetError.equal_ends(0)
+
+test "each layer's sheet reaches half a pitch beyond its loops" (
+  step: i8,
+  layer_step: i8?,
+  first: i8,
+  size: u8,
+) {
+  count = 1 + Int(size % 4)
+  winding = Winding {
+    ..winding_from("{first}", "{step}"),
+    turns_per_layer: count,
+    layers: 1 + Int(size % 3),
+    layer_pitch: layer_step.map(n => Fraction.from_int(n)),
+  }
+
+  half = ratio(Int(step).abs(), 2)
+  (lowest, highest) = if step < 0 { (count - 1, 0) } else { (0, count - 1) }
+  expect winding.sheets() == winding.loops().chunks(count).map(layer => Sheet {
+    radius: layer[0].radius,
+    start: layer[lowest].position.sub(half),
+    end: layer[highest].position.add(half),
+    turns: Fraction.from_int(layer.size),
+  })
 }
