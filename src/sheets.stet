@@ -148,8 +148,7 @@ fn sum_of(terms: [Term], width: Precision) -> Ball {
 // No more terms than this are stored at once.
 const batch_size = 4096
 
-// Returns the sum of the linkages, times the scale.
-pub fn SheetTerms.linkage(self, width: Precision) -> Ball {
+fn SheetTerms.sum(self, width: Precision) -> Ball {
   var total = Ball.from_int(0), batch = List<Term>()
   @each_term(term => {
     batch.push(term)
@@ -160,4 +159,57 @@ pub fn SheetTerms.linkage(self, width: Precision) -> Ball {
   })
 
   total.add(sum_of(batch, width), width)
+}
+
+// The terms of ordinary sheets cancel fewer bits than this.
+const usual_extra_bits = 48
+
+// Returns the sum of the linkages, times the scale.
+//
+// The terms of a sheet's two rims nearly cancel if it's short or distant. That's made up for here,
+// since a greater width from the caller would count against the limit, and slow the loops too.
+pub fn SheetTerms.linkage(self, width: Precision) -> Ball {
+  var extra = usual_extra_bits, total = @sum(width + extra)
+  most = if is_tight(total, width) { extra } else { usual_extra_bits + @most_bits_lost() }
+  while extra < most and not is_tight(total, width) {
+    decreases most - extra
+
+    extra = min(4 * extra, most)
+    total = @sum(width + extra)
+  }
+
+  total
+}
+
+fn is_tight(ball: Ball, width: Precision) -> Bool {
+  error = ball.error() else return false
+  error.shift(width).compare(ball.center.abs()) <= 0
+}
+
+// For radii a and b and lengths from d to D, a term is at most about a²b² D / d⁴, and a coupling at
+// least about a²b² / D³. A sum that cancels by more may be zero, so it's left to the width limit.
+// This only decides how tight a bound is.
+fn SheetTerms.most_bits_lost(self) -> Int {
+  var radii: List<Float> = [Float.zero()], positions = List<Float>()
+  for cylinder in @cylinders {
+    radii.push(cylinder.radius)
+    for layer in [cylinder.first, cylinder.second] {
+      for mark in layer.rims + layer.loops { positions.push(mark.position) }
+    }
+  }
+
+  scales = (scales_of_gaps(radii) + scales_of_gaps(positions)).sorted()
+  4 * (scales[scales.size - 1] - scales[0])
+}
+
+// Returns the scale of each gap between neighbors, and of each length's gap from the least.
+fn scales_of_gaps(take lengths: List<Float>) -> List<Int> {
+  lengths.sort_with((a, b) => a.compare(b) < 0)
+  lengths.dedup()
+  var scales = List<Int>()
+  for i in 1..lengths.size {
+    for earlier in [0, i - 1] { scales.push(lengths[i].sub(lengths[earlier], 1).scale()) }
+  }
+
+  scales
 }

@@ -1,9 +1,11 @@
 // Current sheets as a user sees them, against known values and the laws that they obey.
 
 import coilfloat {
-  Ball, Coil, CoilError, Float, Fraction, Inductance, Loop, MathError, Sheet, SheetError, Winding,
-  Wire, coil_mutual_inductance, coil_self_inductance,
+  Ball, Coil, CoilError, Float, Fraction, Inductance, Loop, MathError, Sheet, SheetError, Unsettled,
+  Winding, Wire, coil_mutual_inductance, coil_self_inductance,
 }
+
+const reference: Str = embed "reference/sheets.txt"
 
 fn loop_at(radius: Str, position: Str, turns: Int = 1) -> Loop {
   Loop { radius: Fraction.parse(radius), position: Fraction.parse(position), turns }
@@ -365,4 +367,63 @@ test "each layer's sheet reaches half a pitch beyond its loops" (
     end: layer[highest].position.add(half),
     turns: Fraction.from_int(layer.size),
   })
+}
+
+fn with_moved_copy(distance: Fraction) -> Text {
+  with_solenoid(moved(Coil { sheets: [solenoid()] }, z => z.add(distance)))
+}
+
+test "very short, long, distant and close sheets settle" {
+  expect own_digits([sheet_at("1", "0", "1e-30")]) == "8.8790197726631941659e-5"
+  expect own_digits([sheet_at("1", "0", "1e30")]) == "3.9478417604357434475e-36"
+  expect with_moved_copy(Fraction.parse("1e12")) == "1.2337005501361698274e-43"
+  close = Sheet { ..solenoid(), radius: solenoid().radius.add(Fraction.parse("1e-30")) }
+  expect with_solenoid(Coil { sheets: [close] }, 40)
+    == "6.794458795018601053694449208070654433296e-4"
+}
+
+// These digits are from the formulas for each limit.
+test "so do sheets whose terms cancel more bits than the width limit" {
+  set_time_limit(120s)
+  expect own_digits([sheet_at("1", "0", "1e-3000")]) == "8.6825260796762041389e-3"
+  expect own_digits([sheet_at("1", "0", "1e3000")]) == "3.9478417604357434475e-3006"
+  expect with_moved_copy(Fraction.parse("1e2000")) == "1.2337005501361698274e-6007"
+  inner = sheet_at("1", "0", "1", "-1")
+  outer = Sheet { ..inner, radius: inner.radius.add(Fraction.parse("1e-6000")), turns: ratio(1, 1) }
+  expect own_digits([inner, outer]) == "7.8956835208714868951e-6006"
+}
+
+test "a thousand digits agree with mpmath, and the bound holds at every width" {
+  [a, p, q, b, r, s, digits] = each(reference.lines()).words().list() else panic("seven words")
+  other = if r == s {
+    Coil { loops: [loop_at(b, r)] }
+  } else {
+    Coil { sheets: [sheet_at(b, r, s)] }
+  }
+
+  inductance = coil_mutual_inductance(Coil { sheets: [sheet_at(a, p, q)] }, other)
+  expect "{inductance.to_digits(1000)}" == digits
+  truth = Float.parse(digits, 3300)
+  for width in 1..=70 { expect inductance.bound(width).contains(truth) }
+
+  // A few spare bits are enough, however much cancels.
+  for rounding in Round.all {
+    expect inductance.to_bits(53, rounding, width_limit: 75) == truth.round(53, rounding)
+    expect inductance.to_digits(17, rounding, width_limit: 75) == truth.to_decimal(17, rounding)
+  }
+
+  expect inductance.to_digits(17, width_limit: 9) fails Unsettled { width: 9, .. }
+}
+
+test "a zero of sheets that no symmetry shows is unsettled, with a bound around it" {
+  // The second pair is the first at half the size, with its radii the other way around.
+  sheets = [sheet_at("2", "0", "2"), sheet_at("0.5", "0", "1", "-2")]
+  _ = coil_mutual_inductance(Coil { loops: [loop_at("1", "0")] }, Coil { sheets })
+      .to_digits(10, width_limit: 500) catch Unsettled(unsettled) {
+    expect unsettled.width == 500 and unsettled.bound.contains(Float.zero())
+    expect not unsettled.bound.contains(Float.from_int(1).shift(-500))
+    return
+  }
+
+  panic("digits were given for a zero")
 }

@@ -98,6 +98,47 @@ def integrals():
         yield " ".join([label] + [nstr(value * 10**7 / (2 * pi**2), 50) for value in values]) + "\n"
 
 
+def lorenz(a, length):
+    """The self-inductance of a sheet of one turn, in the textbook form."""
+    m = 4 * a**2 / (4 * a**2 + length**2)
+    bracket = ((2 * m - 1) * ellipe(m) + (1 - m) * ellipk(m)) / sqrt(m) ** 3 - 1
+    return 4 * pi / 10**7 * 8 * a**3 / (3 * length**2) * bracket
+
+
+def integrated(a, b, z):
+    """Maxwell's formula, integrated once and twice along z, in terms of Legendre's integrals."""
+    far, near = (a + b) ** 2 + z**2, (a - b) ** 2 + z**2
+    m = 4 * a * b / far
+    k, e = ellipk(m) if near else 0, ellipe(m)
+    third = ellippi(4 * a * b / (a + b) ** 2, m) if a != b else 0
+    once = z * (far * (k - e) + (a - b) ** 2 * (k - third))
+    twice = z * once + far * ((far + near) * e - 2 * near * k) / 3
+    return [2 * pi / 10**7 * value / sqrt(far) for value in [once, twice]]
+
+
+def sheets():
+    """Each label is the radius and two ends of two sheets. If the second's are equal, it's a loop."""
+    for length in ["2", "1e-30", "1e30"]:
+        yield f"1 0 {length} 1 0 {length}", lorenz(mpf(1), mpf(length))
+    for label in [
+        "0.05 0 0.1 0.02 0.03 0.15",
+        "1 0 2 1 3 1.5",
+        "1 0 2 1.000000000000000000000000000001 0 2",
+        "1 0 2 3 1e40 2e40",
+        "1e-50 0 2 3 1 1.000000000001",
+        "0.05 0 0.1 0.02 0.03 0.03",
+        "1 0 2 1 2 2",
+        "1 0 2 1.000000000000000000000000000001 1e-30 1e-30",
+        "1 2 0 3 -1e40 -1e40",
+    ]:
+        a, p, q, b, r, s = map(mpf, label.split())
+        if r == s:
+            yield label, (integrated(a, b, q - r)[0] - integrated(a, b, p - r)[0]) / (q - p)
+        else:
+            corners = [(1, q - r), (1, p - s), (-1, p - r), (-1, q - s)]
+            yield label, sum(sign * integrated(a, b, z)[1] for sign, z in corners) / (q - p) / (s - r)
+
+
 @cache
 def maxwell_mm(a, b, z):
     return maxwell(mpf(a), mpf(b), mpf(z)) / 1000
@@ -133,6 +174,7 @@ write("functions.txt", functions())
 write("third_kind.txt", third_kind())
 write("coils.txt", coils())
 write("loop_pairs.txt", loop_pairs())
+write("sheets.txt", sheets())
 (Path(__file__).parent / "integrals.txt").write_text("".join(integrals()))
 
 mp.dps = DIGITS + 100
