@@ -55,7 +55,18 @@ pub fn Fraction.sign(self) -> Int { @numerator.sign() }
 
 pub fn Fraction.neg(self) -> Fraction { Fraction { ..self, numerator: @numerator.neg() } }
 
+// A sum over many sheets of unlike lengths has a long denominator, and the gcd of two long numbers
+// is slow. So `add` and `mul` then look for common factors only where they can be, as Knuth does.
+fn Fraction.is_long(self) -> Bool { @denominator.limbs.size > 2 }
+
 pub fn Fraction.add(self, other: Fraction) -> Fraction fails MathError {
+  if @is_long() or other.is_long() {
+    shared = @denominator.gcd(other.denominator)
+    (ours, theirs) = (@denominator.div_rem(shared).0, other.denominator.div_rem(shared).0)
+    part = reduced(times(@numerator, theirs).add(times(other.numerator, ours), all_bits), shared)
+    return Fraction { ..part, denominator: part.denominator.mul(ours).mul(theirs) }
+  }
+
   sum = times(@numerator, other.denominator).add(times(other.numerator, @denominator), all_bits)
   reduced(sum, @denominator.mul(other.denominator))
 }
@@ -63,6 +74,12 @@ pub fn Fraction.add(self, other: Fraction) -> Fraction fails MathError {
 pub fn Fraction.sub(self, other: Fraction) -> Fraction fails MathError { @add(other.neg()) }
 
 pub fn Fraction.mul(self, other: Fraction) -> Fraction fails MathError {
+  if @is_long() or other.is_long() {
+    (a, b) = (reduced(@numerator, other.denominator), reduced(other.numerator, @denominator))
+    numerator = a.numerator.mul(b.numerator, all_bits)
+    return Fraction { numerator, denominator: a.denominator.mul(b.denominator) }
+  }
+
   reduced(@numerator.mul(other.numerator, all_bits), @denominator.mul(other.denominator))
 }
 

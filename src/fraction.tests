@@ -62,3 +62,24 @@ test "numbers at the limit, and zeros beyond it, are read exactly" {
   expect small.numerator == Float.from_int(1).shift(-1_000_000) and small.denominator == fives
   expect Fraction.parse("0e999999999") == Fraction.from_int(0)
 }
+
+// Its numerator and denominator may be long or short, and often share factors with another's.
+fn of_powers(n: i8, powers: [i8; 3]) -> Fraction {
+  var x = Fraction.from_int(n)
+  for i, exponent in powers {
+    factor = Natural.from_u64(u64(2 * i + 3)).pow(Int(exponent).abs())
+    y = Fraction.from_float(Float.from_natural(factor))
+    x = if exponent < 0 { x.div(y) } else { x.mul(y) }
+  }
+
+  x
+}
+
+test "long sums and products are exact and in lowest terms" (a: (i8, [i8; 3]), b: (i8, [i8; 3])) {
+  (x, y) = (of_powers(a.0, a.1), of_powers(b.0, b.1))
+  (sum, product) = (x.add(y), x.mul(y))
+  expect fraction_value(sum).equals(fraction_value(x).add(fraction_value(y)))
+  expect fraction_value(product).equals(fraction_value(x).mul(fraction_value(y)))
+  for z in [sum, product] { expect z == reduced(z.numerator, z.denominator) }
+  expect sum.sub(y) == x and x.sub(x) == Fraction.from_int(0)
+}
