@@ -1,7 +1,10 @@
 // Works out one awkward job to 17 digits, and checks them and the memory that it took. With no
 // argument, it lists the jobs.
 
-import coilfloat { Fraction, Inductance, Loop, Wire, mutual_inductance, self_inductance }
+import coilfloat {
+  Coil, Fraction, Inductance, Loop, Sheet, Wire, coil_self_inductance, mutual_inductance,
+  self_inductance,
+}
 import unix { Process }
 
 const max_bytes = 200_000_000
@@ -16,10 +19,11 @@ table Job          | digits: Str {
   cancelling       | "0"
   many_turns       | "1.6223470428630155e8"
   no_common_grid   | "1.9118456769918603e-11"
+  with_sheet       | "6.6038502841879434e-2"
 }
 
-// Each has very many distances, pairs of layers or pairs of profiles. The last two don't get a
-// grid, and have fewer loops since they're slow.
+// Each has very many distances, pairs of layers or pairs of profiles. Those that get no grid
+// have fewer loops, since they're slow.
 fn Job.inductance(self) -> Inductance {
   match self {
     :uneven => alone(uneven(10_000, 500_000))
@@ -43,6 +47,7 @@ fn Job.inductance(self) -> Inductance {
       scaled(uneven(1200, 500_000), "1.000000000000000001"),
       scaled(layered(1200, 1, (layer, _) => 7 * layer), "1e9"),
     )
+    :with_sheet => with_sheet(uneven(10_000, 500_000))
   }
 }
 
@@ -72,6 +77,18 @@ fn scaled(loops: [Loop], factor: Str) -> List<Loop> {
 
 fn alone(loops: [Loop]) -> Inductance {
   self_inductance(loops, Wire { radius: Fraction.parse("0.0004") })
+}
+
+// The sheet's start doesn't fit the loops' grid.
+fn with_sheet(take loops: List<Loop>) -> Inductance {
+  sheet = Sheet {
+    radius: Fraction.parse("0.02"),
+    start: Fraction.parse("6.123233995736766e-18"),
+    end: Fraction.parse("0.3"),
+    turns: Fraction.parse("200.5"),
+  }
+
+  coil_self_inductance(Coil { loops, sheets: [sheet] }, Wire { radius: Fraction.parse("0.0004") })
 }
 
 fn main() -> u8 {
