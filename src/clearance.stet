@@ -2,7 +2,9 @@
 // the formulas could give a negative inductance.
 
 import ./coil { Coil, SheetError, Wire }
-import ./float { Float, all_bits }
+import ./float { Float }
+import ./products { vectors_are_exact }
+import ./units { unity }
 
 // A sheet and a loop, with their lengths multiplied by a common denominator.
 data Band { radius: Float, start: Float, end: Float }
@@ -29,8 +31,26 @@ pub fn check(coil: Coil, wire: Wire) {
 
 // Returns the first band that's less than this distance from a filament, and the first such one.
 fn first_within(bands: [Band], filaments: [Filament], distance: Float) -> (Int, Int)? {
+  require distance.sign() > 0
+  claim if succeeds and vectors_are_exact() {
+    match result {
+      none => every band in bands { band.clears_all(filaments, distance) }
+      some((i, j)) => 0 <= i < bands.size
+        and 0 <= j < filaments.size
+        and not bands[i].clears(filaments[j], distance)
+        and bands[i].clears_all(filaments[..j], distance)
+        and every band in bands[..i] { band.clears_all(filaments, distance) }
+    }
+  }
+
   for i, band in bands {
+    invariant if vectors_are_exact() {
+      every earlier in bands[..i] { earlier.clears_all(filaments, distance) }
+    }
+
     for j, filament in filaments {
+      invariant if vectors_are_exact() { band.clears_all(filaments[..j], distance) }
+
       if band.is_within(filament, distance) { return (i, j) }
     }
   }
@@ -38,15 +58,106 @@ fn first_within(bands: [Band], filaments: [Filament], distance: Float) -> (Int, 
   none
 }
 
-fn Band.is_within(self, filament: Filament, distance: Float) -> Bool {
-  across = @radius.sub(filament.radius, all_bits).abs()
-  if across.compare(distance) >= 0 { return false }
-  along = @nearest_to(filament.position).sub(filament.position, all_bits)
-  squared = across.exact_mul(across).add(along.exact_mul(along), all_bits)
-  squared.compare(distance.exact_mul(distance)) < 0
+// Whether every point of the band is at least this far from the filament.
+spec fn Band.clears(self, filament: Filament, distance: Float) -> Bool {
+  every z: Float { not @is_near_at(z, filament, distance) }
 }
 
+spec fn Band.is_near_at(self, z: Float, filament: Filament, distance: Float) -> Bool {
+  @covers(z) and @squared_distance(z, filament) < distance.value() * distance.value()
+}
+
+spec fn Band.clears_all(self, filaments: [Filament], distance: Float) -> Bool {
+  every filament in filaments { @clears(filament, distance) }
+}
+
+spec fn Band.covers(self, z: Float) -> Bool {
+  @start.value() <= z.value() <= @end.value() or @end.value() <= z.value() <= @start.value()
+}
+
+spec fn Band.squared_distance(self, z: Float, filament: Filament) -> Int {
+  (across, along) =
+    (@radius.value() - filament.radius.value(), z.value() - filament.position.value())
+  across * across + along * along
+}
+
+fn Band.is_within(self, filament: Filament, distance: Float) -> Bool {
+  require distance.sign() > 0
+  claim if succeeds and vectors_are_exact() { result != @clears(filament, distance) }
+
+  across = @radius.exact_add(filament.radius.neg())
+  if across.abs().compare(distance) >= 0 {
+    prove every z: Float {
+      @squared_distance(z, filament) >= distance.value() * distance.value()
+    } by {
+      squares_keep_order(distance.value(), @radius.value() - filament.radius.value())
+      squares_keep_order(0, z.value() - filament.position.value())
+    }
+
+    return false
+  }
+
+  nearest = @nearest_to(filament.position)
+  along = nearest.exact_add(filament.position.neg())
+  squared = across.exact_mul(across).exact_add(along.exact_mul(along))
+
+  spec least = @squared_distance(nearest, filament)
+  prove if vectors_are_exact() { squared.value() * unity() == least }
+  proof @nearest_decides(nearest, filament, distance)
+
+  limit = distance.exact_mul(distance)
+  proof scaled_squares(squared.value(), limit.value(), least, distance.value(), unity())
+  prove if vectors_are_exact() {
+    (squared.value() < limit.value()) == (least < distance.value() * distance.value())
+  }
+
+  squared.compare(limit) < 0
+}
+
+// Returns the position of the band's nearest point.
 fn Band.nearest_to(self, position: Float) -> Float {
+  claim @covers(result)
+  claim every z: Float {
+    if @covers(z) {
+      (result.value() - position.value()).abs() <= (z.value() - position.value()).abs()
+    }
+  }
+
   (low, high) = if @start.compare(@end) < 0 { (@start, @end) } else { (@end, @start) }
   if position.compare(low) < 0 { low } else if position.compare(high) > 0 { high } else { position }
+}
+
+proof fn Band.nearest_decides(self, nearest: Float, filament: Filament, distance: Float) {
+  require @covers(nearest),
+    every z: Float {
+      if @covers(z) {
+        (nearest.value() - filament.position.value()).abs()
+          <= (z.value() - filament.position.value()).abs()
+      }
+    }
+
+  spec least = @squared_distance(nearest, filament)
+  claim @clears(filament, distance) == (least >= distance.value() * distance.value())
+
+  prove if least < distance.value() * distance.value() { @is_near_at(nearest, filament, distance) }
+
+  prove if @clears(filament, distance) { not @is_near_at(nearest, filament, distance) }
+  prove every z: Float {
+    if @covers(z) { @squared_distance(z, filament) >= least }
+  } by {
+    squares_keep_order(
+      nearest.value() - filament.position.value(),
+      z.value() - filament.position.value(),
+    )
+  }
+}
+
+proof fn squares_keep_order(a: Int, b: Int) {
+  claim if a.abs() <= b.abs() { a * a <= b * b }
+}
+
+proof fn scaled_squares(a: Int, b: Int, square: Int, root: Int, unit: Int) {
+  claim if unit > 0 and a * unit == square and b * unit == root * root {
+    (a < b) == (square < root * root)
+  }
 }

@@ -257,6 +257,14 @@ pub fn Float.mul(self, other: Float, precision: Precision, rounding: Round = :ha
   answer.round(precision, rounding)
 }
 
+// The same as `add` with all_bits.
+internal fn Float.exact_add(self, other: Float) -> Float fails MathError {
+  claim if succeeds { result.value() == @value() + other.value() }
+
+  Unrounded { is_negative, mantissa, exponent, .. } = Unrounded.whole_sum(self, other)
+  Float.from_parts(is_negative, mantissa, exponent)
+}
+
 // The same as `mul` with all_bits.
 internal fn Float.exact_mul(self, other: Float) -> Float fails MathError {
   claim if succeeds and vectors_are_exact() { result.value() * unity() == @value() * other.value() }

@@ -131,6 +131,8 @@ pub fn of_coil(loops: [Loop], wire: Wire) -> Inductance {
 }
 
 pub fn between_coils(first: Coil, second: Coil) -> Inductance {
+  claim if succeeds { has_sizes(first) and has_sizes(second) }
+
   if not (first.has_positive_radii() and second.has_positive_radii()) {
     fail CoilError.radius_not_positive
   }
@@ -145,6 +147,14 @@ pub fn between_coils(first: Coil, second: Coil) -> Inductance {
 }
 
 pub fn within_coil(coil: Coil, wire: Wire?) -> Inductance {
+  claim if succeeds { has_sizes(coil) }
+  claim if succeeds and not coil.loops.is_empty() {
+    wire is some(used) and clearance.check(coil, used) returned _
+  }
+
+  // Being too near is the last refusal.
+  claim before clearance.check(_, _) { has_sizes(coil) and of_coil returned _ }
+
   if not coil.has_positive_radii() or (wire is some(thin) and thin.radius.sign() <= 0) {
     fail CoilError.radius_not_positive
   }
@@ -158,6 +168,13 @@ pub fn within_coil(coil: Coil, wire: Wire?) -> Inductance {
   of_loops = of_coil(coil.loops, given)
   clearance.check(coil, given)
   Inductance { ..of_loops, sheets: SheetTerms.within(coil) }
+}
+
+// Whether every radius is positive, and every sheet has a length.
+spec fn has_sizes(coil: Coil) -> Bool {
+  (every each in coil.loops { each.radius.numerator.value() > 0 }) and every sheet in coil.sheets {
+    sheet.radius.numerator.value() > 0 and sheet.start != sheet.end
+  }
 }
 
 // Vectors gain nothing for this many.

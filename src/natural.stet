@@ -231,9 +231,9 @@ pub fn Natural.div_rem(self, divisor: Natural) -> (Natural, Natural) {
     if @limbs.size < size { place_grows(@limbs.size, size - 1) }
   }
 
-  if @limbs.size < size { return (Natural.zero(), self) }
+  if @limbs.size < size { return (Natural.zero(), copy self) }
   if size == 1 {
-    (quotient, remainder) = @div_limb(divisor.limbs[0])
+    (quotient, remainder) = (copy self).div_limb(divisor.limbs[0])
     return (quotient, Natural.from_u64(remainder))
   }
 

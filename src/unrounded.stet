@@ -56,6 +56,12 @@ pub fn Unrounded.difference(a: Float, b: Float, precision: Precision) -> Unround
   signed_sum(Term.of(a), Term { size: b, is_negative: not b.is_negative }, precision)
 }
 
+pub fn Unrounded.whole_sum(a: Float, b: Float) -> Unrounded {
+  claim result.stands_for(a.value() + b.value(), 1), not result.has_tail
+
+  exact_sum(Term.of(a), Term.of(b))
+}
+
 // A Float's magnitude with a sign of its own, so that subtracting it needs no copy.
 data Term { size: read Float, is_negative: Bool }
 
@@ -129,7 +135,7 @@ pub fn Unrounded.quotient(a: Float, b: Float, precision: Precision) -> Unrounded
   }
 
   if b.is_zero() { fail MathError.division_by_zero }
-  if a.is_zero() { return Unrounded.from_float(a) }
+  if a.is_zero() { return Unrounded.from_float(copy a) }
 
   lift = precision + 1 + b.mantissa.bit_length() - a.mantissa.bit_length()
   dividend = lifted(a, lift)
