@@ -22,6 +22,38 @@ fn main() {
 ```
 The digits are those of a model. Loops act on each other as filaments, by Maxwell's formula. A loop's own inductance is that of a thin ring of wire, μ0 a (ln(8a/r) − 7/4), or with 2 for 7/4 if the wire has `current: :surface`. The wire's radius may be at most half of any loop's. μ0 is exactly 4π × 10⁻⁷ H/m. A loop may have several `turns`, and negative ones are wound the other way.
 
+## Current sheets
+A sheet is a cylinder of no thickness, with its turns spread evenly along it. A `Coil` is any mix of loops and sheets in series.
+```stet
+import lab/coilfloat { Coil, Fraction, Loop, Sheet, Wire }
+
+fn main() {
+  sheet = Sheet {
+    radius: Fraction.parse("0.05"),
+    start: Fraction.parse("0"),
+    end: Fraction.parse("0.1"),
+    turns: Fraction.parse("100"),
+  }
+
+  solenoid = Coil { sheets: [sheet] }
+  own = coilfloat.coil_self_inductance(solenoid)
+  Console.print("{own.to_digits(20)}")  // 6.7944587950186010537e-4
+
+  pickup = Loop { radius: Fraction.parse("0.02"), position: Fraction.parse("0.03") }
+  mutual = coilfloat.coil_mutual_inductance(solenoid, Coil { loops: [pickup] })
+  Console.print("{mutual.to_digits(20)}")  // 1.0665818177987344749e-6
+
+  // Only loops need a wire.
+  trim = Loop { radius: Fraction.parse("0.0506"), position: Fraction.parse("0.1008"), turns: -3 }
+  wire = Wire { radius: Fraction.parse("0.0005") }
+  trimmed = coilfloat.coil_self_inductance(Coil { loops: [trim], sheets: [sheet] }, wire)
+  Console.print("{trimmed.to_digits(20)}")  // 6.5676626602039179496e-4
+}
+```
+A sheet couples by Maxwell's formula, averaged over its length, and its own inductance is Lorenz's. Its turns may be fractional, zero or negative, and its ends may come in either order. A `Winding`'s `sheets()` gives one for each layer. A solid block of current isn't modelled, though a stack of sheets comes near one.
+
+Sheets may abut, overlap or be identical. In a self-inductance, each has to be at least a wire's diameter from every loop's filament. One that's nearer, one with equal ends, or loops with no wire, fail with a `SheetError`. Other refusals are a `CoilError`, as they are for loops alone.
+
 ## Floats, and calculations of your own
 ```stet
 import lab/coilfloat { Ball, Float, Unsettled }
@@ -90,7 +122,17 @@ Pairs of loops with the same spacing share one elliptic integral, and layers wit
 
 Any coil of up to 10,000 loops whose lengths fit the grid needs under 200 MB for 17 digits, alone or against another such coil. Terms that are too many to store are counted again for each sum, a batch at a time.
 
+Sheets are worked out on balls, apart from the loops, which keep their grid, speed and memory limit. Each different spacing of a sheet's rim from a loop or another rim takes about 25 µs of one core at 17 digits, and 250 µs at 1000. So a sheet adds up to 0.3 s to a coil of 20,000 loops, on four cores. `sh test/sheets.sh` gives these times.
+
+| Job | Digits | Four cores | One core |
+|-|-|-|-|
+| 300 pairs of sheets | 1000 | 0.3 s | the same |
+| A stack of 200 sheets | 17 | 0.3 s | 0.9 s |
+| A sheet against 40 layers of 500 turns | 17 | 0.1 s | 0.3 s |
+
 These are the limits.
+- Time grows with the number of sheets times the number of loops and sheets. 100 uneven sheets against 10,000 loops take 10 s, and a stack of 2,000 sheets takes 30 s.
+- Very short or distant sheets need more bits inside, and so do the other sheets in their job. One that's 1e-100000 of its radius long takes 2 s, and one of 1e-1000000 takes minutes.
 - One layer of 100,000 turns takes up to 20 s.
 - Coils that don't fit the grid for any reason but their starts may be slow and large. Two uneven layers of 10,000 loops, with over 2^26 turns, take three minutes.
 - Each pair gets its own integral in a large irregular coil, and between layers with over a million different distances. For 10,000 loops that takes under a second at 17 digits, but a minute or more at 1000.
@@ -103,7 +145,7 @@ The arithmetic-geometric mean is run in the first of these ways that's accurate 
 | Pairs of F64s, 32 at a time | Inductances to about 20 digits | short_agm.stet |
 | 24-bit digits, 16 numbers at a time | Sums of many terms, to about 5,900 digits | lanes_agm.stet |
 | 48-bit digits, in vectors | One value, to about 29,000 digits | fixed_agm.stet |
-| Balls | The rest, and extremes such as loops that all but touch | agm.stet |
+| Balls | Sheets, Π, the rest, and extremes such as loops that all but touch | agm.stet |
 
 Long integers are multiplied in vectors and then by Karatsuba's method, and division and roots are recursions on that.
 
@@ -120,22 +162,26 @@ The prover can't follow exact sums of F64s, so **that a product in vectors is ri
 | Balls | Whatever fractions the inputs hold, the ball from `add`, `sub`, `neg`, `shift` or `round` holds the exact answer. So does that from `mul`, `div` or `sqrt` †. A divisor that may be zero never gives a bounded ball. `ends` encloses the whole ball. | That a ball isn't needlessly wide, or unbounded, is only tested. So are `contains`, and that a center is cut to the width. |
 | Widening | An answer in bits is the rounding of every fraction in the bound that was last worked out. So is one in digits †, at its last digit. `Unsettled` comes only at the limit, and holds that last bound. In bits, it comes only if that bound is unbounded or its ends round differently. No width passes the limit. | That digits settle when they can is only tested, as is that each public function passes on your mode and limit. |
 | Coils on a grid, which is up to 100 bits and fewer than 2^26 turns | Each loop's lengths are measured exactly †. If every radius is positive, two coils are refused just when loops coincide, and one coil just when its wires overlap or are too thick †. Each pair of loops is counted once, with the product of its turns, or once each way within a coil. | Those weights are whole numbers, added up over all the batches. Putting them in F64s, handing each batch over once, and sharing them among cores, is only tested. So are the rings' own terms, that no loop is paired with itself, which loops a refusal names, that a coil within those limits gets a grid, and coils that don't fit a grid, even if only by their starts. |
+| Sheets | A `Coil` is accepted only if every radius is positive and no sheet has equal ends. A self-inductance with loops is accepted only with a wire, and after a search for sheets that are too near, which follows the loops' own checks. That search finds a pair just when some point of a sheet is nearer to a filament than the distance it's given, and finds the first such sheet and its first such loop †. | Scaling the lengths and the wire's diameter for that search, and turning what it finds into a refusal, are only tested. So are which of the other refusals is given, and that a good coil is accepted. Nothing is proved about the value of a sheet's inductance. |
 
 **That pi, a logarithm, an elliptic integral or an inductance lies within its bound is only tested.** The comments derive or cite the error formulas of the four ways to run the mean. On balls, each step's arithmetic is proved, but not what the steps converge to. In fixed point, only that sums lose nothing is proved. The tests are these.
 - Values are compared with power series and mpmath, at widths from 1 bit up, where terms cancel, and on each side of the greatest width that lanes and fixed point take.
 - Each operation on pairs of F64s, on lanes and in fixed point is within its stated error. That includes the roots and quotients that work modulo 2^64, at their greatest sizes and with the largest digits.
 - Real errors are usually far below their bounds, and so would hide a mistake in one. So src/derivation.tests takes the fixed-point steps with every rounding at its worst, and other tests give a formula the largest errors that it allows for.
+- Sheets and Π agree with mpmath to 1000 digits, at extremes too. The sheets' formulas agree with a numerical integration of Maxwell's.
 - All 300,000 digits of the demo's table agree with mpmath, which uses the textbook formulas. tests/reference/make.py writes those values.
 
 Also only tested:
-- A `Fraction` is read exactly, or refused if its exponent is beyond the limit, and its arithmetic and a `Winding`'s loops are exact. Its `bound` holds it.
-- Inductances, and the reasons for refusing a coil, agree with a plain sum over every pair of loops. The terms on a grid agree with a plain count, up to its limits.
+- A `Fraction` is read exactly, or refused if its exponent is beyond the limit, and its arithmetic and a `Winding`'s loops and sheets are exact. Its `bound` holds it.
+- Inductances, and the reasons for refusing a coil, agree with a plain sum over every pair of loops. So do inductances with sheets, over every pair of parts. The terms on a grid agree with a plain count, up to its limits.
 - A logarithm or an elliptic integral with no finite value is refused.
 - Each part of the benchmark has the digits that it had before the package was tuned, and takes less than ten seconds. A coil of 200,000 turns is refused within that time too.
-- Inductances that cancel by symmetry are exactly zero.
-- A self-inductance is never negative, even in the thickest wire, tightly packed and opposed.
+- Inductances that cancel by symmetry are exactly zero, and so is a sheet in series with its opposite.
+- Cutting a sheet in two, with its turns shared by length, changes no digit.
+- Very short, long, close and distant sheets settle within the default width limit, and the jobs with sheets above take seconds at most.
+- A self-inductance is never negative, even in the thickest wire, tightly packed and opposed, or screened by sheets.
 - Moving a coil along the axis, or negating a winding's pitch, changes no digit.
-- Nine kinds of awkward coil each need under 200 MB, and nine arrangements of windings take about as long from odd starts as from 0.
+- Ten kinds of awkward coil, one with a sheet, each need under 200 MB, and nine arrangements of windings take about as long from odd starts as from 0.
 
 Checked at run time:
 - Indexes and integer overflow that the compiler can't prove safe.
