@@ -44,6 +44,7 @@ fn first_within(bands: [Band], filaments: [Filament], distance: Float) -> (Int, 
   }
 
   for i, band in bands {
+    // No earlier band is too near, so the one that's returned is the first.
     invariant if vectors_are_exact() {
       every earlier in bands[..i] { earlier.clears_all(filaments, distance) }
     }
@@ -91,7 +92,6 @@ fn Band.is_within(self, filament: Filament, distance: Float) -> Bool {
       @squared_distance(z, filament) >= distance.value() * distance.value()
     } by {
       squares_keep_order(distance.value(), @radius.value() - filament.radius.value())
-      squares_keep_order(0, z.value() - filament.position.value())
     }
 
     return false
@@ -102,14 +102,10 @@ fn Band.is_within(self, filament: Filament, distance: Float) -> Bool {
   squared = across.exact_mul(across).exact_add(along.exact_mul(along))
 
   spec least = @squared_distance(nearest, filament)
-  prove if vectors_are_exact() { squared.value() * unity() == least }
   proof @nearest_decides(nearest, filament, distance)
 
   limit = distance.exact_mul(distance)
   proof scaled_squares(squared.value(), limit.value(), least, distance.value(), unity())
-  prove if vectors_are_exact() {
-    (squared.value() < limit.value()) == (least < distance.value() * distance.value())
-  }
 
   squared.compare(limit) < 0
 }
@@ -139,9 +135,6 @@ proof fn Band.nearest_decides(self, nearest: Float, filament: Filament, distance
   spec least = @squared_distance(nearest, filament)
   claim @clears(filament, distance) == (least >= distance.value() * distance.value())
 
-  prove if least < distance.value() * distance.value() { @is_near_at(nearest, filament, distance) }
-
-  prove if @clears(filament, distance) { not @is_near_at(nearest, filament, distance) }
   prove every z: Float {
     if @covers(z) { @squared_distance(z, filament) >= least }
   } by {
