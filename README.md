@@ -162,7 +162,7 @@ The prover can't follow exact sums of F64s, so **that a product in vectors is ri
 | Balls | Whatever fractions the inputs hold, the ball from `add`, `sub`, `neg`, `shift` or `round` holds the exact answer. So does that from `mul`, `div` or `sqrt` †. A divisor that may be zero never gives a bounded ball. `ends` encloses the whole ball. | That a ball isn't needlessly wide, or unbounded, is only tested. So are `contains`, and that a center is cut to the width. |
 | Widening | An answer in bits is the rounding of every fraction in the bound that was last worked out. So is one in digits †, at its last digit. `Unsettled` comes only at the limit, and holds that last bound. In bits, it comes only if that bound is unbounded or its ends round differently. No width passes the limit. | That digits settle when they can is only tested, as is that each public function passes on your mode and limit. |
 | Coils on a grid, which is up to 100 bits and fewer than 2^26 turns | Each loop's lengths are measured exactly †. If every radius is positive, two coils are refused just when loops coincide, and one coil just when its wires overlap or are too thick †. Each pair of loops is counted once, with the product of its turns, or once each way within a coil. | Those weights are whole numbers, added up over all the batches. Putting them in F64s, handing each batch over once, and sharing them among cores, is only tested. So are the rings' own terms, that no loop is paired with itself, which loops a refusal names, that a coil within those limits gets a grid, and coils that don't fit a grid, even if only by their starts. |
-| Sheets | A `Coil` is accepted only if every radius is positive and no sheet has equal ends. A self-inductance with loops is accepted only with a wire, and after a search for sheets that are too near, which follows the loops' own checks. That search finds a pair just when some point of a sheet is nearer to a filament than the distance it's given, and finds the first such sheet and its first such loop †. | Scaling the lengths and the wire's diameter for that search, and turning what it finds into a refusal, are only tested. So are which of the other refusals is given, and that a good coil is accepted. Nothing is proved about the value of a sheet's inductance. |
+| Sheets | A `Coil` is accepted only if every radius is positive and no sheet has equal ends. A self-inductance with loops is accepted only with a wire. If it has sheets too, a search for one that's too near has to follow the loops' own checks, and find none. That search finds a pair just when some point of a sheet is nearer to a filament than the distance it's given, and finds the first such sheet and its first such loop †. | Scaling the lengths and the wire's diameter for that search, and naming what it finds in the refusal, are only tested. So are which of the other refusals is given, that ends of equal value are `==`, and that a good coil is accepted. Nothing is proved about the value of a sheet's inductance. |
 
 **That pi, a logarithm, an elliptic integral or an inductance lies within its bound is only tested.** The comments derive or cite the error formulas of the four ways to run the mean. On balls, each step's arithmetic is proved, but not what the steps converge to. In fixed point, only that sums lose nothing is proved. The tests are these.
 - Values are compared with power series and mpmath, at widths from 1 bit up, where terms cancel, and on each side of the greatest width that lanes and fixed point take.

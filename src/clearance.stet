@@ -11,6 +11,9 @@ data Band { radius: Float, start: Float, end: Float }
 data Filament { radius: Float, position: Float }
 
 pub fn check(coil: Coil, wire: Wire) {
+  // Sheets are accepted only after a search that found none too near.
+  claim if succeeds and not coil.sheets.is_empty() { first_within returned none }
+
   if coil.sheets.is_empty() { return }
   var scale = coil.common_denominator()
   scale.make_multiple_of(wire.radius.denominator)
