@@ -1,7 +1,7 @@
 # Notes
 
 ## Open questions
-None.
+- L₁ − M² / L₂ can be negative where one coil's wire overlaps the other coil, since M treats loops as filaments. That would break rule 8, so just those answers are refused. Should every such overlap be refused, as it is within one coil? For now, one whose answer isn't negative is given that answer.
 
 ## Rules that must always hold
 1. The true value always lies within the bound, even when nearly equal terms cancel.
@@ -11,9 +11,10 @@ None.
 5. An inductance is that of the coil I described: 0.1 m means exactly a tenth of a metre.
 6. A question with no finite answer, such as 1/0 or the coupling of a loop with itself, is refused and never given a number.
 7. A table of a few hundred inductances, each to a thousand digits, takes seconds.
-8. A self-inductance is never negative.
+8. A self-inductance is never negative, even with a second coil shorted.
 9. Moving every loop and sheet the same distance along the axis, or negating a winding's pitch, changes no digit of a coil's self-inductance.
 10. Cutting a sheet in two, with its turns shared in proportion to length, changes no digit of any inductance.
+11. Multiplying all of a shorted coil's turns by the same number, other than zero, changes no digit.
 
 ## Other rules that a user would notice
 - μ0 is exactly 4π × 10⁻⁷ H/m.
@@ -23,7 +24,7 @@ None.
 - Dividing by a ball that may hold zero, or applying a function to one that may be outside its domain, gives an unbounded ball and not a failure, so that a greater width can be tried. If none helps, `Unsettled` holds that unbounded ball.
 - The width limit is on the width that a calculation is given. Logarithms, elliptic integrals and inductances work with more bits inside: usually under a hundred more, but up to about twice as many for a logarithm next to 1 or for very distant loops. Very short or distant sheets get the further bits that their formula cancels, however many those are.
 - A bound may be tighter than its width asks. So near a width limit, whether an answer settles can differ between versions, though its digits can't.
-- A value that's exactly on a rounding boundary, such as zero, settles only if its bound is exact. ln 1, E(1), inductances that cancel by symmetry and a sheet in series with its opposite are exact.
+- A value that's exactly on a rounding boundary, such as zero, settles only if its bound is exact. ln 1, E(1), inductances that cancel by symmetry and a sheet in series with its opposite are exact. So is the zero of sheets whose shorted coil is the same sheets, with their turns in any one proportion.
 - Decimal text is an optional sign, digits with an optional point, and an optional exponent, with no spaces. Results print as `-1.50e-7` with all their digits, and zero prints as `0`.
 - Decimal conversion of a Float always settles, so it has no width limit.
 - `Fraction.parse` is exact, so its time and memory grow with the exponent's value. It refuses a number other than zero, with `:exponent_out_of_range`, if its exponent is beyond ±1,000,000 when one nonzero digit is before the point. `Float.parse` takes any exponent in range at once.
@@ -38,3 +39,6 @@ None.
 - Wherever along the axis its windings start, a job takes about as long, and each start counts exactly. README.md gives the limits on time and memory.
 - Any coil of up to 10,000 loops whose lengths fit the grid needs under 200 MB for 17 digits, alone or against another such coil. The loops keep that limit, and their speed, when a sheet joins them.
 - A coil with no loops and no sheets has an inductance of 0.
+- With a second coil shorted, a self-inductance is L₁ − M² / L₂, or L₁ if L₂ is zero. It takes about as long as those three together, unless more digits cancel. Digits that cancel in that difference count against the width limit.
+- The refusals of L₁, L₂ and M are passed on unchanged, in that order, even if L₂ is zero. So one of L₁ or L₂ doesn't say which coil it's about.
+- An answer with a shorted coil is refused as negative when its digits, bits or bound are asked for, once all of its bound is below zero. A bound that reaches zero is given as it is.
