@@ -4,23 +4,12 @@ import coilfloat {
   Ball, Coil, CoilError, Float, Fraction, Inductance, Loop, MathError, Sheet, SheetError, Unsettled,
   Winding, Wire, coil_mutual_inductance, coil_self_inductance,
 }
+import ./coils {
+  Piece, coil_of, cut, in_series, loop_at, moved, opposite, ratio, sheet_at, solenoid, wire_of,
+  wound_coil_of,
+}
 
 const reference: Str = embed "reference/sheets.txt"
-
-fn loop_at(radius: Str, position: Str, turns: Int = 1) -> Loop {
-  Loop { radius: Fraction.parse(radius), position: Fraction.parse(position), turns }
-}
-
-fn sheet_at(radius: Str, start: Str, end: Str, turns: Str = "1") -> Sheet {
-  Sheet {
-    radius: Fraction.parse(radius),
-    start: Fraction.parse(start),
-    end: Fraction.parse(end),
-    turns: Fraction.parse(turns),
-  }
-}
-
-fn solenoid() -> Sheet { sheet_at("0.05", "0", "0.1", "100") }
 
 fn with_solenoid(other: Coil, digits: Int = 20) -> Text {
   coil = Coil { sheets: [solenoid()] }
@@ -64,63 +53,6 @@ test "two coils are refused for a radius, then for equal ends, and then for loop
   expect coil_mutual_inductance(short, Coil { sheets: [flat] }) fails SheetError.equal_ends(1)
   expect coil_mutual_inductance(good, short) fails SheetError.equal_ends_in_second_coil(1)
   expect coil_mutual_inductance(good, good) fails CoilError.loops_coincide(0, 0)
-}
-
-// A loop if its ends come out equal, and otherwise a sheet. They're on a small grid, so they often
-// touch or overlap, and spacings often repeat.
-data Piece { radius: u8, start: i8, end: i8, turns: i8 }
-
-fn ratio(over: Int, under: Int) -> Fraction {
-  Fraction.from_int(over).div(Fraction.from_int(under))
-}
-
-// No two of its loops coincide, and none coincides with one of the other coil's.
-fn coil_of(pieces: [Piece], other: Coil = Coil {}) -> Coil {
-  var coil = Coil {}
-  for piece in pieces.first_items(5) {
-    radius = ratio(1 + Int(piece.radius % 3), 7)
-    (start, end) = (ratio(piece.start % 3, 10), ratio(piece.end % 2, 10))
-    if start != end {
-      coil.sheets.push(Sheet { radius, start, end, turns: ratio(piece.turns, 3) })
-    } else if not (coil.loops + other.loops).any(at => at.radius == radius and at.position == end) {
-      coil.loops.push(Loop { radius, position: end, turns: piece.turns })
-    }
-  }
-
-  coil
-}
-
-fn in_series(a: Coil, b: Coil) -> Coil {
-  Coil { loops: a.loops + b.loops, sheets: a.sheets + b.sheets }
-}
-
-fn moved(take coil: Coil, place: fn(Fraction) -> Fraction fails MathError) -> Coil {
-  for edit each in coil.loops { each.position = place(each.position) }
-  for edit sheet in coil.sheets {
-    (sheet.start, sheet.end) = (place(sheet.start), place(sheet.end))
-  }
-
-  coil
-}
-
-fn opposite(take coil: Coil) -> Coil {
-  for edit each in coil.loops { each.turns = -each.turns }
-  for edit sheet in coil.sheets { sheet.turns = sheet.turns.neg() }
-  coil
-}
-
-// Cuts each sheet in two, and gives the second part's ends the other way around.
-fn cut(coil: Coil, at: u8) -> Coil {
-  share = ratio(Int(at) + 1, 257)
-  sheets = coil.sheets.flat_map(sheet => {
-    (end, turns) = (sheet.start.add(sheet.end.sub(sheet.start).mul(share)), sheet.turns.mul(share))
-    [
-      Sheet { ..sheet, end, turns },
-      Sheet { ..sheet, start: sheet.end, end, turns: sheet.turns.sub(turns) },
-    ]
-  })
-
-  Coil { ..coil, sheets }
 }
 
 fn parts_of(coil: Coil) -> List<Coil> {
@@ -184,8 +116,6 @@ test "the sum of two like sets of sheets couples with their difference by exactl
   expect coil_mutual_inductance(in_series(coil, other), in_series(coil, opposite(other))).bound(30)
     == Ball.from_int(0)
 }
-
-fn wire_of(radius: Str) -> Wire { Wire { radius: Fraction.parse(radius) } }
 
 fn own_digits(take sheets: List<Sheet>) -> Text {
   "{coil_self_inductance(Coil { sheets }).to_digits(20)}"
@@ -253,13 +183,6 @@ test "every other refusal comes before a sheet that's too near" {
   expect spoiled(flat, none) fails SheetError.equal_ends(1)
   expect spoiled(flat, wire_of("0")) fails CoilError.radius_not_positive
   expect spoiled(Coil { ..flat, loops: [loop_at("0", "0")] }) fails CoilError.radius_not_positive
-}
-
-// Moves the loops off the sheets, to leave room for wire of radius 0.025.
-fn wound_coil_of(pieces: [Piece]) -> Coil {
-  var coil = coil_of(pieces)
-  for edit each in coil.loops { each.radius = each.radius.add(ratio(1, 20)) }
-  coil
 }
 
 test "a self-inductance is the sum over every pair of parts, and is never negative" (
