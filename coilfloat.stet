@@ -18,6 +18,7 @@ import ./src/inductance
 import ./src/natural
 import ./src/scientific
 import ./src/settle
+import ./src/shorted
 
 pub type Natural = natural.Natural
 pub type Float = float.Float
@@ -34,6 +35,7 @@ pub type Winding = coil.Winding
 pub type Wire = coil.Wire
 pub type Current = coil.Current
 pub type Inductance = inductance.Inductance
+pub type ShortedInductance = shorted.ShortedInductance
 
 pub type CoilError = coil.CoilError
 pub type SheetError = coil.SheetError
@@ -138,4 +140,15 @@ pub fn coil_mutual_inductance(first: Coil, second: Coil) -> Inductance
 pub fn coil_self_inductance(coil: Coil, wire: Wire? = none) -> Inductance
     fails CoilError | MathError | SheetError {
   inductance.within_coil(coil, wire)
+}
+
+// The first coil's self-inductance while the second is shorted, which is L₁ - M² / L₂, or L₁ if L₂
+// is zero. A refusal of L₁, L₂ or M is passed on, in that order.
+pub fn shorted_inductance(
+  first: Coil,
+  second: Coil,
+  first_wire: Wire? = none,
+  second_wire: Wire? = none,
+) -> ShortedInductance fails CoilError | MathError | SheetError {
+  shorted.of(first, second, first_wire, second_wire)
 }

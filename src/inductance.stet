@@ -279,7 +279,7 @@ fn in_henries(scaled: Ball, scale: Natural, width: Precision) -> Ball {
 
 // A bound loses only a few bits unless loops are opposed, so this many spare ones settle all but
 // one in thousands at the first try. They keep a solver's 17 digits within reach of short_agm.stet.
-const spare_bits = 18
+pub const spare_bits = 18
 
 // Returns the inductance, correctly rounded to a number of significant decimal digits.
 pub fn Inductance.to_digits(

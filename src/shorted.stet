@@ -1,0 +1,52 @@
+// A coil's self-inductance while a second coil is shorted.
+//
+// With no resistance, the second coil carries whatever current keeps its own flux at zero. That's
+// -M / L₂ of the first coil's current, which leaves the first with L₁ - M² / L₂.
+
+import ./ball { Ball }
+import ./coil { Coil, Wire }
+import ./errors { MathError }
+import ./float { Float, Precision }
+import ./inductance { Inductance, between_coils, spare_bits, within_coil }
+import ./scientific { Scientific }
+import ./settle { Unsettled }
+
+// An inductance in henries, which can be worked out to any precision.
+pub type ShortedInductance { first: Inductance, second: Inductance, mutual: Inductance }
+
+pub fn of(first: Coil, second: Coil, first_wire: Wire?, second_wire: Wire?) -> ShortedInductance {
+  ShortedInductance {
+    first: within_coil(first, first_wire),
+    second: within_coil(second, second_wire),
+    mutual: between_coils(first, second),
+  }
+}
+
+// Returns a ball that holds the inductance.
+pub fn ShortedInductance.bound(self, width: Precision) -> Ball fails MathError {
+  (first, second) = (@first.bound(width), @second.bound(width))
+
+  // L₂ is zero only if the coil has no net current anywhere, and then its bound is exact.
+  if second.sign() == 0 { return first }
+  first.sub(@mutual.bound(width).square(width).div(second, width), width)
+}
+
+// Returns the inductance, correctly rounded to a number of significant decimal digits.
+pub fn ShortedInductance.to_digits(
+  self,
+  digits: Precision,
+  rounding: Round = :half_even,
+  width_limit: Precision? = none,
+) -> Scientific fails MathError | Unsettled {
+  settle.to_digits(digits, rounding, width_limit, spare_bits, width => @bound(width))
+}
+
+// Returns the inductance, correctly rounded to a number of bits.
+pub fn ShortedInductance.to_bits(
+  self,
+  precision: Precision,
+  rounding: Round = :half_even,
+  width_limit: Precision? = none,
+) -> Float fails MathError | Unsettled {
+  settle.to_bits(precision, rounding, width_limit, spare_bits, width => @bound(width))
+}

@@ -1,0 +1,106 @@
+// A self-inductance with a second coil shorted, against known values and the laws that it obeys.
+
+import coilfloat {
+  Ball, Coil, CoilError, Float, Fraction, Loop, Sheet, SheetError, Unsettled, Winding, Wire,
+  coil_self_inductance, shorted_inductance,
+}
+import ./coils { in_series, loop_at, opposite, sheet_at, solenoid, wire_of }
+
+fn primary() -> Coil { Coil { sheets: [solenoid()] } }
+
+fn secondary(turns: Str = "50") -> Coil { Coil { sheets: [sheet_at("0.06", "0", "0.1", turns)] } }
+
+fn digits(first: Coil, second: Coil, first_wire: Wire? = none, second_wire: Wire? = none) -> Text {
+  "{shorted_inductance(first, second, first_wire, second_wire).to_digits(20)}"
+}
+
+expect digits(primary(), secondary()) == "2.7572687675312804748e-4"
+expect digits(primary(), secondary("-1")) == "2.7572687675312804748e-4"
+expect digits(secondary(), primary()) == "9.3364983983112970903e-5"
+
+test "digits and bits are rounded the way that's asked" {
+  leakage = shorted_inductance(primary(), secondary())
+  expect "{leakage.to_digits(5, :floor)}" == "2.7572e-4"
+  expect "{leakage.to_digits(5, :ceiling)}" == "2.7573e-4"
+  rounding = each(Round.all)
+  expect leakage.to_bits(30, rounding) == Float.parse("2.7572687675312804748e-4", 30, rounding)
+}
+
+test "each coil has a wire of its own" {
+  (first, second) =
+    (Coil { loops: [loop_at("0.25", "0")] }, Coil { loops: [loop_at("0.2", "0.1")] })
+  second_wire = Wire { ..wire_of("0.002"), current: :surface }
+  expect digits(first, second, wire_of("0.001"), second_wire) == "1.7855445911208104127e-6"
+}
+
+fn winding(radius: Str, pitch: Str, layers: Size, turns_per_layer: Size) -> Coil {
+  (across, along) = (Fraction.parse(radius), Fraction.parse(pitch))
+  Coil { loops: Winding { radius: across, pitch: along, turns_per_layer, layers }.loops() }
+}
+
+test "a winding is lowered by a shorted winding, or by a shield" {
+  (first, wire) = (winding("0.02", "0.001", 2, 10), wire_of("0.0004"))
+  expect digits(first, winding("0.025", "0.002", 1, 5), wire, wire_of("0.0008"))
+    == "1.2585914569536765814e-5"
+  shield = Coil { sheets: [sheet_at("0.03", "-0.01", "0.02")] }
+  expect digits(first, shield, wire) == "1.7310535836570105092e-5"
+}
+
+test "a shorted loop needs a wire, but a sheet's equal ends are refused first" {
+  turn = Coil { loops: [loop_at("0.06", "0.05")] }
+  expect digits(primary(), turn, second_wire: wire_of("0.001")) == "5.3745258973044376145e-4"
+  expect shorted_inductance(primary(), turn) fails SheetError.wire_missing
+  flat = Coil { sheets: [Sheet { ..solenoid(), end: solenoid().start }] }
+  expect shorted_inductance(flat, turn) fails SheetError.equal_ends(0)
+}
+
+test "a shorted coil that doesn't couple changes nothing" {
+  gradiometer = Coil { loops: [loop_at("0.02", "0.01"), loop_at("0.02", "0.09", turns: -1)] }
+  expect digits(primary(), Coil {}) == "6.7944587950186010537e-4"
+  expect digits(primary(), in_series(secondary(), secondary("-50"))) == "6.7944587950186010537e-4"
+  expect digits(primary(), gradiometer, none, wire_of("0.0005")) == "6.7944587950186010537e-4"
+}
+
+// The last two positions don't fit a grid.
+test "a shorted coil with no net current leaves the first one's very bound" {
+  position = each("0.5", "1e-70", "1e-700")
+  unwound = Coil { loops: [loop_at("1", position, turns: 0), loop_at("1", "1", turns: 0)] }
+  second = in_series(unwound, each(Coil {}, in_series(secondary(), opposite(secondary()))))
+  shorted = shorted_inductance(primary(), second, none, wire_of("0.1"))
+  for width in [1, 2, 5, 20, 75, 200] {
+    expect shorted.bound(width) == coil_self_inductance(primary()).bound(width)
+  }
+}
+
+fn wider_by(gap: Str) -> Coil {
+  Coil { sheets: [Sheet { ..solenoid(), radius: solenoid().radius.add(Fraction.parse(gap)) }] }
+}
+
+expect digits(primary(), wider_by("1e-30")) == "3.9478417604357434475e-32"
+
+test "digits that cancel count against the width limit, and the bound still holds" {
+  leakage = shorted_inductance(primary(), wider_by("1e-30"))
+  expect leakage.to_bits(53, width_limit: 120) fails Unsettled { width: 120, .. }
+  _ = leakage.to_digits(20, width_limit: 120) catch Unsettled(unsettled) {
+    expect unsettled.width == 120 and unsettled.bound.error() is not none
+    expect unsettled.bound.contains(Float.parse("3.9478417604357434475e-32", 70))
+    return
+  }
+
+  panic("digits were given beyond the limit")
+}
+
+test "the first coil's refusal comes before the second's, and that before their coupling's" {
+  (a, b, wire) = (loop_at("1", "0"), loop_at("2", "0"), wire_of("0.01"))
+  (good, doubled) = (Coil { loops: [a] }, Coil { loops: [b, a, a] })
+  thin = Coil { loops: [a, loop_at("0", "0")] }
+  expect shorted_inductance(doubled, thin, wire, wire) fails CoilError.wires_overlap(1, 2)
+  expect shorted_inductance(good, doubled, none, wire) fails SheetError.wire_missing
+  expect shorted_inductance(good, doubled, wire, wire) fails CoilError.wires_overlap(1, 2)
+  flat = Coil { ..good, sheets: [sheet_at("3", "1", "1")] }
+  expect shorted_inductance(good, flat, wire, wire) fails SheetError.equal_ends(0)
+
+  // A loop with no turns is checked like any other.
+  second = Coil { loops: [b, a].map(given => Loop { ..given, turns: each(0, 1) }) }
+  expect shorted_inductance(good, second, wire, wire) fails CoilError.loops_coincide(0, 1)
+}
