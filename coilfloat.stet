@@ -39,6 +39,7 @@ pub type ShortedInductance = shorted.ShortedInductance
 
 pub type CoilError = coil.CoilError
 pub type SheetError = coil.SheetError
+pub type NegativeInductance = shorted.NegativeInductance
 pub type MathError = errors.MathError
 pub type NotANumber = errors.NotANumber
 pub type Unsettled = settle.Unsettled
@@ -143,7 +144,8 @@ pub fn coil_self_inductance(coil: Coil, wire: Wire? = none) -> Inductance
 }
 
 // The first coil's self-inductance while the second is shorted, which is L₁ - M² / L₂, or L₁ if L₂
-// is zero. A refusal of L₁, L₂ or M is passed on, in that order.
+// is zero. A refusal of L₁, L₂ or M is passed on, in that order. Asking for the answer's digits,
+// bits or bound fails with `NegativeInductance` if it turns out to be below zero.
 pub fn shorted_inductance(
   first: Coil,
   second: Coil,

@@ -11,8 +11,19 @@ import ./inductance { Inductance, between_coils, spare_bits, within_coil }
 import ./scientific { Scientific }
 import ./settle { Unsettled }
 
-// An inductance in henries, which can be worked out to any precision.
+// An inductance in henries, which can be worked out to any precision. It isn't an Inductance,
+// because it can be refused as it's worked out. Only then is its sign known.
 pub type ShortedInductance { first: Inductance, second: Inductance, mutual: Inductance }
+
+// Why a ShortedInductance has no value. A loop couples as a filament, so one whose wire reaches the
+// other coil can link more flux than a real one could, and make M² more than L₁ L₂.
+pub data NegativeInductance {}
+
+NegativeInductance is Shown {
+  fn text(self) -> Text {
+    "the coils are too near for their wires, so the self-inductance would be negative"
+  }
+}
 
 pub fn of(first: Coil, second: Coil, first_wire: Wire?, second_wire: Wire?) -> ShortedInductance {
   ShortedInductance {
@@ -22,8 +33,18 @@ pub fn of(first: Coil, second: Coil, first_wire: Wire?, second_wire: Wire?) -> S
   }
 }
 
-// Returns a ball that holds the inductance.
-pub fn ShortedInductance.bound(self, width: Precision) -> Ball fails MathError {
+// Returns a ball that holds the inductance, or fails if all of that ball is below zero.
+pub fn ShortedInductance.bound(self, width: Precision) -> Ball
+    fails MathError | NegativeInductance {
+  ball = @unchecked_bound(width)
+  if ball.error() is some(error) and ball.center.compare(error.neg()) < 0 {
+    fail NegativeInductance {}
+  }
+
+  ball
+}
+
+fn ShortedInductance.unchecked_bound(self, width: Precision) -> Ball {
   (first, second) = (@first.bound(width), @second.bound(width))
 
   // L₂ is zero only if the coil has no net current anywhere, and then its bound is exact.
@@ -37,7 +58,7 @@ pub fn ShortedInductance.to_digits(
   digits: Precision,
   rounding: Round = :half_even,
   width_limit: Precision? = none,
-) -> Scientific fails MathError | Unsettled {
+) -> Scientific fails MathError | NegativeInductance | Unsettled {
   settle.to_digits(digits, rounding, width_limit, spare_bits, width => @bound(width))
 }
 
@@ -47,6 +68,6 @@ pub fn ShortedInductance.to_bits(
   precision: Precision,
   rounding: Round = :half_even,
   width_limit: Precision? = none,
-) -> Float fails MathError | Unsettled {
+) -> Float fails MathError | NegativeInductance | Unsettled {
   settle.to_bits(precision, rounding, width_limit, spare_bits, width => @bound(width))
 }

@@ -1,6 +1,8 @@
 // What a user reads when a call fails.
 
-import coilfloat { Ball, CoilError, MathError, NotANumber, SheetError, Unsettled }
+import coilfloat {
+  Ball, CoilError, MathError, NegativeInductance, NotANumber, SheetError, Unsettled,
+}
 
 expect "{MathError.division_by_zero}" == "division by zero"
 
@@ -16,6 +18,9 @@ expect "{SheetError.wire_missing}" == "the self-inductance of a coil with loops 
 
 expect "{SheetError.too_near(2, 7)}"
   == "sheet 2 is too near loop 7, at less than the wire's diameter"
+
+expect "{NegativeInductance {}}"
+  == "the coils are too near for their wires, so the self-inductance would be negative"
 
 expect "{Unsettled { bound: Ball.unbounded(), width: 99 }}"
   == "rounding is still unsettled at the width limit of 99 bits"

@@ -1,8 +1,8 @@
 // A self-inductance with a second coil shorted, against known values and the laws that it obeys.
 
 import coilfloat {
-  Ball, Coil, CoilError, Float, Fraction, Loop, Sheet, SheetError, Unsettled, Winding, Wire,
-  coil_self_inductance, shorted_inductance,
+  Ball, Coil, CoilError, Float, Fraction, Loop, NegativeInductance, Sheet, SheetError,
+  ShortedInductance, Unsettled, Winding, Wire, coil_self_inductance, shorted_inductance,
 }
 import ./coils { in_series, loop_at, opposite, sheet_at, solenoid, wire_of }
 
@@ -103,4 +103,31 @@ test "the first coil's refusal comes before the second's, and that before their 
   // A loop with no turns is checked like any other.
   second = Coil { loops: [b, a].map(given => Loop { ..given, turns: each(0, 1) }) }
   expect shorted_inductance(good, second, wire, wire) fails CoilError.loops_coincide(0, 1)
+}
+
+fn with_copy_at(position: Str) -> ShortedInductance {
+  (first, second) = (loop_at("0.25", "0"), loop_at("0.25", position))
+  wire = wire_of("0.001")
+  shorted_inductance(Coil { loops: [first] }, Coil { loops: [second] }, wire, wire)
+}
+
+// Both pairs of wires overlap. By mpmath, the second would have -6.55e-10.
+test "loops whose wires overlap are refused only if the answer would be negative" {
+  expect "{with_copy_at("0.000779").to_digits(20)}" == "1.5210111818474782885e-10"
+  negative = with_copy_at("0.000778")
+  rounding = each(Round.all)
+  expect negative.to_digits(each(1, 20), rounding) fails NegativeInductance {}
+  expect negative.to_bits(each(1, 53), rounding) fails NegativeInductance {}
+  expect negative.bound(30) fails NegativeInductance {}
+
+  // This width can't tell the sign.
+  expect negative.bound(10).contains(Float.parse("-6.5502226555533903434e-10", 70))
+  expect negative.to_bits(1, rounding, width_limit: 10) fails Unsettled { .. }
+}
+
+test "so is a loop that lies on a shorted sheet" {
+  (turn, wire) = (Coil { loops: [loop_at("0.05", "0.05")] }, wire_of("0.001"))
+  expect digits(turn, primary(), wire) == "1.8198508051059934259e-7"
+  band = Coil { sheets: [sheet_at("0.05", "0.0495", "0.0505")] }
+  expect digits(turn, band, wire) fails NegativeInductance {}
 }
