@@ -177,6 +177,12 @@ spec fn has_sizes(coil: Coil) -> Bool {
   }
 }
 
+// Whether the two coils of a mutual inductance are sheets with just the same field, but for its
+// strength. Then M² is exactly L₁ L₂.
+internal fn Inductance.is_perfect_coupling(self) -> Bool {
+  @sheets is some(terms) and terms.are_in_proportion()
+}
+
 // Vectors gain nothing for this many.
 const few_terms = 6
 

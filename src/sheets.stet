@@ -81,6 +81,23 @@ fn layers_of(coil: Coil, scale: Natural) -> Map<Float, Layer> {
   layers
 }
 
+// Whether all of both coils' current is in sheets, and one's is everywhere the same multiple of the
+// other's.
+pub fn SheetTerms.are_in_proportion(self) -> Bool {
+  var known: Fraction? = none
+  for Cylinder { first, second, .. } in @cylinders {
+    if not (first.loops.is_empty() and second.loops.is_empty()) { return false }
+    if first.rims.size != second.rims.size { return false }
+    for i, rim in first.rims {
+      ratio = rim.weight.div(second.rims[i].weight)
+      if rim.position != second.rims[i].position or ratio != (known else ratio) { return false }
+      known = ratio
+    }
+  }
+
+  true
+}
+
 // The pairs of one kind that have the same spacing. Those that cancel by symmetry make no term.
 data Term { kind: Kind, spacing: Spacing, weight: Fraction }
 

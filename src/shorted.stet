@@ -45,6 +45,8 @@ pub fn ShortedInductance.bound(self, width: Precision) -> Ball
 }
 
 fn ShortedInductance.unchecked_bound(self, width: Precision) -> Ball {
+  // No width could show that this difference is exactly zero.
+  if @mutual.is_perfect_coupling() { return Ball.from_int(0) }
   (first, second) = (@first.bound(width), @second.bound(width))
 
   // L₂ is zero only if the coil has no net current anywhere, and then its bound is exact.

@@ -4,7 +4,9 @@ import coilfloat {
   Ball, Coil, CoilError, Float, Fraction, Loop, NegativeInductance, Sheet, SheetError,
   ShortedInductance, Unsettled, Winding, Wire, coil_self_inductance, shorted_inductance,
 }
-import ./coils { in_series, loop_at, opposite, sheet_at, solenoid, wire_of }
+import ./coils {
+  Piece, coil_of, cut, in_series, loop_at, opposite, ratio, sheet_at, solenoid, wire_of,
+}
 
 fn primary() -> Coil { Coil { sheets: [solenoid()] } }
 
@@ -130,4 +132,40 @@ test "so is a loop that lies on a shorted sheet" {
   expect digits(turn, primary(), wire) == "1.8198508051059934259e-7"
   band = Coil { sheets: [sheet_at("0.05", "0.0495", "0.0505")] }
   expect digits(turn, band, wire) fails NegativeInductance {}
+}
+
+expect digits(primary(), primary()) == "0"
+expect digits(Coil {}, secondary()) == "0"
+expect digits(Coil {}, Coil {}) == "0"
+
+fn sheets_times(take coil: Coil, factor: Fraction) -> Coil {
+  for edit sheet in coil.sheets { sheet.turns = sheet.turns.mul(factor) }
+  coil
+}
+
+test "sheets with a copy shorted are exactly zero, however it's cut and its turns are scaled" (
+  pieces: List<Piece>,
+  at: u8,
+  thirds: i8,
+) {
+  first = Coil { sheets: coil_of(pieces).sheets }
+  second = sheets_times(cut(first, at), ratio(2 * Int(thirds) + 1, 3))
+  unwound = Coil { loops: [loop_at("1", "0", turns: 0)], sheets: second.sheets.reversed() }
+  expect shorted_inductance(first, unwound, none, wire_of("0.1")).bound(30) == Ball.from_int(0)
+}
+
+test "a copy that differs in any one way leaves more than zero" {
+  first = in_series(primary(), secondary())
+  other = each(
+    secondary("51"),
+    secondary("-50"),
+    Coil {},
+    Coil { sheets: [sheet_at("0.06", "0.01", "0.11", "50")] },
+    Coil { sheets: [sheet_at("0.07", "0", "0.1", "50")] },
+    Coil { ..secondary(), loops: [loop_at("0.05", "1")] },
+  )
+
+  (second, wire) = (in_series(primary(), other), wire_of("0.001"))
+  expect shorted_inductance(first, second, wire, wire).to_bits(10).sign() == 1
+  expect shorted_inductance(second, first, wire, wire).to_bits(10).sign() == 1
 }
