@@ -2,11 +2,15 @@
 
 import coilfloat {
   Ball, Coil, CoilError, Float, Fraction, Loop, NegativeInductance, Sheet, SheetError,
-  ShortedInductance, Unsettled, Winding, Wire, coil_self_inductance, shorted_inductance,
+  ShortedInductance, Unsettled, Winding, Wire, coil_mutual_inductance, coil_self_inductance,
+  shorted_inductance,
 }
 import ./coils {
-  Piece, coil_of, cut, in_series, loop_at, opposite, ratio, sheet_at, solenoid, wire_of,
+  Piece, coil_of, cut, in_series, loop_at, moved, opposite, ratio, sheet_at, solenoid, wire_of,
+  wound_coil_of,
 }
+
+const reference: Str = embed "reference/shorted.txt"
 
 fn primary() -> Coil { Coil { sheets: [solenoid()] } }
 
@@ -168,4 +172,79 @@ test "a copy that differs in any one way leaves more than zero" {
   (second, wire) = (in_series(primary(), other), wire_of("0.001"))
   expect shorted_inductance(first, second, wire, wire).to_bits(10).sign() == 1
   expect shorted_inductance(second, first, wire, wire).to_bits(10).sign() == 1
+}
+
+test "a thousand digits agree with mpmath, and the bound holds at every width" {
+  [kind, a, b, z, expected] = each(reference.lines()).words().list() else panic("five words")
+  (first, second) = if kind == "loops" {
+    (Coil { loops: [loop_at(a, "0")] }, Coil { loops: [loop_at(b, z)] })
+  } else {
+    (Coil { sheets: [sheet_at(a, "0", z)] }, Coil { sheets: [sheet_at(b, "0", z)] })
+  }
+
+  shorted = shorted_inductance(first, second, wire_of("0.001"), wire_of("0.002"))
+  expect "{shorted.to_digits(1000)}" == expected
+  truth = Float.parse(expected, 3300)
+  for width in 1..=130 { expect shorted.bound(width).contains(truth) }
+}
+
+// Two drawn coils, whose loops keep clear of each other and of every sheet.
+fn pair_of(a: [Piece], b: [Piece]) -> (Coil, Coil) {
+  var second = wound_coil_of(b)
+  for edit each in second.loops { each.position = each.position.add(ratio(1, 20)) }
+  (wound_coil_of(a), second)
+}
+
+fn drawn_digits(first: Coil, second: Coil) -> Text {
+  digits(first, second, wire_of("0.025"), wire_of("0.01"))
+}
+
+test "it's what the three inductances give, and is from zero to the first one" (
+  a: List<Piece>,
+  b: List<Piece>,
+) {
+  (first, second) = pair_of(a, b)
+  (first_wire, second_wire) = (wire_of("0.025"), wire_of("0.01"))
+  own = coil_self_inductance(first, first_wire).to_bits(200, :ceiling)
+  other = coil_self_inductance(second, second_wire).to_bits(200)
+  mutual = coil_mutual_inductance(first, second).bound(200).center
+  lost = if other.is_zero() { Float.zero() } else { mutual.mul(mutual, 200).div(other, 200) }
+
+  answer = shorted_inductance(first, second, first_wire, second_wire).to_bits(150, :floor)
+  expect answer.add(lost, 200).sub(own, 200).abs().compare(own.shift(-148)) <= 0
+  expect answer.sign() >= 0 and answer.compare(own) <= 0
+}
+
+// The greater factors take the loops off their grid.
+test "multiplying the shorted coil's turns changes no digit" (
+  a: List<Piece>,
+  b: List<Piece>,
+  factor: i32,
+) {
+  (first, second) = pair_of(a, b)
+  expected = drawn_digits(first, second)
+  for times in [-1, if factor == 0 { 3 } else { Int(factor) }, (1 << 55) + 1] {
+    var scaled = sheets_times(second, Fraction.from_int(times))
+    for edit each in scaled.loops { each.turns *= times }
+    expect drawn_digits(first, scaled) == expected
+  }
+}
+
+test "a shorted sheet may have a tiny, huge or fractional number of turns" {
+  turns = each("1e-3000", "-7e3000", "0.3")
+  expect digits(primary(), secondary(turns)) == "2.7572687675312804748e-4"
+}
+
+test "cutting sheets or moving both coils changes no digit" (
+  a: List<Piece>,
+  b: List<Piece>,
+  at: u8,
+  power: i8,
+) {
+  (first, second) = pair_of(a, b)
+  expected = drawn_digits(first, second)
+  expect drawn_digits(cut(first, at), cut(second, at / 2)) == expected
+  distance = Fraction.parse("7e{power}")
+  (x, y) = (moved(first, z => z.add(distance)), moved(second, z => z.add(distance)))
+  expect drawn_digits(x, y) == expected
 }

@@ -139,6 +139,20 @@ def sheets():
             yield label, sum(sign * integrated(a, b, z)[1] for sign, z in corners) / (q - p) / (s - r)
 
 
+def shorted():
+    """Each label is the radii of a first and a shorted part, and a length. Both are sheets from 0 to
+    that length, or else loops that are that far apart, in wires of radius 0.001 and 0.002."""
+    for label in ["0.05 0.06 0.1", "1 1.000000000000000000000000000001 2", "3 1e-20 1e-9"]:
+        a, b, z = map(mpf, label.split())
+        mutual = 2 * (integrated(a, b, z)[1] - integrated(a, b, 0)[1]) / z**2
+        yield f"sheets {label}", lorenz(a, z) - mutual**2 / lorenz(b, z)
+    for label in ["0.25 0.2 0.1", "1 1 0.003", "1 2 1e50"]:
+        a, b, z = map(mpf, label.split())
+        first = self_inductance([(a, 0, 1)], mpf("0.001"), mpf(7) / 4)
+        second = self_inductance([(b, 0, 1)], mpf("0.002"), mpf(7) / 4)
+        yield f"loops {label}", first - maxwell(a, b, z) ** 2 / second
+
+
 @cache
 def maxwell_mm(a, b, z):
     return maxwell(mpf(a), mpf(b), mpf(z)) / 1000
@@ -175,6 +189,7 @@ write("third_kind.txt", third_kind())
 write("coils.txt", coils())
 write("loop_pairs.txt", loop_pairs())
 write("sheets.txt", sheets())
+write("shorted.txt", shorted())
 (Path(__file__).parent / "integrals.txt").write_text("".join(integrals()))
 
 mp.dps = DIGITS + 100
