@@ -2,8 +2,8 @@
 // argument, it lists the jobs.
 
 import coilfloat {
-  Coil, Fraction, Inductance, Loop, Sheet, Wire, coil_self_inductance, mutual_inductance,
-  self_inductance,
+  Coil, Fraction, Inductance, Loop, Scientific, Sheet, Wire, coil_self_inductance,
+  mutual_inductance, self_inductance, shorted_inductance,
 }
 import unix { Process }
 
@@ -20,12 +20,13 @@ table Job          | digits: Str {
   many_turns       | "1.6223470428630155e8"
   no_common_grid   | "1.9118456769918603e-11"
   with_sheet       | "6.6038502841879434e-2"
+  shorted          | "7.0845480609066020e-1"
 }
 
 // Each has very many distances, pairs of layers or pairs of profiles. Those that get no grid
 // have fewer loops, since they're slow.
-fn Job.inductance(self) -> Inductance {
-  match self {
+fn Job.answer(self) -> Scientific {
+  inductance = match self {
     :uneven => alone(uneven(10_000, 500_000))
     :many_layers => alone(layered(5000, 2, (_, turn) => 10_000 * turn))
     :ragged_layers => alone(layered(1250, 8, (layer, turn) => 10_000 * turn + layer))
@@ -48,7 +49,13 @@ fn Job.inductance(self) -> Inductance {
       scaled(layered(1200, 1, (layer, _) => 7 * layer), "1e9"),
     )
     :with_sheet => with_sheet(uneven(10_000, 500_000))
+    :shorted => {
+      wire = Wire { radius: Fraction.parse("0.000001") }
+      return shorted_inductance(barely_stored(0), barely_stored(1), wire, wire).to_digits(17)
+    }
   }
+
+  inductance.to_digits(17)
 }
 
 // Lengths are in tenths of a micrometre.
@@ -64,6 +71,17 @@ fn layered(layers: Size, turns: Size, position: fn(Int, Int) -> Int) -> List<Loo
   List.filled_by(layers * turns, i => {
     loop_at(500_000 + 10_000 * (i / turns), position(i / turns, i % turns))
   })
+}
+
+// Two layers, whose distances are nearly the most that are ever stored for one coil.
+fn barely_stored(index: Int) -> Coil {
+  loops = List.filled_by(10_000, i => {
+    (layer, turn) = if i < 800 { (0, i) } else { (1, i - 800) }
+    step = if layer == 0 { 1200 } else { 105 }
+    loop_at(500_000 + 10_000 * (2 * index + layer), step * turn + (turn + index).pow(3) % 83)
+  })
+
+  Coil { loops }
 }
 
 fn with_mirror_image(loops: [Loop], turns: Int) -> List<Loop> {
@@ -103,7 +121,7 @@ fn main() -> u8 {
   }
 
   start = Clock.monotonic()
-  digits = "{job.inductance().to_digits(17)}"
+  digits = "{job.answer()}"
   :ok(_, _, bytes) = Process.resource_usage() else panic("a process can read its own usage")
   Console.print("{job.name}: {digits} in {Clock.monotonic() - start} and {bytes / 1_000_000} MB")
   if digits == job.digits and bytes < max_bytes { 0 } else { 1 }

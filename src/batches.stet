@@ -1,4 +1,4 @@
-// All the terms of a job on a grid. If they fit one batch, they're counted once and stored.
+// All the terms of a job on a grid. If they fit one batch, and may be stored, they're counted once.
 // Otherwise only the loops are kept, and the terms are counted again for each sum.
 
 import ./errors { MathError }
@@ -25,20 +25,29 @@ pub type Sorted { points: List<Point> }
   claim is_in_order(@points)
 
 // The points are sorted, and all have turns.
-pub fn Batches.within(take points: List<Point>) -> Batches {
+pub fn Batches.within(take points: List<Point>, may_store: Bool = true) -> Batches {
   proved require is_in_order(points)
   claim every at: Separation {
     at.is_own() or result.weight_at(at) == at.weight_between(old points, old points)
   }
 
+  if not may_store { return :of_coil(Sorted { points }) }
   :stored(Pairs.within(points) catch NoRoom(_) { return :of_coil(Sorted { points }) })
 }
 
-pub fn Batches.between(take first: List<Point>, take second: List<Point>) -> Batches {
+pub fn Batches.between(
+  take first: List<Point>,
+  take second: List<Point>,
+  may_store: Bool = true,
+) -> Batches {
   proved require is_in_order(first), is_in_order(second)
   claim result is not :of_coil(_)
   claim every at: Separation {
     result.weight_at(at) == at.weight_between(old first, old second)
+  }
+
+  if not may_store {
+    return :of_coils(Sorted { points: first }, Sorted { points: second })
   }
 
   :stored(Pairs.between(first, second) catch NoRoom(_) {

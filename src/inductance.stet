@@ -33,7 +33,8 @@ type Terms = on_grid(Batches) | in_sections(Sections) | listed(List<Coupling>) |
 // What the loops of one coil contribute by themselves.
 data Rings { each: List<Ring>, wire_radius: Float, current: Current }
 
-pub fn between(first: [Loop], second: [Loop]) -> Inductance {
+// Here and below, `may_store: false` has the terms on a grid counted for each sum, and never kept.
+pub fn between(first: [Loop], second: [Loop], may_store: Bool = true) -> Inductance {
   // On a grid, coils are refused just when two loops coincide. Otherwise each pair is counted once.
   claim if Grid.of(first, second, none) returns unit
       and unit.points(first) returns some(these)
@@ -61,7 +62,10 @@ pub fn between(first: [Loop], second: [Loop]) -> Inductance {
       at.ignores_order(a, b, given_first, given_second)
     }
 
-    return Inductance { grid: unit, terms: :on_grid(Batches.between(wound(a), wound(b))) }
+    return Inductance {
+      grid: unit,
+      terms: :on_grid(Batches.between(wound(a), wound(b), may_store)),
+    }
   }
 
   coils = Ranked.of(first, second, unit.scale)
@@ -73,7 +77,7 @@ pub fn between(first: [Loop], second: [Loop]) -> Inductance {
   Inductance { grid: Grid { ..unit, exponent: 0 }, terms }
 }
 
-pub fn of_coil(loops: [Loop], wire: Wire) -> Inductance {
+pub fn of_coil(loops: [Loop], wire: Wire, may_store: Bool = true) -> Inductance {
   // On a grid, a coil is refused just when its wires overlap, or a wire's radius is over half of
   // its loop's. Otherwise each loop is counted once with each of the others.
   claim if vectors_are_exact()
@@ -119,7 +123,7 @@ pub fn of_coil(loops: [Loop], wire: Wire) -> Inductance {
       current: wire.current,
     }
 
-    return Inductance { grid: unit, terms: :on_grid(Batches.within(kept)), rings }
+    return Inductance { grid: unit, terms: :on_grid(Batches.within(kept, may_store)), rings }
   }
 
   wire_radius = wire.radius.scaled_by(unit.scale)
@@ -130,7 +134,7 @@ pub fn of_coil(loops: [Loop], wire: Wire) -> Inductance {
   Inductance { grid: Grid { ..unit, exponent: 0 }, terms: terms_of(coil, all), rings }
 }
 
-pub fn between_coils(first: Coil, second: Coil) -> Inductance {
+pub fn between_coils(first: Coil, second: Coil, may_store: Bool = true) -> Inductance {
   claim if succeeds { has_sizes(first) and has_sizes(second) }
 
   if not (first.has_positive_radii() and second.has_positive_radii()) {
@@ -142,11 +146,11 @@ pub fn between_coils(first: Coil, second: Coil) -> Inductance {
 
   // This saves arranging a large coil's loops when there are none to pair them with.
   has_pairs = not (first.loops.is_empty() or second.loops.is_empty())
-  of_loops = if has_pairs { between(first.loops, second.loops) } else { between([], []) }
+  of_loops = if has_pairs { between(first.loops, second.loops, may_store) } else { between([], []) }
   Inductance { ..of_loops, sheets: SheetTerms.between(first, second) }
 }
 
-pub fn within_coil(coil: Coil, wire: Wire?) -> Inductance {
+pub fn within_coil(coil: Coil, wire: Wire?, may_store: Bool = true) -> Inductance {
   claim if succeeds { has_sizes(coil) }
   claim if succeeds and not coil.loops.is_empty() {
     wire is some(used) and clearance.check(coil, used) returned _
@@ -165,7 +169,7 @@ pub fn within_coil(coil: Coil, wire: Wire?) -> Inductance {
     return Inductance { ..between([], []), sheets: SheetTerms.within(coil) }
   }
 
-  of_loops = of_coil(coil.loops, given)
+  of_loops = of_coil(coil.loops, given, may_store)
   clearance.check(coil, given)
   Inductance { ..of_loops, sheets: SheetTerms.within(coil) }
 }

@@ -26,10 +26,11 @@ NegativeInductance is Shown {
 }
 
 pub fn of(first: Coil, second: Coil, first_wire: Wire?, second_wire: Wire?) -> ShortedInductance {
+  // The stored terms of all three could pass the memory limit that each one keeps by itself.
   ShortedInductance {
-    first: within_coil(first, first_wire),
-    second: within_coil(second, second_wire),
-    mutual: between_coils(first, second),
+    first: within_coil(first, first_wire, may_store: false),
+    second: within_coil(second, second_wire, may_store: false),
+    mutual: between_coils(first, second, may_store: false),
   }
 }
 
