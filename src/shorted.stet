@@ -3,13 +3,15 @@
 // With no resistance, the second coil carries whatever current keeps its own flux at zero. That's
 // -M / L₂ of the first coil's current, which leaves the first with L₁ - M² / L₂.
 
-import ./ball { Ball }
+import ./ball { Ball, product_is_held, quotient_is_held, sum_is_held }
 import ./coil { Coil, Wire }
 import ./errors { MathError }
 import ./float { Float, Precision }
 import ./inductance { Inductance, between_coils, spare_bits, within_coil }
+import ./products { vectors_are_exact }
 import ./scientific { Scientific }
 import ./settle { Unsettled }
+import ./units { unity }
 
 // An inductance in henries, which can be worked out to any precision. It isn't an Inductance,
 // because it can be refused as it's worked out. Only then is its sign known.
@@ -26,6 +28,13 @@ NegativeInductance is Shown {
 }
 
 pub fn of(first: Coil, second: Coil, first_wire: Wire?, second_wire: Wire?) -> ShortedInductance {
+  // Nothing that L₁, L₂ or M would refuse is accepted.
+  claim if succeeds {
+    within_coil(first, first_wire, _) returned _
+      and within_coil(second, second_wire, _) returned _
+      and between_coils(first, second, _) returned _
+  }
+
   // The stored terms of all three could pass the memory limit that each one keeps by itself.
   ShortedInductance {
     first: within_coil(first, first_wire, may_store: false),
@@ -37,7 +46,12 @@ pub fn of(first: Coil, second: Coil, first_wire: Wire?, second_wire: Wire?) -> S
 // Returns a ball that holds the inductance, or fails if all of that ball is below zero.
 pub fn ShortedInductance.bound(self, width: Precision) -> Ball
     fails MathError | NegativeInductance {
-  ball = @unchecked_bound(width)
+  claim if succeeds { not is_below_zero(result) }
+  claim if fails NegativeInductance {} { last lowered returned ball and is_below_zero(ball) }
+
+  // No width could show that this difference is exactly zero.
+  if @mutual.is_perfect_coupling() { return Ball.from_int(0) }
+  ball = lowered(@first.bound(width), @second.bound(width), @mutual.bound(width), width)
   if ball.error() is some(error) and ball.center.compare(error.neg()) < 0 {
     fail NegativeInductance {}
   }
@@ -45,14 +59,52 @@ pub fn ShortedInductance.bound(self, width: Precision) -> Ball
   ball
 }
 
-fn ShortedInductance.unchecked_bound(self, width: Precision) -> Ball {
-  // No width could show that this difference is exactly zero.
-  if @mutual.is_perfect_coupling() { return Ball.from_int(0) }
-  (first, second) = (@first.bound(width), @second.bound(width))
+spec fn is_below_zero(ball: Ball) -> Bool {
+  ball.error() is some(error) and ball.center.value() + error.value() < 0
+}
 
+fn lowered(take first: Ball, second: Ball, mutual: Ball, width: Precision) -> Ball {
   // L₂ is zero only if the coil has no net current anywhere, and then its bound is exact.
   if second.sign() == 0 { return first }
-  first.sub(@mutual.bound(width).square(width).div(second, width), width)
+  first.sub(mutual.square(width).div(second, width), width)
+}
+
+// Whatever values the three bounds hold, the answer's bound holds L₁ - M² / L₂, or L₁ if L₂ is
+// zero. Here l1, l2 and m have the denominator `under`.
+pub proof fn answer_is_held(
+  first: Ball,
+  second: Ball,
+  mutual: Ball,
+  width: Precision,
+  l1: Int,
+  l2: Int,
+  m: Int,
+  under: Int,
+) {
+  require vectors_are_exact(), under > 0, l2 >= 0
+  require first.holds(l1, under), second.holds(l2, under), mutual.holds(m, under)
+  claim if lowered(first, second, mutual, width) returns answer {
+    if l2 == 0 { answer.holds(l1, under) } else { answer.holds(l1 * l2 - m * m, l2 * under) }
+  }
+
+  if mutual.mul(mutual, width) returns squared
+      and squared.div(second, width) returns lost
+      and first.sub(lost, width) returns left
+      and left.radius is not :infinite {
+    spec factor = under * unity()
+    product_is_held(mutual, mutual, width, m, m, under)
+    holds_scaled(second, l2, under, factor)
+    quotient_is_held(squared, second, width, m * m, l2 * factor, under * factor)
+    prove l2 > 0
+    holds_scaled(lost, m * m, l2 * under, unity())
+    holds_scaled(first, l1, under, l2)
+    sum_is_held(first, lost, width, l1 * l2, m * m, l2 * under)
+  }
+}
+
+proof fn holds_scaled(ball: Ball, over: Int, under: Int, factor: Int) {
+  require factor > 0
+  claim ball.holds(over * factor, under * factor) == ball.holds(over, under)
 }
 
 // Returns the inductance, correctly rounded to a number of significant decimal digits.
