@@ -93,9 +93,7 @@ pub proof fn answer_is_held(
       and left.radius is not :infinite {
     spec factor = under * unity()
     product_is_held(mutual, mutual, width, m, m, under)
-    holds_scaled(second, l2, under, factor)
     quotient_is_held(squared, second, width, m * m, l2 * factor, under * factor)
-    prove l2 > 0
     holds_scaled(lost, m * m, l2 * under, unity())
     holds_scaled(first, l1, under, l2)
     sum_is_held(first, lost, width, l1 * l2, m * m, l2 * under)
