@@ -8,10 +8,12 @@ import ./coil { Coil, Wire }
 import ./errors { MathError }
 import ./float { Float, Precision }
 import ./inductance { Inductance, between_coils, spare_bits, within_coil }
+import ./monotonic { as_ratio }
 import ./products { vectors_are_exact }
+import ./radius { size_of }
 import ./scientific { Scientific }
 import ./settle { Unsettled }
-import ./units { unity }
+import ./units { signed, unity }
 
 // An inductance in henries, which can be worked out to any precision. It isn't an Inductance,
 // because it can be refused as it's worked out. Only then is its sign known.
@@ -112,7 +114,22 @@ pub fn ShortedInductance.to_digits(
   rounding: Round = :half_even,
   width_limit: Precision? = none,
 ) -> Scientific fails MathError | NegativeInductance | Unsettled {
-  settle.to_digits(digits, rounding, width_limit, spare_bits, width => @bound(width))
+  claim if succeeds and vectors_are_exact() {
+    signed(result.is_negative, result.coefficient.value()) >= 0
+  }
+
+  answer = settle.to_digits(digits, rounding, width_limit, spare_bits, width => @bound(width))
+  proof if vectors_are_exact() and last ShortedInductance.bound returned ball {
+    prove ball.error() is not none
+    keeps_sign(answer, ball.center.value() + size_of(ball.radius), rounding)
+  }
+
+  answer
+}
+
+proof fn keeps_sign(answer: Scientific, end: Int, rounding: Round) {
+  require end >= 0, answer.is_rounding_of(as_ratio(end), rounding)
+  claim signed(answer.is_negative, answer.coefficient.value()) >= 0
 }
 
 // Returns the inductance, correctly rounded to a number of bits.
@@ -122,5 +139,7 @@ pub fn ShortedInductance.to_bits(
   rounding: Round = :half_even,
   width_limit: Precision? = none,
 ) -> Float fails MathError | NegativeInductance | Unsettled {
+  claim if succeeds { result.value() >= 0 }
+
   settle.to_bits(precision, rounding, width_limit, spare_bits, width => @bound(width))
 }
