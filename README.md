@@ -54,6 +54,30 @@ A sheet couples by Maxwell's formula, averaged over its length, and its own indu
 
 Sheets may abut, overlap or be identical. In a self-inductance, each has to be at least a wire's diameter from every loop's filament. One that's nearer, one with equal ends, or loops with no wire, fail with a `SheetError`. Other refusals are a `CoilError`, as they are for loops alone.
 
+## A second coil shorted
+A transformer's leakage is its primary's self-inductance while the secondary is shorted. A shorted shield or turn lowers a magnet's in the same way.
+```stet
+import lab/coilfloat { Coil, Fraction, Loop, Sheet, Wire }
+
+fn main() {
+  (start, end) = (Fraction.parse("0"), Fraction.parse("0.1"))
+  inner = Sheet { radius: Fraction.parse("0.05"), start, end, turns: Fraction.parse("100") }
+  outer = Sheet { radius: Fraction.parse("0.06"), start, end, turns: Fraction.parse("50") }
+  primary = Coil { sheets: [inner] }
+  leakage = coilfloat.shorted_inductance(primary, Coil { sheets: [outer] })
+  Console.print("{leakage.to_digits(20)}")  // 2.7572687675312804748e-4
+
+  // A coil with loops needs its own wire, as `first_wire` or `second_wire`.
+  turn = Coil { loops: [Loop { radius: Fraction.parse("0.06"), position: Fraction.parse("0.05") }] }
+  wire = Wire { radius: Fraction.parse("0.001") }
+  lowered = coilfloat.shorted_inductance(primary, turn, second_wire: wire)
+  Console.print("{lowered.to_digits(20)}")  // 5.3745258973044376145e-4
+}
+```
+The answer is L₁ − M² / L₂, or L₁ if L₂ is zero. The second coil has no resistance, and one current flows through all of it. A refusal of L₁, L₂ or M is passed on, in that order.
+
+The call gives a `ShortedInductance`, which has an `Inductance`'s `to_digits`, `to_bits` and `bound`. Loops couple as filaments, so the formula can be negative where one coil's wire overlaps the other coil. Those three then fail with `NegativeInductance`. An overlap isn't otherwise refused, though no real coils could have it.
+
 ## Floats, and calculations of your own
 ```stet
 import lab/coilfloat { Ball, Float, Unsettled }
@@ -130,6 +154,8 @@ Sheets are worked out on balls, apart from the loops, which keep their grid, spe
 | A stack of 200 sheets | 17 | 0.3 s | 0.9 s |
 | A sheet against 40 layers of 500 turns | 17 | 0.1 s | 0.3 s |
 
+With a second coil shorted, an answer takes about as long as L₁, L₂ and M together, and keeps the same memory limit. `sh test/shorted.sh` compares the times. If more than a few digits cancel, all three are worked out again at a greater width. To save memory, their pairs of loops on a grid are counted again for each width and each call.
+
 These are the limits.
 - Time grows with the number of sheets times the number of loops and sheets. 100 uneven sheets against 10,000 loops take 10 s, and a stack of 2,000 sheets takes 30 s.
 - Very short or distant sheets need more bits inside, and so do the other sheets in their job. One that's 1e-100000 of its radius long takes 2 s, and one of 1e-1000000 takes minutes.
@@ -163,6 +189,7 @@ The prover can't follow exact sums of F64s, so **that a product in vectors is ri
 | Widening | An answer in bits is the rounding of every fraction in the bound that was last worked out. So is one in digits †, at its last digit. `Unsettled` comes only at the limit, and holds that last bound. In bits, it comes only if that bound is unbounded or its ends round differently. No width passes the limit. | That digits settle when they can is only tested, as is that each public function passes on your mode and limit. |
 | Coils on a grid, which is up to 100 bits and fewer than 2^26 turns | Each loop's lengths are measured exactly †. If every radius is positive, two coils are refused just when loops coincide, and one coil just when its wires overlap or are too thick †. Each pair of loops is counted once, with the product of its turns, or once each way within a coil. | Those weights are whole numbers, added up over all the batches. Putting them in F64s, handing each batch over once, and sharing them among cores, is only tested. So are the rings' own terms, that no loop is paired with itself, which loops a refusal names, that a coil within those limits gets a grid, and coils that don't fit a grid, even if only by their starts. |
 | Sheets | A `Coil` is accepted only if every radius is positive and no sheet has equal ends. A self-inductance with loops is accepted only with a wire. If it has sheets too, a search for one that's too near has to follow the loops' own checks, and find none. That search finds a pair just when some point of a sheet is nearer to a filament than the distance it's given, and finds the first such sheet and its first such loop †. | Scaling the lengths and the wire's diameter for that search, and naming what it finds in the refusal, are only tested. So are which of the other refusals is given, that ends of equal value are `==`, and that a good coil is accepted. Nothing is proved about the value of a sheet's inductance. |
+| A second coil shorted | Two coils are accepted only if L₁, L₂ and M all are. Whatever values three bounds hold, with L₂ not negative, the bound that's made from them holds L₁ − M² / L₂, or L₁ if L₂ is zero †. The sign is checked on every call, so that bits are never negative, and nor are digits †. `NegativeInductance` comes only if all of the bound that was made is below zero. | That the three bounds are those of the right inductances is only tested. So are the order of refusals, that the bound is narrow enough to settle, and the exact zero of sheets whose copy is shorted, which doesn't use the formula. |
 
 **That pi, a logarithm, an elliptic integral or an inductance lies within its bound is only tested.** The comments derive or cite the error formulas of the four ways to run the mean. On balls, each step's arithmetic is proved, but not what the steps converge to. In fixed point, only that sums lose nothing is proved. The tests are these.
 - Values are compared with power series and mpmath, at widths from 1 bit up, where terms cancel, and on each side of the greatest width that lanes and fixed point take.
@@ -178,10 +205,11 @@ Also only tested:
 - Each part of the benchmark has the digits that it had before the package was tuned, and takes less than ten seconds. A coil of 200,000 turns is refused within that time too.
 - Inductances that cancel by symmetry are exactly zero, and so is a sheet in series with its opposite.
 - Cutting a sheet in two, with its turns shared by length, changes no digit.
+- With a second coil shorted, the answer agrees with mpmath to 1000 digits, and is never more than L₁. Multiplying the shorted coil's turns, cutting sheets or moving both coils changes no digit. Six jobs each take at most twice as long as their three inductances.
 - Very short, long, close and distant sheets settle within the default width limit, and the jobs with sheets above take seconds at most.
 - A self-inductance is never negative, even in the thickest wire, tightly packed and opposed, or screened by sheets.
 - Moving a coil along the axis, or negating a winding's pitch, changes no digit.
-- Ten kinds of awkward coil, one with a sheet, each need under 200 MB, and nine arrangements of windings take about as long from odd starts as from 0.
+- Eleven kinds of awkward coil, one with a sheet and one with a second coil shorted, each need under 200 MB, and nine arrangements of windings take about as long from odd starts as from 0.
 
 Checked at run time:
 - Indexes and integer overflow that the compiler can't prove safe.
