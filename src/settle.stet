@@ -107,6 +107,8 @@ pub fn to_digits<E>(
     last bound_at returned bound and has_digits(bound, rounding, result)
   }
 
+  claim if succeeds { last bound_at returned bound and bound.error() is not none }
+
   settle(scientific.bits_for(digits), width_limit, spare_bits, enclose, bound => {
     digits_of(bound, digits, rounding)
   })
@@ -142,6 +144,8 @@ fn digits_of(bound: Ball, digits: Precision, rounding: Round) -> Scientific? fai
   claim if succeeds and vectors_are_exact() and result is some(answer) {
     has_digits(bound, rounding, answer)
   }
+
+  claim if succeeds and result is not none { bound.error() is not none }
 
   ends = try decimal_ends(bound, digits)
   answer = unscaled_digits(ends.low, ends.tens, digits, rounding)

@@ -120,7 +120,6 @@ pub fn ShortedInductance.to_digits(
 
   answer = settle.to_digits(digits, rounding, width_limit, spare_bits, width => @bound(width))
   proof if vectors_are_exact() and last ShortedInductance.bound returned ball {
-    prove ball.error() is not none
     keeps_sign(answer, ball.center.value() + size_of(ball.radius), rounding)
   }
 
