@@ -176,20 +176,23 @@ The arithmetic-geometric mean is run in the first of these ways that's accurate 
 Long integers are multiplied in vectors and then by Karatsuba's method, and division and roots are recursions on that.
 
 ## What's proved, and what's tested
-The proofs cover every call that returns or fails. They don't show that a call never panics. And unless a row says when a call fails, it's only tested that the call gives an answer.
+The arithmetic, its error bounds and the rounding of a bound are proved. **The values of pi, logarithms, elliptic integrals and inductances are only tested.**
 
-The prover can't follow exact sums of F64s, so **that a product in vectors is right is only tested.** Each statement with a † supposes it, by the name `vectors_are_exact`. src/products.tests tries it at every size, with the digits that strain it most.
+The proofs share these gaps.
+- They don't show that a call never panics. And unless a row says when a call fails, it's only tested that the call gives an answer.
+- Most are about the inner functions that do the work. It's only tested that the public ones pass on your coils, precision, mode and limit, and return what comes back.
+- Long numbers are multiplied in vectors of F64s, which the prover can't follow, so **that those products are right is only tested.** Each statement with a † supposes it, by the name `vectors_are_exact`. src/products.tests tries it at every size, with the digits that strain it most.
 
-| | Proved | Where the proof stops |
+| | Proved | Only tested |
 |-|-|-|
-| Long integers | Sums, differences, order, shifts and bits are exact. So are products, squares, quotients with their remainders, and square roots †. | `pow`, `gcd`, and reading and writing decimal text are only tested. |
-| Floats | `round`, `add` and `sub` give the exact answer rounded once, in every mode. So do `mul`, `div` and `sqrt` †. They fail only for a zero divisor, a negative square, or an answer at the ends of the exponent's range. | `from_f64` is only tested. |
-| Decimal conversion † | A decimal number becomes its exact value, rounded once. A Float becomes its exact value, rounded once at the last digit that's given. | That it has as many digits as you asked for is only tested, and so are parsing and printing. |
-| Balls | Whatever fractions the inputs hold, the ball from `add`, `sub`, `neg`, `shift` or `round` holds the exact answer. So does that from `mul`, `div` or `sqrt` †. A divisor that may be zero never gives a bounded ball. `ends` encloses the whole ball. | That a ball isn't needlessly wide, or unbounded, is only tested. So are `contains`, and that a center is cut to the width. |
-| Widening | An answer in bits is the rounding of every fraction in the bound that was last worked out. So is one in digits †, at its last digit. `Unsettled` comes only at the limit, and holds that last bound. In bits, it comes only if that bound is unbounded or its ends round differently. No width passes the limit. | That digits settle when they can is only tested, as is that each public function passes on your mode and limit. |
-| Coils on a grid, which is up to 100 bits and fewer than 2^26 turns | Each loop's lengths are measured exactly †. If every radius is positive, two coils are refused just when loops coincide, and one coil just when its wires overlap or are too thick †. Each pair of loops is counted once, with the product of its turns, or once each way within a coil. | Those weights are whole numbers, added up over all the batches. Putting them in F64s, handing each batch over once, and sharing them among cores, is only tested. So are the rings' own terms, that no loop is paired with itself, which loops a refusal names, that a coil within those limits gets a grid, and coils that don't fit a grid, even if only by their starts. |
-| Sheets | A `Coil` is accepted only if every radius is positive and no sheet has equal ends. A self-inductance with loops is accepted only with a wire. If it has sheets too, a search for one that's too near has to follow the loops' own checks, and find none. That search finds a pair just when some point of a sheet is nearer to a filament than the distance it's given, and finds the first such sheet and its first such loop †. | Scaling the lengths and the wire's diameter for that search, and naming what it finds in the refusal, are only tested. So are which of the other refusals is given, that ends of equal value are `==`, and that a good coil is accepted. Nothing is proved about the value of a sheet's inductance. |
-| A second coil shorted | Two coils are accepted only if L₁, L₂ and M all are. Whatever values three bounds hold, with L₂ not negative, the bound that's made from them holds L₁ − M² / L₂, or L₁ if L₂ is zero †. The sign is checked on every call, so that bits are never negative, and nor are digits †. `NegativeInductance` comes only if all of the bound that was made is below zero. | That the three bounds are those of the right inductances is only tested. So are the order of refusals, that the bound is narrow enough to settle, and the exact zero of sheets whose copy is shorted, which doesn't use the formula. |
+| Long integers | Sums, differences, order, shifts and bits are exact. So are products, squares, quotients with their remainders, and square roots †. | `pow`, `gcd`, and reading and writing decimal text. |
+| Floats | `round`, `add` and `sub` give the exact answer rounded once, in every mode. So do `mul`, `div` and `sqrt` †. They fail only for a zero divisor, the root of a negative number, or an answer at the ends of the exponent's range. | `from_f64`. |
+| Decimal conversion † | A decimal number becomes its exact value, rounded once. A Float becomes its exact value, rounded once at the last digit that's given. | That you get as many digits as you asked for. Parsing and printing. |
+| Balls | Whatever fractions the inputs hold, the ball from `add`, `sub`, `neg`, `shift` or `round` holds the exact answer. So does that from `mul`, `div` or `sqrt` †. A divisor that may be zero never gives a bounded ball. `ends` encloses the whole ball. | That a ball isn't needlessly wide, or unbounded. That its center is cut to the width. `contains`. |
+| Widening | Every fraction in the last bound rounds to the answer, in bits or in digits †. No calculation is given a width beyond the limit, though it may use more bits inside. `Unsettled` comes only at the limit, and holds the last bound. In bits, it comes only if that bound is unbounded or its ends round differently. | That digits settle when they can. |
+| Loops on a grid †, which takes lengths of up to 100 bits and fewer than 2^26 turns | Each loop's lengths are measured exactly. If every radius is positive, `mutual_inductance` refuses just when loops coincide, and `self_inductance` just when wires overlap or are too thick. Each pair of loops is counted once, with the product of its turns, or once each way within a coil. | Storing those counts and adding up their terms. Each loop's own inductance, and that no loop is paired with itself. Which loops a refusal names. That loops within those limits get a grid, and all that's done with loops that don't, even if only by their starts. That a `Coil`'s loops are refused and counted in the same way, shorted or not. |
+| Sheets | A `Coil` is accepted only if every radius is positive and no sheet has equal ends. A self-inductance with loops needs a wire, and is accepted only if a search finds no sheet too near a loop. That search finds the first sheet and loop that are nearer than the distance it's given, if there are any †. | That the search is given your coil's lengths and the wire's diameter. Which refusal you get, and what it names. That ends of equal value count as equal. That a good coil is accepted. |
+| A second coil shorted | Two coils are accepted only if L₁, L₂ and M all are. Combining bounds on those three gives a bound on L₁ − M² / L₂, or on L₁ if L₂ is zero, provided that L₂ isn't negative †. The sign is checked on every call, so bits are never negative, and nor are digits †. `NegativeInductance` comes only if all of the combined bound is below zero. | That the right three bounds are combined, and that your answer comes from the combined one. That it's narrow enough to settle. The order of refusals. The exact zero of sheets whose copy is shorted. |
 
 **That pi, a logarithm, an elliptic integral or an inductance lies within its bound is only tested.** The comments derive or cite the error formulas of the four ways to run the mean. On balls, each step's arithmetic is proved, but not what the steps converge to. In fixed point, only that sums lose nothing is proved. The tests are these.
 - Values are compared with power series and mpmath, at widths from 1 bit up, where terms cancel, and on each side of the greatest width that lanes and fixed point take.
@@ -203,7 +206,7 @@ Also only tested:
 - Inductances, and the reasons for refusing a coil, agree with a plain sum over every pair of loops. So do inductances with sheets, over every pair of parts. The terms on a grid agree with a plain count, up to its limits.
 - A logarithm or an elliptic integral with no finite value is refused.
 - Each part of the benchmark has the digits that it had before the package was tuned, and takes less than ten seconds. A coil of 200,000 turns is refused within that time too.
-- Inductances that cancel by symmetry are exactly zero, and so is a sheet in series with its opposite.
+- Inductances that cancel by mirror symmetry are exactly zero, and so is a sheet in series with its opposite.
 - Cutting a sheet in two, with its turns shared by length, changes no digit.
 - With a second coil shorted, the answer agrees with mpmath to 1000 digits, and is never more than L₁. Multiplying the shorted coil's turns, cutting sheets or moving both coils changes no digit. Six jobs each take at most twice as long as their three inductances.
 - Very short, long, close and distant sheets settle within the default width limit, and the jobs with sheets above take seconds at most.
