@@ -53,3 +53,46 @@ None of these is a bug. Each is a gap that README.md or NOTES.md names, and that
 - Coils of 10,000 loops in about twenty shapes, alone, coupled and shorted. None took over 142 MB.
 - The thickest wire, with 140 loops tightly packed. No choice of turns makes its self-inductance negative.
 - README.md's four examples, which print what it says.
+
+## 2027-01-07, at 303ba56
+A second look at the same code, where the review above didn't go. I found one more bug, also about time, and no wrong digit or bound. Times are on four cores, at 17 digits.
+
+### Bug: one long layer from a solver's F64s takes minutes, depending on where it starts
+**Input.** A plain solenoid, whose positions are a solver's own `start + k * pitch`, passed exactly as README.md says to. It fits the grid.
+```stet
+fn exactly(x: F64) -> Fraction { Fraction.from_float(Float.from_f64(x) else panic("it's finite")) }
+
+fn main() {
+  (start, turns) = (1.0, 30_000)
+  loops = List.filled_by(turns, k => {
+    Loop { radius: exactly(0.05), position: exactly(start + F64(k) * 0.001) }
+  })
+
+  coil = coilfloat.self_inductance(loops, Wire { radius: Fraction.parse("0.0002") })
+  Console.print("{coil.to_digits(17)}")
+}
+```
+**The right answer** is 2.9571035945872250e-1, as a plain sum over every pair confirms, in about 1.5 s. That's what it takes with a start of 0.0. README.md says "One layer of 100,000 turns takes up to 20 s", and NOTES.md says "Wherever along the axis its windings start, a job takes about as long".
+
+**What it did.** It gave those digits after 51 s, on one core. With 100,000 turns, it took 17 minutes of processor time.
+
+| Positions | 10,000 turns | 30,000 | 100,000 |
+|-|-|-|-|
+| An exact `Winding`, from 1 | 0.15 s | 1.6 s | 16 s |
+| F64s from 0.0 | 4.4 s | 1.5 s | 15 s |
+| F64s from 1.0 | 2.3 s | 51 s | 17 minutes |
+| F64s from 0.0, exported as their shortest decimal text and read by `Fraction.parse` | 0.9 s | 17 s | 204 s |
+
+Mutual inductance shows it too. Two such layers of 10,000 turns, with radii of 0.05 and 0.06 and pitches of 0.0005 and 0.00055, take 0.5 s from 0.0 and 7.8 s from 1.0.
+
+### For the owner to decide
+README.md says that a large irregular coil of 10,000 loops takes "under a second at 17 digits". These take seconds, so I don't count them as bugs, but that sentence promises more. The coil has 100 by 100 loops, 2 mm apart from a radius of 0.1, each moved by up to 0.9 mm both ways. It takes 0.2 s alone, and 0.4 s against another like it.
+- **It's slower against a regular winding.** One layer of 10,000 turns takes 4.6 s, and 5,000 layers of 2 turns take 6.5 s.
+- **Distance slows it well before "a thousand radii".** Against another like it, it takes 0.25 s at 3 m and 7.6 s at 10 m, which is about 50 radii.
+
+### What I tried
+- 17,000 drawn self and mutual inductances of loops, whose bounds I checked against mpmath at widths from 1 to 19,900 bits. They had lengths on each side of 98 and 100 bits, turns near 2^26, and starts off the grid.
+- 617 drawn jobs with thousands of loops in each coil, against a plain sum over every pair in C. They mixed regular, uneven, graded and interleaved layers, some from odd starts. None took over 156 MB.
+- 300 jobs in JavaScript, in Wasm, with only AVX2, and on one core. Their digits and bounds are the same as on four cores with AVX-512. Calls from inside a caller's own parallel loop agree too.
+- 8,800 operations on fractions with long common factors, and on integers of up to 300,000 bits, against Python's. Pi, ln, K and E agree with mpmath at eight precisions up to 120,000 bits.
+- The times of hundreds of sheets that abut, nest or have unlike F64 lengths, and of stacks from odd starts. None took over 3 s.
