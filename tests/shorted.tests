@@ -5,6 +5,7 @@ import coilfloat {
   ShortedInductance, Unsettled, Winding, Wire, coil_mutual_inductance, coil_self_inductance,
   shorted_inductance,
 }
+import math { tau }
 import ./coils {
   Piece, coil_of, cut, in_series, loop_at, moved, opposite, ratio, sheet_at, solenoid, wire_of,
   wound_coil_of,
@@ -109,6 +110,56 @@ test "the first coil's refusal comes before the second's, and that before their 
   // A loop with no turns is checked like any other.
   second = Coil { loops: [b, a].map(given => Loop { ..given, turns: each(0, 1) }) }
   expect shorted_inductance(good, second, wire, wire) fails CoilError.loops_coincide(0, 1)
+}
+
+// The first coil is a loop of radius 0.25 at 0, in wire of radius 0.001.
+fn with_loop_at(position: Str, radius: Str = "0.25", wire: Str = "0.001") -> ShortedInductance {
+  (first, second) = (loop_at("0.25", "0"), loop_at(radius, position))
+  shorted_inductance(
+    Coil { loops: [first] },
+    Coil { loops: [second] },
+    wire_of("0.001"),
+    wire_of(wire),
+  )
+}
+
+test "the wires of the two coils may touch, but not overlap" {
+  expect "{with_loop_at("0.002").to_digits(20)}" == "5.4479289150579465009e-7"
+  expect "{with_loop_at("0.0032", "0.2524", "0.003").to_digits(20)}" == "6.6340531433055682946e-7"
+  expect with_loop_at(each("0.0007", "0.0009", "0.0019999")) fails _
+  expect with_loop_at("0.0031", "0.2524", "0.003") fails _
+  expect with_loop_at("0") fails CoilError.loops_coincide(0, 0)
+}
+
+fn turn_at(radius: Str, position: Str) -> Coil { Coil { loops: [loop_at(radius, position)] } }
+
+test "a mutual inductance has no wires to overlap" {
+  mutual = coil_mutual_inductance(turn_at("0.25", "0"), turn_at("0.25", "0.0009"))
+  expect "{mutual.to_digits(20)}" == "1.7926810127749975216e-6"
+}
+
+test "a wire may touch the other coil's sheet, but not overlap it" {
+  wire = wire_of("0.001")
+  expect digits(primary(), turn_at("0.051", "0.05"), none, wire) == "4.7307719064684238807e-4"
+  expect digits(turn_at("0.0506", "0.1008"), primary(), wire) == "2.4384973895253175941e-7"
+  expect shorted_inductance(primary(), turn_at("0.0509", "0.05"), none, wire) fails _
+  expect shorted_inductance(turn_at("0.0506", "0.1007"), primary(), wire) fails _
+}
+
+// The thickest wire, with thin ones all around it.
+fn closely_screened() -> ShortedInductance {
+  loops = List.filled_by(400, k => {
+    angle = tau * F64(k) / 400.0
+    loop_at((2.0 + 1.02 * angle.cos()).to_fixed(9), (1.02 * angle.sin()).to_fixed(9))
+  })
+
+  (thick, thin) =
+    (Wire { ..wire_of("1"), current: :surface }, Wire { ..wire_of("0.0079"), current: :surface })
+  shorted_inductance(turn_at("2", "0"), Coil { loops }, thick, thin)
+}
+
+test "an answer that would be negative is refused, though nothing overlaps" {
+  expect closely_screened().to_digits(17) fails NegativeInductance {}
 }
 
 fn with_copy_at(position: Str) -> ShortedInductance {
