@@ -1,7 +1,7 @@
 # Notes
 
 ## Open questions
-- L₁ − M² / L₂ can be negative where one coil's wire overlaps the other coil, since M treats loops as filaments. That would break rule 8, so just those answers are refused. Should every such overlap be refused, as it is within one coil? For now, one whose answer isn't negative is given that answer.
+None.
 
 ## Rules that must always hold
 1. The true value always lies within the bound, even when nearly equal terms cancel.
@@ -15,6 +15,7 @@
 9. Moving every loop and sheet the same distance along the axis, or negating a winding's pitch, changes no digit of a coil's self-inductance.
 10. Cutting a sheet in two, with its turns shared in proportion to length, changes no digit of any inductance.
 11. Multiplying all of a shorted coil's turns by the same number, other than zero, changes no digit.
+12. No shorted inductance is given for coils whose wires overlap each other or the other coil's sheets.
 
 ## Other rules that a user would notice
 - μ0 is exactly 4π × 10⁻⁷ H/m.
@@ -41,4 +42,5 @@
 - A coil with no loops and no sheets has an inductance of 0.
 - With a second coil shorted, a self-inductance is L₁ − M² / L₂, or L₁ if L₂ is zero. It takes about as long as those three together, unless more digits cancel. Digits that cancel in that difference count against the width limit.
 - The refusals of L₁, L₂ and M are passed on unchanged, in that order, even if L₂ is zero. So one of L₁ or L₂ doesn't say which coil it's about.
+- After those, the call refuses two coils that overlap. Parts with no turns are checked like any others. If several pairs overlap, it names one of them, and two loops if there are any.
 - An answer with a shorted coil is refused as negative when its digits, bits or bound are asked for, once all of its bound is below zero. A bound that reaches zero is given as it is.

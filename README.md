@@ -76,7 +76,9 @@ fn main() {
 ```
 The answer is L₁ − M² / L₂, or L₁ if L₂ is zero. The second coil has no resistance, and one current flows through all of it. A refusal of L₁, L₂ or M is passed on, in that order.
 
-The call gives a `ShortedInductance`, which has an `Inductance`'s `to_digits`, `to_bits` and `bound`. Loops couple as filaments, so the formula can be negative where one coil's wire overlaps the other coil. Those three then fail with `NegativeInductance`. An overlap isn't otherwise refused, though no real coils could have it.
+After those, coils that overlap fail with an `OverlapError`, which names a part of each. Two loops overlap if their filaments are nearer than the sum of their wires' radii. A loop overlaps a sheet if any of the sheet is nearer its filament than its wire's radius. Parts may touch, and sheets may overlap sheets.
+
+The call gives a `ShortedInductance`, which has an `Inductance`'s `to_digits`, `to_bits` and `bound`. Loops are modelled as filaments and thin rings, so the formula can be negative even though nothing overlaps, as when one coil closely surrounds the other's very thick wire. Those three then fail with `NegativeInductance`.
 
 ## Floats, and calculations of your own
 ```stet
@@ -192,7 +194,8 @@ The proofs share these gaps.
 | Widening | Every fraction in the last bound rounds to the answer, in bits or in digits †. No calculation is given a width beyond the limit, though it may use more bits inside. `Unsettled` comes only at the limit, and holds the last bound. In bits, it comes only if that bound is unbounded or its ends round differently. | That digits settle when they can. |
 | Loops on a grid †, which takes lengths of up to 100 bits and fewer than 2^26 turns | Each loop's lengths are measured exactly. If every radius is positive, `mutual_inductance` refuses just when loops coincide, and `self_inductance` just when wires overlap or are too thick. Each pair of loops is counted once, with the product of its turns, or once each way within a coil. | Storing those counts and adding up their terms. Each loop's own inductance, and that no loop is paired with itself. Which loops a refusal names. That loops within those limits get a grid, and all that's done with loops that don't, even if only by their starts. That a `Coil`'s loops are refused and counted in the same way, shorted or not. |
 | Sheets | A `Coil` is accepted only if every radius is positive and no sheet has equal ends. A self-inductance with loops needs a wire, and is accepted only if a search finds no sheet too near a loop. That search finds the first sheet and loop that are nearer than the distance it's given, if there are any †. | That the search is given your coil's lengths and the wire's diameter. Which refusal you get, and what it names. That ends of equal value count as equal. That a good coil is accepted. |
-| A second coil shorted | Two coils are accepted only if L₁, L₂ and M all are. Combining bounds on those three gives a bound on L₁ − M² / L₂, or on L₁ if L₂ is zero, provided that L₂ isn't negative †. The sign is checked on every call, so bits are never negative, and nor are digits †. `NegativeInductance` comes only if all of the combined bound is below zero. | That the right three bounds are combined, and that your answer comes from the combined one. That it's narrow enough to settle. The order of refusals. The exact zero of sheets whose copy is shorted. |
+| Coils that overlap | A shorted inductance is given only after searches have found each coil's wire clear of the other's loops and sheets. On a grid, the search among loops finds two that are nearer than the sum of their wires' radii just when there are any †. The search among sheets is the one above, and is given the wire's radius. | The search among loops that don't fit a grid, and that the lengths are scaled rightly for the one among sheets. Which parts a refusal names. |
+| A second coil shorted | Two coils are accepted only if L₁, L₂ and M all are. Combining bounds on those three gives a bound on L₁ − M² / L₂, or on L₁ if L₂ is zero, provided that L₂ isn't negative †. The sign is checked on every call, so bits are never negative, and nor are digits †. `NegativeInductance` comes only if all of the combined bound is below zero. | That the right three bounds are combined, and that your answer comes from the combined one. That it's narrow enough to settle. The order of the refusals of L₁, L₂ and M. The exact zero of sheets whose copy is shorted. |
 
 **That pi, a logarithm, an elliptic integral or an inductance lies within its bound is only tested.** The comments derive or cite the error formulas of the four ways to run the mean. On balls, each step's arithmetic is proved, but not what the steps converge to. In fixed point, only that sums lose nothing is proved. The tests are these.
 - Values are compared with power series and mpmath, at widths from 1 bit up, where terms cancel, and on each side of the greatest width that lanes and fixed point take.

@@ -16,6 +16,7 @@ import ./src/float
 import ./src/fraction
 import ./src/inductance
 import ./src/natural
+import ./src/overlap
 import ./src/scientific
 import ./src/settle
 import ./src/shorted
@@ -39,6 +40,7 @@ pub type ShortedInductance = shorted.ShortedInductance
 
 pub type CoilError = coil.CoilError
 pub type SheetError = coil.SheetError
+pub type OverlapError = overlap.OverlapError
 pub type NegativeInductance = shorted.NegativeInductance
 pub type MathError = errors.MathError
 pub type NotANumber = errors.NotANumber
@@ -144,13 +146,14 @@ pub fn coil_self_inductance(coil: Coil, wire: Wire? = none) -> Inductance
 }
 
 // The first coil's self-inductance while the second is shorted, which is L₁ - M² / L₂, or L₁ if L₂
-// is zero. A refusal of L₁, L₂ or M is passed on, in that order. Asking for the answer's digits,
-// bits or bound fails with `NegativeInductance` if it turns out to be below zero.
+// is zero. A refusal of L₁, L₂ or M is passed on, in that order. After those, it fails with an
+// `OverlapError` if a wire of one coil overlaps a wire or a sheet of the other. Asking for the
+// answer's digits, bits or bound fails with `NegativeInductance` if it turns out to be below zero.
 pub fn shorted_inductance(
   first: Coil,
   second: Coil,
   first_wire: Wire? = none,
   second_wire: Wire? = none,
-) -> ShortedInductance fails CoilError | MathError | SheetError {
+) -> ShortedInductance fails CoilError | MathError | OverlapError | SheetError {
   shorted.of(first, second, first_wire, second_wire)
 }

@@ -47,12 +47,6 @@ fn rises(points: [Point]) -> Bool {
   true
 }
 
-spec fn is_along(points: [Point]) -> Bool {
-  every j in 0..points.size {
-    every i in 0..j { points[i].position <= points[j].position }
-  }
-}
-
 // Returns how far from 0 the positions reach.
 fn extent(points: [Point]) -> i128 {
   claim result >= 0, every point in points { -result <= point.position <= result }

@@ -1,8 +1,8 @@
-// Within one coil, a sheet has to keep as far from a loop as another loop does. If it came nearer,
-// the formulas could give a negative inductance.
+// Sheets that are too near loops.
 
-import ./coil { Coil, SheetError, Wire }
+import ./coil { Coil, Loop, Sheet, SheetError, Wire, common_denominator }
 import ./float { Float }
+import ./fraction { Fraction }
 import ./products { vectors_are_exact }
 import ./units { unity }
 
@@ -10,26 +10,36 @@ import ./units { unity }
 data Band { radius: Float, start: Float, end: Float }
 data Filament { radius: Float, position: Float }
 
+// Within one coil, a sheet has to keep as far from a loop as another loop does. If it came nearer,
+// the formulas could give a negative inductance.
 pub fn check(coil: Coil, wire: Wire) {
-  // Sheets are accepted only after a search that found none too near.
-  claim if succeeds and not coil.sheets.is_empty() { first_within returned none }
+  claim if succeeds { find_near(coil.sheets, coil.loops, _) returned none }
 
-  if coil.sheets.is_empty() { return }
-  var scale = coil.common_denominator()
-  scale.make_multiple_of(wire.radius.denominator)
-  bands = coil.sheets.map(sheet => Band {
+  if find_near(coil.sheets, coil.loops, wire.radius.add(wire.radius)) is some((i, j)) {
+    fail SheetError.too_near(i, j)
+  }
+}
+
+// Returns the first sheet that's less than this distance from a loop, and the first such loop.
+pub fn find_near(sheets: [Sheet], loops: [Loop], distance: Fraction) -> (Int, Int)? {
+  // Sheets are clear only after a search that found none too near.
+  claim if succeeds and result is none and not sheets.is_empty() { first_within returned none }
+
+  if sheets.is_empty() { return none }
+  var scale = common_denominator(sheets, loops)
+  scale.make_multiple_of(distance.denominator)
+  bands = sheets.map(sheet => Band {
     radius: sheet.radius.scaled_by(scale),
     start: sheet.start.scaled_by(scale),
     end: sheet.end.scaled_by(scale),
   })
 
-  filaments = coil.loops.map(each => Filament {
+  filaments = loops.map(each => Filament {
     radius: each.radius.scaled_by(scale),
     position: each.position.scaled_by(scale),
   })
 
-  diameter = wire.radius.scaled_by(scale).shift(1)
-  if first_within(bands, filaments, diameter) is some((i, j)) { fail SheetError.too_near(i, j) }
+  first_within(bands, filaments, distance.scaled_by(scale))
 }
 
 // Returns the first band that's less than this distance from a filament, and the first such one.

@@ -71,15 +71,15 @@ internal fn Coil.find_equal_ends(self) -> Int? {
   @sheets.find_where(sheet => sheet.start == sheet.end)
 }
 
-internal fn Coil.common_denominator(self) -> Natural {
+internal fn common_denominator(sheets: [Sheet], loops: [Loop]) -> Natural {
   var scale = Natural.from_u64(1)
-  for sheet in @sheets {
+  for sheet in sheets {
     for length in [sheet.radius, sheet.start, sheet.end] {
       scale.make_multiple_of(length.denominator)
     }
   }
 
-  for each in @loops {
+  for each in loops {
     scale.make_multiple_of(each.radius.denominator)
     scale.make_multiple_of(each.position.denominator)
   }

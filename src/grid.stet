@@ -219,10 +219,7 @@ pub fn any_within(points: [Point], distance: i128) -> Bool {
 // The same, for points that are in order of position.
 fn any_along_within(points: [Point], distance: i128) -> Bool {
   require distance > 0
-  proved require every j in 0..points.size {
-    every i in 0..j { points[i].position <= points[j].position }
-  }
-
+  proved require is_along(points)
   claim if vectors_are_exact() { result == not are_apart(points, distance) }
 
   for i, a in points {
@@ -241,6 +238,86 @@ fn any_along_within(points: [Point], distance: i128) -> Bool {
   }
 
   false
+}
+
+// Whether every point of one list is at least this distance from every point of the other.
+pub spec fn are_clear_of(first: [Point], second: [Point], distance: Int) -> Bool {
+  every a in first { is_clear_of(a, second, distance) }
+}
+
+spec fn is_clear_of(a: Point, points: [Point], distance: Int) -> Bool {
+  every b in points { not are_near(a, b, distance) }
+}
+
+// Returns a point from each sorted list, which are less than this distance apart.
+//
+// It takes the first list a band of radii at a time, and looks along the strip of the second that's
+// near enough to that band.
+pub fn find_near(first: [Point], second: [Point], distance: i128) -> (Point, Point)? {
+  require distance > 0
+  proved require is_in_order(second)
+  claim if vectors_are_exact() { (result is none) == are_clear_of(first, second, distance) }
+
+  var strip = List<Point>(), low: i128 = 0, high: i128 = 0
+  for i, a in first {
+    invariant is_along(strip), every b in strip { second.has(b) }
+    invariant low == high or every b in second {
+      if low - distance <= b.radius < high + distance { strip.has(b) }
+    }
+
+    invariant if vectors_are_exact() { are_clear_of(first[..i], second, distance) }
+
+    if not (low <= a.radius < high) {
+      (low, high) = (a.radius, a.radius + distance)
+      strip = strip_of(second, low - distance, high + distance)
+    }
+
+    if find_along(a, strip, distance) is some(b) { return (a, b) }
+  }
+
+  none
+}
+
+pub spec fn is_along(points: [Point]) -> Bool {
+  every j in 0..points.size {
+    every i in 0..j { points[i].position <= points[j].position }
+  }
+}
+
+// Returns the points with radii from `low` up to, but not including, `high`, in order of position.
+fn strip_of(points: [Point], low: i128, high: i128) -> List<Point> {
+  proved require is_in_order(points), low <= high
+  claim is_along(result), every b in result { points.has(b) }
+  claim every b in points {
+    if low <= b.radius < high { result.has(b) }
+  }
+
+  start = points.partition_point(point => point.radius < low)
+  var strip = copy points[start..points.partition_point(point => point.radius < high)]
+  strip.sort_with((a, b) => a.position < b.position)
+  strip
+}
+
+// Returns a point of the strip that's less than this distance from `a`.
+fn find_along(a: Point, strip: [Point], distance: i128) -> Point? {
+  require distance > 0
+  proved require is_along(strip)
+  claim if vectors_are_exact() {
+    match result {
+      none => is_clear_of(a, strip, distance)
+      some(b) => strip.has(b) and are_near(a, b, distance)
+    }
+  }
+
+  for j in strip.partition_point(b => b.position <= a.position - distance)..strip.size {
+    invariant if vectors_are_exact() { is_clear_of(a, strip[..j], distance) }
+
+    b = strip[j]
+    if b.position - a.position >= distance { break }
+    if are_within(a, b, distance) { return b }
+  }
+
+  none
 }
 
 pub fn are_within(a: Point, b: Point, distance: i128) -> Bool {

@@ -8,7 +8,7 @@
 
 part cancellation, proofs/coils, proofs/distances, proofs/layers, proofs/terms
 
-import ./grid { Point, is_in_order, length_bits }
+import ./grid { Point, is_along, is_in_order, length_bits }
 import ./regularity
 import ./twofold { Twofold }
 

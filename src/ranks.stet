@@ -64,26 +64,58 @@ pub fn Ranked.check_wire(self, wire_radius: Float) {
     fail CoilError.wire_too_thick(i)
   }
 
-  // A loop can only overlap those in the cells around it, and until one does, a cell holds few.
-  (across, along) = (Axis.of(@radii, diameter), Axis.of(@positions, diameter))
-  var cells = Map<(Int, Int), List<Size>>(), overlaps = List<Size>()
+  var cells = Cells.of(self, diameter)
   for j, b in @first {
-    (column, row) = (across.cells[b.radius], along.cells[b.position])
-    for around in 0..9 {
-      earlier = cells.get((column + around / 3 - 1, row + around % 3 - 1)) else continue
-      for i in earlier {
-        a = @first[i]
-        if across.are_near(a.radius, b.radius)
-            and along.are_near(a.position, b.position)
-            and @are_within(a, b, diameter) {
-          overlaps.push(i)
-        }
+    if @first_near(b, cells) is some(i) { fail CoilError.wires_overlap(i, j) }
+    cells.add(j, b)
+  }
+}
+
+// Returns a loop of each coil, whose filaments are less than this distance apart.
+pub fn Ranked.find_near(self, distance: Float) -> (Int, Int)? {
+  var cells = Cells.of(self, distance)
+  for i, a in @first { cells.add(i, a) }
+  for j, b in @second {
+    if @first_near(b, cells) is some(i) { return (i, j) }
+  }
+
+  none
+}
+
+// The places of some of the first coil's loops. A loop can only be within the distance of those in
+// the cells around it.
+data Cells { distance: Float, across: Axis, along: Axis, loops: Map<(Int, Int), List<Size>> }
+
+fn Cells.of(coils: Ranked, distance: Float) -> Cells {
+  (across, along) = (Axis.of(coils.radii, distance), Axis.of(coils.positions, distance))
+  Cells { distance, across, along, loops: Map() }
+}
+
+fn Cells.cell_of(self, a: RankedLoop) -> (Int, Int) {
+  (@across.cells[a.radius], @along.cells[a.position])
+}
+
+fn Cells.add(edit self, place: Size, a: RankedLoop) {
+  @loops.get_or_insert(@cell_of(a), []).push(place)
+}
+
+// Returns the first loop in the cells that's within their distance of b.
+fn Ranked.first_near(self, b: RankedLoop, cells: Cells) -> Size? {
+  (column, row) = cells.cell_of(b)
+  var found = List<Size>()
+  for around in 0..9 {
+    places = cells.loops.get((column + around / 3 - 1, row + around % 3 - 1)) else continue
+    for i in places {
+      a = @first[i]
+      if cells.across.are_near(a.radius, b.radius)
+          and cells.along.are_near(a.position, b.position)
+          and @are_within(a, b, cells.distance) {
+        found.push(i)
       }
     }
-
-    if overlaps.min() is some(i) { fail CoilError.wires_overlap(i, j) }
-    cells.get_or_insert((column, row), []).push(j)
   }
+
+  found.min()
 }
 
 fn Ranked.are_within(self, a: RankedLoop, b: RankedLoop, distance: Float) -> Bool {

@@ -5,7 +5,7 @@
 // added up exactly, which leaves nothing of a cut, or of a sheet and its opposite.
 
 import ./ball { Ball }
-import ./coil { Coil }
+import ./coil { Coil, common_denominator }
 import ./errors { MathError }
 import ./float { Float, Precision, all_bits }
 import ./fraction { Fraction }
@@ -26,8 +26,8 @@ data Layer { rims: List<Mark> = [], loops: List<Mark> = [] }
 // Returns none if neither coil has a sheet.
 pub fn SheetTerms.between(first: Coil, second: Coil) -> SheetTerms? {
   if first.sheets.is_empty() and second.sheets.is_empty() { return none }
-  var scale = first.common_denominator()
-  scale.make_multiple_of(second.common_denominator())
+  var scale = common_denominator(first.sheets, first.loops)
+  scale.make_multiple_of(common_denominator(second.sheets, second.loops))
   cylinders = cylinders_of(layers_of(first, scale), layers_of(second, scale))
   SheetTerms { scale, cylinders }
 }
@@ -35,7 +35,7 @@ pub fn SheetTerms.between(first: Coil, second: Coil) -> SheetTerms? {
 // Each sheet couples once with every sheet, and twice with every loop.
 pub fn SheetTerms.within(coil: Coil) -> SheetTerms? {
   if coil.sheets.is_empty() { return none }
-  scale = coil.common_denominator()
+  scale = common_denominator(coil.sheets, coil.loops)
   var all = layers_of(coil, scale)
   for _, edit layer in all {
     for edit each in layer.loops { each.weight = each.weight.add(each.weight) }

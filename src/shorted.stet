@@ -9,6 +9,7 @@ import ./errors { MathError }
 import ./float { Float, Precision }
 import ./inductance { Inductance, between_coils, spare_bits, within_coil }
 import ./monotonic { as_ratio }
+import ./overlap
 import ./products { vectors_are_exact }
 import ./radius { size_of }
 import ./scientific { Scientific }
@@ -19,8 +20,9 @@ import ./units { signed, unity }
 // because it can be refused as it's worked out. Only then is its sign known.
 pub type ShortedInductance { first: Inductance, second: Inductance, mutual: Inductance }
 
-// Why a ShortedInductance has no value. A loop couples as a filament, so one whose wire reaches the
-// other coil can link more flux than a real one could, and make M² more than L₁ L₂.
+// Why a ShortedInductance has no value. A loop couples as a filament, and its own inductance is a
+// thin ring's. Those are only near the truth, so M² can be more than L₁ L₂ where one coil closely
+// surrounds the other's thick wire, even though nothing overlaps.
 pub data NegativeInductance {}
 
 NegativeInductance is Shown {
@@ -37,12 +39,26 @@ pub fn of(first: Coil, second: Coil, first_wire: Wire?, second_wire: Wire?) -> S
       and between_coils(first, second, _) returned _
   }
 
+  // Nor are coils that overlap, and that's the last refusal.
+  claim if succeeds {
+    overlap.check(first, second, first_wire, second_wire) returned _
+  }
+
+  claim before overlap.check(_, _, _, _) {
+    within_coil(first, first_wire, _) returned _
+      and within_coil(second, second_wire, _) returned _
+      and between_coils(first, second, _) returned _
+  }
+
   // The stored terms of all three could pass the memory limit that each one keeps by itself.
-  ShortedInductance {
+  shorted = ShortedInductance {
     first: within_coil(first, first_wire, may_store: false),
     second: within_coil(second, second_wire, may_store: false),
     mutual: between_coils(first, second, may_store: false),
   }
+
+  overlap.check(first, second, first_wire, second_wire)
+  shorted
 }
 
 // Returns a ball that holds the inductance, or fails if all of that ball is below zero.

@@ -1,7 +1,7 @@
 // What a user reads when a call fails.
 
 import coilfloat {
-  Ball, CoilError, MathError, NegativeInductance, NotANumber, SheetError, Unsettled,
+  Ball, CoilError, MathError, NegativeInductance, NotANumber, OverlapError, SheetError, Unsettled,
 }
 
 expect "{MathError.division_by_zero}" == "division by zero"
@@ -18,6 +18,14 @@ expect "{SheetError.wire_missing}" == "the self-inductance of a coil with loops 
 
 expect "{SheetError.too_near(2, 7)}"
   == "sheet 2 is too near loop 7, at less than the wire's diameter"
+
+expect "{OverlapError.two_loops(2, 7)}" == "loop 2 of the first coil overlaps loop 7 of the second"
+
+expect "{OverlapError.loop_and_sheet(2, 7)}"
+  == "loop 2 of the first coil overlaps sheet 7 of the second"
+
+expect "{OverlapError.sheet_and_loop(2, 7)}"
+  == "sheet 2 of the first coil overlaps loop 7 of the second"
 
 expect "{NegativeInductance {}}"
   == "the coils are too near for their wires, so the self-inductance would be negative"

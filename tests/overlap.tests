@@ -1,6 +1,6 @@
 // Which two coils are refused as overlapping, against a plain search of every two parts.
 
-import coilfloat { Coil, Fraction, Loop, Sheet, Wire, shorted_inductance }
+import coilfloat { Coil, Fraction, Loop, OverlapError, Sheet, Wire, shorted_inductance }
 import random
 import ./coils { ratio }
 
@@ -64,15 +64,25 @@ fn Maker.coil(edit self, other: Coil) -> Wound {
   Wound { coil, wire }
 }
 
+fn is_true_of(named: OverlapError, a: Wound, b: Wound) -> Bool {
+  match named {
+    :two_loops(i, j) =>
+      meets_loop(a.coil.loops[i], b.coil.loops[j], a.wire.radius.add(b.wire.radius))
+    :loop_and_sheet(i, j) => meets_sheet(a.coil.loops[i], b.coil.sheets[j], a.wire.radius)
+    :sheet_and_loop(i, j) => meets_sheet(b.coil.loops[j], a.coil.sheets[i], b.wire.radius)
+  }
+}
+
 test "two coils are refused just when a wire of one overlaps a part of the other" (seed: u32) {
   var maker = Maker { rng: random.new(seed), speck: Fraction.parse(each("1e-9", "1e-70")) }
   for _ in 0..10 {
     a = maker.coil(Coil {})
     b = maker.coil(a.coil)
-    if a.reaches(b) or b.reaches(a) {
-      expect shorted_inductance(a.coil, b.coil, a.wire, b.wire) fails _
-    } else {
-      expect shorted_inductance(a.coil, b.coil, a.wire, b.wire) succeeds
+    _ = shorted_inductance(a.coil, b.coil, a.wire, b.wire) catch OverlapError(named) {
+      expect is_true_of(named, a, b)
+      continue
     }
+
+    expect not (a.reaches(b) or b.reaches(a))
   }
 }

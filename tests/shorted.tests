@@ -1,7 +1,7 @@
 // A self-inductance with a second coil shorted, against known values and the laws that it obeys.
 
 import coilfloat {
-  Ball, Coil, CoilError, Float, Fraction, Loop, NegativeInductance, Sheet, SheetError,
+  Ball, Coil, CoilError, Float, Fraction, Loop, NegativeInductance, OverlapError, Sheet, SheetError,
   ShortedInductance, Unsettled, Winding, Wire, coil_mutual_inductance, coil_self_inductance,
   shorted_inductance,
 }
@@ -112,6 +112,29 @@ test "the first coil's refusal comes before the second's, and that before their 
   expect shorted_inductance(good, second, wire, wire) fails CoilError.loops_coincide(0, 1)
 }
 
+test "an overlap is refused after those, even if its parts have no turns" {
+  (a, beside, wire) = (loop_at("1", "0", turns: 0), loop_at("1", "0.01", turns: 0), wire_of("0.01"))
+  (far, first) = (loop_at("2", "0"), Coil { loops: [loop_at("3", "0"), a] })
+  expect shorted_inductance(
+    first,
+    Coil { loops: [beside, far, far] },
+    wire,
+    wire,
+  ) fails CoilError.wires_overlap(1, 2)
+  expect shorted_inductance(
+    first,
+    Coil { loops: [beside, first.loops[0]] },
+    wire,
+    wire,
+  ) fails CoilError.loops_coincide(0, 1)
+  expect shorted_inductance(
+    first,
+    Coil { loops: [beside, far] },
+    wire,
+    wire,
+  ) fails OverlapError.two_loops(1, 0)
+}
+
 // The first coil is a loop of radius 0.25 at 0, in wire of radius 0.001.
 fn with_loop_at(position: Str, radius: Str = "0.25", wire: Str = "0.001") -> ShortedInductance {
   (first, second) = (loop_at("0.25", "0"), loop_at(radius, position))
@@ -126,8 +149,8 @@ fn with_loop_at(position: Str, radius: Str = "0.25", wire: Str = "0.001") -> Sho
 test "the wires of the two coils may touch, but not overlap" {
   expect "{with_loop_at("0.002").to_digits(20)}" == "5.4479289150579465009e-7"
   expect "{with_loop_at("0.0032", "0.2524", "0.003").to_digits(20)}" == "6.6340531433055682946e-7"
-  expect with_loop_at(each("0.0007", "0.0009", "0.0019999")) fails _
-  expect with_loop_at("0.0031", "0.2524", "0.003") fails _
+  expect with_loop_at(each("0.0007", "0.0009", "0.0019999")) fails OverlapError.two_loops(0, 0)
+  expect with_loop_at("0.0031", "0.2524", "0.003") fails OverlapError.two_loops(0, 0)
   expect with_loop_at("0") fails CoilError.loops_coincide(0, 0)
 }
 
@@ -142,8 +165,22 @@ test "a wire may touch the other coil's sheet, but not overlap it" {
   wire = wire_of("0.001")
   expect digits(primary(), turn_at("0.051", "0.05"), none, wire) == "4.7307719064684238807e-4"
   expect digits(turn_at("0.0506", "0.1008"), primary(), wire) == "2.4384973895253175941e-7"
-  expect shorted_inductance(primary(), turn_at("0.0509", "0.05"), none, wire) fails _
-  expect shorted_inductance(turn_at("0.0506", "0.1007"), primary(), wire) fails _
+  expect shorted_inductance(
+    primary(),
+    turn_at("0.0509", "0.05"),
+    none,
+    wire,
+  ) fails OverlapError.sheet_and_loop(0, 0)
+  expect shorted_inductance(
+    turn_at("0.0506", "0.1007"),
+    primary(),
+    wire,
+  ) fails OverlapError.loop_and_sheet(0, 0)
+  expect shorted_inductance(
+    turn_at("0.05", "0.05"),
+    primary(),
+    wire,
+  ) fails OverlapError.loop_and_sheet(0, 0)
 }
 
 // The thickest wire, with thin ones all around it.
@@ -159,34 +196,19 @@ fn closely_screened() -> ShortedInductance {
 }
 
 test "an answer that would be negative is refused, though nothing overlaps" {
-  expect closely_screened().to_digits(17) fails NegativeInductance {}
-}
+  negative = closely_screened()
+  for rounding in Round.all {
+    expect negative.to_digits(1, rounding) fails NegativeInductance {}
+    expect negative.to_bits(53, rounding) fails NegativeInductance {}
+  }
 
-fn with_copy_at(position: Str) -> ShortedInductance {
-  (first, second) = (loop_at("0.25", "0"), loop_at("0.25", position))
-  wire = wire_of("0.001")
-  shorted_inductance(Coil { loops: [first] }, Coil { loops: [second] }, wire, wire)
-}
-
-// Both pairs of wires overlap. By mpmath, the second would have -6.55e-10.
-test "loops whose wires overlap are refused only if the answer would be negative" {
-  expect "{with_copy_at("0.000779").to_digits(20)}" == "1.5210111818474782885e-10"
-  negative = with_copy_at("0.000778")
-  rounding = each(Round.all)
-  expect negative.to_digits(each(1, 20), rounding) fails NegativeInductance {}
-  expect negative.to_bits(each(1, 53), rounding) fails NegativeInductance {}
+  expect negative.to_digits(20) fails NegativeInductance {}
+  expect negative.to_bits(1) fails NegativeInductance {}
   expect negative.bound(30) fails NegativeInductance {}
 
   // This width can't tell the sign.
-  expect negative.bound(10).contains(Float.parse("-6.5502226555533903434e-10", 70))
-  expect negative.to_bits(1, rounding, width_limit: 10) fails Unsettled { .. }
-}
-
-test "so is a loop that lies on a shorted sheet" {
-  (turn, wire) = (Coil { loops: [loop_at("0.05", "0.05")] }, wire_of("0.001"))
-  expect digits(turn, primary(), wire) == "1.8198508051059934259e-7"
-  band = Coil { sheets: [sheet_at("0.05", "0.0495", "0.0505")] }
-  expect digits(turn, band, wire) fails NegativeInductance {}
+  expect negative.bound(4).contains(Float.parse("-5.5803e-8", 70))
+  expect negative.to_bits(1, width_limit: 4) fails Unsettled { .. }
 }
 
 expect digits(primary(), primary()) == "0"

@@ -14,6 +14,11 @@ pub proof fn apart_in_any_order(a: [Point], b: [Point], distance: Int) {
   claim are_apart(a, distance) == are_apart(b, distance)
 }
 
+pub proof fn clear_in_any_order(a: [Point], b: [Point], c: [Point], d: [Point], distance: Int) {
+  require is_permutation(a, c), is_permutation(b, d)
+  claim are_clear_of(a, b, distance) == are_clear_of(c, d, distance)
+}
+
 // The points from `start` to `next` are far from each other and the rest of their strip, which ends
 // at `end`. Those beyond it are further out than any of them can reach.
 proof fn past_strip(points: [Point], start: Int, next: Int, end: Int, distance: Int) {
