@@ -2,7 +2,7 @@
 
 import coilfloat { Fraction, Inductance, Loop, Winding, Wire, mutual_inductance, self_inductance }
 import random
-import unix { Process }
+import ./timing { processor_micros }
 
 type Fault = wrong(Text) | slow(Text)
 
@@ -74,11 +74,6 @@ fn Job.inductance(self, start: Fraction) -> Inductance {
 
 fn Job.answer(self, start: Str) -> Text {
   "{@inductance(Fraction.parse(start)).to_digits(@digits)}"
-}
-
-fn processor_micros() -> Int {
-  :ok(user, _, _) = Process.resource_usage() else panic("a process can read its own usage")
-  user
 }
 
 // Returns the least processor time of a few runs, which depends little on what else is running.

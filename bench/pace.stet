@@ -1,0 +1,69 @@
+// Checks that large jobs get their 17 digits at about the pace of an irregular coil against a copy
+// beside it. That takes a fraction of a second, though each pair of loops has its own integral.
+
+import coilfloat { Fraction, Inductance, Loop, MathError, CoilError, mutual_inductance }
+import ./timing { processor_micros }
+
+type Fault = wrong(Text) | slow(Text)
+
+fn micrometres(count: Int) -> Fraction { Fraction.parse("{count}e-6") }
+
+// The start is in metres.
+fn irregular(start: Int) -> List<Loop> {
+  List.filled_by(10_000, n => Loop {
+    radius: micrometres(100_000 + 2000 * (n / 100) + n.pow(3) % 1801),
+    position: micrometres(1_000_000 * start + 2000 * (n % 100) + (n % 1787).pow(5) % 1787),
+  })
+}
+
+// The processor time for 100 million pairs.
+data Pace { micros: Int }
+
+fn Pace.measured() -> Pace {
+  (first, second) = (irregular(0), irregular(1))
+  var micros = Int.max_value()
+  for _ in 0..3 {
+    before = processor_micros()
+    _ = mutual_inductance(first, second).to_digits(17)
+    micros = min(micros, processor_micros() - before)
+  }
+
+  Pace { micros }
+}
+
+// Returns the digits of a job with this many pairs. One that's slow gets two more tries.
+fn Pace.check(
+  self,
+  name: Str,
+  pairs: Int,
+  job: fn() -> Inductance fails CoilError | MathError,
+) -> Text {
+  usual = @micros * pairs / 100_000_000
+  var report = ""
+  for _ in 0..3 {
+    before = processor_micros()
+    digits = "{job().to_digits(17)}"
+    taken = processor_micros() - before
+    report = "{name} took {taken / 1000} ms, and as many irregular pairs take {usual / 1000} ms"
+    if taken <= 2 * usual {
+      Console.print(report)
+      return digits
+    }
+  }
+
+  fail Fault.slow(report)
+}
+
+fn Pace.check_between(self, name: Str, first: [Loop], second: [Loop]) -> Text {
+  @check(name, first.size * second.size, () => mutual_inductance(first, second))
+}
+
+fn check_digits(digits: Str, expected: Str) {
+  if digits != expected { fail Fault.wrong(digits) }
+}
+
+fn main() {
+  (pace, coil) = (Pace.measured(), irregular(0))
+  check_digits(pace.check_between("a copy at 10 m", coil, irregular(10)), "3.6951985704813120e-4")
+  check_digits(pace.check_between("a copy at 100 m", coil, irregular(100)), "3.6998596225500683e-7")
+}
