@@ -56,6 +56,28 @@ test "sums that end anywhere in a vector, or take several parts, are within thei
   expect is_good_to(bound, 78)
 }
 
+// Seventeen digits are first tried at this width. A sum that misses it takes many times as long.
+const solver_width = 75
+
+test "loops of any sizes, at any distances, have a bound that's tight enough for 17 digits" (
+  seed: u32,
+) {
+  var rng = random.new(seed)
+  for _ in 0..10 {
+    (bits, spread) = (1 + rng.below(80), 1 + rng.below(20))
+    first = Point { radius: any_length(edit rng, bits), position: 0, turns: 1 }
+    others = List.filled_by([1, 2, 40][rng.below(3)], _ => Point {
+      radius: any_length(edit rng, max(bits - rng.below(spread), 1)),
+      position: any_length(edit rng, bits + rng.below(spread)),
+      turns: 1,
+    })
+
+    terms = Pairs.between([first], grid.sorted(others))
+    expect sum(Batches.stored(terms), solver_width) is not none
+    check(terms)
+  }
+}
+
 test "a bound that isn't as tight as the width is left to others" {
   (near, far) =
     (Point { radius: 1, position: 0, turns: 1 }, Point { radius: 2, position: 9999, turns: 1 })
