@@ -164,13 +164,13 @@ These are the limits.
 - One layer of 100,000 turns takes up to 20 s.
 - Coils that don't fit the grid for any reason but their starts may be slow and large. Two uneven layers of 10,000 loops, with over 2^26 turns, take three minutes.
 - Each pair gets its own integral in a large irregular coil, and between layers with over a million different distances. For 10,000 loops that takes under a second at 17 digits, but a minute or more at 1000.
-- Windings that are far apart take longer for each term: about 15 times at a thousand radii, and up to a few hundred times if the gap itself has more than 98 bits of the grid's units, as 1e30 m does.
+- Windings that are far apart take up to a few hundred times longer for each term if the gap itself has more than 98 bits of the grid's units, as 1e30 m does.
 
 The arithmetic-geometric mean is run in the first of these ways that's accurate enough.
 
 | Way | For | In src/ |
 |-|-|-|
-| Pairs of F64s, 32 at a time | Inductances to about 20 digits | short_agm.stet |
+| Pairs of F64s, 32 at a time | Inductances to about 20 digits, with a series for distant loops | short_agm.stet |
 | 24-bit digits, 16 numbers at a time | Sums of many terms, to about 5,900 digits | lanes_agm.stet |
 | 48-bit digits, in vectors | One value, to about 29,000 digits | fixed_agm.stet |
 | Balls | Sheets, Π, the rest, and extremes such as loops that all but touch | agm.stet |

@@ -5,6 +5,8 @@
 // at most δ = (3n + 9)² u² of their values. As in fixed_agm.stet, the mean is then right to 32δ of
 // its value, and the sum to 2^(n + 3) δ of the first A. The first squares are right to 50u², even
 // with an offset, which is less than a step moves them.
+//
+// The sum for loops that are far apart is a tiny part of their A, so they get a series instead.
 
 import parallel
 import ./ball { Ball }
@@ -50,8 +52,7 @@ fn Total.add(edit self, other: Total) {
   @error += other.error + @magnitude * 4.0 * u_squared
 }
 
-// Returns none if the bound wouldn't be as tight as the width asks, as when all the loops are far
-// apart and so each sum is a tiny part of its A.
+// Returns none if the bound wouldn't be as tight as the width asks, as can happen at the widest.
 pub fn sum(terms: any Batched, width: Precision) -> Ball? {
   if width > max_width { return none }
   var total = Total.zero()
@@ -190,19 +191,73 @@ simd fn Totals.add(edit self, row: Row, spots: Spots, shift: Shift?, at: Size, c
     b: Twofolds { highs: b_highs, lows: b_lows },
   }
 
+  // Each lane has its weight in one way's sum, and none in the other's.
+  var far_weights = [0.0; lanes], far = 0
+  for k in 0..lanes {
+    is_far = a_highs[k] - b_highs[k] <= farness * (a_highs[k] + b_highs[k])
+    far_weights[k] = if is_far { weights[k] } else { 0.0 }
+    weights[k] -= far_weights[k]
+    far += Int(is_far)
+  }
+
+  if far > 0 {
+    radius = row.radius.rounded()
+    for k in 0..lanes {
+      other = row.base.add(Length { high: radius_highs[k], low: radius_lows[k] })
+      arithmetic = means.a.get(k).add(means.b.get(k)).scale(0.5)
+      @add_term(k, far_linkage(radius.mul(other.rounded()), arithmetic), far_weights[k])
+    }
+
+    @count += 1
+    if far == lanes { return }
+  }
+
   means.converge()
   step_error = 8.0 * means.times * F64((3 * means.steps + 9) * (3 * means.steps + 9)) * u_squared
   for k in 0..lanes {
     limits = means.limits(k)
-    linkage = limits.sum.div(limits.mean, limits.reciprocal)
-    weighted = linkage.mul(Twofold { high: weights[k], low: 0.0 })
-    @values.set(k, @values.get(k).add(weighted))
-    @magnitudes[k] += weighted.high.abs()
+    @add_term(k, limits.sum.div(limits.mean, limits.reciprocal), weights[k])
     sum_error = step_error.mul_add(a_highs[k], limits.tail_error)
     @errors[k] = (weights[k].abs() * limits.reciprocal).mul_add(sum_error, @errors[k])
   }
 
   @count += 1
+}
+
+inline fn Totals.add_term(edit self, k: Int, linkage: Twofold, weight: F64) {
+  weighted = linkage.mul(Twofold { high: weight, low: 0.0 })
+  @values.set(k, @values.get(k).add(weighted))
+  @magnitudes[k] += weighted.high.abs()
+}
+
+// Loops are far apart if (A - B) / (A + B) is at most this.
+const farness = 1.0 / 64.0
+
+// Returns the linkage of far loops, given the product of their radii and U. With s = (ab / U)²,
+// it's s sqrt(U) F(3/4, 5/4; 2; 4s), in which nothing cancels.
+//
+// Here 4s is at most about 2^-12, and F's coefficients shrink. So its terms from s⁸ on are below
+// 2^-96, and those from s³ on are below 2^-38, which an F64 has to 2^-88. The Twofolds' own errors
+// are under 2^-93. That's all within `relative_error`.
+inline fn far_linkage(product: Twofold, arithmetic: Twofold) -> Twofold {
+  s = product.div(arithmetic, 1.0 / arithmetic.high).square().tidied()
+  var tail = far_series[7]
+  for n in reverse 3..7 { tail = tail.mul_add(s.high, far_series[n]) }
+  second = Twofold.sum(far_series[2], tail * s.high)
+  first = Twofold { high: far_series[1], low: 0.0 }.add(second.mul(s))
+  s.add(s.square().mul(first)).mul(arithmetic.sqrt()).tidied()
+}
+
+// The coefficients of s⁰ to s⁷ in F, which are exact.
+const far_series: [F64; 8] = far_coefficients()
+
+fn far_coefficients() -> [F64; 8] {
+  var series = [1.0; 8]
+  for n in 1..8 {
+    series[n] = series[n - 1] * F64((4 * n - 1) * (4 * n + 1)) / F64(4 * n * (n + 1))
+  }
+
+  series
 }
 
 // Salamin's estimate of ln s is too large by less than 4 / s² of itself, and so by under 2^-92 once

@@ -80,9 +80,25 @@ test "loops of any sizes, at any distances, have a bound that's tight enough for
 
 test "a bound that isn't as tight as the width is left to others" {
   (near, far) =
-    (Point { radius: 1, position: 0, turns: 1 }, Point { radius: 2, position: 9999, turns: 1 })
-  expect sum(Batches.between([near], [far]), 75) is none
+    (Point { radius: 1, position: 0, turns: 1 }, Point { radius: 2, position: 15, turns: 1 })
+  expect sum(Batches.between([near], [far]), max_width) is none
   expect sum(Batches.stored(solenoid(3)), max_width + 1) is none
+}
+
+test "the series is within its share of the bound, up to the nearest loops that it takes" (
+  seed: u32,
+) {
+  var rng = random.new(seed)
+  for _ in 0..20 {
+    (a, b) = (any_length(edit rng, 45), any_length(edit rng, 45))
+    nearest = (2.0 * F64(Int(a)) * F64(Int(b)) / farness).sqrt().to_int_clamped()
+    z = nearest + any_length(edit rng, 1 + rng.below(50))
+    (product, arithmetic) = (Length.of(a * b).rounded(), Length.of(a * a + b * b + z * z).rounded())
+    found = far_linkage(product, arithmetic)
+    truth = Spacing.of(Float.from_i128(a), Float.from_i128(b), Float.from_i128(z)).linkage(200)
+    expect Ball.around(truth.center, exactly(0.3 * relative_error * found.high))
+      .contains(ball_of(found).center)
+  }
 }
 
 test "the nearest loops on the largest grid converge" {
