@@ -1,7 +1,10 @@
 // Checks that large jobs get their 17 digits at about the pace of an irregular coil against a copy
 // beside it. That takes a fraction of a second, though each pair of loops has its own integral.
 
-import coilfloat { Fraction, Inductance, Loop, MathError, CoilError, mutual_inductance }
+import coilfloat {
+  Float, Winding, Wire, self_inductance, Fraction, Inductance, Loop, MathError, CoilError,
+  mutual_inductance,
+}
 import ./timing { processor_micros }
 
 type Fault = wrong(Text) | slow(Text)
@@ -14,6 +17,26 @@ fn irregular(start: Int) -> List<Loop> {
     radius: micrometres(100_000 + 2000 * (n / 100) + n.pow(3) % 1801),
     position: micrometres(1_000_000 * start + 2000 * (n % 100) + (n % 1787).pow(5) % 1787),
   })
+}
+
+fn regular(radius: Str, layers: Size, start: Int = 0) -> List<Loop> {
+  Winding {
+    radius: Fraction.parse(radius),
+    pitch: Fraction.parse("0.001"),
+    turns_per_layer: 10_000 / layers,
+    layers,
+    start: Fraction.from_int(start),
+  }.loops()
+}
+
+// How a solver's F64 is passed: exactly, or as its shortest decimal text.
+type Form = exact | text
+
+fn length_of(x: F64, form: Form) -> Fraction {
+  match form {
+    :exact => Fraction.from_float(Float.from_f64(x) else panic("it's finite"))
+    :text => Fraction.parse("{x}")
+  }
 }
 
 // The processor time for 100 million pairs.
@@ -58,6 +81,21 @@ fn Pace.check_between(self, name: Str, first: [Loop], second: [Loop]) -> Text {
   @check(name, first.size * second.size, () => mutual_inductance(first, second))
 }
 
+// Returns the self-inductance of one layer, whose positions a solver worked out.
+fn Pace.check_layer(self, turns: Size, start: F64, form: Form) -> Text {
+  loops = List.filled_by(turns, k => Loop {
+    radius: length_of(0.05, form),
+    position: length_of(start + F64(k) * 0.001, form),
+  })
+
+  wire = Wire { radius: Fraction.parse("0.0002") }
+  @check(
+    "{turns} turns from {start}, as {form}",
+    turns * turns / 2,
+    () => self_inductance(loops, wire),
+  )
+}
+
 fn check_digits(digits: Str, expected: Str) {
   if digits != expected { fail Fault.wrong(digits) }
 }
@@ -66,4 +104,11 @@ fn main() {
   (pace, coil) = (Pace.measured(), irregular(0))
   check_digits(pace.check_between("a copy at 10 m", coil, irregular(10)), "3.6951985704813120e-4")
   check_digits(pace.check_between("a copy at 100 m", coil, irregular(100)), "3.6998596225500683e-7")
+  check_digits(pace.check_between("one layer", coil, regular("0.05", 1)), "7.0905398867027968e-2")
+  check_digits(
+    pace.check_between("5000 layers", coil, regular("0.35", 5000)),
+    "4.6503711063476085e0",
+  )
+  check_digits(pace.check_layer(30_000, 1.0, :exact), "2.9571035945872250e-1")
+  check_digits(pace.check_layer(30_000, 0.0, :text), "2.9571035945872247e-1")
 }
