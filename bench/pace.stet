@@ -39,6 +39,33 @@ fn length_of(x: F64, form: Form) -> Fraction {
   }
 }
 
+fn solver_layer(turns: Size, radius: F64, start: F64, form: Form) -> List<Loop> {
+  List.filled_by(turns, k => Loop {
+    radius: length_of(radius, form),
+    position: length_of(start + F64(k) * 0.001, form),
+  })
+}
+
+type Kind = irregular | uneven_layers | solver_layer | one_layer | few_layers | square | flat
+
+// Returns 10,000 loops.
+fn Kind.loops(self, start: Int) -> List<Loop> {
+  match self {
+    :irregular => irregular(100 * start)
+    :uneven_layers => List.filled_by(10_000, n => Loop {
+      radius: micrometres(100_000 + 2000 * (n / 100)),
+      position: Fraction.parse(
+        "{1_000_000_000 * start + 2_000_000 * (n % 100) + n.pow(3) % 999_983}e-9"
+      ),
+    })
+    :solver_layer => solver_layer(10_000, 0.04 + 0.001 * F64(start), 1.0, :exact)
+    :one_layer => regular("0.0{5 + start}", 1)
+    :few_layers => regular("0.{7 + start}", 20)
+    :square => regular("0.35", 100, start)
+    :flat => regular("0.5005", 5000, 3 * start + 2)
+  }
+}
+
 // The processor time for 100 million pairs.
 data Pace { micros: Int }
 
@@ -83,17 +110,26 @@ fn Pace.check_between(self, name: Str, first: [Loop], second: [Loop]) -> Text {
 
 // Returns the self-inductance of one layer, whose positions a solver worked out.
 fn Pace.check_layer(self, turns: Size, start: F64, form: Form) -> Text {
-  loops = List.filled_by(turns, k => Loop {
-    radius: length_of(0.05, form),
-    position: length_of(start + F64(k) * 0.001, form),
-  })
-
+  loops = solver_layer(turns, 0.05, start, form)
   wire = Wire { radius: Fraction.parse("0.0002") }
   @check(
     "{turns} turns from {start}, as {form}",
     turns * turns / 2,
     () => self_inductance(loops, wire),
   )
+}
+
+// Whatever two coils are, counting their pairs mustn't take much longer than it could save.
+fn Pace.check_every_kind(self) {
+  for start in [0.0, 1.0, -5.0, 6.123233995736766e-18, 0.1234567, 1e6, 1e10] {
+    for form in Form.all { _ = @check_layer(10_000, start, form) }
+  }
+
+  for a in Kind.all {
+    for b in Kind.all {
+      _ = @check_between("{a} against {b}", a.loops(0), b.loops(1))
+    }
+  }
 }
 
 fn check_digits(digits: Str, expected: Str) {
@@ -111,4 +147,5 @@ fn main() {
   )
   check_digits(pace.check_layer(30_000, 1.0, :exact), "2.9571035945872250e-1")
   check_digits(pace.check_layer(30_000, 0.0, :text), "2.9571035945872247e-1")
+  pace.check_every_kind()
 }
