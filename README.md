@@ -146,6 +146,8 @@ With only AVX2, long sums take twice as long. The arithmetic relies on fused mul
 
 Pairs of loops with the same spacing share one elliptic integral, and layers with the same positions share one count of their distances. That's quickest on a grid, which needs lengths of up to 100 bits over their common denominator, as a solver's F64s usually are, and fewer than 2^26 turns. A winding's start needn't fit. From 6.123233995736766e-18 m, 40 layers of 500 turns take about 20 ms, and the start counts exactly.
 
+At 17 digits, an integral takes only nanoseconds. So where counting distances would take longer than it saves, as in one long layer of a solver's F64s, each pair simply gets its own. For more than about 20 digits, such a job's distances are counted again for each call.
+
 Any coil of up to 10,000 loops whose lengths fit the grid needs under 200 MB for 17 digits, alone or against another such coil. Terms that are too many to store are counted again for each sum, a batch at a time.
 
 Sheets are worked out on balls, apart from the loops, which keep their grid, speed and memory limit. Each different spacing of a sheet's rim from a loop or another rim takes about 25 µs of one core at 17 digits, and 250 µs at 1000. So a sheet adds up to 0.3 s to a coil of 20,000 loops, on four cores. `sh test/sheets.sh` gives these times.
@@ -161,9 +163,9 @@ With a second coil shorted, an answer takes about as long as L₁, L₂ and M to
 These are the limits.
 - Time grows with the number of sheets times the number of loops and sheets. 100 uneven sheets against 10,000 loops take 10 s, and a stack of 2,000 sheets takes 30 s.
 - Very short or distant sheets need more bits inside, and so do the other sheets in their job. One that's 1e-100000 of its radius long takes 2 s, and one of 1e-1000000 takes minutes.
-- One layer of 100,000 turns takes up to 20 s.
+- One layer of 100,000 turns takes up to 20 s at 17 digits, whether it's an exact winding, a solver's F64s or their decimal text. For more than about 20 digits, the last two take minutes.
 - Coils that don't fit the grid for any reason but their starts may be slow and large. Two uneven layers of 10,000 loops, with over 2^26 turns, take three minutes.
-- Each pair gets its own integral in a large irregular coil, and between layers with over a million different distances. For 10,000 loops that takes under a second at 17 digits, but a minute or more at 1000.
+- Each pair gets its own integral in a large irregular coil, and between layers with over a million different distances. For 10,000 loops that takes under a second at 17 digits, alone or against another 10,000, regular or not and near or far. It takes a minute or more at 1000.
 - Windings that are far apart take up to a few hundred times longer for each term if the gap itself has more than 98 bits of the grid's units, as 1e30 m does.
 
 The arithmetic-geometric mean is run in the first of these ways that's accurate enough.
@@ -215,6 +217,7 @@ Also only tested:
 - Very short, long, close and distant sheets settle within the default width limit, and the jobs with sheets above take seconds at most.
 - A self-inductance is never negative, even in the thickest wire, tightly packed and opposed, or screened by sheets.
 - Moving a coil along the axis, or negating a winding's pitch, changes no digit.
+- At 17 digits, a solver's long layer from seven starts, every two of seven kinds of coil, and distant coils each take at most twice the processor time of as many irregular pairs.
 - Eleven kinds of awkward coil, one with a sheet and one with a second coil shorted, each need under 200 MB, and nine arrangements of windings take about as long from odd starts as from 0.
 
 Checked at run time:

@@ -81,16 +81,17 @@ fn Pace.measured() -> Pace {
   Pace { micros }
 }
 
-// Returns the digits of a job with this many pairs. One that's slow gets two more tries.
+// Returns the digits of a job with this many pairs. One that's slow gets two more tries, against a
+// pace that's measured again, since the machine may have got busier.
 fn Pace.check(
   self,
   name: Str,
   pairs: Int,
   job: fn() -> Inductance fails CoilError | MathError,
 ) -> Text {
-  usual = @micros * pairs / 100_000_000
   var report = ""
-  for _ in 0..3 {
+  for attempt in 0..3 {
+    usual = (if attempt == 0 { self } else { Pace.measured() }).micros * pairs / 100_000_000
     before = processor_micros()
     digits = "{job().to_digits(17)}"
     taken = processor_micros() - before

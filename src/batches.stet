@@ -1,21 +1,23 @@
-// All the terms of a job on a grid. If they fit one batch, and may be stored, they're counted once.
-// Otherwise only the loops are kept, and the terms are counted again for each sum.
+// All the terms of a job on a grid. If they fit one batch, may be stored, and are the same at every
+// width, they're counted once. Otherwise only the loops are kept, and the terms are counted again
+// for each sum.
 
 import ./errors { MathError }
 import ./grid { Point, is_in_order }
 import ./offset { Offset }
 import ./pairs { NoRoom, Pairs, Separation, room_for }
+import ./regularity { Cost, is_worth_merging_between, is_worth_merging_within }
 
 pub trait Batched {
   // Visits each batch of terms, with any offset that's to be added to their distances.
-  each(self, visit: fn(Pairs, Offset?) fails MathError) fails MathError
+  each(self, cost: Cost, visit: fn(Pairs, Offset?) fails MathError) fails MathError
 }
 
 pub Batches is Batched {
-  fn each(self, visit: fn(Pairs, Offset?) fails MathError) fails MathError {
+  fn each(self, cost: Cost, visit: fn(Pairs, Offset?) fails MathError) fails MathError {
     // This saves copying them.
     if self is :stored(all) { return visit(all, none) }
-    visit(@count(batch => visit(batch, none)), none)
+    visit(@count(cost, batch => visit(batch, none)), none)
   }
 }
 
@@ -31,7 +33,11 @@ pub fn Batches.within(take points: List<Point>, may_store: Bool = true) -> Batch
     at.is_own() or result.weight_at(at) == at.weight_between(old points, old points)
   }
 
-  if not may_store { return :of_coil(Sorted { points }) }
+  if not may_store
+      or is_worth_merging_within(points, :cheap) != is_worth_merging_within(points, :dear) {
+    return :of_coil(Sorted { points })
+  }
+
   :stored(Pairs.within(points) catch NoRoom(_) { return :of_coil(Sorted { points }) })
 }
 
@@ -46,7 +52,9 @@ pub fn Batches.between(
     result.weight_at(at) == at.weight_between(old first, old second)
   }
 
-  if not may_store {
+  if not may_store
+      or is_worth_merging_between(first, second, :cheap)
+        != is_worth_merging_between(first, second, :dear) {
     return :of_coils(Sorted { points: first }, Sorted { points: second })
   }
 
@@ -64,17 +72,17 @@ pub spec fn Batches.weight_at(self, at: Separation) -> Int {
 }
 
 // Gives each batch to `spill`, except that it returns the last.
-fn Batches.count<E>(self, spill: fn(Pairs) fails E) -> Pairs {
+fn Batches.count<E>(self, cost: Cost, spill: fn(Pairs) fails E) -> Pairs {
   claim fails or every at: Separation {
     (self is :of_coil(_) and at.is_own()) or result.weight_at(at) == @weight_at(at)
   }
 
   match self {
     :stored(all) => all
-    :of_coil(coil) => Pairs.batches_within(coil.points, room_for(coil.points.size), spill)
+    :of_coil(coil) => Pairs.batches_within(coil.points, room_for(coil.points.size), cost, spill)
     :of_coils(first, second) => {
       room = room_for(max(first.points.size, second.points.size))
-      Pairs.batches_between(first.points, second.points, room, spill)
+      Pairs.batches_between(first.points, second.points, room, cost, spill)
     }
   }
 }

@@ -176,6 +176,18 @@ test "windings agree with the plain sum, or are refused for the same reason, whe
   check_coil(first + second, Wire { radius: maker.unit.mul(Fraction.parse("0.5")) }, width)
 }
 
+// A narrow sum gives each of these pairs its own term, and a wide one merges them.
+test "a solver's layer has the same inductance whether or not its pairs are merged" {
+  loops = List.filled_by(520, k => Loop {
+    radius: Fraction.parse("0.05"),
+    position: Fraction.from_float(Float.from_f64(1.0 + F64(k) * 0.001) else panic("it's finite")),
+  })
+
+  inductance = of_coil(loops, Wire { radius: Fraction.parse("0.0002") })
+  expect inductance.terms is :on_grid(:of_coil(_))
+  expect inductance.bound(75).contains(inductance.bound(150).center)
+}
+
 test "windings that are off the grid only by their starts are split into sections" {
   one = Fraction.from_int(1)
   winding = Winding { radius: one, pitch: one, turns_per_layer: 20 }

@@ -62,7 +62,7 @@ pub fn of_unlisted(all: Couplings, width: Precision) -> Ball {
 pub fn of_pairs(terms: any Batched, width: Precision) -> Ball {
   if short_agm.sum(terms, width) is some(total) { return total }
   var total = Ball.from_int(0)
-  terms.each((pairs, offset) => {
+  terms.each(:dear, (pairs, offset) => {
     size = min(part_size(pairs.size, lanes.count), max_lanes_part)
     sum = sum_of_parts(
       pairs.size,

@@ -6,6 +6,7 @@ import ./exact { Exact, holds, is_good_to, power, value_of, whole }
 import ./fraction { Fraction }
 import ./grid { Point }
 import ./pairs { Length, Pairs }
+import ./regularity { Cost }
 import ./series
 
 const center = Point { radius: 30, position: 0, turns: 1 }
@@ -69,7 +70,7 @@ test "terms that lanes refuse are added one by one" {
 data Moved { pairs: Pairs, offset: Offset }
 
 Moved is Batched {
-  fn each(self, visit: fn(Pairs, Offset?) fails MathError) fails MathError {
+  fn each(self, _cost: Cost, visit: fn(Pairs, Offset?) fails MathError) fails MathError {
     visit(@pairs, @offset)
   }
 }

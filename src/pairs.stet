@@ -3,13 +3,13 @@
 // Pairs with the same radii and distance are one term, whose weight is the sum of their products of
 // turns. Layers of a winding have the same positions, so their distances are counted only once.
 // Large, irregular coils have a term for each pair instead, which needs no memory of its own. So
-// do layers with too many distances to store. Terms that would take too much memory together are
-// handed over in batches.
+// do layers with too many distances to store, and coils whose terms are quicker to work out than to
+// count. Terms that would take too much memory together are handed over in batches.
 
 part cancellation, proofs/coils, proofs/distances, proofs/layers, proofs/terms
 
 import ./grid { Point, is_along, is_in_order, length_bits }
-import ./regularity
+import ./regularity { Cost }
 import ./twofold { Twofold }
 
 // A whole number, as the exact sum of two F64s. The high one is a multiple of 2^50.
@@ -335,18 +335,23 @@ pub fn Pairs.within(points: [Point]) -> Pairs fails NoRoom {
   proved require is_in_order(points)
   claim if succeeds { result.are_within(points) }
 
-  Pairs.batches_within(points, room_for(points.size), refuse_batch)
+  Pairs.batches_within(points, room_for(points.size), :dear, refuse_batch)
 }
 
 fn refuse_batch(_batch: Pairs) { fail NoRoom {} }
 
 // The same, in as many batches as it takes. It gives each to `spill`, except that it returns the
 // last.
-pub fn Pairs.batches_within<E>(points: [Point], room: Size, spill: fn(Pairs) fails E) -> Pairs {
+pub fn Pairs.batches_within<E>(
+  points: [Point],
+  room: Size,
+  cost: Cost = :dear,
+  spill: fn(Pairs) fails E,
+) -> Pairs {
   proved require is_in_order(points)
   claim if succeeds { result.are_within(points) }
 
-  merges = regularity.is_worth_merging_within(points)
+  merges = regularity.is_worth_merging_within(points, cost)
   layers = if merges { Layers.of(points, []) } else { Layers.of_each(points) }
   (lone, shared) = (layers.lone[..], layers.shared[..])
   var pairs = Pairs.of_lone(lone, room)
@@ -396,7 +401,7 @@ pub fn Pairs.between(first: [Point], second: [Point]) -> Pairs fails NoRoom {
   proved require is_in_order(first), is_in_order(second)
   claim if succeeds { result.are_between(first, second) }
 
-  Pairs.batches_between(first, second, room_for(max(first.size, second.size)), refuse_batch)
+  Pairs.batches_between(first, second, room_for(max(first.size, second.size)), :dear, refuse_batch)
 }
 
 // The same, in as many batches as it takes. It gives each to `spill`, except that it returns the
@@ -405,12 +410,13 @@ pub fn Pairs.batches_between<E>(
   first: [Point],
   second: [Point],
   room: Size,
+  cost: Cost = :dear,
   spill: fn(Pairs) fails E,
 ) -> Pairs {
   proved require is_in_order(first), is_in_order(second)
   claim if succeeds { result.are_between(first, second) }
 
-  (these, those) = if regularity.is_worth_merging_between(first, second) {
+  (these, those) = if regularity.is_worth_merging_between(first, second, cost) {
     (Layers.of(first, second), Layers.of(second, first))
   } else {
     (Layers.of_each(first), Layers.of_each(second))
@@ -828,12 +834,11 @@ fn add_distances(edit weights: Map<i128, Int>, first: [Point], second: [Point], 
     weight_in(weights, d) == weight_in(old weights, d) + at_distance(first, second, d)
   }
 
-  // Where the pairs far outnumber their distances, a table is quicker to count them in.
   first_step = common_step(first, 0)
   step = common_step(second, first_step)
   (lowest, highest) = (first[0].position, second[second.size - 1].position)
   span = first[first.size - 1].position - lowest + highest - second[0].position
-  if step == 0 or span / step > i128(first.size) * second.size {
+  if not suits_table(span, step, i128(first.size) * second.size) {
     // allow(deep-input): each split takes at least 1/64 of a layer.
     return add_by_strands(edit weights, first, second, room)
   }
@@ -888,6 +893,11 @@ fn add_distances(edit weights: Map<i128, Int>, first: [Point], second: [Point], 
   }
 }
 
+// Where the pairs far outnumber their distances, a table is quicker to count them in.
+pub fn suits_table(span: i128, step: i128, pair_count: i128) -> Bool {
+  step != 0 and span / step <= pair_count
+}
+
 // A layer may hold several windings, which have no common step only because of where they start.
 fn add_by_strands(edit weights: Map<i128, Int>, first: [Point], second: [Point], room: Size) {
   decreases 2 * (first.size + second.size)
@@ -917,7 +927,7 @@ fn add_by_strands(edit weights: Map<i128, Int>, first: [Point], second: [Point],
 
 // Returns the points that are whole pitches from the first, and the others, if there are many of
 // the former and any of the latter. Up to four windings may be interleaved.
-fn split_strand(points: [Point]) -> (List<Point>, List<Point>)? {
+pub fn split_strand(points: [Point]) -> (List<Point>, List<Point>)? {
   require points.size > 4
   claim if result is some((strand, rest)) { is_permutation(strand + rest, points) }
   claim if result is some((strand, rest)) { strand.size < points.size and rest.size < points.size }
@@ -1000,7 +1010,7 @@ fn count_offsets(first: [Point], second: [Point], step: i128, size: Size) -> Lis
 }
 
 // Returns the greatest common divisor of `step` and the gaps between the points.
-fn common_step(points: [Point], step: i128) -> i128 {
+pub fn common_step(points: [Point], step: i128) -> i128 {
   require points.size > 0
   claim is_multiple(step, result), is_stepped(points, result)
 
@@ -1016,7 +1026,7 @@ fn common_step(points: [Point], step: i128) -> i128 {
   divisor
 }
 
-inline fn common_divisor(a: i128, b: i128) -> i128 {
+pub inline fn common_divisor(a: i128, b: i128) -> i128 {
   claim is_multiple(a, result), is_multiple(b, result)
 
   var divisor = a, gap = b

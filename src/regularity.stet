@@ -3,20 +3,25 @@
 // so it would store one for every pair. The choice never changes an inductance's value.
 
 import ./grid { Point }
+import ./workload
+
+// What a term costs to work out. Those of short_agm.stet are cheap, and all others are dear.
+pub type Cost = cheap | dear
 
 // Storing fewer terms than this takes only megabytes.
 const many_pairs = 1 << 18
 
-pub fn is_worth_merging_within(points: [Point]) -> Bool {
-  i128(points.size) * points.size < many_pairs or is_regular(points)
+pub fn is_worth_merging_within(points: [Point], cost: Cost) -> Bool {
+  i128(points.size) * points.size < many_pairs
+    or (is_regular(points) and (cost is :dear or not workload.is_slow_to_merge_within(points)))
 }
 
 // An inductance that's zero by symmetry settles only if its terms are merged, and so vanish.
-pub fn is_worth_merging_between(first: [Point], second: [Point]) -> Bool {
+pub fn is_worth_merging_between(first: [Point], second: [Point], cost: Cost) -> Bool {
   i128(first.size) * second.size < many_pairs
     or may_cancel(first, second)
-    or is_regular(first)
-    or is_regular(second)
+    or ((is_regular(first) or is_regular(second))
+      and (cost is :dear or not workload.is_slow_to_merge_between(first, second)))
 }
 
 // If every term's weight is zero, so is the sum of weight × squared distance over all the pairs.
@@ -59,7 +64,7 @@ fn is_regular(points: [Point]) -> Bool {
   false
 }
 
-fn repeats_gaps(positions: [i128]) -> Bool {
+pub fn repeats_gaps(positions: [i128]) -> Bool {
   var gaps = Set<i128>()
   for i in 1..positions.size { gaps.add(positions[i] - positions[i - 1]) }
   2 * gaps.size < positions.size

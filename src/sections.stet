@@ -10,6 +10,7 @@ import ./grid { Point, length_bits, max_turns }
 import ./offset { Offset }
 import ./pairs { Length, Pairs, room_for }
 import ./ranks { Ranked, RankedLoop }
+import ./regularity { Cost }
 
 // The terms' lengths are multiples of the unit.
 pub type Sections { pub readonly unit: Float, sections: List<Section>, is_one_coil: Bool }
@@ -128,12 +129,13 @@ fn units_in(length: Float, unit: Float) -> i128? {
 }
 
 pub Sections is Batched {
-  fn each(self, visit: fn(Pairs, Offset?) fails MathError) fails MathError {
+  fn each(self, cost: Cost, visit: fn(Pairs, Offset?) fails MathError) fails MathError {
     for i, a in @sections {
       if @is_one_coil {
         last = Pairs.batches_within(
           grid.sorted(a.first),
           room_for(a.first.size),
+          cost,
           batch => visit(batch, none),
         )
         visit(last, none)
@@ -141,14 +143,14 @@ pub Sections is Batched {
         // Each of a pair links the other, so the pair counts twice.
         doubled = a.first.map(point => Point { ..point, turns: 2 * point.turns })
         for b in @sections[..i] {
-          @each_across(b.first, doubled, a.origin.sub(b.origin, all_bits), visit)
+          @each_across(b.first, doubled, a.origin.sub(b.origin, all_bits), cost, visit)
         }
       } else {
-        each_between(a.first, a.second, none, visit)
+        each_between(a.first, a.second, none, cost, visit)
         for b in @sections[..i] {
           gap = a.origin.sub(b.origin, all_bits)
-          @each_across(b.first, a.second, gap, visit)
-          @each_across(b.second, a.first, gap, visit)
+          @each_across(b.first, a.second, gap, cost, visit)
+          @each_across(b.second, a.first, gap, cost, visit)
         }
       }
     }
@@ -161,6 +163,7 @@ fn Sections.each_across(
   behind: [Point],
   ahead: [Point],
   gap: Float,
+  cost: Cost,
   visit: fn(Pairs, Offset?) fails MathError,
 ) {
   // A grid merges a distance with its negative, which the offset makes different. So the points
@@ -178,13 +181,14 @@ fn Sections.each_across(
     rest: Fraction.from_float(rest).div(Fraction.from_float(@unit)),
   }
 
-  each_between(behind, moved, offset, visit)
+  each_between(behind, moved, offset, cost, visit)
 }
 
 fn each_between(
   first: [Point],
   second: [Point],
   offset: Offset?,
+  cost: Cost,
   visit: fn(Pairs, Offset?) fails MathError,
 ) {
   room = room_for(max(first.size, second.size))
@@ -192,6 +196,7 @@ fn each_between(
     grid.sorted(first),
     grid.sorted(second),
     room,
+    cost,
     batch => visit(batch, offset),
   )
   visit(last, offset)

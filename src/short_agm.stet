@@ -56,7 +56,7 @@ fn Total.add(edit self, other: Total) {
 pub fn sum(terms: any Batched, width: Precision) -> Ball? {
   if width > max_width { return none }
   var total = Total.zero()
-  terms.each((pairs, offset) => total.add(total_of(pairs, offset)))
+  terms.each(:cheap, (pairs, offset) => total.add(total_of(pairs, offset)))
   if total.error > total.magnitude.ldexp(-width) { return none }
   total.ball(width)
 }
