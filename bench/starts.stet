@@ -1,6 +1,9 @@
 // Checks that windings take about as long wherever along the axis they start.
 
-import coilfloat { Fraction, Inductance, Loop, Winding, Wire, mutual_inductance, self_inductance }
+import coilfloat {
+  Coil, Float, Fraction, Inductance, Loop, Scientific, Winding, Wire, mutual_inductance,
+  self_inductance, shorted_inductance,
+}
 import random
 import ./timing { processor_micros }
 
@@ -76,28 +79,100 @@ fn Job.answer(self, start: Str) -> Text {
   "{@inductance(Fraction.parse(start)).to_digits(@digits)}"
 }
 
-// Returns the least processor time of a few runs, which depends little on what else is running.
-fn Job.micros(self, start: Str) -> Int {
+// Returns the least processor time of a few runs.
+fn least_micros<E>(work: fn() fails E) -> Int {
   var least = Int.max_value()
   for _ in 0..3 {
     before = processor_micros()
-    _ = @answer(start)
+    work()
     least = min(least, processor_micros() - before)
   }
 
   least
 }
 
-fn Job.check_time(self, start: Str) {
-  (usual, taken) = (@micros("0"), @micros(start))
-  report = "{@name} took {taken / 1000} ms from {start}, and {usual / 1000} ms from 0"
+fn compare_times(name: Str, taken: Int, usual: Int) {
+  report = "{name} took {taken / 1000} ms, and {usual / 1000} ms from plain starts"
   if taken > 5 * usual + 50_000 { fail Fault.slow(report) }
   Console.print(report)
+}
+
+fn Job.check_time(self, start: Str) {
+  usual = least_micros(() => { _ = @answer("0") })
+  compare_times("{@name} from {start}", least_micros(() => { _ = @answer(start) }), usual)
 }
 
 fn Job.check_answer(self, expected: Str) {
   answer = @answer(solver_zero)
   if answer != expected { fail Fault.wrong(answer) }
+}
+
+// Two sets of windings are in series, coupled, or have the second shorted.
+type Question = in_series | mutual | shorted
+
+fn Question.answer(self, first: [Loop], second: [Loop]) -> Scientific {
+  match self {
+    :in_series => self_inductance(first + second, wire()).to_digits(17)
+    :mutual => mutual_inductance(first, second).to_digits(17)
+    :shorted => shorted_inductance(Coil { loops: first }, Coil { loops: second }, wire(), wire())
+      .to_digits(17)
+  }
+}
+
+// Returns five nested pancakes, which start at multiples of the step.
+fn pancakes(first: Int, layers: Size, step: Str) -> List<Loop> {
+  var loops = List<Loop>()
+  for k in first..first + 5 {
+    loops += winding("{k}.1", layers, 1, Fraction.parse(step).mul(Fraction.from_int(k + 1)))
+  }
+
+  loops
+}
+
+fn Question.check_pancakes(self, layers: Size, expected: Str) {
+  usual = least_micros(() => {
+    _ = @answer(pancakes(0, layers, "0"), pancakes(5, layers, "0"))
+  })
+
+  taken = least_micros(() => {
+    answer = "{@answer(pancakes(0, layers, solver_zero), pancakes(5, layers, solver_zero))}"
+    if answer != expected { fail Fault.wrong(answer) }
+  })
+
+  compare_times("pancakes, {self},", taken, usual)
+}
+
+// These are cos((k + ½)π / 20) / 2, for k from 0 to 9. The other ten are their negatives.
+const cosines: List<Text> = [
+  "0.4984586668665639880988867043710222100795",
+  "0.4861849601988383009168229170593988220013",
+  "0.4619397662556433780640915946983941434112",
+  "0.4263200821770461107596917290652060679086",
+  "0.3802029828000154690872971824224509999444",
+  "0.3247240241650918278631603854468814396388",
+  "0.2612492823579744324939489400891469117077",
+  "0.1913417161825448858642299920151994333807",
+  "0.1167226819279527058838722151014354243929",
+  "0.03922954786392247251648012299672984934098",
+]
+
+fn at_cosines(digits: Int) -> Text {
+  var loops = List<Loop>()
+  for cosine in cosines {
+    start = Fraction.parse("{Float.parse(cosine, 200).to_decimal(digits)}")
+    loops += winding("0.1", 250, 2, start) + winding("0.1", 250, 2, start.neg())
+  }
+
+  "{Question.in_series.answer(loops, [])}"
+}
+
+fn check_cosines() {
+  taken = least_micros(() => {
+    answer = at_cosines(40)
+    if answer != "1.0689752791515792e1" { fail Fault.wrong(answer) }
+  })
+
+  compare_times("twenty windings", taken, least_micros(() => { _ = at_cosines(17) }))
 }
 
 fn main() {
@@ -108,4 +183,8 @@ fn main() {
   }
 
   Job.alone.check_time("1e300")
+  Question.mutual.check_pancakes(500, "1.5415648407700062e1")
+  Question.shorted.check_pancakes(500, "1.9650256853582082e1")
+  Question.in_series.check_pancakes(1000, "7.1791898848101824e2")
+  check_cosines()
 }
