@@ -175,6 +175,69 @@ fn check_cosines() {
   compare_times("twenty windings", taken, least_micros(() => { _ = at_cosines(17) }))
 }
 
+// Where the kth of many windings starts, apart from any whole pitches.
+type Starts = plain | solver_zeros | short_decimals | long_decimals | vast
+
+fn Starts.of(self, k: Int) -> Fraction {
+  digits = (k + 1).pow(5) * 7_654_321 % 999_999_999_989
+  match self {
+    :plain => Fraction.from_int(0)
+    :solver_zeros => Fraction.parse(solver_zero).mul(Fraction.from_int(k + 1))
+    :short_decimals => Fraction.parse("{digits}e-17")
+    :long_decimals => Fraction.parse("{digits}{digits}{digits}e-41")
+    :vast => Fraction.parse("{k}e300")
+  }
+}
+
+// About 4000 loops, in windings that are each around the last, or else beyond it on the same radii.
+data Many { windings: Int, turns: Int, is_nested: Bool }
+
+fn Many.micros(self, question: Question, starts: Starts) -> Int {
+  layers = 4000.ceil_div(@windings * @turns)
+  var coils = [List<Loop>(), List<Loop>()]
+  for k in 0..@windings {
+    (across, along) = if @is_nested { (k * layers, 0) } else { (0, k * (@turns + 1)) }
+    start = starts.of(k).add(Fraction.parse("{along}e-3"))
+    coils[k % 2] += winding("{100 + across}e-3", layers, @turns, start)
+  }
+
+  before = processor_micros()
+  _ = question.answer(coils[0], coils[1])
+  processor_micros() - before
+}
+
+// Every two windings may take this much longer, for the gap between their starts.
+const micros_for_each_gap = 80
+
+fn Many.check_time(self, question: Question, starts: Starts) {
+  // Evenly spaced windings on the same radii repeat their spacings, so they have far fewer terms.
+  like: Starts = if @is_nested { :plain } else { :short_decimals }
+  allowance = 50_000 + micros_for_each_gap * @windings * (@windings - 1) / 2
+  var taken = 0, usual = 0
+  for _ in 0..3 {
+    (taken, usual) = (@micros(question, starts), @micros(question, like))
+    if taken <= 5 * usual + allowance { return }
+  }
+
+  fail Fault.slow(
+    "{self}, {question}, took {taken / 1000} ms from {starts} and {usual / 1000} ms from {like}"
+  )
+}
+
+fn check_many_windings() {
+  for windings in [3, 9, 100] {
+    for j, turns in [1, 2, 7, 8, 40] {
+      for is_nested in [true, false] {
+        for i, question in Question.all {
+          // Each question gets each kind of start, for some number of turns.
+          starts = [Starts.solver_zeros, :long_decimals, :vast][(i + j) % 3]
+          Many { windings, turns, is_nested }.check_time(question, starts)
+        }
+      }
+    }
+  }
+}
+
 fn main() {
   Job.alone.check_answer("1.1130420666111257e1")
   Job.coupled.check_answer("1.63584924228778224968343664952e-1")
@@ -187,4 +250,5 @@ fn main() {
   Question.shorted.check_pancakes(500, "1.9650256853582082e1")
   Question.in_series.check_pancakes(1000, "7.1791898848101824e2")
   check_cosines()
+  check_many_windings()
 }
