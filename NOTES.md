@@ -37,7 +37,7 @@ None.
 - A winding's sheets are one for each layer, with the lower end first. Each reaches half a pitch beyond the layer's first and last turns, so a pitch of 0 gives equal ends. A winding with no turns gives no sheets.
 - Π(n, m) is refused unless n < 1 and m < 1. On balls, it's refused if either is certainly outside that, whatever the other is.
 - Where no layer pitch is given, a winding's layers go outward by the size of its pitch. A layer pitch that is given keeps its sign.
-- Wherever along the axis its windings start, a job takes about as long, and each start counts exactly. README.md gives the limits on time and memory.
+- Wherever along the axis its windings start, a job of up to a hundred of them takes about as long, however few turns a layer has, and each start counts exactly. README.md gives the limits on time and memory.
 - At 17 digits, a layer of a solver's F64s, or of their decimal text, takes at most four times as long as the exact winding, or a second if that's more.
 - Any coil of up to 10,000 loops whose lengths fit the grid needs under 200 MB for 17 digits, alone or against another such coil. The loops keep that limit, and their speed, when a sheet joins them.
 - A coil with no loops and no sheets has an inductance of 0.

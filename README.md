@@ -166,7 +166,9 @@ These are the limits.
 - One layer of 100,000 turns takes up to 20 s at 17 digits, whether it's an exact winding, a solver's F64s or their decimal text. For more than about 20 digits, the last two take minutes.
 - Coils that don't fit the grid for any reason but their starts may be slow and large. Two uneven layers of 10,000 loops, with over 2^26 turns, take three minutes.
 - Each pair gets its own integral in a large irregular coil, and between layers with over a million different distances. For 10,000 loops that takes under a second at 17 digits, alone or against another 10,000, regular or not and near or far. It takes a minute or more at 1000.
-- Windings that are far apart take up to a few hundred times longer for each term if the gap itself has more than 98 bits of the grid's units, as 1e30 m does.
+- Up to a hundred windings take about as long from any starts, however few turns a layer has. But the gap between every two odd starts is worked out exactly. For a hundred windings that adds up to 0.2 s at 17 digits and 0.5 s at 40. Beyond that it grows with the square of their number, so a thousand add up to 7 s.
+- Windings on the same radii have fewer different spacings if their starts are evenly spaced. A hundred, of 50 layers of two turns, then take 3 to 20 ms, and otherwise 0.1 s.
+- For more than about 20 digits, odd starts can take ten times as long or more in two cases. One is many flat windings whose radii only partly overlap, and the other is a gap of more than 100 bits of the grid's units, as 1e30 m is. At any precision, long layers are slow if their gap has more than 2000 bits, as 1e700 m does.
 
 The arithmetic-geometric mean is run in the first of these ways that's accurate enough.
 
@@ -218,7 +220,7 @@ Also only tested:
 - A self-inductance is never negative, even in the thickest wire, tightly packed and opposed, or screened by sheets.
 - Moving a coil along the axis, or negating a winding's pitch, changes no digit.
 - At 17 digits, a solver's long layer from seven starts, every two of seven kinds of coil, and distant coils each take at most twice the processor time of as many irregular pairs.
-- Eleven kinds of awkward coil, one with a sheet and one with a second coil shorted, each need under 200 MB, and nine arrangements of windings take about as long from odd starts as from 0.
+- Eleven kinds of awkward coil, one with a sheet and one with a second coil shorted, each need under 200 MB, and nine arrangements of windings take about as long from odd starts as from 0. So do 3 to 100 windings of 1 to 40 turns a layer, in series, coupled or shorted, apart from the time for their gaps.
 
 Checked at run time:
 - Indexes and integer overflow that the compiler can't prove safe.

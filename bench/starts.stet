@@ -189,14 +189,22 @@ fn Starts.of(self, k: Int) -> Fraction {
   }
 }
 
-// About 4000 loops, in windings that are each around the last, or else beyond it on the same radii.
-data Many { windings: Int, turns: Int, is_nested: Bool }
+// Each winding is around the last, beyond it on the same radii, or beyond it and one layer wider.
+type Layout = nested | stacked | staggered
+
+// Windings with about 4000 loops in all.
+data Many { windings: Int, turns: Int, layout: Layout }
 
 fn Many.micros(self, question: Question, starts: Starts) -> Int {
   layers = 4000.ceil_div(@windings * @turns)
   var coils = [List<Loop>(), List<Loop>()]
   for k in 0..@windings {
-    (across, along) = if @is_nested { (k * layers, 0) } else { (0, k * (@turns + 1)) }
+    (across, along) = match @layout {
+      :nested => (k * layers, 0)
+      :stacked => (0, k * (@turns + 1))
+      :staggered => (k, k * (@turns + 1))
+    }
+
     start = starts.of(k).add(Fraction.parse("{along}e-3"))
     coils[k % 2] += winding("{100 + across}e-3", layers, @turns, start)
   }
@@ -211,7 +219,7 @@ const micros_for_each_gap = 80
 
 fn Many.check_time(self, question: Question, starts: Starts) {
   // Evenly spaced windings on the same radii repeat their spacings, so they have far fewer terms.
-  like: Starts = if @is_nested { :plain } else { :short_decimals }
+  like: Starts = if @layout is :nested { :plain } else { :short_decimals }
   allowance = 50_000 + micros_for_each_gap * @windings * (@windings - 1) / 2
   var taken = 0, usual = 0
   for _ in 0..3 {
@@ -227,11 +235,11 @@ fn Many.check_time(self, question: Question, starts: Starts) {
 fn check_many_windings() {
   for windings in [3, 9, 100] {
     for j, turns in [1, 2, 7, 8, 40] {
-      for is_nested in [true, false] {
+      for layout in Layout.all {
         for i, question in Question.all {
           // Each question gets each kind of start, for some number of turns.
           starts = [Starts.solver_zeros, :long_decimals, :vast][(i + j) % 3]
-          Many { windings, turns, is_nested }.check_time(question, starts)
+          Many { windings, turns, layout }.check_time(question, starts)
         }
       }
     }

@@ -1,20 +1,24 @@
-// All the terms of a job on a grid. If they fit one batch, may be stored, and are the same at every
-// width, they're counted once. Otherwise only the loops are kept, and the terms are counted again
-// for each sum.
+// All the terms of a job on a grid. If they fit one batch, and are worth storing, they're counted
+// once. Otherwise only the loops are kept, and the terms are counted again for each sum.
 
 import ./errors { MathError }
 import ./grid { Point, is_in_order }
 import ./offset { Offset }
 import ./pairs { NoRoom, Pairs, Separation, room_for }
-import ./regularity { Cost, is_worth_merging_between, is_worth_merging_within }
+import ./regularity { Cost, is_worth_storing_between, is_worth_storing_within }
 
 pub trait Batched {
-  // Visits each batch of terms, with any offset that's to be added to their distances.
-  each(self, cost: Cost, visit: fn(Pairs, Offset?) fails MathError) fails MathError
+  // How many shares the terms are in. Cheap ones may be counted on as many threads.
+  pure shares(self) -> Size { 1 }
+
+  // Visits each batch of a share's terms, with any offset that's to be added to their distances.
+  pure each(self, share: Size, cost: Cost, visit: fn(Pairs, Offset?) fails MathError)
+    fails MathError
 }
 
 pub Batches is Batched {
-  fn each(self, cost: Cost, visit: fn(Pairs, Offset?) fails MathError) fails MathError {
+  fn each(self, _share: Size, cost: Cost, visit: fn(Pairs, Offset?) fails MathError)
+      fails MathError {
     // This saves copying them.
     if self is :stored(all) { return visit(all, none) }
     visit(@count(cost, batch => visit(batch, none)), none)
@@ -33,10 +37,7 @@ pub fn Batches.within(take points: List<Point>, may_store: Bool = true) -> Batch
     at.is_own() or result.weight_at(at) == at.weight_between(old points, old points)
   }
 
-  if not may_store
-      or is_worth_merging_within(points, :cheap) != is_worth_merging_within(points, :dear) {
-    return :of_coil(Sorted { points })
-  }
+  if not (may_store and is_worth_storing_within(points)) { return :of_coil(Sorted { points }) }
 
   :stored(Pairs.within(points) catch NoRoom(_) { return :of_coil(Sorted { points }) })
 }
@@ -52,9 +53,7 @@ pub fn Batches.between(
     result.weight_at(at) == at.weight_between(old first, old second)
   }
 
-  if not may_store
-      or is_worth_merging_between(first, second, :cheap)
-        != is_worth_merging_between(first, second, :dear) {
+  if not (may_store and is_worth_storing_between(first, second)) {
     return :of_coils(Sorted { points: first }, Sorted { points: second })
   }
 

@@ -1,15 +1,19 @@
 // The pairs of a coil's loops, where they don't fit a grid. Pairs with the same spacing are one
-// term, and the terms are made as they're needed.
+// term. Layers of a winding have the same positions, so each of their distances is worked out once,
+// exactly, and serves all their radii.
 
 import ./errors { MathError }
 import ./facings { Facing, Site }
 import ./float { Float, all_bits }
-import ./pairs { NoRoom }
+import ./pairs { Length, NoRoom }
 import ./ranks { Ranked, RankedLoop }
-import ./spacing { Spacing }
 
-// The sum of the products of turns, over the pairs with one spacing.
-pub data Coupling { spacing: Spacing, weight: Float }
+// The terms at one distance, between each radius of one sleeve and each of another. The weight is
+// the sum of the products of turns.
+pub data Coupling { sleeve: Size, other: Size, distance: Float, weight: Float, terms_before: Size }
+
+// Its size is the number of terms.
+pub data Batch { couplings: List<Coupling> = [], size: Size = 0 }
 
 // What the loops of one radius contribute by themselves. The weight is the sum of their turns².
 pub data Ring { radius: Float, weight: Float }
@@ -17,17 +21,24 @@ pub data Ring { radius: Float, weight: Float }
 // No more couplings than this are stored at once.
 pub const batch_size = 1 << 16
 
-// Radii at which the first coil has one and the same layer, and so does the second.
-data Sleeve { radii: List<Float>, first: List<Site>, second: List<Site> }
+// The ranks of radii at which the first coil has one and the same layer, and so does the second.
+data Sleeve { radii: List<Size>, first: List<Site>, second: List<Site> }
 
-pub type Couplings { sleeves: List<Sleeve>, pub readonly is_one_coil: Bool }
+// The radii as whole numbers of a unit, which vectors need.
+pub data Measured { unit: Float, radii: List<Length> }
 
-pub fn Couplings.between(coils: Ranked) -> Couplings {
-  Couplings { sleeves: sleeves_of(coils), is_one_coil: false }
+pub type Couplings {
+  pub readonly radii: List<Float>,
+  pub readonly measured: Measured?,
+  sleeves: List<Sleeve>,
+  pub readonly is_one_coil: Bool,
+  // Unless they're all here, they're counted again for each sum.
+  stored: Batch? = none,
 }
 
-pub fn Couplings.within(coil: Ranked) -> Couplings {
-  Couplings { sleeves: sleeves_of(coil), is_one_coil: true }
+pub fn Couplings.of(coils: Ranked, is_one_coil: Bool) -> Couplings {
+  measured = coils.unit().map(unit => Measured { unit, radii: coils.radii_in(unit).map(Length.of) })
+  Couplings { radii: coils.radii, measured, sleeves: sleeves_of(coils), is_one_coil }
 }
 
 // The ranks of a layer's positions, in order, with their turns.
@@ -36,9 +47,9 @@ type Profile = List<(Size, Int)>
 fn sleeves_of(coils: Ranked) -> List<Sleeve> {
   (these, those) =
     (profiles_of(coils.first, coils.radii.size), profiles_of(coils.second, coils.radii.size))
-  var alike = Map<(Profile, Profile), List<Float>>()
-  for rank, radius in coils.radii {
-    alike.get_or_insert((these[rank], those[rank]), []).push(radius)
+  var alike = Map<(Profile, Profile), List<Size>>()
+  for rank in 0..coils.radii.size {
+    alike.get_or_insert((these[rank], those[rank]), []).push(rank)
   }
 
   alike.map(((first, second), radii) => Sleeve {
@@ -70,67 +81,81 @@ pub fn Couplings.rings(self) -> List<Ring> {
       weight = weight.add(site.turns.exact_mul(site.turns), all_bits)
     }
 
-    sleeve.radii.map(radius => Ring { radius, weight })
+    sleeve.radii.map(rank => Ring { radius: @radii[rank], weight })
   })
 }
 
-// Returns all the terms, unless there are more than this many.
-pub fn Couplings.list(self, most: Size) -> List<Coupling>? {
-  @batches(most, refuse_batch) catch NoRoom(_) { return none }
+// Returns how many loops there would be if each sleeve had only one radius.
+pub fn Couplings.sites(self) -> Int {
+  @sleeves.sum(sleeve => sleeve.first.size + sleeve.second.size)
 }
 
-fn refuse_batch(_batch: [Coupling]) { fail NoRoom {} }
+// Stores all the couplings, or returns false if there are more than this many.
+pub fn Couplings.store(edit self, most: Size) -> Bool {
+  @stored = @batches(most, refuse_batch) catch NoRoom(_) { return false }
+  true
+}
 
-// Gives the terms to `spill` in batches of this size, except that it returns the last batch.
-pub fn Couplings.batches<E>(
-  self,
-  size: Size,
-  spill: fn([Coupling]) fails E | MathError,
-) -> List<Coupling> {
-  var batch = List<Coupling>()
-  @each_term((radius, other, distance, weight) => {
-    if batch.size >= size {
-      spill(batch)
-      batch.clear()
+fn refuse_batch(_batch: Batch) { fail NoRoom {} }
+
+pub fn Couplings.each_batch(self, visit: fn(Batch) fails MathError) fails MathError {
+  if @stored is some(all) { return visit(all) }
+  visit(@batches(batch_size, visit))
+}
+
+// Gives the couplings to `spill` in batches of this many, except that it returns the last batch.
+fn Couplings.batches<E>(self, count: Size, spill: fn(Batch) fails E | MathError) -> Batch {
+  var batch = Batch {}
+  @each_two_sleeves((sleeve, other) => @each_distance(sleeve, other, (distance, weight) => {
+    (radii, others) = (@sleeves[sleeve].radii.size, @sleeves[other].radii.size)
+    size = if sleeve != other {
+      radii * others
+    } else {
+      radii * (radii - 1) / 2 + if distance.is_zero() { 0 } else { radii }
     }
 
-    batch.push(Coupling { spacing: Spacing.of(radius, other, distance), weight })
-  })
+    if size == 0 { return }
+    if batch.couplings.size >= count {
+      spill(batch)
+      batch = Batch {}
+    }
+
+    batch.couplings.push(Coupling { sleeve, other, distance, weight, terms_before: batch.size })
+    batch.size += size
+  }))
 
   batch
 }
 
-// Visits each term's two radii, distance and weight.
-fn Couplings.each_term<E>(self, visit: fn(Float, Float, Float, Float) fails E | MathError) {
-  for i, a in @sleeves {
-    own = Facing { first: a.first, second: if @is_one_coil { a.first } else { a.second } }
-    facings.each_distance([own], (distance, weight) => {
-      // Two radii can be either way around. One radius at a distance of 0 is a loop and itself.
-      doubled = weight.shift(1)
-      for k, radius in a.radii {
-        if not distance.is_zero() { visit(radius, radius, distance, weight) }
-        for other in a.radii[..k] { visit(other, radius, distance, doubled) }
-      }
-    })
+// Visits every two sleeves that have pairs, once. That may be a sleeve and itself.
+fn Couplings.each_two_sleeves<E>(self, visit: fn(Size, Size) fails E | MathError) {
+  var with_second = List<Size>()
+  for j, b in @sleeves {
+    if @is_one_coil or not b.second.is_empty() { with_second.push(j) }
+  }
 
-    for b in @sleeves[..i] {
-      @each_distance(a, b, (distance, weight) => {
-        for radius in a.radii {
-          for other in b.radii { visit(other, radius, distance, weight) }
-        }
-      })
+  for i, a in @sleeves {
+    if a.first.is_empty() { continue }
+    for j in with_second {
+      comes_twice = @is_one_coil or not (a.second.is_empty() or @sleeves[j].first.is_empty())
+      if j <= i or not comes_twice { visit(i, j) }
     }
   }
 }
 
 // Visits the distances between a radius of one sleeve and a radius of another, either way around.
+// Within one sleeve, it's only one way around.
 fn Couplings.each_distance<E>(
   self,
-  a: Sleeve,
-  b: Sleeve,
+  sleeve: Size,
+  other: Size,
   visit: fn(Float, Float) fails E | MathError,
 ) {
-  if @is_one_coil {
+  (a, b) = (@sleeves[sleeve], @sleeves[other])
+  if sleeve == other {
+    own = Facing { first: a.first, second: if @is_one_coil { a.first } else { a.second } }
+    facings.each_distance([own], visit)
+  } else if @is_one_coil {
     facings.each_distance(
       [Facing { first: a.first, second: b.first }],
       (distance, weight) => visit(distance, weight.shift(1)),
@@ -140,5 +165,47 @@ fn Couplings.each_distance<E>(
       [Facing { first: a.first, second: b.second }, Facing { first: b.first, second: a.second }],
       visit,
     )
+  }
+}
+
+// Visits the couplings that have the terms from start to end, each with that range of its own
+// terms.
+pub fn Batch.each_coupling(
+  self,
+  start: Size,
+  end: Size,
+  visit: fn(Coupling, Int, Int) fails MathError,
+) {
+  first = @couplings.partition_point(coupling => coupling.terms_before <= start) - 1
+  for i in max(first, 0)..@couplings.size {
+    (before, after) = (@couplings[i].terms_before, @couplings.get(i + 1)?.terms_before else @size)
+    if before >= end { break }
+    visit(@couplings[i], max(start, before) - before, min(end, after) - before)
+  }
+}
+
+// Visits a range of a coupling's terms, each as the ranks of two radii and a multiple of the
+// weight.
+pub inline fn Couplings.each_term<E>(
+  self,
+  coupling: Coupling,
+  start: Int,
+  end: Int,
+  visit: fn(Size, Size, Int) fails E,
+) {
+  (radii, others) = (@sleeves[coupling.sleeve].radii[..], @sleeves[coupling.other].radii[..])
+
+  // Two radii of one sleeve can be either way around. One radius at a distance of 0 is a loop and
+  // itself.
+  (is_own, is_apart) = (coupling.sleeve == coupling.other, not coupling.distance.is_zero())
+  var before = 0
+  for k, radius in radii {
+    if before >= end { break }
+    size = if is_own { k + Int(is_apart) } else { others.size }
+    for j in max(start - before, 0)..min(end - before, size) {
+      visit(radius, others[j], if is_own and j != k { 2 } else { 1 })
+    }
+
+    before += size
   }
 }

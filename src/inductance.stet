@@ -8,7 +8,7 @@ import ./ball { Ball }
 import ./batches { Batches }
 import ./clearance
 import ./coil { Coil, CoilError, Current, Loop, SheetError, Wire }
-import ./couplings { Coupling, Couplings, Ring }
+import ./couplings { Couplings, Ring }
 import ./errors { MathError }
 import ./float { Float, Precision, all_bits }
 import ./grid { Grid, Point, apart_in_any_order, are_apart, is_in_order, share_a_place }
@@ -28,7 +28,12 @@ import ./short_agm
 // that they can't push the loops off their grid.
 pub type Inductance { grid: Grid, terms: Terms, rings: Rings? = none, sheets: SheetTerms? = none }
 
-type Terms = on_grid(Batches) | in_sections(Sections) | listed(List<Coupling>) | unlisted(Couplings)
+type Terms =
+  | on_grid(Batches)
+  | in_sections(Sections)
+  | off_grid(Couplings)
+  // The sections are quicker only while terms are cheap.
+  | either(Sections, Couplings)
 
 // What the loops of one coil contribute by themselves.
 data Rings { each: List<Ring>, wire_radius: Float, current: Current }
@@ -70,10 +75,10 @@ pub fn between(first: [Loop], second: [Loop], may_store: Bool = true) -> Inducta
 
   coils = Ranked.of(first, second, unit.scale)
   coils.check_none_coincide()
-  all = Couplings.between(coils)
+  var all = Couplings.of(coils, is_one_coil: false)
 
   // Sections would miss an exact zero, whose terms may cancel from one section to another.
-  terms: Terms = if all.list(few_terms) is some(few) { :listed(few) } else { terms_of(coils, all) }
+  terms: Terms = if all.store(few_couplings) { :off_grid(all) } else { terms_of(coils, all) }
   Inductance { grid: Grid { ..unit, exponent: 0 }, terms }
 }
 
@@ -129,7 +134,7 @@ pub fn of_coil(loops: [Loop], wire: Wire, may_store: Bool = true) -> Inductance 
   wire_radius = wire.radius.scaled_by(unit.scale)
   coil = Ranked.of(loops, [], unit.scale)
   coil.check_wire(wire_radius)
-  all = Couplings.within(coil)
+  all = Couplings.of(coil, is_one_coil: true)
   rings = Rings { each: all.rings(), wire_radius, current: wire.current }
   Inductance { grid: Grid { ..unit, exponent: 0 }, terms: terms_of(coil, all), rings }
 }
@@ -187,12 +192,16 @@ internal fn Inductance.is_perfect_coupling(self) -> Bool {
   @sheets is some(terms) and terms.are_in_proportion()
 }
 
-// Vectors gain nothing for this many.
-const few_terms = 6
+// Sections gain nothing for this many.
+const few_couplings = 6
 
 fn terms_of(coils: Ranked, take all: Couplings) -> Terms {
-  if Sections.of(coils, all.is_one_coil) is some(found) { return :in_sections(found) }
-  :listed(all.list(couplings.batch_size) else return :unlisted(all))
+  if Sections.of(coils, all) is some(found) {
+    return if found.are_flat { :either(found, all) } else { :in_sections(found) }
+  }
+
+  _ = all.store(couplings.batch_size)
+  :off_grid(all)
 }
 
 // A refusal names loops by their places, which sorting has lost.
@@ -269,8 +278,12 @@ fn Inductance.bound_of_loops(self, width: Precision) -> Ball {
   linked = match @terms {
     :on_grid(pairs) => linkages.of_pairs(pairs, width)
     :in_sections(found) => linkages.of_pairs(found, width).mul(Ball.exact(found.unit), width)
-    :listed(listed) => linkages.of_couplings(listed, width)
-    :unlisted(all) => linkages.of_unlisted(all, width)
+    :off_grid(all) => linkages.of_couplings(all, width)
+    :either(found, all) => if short_agm.sum(found, width) is some(total) {
+      total.mul(Ball.exact(found.unit), width)
+    } else {
+      linkages.of_couplings(all, width)
+    }
   }
 
   var scaled = linked.mul(Ball.pi_squared(width), width).shift(1)

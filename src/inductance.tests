@@ -201,3 +201,75 @@ test "windings that are off the grid only by their starts are split into section
   expect of_coil(winding.loops() + moved, Wire { radius: Fraction.parse("0.1") }).terms
     is :in_sections(_)
 }
+
+// More windings than sections suit, whose starts are a speck apart, far apart, or both. The vaster
+// ones are on each side of the greatest distance that vectors take as it is.
+fn Maker.flat_windings(edit self) -> List<Loop> {
+  var loops = List<Loop>()
+  layers = 1 + @rng.below(4)
+  for _ in 0..3 + @rng.below(5) {
+    power = [-300, -70, -33, -33, 2, 30, 60, 61, 300][@rng.below(9)]
+    start = Fraction.parse("{1 + @rng.below(999)}e{power}").add(Fraction.from_int(@rng.below(30)))
+    winding = Winding {
+      radius: @unit.mul(Fraction.from_int(2 + 2 * @rng.below(3))),
+      pitch: @unit,
+      turns_per_layer: 1 + @rng.below(2),
+      layers,
+      start: start.mul(@unit),
+    }
+
+    turns = [1, 1, -1, 300][@rng.below(4)]
+    loops.append(winding.loops().map(each => Loop { ..each, turns }))
+  }
+
+  loops
+}
+
+test "so do many flat windings" (seed: u32) {
+  set_time_limit(120s)
+  var maker = Maker.new(seed)
+  (loops, width) = (maker.flat_windings(), [70, 75, 130][maker.rng.below(3)])
+  check_between(loops[..loops.size / 2], loops[loops.size / 2..], width)
+  check_coil(loops, Wire { radius: maker.unit.mul(Fraction.parse("0.01")) }, width)
+}
+
+// Returns windings on the same radii, whose starts are each a different way off the grid.
+fn stacked(count: Int, layers: Size, turns_per_layer: Size, gap: Str) -> List<Loop> {
+  var loops = List<Loop>()
+  for k in 0..count {
+    start = Fraction.parse(gap).mul(Fraction.from_int(k)).add(Fraction.parse("{k * k}e-40"))
+    (radius, pitch) = (Fraction.from_int(9), Fraction.from_int(1))
+    loops += Winding { radius, pitch, turns_per_layer, layers, start }.loops()
+  }
+
+  loops
+}
+
+test "and those whose terms take several parts, or whose sections are shared among threads" {
+  set_time_limit(120s)
+  (layers, turns) = each((11, 1), (1, 9))
+  (loops, wire) = (
+    stacked(10, layers, turns, each("20", "1e30", "1e300")),
+    Wire { radius: Fraction.parse("0.5") },
+  )
+  inductance = of_coil(loops, wire)
+  expect (inductance.terms is :in_sections(found) and found.shares() == 10) == (turns == 9)
+  total = plain.of_coil(loops, wire, 330)
+  for width in [75, 130] { check(inductance, total, width) }
+}
+
+test "and those whose radii only partly overlap" {
+  set_time_limit(120s)
+  var loops = stacked(10, 8, 1, "20")
+  for i, edit each in loops { each.radius = each.radius.add(Fraction.from_int(i / 8)) }
+  wire = Wire { radius: Fraction.parse("0.5") }
+  (inductance, total) = (of_coil(loops, wire), plain.of_coil(loops, wire, 330))
+  expect inductance.terms is :either(_, _)
+  for width in [75, 130] { check(inductance, total, width) }
+}
+
+test "windings that are all vastly far apart couple as the plain sum says" {
+  (layers, turns) = each((3, 1), (1, 9))
+  loops = stacked(4, layers, turns, each("1e29", "1e30", "1e31", "8e59", "1e300"))
+  check_between(loops[..loops.size / 4], loops[loops.size / 4..], 75)
+}

@@ -93,7 +93,7 @@ pub type Adder {
 }
 
 // Makes room for any of these terms. Returns none if the width is too great for lanes.
-// An offset has to suit vectors, and its whole part to be in the terms already.
+// An offset has to have a small rest, and its whole part to be in the terms already.
 pub fn Adder.new(starts: [Start], width: Precision, offset: Offset? = none) -> Adder? {
   (base, size) = try lanes.layout(precision_for(starts, width))
   rows = List.filled(max(size, 2 * short_size) + 2 * block, zero)

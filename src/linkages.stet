@@ -4,13 +4,13 @@
 import parallel
 import ./ball { Ball }
 import ./batches { Batched }
-import ./couplings { Coupling, Couplings, batch_size }
+import ./couplings { Coupling, Couplings }
 import ./errors { MathError }
 import ./float { Float, Precision, all_bits }
 import ./lanes
 import ./lanes_agm { Adder, Start }
-import ./offset { Offset }
-import ./pairs { Term }
+import ./offset { Offset, ample_bits, rounded }
+import ./pairs { Length, Term }
 import ./short_agm
 import ./spacing { Spacing }
 
@@ -41,37 +41,66 @@ pub fn part_size(count: Size, smallest: Size) -> Size {
   max(count / 64, 1).round_up(smallest)
 }
 
-pub fn of_couplings(couplings: [Coupling], width: Precision) -> Ball {
-  sum_of_parts(couplings.size, part_size(couplings.size, 4), width, (start, end) => {
-    var total = Ball.from_int(0)
-    for coupling in couplings[start..end] {
-      add_linkage(edit total, coupling.spacing, coupling.weight, width)
-    }
+pub fn of_couplings(all: Couplings, width: Precision) -> Ball {
+  if short_agm.sum_of_couplings(all, width) is some(total) { return total }
+  var total = Ball.from_int(0)
+  all.each_batch(batch => {
+    size = min(part_size(batch.size, 4), max_lanes_part)
+    sum = sum_of_parts(batch.size, size, width, (start, end) => {
+      var part = Ball.from_int(0)
+      batch.each_coupling(start, end, (coupling, from, to) => {
+        part = part.add(of_coupling(all, coupling, from, to, width), width)
+      })
 
-    total
+      part
+    })
+
+    total = total.add(sum, width + 32)
   })
+
+  total
 }
 
-pub fn of_unlisted(all: Couplings, width: Precision) -> Ball {
+// Adds up a range of a coupling's terms. For lanes, its distance is an offset that they all share.
+fn of_coupling(all: Couplings, coupling: Coupling, start: Int, end: Int, width: Precision) -> Ball {
+  if end - start >= fewest_in_lanes and all.measured is some(measured) {
+    offset = Offset.of(coupling.distance, measured.unit)
+    if offset.has_small_rest() {
+      (distance, weight) = (Length.of(0), rounded(coupling.weight).high)
+      var terms = List<Term>()
+      all.each_term(coupling, start, end, (i, j, times) => {
+        (radius, other_radius) = (measured.radii[i], measured.radii[j])
+        terms.push(Term { radius, other_radius, distance, weight: F64(times) * weight })
+      })
+
+      return of_terms(terms, offset, width).mul(Ball.exact(measured.unit), width)
+    }
+  }
+
   var total = Ball.from_int(0)
-  last =
-    all.batches(batch_size, batch => { total = total.add(of_couplings(batch, width), width + 32) })
-  total.add(of_couplings(last, width), width + 32)
+  all.each_term(coupling, start, end, (i, j, times) => {
+    spacing = Spacing.of(all.radii[i], all.radii[j], coupling.distance)
+    add_linkage(edit total, spacing, coupling.weight.exact_mul(Float.from_int(times)), width)
+  })
+
+  total
 }
 
 pub fn of_pairs(terms: any Batched, width: Precision) -> Ball {
   if short_agm.sum(terms, width) is some(total) { return total }
   var total = Ball.from_int(0)
-  terms.each(:dear, (pairs, offset) => {
-    size = min(part_size(pairs.size, lanes.count), max_lanes_part)
-    sum = sum_of_parts(
-      pairs.size,
-      size,
-      width,
-      (start, end) => of_terms(pairs.terms(start, end), offset, width),
-    )
-    total = total.add(sum, width + 32)
-  })
+  for share in 0..terms.shares() {
+    terms.each(share, :dear, (pairs, offset) => {
+      size = min(part_size(pairs.size, lanes.count), max_lanes_part)
+      sum = sum_of_parts(
+        pairs.size,
+        size,
+        width,
+        (start, end) => of_terms(pairs.terms(start, end), offset, width),
+      )
+      total = total.add(sum, width + 32)
+    })
+  }
 
   total
 }
@@ -86,7 +115,11 @@ fn of_terms(take terms: List<Term>, offset: Offset?, width: Precision) -> Ball {
   var suits_lanes = terms.size >= fewest_in_lanes, rest = 0.0
   if offset is some(given) {
     for edit term in terms { term.distance = term.distance.add(given.whole) }
-    if given.suits_vectors() { rest = given.rounded_rest().high } else { suits_lanes = false }
+    if given.has_small_rest() {
+      rest = rounded(given.rest.bound(ample_bits).center).high
+    } else {
+      suits_lanes = false
+    }
   }
 
   var total = Ball.from_int(0), starts = List<Start>()

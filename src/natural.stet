@@ -288,7 +288,8 @@ pub fn Natural.gcd(self, other: Natural) -> Natural {
 // Becomes the least common multiple of the two positive numbers.
 internal inline fn Natural.make_multiple_of(edit self, other: Natural) {
   if @limbs is [x] and other.limbs is [y] and x % y == 0 { return }
-  self = @mul(other.div_rem(@gcd(other)).0)
+  (_, remainder) = @div_rem(other)
+  if not remainder.is_zero() { self = @mul(other.div_rem(other.gcd(remainder)).0) }
 }
 
 // Returns the square root, rounded down, and whether it's exact.

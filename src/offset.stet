@@ -1,29 +1,60 @@
 // A length that's added to the distance of many terms. It's in the grid's units, but it needn't be
 // a whole number of them, so two windings can share a grid wherever each starts.
 
-import ./float { Float }
+import ./float { Float, all_bits }
 import ./fraction { Fraction }
+import ./grid { length_bits }
 import ./pairs { Length }
 import ./twofold { Twofold }
 
 // The offset is whole + rest.
 pub data Offset { whole: Length, rest: Fraction }
 
-// Vectors take an offset only if its rest is at most half a unit, and so can't cancel a whole
-// number.
-pub fn Offset.suits_vectors(self) -> Bool {
+// Takes the nearest whole number of units. A gap with too many for a grid is left all in the rest.
+pub fn Offset.of(gap: Float, unit: Float) -> Offset {
+  whole = units_in(gap.add(unit.shift(-1), all_bits), unit, length_bits) else 0
+  rest = gap.sub(unit.exact_mul(Float.from_i128(whole)), all_bits)
+  Offset { whole: Length.of(whole), rest: Fraction.from_float(rest).div(Fraction.from_float(unit)) }
+}
+
+// Returns how many whole units a length has, and what's left.
+pub fn divided(length: Float, unit: Float) -> (Float, Float) {
+  require length.sign() >= 0
+
+  if length.compare(unit) < 0 { return (Float.zero(), length) }
+  lowest = min(length.exponent, unit.exponent)
+  (quotient, remainder) = length.in_units_of(lowest).div_rem(unit.in_units_of(lowest))
+  (Float.from_natural(quotient), Float.from_parts(false, remainder, lowest))
+}
+
+// Returns how many whole units a length has, or none if that takes more than this many bits.
+pub fn units_in(length: Float, unit: Float, bits: Int) -> i128? {
+  (whole, _) = divided(length, unit)
+  if whole.scale() > bits { none } else { whole.in_units_of(0).to_i128() }
+}
+
+// Whether the rest is at most half a unit, and so can't cancel a whole number.
+pub fn Offset.has_small_rest(self) -> Bool {
   @rest.numerator.abs().compare(Float.from_natural(@rest.denominator).shift(-1)) <= 0
 }
 
-// A rest below 2^-200 is nothing beside a unit, and its square could underflow.
+// Whether the rest is over 2^99 units. It's then only ever added to distances under 2^98, so it
+// can't cancel those either.
+pub fn Offset.has_vast_rest(self) -> Bool {
+  @rest.numerator.abs().compare(Float.from_natural(@rest.denominator).shift(length_bits - 1)) > 0
+}
+
+// A length that's rounded to this many bits is as good as exact for a Twofold.
+pub const ample_bits = 120
+
+// A length below 2^-200 is nothing beside a unit, and its square could underflow.
 const least_scale = -200
 
-// Returns the rest, 1-tidy and to 2u² of itself, or 0 if it's tiny.
-pub fn Offset.rounded_rest(self) -> Twofold {
-  rest = @rest.bound(120).center
-  if rest.scale() <= least_scale { return Twofold { high: 0.0, low: 0.0 } }
-  high = rest.round(53)
-  Twofold { high: f64_of(high), low: f64_of(rest.sub(high, 53)) }
+// Returns the length, 1-tidy and to 2u² of itself, or 0 if it's tiny.
+pub fn rounded(length: Float) -> Twofold {
+  if length.scale() <= least_scale { return Twofold { high: 0.0, low: 0.0 } }
+  high = length.round(53)
+  Twofold { high: f64_of(high), low: f64_of(length.sub(high, 53)) }
 }
 
 fn f64_of(x: Float) -> F64 {

@@ -839,7 +839,7 @@ fn add_distances(edit weights: Map<i128, Int>, first: [Point], second: [Point], 
   (lowest, highest) = (first[0].position, second[second.size - 1].position)
   span = first[first.size - 1].position - lowest + highest - second[0].position
   if not suits_table(span, step, i128(first.size) * second.size) {
-    // allow(deep-input): each split takes at least 1/64 of a layer.
+    // allow(deep-input): a layer is split into all its strands at once.
     return add_by_strands(edit weights, first, second, room)
   }
 
@@ -907,37 +907,83 @@ fn add_by_strands(edit weights: Map<i128, Int>, first: [Point], second: [Point],
   }
 
   if min(first.size, second.size) < 64 {
-    add_each_distance(edit weights, first, second, room)
-  } else if split_strand(first) is some((strand, rest)) {
-    add_distances(edit weights, strand, second, room)
-    add_distances(edit weights, rest, second, room)
-  } else if split_strand(second) is some((strand, rest)) {
-    prove every d: i128 {
-      at_distance(first, second, d) == at_distance(first, strand, d) + at_distance(first, rest, d)
-    } by {
-      splits_second(first, second, strand, rest, d)
+    return add_each_distance(edit weights, first, second, room)
+  }
+
+  (these, those) = (strands_of(first), strands_of(second))
+  if these.size == 1 and those.size == 1 {
+    return add_each_distance(edit weights, first, second, room)
+  }
+
+  for i, a in these {
+    invariant every d: i128 {
+      weight_in(weights, d)
+        == weight_in(old weights, d) + at_distance(joined(these[..i]), joined(those), d)
     }
 
-    add_distances(edit weights, first, strand, room)
-    add_distances(edit weights, first, rest, room)
-  } else {
-    add_each_distance(edit weights, first, second, room)
+    spec before = weights
+    for j, b in those {
+      invariant every d: i128 {
+        weight_in(weights, d) == weight_in(before, d) + at_distance(a, joined(those[..j]), d)
+      }
+
+      add_distances(edit weights, a, b, room)
+      prove every d: i128 {
+        at_distance(a, joined(those[..j + 1]), d)
+          == at_distance(a, joined(those[..j]), d) + at_distance(a, b, d)
+      } by {
+        splits_second(a, joined(those[..j + 1]), joined(those[..j]), b, d)
+      }
+    }
   }
+
+  prove every d: i128 {
+    at_distance(joined(these), joined(those), d) == at_distance(first, second, d)
+  } by {
+    splits_second(first, second, joined(those), [], d)
+  }
+}
+
+// Returns the points of each long winding in a layer, and last any that are left.
+pub fn strands_of(layer: [Point]) -> List<List<Point>> {
+  require layer.size > 0
+  claim is_permutation(joined(result), layer)
+  claim result.size > 0,
+    every strand in result {
+      strand.size > 0 and strand.size + result.size <= layer.size + 1
+    }
+
+  var strands = List<List<Point>>(), left = copy layer
+  while left.size > 16 and split_strand(left) is some((strand, rest)) {
+    decreases left.size
+    invariant left.size > 0, is_permutation(joined(strands) + left, layer)
+    invariant left.size + strands.size <= layer.size
+    invariant every each in strands {
+      each.size > 0 and each.size + left.size + strands.size <= layer.size + 1
+    }
+
+    strands.push(strand)
+    left = rest
+  }
+
+  strands.push(left)
+  strands
 }
 
 // Returns the points that are whole pitches from the first, and the others, if there are many of
 // the former and any of the latter. Up to four windings may be interleaved.
-pub fn split_strand(points: [Point]) -> (List<Point>, List<Point>)? {
+fn split_strand(points: [Point]) -> (List<Point>, List<Point>)? {
   require points.size > 4
   claim if result is some((strand, rest)) { is_permutation(strand + rest, points) }
-  claim if result is some((strand, rest)) { strand.size < points.size and rest.size < points.size }
+  claim if result is some((strand, rest)) {
+    strand.size > 0 and rest.size > 0 and strand.size + rest.size == points.size
+  }
 
   for next in points[1..=4] {
     pitch = next.position - points[0].position
     if pitch == 0 { continue }
     var strand = List<Point>(), rest = List<Point>()
     for i, point in points {
-      // So each part is smaller than the whole, which is what ends the recursion.
       invariant strand.size + rest.size == i
       invariant every each: Point {
         strand.count_of(each) + rest.count_of(each) == points[..i].count_of(each)
@@ -951,7 +997,7 @@ pub fn split_strand(points: [Point]) -> (List<Point>, List<Point>)? {
     }
 
     if rest.is_empty() { return none }
-    if strand.size >= max(16, points.size / 64) { return (strand, rest) }
+    if strand.size >= max(16, points.size / 256) { return (strand, rest) }
   }
 
   none

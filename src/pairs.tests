@@ -261,6 +261,11 @@ test "layers are found to cancel just when a plain count does" {
   }
 }
 
+test "a layer of a hundred windings is split into all of them" {
+  layer = List.filled_by(100 * 16, i => Point { radius: 1, position: 1000 * i + i / 16, turns: 1 })
+  expect strands_of(layer) == layer.chunks(16).map(winding => copy winding)
+}
+
 test "layers that hold several windings have each pair counted once" {
   (windings, gap) = (each(2, 3), each(1_000_001, 500_000_007))
   layer = grid.sorted(List.filled_by(35 * windings, i => Point {

@@ -5,7 +5,9 @@
 import ./coil { CoilError, Loop }
 import ./float { Float, all_bits }
 import ./fraction { Fraction }
+import ./grid { length_bits, max_turns }
 import ./natural { Natural }
+import ./offset { units_in }
 
 // The radius and the position are indexes into the lists of lengths.
 pub data RankedLoop { radius: Size, position: Size, turns: Int }
@@ -46,6 +48,33 @@ fn in_order(numbers: Map<Fraction, Size>, scale: Natural) -> (List<Float>, List<
   var ranks = List<Size>.filled(lengths.size, 0)
   for rank, (_, number) in lengths { ranks[number] = rank }
   (lengths.map(entry => entry.0), ranks)
+}
+
+// Lengths of this many bits fit a grid two at a time, end to end.
+pub const section_bits = length_bits - 2
+
+// Returns a unit that divides every radius, unless the radii or the turns don't fit a grid.
+pub fn Ranked.unit(self) -> Float? {
+  for loops in [@first[..], @second[..]] {
+    if loops.sum(each => i128(each.turns).abs()) >= max_turns { return none }
+  }
+
+  longest = try @radii.last()
+  var unit = copy longest
+  for radius in @radii { unit = try refined(unit, radius, longest) }
+  unit
+}
+
+// Returns the greatest common divisor of two lengths, unless `longest` would be too many of it.
+pub fn refined(unit: Float, length: Float, longest: Float) -> Float? {
+  common =
+    Float.from_parts(false, length.mantissa.gcd(unit.mantissa), min(unit.exponent, length.exponent))
+  if longest.scale() - common.scale() < section_bits { common } else { none }
+}
+
+// Returns the radii as whole numbers of a unit that suits them.
+pub fn Ranked.radii_in(self, unit: Float) -> List<i128> {
+  @radii.map(radius => units_in(radius, unit, section_bits) else panic("the unit suits the radii"))
 }
 
 pub fn Ranked.check_none_coincide(self) {

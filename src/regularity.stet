@@ -11,17 +11,35 @@ pub type Cost = cheap | dear
 // Storing fewer terms than this takes only megabytes.
 const many_pairs = 1 << 18
 
+// Merging fewer than this is quicker than estimating how long it would take.
+const few_pairs = 256
+
 pub fn is_worth_merging_within(points: [Point], cost: Cost) -> Bool {
-  i128(points.size) * points.size < many_pairs
-    or (is_regular(points) and (cost is :dear or not workload.is_slow_to_merge_within(points)))
+  count = i128(points.size) * points.size
+  (count < many_pairs or is_regular(points))
+    and (cost is :dear or count < few_pairs or not workload.is_slow_to_merge_within(points))
 }
 
 // An inductance that's zero by symmetry settles only if its terms are merged, and so vanish.
 pub fn is_worth_merging_between(first: [Point], second: [Point], cost: Cost) -> Bool {
+  count = i128(first.size) * second.size
+  if count < few_pairs or may_cancel(first, second) { return true }
+  (count < many_pairs or is_regular(first) or is_regular(second))
+    and (cost is :dear or not workload.is_slow_to_merge_between(first, second))
+}
+
+// Terms are stored as dear ones would have them, unless that's a long wait that cheap ones can
+// skip.
+pub fn is_worth_storing_within(points: [Point]) -> Bool {
+  i128(points.size) * points.size < many_pairs
+    or is_worth_merging_within(points, :cheap)
+    or not is_worth_merging_within(points, :dear)
+}
+
+pub fn is_worth_storing_between(first: [Point], second: [Point]) -> Bool {
   i128(first.size) * second.size < many_pairs
-    or may_cancel(first, second)
-    or ((is_regular(first) or is_regular(second))
-      and (cost is :dear or not workload.is_slow_to_merge_between(first, second)))
+    or is_worth_merging_between(first, second, :cheap)
+    or not is_worth_merging_between(first, second, :dear)
 }
 
 // If every term's weight is zero, so is the sum of weight × squared distance over all the pairs.

@@ -11,10 +11,11 @@
 import parallel
 import ./ball { Ball }
 import ./batches { Batched }
-import ./couplings { Ring }
+import ./couplings { Batch, Couplings, Measured, Ring }
+import ./errors { MathError }
 import ./float { Float, Precision }
 import ./grid { length_bits }
-import ./offset { Offset }
+import ./offset { Offset, ample_bits, rounded }
 import ./pairs { Length, Pairs, Row, Spots }
 import ./radius { Radius }
 import ./twofold { Twofold }
@@ -39,26 +40,68 @@ const max_steps = 14
 
 const u_squared = 1.0 / F64(1 << 53) / F64(1 << 53)
 
-// The magnitude is what the value would be if no terms cancelled.
-data Total { value: Twofold, error: F64, magnitude: F64 }
+// The magnitude is what the value would be if no terms cancelled. All three are in units of
+// 2^power.
+data Total { value: Twofold, error: F64, magnitude: F64, power: Int = 0 }
 
 fn Total.zero() -> Total {
   Total { value: Twofold { high: 0.0, low: 0.0 }, error: 0.0, magnitude: 0.0 }
 }
 
-fn Total.add(edit self, other: Total) {
+fn Total.add(edit self, given: Total) {
+  // No term is below 2^-610, so what underflows here is nothing beside the sum's own error.
+  if @magnitude == 0.0 or (given.magnitude > 0.0 and given.power > @power) {
+    self = @in_units_of(given.power)
+  }
+
+  other = given.in_units_of(@power)
   @value = @value.add(other.value.tidied()).tidied()
   @magnitude += other.magnitude
   @error += other.error + @magnitude * 4.0 * u_squared
 }
 
+inline fn Total.in_units_of(self, power: Int) -> Total {
+  if power == @power { return self }
+  n = @power - power
+  value = Twofold { high: @value.high.ldexp(n), low: @value.low.ldexp(n) }
+  Total { value, error: @error.ldexp(n), magnitude: @magnitude.ldexp(n), power }
+}
+
+// Adds up this many parts, on every core.
+fn Total.of_parts(count: Size, part: pure fn(Int) -> Total fails MathError) -> Total {
+  if count == 1 { return part(0) }
+  var total = Total.zero()
+  for each in parallel.filled_by(count, part) { total.add(each) }
+  total
+}
+
 // Returns none if the bound wouldn't be as tight as the width asks, as can happen at the widest.
+fn Total.tight_ball(self, width: Precision) -> Ball? {
+  if @error > @magnitude.ldexp(-width) { none } else { @ball(width) }
+}
+
 pub fn sum(terms: any Batched, width: Precision) -> Ball? {
   if width > max_width { return none }
-  var total = Total.zero()
-  terms.each(:cheap, (pairs, offset) => total.add(total_of(pairs, offset)))
-  if total.error > total.magnitude.ldexp(-width) { return none }
-  total.ball(width)
+  all = Total.of_parts(terms.shares(), share => {
+    var total = Total.zero()
+    terms.each(share, :cheap, (pairs, offset) => total.add(total_of(pairs, offset)))
+    total
+  })
+
+  all.tight_ball(width)
+}
+
+// A distance in the grid's units, which stands for one that's greater by a power of two. The
+// linkages that it gives have to be multiplied by 2^power.
+data Distance { value: Twofold, power: Int }
+
+// Beyond this scale, an F64 couldn't hold a linkage. But no other length is then 2^-100 of the
+// distance, so the linkage is in proportion to 1 / distance³, to 2^-98 of itself.
+const greatest_scale = 200
+
+fn Distance.of(length: Float) -> Distance {
+  halvings = max(length.scale() - greatest_scale, 0)
+  Distance { value: rounded(length.shift(-halvings)), power: -3 * halvings }
 }
 
 // An Offset, with its rest rounded.
@@ -66,25 +109,58 @@ data Shift { whole: Length, rest: Twofold }
 
 // The error is infinite if the offset needs more than F64s can hold.
 fn total_of(pairs: Pairs, offset: Offset? = none) -> Total {
-  if offset is some(given) and not given.suits_vectors() {
-    return Total { ..Total.zero(), error: F64.infinity() }
+  var shift: Shift? = none, power = 0
+  if offset is some(given) {
+    if not (given.has_small_rest() or given.has_vast_rest()) {
+      return Total { ..Total.zero(), error: F64.infinity() }
+    }
+
+    rest = Distance.of(given.rest.bound(ample_bits).center)
+    (shift, power) = (Shift { whole: given.whole, rest: rest.value }, rest.power)
   }
 
-  shift = offset.map(given => Shift { whole: given.whole, rest: given.rounded_rest() })
-  if pairs.size <= part_size { return of_part(pairs, shift, 0, pairs.size) }
-  parts = parallel.filled_by(pairs.size.ceil_div(part_size), part => {
+  total = Total.of_parts(pairs.size.ceil_div(part_size), part => {
     of_part(pairs, shift, part * part_size, min((part + 1) * part_size, pairs.size))
   })
 
+  Total { ..total, power }
+}
+
+// The same as `sum`, for loops of which only the radii fit a grid.
+pub fn sum_of_couplings(all: Couplings, width: Precision) -> Ball? {
+  if width > max_width { return none }
+  measured = try all.measured
   var total = Total.zero()
-  for part in parts { total.add(part) }
+  all.each_batch(batch => total.add(Total.of_parts(batch.size.ceil_div(part_size), part => {
+    of_couplings(all, measured, batch, part * part_size, min((part + 1) * part_size, batch.size))
+  })))
+
+  (try total.tight_ball(width)).mul(Ball.exact(measured.unit), width)
+}
+
+fn of_couplings(all: Couplings, measured: Measured, batch: Batch, start: Size, end: Size) -> Total {
+  var total = Total.zero(), queue = Queue {}, power = 0
+  batch.each_coupling(start, end, (coupling, from, to) => {
+    distance = Distance.of(coupling.distance.div(measured.unit, ample_bits))
+    if distance.power != power {
+      total.add(Total { ..queue.finish(), power })
+      (queue, power) = (Queue {}, distance.power)
+    }
+
+    weight = rounded(coupling.weight).high
+    all.each_term(coupling, from, to, (i, j, times) => {
+      queue.push(measured.radii[i], measured.radii[j], distance.value, F64(times) * weight)
+    })
+  })
+
+  total.add(Total { ..queue.finish(), power })
   total
 }
 
 // The error was itself rounded many times, which a hundredth more covers.
 fn Total.ball(self, width: Precision) -> Ball {
   value = Ball.exact(exactly(@value.high)).add(Ball.exact(exactly(@value.low)), width)
-  value.widen(Radius.covering(exactly(1.01 * @error)))
+  value.widen(Radius.covering(exactly(1.01 * @error))).shift(@power)
 }
 
 fn exactly(x: F64) -> Float {
@@ -97,6 +173,13 @@ data Twofolds { highs: [F64; lanes] = [0.0; lanes], lows: [F64; lanes] = [0.0; l
 inline fn Twofolds.get(self, k: Int) -> Twofold { Twofold { high: @highs[k], low: @lows[k] } }
 
 inline fn Twofolds.set(edit self, k: Int, x: Twofold) { (@highs[k], @lows[k]) = (x.high, x.low) }
+
+// A Length for each lane.
+data Lengths { highs: [F64; lanes] = [0.0; lanes], lows: [F64; lanes] = [0.0; lanes] }
+
+inline fn Lengths.get(self, k: Int) -> Length { Length { high: @highs[k], low: @lows[k] } }
+
+inline fn Lengths.set(edit self, k: Int, x: Length) { (@highs[k], @lows[k]) = (x.high, x.low) }
 
 // A sum for each lane, with the errors of its terms, and how many times it has been added to.
 data Totals {
@@ -127,6 +210,41 @@ fn of_part(pairs: Pairs, shift: Shift?, start: Size, end: Size) -> Total {
   })
 
   totals.total(used)
+}
+
+// Terms that wait until they fill a vector, and the sum of those before them.
+data Queue {
+  radii: Lengths = Lengths {},
+  others: Lengths = Lengths {},
+  distances: Twofolds = Twofolds {},
+  weights: [F64; lanes] = [0.0; lanes],
+  size: Size = 0,
+  totals: Totals = Totals {},
+}
+
+inline fn Queue.push(edit self, radius: Length, other: Length, distance: Twofold, weight: F64) {
+  k = @size % lanes
+  @radii.set(k, radius)
+  @others.set(k, other)
+  @distances.set(k, distance)
+  @weights[k] = weight
+  @size += 1
+  if k == lanes - 1 { @add_up() }
+}
+
+simd fn Queue.add_up(edit self) {
+  @totals.add_terms(@weights, k => (@radii.get(k), @others.get(k), @distances.get(k)))
+}
+
+fn Queue.finish(edit self) -> Total {
+  used = min(@size, lanes)
+
+  // The spare lanes repeat a term, with no weight.
+  for _ in @size..@size.round_up(lanes) {
+    @push(@radii.get(0), @others.get(0), @distances.get(0), 0.0)
+  }
+
+  @totals.total(used)
 }
 
 // Returns a value for each lane. The lanes that are left over get the spare one.
@@ -169,21 +287,29 @@ simd fn Totals.add(edit self, row: Row, spots: Spots, shift: Shift?, at: Size, c
     }
   }
 
-  var a_highs = [0.0; lanes], a_lows = a_highs, b_highs = a_highs, b_lows = a_highs
-  for k in 0..lanes {
+  for k in 0..lanes { weights[k] *= row.weight }
+  @add_terms(weights, k => {
     other = row.base.add(Length { high: radius_highs[k], low: radius_lows[k] })
-    along = Twofold { high: z_highs[k], low: z_lows[k] }.square()
-    farthest = row.radius.add(other).rounded().square().add(along)
-    nearest = row.radius.sub(other).rounded().square().add(along)
+    (row.radius, other, Twofold { high: z_highs[k], low: z_lows[k] })
+  })
+}
+
+// `lengths` gives each lane's two radii and distance.
+inline fn Totals.add_terms(
+  edit self,
+  take weights: [F64; lanes],
+  lengths: fn(Int) -> (Length, Length, Twofold),
+) {
+  var a_highs = [0.0; lanes], a_lows = a_highs, b_highs = a_highs, b_lows = a_highs
+  var unusual = 0
+  for k in 0..lanes {
+    (radius, other, distance) = lengths(k)
+    along = distance.square()
+    farthest = radius.add(other).rounded().square().add(along)
+    nearest = radius.sub(other).rounded().square().add(along)
     (a_highs[k], a_lows[k], b_highs[k], b_lows[k]) =
       (farthest.high, farthest.low, nearest.high, nearest.low)
-    weights[k] *= row.weight
-  }
-
-  // Only a rest that was rounded to 0 can seem to put two loops in one place.
-  if shift is some(given) and given.rest.high == 0.0 and b_highs.any(b => b == 0.0) {
-    @errors[0] = F64.infinity()
-    return
+    unusual |= Int(nearest.high == 0.0) | Int(are_far(farthest.high, nearest.high))
   }
 
   var means = Means {
@@ -191,25 +317,26 @@ simd fn Totals.add(edit self, row: Row, spots: Spots, shift: Shift?, at: Size, c
     b: Twofolds { highs: b_highs, lows: b_lows },
   }
 
-  // Each lane has its weight in one way's sum, and none in the other's.
-  var far_weights = [0.0; lanes], far = 0
-  for k in 0..lanes {
-    is_far = a_highs[k] - b_highs[k] <= farness * (a_highs[k] + b_highs[k])
-    far_weights[k] = if is_far { weights[k] } else { 0.0 }
-    weights[k] -= far_weights[k]
-    far += Int(is_far)
-  }
-
-  if far > 0 {
-    radius = row.radius.rounded()
+  if unusual != 0 {
+    // Only a distance that was rounded to 0 can seem to put two loops in one place.
+    var coincide = 0, near = 0
     for k in 0..lanes {
-      other = row.base.add(Length { high: radius_highs[k], low: radius_lows[k] })
+      coincide |= Int(b_highs[k] == 0.0)
+
+      // Each lane has its weight in one way's sum, and none in the other's.
+      is_far = are_far(a_highs[k], b_highs[k])
+      weight = if is_far { weights[k] } else { 0.0 }
+      weights[k] -= weight
+      near |= Int(not is_far)
+      (radius, other, _) = lengths(k)
+      product = radius.rounded().mul(other.rounded())
       arithmetic = means.a.get(k).add(means.b.get(k)).scale(0.5)
-      @add_term(k, far_linkage(radius.mul(other.rounded()), arithmetic), far_weights[k])
+      @add_term(k, far_linkage(product, arithmetic), weight)
     }
 
     @count += 1
-    if far == lanes { return }
+    if coincide != 0 { @errors[0] = F64.infinity() }
+    if coincide != 0 or near == 0 { return }
   }
 
   means.converge()
@@ -232,6 +359,8 @@ inline fn Totals.add_term(edit self, k: Int, linkage: Twofold, weight: F64) {
 
 // Loops are far apart if (A - B) / (A + B) is at most this.
 const farness = 1.0 / 64.0
+
+inline fn are_far(a: F64, b: F64) -> Bool { a - b <= farness * (a + b) }
 
 // Returns the linkage of far loops, given the product of their radii and U. With s = (ab / U)²,
 // it's s sqrt(U) F(3/4, 5/4; 2; 4s), in which nothing cancels.

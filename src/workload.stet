@@ -5,11 +5,11 @@
 // Times are in units of what a term takes, when four cores share them. Counting is done by one.
 
 import ./grid { Point }
-import ./pairs { common_divisor, common_step, room_for, split_strand, suits_table }
+import ./pairs { common_divisor, common_step, room_for, strands_of, suits_table }
 import ./regularity { repeats_gaps }
 
 // To find the tally for two layers, and add up a row that may be nearly empty.
-const row_time = 48
+const row_time = 40
 
 // To start a tally, and to store each of its distances.
 const tally_time = 150
@@ -22,7 +22,7 @@ const lookup_time = 4
 const dense_places = 16
 
 pub fn is_slow_to_merge_within(points: [Point]) -> Bool {
-  profiles = profiles_of(points)
+  profiles = profiles_of(points, [])
 
   // Both ways visit only half of the pairs, except that a layer's tally with itself has them all.
   own = profiles.sum(profile => profile.tally_with(profile).time)
@@ -30,17 +30,22 @@ pub fn is_slow_to_merge_within(points: [Point]) -> Bool {
 }
 
 pub fn is_slow_to_merge_between(first: [Point], second: [Point]) -> Bool {
-  is_slow(profiles_of(first), profiles_of(second), room_for(max(first.size, second.size)), 0)
+  is_slow(
+    profiles_of(first, second),
+    profiles_of(second, first),
+    room_for(max(first.size, second.size)),
+    0,
+  )
 }
 
 fn is_slow(first: [Profile], second: [Profile], room: Size, spent: i128) -> Bool {
   // Two lone loops take the same time either way, so those pairs are left out.
-  long = second.filter(profile => profile.size > 1)
-  (loops, long_loops) =
-    (second.sum(profile => profile.loops()), long.sum(profile => profile.loops()))
-  var left = first.sum(a => a.loops() * if a.size > 1 { loops } else { long_loops }) - spent
+  shared = second.filter(profile => not profile.is_lone)
+  (loops, shared_loops) =
+    (second.sum(profile => profile.loops()), shared.sum(profile => profile.loops()))
+  var left = first.sum(a => a.loops() * if a.is_lone { shared_loops } else { loops }) - spent
   for a in first {
-    others = if a.size > 1 { second } else { long[..] }
+    others = if a.is_lone { shared[..] } else { second }
     var counting: i128 = 0, stored: i128 = 0
     for b in others {
       tally = a.tally_with(b)
@@ -56,25 +61,49 @@ fn is_slow(first: [Profile], second: [Profile], room: Size, spent: i128) -> Bool
   left < 0
 }
 
-// Layers that have the same positions and turns, and so share their tallies.
-data Profile { layers: i128, size: Size, strands: List<Strand> }
+// Layers that have the same positions and turns, and so share their tallies. A lone one has the
+// only loop of its radius, in either coil.
+data Profile { layers: i128, size: Size, is_lone: Bool, strands: List<Strand> }
 
 fn Profile.loops(self) -> i128 { @layers * @size }
 
-// The points are sorted.
-fn profiles_of(points: [Point]) -> List<Profile> {
-  var profiles = Map<List<(i128, Int)>, Profile>(), key = List<(i128, Int)>()
+// Both coils' points are sorted.
+fn profiles_of(points: [Point], other: [Point]) -> List<Profile> {
+  var numbers = Map<(List<(i128, Int)>, Bool), Size>(), profiles = List<Profile>()
+  var previous = points[..0], number: Size = 0
   for layer in points.chunks_by(point => point.radius) {
-    key.clear()
-    for point in layer { key.push((point.position, point.turns)) }
-    profiles.get_or_insert_by(key, () => Profile {
-      layers: 0,
-      size: layer.size,
-      strands: strands_of(layer),
-    }).layers += 1
+    radius = layer[0].radius
+    is_lone = layer.size == 1
+      and other.get(other.partition_point(point => point.radius < radius))?.radius != radius
+
+    // A winding's layers come one after another, which saves looking each one up.
+    if not (are_alike(layer, previous) and profiles[number].is_lone == is_lone) {
+      key = (layer.map(point => (point.position, point.turns)), is_lone)
+      number = numbers.get_or_insert(key, numbers.size)
+      if number == profiles.size {
+        profiles.push(Profile {
+          layers: 0,
+          size: layer.size,
+          is_lone,
+          strands: counted_together(layer),
+        })
+      }
+    }
+
+    profiles[number].layers += 1
+    previous = layer
   }
 
-  profiles.values()
+  profiles
+}
+
+fn are_alike(layer: [Point], other: [Point]) -> Bool {
+  if layer.size != other.size { return false }
+  for i, point in layer {
+    if point.position != other[i].position or point.turns != other[i].turns { return false }
+  }
+
+  true
 }
 
 // Loops of a layer that are counted together. They're even if they repeat their gaps.
@@ -91,16 +120,13 @@ fn Strand.of(points: [Point]) -> Strand {
   }
 }
 
-fn strands_of(layer: [Point]) -> List<Strand> {
+fn counted_together(layer: [Point]) -> List<Strand> {
   whole = Strand.of(layer)
-  if not suits_table(2 * whole.span, whole.step, whole.size * whole.size)
-      and layer.size >= 64
-      and split_strand(layer) is some((strand, rest)) {
-    // allow(may-not-terminate): each split takes at least 1/64 of a layer.
-    return strands_of(strand) + strands_of(rest)
+  if layer.size < 64 or suits_table(2 * whole.span, whole.step, whole.size * whole.size) {
+    return [whole]
   }
 
-  [whole]
+  strands_of(layer).map(strand => Strand.of(strand))
 }
 
 // The time that a tally takes, the distances that it finds, and the terms that those make.

@@ -130,6 +130,11 @@ proof fn Table.count_grows(
   }
 }
 
+spec fn joined(strands: [List<Point>]) -> [Point] {
+  last = strands.last() else return []
+  joined(strands[..strands.size - 1]) + last
+}
+
 proof fn splits_second(
   first: [Point],
   second: [Point],
