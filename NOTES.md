@@ -25,7 +25,10 @@ None.
 - Dividing by a ball that may hold zero, or applying a function to one that may be outside its domain, gives an unbounded ball and not a failure, so that a greater width can be tried. If none helps, `Unsettled` holds that unbounded ball.
 - The width limit is on the width that a calculation is given. Logarithms, elliptic integrals and inductances work with more bits inside: usually under a hundred more, but up to about twice as many for a logarithm next to 1 or for very distant loops. Very short or distant sheets get the further bits that their formula cancels, however many those are.
 - A bound may be tighter than its width asks. So near a width limit, whether an answer settles can differ between versions, though its digits can't.
-- A value that's exactly on a rounding boundary, such as zero, settles only if its bound is exact. ln 1, E(1), inductances that cancel by symmetry and a sheet in series with its opposite are exact. So is the zero of sheets whose shorted coil is the same sheets, with their turns in any one proportion.
+- A value that's exactly on a rounding boundary, such as zero, settles only if its bound is exact. ln 1 and E(1) are exact. So are these zeros of an inductance, and any other comes back unsettled, even if a symmetry of scale shows it.
+  - A mutual inductance whose pairs of parts cancel for every two radii and every distance along the axis. The pairs of two loops, of a loop and a sheet, and of two sheets each have to cancel among themselves. They do if one coil is its own mirror image and the other is opposed to its own, about the same plane.
+  - The self-inductance of a coil with no net current anywhere, such as an empty one or a sheet in series with its opposite, with or without a second coil shorted.
+  - That of sheets whose shorted coil is the same sheets, with their turns in any one proportion.
 - Decimal text is an optional sign, digits with an optional point, and an optional exponent, with no spaces. Results print as `-1.50e-7` with all their digits, and zero prints as `0`.
 - Decimal conversion of a Float always settles, so it has no width limit.
 - `Fraction.parse` is exact, so its time and memory grow with the exponent's value. It refuses a number other than zero, with `:exponent_out_of_range`, if its exponent is beyond ±1,000,000 when one nonzero digit is before the point. `Float.parse` takes any exponent in range at once.

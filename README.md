@@ -22,6 +22,8 @@ fn main() {
 ```
 The digits are those of a model. Loops act on each other as filaments, by Maxwell's formula. A loop's own inductance is that of a thin ring of wire, μ0 a (ln(8a/r) − 7/4), or with 2 for 7/4 if the wire has `current: :surface`. The wire's radius may be at most half of any loop's. μ0 is exactly 4π × 10⁻⁷ H/m. A loop may have several `turns`, and negative ones are wound the other way.
 
+A mutual inductance is given as exactly 0 only if its pairs cancel radius for radius and distance for distance, as a gradiometer's do against a coil that's centred on it. NOTES.md lists all the exact zeros. **Any other zero fails with `Unsettled`,** whose `bound` is a tiny ball around zero, since no width can show that it's exact. One is a loop of radius 0.1 against a bucking pair in its plane, with 2 turns of radius 0.05 and −1 of radius 0.2.
+
 ## Current sheets
 A sheet is a cylinder of no thickness, with its turns spread evenly along it. A `Coil` is any mix of loops and sheets in series.
 ```stet
@@ -213,7 +215,7 @@ Also only tested:
 - Inductances, and the reasons for refusing a coil, agree with a plain sum over every pair of loops. So do inductances with sheets, over every pair of parts. The terms on a grid agree with a plain count, up to its limits.
 - A logarithm or an elliptic integral with no finite value is refused.
 - Each part of the benchmark has the digits that it had before the package was tuned, and takes less than ten seconds. A coil of 200,000 turns is refused within that time too.
-- Inductances that cancel by mirror symmetry are exactly zero, and so is a sheet in series with its opposite.
+- Inductances that cancel by mirror symmetry are exactly zero. So is a coil's with its copy ahead and its opposite as far behind, and a sheet in series with its opposite. A zero by a symmetry of scale is unsettled, with a bound that holds it.
 - Cutting a sheet in two, with its turns shared by length, changes no digit.
 - With a second coil shorted, the answer agrees with mpmath to 1000 digits, and is never more than L₁. Multiplying the shorted coil's turns, cutting sheets or moving both coils changes no digit. Six jobs each take at most twice as long as their three inductances.
 - Very short, long, close and distant sheets settle within the default width limit, and the jobs with sheets above take seconds at most.

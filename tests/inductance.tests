@@ -100,6 +100,26 @@ test "a zero that no symmetry shows is unsettled, with a bound around it" {
   panic("digits were given for a zero")
 }
 
+test "so is that of a bucking pair, which cancels by a symmetry of scale" {
+  bucking = [loop_at("0.05", "0", turns: 2), loop_at("0.2", "0", turns: -1)]
+  _ = mutual_inductance([loop_at("0.1", "0")], bucking).to_digits(17) catch Unsettled(unsettled) {
+    expect is_about_zero(unsettled.bound.shift(16_000))
+    return
+  }
+
+  panic("digits were given for a zero")
+}
+
+// Neither coil has a mirror image. The finer distance doesn't fit a grid.
+test "a coil couples by exactly zero with its copy ahead and its opposite as far behind" (
+  spots: List<Spot>,
+) {
+  distance = each("0.03", "1e-70")
+  behind = coil_of(spots, "-{distance}").map(each => Loop { ..each, turns: -each.turns })
+  expect mutual_inductance(coil_of(spots, "0"), coil_of(spots, distance) + behind).bound(30)
+    == Ball.from_int(0)
+}
+
 test "loops that coincide, or have no size, are refused" {
   coil = [loop_at("1", "0"), loop_at("0.3", "0.1")]
   expect mutual_inductance(coil, [loop_at("0.30", "1e-1")]) fails CoilError.loops_coincide(1, 0)
