@@ -9,6 +9,10 @@ import unix { Process }
 
 const max_bytes = 200_000_000
 
+// Seventeen digits that don't settle at once are tried at this width, which merges more pairs and
+// so stores more. The two jobs that then need the most are tried at it too.
+const second_width = 150
+
 table Job          | digits: Str {
   uneven           | "6.5447361530804633e-2"
   many_layers      | "3.5880572886905425e2"
@@ -51,10 +55,13 @@ fn Job.answer(self) -> Scientific {
     :with_sheet => with_sheet(uneven(10_000, 500_000))
     :shorted => {
       wire = Wire { radius: Fraction.parse("0.000001") }
-      return shorted_inductance(barely_stored(0), barely_stored(1), wire, wire).to_digits(17)
+      shorted = shorted_inductance(barely_stored(0), barely_stored(1), wire, wire)
+      _ = shorted.bound(second_width)
+      return shorted.to_digits(17)
     }
   }
 
+  if self is :uneven_layers { _ = inductance.bound(second_width) }
   inductance.to_digits(17)
 }
 
