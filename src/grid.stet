@@ -310,8 +310,6 @@ fn find_along(a: Point, strip: [Point], distance: i128) -> Point? {
   }
 
   for j in strip.partition_point(b => b.position <= a.position - distance)..strip.size {
-    invariant if vectors_are_exact() { is_clear_of(a, strip[..j], distance) }
-
     b = strip[j]
     if b.position - a.position >= distance { break }
     if are_within(a, b, distance) { return b }

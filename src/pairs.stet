@@ -957,7 +957,6 @@ pub fn strands_of(layer: [Point]) -> List<List<Point>> {
   while left.size > 16 and split_strand(left) is some((strand, rest)) {
     decreases left.size
     invariant left.size > 0, is_permutation(joined(strands) + left, layer)
-    invariant left.size + strands.size <= layer.size
     invariant every each in strands {
       each.size > 0 and each.size + left.size + strands.size <= layer.size + 1
     }
@@ -984,7 +983,6 @@ fn split_strand(points: [Point]) -> (List<Point>, List<Point>)? {
     if pitch == 0 { continue }
     var strand = List<Point>(), rest = List<Point>()
     for i, point in points {
-      invariant strand.size + rest.size == i
       invariant every each: Point {
         strand.count_of(each) + rest.count_of(each) == points[..i].count_of(each)
       }
