@@ -200,7 +200,7 @@ The proofs share these gaps.
 | Widening | Every fraction in the last bound rounds to the answer, in bits or in digits †. No calculation is given a width beyond the limit, though it may use more bits inside. `Unsettled` comes only at the limit, and holds the last bound. In bits, it comes only if that bound is unbounded or its ends round differently. | That digits settle when they can. |
 | Loops on a grid †, which takes lengths of up to 100 bits and fewer than 2^26 turns | Each loop's lengths are measured exactly. If every radius is positive, `mutual_inductance` refuses just when loops coincide, and `self_inductance` just when wires overlap or are too thick. Each pair of loops is counted once, with the product of its turns, or once each way within a coil. | Storing those counts and adding up their terms. Each loop's own inductance, and that no loop is paired with itself. Which loops a refusal names. That loops within those limits get a grid, and all that's done with loops that don't, even if only by their starts. That a `Coil`'s loops are refused and counted in the same way, shorted or not. |
 | Sheets | A `Coil` is accepted only if every radius is positive and no sheet has equal ends. A self-inductance with loops needs a wire, and is accepted only if a search finds no sheet too near a loop. That search finds the first sheet and loop that are nearer than the distance it's given, if there are any †. | That the search is given your coil's lengths and the wire's diameter. Which refusal you get, and what it names. That ends of equal value count as equal. That a good coil is accepted. |
-| Coils that overlap | A shorted inductance is given only after searches have found each coil's wire clear of the other's loops and sheets. On a grid, the search among loops finds two that are nearer than the sum of their wires' radii just when there are any †. The search among sheets is the one above, and is given the wire's radius. | The search among loops that don't fit a grid, and that the lengths are scaled rightly for the one among sheets. Which parts a refusal names. |
+| Coils that overlap | A shorted inductance is given only after searches have found each coil's wire clear of the other's loops and sheets. On a grid, the search among loops finds two that are nearer than the sum of their wires' radii just when there are any †. The search among sheets is the one above, and is given the wire's radius. | The search among loops that don't fit a grid, and that the lengths are scaled rightly for the one among sheets. Which parts a refusal names, and that coils which are clear are accepted. |
 | A second coil shorted | Two coils are accepted only if L₁, L₂ and M all are. Combining bounds on those three gives a bound on L₁ − M² / L₂, or on L₁ if L₂ is zero, provided that L₂ isn't negative †. The sign is checked on every call, so bits are never negative, and nor are digits †. `NegativeInductance` comes only if all of the combined bound is below zero. | That the right three bounds are combined, and that your answer comes from the combined one. That it's narrow enough to settle. The order of the refusals of L₁, L₂ and M. The exact zero of sheets whose copy is shorted. |
 
 **That pi, a logarithm, an elliptic integral or an inductance lies within its bound is only tested.** The comments derive or cite the error formulas of the four ways to run the mean. On balls, each step's arithmetic is proved, but not what the steps converge to. In fixed point, only that sums lose nothing is proved. The tests are these.
