@@ -20,7 +20,7 @@ fn main() {
   Console.print("{coil.to_digits(20)}")  // 4.6656416116632885690e-6
 }
 ```
-The digits are those of a model. Loops act on each other as filaments, by Maxwell's formula. A loop's own inductance is that of a thin ring of wire, μ0 a (ln(8a/r) − 7/4), or with 2 for 7/4 if the wire has `current: :surface`. The wire's radius may be at most half of any loop's. μ0 is exactly 4π × 10⁻⁷ H/m. A loop may have several `turns`, and negative ones are wound the other way.
+The digits are those of a model. Loops act on each other as filaments, by Maxwell's formula. A loop's own inductance is that of a thin ring of wire, μ0 a (ln(8a/r) − 7/4), or with 2 for 7/4 if the wire has `current: :surface`. A real ring differs from that by terms of order (r/a)². Every radius has to be positive, and the wire's may be at most half of any loop's. Wires may touch but not overlap, and loops mustn't coincide. μ0 is exactly 4π × 10⁻⁷ H/m. A loop may have several `turns`, and negative ones are wound the other way.
 
 A mutual inductance is given as exactly 0 only if its pairs cancel radius for radius and distance for distance, as a gradiometer's do against a coil that's centred on it. NOTES.md lists all the exact zeros. **Any other zero fails with `Unsettled`,** whose `bound` is a tiny ball around zero, since no width can show that it's exact. One is a loop of radius 0.1 against a bucking pair in its plane, with 2 turns of radius 0.05 and −1 of radius 0.2.
 
@@ -54,7 +54,7 @@ fn main() {
 ```
 A sheet couples by Maxwell's formula, averaged over its length, and its own inductance is Lorenz's. Its turns may be fractional, zero or negative, and its ends may come in either order. A `Winding`'s `sheets()` gives one for each layer. A solid block of current isn't modelled, though a stack of sheets comes near one.
 
-Sheets may abut, overlap or be identical. In a self-inductance, each has to be at least a wire's diameter from every loop's filament. One that's nearer, one with equal ends, or loops with no wire, fail with a `SheetError`. Other refusals are a `CoilError`, as they are for loops alone.
+Sheets may abut, overlap or be identical. In a mutual inductance, a loop may lie on a sheet or its rim. In a self-inductance, each has to be at least a wire's diameter from every loop's filament. One that's nearer, one with equal ends, or loops with no wire, fail with a `SheetError`. Other refusals are a `CoilError`, as they are for loops alone.
 
 ## A second coil shorted
 A transformer's leakage is its primary's self-inductance while the secondary is shorted. A shorted shield or turn lowers a magnet's in the same way.
@@ -117,7 +117,7 @@ fn main() {
 
 Rounding is `:half_even` unless you pass another `Round`. The `width_limit` is in bits, and by default is 16,384 more than four times the bits that you asked for.
 
-A precision is your own choice, and one that's too large for memory can panic. `Fraction.parse` refuses a number whose exponent is beyond ±1,000,000 when it's written with one nonzero digit before the point.
+A precision is your own choice, and one that's too large for memory can panic. `Fraction.parse` is exact, so its time and memory grow with the exponent's value. It refuses a number other than zero, with `:exponent_out_of_range`, if its exponent is beyond ±1,000,000 when it's written with one nonzero digit before the point. `Float.parse` takes any exponent in range at once.
 
 ## The demo
     stet build demo/main.stet -o tmp/table
@@ -160,12 +160,12 @@ Sheets are worked out on balls, apart from the loops, which keep their grid, spe
 | A stack of 200 sheets | 17 | 0.3 s | 0.9 s |
 | A sheet against 40 layers of 500 turns | 17 | 0.1 s | 0.3 s |
 
-With a second coil shorted, an answer takes about as long as L₁, L₂ and M together, and keeps the same memory limit. `sh test/shorted.sh` compares the times. If more than a few digits cancel, all three are worked out again at a greater width. To save memory, their pairs of loops on a grid are counted again for each width and each call.
+With a second coil shorted, an answer takes about as long as L₁, L₂ and M together, and keeps the same memory limit. `sh test/shorted.sh` compares the times. If more than a few digits cancel, all three are worked out again at a greater width, and those digits count against the width limit. To save memory, their pairs of loops on a grid are counted again for each width and each call.
 
 These are the limits.
 - Time grows with the number of sheets times the number of loops and sheets. 100 uneven sheets against 10,000 loops take 10 s, and a stack of 2,000 sheets takes 30 s.
 - Very short or distant sheets need more bits inside, and so do the other sheets in their job. One that's 1e-100000 of its radius long takes 2 s, and one of 1e-1000000 takes minutes.
-- One layer of 100,000 turns takes up to 20 s at 17 digits, whether it's an exact winding, a solver's F64s or their decimal text. For more than about 20 digits, the last two take minutes.
+- One layer of 100,000 turns takes up to 20 s at 17 digits, whether it's an exact winding, a solver's F64s or their decimal text. The last two take at most four times as long as the first, or a second if that's more. For more than about 20 digits, the last two take minutes.
 - Coils that don't fit the grid for any reason but their starts may be slow and large. Two uneven layers of 10,000 loops, with over 2^26 turns, take three minutes.
 - Each pair gets its own integral in a large irregular coil, and between layers with over a million different distances. For 10,000 loops that takes under a second at 17 digits, alone or against another 10,000, regular or not and near or far. It takes a minute or more at 1000.
 - Up to a hundred windings take about as long from any starts, however few turns a layer has. But the gap between every two odd starts is worked out exactly. For a hundred windings that adds up to 0.2 s at 17 digits and 0.5 s at 40. Beyond that it grows with the square of their number, so a thousand add up to 7 s.
