@@ -263,3 +263,46 @@ test "moving every loop along the axis changes no digit" (spots: List<Spot>, siz
   moved = loops.map(each => Loop { ..each, position: each.position.add(distance) })
   for digits in [17, 40] { expect digits_of(moved, digits) == digits_of(loops, digits) }
 }
+
+test "flat windings from odd starts, whose radii only partly overlap, have known digits" {
+  var loops = List<Loop>()
+  for k in 0..10 {
+    start = Fraction.parse("{2 * k}e-3").add(Fraction.parse("{k * k}e-40"))
+    loops += Winding { ..layered("{100 + k}e-3", 8, 1), start }.loops()
+  }
+
+  expect digits_of(loops, 17) == "2.5040539258972847e-3"
+  expect digits_of(loops, 50) == "2.5040539258972847166959593039376101986859059393628e-3"
+}
+
+test "layers with a pitch of 0 overlap as loops, but not as sheets" {
+  doubled = Winding { ..layered("0.05", 2, 3), layer_pitch: Fraction.from_int(0) }
+  expect digits_of(doubled.loops(), 20) fails CoilError.wires_overlap(0, 3)
+  sheets = coilfloat.coil_self_inductance(coilfloat.Coil { sheets: doubled.sheets() })
+  expect "{sheets.to_digits(20)}" == "9.9377062916050171012e-6"
+}
+
+fn exactly(x: F64) -> Fraction {
+  Fraction.from_float(Float.from_f64(x) else panic("it's finite"))
+}
+
+test "a layer of a solver's F64s has known digits, whether few or many are asked for" {
+  loops = List.filled_by(600, k => {
+    Loop { radius: exactly(0.05), position: exactly(1.0 + F64(k) * 0.001) }
+  })
+
+  inductance = self_inductance(loops, wire_of("0.0002"))
+  expect "{inductance.to_digits(17)}" == "5.5242497423200515e-3"
+  expect "{inductance.to_digits(30)}" == "5.52424974232005151264514904466e-3"
+}
+
+test "two loops have known digits on each side of where a series takes over, and far beyond" {
+  (distance, digits) = each(
+    ("1.12", "1.3722120883844242e-10"),
+    ("1.13", "1.3366522221045715e-10"),
+    ("1e700", "1.9739208802178717e-2110"),
+  )
+
+  mutual = mutual_inductance([loop_at("0.1", "0")], [loop_at("0.1", distance)])
+  expect "{mutual.to_digits(17)}" == digits
+}

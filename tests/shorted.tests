@@ -183,6 +183,28 @@ test "a wire may touch the other coil's sheet, but not overlap it" {
   ) fails OverlapError.loop_and_sheet(0, 0)
 }
 
+test "an overlap of two loops is named before one of a sheet and a loop" {
+  (second, wire) =
+    (Coil { loops: [loop_at("0.0509", "0.05"), loop_at("0.25", "0.0009")] }, wire_of("0.001"))
+  first = in_series(primary(), turn_at("0.25", "0"))
+  expect shorted_inductance(first, second, wire, wire) fails OverlapError.two_loops(0, 1)
+  expect shorted_inductance(primary(), second, wire, wire) fails OverlapError.sheet_and_loop(0, 0)
+}
+
+test "a wire that has no loops overlaps nothing, but still needs a radius" {
+  (turn, wire) = (turn_at("0.051", "0.05"), wire_of("0.001"))
+  expect digits(primary(), turn, wire_of("0.01"), wire) == "4.7307719064684238807e-4"
+  expect digits(primary(), turn, wire_of("0"), wire) fails CoilError.radius_not_positive
+}
+
+test "wires that don't fit a grid may touch too, but not overlap" {
+  (first, wire) = (turn_at("0.25", "1e-70"), wire_of("0.001"))
+  (nearer, speck) = (turn_at("0.25", "0.002"), Fraction.parse("1e-70"))
+  touching = moved(nearer, z => z.add(speck))
+  expect digits(first, touching, wire, wire) == "5.4479289150579465009e-7"
+  expect shorted_inductance(first, nearer, wire, wire) fails OverlapError.two_loops(0, 0)
+}
+
 // The thickest wire, with thin ones all around it.
 fn closely_screened() -> ShortedInductance {
   loops = List.filled_by(400, k => {
