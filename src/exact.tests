@@ -27,6 +27,8 @@ pub fn signed(is_negative: Bool, magnitude: Natural) -> Exact {
 
 pub fn value_of(x: Float) -> Exact { signed(x.is_negative, x.mantissa).mul(power(2, x.exponent)) }
 
+pub fn exact_f64(x: F64) -> Exact { value_of(Float.from_f64(x) else panic("it's finite")) }
+
 pub fn decimal_value(x: Scientific) -> Exact {
   signed(x.is_negative, x.coefficient).mul(power(10, x.exponent))
 }

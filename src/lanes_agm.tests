@@ -1,12 +1,8 @@
 import random
-import ./exact { Exact, holds, is_good_to, power, value_of, whole }
+import ./exact { Exact, exact_f64, holds, is_good_to, power, value_of, whole }
 import ./float { Float }
+import ./samples { any_length }
 import ./spacing { Spacing }
-
-fn any_length(edit rng: random.Rng, bits: Int) -> i128 {
-  longest = (i128(rng.below(1 << 50)) << 50) + rng.below(1 << 50)
-  (longest >> (100 - bits)) + 1
-}
 
 // Loops of any size on a grid, from nearly touching to very far apart.
 fn any_term(edit rng: random.Rng, largest_weight: Int) -> Term {
@@ -135,8 +131,6 @@ test "the bound covers what the derivation allows, for every term of every batch
 
   expect value_of(adder.error.to_float() else panic("it's finite")).compare(allowed) >= 0
 }
-
-fn exact_f64(x: F64) -> Exact { value_of(Float.from_f64(x) else panic("it's finite")) }
 
 fn scaled(start: Start, i: Int) -> Exact {
   exact_f64(start.lengths[i].high).add(exact_f64(start.lengths[i].low))

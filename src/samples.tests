@@ -1,4 +1,4 @@
-// Test inputs for long arithmetic, and their values in lib/big, which shares no code with ours.
+// Numbers for tests to draw, and long ones' values in lib/big, which shares no code with ours.
 
 import big
 import random
@@ -37,6 +37,12 @@ pub fn long_natural(edit rng: random.Rng, size: Size) -> Natural {
   digits.truncate(size)
   if digits.last() == 0 { digits[size - 1] = 1 }
   Natural.from_limbs(digits)
+}
+
+// Returns a positive length on a grid, of up to this many bits.
+pub fn any_length(edit rng: random.Rng, bits: Int) -> i128 {
+  longest = (i128(rng.below(1 << 50)) << 50) + rng.below(1 << 50)
+  (longest >> (100 - bits)) + 1
 }
 
 pub fn to_big(n: Natural) -> big.Nat { big.Nat.from_limbs(n.limbs) }

@@ -3,12 +3,8 @@ import ./agm
 import ./batches { Batches }
 import ./exact { holds, is_good_to, value_of }
 import ./grid { Point }
+import ./samples { any_length }
 import ./spacing { Spacing }
-
-fn any_length(edit rng: random.Rng, bits: Int) -> i128 {
-  whole = (i128(rng.below(1 << 50)) << 50) + rng.below(1 << 50)
-  (whole >> (100 - bits)) + 1
-}
 
 fn plain_sum(pairs: Pairs) -> Float {
   var total = Ball.from_int(0)

@@ -1,10 +1,7 @@
 // short_agm.stet adds up the errors that the comments in twofold.stet give. These test each one.
 
 import random
-import ./exact { Exact, power, value_of, whole }
-import ./float { Float }
-
-fn exact_f64(x: F64) -> Exact { value_of(Float.from_f64(x) else panic("it's finite")) }
+import ./exact { Exact, exact_f64, power, whole }
 
 fn Twofold.exact(self) -> Exact { exact_f64(@high).add(exact_f64(@low)) }
 

@@ -1,6 +1,6 @@
-// Coils for tests, and ways to rearrange them.
+// Coils for tests, ways to rearrange them, and a way to compare their inductances.
 
-import coilfloat { Coil, Fraction, Loop, MathError, Sheet, Wire }
+import coilfloat { Ball, Coil, Float, Fraction, Loop, MathError, Sheet, Wire }
 
 pub fn loop_at(radius: Str, position: Str, turns: Int = 1) -> Loop {
   Loop { radius: Fraction.parse(radius), position: Fraction.parse(position), turns }
@@ -81,4 +81,11 @@ pub fn cut(coil: Coil, at: u8) -> Coil {
   })
 
   Coil { ..coil, sheets }
+}
+
+// Whether a ball holds zero, and nothing that's far from it.
+pub fn is_about_zero(difference: Ball) -> Bool {
+  difference.contains(Float.zero())
+    and difference.error() is some(error)
+    and error.compare(Float.from_int(1).shift(-80)) < 0
 }

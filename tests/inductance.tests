@@ -1,16 +1,13 @@
 // Inductances as a user sees them, against values from mpmath and the laws that they obey.
 
 import coilfloat {
-  Ball, CoilError, Current, Float, Fraction, Inductance, Loop, Unsettled, Winding, Wire,
-  mutual_inductance, self_inductance,
+  Ball, Coil, CoilError, Current, Float, Fraction, Inductance, Loop, Unsettled, Winding, Wire,
+  coil_self_inductance, mutual_inductance, self_inductance,
 }
+import ./coils { is_about_zero, loop_at, wire_of }
 
 const loop_pairs: Str = embed "reference/loop_pairs.txt"
-const coils: Str = embed "reference/coils.txt"
-
-fn loop_at(radius: Str, position: Str, turns: Int = 1) -> Loop {
-  Loop { radius: Fraction.parse(radius), position: Fraction.parse(position), turns }
-}
+const named_coils: Str = embed "reference/coils.txt"
 
 // Checks all thousand digits, and that the bound is true at widths where it's barely any use.
 fn check_against(inductance: Inductance, digits: Str) {
@@ -52,12 +49,6 @@ fn coil_of(spots: [Spot], offset: Str) -> List<Loop> {
     position: Fraction.parse("{spot.position % 3}e-1").add(Fraction.parse(offset)),
     turns: spot.turns,
   })
-}
-
-fn is_about_zero(difference: Ball) -> Bool {
-  difference.contains(Float.zero())
-    and difference.error() is some(error)
-    and error.compare(Float.from_int(1).shift(-80)) < 0
 }
 
 test "two coils couple as the sum of their loops, from either side" (a: List<Spot>, b: List<Spot>) {
@@ -128,8 +119,6 @@ test "loops that coincide, or have no size, are refused" {
   ]) fails CoilError.radius_not_positive
 }
 
-fn wire_of(radius: Str) -> Wire { Wire { radius: Fraction.parse(radius) } }
-
 fn named_coil(name: Str) -> Inductance {
   match name {
     "ring" => self_inductance([loop_at("0.1", "0")], wire_of("0.001"))
@@ -152,7 +141,7 @@ fn named_coil(name: Str) -> Inductance {
 }
 
 test "a coil's self-inductance agrees with the plain sum over its loops" {
-  [name, digits] = each(coils.lines()).words().list() else panic("two words")
+  [name, digits] = each(named_coils.lines()).words().list() else panic("two words")
   check_against(named_coil(name), digits)
 }
 
@@ -278,7 +267,7 @@ test "flat windings from odd starts, whose radii only partly overlap, have known
 test "layers with a pitch of 0 overlap as loops, but not as sheets" {
   doubled = Winding { ..layered("0.05", 2, 3), layer_pitch: Fraction.from_int(0) }
   expect digits_of(doubled.loops(), 20) fails CoilError.wires_overlap(0, 3)
-  sheets = coilfloat.coil_self_inductance(coilfloat.Coil { sheets: doubled.sheets() })
+  sheets = coil_self_inductance(Coil { sheets: doubled.sheets() })
   expect "{sheets.to_digits(20)}" == "9.9377062916050171012e-6"
 }
 

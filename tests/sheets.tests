@@ -5,8 +5,8 @@ import coilfloat {
   Winding, Wire, coil_mutual_inductance, coil_self_inductance,
 }
 import ./coils {
-  Piece, coil_of, cut, in_series, loop_at, moved, opposite, ratio, sheet_at, solenoid, wire_of,
-  wound_coil_of,
+  Piece, coil_of, cut, in_series, is_about_zero, loop_at, moved, opposite, ratio, sheet_at,
+  solenoid, wire_of, wound_coil_of,
 }
 
 const reference: Str = embed "reference/sheets.txt"
@@ -61,10 +61,7 @@ fn parts_of(coil: Coil) -> List<Coil> {
 }
 
 fn agree(inductance: Inductance, sum: Ball) -> Bool {
-  difference = inductance.bound(100).sub(sum, 100)
-  difference.contains(Float.zero())
-    and difference.error() is some(error)
-    and error.compare(Float.from_int(1).shift(-80)) < 0
+  is_about_zero(inductance.bound(100).sub(sum, 100))
 }
 
 test "two coils couple as the sum of their loops and sheets" (a: List<Piece>, b: List<Piece>) {
