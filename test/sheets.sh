@@ -1,5 +1,5 @@
 #!/bin/sh
 # Checks that large jobs with sheets take only seconds, in an optimized build.
 set -e
-stet build bench/sheets.stet -o tmp/sheets
+stet build checks/sheets.stet -o tmp/sheets
 tmp/sheets

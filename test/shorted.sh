@@ -1,5 +1,5 @@
 #!/bin/sh
 # Checks that shorting a coil takes about as long as its three inductances, in an optimized build.
 set -e
-stet build bench/shorted.stet -o tmp/shorted
+stet build checks/shorted.stet -o tmp/shorted
 tmp/shorted

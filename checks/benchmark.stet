@@ -4,7 +4,7 @@
 
 import codec
 import sha256 { Sha256 }
-import ./parts { Part }
+import ../bench/parts { Part }
 
 table expected(part: Part) -> Str {
   :demo          => "536ace976ed2"
