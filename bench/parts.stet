@@ -2,9 +2,10 @@
 // `measured_17` aren't in the table. They're tiny or unusual, and show whether tuning has left such
 // input behind.
 
-import coilfloat { Ball, Float, Fraction, Loop, Winding, Wire, mutual_inductance, self_inductance }
+import coilfloat { Ball, Fraction, Loop, mutual_inductance, self_inductance }
 import random
 import ../demo/samples
+import ./coils { exactly, metres, winding, wire }
 
 pub type Part =
   | demo
@@ -29,13 +30,13 @@ pub fn Part.write(self, out: fn(Str)) {
   match self {
     :demo => for sample in samples.all() { out(sample.row(1000)) }
     :pairs => pairs(10_000, 1000, out)
-    :winding => out(coil(layered(50, 100), 1000))
+    :winding => out(coil(winding("0.05", 50, 100), 1000))
     :unlike => out(unlike_windings())
     :measured => out(coil(measured(200), 1000))
     :ln => values(1000, (x, width) => x.shift(7).ln(width), out)
     :elliptic_k => values(1000, (m, width) => m.elliptic_k(width), out)
     :elliptic_e => values(1000, (m, width) => m.elliptic_e(width), out)
-    :winding_17 => out(coil(layered(40, 500), 17))
+    :winding_17 => out(coil(winding("0.05", 40, 500), 17))
     :measured_17 => out(coil(measured(1500), 17))
     :pairs_17 => pairs(10_000, 17, out)
     :functions_17 => values(17, (m, width) => m.elliptic_k(width).ln(width), out)
@@ -45,8 +46,6 @@ pub fn Part.write(self, out: fn(Str)) {
     :long_pi => out("{coilfloat.to_digits(100_000, Ball.pi)}")
   }
 }
-
-fn metres(count: Int, power: Int) -> Fraction { Fraction.parse("{count}e{power}") }
 
 // Radii are from 1 cm to 1 m, and distances are spread over each decade from 1 mm to 100 m.
 fn pairs(count: Int, digits: Int, out: fn(Str)) {
@@ -59,24 +58,12 @@ fn pairs(count: Int, digits: Int, out: fn(Str)) {
   }
 }
 
-fn coil(loops: [Loop], digits: Int) -> Text {
-  "{self_inductance(loops, Wire { radius: metres(4, -4) }).to_digits(digits)}"
-}
-
-fn layered(layers: Size, turns_per_layer: Size) -> List<Loop> {
-  Winding { radius: metres(50, -3), pitch: metres(1, -3), turns_per_layer, layers }.loops()
-}
+fn coil(loops: [Loop], digits: Int) -> Text { "{self_inductance(loops, wire()).to_digits(digits)}" }
 
 fn unlike_windings() -> Text {
-  first = Winding { radius: metres(50, -3), pitch: metres(1, -3), turns_per_layer: 400 }
-  second = Winding {
-    radius: metres(62, -3),
-    pitch: metres(1737, -6),
-    turns_per_layer: 100,
-    start: metres(81, -3),
-  }
-
-  "{mutual_inductance(first.loops(), second.loops()).to_digits(1000)}"
+  first = winding("0.05", 1, 400)
+  second = winding("0.062", 1, 100, start: metres(81, -3), pitch: "0.001737")
+  "{mutual_inductance(first, second).to_digits(1000)}"
 }
 
 // A solenoid whose loops were measured to a tenth of a micrometre. No two radii are the same.
@@ -114,7 +101,3 @@ fn values(digits: Int, function: fn(Ball, Int) -> Ball fails coilfloat.MathError
 }
 
 fn just_below_one(x: Ball) -> Ball { Ball.from_int(1).sub(Ball.exact(x.center).shift(-200), 1000) }
-
-fn exactly(x: F64) -> Fraction {
-  Fraction.from_float(Float.from_f64(x) else panic("it's finite"))
-}

@@ -6,6 +6,7 @@ import coilfloat {
   mutual_inductance, self_inductance, shorted_inductance,
 }
 import unix { Process }
+import ../bench/coils { metres, uneven, wire }
 
 const max_bytes = 200_000_000
 
@@ -31,31 +32,31 @@ table Job          | digits: Str {
 // have fewer loops, since they're slow.
 fn Job.answer(self) -> Scientific {
   inductance = match self {
-    :uneven => alone(uneven(10_000, 500_000))
+    :uneven => alone(uneven("0.05", 10_000))
     :many_layers => alone(layered(5000, 2, (_, turn) => 10_000 * turn))
     :ragged_layers => alone(layered(1250, 8, (layer, turn) => 10_000 * turn + layer))
     :uneven_layers => alone(layered(10, 1000, (layer, turn) => {
       150_000 * turn + (turn + layer / 2).pow(3) % 100_003
     }))
     :layer_and_spiral =>
-      mutual_inductance(uneven(10_000, 400_000), layered(10_000, 1, (layer, _) => 7 * layer))
+      mutual_inductance(uneven("0.04", 10_000), layered(10_000, 1, (layer, _) => 7 * layer))
     :unlike_pitches => mutual_inductance(
       layered(1, 10_000, (_, turn) => 20_000 * turn),
       layered(2, 5000, (_, turn) => 20_014 * turn + 1),
     )
     :cancelling => mutual_inductance(
-      with_mirror_image(uneven(2500, 500_000), -1),
-      with_mirror_image(uneven(2500, 600_000), 1),
+      with_mirror_image(uneven("0.05", 2500), -1),
+      with_mirror_image(uneven("0.06", 2500), 1),
     )
-    :many_turns => alone(uneven(2500, 500_000).map(each => Loop { ..each, turns: 100_000 }))
+    :many_turns => alone(uneven("0.05", 2500).map(each => Loop { ..each, turns: 100_000 }))
     :no_common_grid => mutual_inductance(
-      scaled(uneven(1200, 500_000), "1.000000000000000001"),
+      scaled(uneven("0.05", 1200), "1.000000000000000001"),
       scaled(layered(1200, 1, (layer, _) => 7 * layer), "1e9"),
     )
-    :with_sheet => with_sheet(uneven(10_000, 500_000))
+    :with_sheet => with_sheet(uneven("0.05", 10_000))
     :shorted => {
-      wire = Wire { radius: Fraction.parse("0.000001") }
-      shorted = shorted_inductance(barely_stored(0), barely_stored(1), wire, wire)
+      thin = Wire { radius: Fraction.parse("0.000001") }
+      shorted = shorted_inductance(barely_stored(0), barely_stored(1), thin, thin)
       _ = shorted.bound(second_width)
       return shorted.to_digits(17)
     }
@@ -67,11 +68,7 @@ fn Job.answer(self) -> Scientific {
 
 // Lengths are in tenths of a micrometre.
 fn loop_at(radius: Int, position: Int) -> Loop {
-  Loop { radius: Fraction.parse("{radius}e-7"), position: Fraction.parse("{position}e-7") }
-}
-
-fn uneven(count: Size, radius: Int) -> List<Loop> {
-  List.filled_by(count, i => loop_at(radius, 15_000 * i + i.pow(3) % 2003))
+  Loop { radius: metres(radius, -7), position: metres(position, -7) }
 }
 
 fn layered(layers: Size, turns: Size, position: fn(Int, Int) -> Int) -> List<Loop> {
@@ -100,9 +97,7 @@ fn scaled(loops: [Loop], factor: Str) -> List<Loop> {
   loops.map(each => Loop { radius: each.radius.mul(times), position: each.position.mul(times) })
 }
 
-fn alone(loops: [Loop]) -> Inductance {
-  self_inductance(loops, Wire { radius: Fraction.parse("0.0004") })
-}
+fn alone(loops: [Loop]) -> Inductance { self_inductance(loops, wire()) }
 
 // The sheet's start doesn't fit the loops' grid.
 fn with_sheet(take loops: List<Loop>) -> Inductance {
@@ -113,7 +108,7 @@ fn with_sheet(take loops: List<Loop>) -> Inductance {
     turns: Fraction.parse("200.5"),
   }
 
-  coil_self_inductance(Coil { loops, sheets: [sheet] }, Wire { radius: Fraction.parse("0.0004") })
+  coil_self_inductance(Coil { loops, sheets: [sheet] }, wire())
 }
 
 fn main() -> u8 {

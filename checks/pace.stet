@@ -2,31 +2,23 @@
 // beside it. That takes a fraction of a second, though each pair of loops has its own integral.
 
 import coilfloat {
-  Float, Winding, Wire, self_inductance, Fraction, Inductance, Loop, MathError, CoilError,
-  mutual_inductance,
+  CoilError, Fraction, Inductance, Loop, MathError, Wire, mutual_inductance, self_inductance,
 }
+import ../bench/coils { exactly, metres, winding }
 import ./timing { processor_micros }
 
 type Fault = wrong(Text) | slow(Text)
 
-fn micrometres(count: Int) -> Fraction { Fraction.parse("{count}e-6") }
-
 // The start is in metres.
 fn irregular(start: Int) -> List<Loop> {
   List.filled_by(10_000, n => Loop {
-    radius: micrometres(100_000 + 2000 * (n / 100) + n.pow(3) % 1801),
-    position: micrometres(1_000_000 * start + 2000 * (n % 100) + (n % 1787).pow(5) % 1787),
+    radius: metres(100_000 + 2000 * (n / 100) + n.pow(3) % 1801, -6),
+    position: metres(1_000_000 * start + 2000 * (n % 100) + (n % 1787).pow(5) % 1787, -6),
   })
 }
 
 fn regular(radius: Str, layers: Size, start: Int = 0) -> List<Loop> {
-  Winding {
-    radius: Fraction.parse(radius),
-    pitch: Fraction.parse("0.001"),
-    turns_per_layer: 10_000 / layers,
-    layers,
-    start: Fraction.from_int(start),
-  }.loops()
+  winding(radius, layers, 10_000 / layers, Fraction.from_int(start))
 }
 
 // How a solver's F64 is passed: exactly, or as its shortest decimal text.
@@ -34,7 +26,7 @@ type Form = exact | text
 
 fn length_of(x: F64, form: Form) -> Fraction {
   match form {
-    :exact => Fraction.from_float(Float.from_f64(x) else panic("it's finite"))
+    :exact => exactly(x)
     :text => Fraction.parse("{x}")
   }
 }
@@ -53,10 +45,8 @@ fn Kind.loops(self, start: Int) -> List<Loop> {
   match self {
     :irregular => irregular(100 * start)
     :uneven_layers => List.filled_by(10_000, n => Loop {
-      radius: micrometres(100_000 + 2000 * (n / 100)),
-      position: Fraction.parse(
-        "{1_000_000_000 * start + 2_000_000 * (n % 100) + n.pow(3) % 999_983}e-9"
-      ),
+      radius: metres(100_000 + 2000 * (n / 100), -6),
+      position: metres(1_000_000_000 * start + 2_000_000 * (n % 100) + n.pow(3) % 999_983, -9),
     })
     :solver_layer => solver_layer(10_000, 0.04 + 0.001 * F64(start), 1.0, :exact)
     :one_layer => regular("0.0{5 + start}", 1)

@@ -3,10 +3,10 @@
 // seconds.
 
 import coilfloat {
-  CoilError, Fraction, Inductance, Loop, MathError, Winding, Wire, mutual_inductance,
-  self_inductance,
+  CoilError, Fraction, Inductance, Loop, MathError, mutual_inductance, self_inductance,
 }
 import random
+import ../bench/coils
 
 // The slowest refusal takes under a second, and trying every pair of loops would take a minute.
 const time_limit = 10s
@@ -30,7 +30,7 @@ fn replaced(take loops: List<Loop>, at: Size, take other: Loop) -> List<Loop> {
 }
 
 fn check_refusals(loops: List<Loop>) {
-  wire = Wire { radius: Fraction.parse("0.0004") }
+  wire = coils.wire()
   beside = loops.map(each => Loop { ..each, position: each.position.add(wire.radius) })
   for at in [1, loops.size / 2, loops.size - 1] {
     (flat, thin) = (
@@ -51,8 +51,7 @@ fn check_refusals(loops: List<Loop>) {
 }
 
 fn main() {
-  (radius, pitch) = (Fraction.parse("0.05"), Fraction.parse("0.001"))
-  var loops = Winding { radius, pitch, turns_per_layer: 1000, layers: 200 }.loops()
+  var loops = coils.winding("0.05", 200, 1000)
   check_refusals(loops)
   var rng = random.new(1)
   rng.shuffle(edit loops)

@@ -1,10 +1,9 @@
 // Checks that large jobs with sheets take only seconds.
 
-import coilfloat {
-  Coil, Fraction, Loop, Sheet, Winding, Wire, coil_mutual_inductance, coil_self_inductance,
-}
+import coilfloat { Coil, Fraction, Loop, Sheet, coil_mutual_inductance, coil_self_inductance }
 import random
 import unix { Process }
+import ../bench/coils { metres, winding, wire }
 
 // This counts every core's time, which depends little on what else is running.
 const time_limit = 10s
@@ -12,8 +11,6 @@ const time_limit = 10s
 type Fault = wrong(Text) | slow(Text)
 
 type Job = pairs | stack | pickup | short_sheet_and_uneven_loops | unlike_lengths
-
-fn metres(count: Int, power: Int) -> Fraction { Fraction.parse("{count}e{power}") }
 
 // Lengths are in micrometres.
 fn sheet_at(radius: Int, start: Int, end: Int, turns: Int) -> Sheet {
@@ -45,8 +42,7 @@ fn Job.run(self) {
       check("{coil_self_inductance(Coil { sheets }).to_digits(17)}", "1.1180842773712850e-1")
     }
     :pickup => {
-      (radius, pitch) = (metres(50, -3), metres(1, -3))
-      coil = Coil { loops: Winding { radius, pitch, turns_per_layer: 500, layers: 40 }.loops() }
+      coil = Coil { loops: winding("0.05", 40, 500) }
       pickup = Coil { sheets: [sheet_at(20_000, 100_000, 300_000, 200)] }
       check("{coil_mutual_inductance(coil, pickup).to_digits(17)}", "1.2012155897597638e-2")
     }
@@ -58,7 +54,7 @@ fn Job.run(self) {
 
       // Loops are far slower beyond this width, so the sheet mustn't need a greater one.
       sheet = Sheet { ..sheet_at(20_000, 0, 0, 200), end: metres(1, -30) }
-      _ = coil_self_inductance(Coil { loops, sheets: [sheet] }, Wire { radius: metres(4, -4) })
+      _ = coil_self_inductance(Coil { loops, sheets: [sheet] }, wire())
         .to_digits(17, width_limit: 80)
     }
     :unlike_lengths => {

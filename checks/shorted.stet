@@ -2,10 +2,10 @@
 // inductances do together.
 
 import coilfloat {
-  Coil, Fraction, Loop, Winding, Wire, coil_mutual_inductance, coil_self_inductance,
-  shorted_inductance,
+  Coil, Fraction, Winding, coil_mutual_inductance, coil_self_inductance, shorted_inductance,
 }
 import unix { Process }
+import ../bench/coils { metres, uneven, winding }
 
 type Fault = slow(Text)
 
@@ -19,34 +19,19 @@ table Job       | digits: Int | repeats: Int {
   shielded      | 17          | 1
 }
 
-fn metres(count: Int, power: Int) -> Fraction { Fraction.parse("{count}e{power}") }
-
-// The radius is in millimetres.
-fn winding(radius: Int, layers: Size, turns_per_layer: Size) -> Winding {
-  Winding { radius: metres(radius, -3), pitch: metres(1, -3), turns_per_layer, layers }
-}
-
-fn uneven(radius: Int) -> List<Loop> {
-  List.filled_by(5000, i => Loop {
-    radius: metres(radius, -3),
-    position: metres(15_000 * i + i.pow(3) % 2003, -7),
-  })
+fn sheet(radius: Str, turns: Size) -> Coil {
+  layer = Winding { radius: Fraction.parse(radius), pitch: metres(1, -3), turns_per_layer: turns }
+  Coil { sheets: layer.sheets() }
 }
 
 fn Job.coils(self) -> (Coil, Coil) {
   loops = match self {
-    :two_loops => (winding(50, 1, 1).loops(), winding(60, 1, 1).loops())
-    :windings => (winding(50, 40, 500).loops(), winding(90, 40, 500).loops())
-    :windings_long => (winding(50, 20, 100).loops(), winding(70, 20, 100).loops())
-    :uneven => (uneven(50), uneven(60))
-    :two_sheets => return (
-      Coil { sheets: winding(50, 1, 100).sheets() },
-      Coil { sheets: winding(60, 1, 100).sheets() },
-    )
-    :shielded => return (
-      Coil { loops: winding(50, 40, 500).loops() },
-      Coil { sheets: winding(95, 1, 550).sheets() },
-    )
+    :two_loops => (winding("0.05", 1, 1), winding("0.06", 1, 1))
+    :windings => (winding("0.05", 40, 500), winding("0.09", 40, 500))
+    :windings_long => (winding("0.05", 20, 100), winding("0.07", 20, 100))
+    :uneven => (uneven("0.05", 5000), uneven("0.06", 5000))
+    :two_sheets => return (sheet("0.05", 100), sheet("0.06", 100))
+    :shielded => return (Coil { loops: winding("0.05", 40, 500) }, sheet("0.095", 550))
   }
 
   (Coil { loops: loops.0 }, Coil { loops: loops.1 })
@@ -65,7 +50,7 @@ fn Job.time<E>(self, work: fn() fails E) -> Duration {
 }
 
 fn main() {
-  wire = Wire { radius: metres(4, -4) }
+  wire = coils.wire()
   for job in Job.all {
     (first, second) = job.coils()
 

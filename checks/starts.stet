@@ -1,31 +1,14 @@
 // Checks that windings take about as long wherever along the axis they start.
 
 import coilfloat {
-  Coil, Float, Fraction, Inductance, Loop, Scientific, Winding, Wire, mutual_inductance,
-  self_inductance, shorted_inductance,
+  Coil, Float, Fraction, Inductance, Loop, Scientific, mutual_inductance, self_inductance,
+  shorted_inductance,
 }
 import random
+import ../bench/coils { winding, wire }
 import ./timing { processor_micros }
 
 type Fault = wrong(Text) | slow(Text)
-
-fn winding(
-  radius: Str,
-  layers: Size,
-  turns_per_layer: Size,
-  start: Fraction,
-  pitch: Str = "0.001",
-) -> List<Loop> {
-  Winding {
-    radius: Fraction.parse(radius),
-    pitch: Fraction.parse(pitch),
-    turns_per_layer,
-    layers,
-    start,
-  }.loops()
-}
-
-fn wire() -> Wire { Wire { radius: Fraction.parse("0.0004") } }
 
 // A solver exports this for zero.
 const solver_zero = "6.123233995736766e-18"
