@@ -5,9 +5,7 @@ import coilfloat {
   CoilError, Fraction, Inductance, Loop, MathError, Wire, mutual_inductance, self_inductance,
 }
 import ../bench/coils { exactly, metres, winding }
-import ./timing { processor_micros }
-
-type Fault = wrong(Text) | slow(Text)
+import ./verdicts { Allowance, Times, check_answer, time_of, tries }
 
 // The start is in metres.
 fn irregular(start: Int) -> List<Loop> {
@@ -57,42 +55,34 @@ fn Kind.loops(self, start: Int) -> List<Loop> {
 }
 
 // The processor time for 100 million pairs.
-data Pace { micros: Int }
+data Pace { time: Duration }
 
 fn Pace.measured() -> Pace {
   (first, second) = (irregular(0), irregular(1))
-  var micros = Int.max_value()
-  for _ in 0..3 {
-    before = processor_micros()
-    _ = mutual_inductance(first, second).to_digits(17)
-    micros = min(micros, processor_micros() - before)
+  var time = 1h
+  for _ in 0..tries {
+    time = min(time, time_of(() => { _ = mutual_inductance(first, second).to_digits(17) }))
   }
 
-  Pace { micros }
+  Pace { time }
 }
 
-// Returns the digits of a job with this many pairs. One that's slow gets two more tries, against a
-// pace that's measured again, since the machine may have got busier.
+// Checks that a job takes at most twice as long as this many irregular pairs, and returns its
+// digits.
 fn Pace.check(
   self,
   name: Str,
   pairs: Int,
   job: fn() -> Inductance fails CoilError | MathError,
 ) -> Text {
-  var report = ""
-  for attempt in 0..3 {
-    usual = (if attempt == 0 { self } else { Pace.measured() }).micros * pairs / 100_000_000
-    before = processor_micros()
-    digits = "{job().to_digits(17)}"
-    taken = processor_micros() - before
-    report = "{name} took {taken / 1000} ms, and as many irregular pairs take {usual / 1000} ms"
-    if taken <= 2 * usual {
-      Console.print(report)
-      return digits
-    }
-  }
+  var digits = ""
+  Allowance { factor: 2 }.check_with_retries(name, is_retry => {
+    pace = if is_retry { Pace.measured() } else { self }
+    taken = time_of(() => { digits = "{job().to_digits(17)}" })
+    Times { taken, usual: pace.time * pairs / 100_000_000 }
+  })
 
-  fail Fault.slow(report)
+  digits
 }
 
 fn Pace.check_between(self, name: Str, first: [Loop], second: [Loop]) -> Text {
@@ -123,20 +113,16 @@ fn Pace.check_every_kind(self) {
   }
 }
 
-fn check_digits(digits: Str, expected: Str) {
-  if digits != expected { fail Fault.wrong(digits) }
-}
-
 fn main() {
   (pace, coil) = (Pace.measured(), irregular(0))
-  check_digits(pace.check_between("a copy at 10 m", coil, irregular(10)), "3.6951985704813120e-4")
-  check_digits(pace.check_between("a copy at 100 m", coil, irregular(100)), "3.6998596225500683e-7")
-  check_digits(pace.check_between("one layer", coil, regular("0.05", 1)), "7.0905398867027968e-2")
-  check_digits(
+  check_answer(pace.check_between("a copy at 10 m", coil, irregular(10)), "3.6951985704813120e-4")
+  check_answer(pace.check_between("a copy at 100 m", coil, irregular(100)), "3.6998596225500683e-7")
+  check_answer(pace.check_between("one layer", coil, regular("0.05", 1)), "7.0905398867027968e-2")
+  check_answer(
     pace.check_between("5000 layers", coil, regular("0.35", 5000)),
     "4.6503711063476085e0",
   )
-  check_digits(pace.check_layer(30_000, 1.0, :exact), "2.9571035945872250e-1")
-  check_digits(pace.check_layer(30_000, 0.0, :text), "2.9571035945872247e-1")
+  check_answer(pace.check_layer(30_000, 1.0, :exact), "2.9571035945872250e-1")
+  check_answer(pace.check_layer(30_000, 0.0, :text), "2.9571035945872247e-1")
   pace.check_every_kind()
 }

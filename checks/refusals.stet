@@ -7,21 +7,20 @@ import coilfloat {
 }
 import random
 import ../bench/coils
+import ./verdicts { Fault }
 
 // The slowest refusal takes under a second, and trying every pair of loops would take a minute.
 const time_limit = 10s
 
-type Fault = accepted(CoilError) | misnamed(CoilError) | slow(CoilError)
-
 fn check(expected: CoilError, build: fn() -> Inductance fails CoilError | MathError) {
   start = Clock.monotonic()
   _ = build() catch CoilError(given) {
-    if given != expected { fail Fault.misnamed(given) }
-    if Clock.monotonic() - start > time_limit { fail Fault.slow(given) }
+    if given != expected { fail Fault.wrong("{given}, and not: {expected}") }
+    if Clock.monotonic() - start > time_limit { fail Fault.slow("{given}") }
     return
   }
 
-  fail Fault.accepted(expected)
+  fail Fault.wrong("it was accepted, though {expected}")
 }
 
 fn replaced(take loops: List<Loop>, at: Size, take other: Loop) -> List<Loop> {

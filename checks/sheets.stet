@@ -2,13 +2,11 @@
 
 import coilfloat { Coil, Fraction, Loop, Sheet, coil_mutual_inductance, coil_self_inductance }
 import random
-import unix { Process }
 import ../bench/coils { metres, winding, wire }
+import ./verdicts { Fault, check_answer, time_of }
 
-// This counts every core's time, which depends little on what else is running.
+// This is of processor time.
 const time_limit = 10s
-
-type Fault = wrong(Text) | slow(Text)
 
 type Job = pairs | stack | pickup | short_sheet_and_uneven_loops | unlike_lengths
 
@@ -27,10 +25,6 @@ fn drawn_coil(edit rng: random.Rng) -> Coil {
   Coil { sheets: [sheet_at(radius, start, start + 1 + rng.below(1_000_000), 100)] }
 }
 
-fn check(answer: Str, expected: Str) {
-  if answer != expected { fail Fault.wrong(answer) }
-}
-
 fn Job.run(self) {
   var rng = random.new(1)
   match self {
@@ -39,12 +33,12 @@ fn Job.run(self) {
     }
     :stack => {
       sheets = List.filled_by(200, i => sheet_at(50_050 + 100 * i, 0, 50_000, 5))
-      check("{coil_self_inductance(Coil { sheets }).to_digits(17)}", "1.1180842773712850e-1")
+      check_answer("{coil_self_inductance(Coil { sheets }).to_digits(17)}", "1.1180842773712850e-1")
     }
     :pickup => {
       coil = Coil { loops: winding("0.05", 40, 500) }
       pickup = Coil { sheets: [sheet_at(20_000, 100_000, 300_000, 200)] }
-      check("{coil_mutual_inductance(coil, pickup).to_digits(17)}", "1.2012155897597638e-2")
+      check_answer("{coil_mutual_inductance(coil, pickup).to_digits(17)}", "1.2012155897597638e-2")
     }
     :short_sheet_and_uneven_loops => {
       loops = List.filled_by(10_000, i => Loop {
@@ -65,16 +59,10 @@ fn Job.run(self) {
   }
 }
 
-fn processor_time() -> Duration {
-  :ok(micros, _, _) = Process.resource_usage() else panic("a process can read its own usage")
-  Duration.from_ms(micros / 1000)
-}
-
 fn main() {
   for job in Job.all {
-    (start, before) = (Clock.monotonic(), processor_time())
-    job.run()
-    taken = processor_time() - before
+    start = Clock.monotonic()
+    taken = time_of(() => job.run())
     report = "{job.name} took {Clock.monotonic() - start}, and {taken} of processor time"
     if taken > time_limit { fail Fault.slow(report) }
     Console.print(report)

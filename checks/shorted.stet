@@ -2,12 +2,10 @@
 // inductances do together.
 
 import coilfloat {
-  Coil, Fraction, Winding, coil_mutual_inductance, coil_self_inductance, shorted_inductance,
+  Coil, Fraction, Winding, Wire, coil_mutual_inductance, coil_self_inductance, shorted_inductance,
 }
-import unix { Process }
 import ../bench/coils { metres, uneven, winding }
-
-type Fault = slow(Text)
+import ./verdicts { Allowance, best_times }
 
 // Each is repeated to take a fair part of a second.
 table Job       | digits: Int | repeats: Int {
@@ -37,39 +35,29 @@ fn Job.coils(self) -> (Coil, Coil) {
   (Coil { loops: loops.0 }, Coil { loops: loops.1 })
 }
 
-// This counts every core's time, which depends little on what else is running.
-fn processor_time() -> Duration {
-  :ok(micros, _, _) = Process.resource_usage() else panic("a process can read its own usage")
-  Duration.from_ms(micros / 1000)
+fn Job.run_shorted(self, first: Coil, second: Coil, wire: Wire) {
+  for _ in 0..@repeats {
+    _ = shorted_inductance(first, second, wire, wire).to_digits(@digits)
+  }
 }
 
-fn Job.time<E>(self, work: fn() fails E) -> Duration {
-  start = processor_time()
-  for _ in 0..@repeats { work() }
-  processor_time() - start
+fn Job.run_apart(self, first: Coil, second: Coil, wire: Wire) {
+  for _ in 0..@repeats {
+    _ = coil_self_inductance(first, wire).to_digits(@digits)
+    _ = coil_self_inductance(second, wire).to_digits(@digits)
+    _ = coil_mutual_inductance(first, second).to_digits(@digits)
+  }
 }
 
 fn main() {
   wire = coils.wire()
   for job in Job.all {
     (first, second) = job.coils()
+    times = best_times(
+      () => job.run_shorted(first, second, wire),
+      () => job.run_apart(first, second, wire),
+    )
 
-    // One round can take twice as long as the next, so each way's best counts.
-    var apart = 1h, together = 1h
-    for _ in 0..3 {
-      apart = min(apart, job.time(() => {
-        _ = coil_self_inductance(first, wire).to_digits(job.digits)
-        _ = coil_self_inductance(second, wire).to_digits(job.digits)
-        _ = coil_mutual_inductance(first, second).to_digits(job.digits)
-      }))
-
-      together = min(together, job.time(() => {
-        _ = shorted_inductance(first, second, wire, wire).to_digits(job.digits)
-      }))
-    }
-
-    report = "{job.name} took {together} of processor time, and its three inductances {apart}"
-    if together > apart * 2 { fail Fault.slow(report) }
-    Console.print(report)
+    Allowance { factor: 2 }.check(job.name, times)
   }
 }

@@ -6,9 +6,10 @@ import coilfloat {
 }
 import random
 import ../bench/coils { winding, wire }
-import ./timing { processor_micros }
+import ./verdicts { Allowance, Times, best_times, check_answer, time_of }
 
-type Fault = wrong(Text) | slow(Text)
+// This is how much longer a job may take from odd starts than from plain ones.
+const allowance = Allowance { factor: 5, extra: 50ms }
 
 // A solver exports this for zero.
 const solver_zero = "6.123233995736766e-18"
@@ -62,32 +63,9 @@ fn Job.answer(self, start: Str) -> Text {
   "{@inductance(Fraction.parse(start)).to_digits(@digits)}"
 }
 
-// Returns the least processor time of a few runs.
-fn least_micros<E>(work: fn() fails E) -> Int {
-  var least = Int.max_value()
-  for _ in 0..3 {
-    before = processor_micros()
-    work()
-    least = min(least, processor_micros() - before)
-  }
-
-  least
-}
-
-fn compare_times(name: Str, taken: Int, usual: Int) {
-  report = "{name} took {taken / 1000} ms, and {usual / 1000} ms from plain starts"
-  if taken > 5 * usual + 50_000 { fail Fault.slow(report) }
-  Console.print(report)
-}
-
 fn Job.check_time(self, start: Str) {
-  usual = least_micros(() => { _ = @answer("0") })
-  compare_times("{@name} from {start}", least_micros(() => { _ = @answer(start) }), usual)
-}
-
-fn Job.check_answer(self, expected: Str) {
-  answer = @answer(solver_zero)
-  if answer != expected { fail Fault.wrong(answer) }
+  times = best_times(() => { _ = @answer(start) }, () => { _ = @answer("0") })
+  allowance.check("{@name} from {start}", times)
 }
 
 // Two sets of windings are in series, coupled, or have the second shorted.
@@ -112,17 +90,17 @@ fn pancakes(first: Int, layers: Size, step: Str) -> List<Loop> {
   loops
 }
 
+fn Question.of_pancakes(self, layers: Size, step: Str) -> Text {
+  "{@answer(pancakes(0, layers, step), pancakes(5, layers, step))}"
+}
+
 fn Question.check_pancakes(self, layers: Size, expected: Str) {
-  usual = least_micros(() => {
-    _ = @answer(pancakes(0, layers, "0"), pancakes(5, layers, "0"))
-  })
+  times = best_times(
+    () => check_answer(@of_pancakes(layers, solver_zero), expected),
+    () => { _ = @of_pancakes(layers, "0") },
+  )
 
-  taken = least_micros(() => {
-    answer = "{@answer(pancakes(0, layers, solver_zero), pancakes(5, layers, solver_zero))}"
-    if answer != expected { fail Fault.wrong(answer) }
-  })
-
-  compare_times("pancakes, {self},", taken, usual)
+  allowance.check("pancakes, {self},", times)
 }
 
 // These are cos((k + ½)π / 20) / 2, for k from 0 to 9. The other ten are their negatives.
@@ -150,12 +128,12 @@ fn at_cosines(digits: Int) -> Text {
 }
 
 fn check_cosines() {
-  taken = least_micros(() => {
-    answer = at_cosines(40)
-    if answer != "1.0689752791515792e1" { fail Fault.wrong(answer) }
-  })
+  times = best_times(
+    () => check_answer(at_cosines(40), "1.0689752791515792e1"),
+    () => { _ = at_cosines(17) },
+  )
 
-  compare_times("twenty windings", taken, least_micros(() => { _ = at_cosines(17) }))
+  allowance.check("twenty windings", times)
 }
 
 // Where the kth of many windings starts, apart from any whole pitches.
@@ -178,7 +156,7 @@ type Layout = nested | stacked | staggered
 // Windings with about 4000 loops in all.
 data Many { windings: Int, turns: Int, layout: Layout }
 
-fn Many.micros(self, question: Question, starts: Starts) -> Int {
+fn Many.time(self, question: Question, starts: Starts) -> Duration {
   layers = 4000.ceil_div(@windings * @turns)
   var coils = [List<Loop>(), List<Loop>()]
   for k in 0..@windings {
@@ -192,27 +170,19 @@ fn Many.micros(self, question: Question, starts: Starts) -> Int {
     coils[k % 2] += winding("{100 + across}e-3", layers, @turns, start)
   }
 
-  before = processor_micros()
-  _ = question.answer(coils[0], coils[1])
-  processor_micros() - before
+  time_of(() => { _ = question.answer(coils[0], coils[1]) })
 }
 
 // Every two windings may take this much longer, for the gap between their starts.
-const micros_for_each_gap = 80
+const time_for_each_gap = 80us
 
 fn Many.check_time(self, question: Question, starts: Starts) {
   // Evenly spaced windings on the same radii repeat their spacings, so they have far fewer terms.
   like: Starts = if @layout is :nested { :plain } else { :short_decimals }
-  allowance = 50_000 + micros_for_each_gap * @windings * (@windings - 1) / 2
-  var taken = 0, usual = 0
-  for _ in 0..3 {
-    (taken, usual) = (@micros(question, starts), @micros(question, like))
-    if taken <= 5 * usual + allowance { return }
-  }
-
-  fail Fault.slow(
-    "{self}, {question}, took {taken / 1000} ms from {starts} and {usual / 1000} ms from {like}"
-  )
+  extra = allowance.extra + time_for_each_gap * (@windings * (@windings - 1) / 2)
+  Allowance { ..allowance, extra }.check_with_retries("{self}, {question}, from {starts},", _ => {
+    Times { taken: @time(question, starts), usual: @time(question, like) }
+  })
 }
 
 fn check_many_windings() {
@@ -230,8 +200,8 @@ fn check_many_windings() {
 }
 
 fn main() {
-  Job.alone.check_answer("1.1130420666111257e1")
-  Job.coupled.check_answer("1.63584924228778224968343664952e-1")
+  check_answer(Job.alone.answer(solver_zero), "1.1130420666111257e1")
+  check_answer(Job.coupled.answer(solver_zero), "1.63584924228778224968343664952e-1")
   for job in Job.all {
     for start in [solver_zero, "1e-12", "-4.9e-324"] { job.check_time(start) }
   }
