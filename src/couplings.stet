@@ -5,7 +5,8 @@
 import ./errors { MathError }
 import ./facings { Facing, Site }
 import ./float { Float, all_bits }
-import ./pairs { Length, NoRoom }
+import ./length { Length }
+import ./pairs { NoRoom }
 import ./ranks { Ranked, RankedLoop }
 
 // The terms at one distance, between each radius of one sleeve and each of another. The weight is

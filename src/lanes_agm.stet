@@ -5,10 +5,11 @@ import ./ball { Ball }
 import ./fixed_agm
 import ./float { Precision }
 import ./lanes { Base, Row, block, count, zero }
+import ./length { Length }
 import ./limbs
 import ./natural { Natural }
 import ./offset { Offset }
-import ./pairs { Length, Term }
+import ./pairs { Term }
 import ./radius { Radius }
 import ./twofold { Twofold }
 import ./unrounded { Unrounded }

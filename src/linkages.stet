@@ -9,8 +9,9 @@ import ./errors { MathError }
 import ./float { Float, Precision, all_bits }
 import ./lanes
 import ./lanes_agm { Adder, Start }
+import ./length { Length }
 import ./offset { Offset, ample_bits, rounded }
-import ./pairs { Length, Term }
+import ./pairs { Term }
 import ./short_agm
 import ./spacing { Spacing }
 

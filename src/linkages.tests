@@ -5,7 +5,8 @@ import ./batches { Batches }
 import ./exact { Exact, holds, is_good_to, power, value_of, whole }
 import ./fraction { Fraction }
 import ./grid { Point }
-import ./pairs { Length, Pairs }
+import ./length { Length }
+import ./pairs { Pairs }
 import ./regularity { Cost }
 import ./series
 

@@ -4,7 +4,7 @@
 import ./float { Float, all_bits }
 import ./fraction { Fraction }
 import ./grid { length_bits }
-import ./pairs { Length }
+import ./length { Length }
 import ./twofold { Twofold }
 
 // The offset is whole + rest.

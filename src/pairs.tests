@@ -2,6 +2,7 @@
 // distant pair could hide in an inductance's error bound, but not here.
 
 import random
+import ./grid { length_bits }
 
 // The smaller radius, the larger one, and the distance.
 type Counts = Map<(i128, i128, i128), Int>
@@ -145,19 +146,6 @@ test "and those with the longest distances and the most turns that a grid has" {
   check_coils([low], [high], 1)
   halves = grid.sorted([Point { ..low, turns: most / 2 }, Point { ..high, turns: most / 2 + 1 }])
   check_coils(halves, halves, 1)
-}
-
-test "a length is exact in two F64s, and so is a sum or a difference" (a: i128, b: i128) {
-  (x, y) = (a >> (127 - length_bits), b % (1 << length_bits))
-  expect Length.of(x).add(Length.of(y)).whole() == x + y
-  expect Length.of(x).sub(Length.of(y)).whole() == x - y
-  rounded = Length.of(x).sub(Length.of(y)).rounded()
-  expect whole_of(rounded.high) + whole_of(rounded.low) == x - y
-}
-
-fn whole_of(x: F64) -> i128 {
-  high = (x / F64(1 << low_bits)).floor()
-  Length { high: high * F64(1 << low_bits), low: x - high * F64(1 << low_bits) }.whole()
 }
 
 // A solenoid as it was measured: its turns are about evenly spaced, and its radii often repeat.

@@ -7,8 +7,9 @@ import ./couplings { Couplings }
 import ./errors { MathError }
 import ./float { Float, all_bits }
 import ./grid { Point }
+import ./length { Length }
 import ./offset { Offset, divided, units_in }
-import ./pairs { Length, Pairs, room_for }
+import ./pairs { Pairs, room_for }
 import ./ranks { Ranked, RankedLoop, refined, section_bits }
 import ./regularity { Cost }
 

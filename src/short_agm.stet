@@ -15,8 +15,9 @@ import ./couplings { Batch, Couplings, Measured, Ring }
 import ./errors { MathError }
 import ./float { Float, Precision }
 import ./grid { length_bits }
+import ./length { Length }
 import ./offset { Offset, ample_bits, rounded }
-import ./pairs { Length, Pairs, Row, Spots }
+import ./pairs { Pairs, Row, Spots }
 import ./radius { Radius }
 import ./twofold { Twofold }
 
