@@ -4,8 +4,9 @@
 import ./errors { MathError }
 import ./grid { Point, is_in_order }
 import ./offset { Offset }
-import ./pairs { NoRoom, Pairs, Separation, room_for }
+import ./pairs { Pairs, Separation }
 import ./regularity { Cost, is_worth_storing_between, is_worth_storing_within }
+import ./room { NoRoom, room_for }
 
 pub trait Batched {
   // How many shares the terms are in. Cheap ones may be counted on as many threads.

@@ -1,7 +1,7 @@
 // Whether the pairs between layers cancel exactly, where their distances are too many to store. An
 // inductance that's zero by symmetry settles only if such terms are left out.
 
-part of pairs
+part of distances
 
 // Whether the pairs from a to b, with those from c to d, give every distance a weight of zero. It
 // counts one band of distances at a time.

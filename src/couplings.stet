@@ -6,8 +6,8 @@ import ./errors { MathError }
 import ./facings { Facing, Site }
 import ./float { Float, all_bits }
 import ./length { Length }
-import ./pairs { NoRoom }
 import ./ranks { Ranked, RankedLoop }
+import ./room { NoRoom }
 
 // The terms at one distance, between each radius of one sleeve and each of another. The weight is
 // the sum of the products of turns.

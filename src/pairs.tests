@@ -2,28 +2,9 @@
 // distant pair could hide in an inductance's error bound, but not here.
 
 import random
+import ./distances { strands_of }
 import ./grid { length_bits }
-
-// The smaller radius, the larger one, and the distance.
-type Counts = Map<(i128, i128, i128), Int>
-
-fn count(edit counts: Counts, a: i128, b: i128, distance: i128, weight: Int) {
-  counts.get_or_insert((min(a, b), max(a, b), distance.abs()), 0) += weight
-}
-
-fn plain_counts(first: [Point], second: [Point], is_one_coil: Bool) -> Counts {
-  var counts = Counts()
-  for i, a in first {
-    for j, b in second {
-      if not (is_one_coil and i == j) {
-        count(edit counts, a.radius, b.radius, a.position - b.position, a.turns * b.turns)
-      }
-    }
-  }
-
-  counts.retain((_, weight) => weight != 0)
-  counts
-}
+import ./plain { Counts, count, plain_counts }
 
 // Reads the terms in parts of this size, as threads do.
 fn counts_of(pairs: Pairs, part: Size) -> Counts {
@@ -228,32 +209,6 @@ test "coils that cancel by symmetry have no terms, however little room there is"
   expect last.size == 0
 }
 
-// Each digit of the code is the turns at one of three positions.
-fn small_layer(code: Int, positions: [i128]) -> List<Point> {
-  List.filled_by(3, i => Point {
-    radius: 1,
-    position: positions[i],
-    turns: code / 3.pow(i) % 3 - 1,
-  })
-}
-
-test "layers are found to cancel just when a plain count does" {
-  (room, shift) = (each(1, 2, 50), i128(each(0, 1, -40)))
-  for first in 0..27 {
-    for second in 0..27 {
-      (a, b) = (small_layer(first, [-9, 0, 9]), small_layer(second, [shift - 2, shift, shift + 2]))
-      cancels = plain_counts(a, b, false).is_empty()
-      expect all_cancel(a, b, [], [], room) == cancels and all_cancel([], [], a, b, room) == cancels
-      expect all_cancel(a, b, b, small_layer(26 - first, [-9, 0, 9]), room)
-    }
-  }
-}
-
-test "a layer of a hundred windings is split into all of them" {
-  layer = List.filled_by(100 * 16, i => Point { radius: 1, position: 1000 * i + i / 16, turns: 1 })
-  expect strands_of(layer) == layer.chunks(16).map(winding => copy winding)
-}
-
 test "layers that hold several windings have each pair counted once" {
   (windings, gap) = (each(2, 3), each(1_000_001, 500_000_007))
   layer = grid.sorted(List.filled_by(35 * windings, i => Point {
@@ -262,6 +217,6 @@ test "layers that hold several windings have each pair counted once" {
     turns: 1 + i % 3,
   }))
 
-  expect split_strand(layer) is some((strand, _)) and strand.size == 35
+  expect strands_of(layer)[0].size == 35
   check_coils(layer, layer[3..].map(point => Point { ..point, radius: 2 }), 100)
 }

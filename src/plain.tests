@@ -1,10 +1,11 @@
-// The plain version that inductances are tested against. It visits every pair of loops, in exact
-// fractions, and runs the mean on balls.
+// The plain versions that inductances and their terms are tested against. They visit every pair of
+// loops, in exact numbers, and run the mean on balls.
 
 import ./agm
 import ./ball { Ball }
 import ./coil { CoilError, Loop, Wire }
 import ./fraction { Fraction }
+import ./grid { Point }
 
 // The inductance, and what it would be if none of its terms cancelled.
 pub data Total { value: Ball, magnitude: Ball }
@@ -75,4 +76,26 @@ pub fn of_coil(loops: [Loop], wire: Wire, width: Int) -> Total {
   }
 
   total
+}
+
+// The smaller radius, the larger one, and the distance.
+pub type Counts = Map<(i128, i128, i128), Int>
+
+pub fn count(edit counts: Counts, a: i128, b: i128, distance: i128, weight: Int) {
+  counts.get_or_insert((min(a, b), max(a, b), distance.abs()), 0) += weight
+}
+
+// Returns the weight of each spacing, where that isn't zero.
+pub fn plain_counts(first: [Point], second: [Point], is_one_coil: Bool) -> Counts {
+  var counts = Counts()
+  for i, a in first {
+    for j, b in second {
+      if not (is_one_coil and i == j) {
+        count(edit counts, a.radius, b.radius, a.position - b.position, a.turns * b.turns)
+      }
+    }
+  }
+
+  counts.retain((_, weight) => weight != 0)
+  counts
 }

@@ -9,9 +9,10 @@ import ./float { Float, all_bits }
 import ./grid { Point }
 import ./length { Length }
 import ./offset { Offset, divided, units_in }
-import ./pairs { Pairs, room_for }
+import ./pairs { Pairs }
 import ./ranks { Ranked, RankedLoop, refined, section_bits }
 import ./regularity { Cost }
+import ./room { room_for }
 
 // The terms' lengths are multiples of the unit.
 pub type Sections {

@@ -4,9 +4,10 @@
 // These are estimates of what pairs.stet would do, and they never change an inductance's value.
 // Times are in units of what a term takes, when four cores share them. Counting is done by one.
 
+import ./distances { common_divisor, common_step, fewest_to_split, strands_of, suits_table }
 import ./grid { Point }
-import ./pairs { common_divisor, common_step, room_for, strands_of, suits_table }
 import ./regularity { repeats_gaps }
+import ./room { room_for }
 
 // To find the tally for two layers, and add up a row that may be nearly empty.
 const row_time = 40
@@ -122,7 +123,8 @@ fn Strand.of(points: [Point]) -> Strand {
 
 fn counted_together(layer: [Point]) -> List<Strand> {
   whole = Strand.of(layer)
-  if layer.size < 64 or suits_table(2 * whole.span, whole.step, whole.size * whole.size) {
+  if layer.size < fewest_to_split
+      or suits_table(2 * whole.span, whole.step, whole.size * whole.size) {
     return [whole]
   }
 

@@ -1,19 +1,25 @@
 // Why counting distances in a table gives what visiting every pair would.
 
-part of pairs
+part of distances
 
-spec fn weight_in(weights: Map<i128, Int>, distance: i128) -> Int { weights.get(distance) else 0 }
+pub spec fn weight_in(weights: Map<i128, Int>, distance: i128) -> Int {
+  weights.get(distance) else 0
+}
 
 // The sum of the products of turns, over the pairs that are this far apart along the axis.
-spec fn at_distance(first: [Point], second: [Point], distance: Int) -> Int {
+pub spec fn at_distance(first: [Point], second: [Point], distance: Int) -> Int {
   first.sum(a => from_point(a, second, distance))
 }
 
-spec fn from_point(a: Point, second: [Point], distance: Int) -> Int {
+pub spec fn from_point(a: Point, second: [Point], distance: Int) -> Int {
   second.sum(b => if is_apart(a.position - b.position, distance) { a.turns * b.turns } else { 0 })
 }
 
-spec fn is_apart(offset: Int, distance: Int) -> Bool { max(offset, -offset) == distance }
+pub spec fn is_apart(offset: Int, distance: Int) -> Bool { max(offset, -offset) == distance }
+
+pub proof fn no_negative_distance(first: [Point], second: [Point], distance: Int) {
+  claim if distance < 0 { at_distance(first, second, distance) == 0 }
+}
 
 // Whether every point is a whole number of steps from the first.
 spec fn is_stepped(points: [Point], step: Int) -> Bool {

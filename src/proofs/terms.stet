@@ -122,10 +122,6 @@ proof fn alike_at_distance(
   }
 }
 
-proof fn no_negative_distance(first: [Point], second: [Point], distance: Int) {
-  claim if distance < 0 { at_distance(first, second, distance) == 0 }
-}
-
 proof fn Separation.in_tallied_row(self, near: Point, base: Int, spots: [Point]) {
   require near.position == 0, every spot in spots { spot.radius == 0 }
   decreases spots.size
