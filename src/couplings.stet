@@ -43,12 +43,12 @@ pub fn Couplings.of(coils: Ranked, is_one_coil: Bool) -> Couplings {
 }
 
 // The ranks of a layer's positions, in order, with their turns.
-type Profile = List<(Size, Int)>
+type RankedLayer = List<(Size, Int)>
 
 fn sleeves_of(coils: Ranked) -> List<Sleeve> {
   (these, those) =
-    (profiles_of(coils.first, coils.radii.size), profiles_of(coils.second, coils.radii.size))
-  var alike = Map<(Profile, Profile), List<Size>>()
+    (layers_of(coils.first, coils.radii.size), layers_of(coils.second, coils.radii.size))
+  var alike = Map<(RankedLayer, RankedLayer), List<Size>>()
   for rank in 0..coils.radii.size {
     alike.get_or_insert((these[rank], those[rank]), []).push(rank)
   }
@@ -60,18 +60,18 @@ fn sleeves_of(coils: Ranked) -> List<Sleeve> {
   })
 }
 
-fn profiles_of(loops: [RankedLoop], radii: Size) -> List<Profile> {
-  var profiles = List.filled(radii, Profile())
+fn layers_of(loops: [RankedLoop], radii: Size) -> List<RankedLayer> {
+  var layers = List.filled(radii, RankedLayer())
   for each in loops {
-    if each.turns != 0 { profiles[each.radius].push((each.position, each.turns)) }
+    if each.turns != 0 { layers[each.radius].push((each.position, each.turns)) }
   }
 
-  for edit profile in profiles { profile.sort() }
-  profiles
+  for edit layer in layers { layer.sort() }
+  layers
 }
 
-fn sites_of(profile: Profile, positions: [Float]) -> List<Site> {
-  profile.map(((rank, turns)) => Site { position: positions[rank], turns: Float.from_int(turns) })
+fn sites_of(layer: RankedLayer, positions: [Float]) -> List<Site> {
+  layer.map(((rank, turns)) => Site { position: positions[rank], turns: Float.from_int(turns) })
 }
 
 // Returns the first coil's rings.

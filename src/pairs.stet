@@ -6,12 +6,13 @@
 // do layers with too many distances to store, and coils whose terms are quicker to work out than to
 // count. Terms that would take too much memory together are handed over in batches.
 
-part proofs/coils, proofs/layers, proofs/terms
+part proofs/coils, proofs/terms
 
 import ./distances {
   at_distance, distances_of, from_point, is_apart, no_negative_distance, weight_in,
 }
 import ./grid { Point, is_in_order }
+import ./layers { Layer, Layers, Profile, are_alike, is_rising, layer_at, points_in, sample_of }
 import ./length { Length }
 import ./regularity { Cost }
 import ./room { NoRoom, room_for }
@@ -196,97 +197,6 @@ fn Pairs.drop_spots(edit self) {
 }
 
 fn Pairs.spots_so_far(self) -> Size { @dropped_spots + @spots.weights.size }
-
-// The loops of a coil that have one radius.
-data Layer { radius: i128, points: [Point], profile: Profile }
-
-// Two layers of a coil have the same profile if their positions and turns are the same.
-type Profile = one(i128, Int) | several(Int)
-
-// A loop is lone if no other, in either coil, has its radius. A pair of lone loops can't share its
-// term, so they need no tally. Where merging isn't worthwhile, every loop counts as lone.
-data Layers { lone: List<Layer>, shared: List<Layer>, samples: ProofOnly<List<List<Point>>> }
-
-fn Layers.of(points: [Point], other: [Point]) -> Layers {
-  proved require is_in_order(points)
-  claim result.are_sound(), is_permutation(points_in(result.lone + result.shared), points)
-
-  var lone = List<Layer>(), shared = List<Layer>(), profiles = Map<List<(i128, Int)>, Int>()
-  spec var samples: List<List<Point>> = []
-  runs = points.chunks_by(point => point.radius)
-  proof runs_by_radius(points)
-  for done, run in runs {
-    invariant samples.size == profiles.size
-    invariant every key, number in profiles {
-      0 <= number < samples.size and has_profile(samples[number], key)
-    }
-
-    invariant every layer in lone { layer.fits(samples) and layer.points.size == 1 }
-    invariant every layer in shared {
-      layer.fits(samples) and layer.radius <= runs[done - 1][0].radius
-    }
-
-    invariant is_rising(shared), done > 0 or shared.size == 0
-    invariant every point: Point {
-      times_in(lone, point) + times_in(shared, point)
-        == runs[..done].sum(run => run.count_of(point))
-    }
-
-    radius = run[0].radius
-    profile: Profile = if run is [only] {
-      :one(only.position, only.turns)
-    } else {
-      count = profiles.size
-      number = profiles.get_or_insert(run.map(point => (point.position, point.turns)), count)
-      spec samples = if number == count { samples + [run] } else { samples }
-      :several(number)
-    }
-
-    twin = other.get(other.partition_point(point => point.radius < radius))
-    layer = Layer { radius, points: run, profile }
-    prove layer.fits(samples)
-    if run.size == 1 and twin?.radius != radius { lone.push(layer) } else { shared.push(layer) }
-  }
-
-  // Neighbors then need about as many steps of the mean, which suits vectors.
-  spec unsorted = lone
-  lone.sort_with((a, b) => a.points[0].position < b.points[0].position)
-  prove every point: Point {
-    points_in(lone + shared).count_of(point) == points.count_of(point)
-  } by {
-    permutation_sum(lone, unsorted, layer => layer.points.count_of(point))
-    times_in_points(lone + shared, point)
-  }
-
-  Layers { lone, shared, samples: proof_only(samples) }
-}
-
-// Makes each loop a lone layer.
-fn Layers.of_each(points: [Point]) -> Layers {
-  claim result.are_sound(), is_permutation(points_in(result.lone + result.shared), points)
-
-  var lone = List<Layer>()
-  for i, only in points {
-    profile: Profile = :one(only.position, only.turns)
-    lone.push(Layer { radius: only.radius, points: points[i..=i], profile })
-  }
-
-  lone.sort_with((a, b) => a.points[0].position < b.points[0].position)
-  prove every point: Point { points_in(lone).count_of(point) == points.count_of(point) } by {
-    times_in_points(lone, point)
-  }
-
-  Layers { lone, shared: [], samples: proof_only([]) }
-}
-
-fn Layers.shared_at(self, radius: i128) -> read Layer? {
-  proved require is_rising(@shared)
-  claim result == layer_at(@shared, radius),
-    if result is some(layer) { @shared.has(layer) and layer.radius == radius }
-
-  layer = try @shared.get(@shared.partition_point(layer => layer.radius < radius))
-  if layer.radius == radius { layer } else { none }
-}
 
 // Two layers' profiles, and those of the layers with the same radii in the opposite coils.
 type TallyKey = (Profile, Profile, (Profile, Profile)?)

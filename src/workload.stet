@@ -6,6 +6,7 @@
 
 import ./distances { common_divisor, common_step, fewest_to_split, strands_of, suits_table }
 import ./grid { Point }
+import ./layers
 import ./regularity { repeats_gaps }
 import ./room { room_for }
 
@@ -23,36 +24,35 @@ const lookup_time = 4
 const dense_places = 16
 
 pub fn is_slow_to_merge_within(points: [Point]) -> Bool {
-  profiles = profiles_of(points, [])
+  groups = groups_of(points, [])
 
   // Both ways visit only half of the pairs, except that a layer's tally with itself has them all.
-  own = profiles.sum(profile => profile.tally_with(profile).time)
-  is_slow(profiles, profiles, room_for(points.size), own)
+  own = groups.sum(group => group.estimate_with(group).time)
+  is_slow(groups, groups, room_for(points.size), own)
 }
 
 pub fn is_slow_to_merge_between(first: [Point], second: [Point]) -> Bool {
   is_slow(
-    profiles_of(first, second),
-    profiles_of(second, first),
+    groups_of(first, second),
+    groups_of(second, first),
     room_for(max(first.size, second.size)),
     0,
   )
 }
 
-fn is_slow(first: [Profile], second: [Profile], room: Size, spent: i128) -> Bool {
+fn is_slow(first: [Group], second: [Group], room: Size, spent: i128) -> Bool {
   // Two lone loops take the same time either way, so those pairs are left out.
-  shared = second.filter(profile => not profile.is_lone)
-  (loops, shared_loops) =
-    (second.sum(profile => profile.loops()), shared.sum(profile => profile.loops()))
+  shared = second.filter(group => not group.is_lone)
+  (loops, shared_loops) = (second.sum(group => group.loops()), shared.sum(group => group.loops()))
   var left = first.sum(a => a.loops() * if a.is_lone { shared_loops } else { loops }) - spent
   for a in first {
     others = if a.is_lone { shared[..] } else { second }
     var counting: i128 = 0, stored: i128 = 0
     for b in others {
-      tally = a.tally_with(b)
-      left -= a.layers * b.layers * (row_time + tally.terms) + tally.time
+      estimate = a.estimate_with(b)
+      left -= a.layers * b.layers * (row_time + estimate.terms) + estimate.time
       if left < 0 { return true }
-      (counting, stored) = (counting + tally.time, stored + tally.distances)
+      (counting, stored) = (counting + estimate.time, stored + estimate.distances)
     }
 
     // Tallies that don't fit in memory together are counted again for each layer.
@@ -62,27 +62,24 @@ fn is_slow(first: [Profile], second: [Profile], room: Size, spent: i128) -> Bool
   left < 0
 }
 
-// Layers that have the same positions and turns, and so share their tallies. A lone one has the
-// only loop of its radius, in either coil.
-data Profile { layers: i128, size: Size, is_lone: Bool, strands: List<Strand> }
+// Layers that have the same positions and turns, and so share their tallies.
+data Group { layers: i128, size: Size, is_lone: Bool, strands: List<Strand> }
 
-fn Profile.loops(self) -> i128 { @layers * @size }
+fn Group.loops(self) -> i128 { @layers * @size }
 
 // Both coils' points are sorted.
-fn profiles_of(points: [Point], other: [Point]) -> List<Profile> {
-  var numbers = Map<(List<(i128, Int)>, Bool), Size>(), profiles = List<Profile>()
+fn groups_of(points: [Point], other: [Point]) -> List<Group> {
+  var numbers = Map<(List<(i128, Int)>, Bool), Size>(), groups = List<Group>()
   var previous = points[..0], number: Size = 0
   for layer in points.chunks_by(point => point.radius) {
-    radius = layer[0].radius
-    is_lone = layer.size == 1
-      and other.get(other.partition_point(point => point.radius < radius))?.radius != radius
+    is_lone = layers.is_lone(layer, other)
 
     // A winding's layers come one after another, which saves looking each one up.
-    if not (are_alike(layer, previous) and profiles[number].is_lone == is_lone) {
+    if not (are_alike(layer, previous) and groups[number].is_lone == is_lone) {
       key = (layer.map(point => (point.position, point.turns)), is_lone)
       number = numbers.get_or_insert(key, numbers.size)
-      if number == profiles.size {
-        profiles.push(Profile {
+      if number == groups.size {
+        groups.push(Group {
           layers: 0,
           size: layer.size,
           is_lone,
@@ -91,11 +88,11 @@ fn profiles_of(points: [Point], other: [Point]) -> List<Profile> {
       }
     }
 
-    profiles[number].layers += 1
+    groups[number].layers += 1
     previous = layer
   }
 
-  profiles
+  groups
 }
 
 fn are_alike(layer: [Point], other: [Point]) -> Bool {
@@ -132,18 +129,18 @@ fn counted_together(layer: [Point]) -> List<Strand> {
 }
 
 // The time that a tally takes, the distances that it finds, and the terms that those make.
-data Tally { time: i128, distances: i128, terms: i128 }
+data Estimate { time: i128, distances: i128, terms: i128 }
 
-fn Profile.tally_with(self, other: Profile) -> Tally {
-  var tally = Tally { time: tally_time, distances: 0, terms: 0 }
+fn Group.estimate_with(self, other: Group) -> Estimate {
+  var estimate = Estimate { time: tally_time, distances: 0, terms: 0 }
   for a in @strands {
-    for b in other.strands { tally.add(a, b) }
+    for b in other.strands { estimate.add(a, b) }
   }
 
-  tally
+  estimate
 }
 
-fn Tally.add(edit self, a: Strand, b: Strand) {
+fn Estimate.add(edit self, a: Strand, b: Strand) {
   (count, span, step) = (a.size * b.size, a.span + b.span, common_divisor(a.step, b.step))
   is_in_table = suits_table(span, step, count)
   places = if is_in_table { span / step + 1 } else { count }

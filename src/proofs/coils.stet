@@ -149,10 +149,6 @@ proof fn Separation.grows_by_layer(self, layers: [Layer], i: Int) {
   @layers_are_symmetric(layers[..i], [layers[i]])
 }
 
-spec fn layer_at(layers: [Layer], radius: Int) -> Layer? {
-  layers.first_where(layer => layer.radius == radius)
-}
-
 // What `between` adds for two shared layers. If both coils have both radii, it's all added at once.
 spec fn Separation.of_twins(self, a: Layer, b: Layer, these: [Layer], those: [Layer]) -> Int {
   if a.radius != b.radius

@@ -1,40 +1,48 @@
 // Why a coil's layers have each of its loops once, and alike profiles mean alike layers.
 
-part of pairs
+part of layers
 
-spec fn points_in(layers: [Layer]) -> [Point] {
+pub spec fn points_in(layers: [Layer]) -> [Point] {
   last = layers.last() else return []
   points_in(layers[..layers.size - 1]) + last.points
 }
 
-spec fn Layer.is_flat(self) -> Bool {
+pub spec fn Layer.is_flat(self) -> Bool {
   @points.size > 0 and every point in @points { point.radius == @radius }
 }
 
-spec fn is_rising(layers: [Layer]) -> Bool {
+pub spec fn is_rising(layers: [Layer]) -> Bool {
   every j in 0..layers.size {
     every i in 0..j { layers[i].radius < layers[j].radius }
   }
 }
 
-spec fn are_alike(a: [Point], b: [Point]) -> Bool {
+pub spec fn layer_at(layers: [Layer], radius: Int) -> Layer? {
+  layers.first_where(layer => layer.radius == radius)
+}
+
+pub spec fn Layer.is_spot(self, spot: Point) -> Bool {
+  @points == [spot] and spot.radius == @radius
+}
+
+pub spec fn are_alike(a: [Point], b: [Point]) -> Bool {
   a.size == b.size
     and every i in 0..a.size { a[i].position == b[i].position and a[i].turns == b[i].turns }
 }
 
 // A layer that has this profile. `samples` has the first that was given each number.
-spec fn sample_of(profile: Profile, samples: [List<Point>]) -> [Point] {
+pub spec fn sample_of(profile: Profile, samples: [List<Point>]) -> [Point] {
   match profile {
     :one(position, turns) => [Point { radius: 0, position, turns }]
     :several(number) => if 0 <= number < samples.size { samples[number] } else { [] }
   }
 }
 
-spec fn Layer.fits(self, samples: [List<Point>]) -> Bool {
+pub spec fn Layer.fits(self, samples: [List<Point>]) -> Bool {
   @is_flat() and are_alike(@points, sample_of(@profile, samples))
 }
 
-spec fn Layers.are_sound(self) -> Bool {
+pub spec fn Layers.are_sound(self) -> Bool {
   (every layer in @lone { layer.fits(@samples) and layer.points.size == 1 })
     and (every layer in @shared { layer.fits(@samples) })
     and is_rising(@shared)

@@ -139,8 +139,6 @@ proof fn Separation.in_point_row(self, a: Point, near: Point, times: Int, spots:
   if spots.size > 0 { @in_point_row(a, near, times, spots[..spots.size - 1]) }
 }
 
-spec fn Layer.is_spot(self, spot: Point) -> Bool { @points == [spot] and spot.radius == @radius }
-
 spec fn start_with(spots: [Point], lone: [Layer]) -> Bool {
   lone.size <= spots.size and every i in 0..lone.size { lone[i].is_spot(spots[i]) }
 }
