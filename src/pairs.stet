@@ -1,12 +1,12 @@
-// The pairs of a coil's loops, on a grid, without a list of them all.
+// The terms for the pairs of loops on a grid, stored without a list of them all.
 //
-// Pairs with the same radii and distance are one term, whose weight is the sum of their products of
-// turns. Layers of a winding have the same positions, so their distances are counted only once.
-// Large, irregular coils have a term for each pair instead, which needs no memory of its own. So
-// do layers with too many distances to store, and coils whose terms are quicker to work out than to
-// count. Terms that would take too much memory together are handed over in batches.
+// A term is two radii and a distance, with a weight that's the sum of its pairs' products of turns.
+// A row stands for the terms between one loop or layer and a range of spots, which rows can share.
+// Terms that would take too much memory together are handed over in batches.
+//
+// This file has the store. pairing.stet fills it, with the help of tallies.stet.
 
-part proofs/coils, proofs/terms
+part pairing, tallies, proofs/coils, proofs/tallies, proofs/terms
 
 import ./distances {
   at_distance, distances_of, from_point, is_apart, no_negative_distance, weight_in,
@@ -198,287 +198,7 @@ fn Pairs.drop_spots(edit self) {
 
 fn Pairs.spots_so_far(self) -> Size { @dropped_spots + @spots.weights.size }
 
-// Two layers' profiles, and those of the layers with the same radii in the opposite coils.
-type TallyKey = (Profile, Profile, (Profile, Profile)?)
-
-// The spots for the distances between two layers' loops, and those of them that aren't 0.
-data Tally { all: Span, apart: Span }
-
-// The tallies so far, and the samples of the two coils' profiles.
-data Tallies {
-  known: Map<TallyKey, Tally> = Map(),
-  too_long: Set<TallyKey> = Set(),
-  first: ProofOnly<List<List<Point>>>,
-  second: ProofOnly<List<List<Point>>>,
-}
-
-// Returns each pair of different loops twice, since each links the other. The points are sorted,
-// and all have turns.
-pub fn Pairs.within(points: [Point]) -> Pairs fails NoRoom {
-  proved require is_in_order(points)
-  claim if succeeds { result.are_within(points) }
-
-  Pairs.batches_within(points, room_for(points.size), :dear, refuse_batch)
-}
-
-fn refuse_batch(_batch: Pairs) { fail NoRoom {} }
-
-// The same, in as many batches as it takes. It gives each to `spill`, except that it returns the
-// last.
-pub fn Pairs.batches_within<E>(
-  points: [Point],
-  room: Size,
-  cost: Cost = :dear,
-  spill: fn(Pairs) fails E,
-) -> Pairs {
-  proved require is_in_order(points)
-  claim if succeeds { result.are_within(points) }
-
-  merges = regularity.is_worth_merging_within(points, cost)
-  layers = if merges { Layers.of(points, []) } else { Layers.of_each(points) }
-  (lone, shared) = (layers.lone[..], layers.shared[..])
-  var pairs = Pairs.of_lone(lone, room)
-  var tallies = Tallies { first: layers.samples, second: layers.samples }
-  for i, a in lone {
-    // The lone loops so far have all their pairs with each other.
-    invariant every at: Separation {
-      at.is_own() or pairs.weight_at(at) == at.of_layers(lone[..i], lone[..i])
-    }
-
-    pairs.push_lone_row(a, 2, lone[..i])
-    prove every at: Separation {
-      at.is_own() or pairs.weight_at(at) == at.of_layers(lone[..i + 1], lone[..i + 1])
-    } by {
-      at.grows_by_layer(lone, i)
-    }
-  }
-
-  for i, a in shared {
-    invariant every at: Separation {
-      at.is_own() or pairs.weight_at(at) == at.of_shared(lone, shared[..i])
-    }
-
-    pairs.push_own_rows(edit tallies, a, spill)
-    pairs.push_layer_rows(edit tallies, a, 2, shared[..i], spill)
-    pairs.push_layer_rows(edit tallies, a, 2, lone, spill)
-    prove every at: Separation {
-      at.is_own() or pairs.weight_at(at) == at.of_shared(lone, shared[..i + 1])
-    } by {
-      at.grows_by_layer(shared, i)
-    }
-  }
-
-  prove every at: Separation {
-    at.weight_between(points, points) == at.of_shared(lone, shared)
-  } by {
-    at.covers_coils(layers, layers, points, points)
-    at.layers_are_symmetric(lone, shared)
-  }
-
-  pairs
-}
-
-// Returns each pair of a loop from the first coil and one from the second. The points are sorted,
-// and all have turns.
-pub fn Pairs.between(first: [Point], second: [Point]) -> Pairs fails NoRoom {
-  proved require is_in_order(first), is_in_order(second)
-  claim if succeeds { result.are_between(first, second) }
-
-  Pairs.batches_between(first, second, room_for(max(first.size, second.size)), :dear, refuse_batch)
-}
-
-// The same, in as many batches as it takes. It gives each to `spill`, except that it returns the
-// last.
-pub fn Pairs.batches_between<E>(
-  first: [Point],
-  second: [Point],
-  room: Size,
-  cost: Cost = :dear,
-  spill: fn(Pairs) fails E,
-) -> Pairs {
-  proved require is_in_order(first), is_in_order(second)
-  claim if succeeds { result.are_between(first, second) }
-
-  (these, those) = if regularity.is_worth_merging_between(first, second, cost) {
-    (Layers.of(first, second), Layers.of(second, first))
-  } else {
-    (Layers.of_each(first), Layers.of_each(second))
-  }
-
-  var pairs = Pairs.of_lone(those.lone, room)
-  var tallies = Tallies { first: these.samples, second: those.samples }
-
-  // These rows come first, since a tally may drop their spots.
-  for i, a in these.lone {
-    invariant every at: Separation {
-      pairs.weight_at(at) == at.of_layers(these.lone[..i], those.lone)
-    }
-
-    pairs.push_lone_row(a, 1, those.lone)
-  }
-
-  for i, a in these.lone {
-    invariant every at: Separation {
-      pairs.weight_at(at)
-        == at.of_layers(these.lone, those.lone) + at.of_layers(these.lone[..i], those.shared)
-    }
-
-    pairs.push_layer_rows(edit tallies, a, 1, those.shared, spill)
-  }
-
-  spec from_lone = pairs
-  for i, a in these.shared {
-    invariant every at: Separation {
-      pairs.weight_at(at)
-        == from_lone.weight_at(at)
-          + at.of_layers(these.shared[..i], those.lone)
-          + at.of_all_twins(these.shared[..i], these.shared, those.shared)
-    }
-
-    pairs.push_layer_rows(edit tallies, a, 1, those.lone, spill)
-    pairs.push_shared_rows(edit tallies, a, these, those, spill)
-  }
-
-  prove every at: Separation { pairs.weight_at(at) == at.weight_between(first, second) } by {
-    at.covers_coils(these, those, first, second)
-    at.twins_add_up(these.shared.size, these.shared, those.shared)
-    prove at.moved(these.shared, those.shared) == 0
-      or (has_radius(these.shared, at.inner) and has_radius(these.shared, at.outer))
-  }
-
-  pairs
-}
-
-// Starts with a spot for each lone loop, and no rows.
-fn Pairs.of_lone(lone: [Layer], room: Size) -> Pairs {
-  proved require every layer in lone { layer.is_flat() and layer.points.size == 1 }
-  claim start_with(result.exact_spots, lone), result.exact_rows.size == 0
-
-  var pairs = Pairs { room, exact_spots: proof_only([]), exact_rows: proof_only([]) }
-  pairs.spots.reserve(lone.size)
-  for layer in lone { pairs.push_spot(layer.points[0]) }
-  pairs
-}
-
-// Adds a lone loop's pairs with the first few lone spots.
-fn Pairs.push_lone_row(edit self, a: Layer, times: Int, lone: [Layer]) {
-  proved require a.is_flat(), a.points.size == 1, start_with(@exact_spots, lone)
-  claim @exact_spots == (old self).exact_spots
-  claim every at: Separation {
-    @weight_at(at) == (old self).weight_at(at) + times * at.from_layer(a, lone)
-  }
-
-  near = Point { ..a.points[0], turns: times * a.points[0].turns }
-  prove every at: Separation {
-    at.in_row(near, 0, @exact_spots[..lone.size]) == times * at.from_layer(a, lone)
-  } by {
-    at.in_lone_row(a, near, times, lone, @exact_spots)
-  }
-
-  @push_row(near, 0, Span { start: 0, end: lone.size })
-}
-
-// Adds the pairs of different loops within a layer.
-fn Pairs.push_own_rows<E>(edit self, edit tallies: Tallies, a: Layer, spill: fn(Pairs) fails E) {
-  proved require tallies.are_right(@exact_spots), a.fits(tallies.first), a.fits(tallies.second)
-  claim fails or tallies.follows(old tallies, @exact_spots, (old self).exact_spots)
-  claim fails or every at: Separation {
-    at.is_own() or @weight_at(at) == (old self).weight_at(at) + at.of_pair(a, a)
-  }
-
-  // A layer's tally with itself has each pair twice already, and each loop's own at distance 0.
-  if @tally(edit tallies, a, a, none, spill) is some(own) {
-    @push_layer_row(a, a, 1, own.apart)
-  } else {
-    @push_each_within(a.points)
-    prove every at: Separation { at.weight_between(a.points, a.points) == at.of_pair(a, a) } by {
-      at.between_flat(a.points, a.radius, a)
-    }
-  }
-}
-
-// Adds the pairs between two layers, and maybe between two more that have the same radii.
-fn Pairs.push_layer_pair<E>(
-  edit self,
-  edit tallies: Tallies,
-  a: Layer,
-  b: Layer,
-  more: (Layer, Layer)?,
-  times: Int,
-  spill: fn(Pairs) fails E,
-) {
-  proved require tallies.are_right(@exact_spots), a.fits(tallies.first), b.fits(tallies.second)
-  proved require if more is some((c, d)) {
-    c.fits(tallies.first)
-      and d.fits(tallies.second)
-      and c.radius == b.radius
-      and d.radius == a.radius
-  }
-
-  claim fails or tallies.follows(old tallies, @exact_spots, (old self).exact_spots)
-  claim fails or every at: Separation {
-    @weight_at(at)
-      == (old self).weight_at(at)
-        + times * at.of_pair(a, b)
-        + if more is some((c, d)) { times * at.of_pair(c, d) } else { 0 }
-  }
-
-  if @tally(edit tallies, a, b, more, spill) is some(tally) {
-    @push_layer_row(a, b, times, tally.all)
-  } else {
-    @push_each_between(a, b, times)
-    if more is some((c, d)) { @push_each_between(c, d, times) }
-  }
-}
-
-// Gives each pair a term of its own.
-fn Pairs.push_each_between(edit self, a: Layer, b: Layer, times: Int) {
-  proved require a.is_flat(), b.is_flat()
-  claim (old self).exact_spots.is_prefix_of(@exact_spots)
-  claim every at: Separation {
-    @weight_at(at) == (old self).weight_at(at) + times * at.of_pair(a, b)
-  }
-
-  spots = @push_spots(b.points)
-  for i, point in a.points {
-    invariant every at: Separation {
-      @weight_at(at)
-        == (old self).weight_at(at) + times * at.weight_between(a.points[..i], b.points)
-    }
-
-    @push_point_row(point, times, spots)
-  }
-
-  prove every at: Separation { at.weight_between(a.points, b.points) == at.of_pair(a, b) } by {
-    at.between_flat(a.points, a.radius, b)
-  }
-}
-
-fn Pairs.push_each_within(edit self, points: [Point]) {
-  claim (old self).exact_spots.is_prefix_of(@exact_spots)
-  claim every at: Separation {
-    at.is_own() or @weight_at(at) == (old self).weight_at(at) + at.weight_between(points, points)
-  }
-
-  start = @push_spots(points).start
-  for i, point in points {
-    invariant every at: Separation {
-      at.is_own()
-        or @weight_at(at) == (old self).weight_at(at) + at.weight_between(points[..i], points[..i])
-    }
-
-    earlier = Span { start, end: start + i }
-    @push_point_row(point, 2, earlier)
-    prove every at: Separation {
-      at.is_own()
-        or @weight_at(at)
-          == (old self).weight_at(at) + at.weight_between(points[..i + 1], points[..i + 1])
-    } by {
-      at.grows_by_point(points, i)
-    }
-  }
-}
-
+// Adds a loop's pairs with a range of spots.
 fn Pairs.push_point_row(edit self, a: Point, times: Int, spots: Span) {
   proved require spots.end <= @exact_spots.size
   claim @exact_spots == (old self).exact_spots
@@ -507,184 +227,4 @@ fn Pairs.push_spots(edit self, points: [Point]) -> Span {
   for point in points { @push_spot(point) }
 
   Span { start, end: @spots_so_far() }
-}
-
-// Adds a layer's pairs with each of the others.
-fn Pairs.push_layer_rows<E>(
-  edit self,
-  edit tallies: Tallies,
-  a: Layer,
-  times: Int,
-  others: [Layer],
-  spill: fn(Pairs) fails E,
-) {
-  proved require tallies.are_right(@exact_spots),
-    a.fits(tallies.first),
-    every b in others { b.fits(tallies.second) }
-  claim fails or tallies.follows(old tallies, @exact_spots, (old self).exact_spots)
-  claim fails or every at: Separation {
-    @weight_at(at) == (old self).weight_at(at) + times * at.from_layer(a, others)
-  }
-
-  for b in others { @push_layer_pair(edit tallies, a, b, none, times, spill) }
-}
-
-// Adds a shared layer's pairs with the second coil's shared ones.
-fn Pairs.push_shared_rows<E>(
-  edit self,
-  edit tallies: Tallies,
-  a: Layer,
-  these: Layers,
-  those: Layers,
-  spill: fn(Pairs) fails E,
-) {
-  proved require tallies.are_right(@exact_spots),
-    tallies.is_for(these, those),
-    these.are_sound(),
-    those.are_sound(),
-    a.fits(these.samples)
-  claim fails or tallies.follows(old tallies, @exact_spots, (old self).exact_spots)
-  claim fails or every at: Separation {
-    @weight_at(at)
-      == (old self).weight_at(at) + at.from_twins(a, those.shared, these.shared, those.shared)
-  }
-
-  for i, b in those.shared {
-    invariant every at: Separation {
-      @weight_at(at)
-        == (old self).weight_at(at)
-          + at.from_twins(a, those.shared[..i], these.shared, those.shared)
-    }
-
-    // If both coils have both radii, the pairs that have them the other way around share terms.
-    if a.radius != b.radius
-        and these.shared_at(b.radius) is some(c)
-        and those.shared_at(a.radius) is some(d) {
-      if a.radius < b.radius { @push_layer_pair(edit tallies, a, b, (c, d), 1, spill) }
-    } else {
-      @push_layer_pair(edit tallies, a, b, none, 1, spill)
-    }
-  }
-}
-
-fn Pairs.push_layer_row(edit self, a: Layer, b: Layer, times: Int, distances: Span) {
-  spec spots = distances.of((old self).exact_spots)
-  proved require distances.end <= @exact_spots.size, every spot in spots { spot.radius == 0 }
-  claim @exact_spots == (old self).exact_spots
-  claim every at: Separation {
-    @weight_at(at)
-      == (old self).weight_at(at)
-        + if at.joins(a.radius, b.radius) { times * tallied(spots, at.distance) } else { 0 }
-  }
-
-  near = Point { radius: a.radius, position: 0, turns: times }
-  prove every at: Separation {
-    at.in_row(near, b.radius, spots)
-      == if at.joins(a.radius, b.radius) { times * tallied(spots, at.distance) } else { 0 }
-  } by {
-    at.in_tallied_row(near, b.radius, spots)
-  }
-
-  @push_row(near, b.radius, distances)
-}
-
-// Returns spots for the distances between two layers' loops, and maybe between two more layers'.
-// It returns none if there are too many.
-fn Pairs.tally<E>(
-  edit self,
-  edit tallies: Tallies,
-  a: Layer,
-  b: Layer,
-  more: (Layer, Layer)?,
-  spill: fn(Pairs) fails E,
-) -> Tally? {
-  spec third = if more is some((c, _)) { c.points } else { [] }
-  spec fourth = if more is some((_, d)) { d.points } else { [] }
-  proved require tallies.are_right(@exact_spots), a.fits(tallies.first), b.fits(tallies.second)
-  proved require if more is some((c, d)) { c.fits(tallies.first) and d.fits(tallies.second) }
-  claim fails or tallies.follows(old tallies, @exact_spots, (old self).exact_spots)
-  claim if succeeds and result is some(found) {
-    found.counts(@exact_spots, a.points, b.points, third, fourth)
-  }
-
-  claim fails or every at: Separation { @weight_at(at) == (old self).weight_at(at) }
-
-  // Spots get most of the memory, since they take the longest to count again.
-  if 8 * @rows.size >= @room { @end_batch(spill) }
-  key = (a.profile, b.profile, more.map(((c, d)) => (c.profile, d.profile)))
-  if tallies.known.get(key) is some(tally) {
-    proof tallies.serves(key, tally, @exact_spots, a, b, more)
-    return tally
-  }
-
-  if @spots.weights.size + 32 * tallies.known.size >= @room {
-    @end_batch(spill)
-    @drop_spots()
-    tallies.known.clear()
-  }
-
-  if tallies.too_long.has(key) { return none }
-  (c, d) = if more is some(both) {
-    (both.0.points, both.1.points)
-  } else {
-    (a.points[..0], b.points[..0])
-  }
-
-  weights = distances_of(a.points, b.points, c, d, @room) else {
-    tallies.too_long.add(key)
-    return none
-  }
-
-  prove every distance: i128 { distance >= 0 or weight_in(weights, distance) == 0 } by {
-    no_negative_distance(a.points, b.points, distance)
-  }
-
-  tally = @push_distances(weights)
-  prove tally.counts(@exact_spots, a.points, b.points, third, fourth)
-  proof tallies.serves(key, tally, @exact_spots, a, b, more)
-  prove every other, known in tallies.known { tallies.has_right(other, known, @exact_spots) } by {
-    tallies.stays_right(other, known, (old self).exact_spots, @exact_spots)
-  }
-
-  prove every at: Separation { @weight_at(at) == (old self).weight_at(at) } by {
-    at.ignores_new_spots(@exact_rows, (old self).exact_spots, @exact_spots)
-  }
-
-  tallies.known[key] = tally
-  tally
-}
-
-// Adds a spot for each distance that has a weight, with any for distance 0 first.
-fn Pairs.push_distances(edit self, weights: Map<i128, Int>) -> Tally {
-  proved require every d: i128 { d >= 0 or weight_in(weights, d) == 0 }
-  claim (old self).exact_spots.is_prefix_of(@exact_spots), @exact_rows == (old self).exact_rows
-  claim result.is_within(@exact_spots)
-  claim every d: i128 { result.gives(@exact_spots, d, weight_in(weights, d)) }
-
-  start = @spots_so_far()
-  @spots.reserve(weights.size)
-  if weights.get(0) is some(weight) and weight != 0 {
-    @push_spot(Point { radius: 0, position: 0, turns: weight })
-  }
-
-  apart = @spots_so_far()
-  spec with_zero = @exact_spots
-  for distance, weight in weights {
-    invariant every spot in @exact_spots[start..] { spot.radius == 0 }
-    invariant every d: i128 {
-      tallied(@exact_spots[apart..], d)
-        == if d == 0 or _rest.has(d) { 0 } else { weight_in(weights, d) }
-    }
-
-    if distance != 0 and weight != 0 {
-      spec before = @exact_spots
-      spot = Point { radius: 0, position: distance, turns: weight }
-      @push_spot(spot)
-      prove distance > 0 and @exact_spots[apart..] == before[apart..] + [spot]
-    }
-  }
-
-  end = @spots_so_far()
-  prove @exact_spots[start..end] == with_zero[start..] + @exact_spots[apart..]
-  Tally { all: Span { start, end }, apart: Span { start: apart, end } }
 }
