@@ -3,9 +3,9 @@
 
 import ./errors { MathError }
 import ./grid { Point, is_in_order }
+import ./merging { Cost, is_slow_to_store_between, is_slow_to_store_within }
 import ./offset { Offset }
 import ./pairs { Pairs, Separation }
-import ./regularity { Cost, is_worth_storing_between, is_worth_storing_within }
 import ./room { NoRoom, room_for }
 
 pub trait Batched {
@@ -38,7 +38,7 @@ pub fn Batches.within(take points: List<Point>, may_store: Bool = true) -> Batch
     at.is_own() or result.weight_at(at) == at.weight_between(old points, old points)
   }
 
-  if not (may_store and is_worth_storing_within(points)) { return :of_coil(Sorted { points }) }
+  if not may_store or is_slow_to_store_within(points) { return :of_coil(Sorted { points }) }
 
   :stored(Pairs.within(points) catch NoRoom(_) { return :of_coil(Sorted { points }) })
 }
@@ -54,7 +54,7 @@ pub fn Batches.between(
     result.weight_at(at) == at.weight_between(old first, old second)
   }
 
-  if not (may_store and is_worth_storing_between(first, second)) {
+  if not may_store or is_slow_to_store_between(first, second) {
     return :of_coils(Sorted { points: first }, Sorted { points: second })
   }
 

@@ -6,8 +6,8 @@ import ./exact { Exact, holds, is_good_to, power, value_of, whole }
 import ./fraction { Fraction }
 import ./grid { Point }
 import ./length { Length }
+import ./merging { Cost }
 import ./pairs { Pairs }
-import ./regularity { Cost }
 import ./series
 
 const center = Point { radius: 30, position: 0, turns: 1 }

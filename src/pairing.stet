@@ -28,7 +28,7 @@ pub fn Pairs.batches_within<E>(
   proved require is_in_order(points)
   claim if succeeds { result.are_within(points) }
 
-  merges = regularity.is_worth_merging_within(points, cost)
+  merges = merging.is_worth_merging_within(points, cost)
   layers = if merges { Layers.of(points, []) } else { Layers.of_each(points) }
   (lone, shared) = (layers.lone[..], layers.shared[..])
   var pairs = Pairs.of_lone(lone, room)
@@ -93,7 +93,7 @@ pub fn Pairs.batches_between<E>(
   proved require is_in_order(first), is_in_order(second)
   claim if succeeds { result.are_between(first, second) }
 
-  (these, those) = if regularity.is_worth_merging_between(first, second, cost) {
+  (these, those) = if merging.is_worth_merging_between(first, second, cost) {
     (Layers.of(first, second), Layers.of(second, first))
   } else {
     (Layers.of_each(first), Layers.of_each(second))

@@ -14,7 +14,7 @@ import ./distances {
 import ./grid { Point, is_in_order }
 import ./layers { Layer, Layers, Profile, are_alike, is_rising, layer_at, points_in, sample_of }
 import ./length { Length }
-import ./regularity { Cost }
+import ./merging { Cost }
 import ./room { NoRoom, room_for }
 
 // The distance may be negative.

@@ -8,10 +8,10 @@ import ./errors { MathError }
 import ./float { Float, all_bits }
 import ./grid { Point }
 import ./length { Length }
+import ./merging { Cost }
 import ./offset { Offset, divided, units_in }
 import ./pairs { Pairs }
 import ./ranks { Ranked, RankedLoop, refined, section_bits }
-import ./regularity { Cost }
 import ./room { room_for }
 
 // The terms' lengths are multiples of the unit.

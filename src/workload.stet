@@ -1,7 +1,7 @@
 // Whether counting the pairs of loops that have the same spacing would take longer than it saves.
 // In short_agm.stet a term takes only nanoseconds, which is less than it takes to look one up.
 //
-// These are estimates of what pairs.stet would do, and they never change an inductance's value.
+// These are estimates of what pairing.stet would do, and they never change an inductance's value.
 // Times are in units of what a term takes, when four cores share them. Counting is done by one.
 
 import ./distances { common_divisor, common_step, fewest_to_split, strands_of, suits_table }
