@@ -3,11 +3,12 @@
 // exactly, and serves all their radii.
 
 import ./errors { MathError }
-import ./facings { Facing, Site }
 import ./float { Float, all_bits }
+import ./layer_distances { Site, each_between_layers }
 import ./length { Length }
 import ./ranks { Ranked, RankedLoop }
 import ./room { NoRoom }
+import ./sweep { Pairing }
 
 // The terms at one distance, between each radius of one sleeve and each of another. The weight is
 // the sum of the products of turns.
@@ -71,7 +72,7 @@ fn layers_of(loops: [RankedLoop], radii: Size) -> List<RankedLayer> {
 }
 
 fn sites_of(layer: RankedLayer, positions: [Float]) -> List<Site> {
-  layer.map(((rank, turns)) => Site { position: positions[rank], turns: Float.from_int(turns) })
+  layer.map(((rank, turns)) => Site { position: positions[rank], weight: Float.from_int(turns) })
 }
 
 // Returns the first coil's rings.
@@ -79,7 +80,7 @@ pub fn Couplings.rings(self) -> List<Ring> {
   @sleeves.flat_map(sleeve => {
     var weight = Float.zero()
     for site in sleeve.first {
-      weight = weight.add(site.turns.exact_mul(site.turns), all_bits)
+      weight = weight.add(site.weight.exact_mul(site.weight), all_bits)
     }
 
     sleeve.radii.map(rank => Ring { radius: @radii[rank], weight })
@@ -154,16 +155,16 @@ fn Couplings.each_distance<E>(
 ) {
   (a, b) = (@sleeves[sleeve], @sleeves[other])
   if sleeve == other {
-    own = Facing { first: a.first, second: if @is_one_coil { a.first } else { a.second } }
-    facings.each_distance([own], visit)
+    own = Pairing { first: a.first, second: if @is_one_coil { a.first } else { a.second } }
+    each_between_layers([own], visit)
   } else if @is_one_coil {
-    facings.each_distance(
-      [Facing { first: a.first, second: b.first }],
+    each_between_layers(
+      [Pairing { first: a.first, second: b.first }],
       (distance, weight) => visit(distance, weight.shift(1)),
     )
   } else {
-    facings.each_distance(
-      [Facing { first: a.first, second: b.second }, Facing { first: b.first, second: a.second }],
+    each_between_layers(
+      [Pairing { first: a.first, second: b.second }, Pairing { first: b.first, second: a.second }],
       visit,
     )
   }

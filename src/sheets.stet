@@ -10,9 +10,10 @@ import ./errors { MathError }
 import ./float { Float, Precision, all_bits }
 import ./fraction { Fraction }
 import ./linkages
-import ./marks { Mark, Pairing }
 import ./natural { Natural }
+import ./rim_distances { each_from_rims }
 import ./spacing { Spacing }
+import ./sweep { Mark, Pairing }
 
 // Every length is multiplied by the scale, to make it a Float. The terms aren't stored, but are
 // made again for each sum.
@@ -21,7 +22,7 @@ pub type SheetTerms { pub readonly scale: Natural, cylinders: List<Cylinder> }
 // What each coil has at one radius.
 data Cylinder { radius: Float, first: Layer, second: Layer }
 
-data Layer { rims: List<Mark> = [], loops: List<Mark> = [] }
+data Layer { rims: List<Mark<Fraction>> = [], loops: List<Mark<Fraction>> = [] }
 
 // Returns none if neither coil has a sheet.
 pub fn SheetTerms.between(first: Coil, second: Coil) -> SheetTerms? {
@@ -74,11 +75,24 @@ fn layers_of(coil: Coil, scale: Natural) -> Map<Float, Layer> {
   }
 
   for _, edit layer in layers {
-    marks.merge(edit layer.rims)
-    marks.merge(edit layer.loops)
+    merge(edit layer.rims)
+    merge(edit layer.loops)
   }
 
   layers
+}
+
+// Puts the marks in order, adds up those in one place, and drops any with no weight.
+fn merge(edit marks: List<Mark<Fraction>>) {
+  marks.sort_with((a, b) => a.position.compare(b.position) < 0)
+  for i in 1..marks.size {
+    if marks[i].position == marks[i - 1].position {
+      earlier = replace(edit marks[i - 1].weight, Fraction.from_int(0))
+      marks[i].weight = marks[i].weight.add(earlier)
+    }
+  }
+
+  marks.retain(mark => mark.weight.sign() != 0)
 }
 
 // Whether all of both coils' current is in sheets, and one's is everywhere the same multiple of the
@@ -118,17 +132,17 @@ fn Cylinder.has_rims(self) -> Bool { not (@first.rims.is_empty() and @second.rim
 // A linkage is the same whichever coil has which radius, and whichever radius has the rim, so all
 // of those are counted together.
 fn Cylinder.each_term(self, other: Cylinder, visit: fn(take Term) fails MathError) {
-  var of_rims = List<Pairing>(), with_loops = List<Pairing>()
+  var of_rims = List<Pairing<Fraction>>(), with_loops = List<Pairing<Fraction>>()
   add_pairings(edit of_rims, edit with_loops, @first, other.second)
   if @radius != other.radius {
     add_pairings(edit of_rims, edit with_loops, other.first, @second)
   }
 
-  marks.each_distance(of_rims, :even, (distance, weight) => {
+  each_from_rims(of_rims, :even, (distance, weight) => {
     visit(Term { kind: :two_rims, spacing: Spacing.of(@radius, other.radius, distance), weight })
   })
 
-  marks.each_distance(with_loops, :odd, (distance, weight) => {
+  each_from_rims(with_loops, :odd, (distance, weight) => {
     visit(Term {
       kind: :rim_and_loop,
       spacing: Spacing.of(@radius, other.radius, distance),
@@ -137,7 +151,12 @@ fn Cylinder.each_term(self, other: Cylinder, visit: fn(take Term) fails MathErro
   })
 }
 
-fn add_pairings(edit of_rims: List<Pairing>, edit with_loops: List<Pairing>, a: Layer, b: Layer) {
+fn add_pairings(
+  edit of_rims: List<Pairing<Fraction>>,
+  edit with_loops: List<Pairing<Fraction>>,
+  a: Layer,
+  b: Layer,
+) {
   from a, b
 
   of_rims.push(Pairing { first: a.rims, second: b.rims })

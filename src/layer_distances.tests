@@ -28,14 +28,14 @@ test "each distance comes once, with the weight that a plain count gives it" (se
 
   sites = layers.map(layer => layer.map(((at, turns)) => Site {
     position: Float.from_int(at),
-    turns: Float.from_int(turns),
+    weight: Float.from_int(turns),
   }))
 
   both = [
-    Facing { first: sites[0], second: sites[1] },
-    Facing { first: sites[2], second: sites[3] },
+    Pairing { first: sites[0], second: sites[1] },
+    Pairing { first: sites[2], second: sites[3] },
   ]
-  each_distance(both, (distance, weight) => { expect found.put(distance, weight) is none })
+  each_between_layers(both, (distance, weight) => { expect found.put(distance, weight) is none })
   expected.retain((_, weight) => weight != 0)
   expect found
     == Map.of_pairs(expected.map((at, weight) => (Float.from_int(at), Float.from_int(weight))))

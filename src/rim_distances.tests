@@ -1,5 +1,7 @@
+import ./float { all_bits }
+
 // There are few positions and weights, so that pairs often merge and cancel.
-fn marks_of(spots: [(i8, i8)]) -> List<Mark> {
+fn marks_of(spots: [(i8, i8)]) -> List<Mark<Fraction>> {
   spots.first_items(8).sorted_by(spot => spot.0 % 5).map(((position, weight)) => Mark {
     position: Float.from_int(position % 5).shift(-1),
     weight: Fraction.from_int(weight % 3).div(Fraction.from_int(3)),
@@ -28,7 +30,7 @@ test "each distance is visited once, with the weight of a plain count" (
   }
 
   expected.retain((_, weight) => weight.sign() != 0)
-  each_distance(pairings, parity, (distance, weight) => {
+  each_from_rims(pairings, parity, (distance, weight) => {
     expect expected.swap_remove(distance) == weight
   })
 
