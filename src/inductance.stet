@@ -6,14 +6,15 @@
 
 import ./ball { Ball }
 import ./batches { Batches }
-import ./clearance
 import ./coil { Coil, CoilError, Current, Loop, SheetError, Wire }
 import ./couplings { Couplings, Ring }
 import ./errors { MathError }
 import ./float { Float, Precision, all_bits }
-import ./grid { Grid, Point, apart_in_any_order, are_apart, is_in_order, share_a_place }
+import ./grid { Grid, Point, is_in_order }
 import ./linkages
 import ./natural { Natural }
+import ./near_points { apart_in_any_order, are_apart, share_a_place }
+import ./near_sheets
 import ./pairs { Separation }
 import ./products { vectors_are_exact }
 import ./ranks { Ranked }
@@ -56,7 +57,7 @@ pub fn between(first: [Loop], second: [Loop], may_store: Bool = true) -> Inducta
   if unit.points(first) is some(these) and unit.points(second) is some(those) {
     spec (given_first, given_second) = (these, those)
     (a, b) = (grid.sorted(these), grid.sorted(those))
-    if grid.any_coincide(a, b) {
+    if near_points.any_coincide(a, b) {
       fail_at_first_coincidence(points_again(unit, first), points_again(unit, second))
     }
 
@@ -110,7 +111,7 @@ pub fn of_coil(loops: [Loop], wire: Wire, may_store: Bool = true) -> Inductance 
     spec given = points
     in_order = grid.sorted(points)
     proof apart_in_any_order(in_order, given, 2 * wire_radius)
-    if grid.any_within(in_order, 2 * wire_radius) {
+    if near_points.any_within(in_order, 2 * wire_radius) {
       fail_at_first_overlap(points_again(unit, loops), 2 * wire_radius)
     }
 
@@ -158,11 +159,11 @@ pub fn between_coils(first: Coil, second: Coil, may_store: Bool = true) -> Induc
 pub fn within_coil(coil: Coil, wire: Wire?, may_store: Bool = true) -> Inductance {
   claim if succeeds { has_sizes(coil) }
   claim if succeeds and not coil.loops.is_empty() {
-    wire is some(used) and clearance.check(coil, used) returned _
+    wire is some(used) and near_sheets.check(coil, used) returned _
   }
 
   // Being too near is the last refusal.
-  claim before clearance.check(_, _) { has_sizes(coil) and of_coil returned _ }
+  claim before near_sheets.check(_, _) { has_sizes(coil) and of_coil returned _ }
 
   if not coil.has_positive_radii() or (wire is some(thin) and thin.radius.sign() <= 0) {
     fail CoilError.radius_not_positive
@@ -175,7 +176,7 @@ pub fn within_coil(coil: Coil, wire: Wire?, may_store: Bool = true) -> Inductanc
   }
 
   of_loops = of_coil(coil.loops, given, may_store)
-  clearance.check(coil, given)
+  near_sheets.check(coil, given)
   Inductance { ..of_loops, sheets: SheetTerms.within(coil) }
 }
 
@@ -222,10 +223,10 @@ fn fail_at_first_coincidence(first: [Point], second: [Point]) {
 // Finds the first loop that overlaps an earlier one, by halving.
 fn fail_at_first_overlap(points: [Point], distance: i128) {
   j = points.size.partition_point(last => {
-    not grid.any_within(grid.sorted(copy points[..=last]), distance)
+    not near_points.any_within(grid.sorted(copy points[..=last]), distance)
   })
 
-  earlier = points[..j].find_where(a => grid.are_within(a, points[j], distance))
+  earlier = points[..j].find_where(a => near_points.are_within(a, points[j], distance))
   fail CoilError.wires_overlap(earlier else panic("two wires overlap"), j)
 }
 

@@ -1,10 +1,12 @@
 // Two coils that both have wires can't be in the same place. If they were, the formulas would
 // couple them more tightly than any real coils can be.
 
-import ./clearance
 import ./coil { Coil, Loop, Wire }
 import ./fraction { Fraction }
-import ./grid { Grid, Point, are_clear_of, clear_in_any_order }
+import ./grid { Grid, Point }
+import ./near_points { are_clear_of, clear_in_any_order, find_near_points }
+import ./near_ranks { find_near_ranks }
+import ./near_sheets { find_near_sheet }
 import ./products { vectors_are_exact }
 import ./ranks { Ranked }
 
@@ -33,11 +35,11 @@ pub fn check(first: Coil, second: Coil, first_wire: Wire?, second_wire: Wire?) {
   }
 
   claim if succeeds and first_wire is some(wire) {
-    clearance.find_near(second.sheets, first.loops, wire.radius) returned none
+    find_near_sheet(second.sheets, first.loops, wire.radius) returned none
   }
 
   claim if succeeds and second_wire is some(wire) {
-    clearance.find_near(first.sheets, second.loops, wire.radius) returned none
+    find_near_sheet(first.sheets, second.loops, wire.radius) returned none
   }
 
   if first_wire is some(a)
@@ -47,12 +49,12 @@ pub fn check(first: Coil, second: Coil, first_wire: Wire?, second_wire: Wire?) {
   }
 
   if first_wire is some(wire)
-      and clearance.find_near(second.sheets, first.loops, wire.radius) is some((j, i)) {
+      and find_near_sheet(second.sheets, first.loops, wire.radius) is some((j, i)) {
     fail OverlapError.loop_and_sheet(i, j)
   }
 
   if second_wire is some(wire)
-      and clearance.find_near(first.sheets, second.loops, wire.radius) is some((i, j)) {
+      and find_near_sheet(first.sheets, second.loops, wire.radius) is some((i, j)) {
     fail OverlapError.sheet_and_loop(i, j)
   }
 }
@@ -77,11 +79,11 @@ fn find_loops(first: [Loop], second: [Loop], distance: Fraction) -> (Int, Int)? 
     spec (given_first, given_second) = (these, those)
     (ours, theirs) = (grid.sorted(these), grid.sorted(those))
     proof clear_in_any_order(ours, theirs, given_first, given_second, reach)
-    (a, b) = try grid.find_near(ours, theirs, reach)
+    (a, b) = try find_near_points(ours, theirs, reach)
     return (place_of(a, unit, first), place_of(b, unit, second))
   }
 
-  Ranked.of(first, second, unit.scale).find_near(distance.scaled_by(unit.scale))
+  find_near_ranks(Ranked.of(first, second, unit.scale), distance.scaled_by(unit.scale))
 }
 
 // A refusal names loops by their places, which sorting has lost.

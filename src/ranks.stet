@@ -3,10 +3,11 @@
 // their ranks.
 
 import ./coil { CoilError, Loop }
-import ./float { Float, all_bits }
+import ./float { Float }
 import ./fraction { Fraction }
 import ./grid { length_bits, max_turns }
 import ./natural { Natural }
+import ./near_ranks { first_crowded_rank }
 import ./offset { units_in }
 
 // The radius and the position are indexes into the lists of lengths.
@@ -93,86 +94,5 @@ pub fn Ranked.check_wire(self, wire_radius: Float) {
     fail CoilError.wire_too_thick(i)
   }
 
-  var cells = Cells.of(self, diameter)
-  for j, b in @first {
-    if @first_near(b, cells) is some(i) { fail CoilError.wires_overlap(i, j) }
-    cells.add(j, b)
-  }
-}
-
-// Returns a loop of each coil, whose filaments are less than this distance apart.
-pub fn Ranked.find_near(self, distance: Float) -> (Int, Int)? {
-  var cells = Cells.of(self, distance)
-  for i, a in @first { cells.add(i, a) }
-  for j, b in @second {
-    if @first_near(b, cells) is some(i) { return (i, j) }
-  }
-
-  none
-}
-
-// The places of some of the first coil's loops. A loop can only be within the distance of those in
-// the cells around it.
-data Cells { distance: Float, across: Axis, along: Axis, loops: Map<(Int, Int), List<Size>> }
-
-fn Cells.of(coils: Ranked, distance: Float) -> Cells {
-  (across, along) = (Axis.of(coils.radii, distance), Axis.of(coils.positions, distance))
-  Cells { distance, across, along, loops: Map() }
-}
-
-fn Cells.cell_of(self, a: RankedLoop) -> (Int, Int) {
-  (@across.cells[a.radius], @along.cells[a.position])
-}
-
-fn Cells.add(edit self, place: Size, a: RankedLoop) {
-  @loops.get_or_insert(@cell_of(a), []).push(place)
-}
-
-// Returns the first loop in the cells that's within their distance of b.
-fn Ranked.first_near(self, b: RankedLoop, cells: Cells) -> Size? {
-  (column, row) = cells.cell_of(b)
-  var found = List<Size>()
-  for around in 0..9 {
-    places = cells.loops.get((column + around / 3 - 1, row + around % 3 - 1)) else continue
-    for i in places {
-      a = @first[i]
-      if cells.across.are_near(a.radius, b.radius)
-          and cells.along.are_near(a.position, b.position)
-          and @are_within(a, b, cells.distance) {
-        found.push(i)
-      }
-    }
-  }
-
-  found.min()
-}
-
-fn Ranked.are_within(self, a: RankedLoop, b: RankedLoop, distance: Float) -> Bool {
-  across = @radii[a.radius].sub(@radii[b.radius], all_bits)
-  along = @positions[a.position].sub(@positions[b.position], all_bits)
-  squared = across.exact_mul(across).add(along.exact_mul(along), all_bits)
-  squared.compare(distance.exact_mul(distance)) < 0
-}
-
-// For each rank, the first that's at least a diameter beyond it, and its cell. Lengths that are
-// less than a diameter apart are in the same cell or neighboring ones.
-data Axis { reaches: List<Size>, cells: List<Int> }
-
-fn Axis.of(lengths: [Float], diameter: Float) -> Axis {
-  var axis = Axis { reaches: [], cells: [] }, reach: Size = 0, cell = 0, cell_end: Size = 0
-  for rank, length in lengths {
-    while lengths.get(reach) is some(next) and next.sub(length, all_bits).compare(diameter) < 0 {
-      reach += 1
-    }
-
-    if rank == cell_end { (cell, cell_end) = (cell + 1, reach) }
-    axis.reaches.push(reach)
-    axis.cells.push(cell)
-  }
-
-  axis
-}
-
-fn Axis.are_near(self, rank: Size, other: Size) -> Bool {
-  max(rank, other) < @reaches[min(rank, other)]
+  if first_crowded_rank(self, diameter) is some((i, j)) { fail CoilError.wires_overlap(i, j) }
 }

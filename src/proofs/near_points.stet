@@ -1,6 +1,6 @@
 // Why the sweep for overlapping wires misses none.
 
-part of grid
+part of near_points
 
 // Whether each of the first `count` points is far from all that come after it.
 spec fn are_apart_up_to(points: [Point], count: Int, distance: Int) -> Bool {

@@ -1,4 +1,4 @@
-// Sheets that are too near loops.
+// The search for a sheet that's near a loop.
 
 import ./coil { Coil, Loop, Sheet, SheetError, Wire, common_denominator }
 import ./float { Float }
@@ -13,15 +13,15 @@ data Filament { radius: Float, position: Float }
 // Within one coil, a sheet has to keep as far from a loop as another loop does. If it came nearer,
 // the formulas could give a negative inductance.
 pub fn check(coil: Coil, wire: Wire) {
-  claim if succeeds { find_near(coil.sheets, coil.loops, _) returned none }
+  claim if succeeds { find_near_sheet(coil.sheets, coil.loops, _) returned none }
 
-  if find_near(coil.sheets, coil.loops, wire.radius.add(wire.radius)) is some((i, j)) {
+  if find_near_sheet(coil.sheets, coil.loops, wire.radius.add(wire.radius)) is some((i, j)) {
     fail SheetError.too_near(i, j)
   }
 }
 
 // Returns the first sheet that's less than this distance from a loop, and the first such loop.
-pub fn find_near(sheets: [Sheet], loops: [Loop], distance: Fraction) -> (Int, Int)? {
+pub fn find_near_sheet(sheets: [Sheet], loops: [Loop], distance: Fraction) -> (Int, Int)? {
   // Sheets are clear only after a search that found none too near.
   claim if succeeds and result is none and not sheets.is_empty() { first_within returned none }
 
