@@ -16,7 +16,6 @@ import ./src/float
 import ./src/fraction
 import ./src/inductance
 import ./src/natural
-import ./src/overlap
 import ./src/scientific
 import ./src/settle
 import ./src/shorted
@@ -40,7 +39,7 @@ pub type ShortedInductance = shorted.ShortedInductance
 
 pub type CoilError = coil.CoilError
 pub type SheetError = coil.SheetError
-pub type OverlapError = overlap.OverlapError
+pub type OverlapError = coil.OverlapError
 pub type NegativeInductance = shorted.NegativeInductance
 pub type MathError = errors.MathError
 pub type NotANumber = errors.NotANumber

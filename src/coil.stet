@@ -63,6 +63,22 @@ SheetError is Shown {
   }
 }
 
+// A part of each coil that overlaps the other. The numbers are places in the coils' lists, with the
+// first coil's first.
+pub type OverlapError = two_loops(Int, Int) | loop_and_sheet(Int, Int) | sheet_and_loop(Int, Int)
+
+OverlapError is Shown {
+  fn text(self) -> Text {
+    (ours, theirs) = match self {
+      :two_loops(i, j) => ("loop {i}", "loop {j}")
+      :loop_and_sheet(i, j) => ("loop {i}", "sheet {j}")
+      :sheet_and_loop(i, j) => ("sheet {i}", "loop {j}")
+    }
+
+    "{ours} of the first coil overlaps {theirs} of the second"
+  }
+}
+
 internal fn Coil.has_positive_radii(self) -> Bool {
   @loops.all(each => each.radius.sign() > 0) and @sheets.all(sheet => sheet.radius.sign() > 0)
 }

@@ -14,7 +14,7 @@ import ./grid { Grid, Point, is_in_order }
 import ./linkages
 import ./natural { Natural }
 import ./near_points { apart_in_any_order, are_apart, share_a_place }
-import ./near_sheets
+import ./nearness { Placed }
 import ./pairs { Separation }
 import ./products { vectors_are_exact }
 import ./ranks { Ranked }
@@ -56,26 +56,23 @@ pub fn between(first: [Loop], second: [Loop], may_store: Bool = true) -> Inducta
   unit = Grid.of(first, second, none)
   if unit.points(first) is some(these) and unit.points(second) is some(those) {
     spec (given_first, given_second) = (these, those)
-    (a, b) = (grid.sorted(these), grid.sorted(those))
-    if near_points.any_coincide(a, b) {
-      fail_at_first_coincidence(points_again(unit, first), points_again(unit, second))
-    }
-
+    a = Placed { unit, loops: first, sorted: grid.sorted(these) }
+    b = Placed { unit, loops: second, sorted: grid.sorted(those) }
+    nearness.check_coupling_on_grid(a, b)
     prove every at: Separation {
-      at.weight_between(wound(a), wound(b)) == at.weight_between(given_first, given_second)
+      at.weight_between(wound(a.sorted), wound(b.sorted))
+        == at.weight_between(given_first, given_second)
     } by {
-      at.ignores_unwound(a, b)
-      at.ignores_order(a, b, given_first, given_second)
+      at.ignores_unwound(a.sorted, b.sorted)
+      at.ignores_order(a.sorted, b.sorted, given_first, given_second)
     }
 
-    return Inductance {
-      grid: unit,
-      terms: :on_grid(Batches.between(wound(a), wound(b), may_store)),
-    }
+    pairs = Batches.between(wound(a.sorted), wound(b.sorted), may_store)
+    return Inductance { grid: unit, terms: :on_grid(pairs) }
   }
 
   coils = Ranked.of(first, second, unit.scale)
-  coils.check_none_coincide()
+  nearness.check_coupling_off_grid(coils)
   var all = Couplings.of(coils, is_one_coil: false)
 
   // Sections would miss an exact zero, whose terms may cancel from one section to another.
@@ -102,27 +99,19 @@ pub fn of_coil(loops: [Loop], wire: Wire, may_store: Bool = true) -> Inductance 
   if wire.radius.sign() <= 0 { fail CoilError.radius_not_positive }
   unit = Grid.of(loops, [], wire.radius)
   if unit.measure(wire.radius) is some(wire_radius) and unit.points(loops) is some(points) {
-    // A thin ring's formula is too small for thick wire, and could make the inductance negative.
-    if points.find_where(point => point.radius < 2 * wire_radius) is some(i) {
-      fail CoilError.wire_too_thick(i)
-    }
-
-    // Wires may touch. If they overlapped, the formulas could even give a negative inductance.
+    nearness.check_thickness_on_grid(points, 2 * wire_radius)
     spec given = points
-    in_order = grid.sorted(points)
-    proof apart_in_any_order(in_order, given, 2 * wire_radius)
-    if near_points.any_within(in_order, 2 * wire_radius) {
-      fail_at_first_overlap(points_again(unit, loops), 2 * wire_radius)
-    }
-
+    coil = Placed { unit, loops, sorted: grid.sorted(points) }
+    proof apart_in_any_order(coil.sorted, given, 2 * wire_radius)
+    nearness.check_wires_on_grid(coil, 2 * wire_radius)
     prove every at: Separation {
-      at.weight_between(wound(in_order), wound(in_order)) == at.weight_between(given, given)
+      at.weight_between(wound(coil.sorted), wound(coil.sorted)) == at.weight_between(given, given)
     } by {
-      at.ignores_unwound(in_order, in_order)
-      at.ignores_order(in_order, in_order, given, given)
+      at.ignores_unwound(coil.sorted, coil.sorted)
+      at.ignores_order(coil.sorted, coil.sorted, given, given)
     }
 
-    kept = wound(in_order)
+    kept = wound(coil.sorted)
     rings = Rings {
       each: rings_of(kept),
       wire_radius: Float.from_i128(wire_radius),
@@ -134,7 +123,9 @@ pub fn of_coil(loops: [Loop], wire: Wire, may_store: Bool = true) -> Inductance 
 
   wire_radius = wire.radius.scaled_by(unit.scale)
   coil = Ranked.of(loops, [], unit.scale)
-  coil.check_wire(wire_radius)
+  diameter = wire_radius.shift(1)
+  nearness.check_thickness_off_grid(coil, diameter)
+  nearness.check_wires_off_grid(coil, diameter)
   all = Couplings.of(coil, is_one_coil: true)
   rings = Rings { each: all.rings(), wire_radius, current: wire.current }
   Inductance { grid: Grid { ..unit, exponent: 0 }, terms: terms_of(coil, all), rings }
@@ -159,11 +150,11 @@ pub fn between_coils(first: Coil, second: Coil, may_store: Bool = true) -> Induc
 pub fn within_coil(coil: Coil, wire: Wire?, may_store: Bool = true) -> Inductance {
   claim if succeeds { has_sizes(coil) }
   claim if succeeds and not coil.loops.is_empty() {
-    wire is some(used) and near_sheets.check(coil, used) returned _
+    wire is some(used) and nearness.check_sheets(coil, used) returned _
   }
 
   // Being too near is the last refusal.
-  claim before near_sheets.check(_, _) { has_sizes(coil) and of_coil returned _ }
+  claim before nearness.check_sheets(_, _) { has_sizes(coil) and of_coil returned _ }
 
   if not coil.has_positive_radii() or (wire is some(thin) and thin.radius.sign() <= 0) {
     fail CoilError.radius_not_positive
@@ -176,7 +167,7 @@ pub fn within_coil(coil: Coil, wire: Wire?, may_store: Bool = true) -> Inductanc
   }
 
   of_loops = of_coil(coil.loops, given, may_store)
-  near_sheets.check(coil, given)
+  nearness.check_sheets(coil, given)
   Inductance { ..of_loops, sheets: SheetTerms.within(coil) }
 }
 
@@ -203,31 +194,6 @@ fn terms_of(coils: Ranked, take all: Couplings) -> Terms {
 
   _ = all.store(couplings.batch_size)
   :off_grid(all)
-}
-
-// A refusal names loops by their places, which sorting has lost.
-fn points_again(unit: Grid, loops: [Loop]) -> List<Point> {
-  unit.points(loops) else panic("they fitted before")
-}
-
-fn fail_at_first_coincidence(first: [Point], second: [Point]) {
-  var places = Map<(i128, i128), Int>()
-  for j, b in reverse second { places[(b.radius, b.position)] = j }
-  for i, a in first {
-    if places.get((a.radius, a.position)) is some(j) { fail CoilError.loops_coincide(i, j) }
-  }
-
-  panic("two loops coincide")
-}
-
-// Finds the first loop that overlaps an earlier one, by halving.
-fn fail_at_first_overlap(points: [Point], distance: i128) {
-  j = points.size.partition_point(last => {
-    not near_points.any_within(grid.sorted(copy points[..=last]), distance)
-  })
-
-  earlier = points[..j].find_where(a => near_points.are_within(a, points[j], distance))
-  fail CoilError.wires_overlap(earlier else panic("two wires overlap"), j)
 }
 
 // Leaves out the loops that have no turns.

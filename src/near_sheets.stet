@@ -1,6 +1,6 @@
 // The search for a sheet that's near a loop.
 
-import ./coil { Coil, Loop, Sheet, SheetError, Wire, common_denominator }
+import ./coil { Loop, Sheet, common_denominator }
 import ./float { Float }
 import ./fraction { Fraction }
 import ./products { vectors_are_exact }
@@ -9,16 +9,6 @@ import ./units { unity }
 // A sheet and a loop, with their lengths multiplied by a common denominator.
 data Band { radius: Float, start: Float, end: Float }
 data Filament { radius: Float, position: Float }
-
-// Within one coil, a sheet has to keep as far from a loop as another loop does. If it came nearer,
-// the formulas could give a negative inductance.
-pub fn check(coil: Coil, wire: Wire) {
-  claim if succeeds { find_near_sheet(coil.sheets, coil.loops, _) returned none }
-
-  if find_near_sheet(coil.sheets, coil.loops, wire.radius.add(wire.radius)) is some((i, j)) {
-    fail SheetError.too_near(i, j)
-  }
-}
 
 // Returns the first sheet that's less than this distance from a loop, and the first such loop.
 pub fn find_near_sheet(sheets: [Sheet], loops: [Loop], distance: Fraction) -> (Int, Int)? {

@@ -2,12 +2,11 @@
 // Float. A large coil has few different lengths, so each is worked out once, and a loop has only
 // their ranks.
 
-import ./coil { CoilError, Loop }
+import ./coil { Loop }
 import ./float { Float }
 import ./fraction { Fraction }
 import ./grid { length_bits, max_turns }
 import ./natural { Natural }
-import ./near_ranks { first_crowded_rank }
 import ./offset { units_in }
 
 // The radius and the position are indexes into the lists of lengths.
@@ -76,23 +75,4 @@ pub fn refined(unit: Float, length: Float, longest: Float) -> Float? {
 // Returns the radii as whole numbers of a unit that suits them.
 pub fn Ranked.radii_in(self, unit: Float) -> List<i128> {
   @radii.map(radius => units_in(radius, unit, section_bits) else panic("the unit suits the radii"))
-}
-
-pub fn Ranked.check_none_coincide(self) {
-  var places = Map<(Size, Size), Int>()
-  for j, b in reverse @second { places[(b.radius, b.position)] = j }
-  for i, a in @first {
-    if places.get((a.radius, a.position)) is some(j) { fail CoilError.loops_coincide(i, j) }
-  }
-}
-
-// Refuses the first coil if the wire is too thick for it, or would overlap itself.
-pub fn Ranked.check_wire(self, wire_radius: Float) {
-  diameter = wire_radius.shift(1)
-  too_small = @radii.partition_point(radius => radius.compare(diameter) < 0)
-  if @first.find_where(each => each.radius < too_small) is some(i) {
-    fail CoilError.wire_too_thick(i)
-  }
-
-  if first_crowded_rank(self, diameter) is some((i, j)) { fail CoilError.wires_overlap(i, j) }
 }

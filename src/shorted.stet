@@ -9,7 +9,7 @@ import ./errors { MathError }
 import ./float { Float, Precision }
 import ./inductance { Inductance, between_coils, spare_bits, within_coil }
 import ./monotonic { as_ratio }
-import ./overlap
+import ./nearness
 import ./products { vectors_are_exact }
 import ./radius { size_of }
 import ./scientific { Scientific }
@@ -41,10 +41,10 @@ pub fn of(first: Coil, second: Coil, first_wire: Wire?, second_wire: Wire?) -> S
 
   // Nor are coils that overlap, and that's the last refusal.
   claim if succeeds {
-    overlap.check(first, second, first_wire, second_wire) returned _
+    nearness.check_two_coils(first, second, first_wire, second_wire) returned _
   }
 
-  claim before overlap.check(_, _, _, _) {
+  claim before nearness.check_two_coils(_, _, _, _) {
     within_coil(first, first_wire, _) returned _
       and within_coil(second, second_wire, _) returned _
       and between_coils(first, second, _) returned _
@@ -57,7 +57,7 @@ pub fn of(first: Coil, second: Coil, first_wire: Wire?, second_wire: Wire?) -> S
     mutual: between_coils(first, second, may_store: false),
   }
 
-  overlap.check(first, second, first_wire, second_wire)
+  nearness.check_two_coils(first, second, first_wire, second_wire)
   shorted
 }
 
