@@ -122,26 +122,26 @@ pub fn elliptic_pi(
 
 // The mutual inductance of two coils on one axis, whose loops are filaments.
 pub fn mutual_inductance(first: [Loop], second: [Loop]) -> Inductance fails CoilError | MathError {
-  inductance.between(first, second)
+  inductance.stored(inductance.between(first, second))
 }
 
 // The self-inductance of loops in series. Each is a thin ring of the wire, and acts on the others
 // as a filament.
 pub fn self_inductance(loops: [Loop], wire: Wire) -> Inductance fails CoilError | MathError {
-  inductance.of_coil(loops, wire)
+  inductance.stored(inductance.of_coil(loops, wire))
 }
 
 // The mutual inductance of two coils that may have sheets as well as loops.
 pub fn coil_mutual_inductance(first: Coil, second: Coil) -> Inductance
     fails CoilError | MathError | SheetError {
-  inductance.between_coils(first, second)
+  inductance.stored(inductance.between_coils(first, second))
 }
 
 // The self-inductance of loops and sheets in series. The wire is that of the loops, so a coil of
 // sheets alone needs none.
 pub fn coil_self_inductance(coil: Coil, wire: Wire? = none) -> Inductance
     fails CoilError | MathError | SheetError {
-  inductance.within_coil(coil, wire)
+  inductance.stored(inductance.within_coil(coil, wire))
 }
 
 // The first coil's self-inductance while the second is shorted, which is L₁ - M² / L₂, or L₁ if L₂

@@ -1,5 +1,5 @@
-// All the terms of a job on a grid. If they fit one batch, and are worth storing, they're counted
-// once. Otherwise only the loops are kept, and the terms are counted again for each sum.
+// All the terms of a job on a grid. At first only the loops are kept, and the terms are counted
+// again for each sum, a batch at a time. If they fit one batch, they can be stored instead.
 
 import ./errors { MathError }
 import ./grid { Point, is_in_order }
@@ -32,35 +32,49 @@ pub type Sorted { points: List<Point> }
   claim is_in_order(@points)
 
 // The points are sorted, and all have turns.
-pub fn Batches.within(take points: List<Point>, may_store: Bool = true) -> Batches {
+pub fn Batches.within(take points: List<Point>) -> Batches {
   proved require is_in_order(points)
   claim every at: Separation {
-    at.is_own() or result.weight_at(at) == at.weight_between(old points, old points)
+    result.weight_at(at) == at.weight_between(old points, old points)
   }
 
-  if not may_store or is_slow_to_store_within(points) { return :of_coil(Sorted { points }) }
-
-  :stored(Pairs.within(points) catch NoRoom(_) { return :of_coil(Sorted { points }) })
+  :of_coil(Sorted { points })
 }
 
-pub fn Batches.between(
-  take first: List<Point>,
-  take second: List<Point>,
-  may_store: Bool = true,
-) -> Batches {
+pub fn Batches.between(take first: List<Point>, take second: List<Point>) -> Batches {
   proved require is_in_order(first), is_in_order(second)
   claim result is not :of_coil(_)
   claim every at: Separation {
     result.weight_at(at) == at.weight_between(old first, old second)
   }
 
-  if not may_store or is_slow_to_store_between(first, second) {
-    return :of_coils(Sorted { points: first }, Sorted { points: second })
+  :of_coils(Sorted { points: first }, Sorted { points: second })
+}
+
+// Counts the terms once for all the sums, unless that's slow or there's no room for them.
+pub fn Batches.store(edit self) {
+  claim @has_terms_of(old self)
+
+  all = match self {
+    :stored(_) => return
+    :of_coil(coil) => {
+      if is_slow_to_store_within(coil.points) { return }
+      Pairs.within(coil.points) catch NoRoom(_) { return }
+    }
+    :of_coils(first, second) => {
+      if is_slow_to_store_between(first.points, second.points) { return }
+      Pairs.between(first.points, second.points) catch NoRoom(_) { return }
+    }
   }
 
-  :stored(Pairs.between(first, second) catch NoRoom(_) {
-    return :of_coils(Sorted { points: first }, Sorted { points: second })
-  })
+  self = :stored(all)
+}
+
+// Whether every term has the same weight in both. A loop has no term with itself.
+pub spec fn Batches.has_terms_of(self, other: Batches) -> Bool {
+  (other is :of_coil(_) or self is not :of_coil(_)) and every at: Separation {
+    (other is :of_coil(_) and at.is_own()) or @weight_at(at) == other.weight_at(at)
+  }
 }
 
 pub spec fn Batches.weight_at(self, at: Separation) -> Int {

@@ -39,8 +39,7 @@ type Terms =
 // What the loops of one coil contribute by themselves.
 data Rings { each: List<Ring>, wire_radius: Float, current: Current }
 
-// Here and below, `may_store: false` has the terms on a grid counted for each sum, and never kept.
-pub fn between(first: [Loop], second: [Loop], may_store: Bool = true) -> Inductance {
+pub fn between(first: [Loop], second: [Loop]) -> Inductance {
   // On a grid, coils are refused just when two loops coincide. Otherwise each pair is counted once.
   claim if Grid.of(first, second, none) returns unit
       and unit.points(first) returns some(these)
@@ -67,7 +66,7 @@ pub fn between(first: [Loop], second: [Loop], may_store: Bool = true) -> Inducta
       at.ignores_order(a.sorted, b.sorted, given_first, given_second)
     }
 
-    pairs = Batches.between(wound(a.sorted), wound(b.sorted), may_store)
+    pairs = Batches.between(wound(a.sorted), wound(b.sorted))
     return Inductance { grid: unit, terms: :on_grid(pairs) }
   }
 
@@ -80,7 +79,7 @@ pub fn between(first: [Loop], second: [Loop], may_store: Bool = true) -> Inducta
   Inductance { grid: Grid { ..unit, exponent: 0 }, terms }
 }
 
-pub fn of_coil(loops: [Loop], wire: Wire, may_store: Bool = true) -> Inductance {
+pub fn of_coil(loops: [Loop], wire: Wire) -> Inductance {
   // On a grid, a coil is refused just when its wires overlap, or a wire's radius is over half of
   // its loop's. Otherwise each loop is counted once with each of the others.
   claim if vectors_are_exact()
@@ -118,7 +117,7 @@ pub fn of_coil(loops: [Loop], wire: Wire, may_store: Bool = true) -> Inductance 
       current: wire.current,
     }
 
-    return Inductance { grid: unit, terms: :on_grid(Batches.within(kept, may_store)), rings }
+    return Inductance { grid: unit, terms: :on_grid(Batches.within(kept)), rings }
   }
 
   wire_radius = wire.radius.scaled_by(unit.scale)
@@ -131,7 +130,7 @@ pub fn of_coil(loops: [Loop], wire: Wire, may_store: Bool = true) -> Inductance 
   Inductance { grid: Grid { ..unit, exponent: 0 }, terms: terms_of(coil, all), rings }
 }
 
-pub fn between_coils(first: Coil, second: Coil, may_store: Bool = true) -> Inductance {
+pub fn between_coils(first: Coil, second: Coil) -> Inductance {
   claim if succeeds { has_sizes(first) and has_sizes(second) }
 
   if not (first.has_positive_radii() and second.has_positive_radii()) {
@@ -143,11 +142,11 @@ pub fn between_coils(first: Coil, second: Coil, may_store: Bool = true) -> Induc
 
   // This saves arranging a large coil's loops when there are none to pair them with.
   has_pairs = not (first.loops.is_empty() or second.loops.is_empty())
-  of_loops = if has_pairs { between(first.loops, second.loops, may_store) } else { between([], []) }
+  of_loops = if has_pairs { between(first.loops, second.loops) } else { between([], []) }
   Inductance { ..of_loops, sheets: SheetTerms.between(first, second) }
 }
 
-pub fn within_coil(coil: Coil, wire: Wire?, may_store: Bool = true) -> Inductance {
+pub fn within_coil(coil: Coil, wire: Wire?) -> Inductance {
   claim if succeeds { has_sizes(coil) }
   claim if succeeds and not coil.loops.is_empty() {
     wire is some(used) and nearness.check_sheets(coil, used) returned _
@@ -166,7 +165,7 @@ pub fn within_coil(coil: Coil, wire: Wire?, may_store: Bool = true) -> Inductanc
     return Inductance { ..between([], []), sheets: SheetTerms.within(coil) }
   }
 
-  of_loops = of_coil(coil.loops, given, may_store)
+  of_loops = of_coil(coil.loops, given)
   nearness.check_sheets(coil, given)
   Inductance { ..of_loops, sheets: SheetTerms.within(coil) }
 }
@@ -176,6 +175,13 @@ spec fn has_sizes(coil: Coil) -> Bool {
   (every each in coil.loops { each.radius.numerator.value() > 0 }) and every sheet in coil.sheets {
     sheet.radius.numerator.value() > 0 and sheet.start != sheet.end
   }
+}
+
+// Keeps the terms on a grid, which are otherwise counted again for each sum. That's quicker, but
+// may take most of the memory that a job is allowed.
+pub fn stored(take job: Inductance) -> Inductance {
+  if edit job.terms is :on_grid(pairs) { pairs.store() }
+  job
 }
 
 // Whether the two coils of a mutual inductance are sheets with just the same field, but for its

@@ -46,7 +46,7 @@ fn Maker.width(edit self) -> Int { [1, 30, 70, 81, 130, 400][@rng.below(6)] + @r
 
 // The bound has to be true, and to have lost only a few bits beyond those that cancel.
 fn check(inductance: Inductance, total: Total, width: Int) {
-  bound = inductance.bound(width)
+  bound = stored(inductance).bound(width)
   truth = total.value
   expect bound.sub(truth, width + 200).contains(Float.zero())
   expect truth.sign() is none or holds(bound, value_of(truth.center))
@@ -106,7 +106,7 @@ test "a coil and its opposed mirror image cancel exactly, against a coil that's 
 
   symmetric = b + b.map(each => Loop { ..each, position: each.position.neg() })
   inductance = between(opposed, symmetric) catch CoilError.loops_coincide(_, _) { return }
-  expect inductance.bound(50) == Ball.from_int(0)
+  expect stored(inductance).bound(50) == Ball.from_int(0)
 }
 
 fn loop_at(radius: Int, position: Int, turns: Int) -> Loop {
@@ -116,7 +116,7 @@ fn loop_at(radius: Int, position: Int, turns: Int) -> Loop {
 test "pairs whose radii are the other way around cancel exactly too" {
   first = [loop_at(1, 0, 1), loop_at(2, 0, 1)]
   second = [loop_at(2, 3, 1), loop_at(1, 3, -1)]
-  :on_grid(:stored(pairs)) = between(first, second).terms else panic("it fits a grid")
+  :on_grid(:stored(pairs)) = stored(between(first, second)).terms else panic("it fits a grid")
   expect pairs.size == 2
 }
 
@@ -183,7 +183,7 @@ test "a solver's layer has the same inductance whether or not its pairs are merg
     position: Fraction.from_float(Float.from_f64(1.0 + F64(k) * 0.001) else panic("it's finite")),
   })
 
-  inductance = of_coil(loops, Wire { radius: Fraction.parse("0.0002") })
+  inductance = stored(of_coil(loops, Wire { radius: Fraction.parse("0.0002") }))
   expect inductance.terms is :on_grid(:of_coil(_))
   expect inductance.bound(75).contains(inductance.bound(150).center)
 }

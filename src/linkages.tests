@@ -35,7 +35,7 @@ fn plain_sum(points: [Point], width: Int) -> Exact {
 }
 
 fn check(points: [Point], width: Int) {
-  bound = of_pairs(Batches.between([center], points), width)
+  bound = of_pairs(Batches.stored(Pairs.between([center], points)), width)
   expect holds(bound, plain_sum(points, width)) and (width < 20 or is_good_to(bound, width - 8))
 }
 

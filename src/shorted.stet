@@ -34,9 +34,9 @@ NegativeInductance is Shown {
 pub fn of(first: Coil, second: Coil, first_wire: Wire?, second_wire: Wire?) -> ShortedInductance {
   // Nothing that L₁, L₂ or M would refuse is accepted.
   claim if succeeds {
-    within_coil(first, first_wire, _) returned _
-      and within_coil(second, second_wire, _) returned _
-      and between_coils(first, second, _) returned _
+    within_coil(first, first_wire) returned _
+      and within_coil(second, second_wire) returned _
+      and between_coils(first, second) returned _
   }
 
   // Nor are coils that overlap, and that's the last refusal.
@@ -45,16 +45,16 @@ pub fn of(first: Coil, second: Coil, first_wire: Wire?, second_wire: Wire?) -> S
   }
 
   claim before nearness.check_two_coils(_, _, _, _) {
-    within_coil(first, first_wire, _) returned _
-      and within_coil(second, second_wire, _) returned _
-      and between_coils(first, second, _) returned _
+    within_coil(first, first_wire) returned _
+      and within_coil(second, second_wire) returned _
+      and between_coils(first, second) returned _
   }
 
-  // The stored terms of all three could pass the memory limit that each one keeps by itself.
+  // These aren't stored, since all three could pass the memory limit that each keeps by itself.
   shorted = ShortedInductance {
-    first: within_coil(first, first_wire, may_store: false),
-    second: within_coil(second, second_wire, may_store: false),
-    mutual: between_coils(first, second, may_store: false),
+    first: within_coil(first, first_wire),
+    second: within_coil(second, second_wire),
+    mutual: between_coils(first, second),
   }
 
   nearness.check_two_coils(first, second, first_wire, second_wire)
