@@ -7,6 +7,7 @@ import ./float { Float, all_bits }
 import ./layer_distances { Site, each_between_layers }
 import ./length { Length }
 import ./ranks { Ranked, RankedLoop }
+import ./rings { Ring }
 import ./room { NoRoom }
 import ./sweep { Pairing }
 
@@ -16,9 +17,6 @@ pub data Coupling { sleeve: Size, other: Size, distance: Float, weight: Float, t
 
 // Its size is the number of terms.
 pub data Batch { couplings: List<Coupling> = [], size: Size = 0 }
-
-// What the loops of one radius contribute by themselves. The weight is the sum of their turns².
-pub data Ring { radius: Float, weight: Float }
 
 // No more couplings than this are stored at once.
 pub const batch_size = 1 << 16

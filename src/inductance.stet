@@ -7,7 +7,7 @@
 import ./ball { Ball }
 import ./batches { Batches }
 import ./coil { Coil, CoilError, Current, Loop, SheetError, Wire }
-import ./couplings { Couplings, Ring }
+import ./couplings { Couplings }
 import ./errors { MathError }
 import ./float { Float, Precision, all_bits }
 import ./grid { Grid, Point, is_in_order }
@@ -18,6 +18,7 @@ import ./nearness { Placed }
 import ./pairs { Separation }
 import ./products { vectors_are_exact }
 import ./ranks { Ranked }
+import ./rings { Rings, rings_of }
 import ./scientific { Scientific }
 import ./sections { Sections }
 import ./settle { Unsettled }
@@ -35,9 +36,6 @@ type Terms =
   | off_grid(Couplings)
   // The sections are quicker only while terms are cheap.
   | either(Sections, Couplings)
-
-// What the loops of one coil contribute by themselves.
-data Rings { each: List<Ring>, wire_radius: Float, current: Current }
 
 pub fn between(first: [Loop], second: [Loop]) -> Inductance {
   // On a grid, coils are refused just when two loops coincide. Otherwise each pair is counted once.
@@ -209,34 +207,6 @@ fn wound(take points: List<Point>) -> List<Point> {
 
   points.retain(point => point.turns != 0)
   points
-}
-
-// The points are sorted.
-fn rings_of(points: [Point]) -> List<Ring> {
-  points.chunks_by(point => point.radius).map(layer => Ring {
-    radius: Float.from_i128(layer[0].radius),
-    weight: Float.from_int(layer.sum(point => point.turns * point.turns)),
-  })
-}
-
-// Returns the rings' own inductance, divided by μ0.
-fn Rings.length(self, width: Precision) -> Ball {
-  if short_agm.sum_of_rings(@each, @wire_radius, @current.ring_quarters, width) is some(total) {
-    return total
-  }
-
-  wire_radius = Ball.exact(@wire_radius)
-  offset = Ball.from_int(@current.ring_quarters).shift(-2)
-  linkages.sum_of_parts(@each.size, linkages.part_size(@each.size, 1), width, (start, end) => {
-    var total = Ball.from_int(0)
-    for ring in @each[start..end] {
-      logarithm = Ball.exact(ring.radius).shift(3).div(wire_radius, width).ln(width)
-      factor = Ball.exact(ring.radius.mul(ring.weight, all_bits))
-      total = total.add(logarithm.sub(offset, width).mul(factor, width), width)
-    }
-
-    total
-  })
 }
 
 // Returns a ball that holds the inductance.

@@ -1,11 +1,9 @@
 // Sums of many pairs' linkages, on every core, by the quickest way that's accurate enough.
 // A linkage is a mutual inductance divided by μ0 π / 2.
 
-import parallel
 import ./ball { Ball }
 import ./batches { Batched }
 import ./couplings { Coupling, Couplings }
-import ./errors { MathError }
 import ./float { Float, Precision, all_bits }
 import ./lanes
 import ./lanes_agm { Adder, Start }
@@ -14,33 +12,7 @@ import ./offset { Offset, ample_bits, rounded }
 import ./pairs { Term }
 import ./short_agm
 import ./spacing { Spacing }
-
-// Adds up `count` terms, in parts of this size. The parts don't depend on the number of cores, so
-// the bound doesn't either.
-pub fn sum_of_parts(
-  count: Size,
-  part_size: Size,
-  width: Precision,
-  sum: pure fn(Size, Size) -> Ball fails MathError,
-) -> Ball {
-  require part_size > 0
-
-  if count <= part_size { return sum(0, count) }
-  parts = parallel.filled_by(count.ceil_div(part_size), part => {
-    sum(part * part_size, min((part + 1) * part_size, count))
-  })
-
-  var total = Ball.from_int(0)
-  for part in parts { total = total.add(part, width + 32) }
-  total
-}
-
-// Returns a size that makes enough parts to share out, unless they'd be smaller than this.
-pub fn part_size(count: Size, smallest: Size) -> Size {
-  require smallest > 0
-
-  max(count / 64, 1).round_up(smallest)
-}
+import ./sums { part_size, sum_of_parts }
 
 pub fn of_couplings(all: Couplings, width: Precision) -> Ball {
   if short_agm.sum_of_couplings(all, width) is some(total) { return total }

@@ -2,6 +2,7 @@
 
 import random
 import ./batches { Batches }
+import ./errors { MathError }
 import ./exact { Exact, holds, is_good_to, power, value_of, whole }
 import ./fraction { Fraction }
 import ./grid { Point }

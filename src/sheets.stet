@@ -9,10 +9,10 @@ import ./coil { Coil, common_denominator }
 import ./errors { MathError }
 import ./float { Float, Precision, all_bits }
 import ./fraction { Fraction }
-import ./linkages
 import ./natural { Natural }
 import ./rim_distances { each_from_rims }
 import ./spacing { Spacing }
+import ./sums { part_size, sum_of_parts }
 import ./sweep { Mark, Pairing }
 
 // Every length is multiplied by the scale, to make it a Float. The terms aren't stored, but are
@@ -174,7 +174,7 @@ fn Term.linkage(self, width: Precision) -> Ball {
 }
 
 fn sum_of(terms: [Term], width: Precision) -> Ball {
-  linkages.sum_of_parts(terms.size, linkages.part_size(terms.size, 4), width, (start, end) => {
+  sum_of_parts(terms.size, part_size(terms.size, 4), width, (start, end) => {
     var total = Ball.from_int(0)
     for term in terms[start..end] { total = total.add(term.linkage(width), width) }
     total

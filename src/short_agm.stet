@@ -11,7 +11,7 @@
 import parallel
 import ./ball { Ball }
 import ./batches { Batched }
-import ./couplings { Batch, Couplings, Measured, Ring }
+import ./couplings { Batch, Couplings, Measured }
 import ./errors { MathError }
 import ./float { Float, Precision }
 import ./grid { length_bits }
@@ -19,6 +19,7 @@ import ./length { Length }
 import ./offset { Offset, ample_bits, rounded }
 import ./pairs { Pairs, Row, Spots }
 import ./radius { Radius }
+import ./rings { Ring }
 import ./twofold { Twofold }
 
 // Beyond this width, a bound would never be tight enough.
