@@ -6,6 +6,7 @@ import ./errors { MathError }
 import ./float { Float, all_bits }
 import ./layer_distances { Site, each_between_layers }
 import ./length { Length }
+import ./natural { Natural }
 import ./ranks { Ranked, RankedLoop }
 import ./rings { Ring }
 import ./room { NoRoom }
@@ -27,7 +28,9 @@ data Sleeve { radii: List<Size>, first: List<Site>, second: List<Site> }
 // The radii as whole numbers of a unit, which vectors need.
 pub data Measured { unit: Float, radii: List<Length> }
 
+// Every length has been multiplied by the scale.
 pub type Couplings {
+  pub readonly scale: Natural,
   pub readonly radii: List<Float>,
   pub readonly measured: Measured?,
   sleeves: List<Sleeve>,
@@ -38,7 +41,13 @@ pub type Couplings {
 
 pub fn Couplings.of(coils: Ranked, is_one_coil: Bool) -> Couplings {
   measured = coils.unit().map(unit => Measured { unit, radii: coils.radii_in(unit).map(Length.of) })
-  Couplings { radii: coils.radii, measured, sleeves: sleeves_of(coils), is_one_coil }
+  Couplings {
+    scale: coils.scale,
+    radii: coils.radii,
+    measured,
+    sleeves: sleeves_of(coils),
+    is_one_coil,
+  }
 }
 
 // The ranks of a layer's positions, in order, with their turns.

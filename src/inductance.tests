@@ -2,6 +2,7 @@ import random
 import ./coil { Winding }
 import ./exact { holds, value_of }
 import ./fraction { Fraction }
+import ./loop_terms { Arrangement }
 import ./plain { Total }
 
 // The lengths of one test are small multiples of a unit, so that radii and distances often repeat,
@@ -109,6 +110,10 @@ test "a coil and its opposed mirror image cancel exactly, against a coil that's 
   expect stored(inductance).bound(50) == Ball.from_int(0)
 }
 
+fn Inductance.arrangement(self) -> read Arrangement {
+  (@loops else panic("it has loops")).arrangement
+}
+
 fn loop_at(radius: Int, position: Int, turns: Int) -> Loop {
   Loop { radius: Fraction.from_int(radius), position: Fraction.from_int(position), turns }
 }
@@ -116,7 +121,8 @@ fn loop_at(radius: Int, position: Int, turns: Int) -> Loop {
 test "pairs whose radii are the other way around cancel exactly too" {
   first = [loop_at(1, 0, 1), loop_at(2, 0, 1)]
   second = [loop_at(2, 3, 1), loop_at(1, 3, -1)]
-  :on_grid(:stored(pairs)) = stored(between(first, second)).terms else panic("it fits a grid")
+  :on_grid(_, :stored(pairs)) =
+    stored(between(first, second)).arrangement() else panic("it fits a grid")
   expect pairs.size == 2
 }
 
@@ -124,7 +130,7 @@ test "pairs whose radii are the other way around cancel exactly too" {
 test "turns are counted exactly, on each side of the most that a grid has" {
   turns = each((1 << 26) - 1, 1 << 26, (1 << 27) - 1, Int.max_value())
   (first, second) = ([loop_at(1, 0, turns)], [loop_at(2, 1, -turns)])
-  expect (between(first, second).terms is :on_grid(_)) == (turns < 1 << 26)
+  expect (between(first, second).arrangement() is :on_grid(_, _)) == (turns < 1 << 26)
   for width in [70, 200] {
     check(between(first, second), plain.between(first, second, width + 200), width)
   }
@@ -184,7 +190,7 @@ test "a solver's layer has the same inductance whether or not its pairs are merg
   })
 
   inductance = stored(of_coil(loops, Wire { radius: Fraction.parse("0.0002") }))
-  expect inductance.terms is :on_grid(:of_coil(_))
+  expect inductance.arrangement() is :on_grid(_, :of_coil(_))
   expect inductance.bound(75).contains(inductance.bound(150).center)
 }
 
@@ -197,8 +203,8 @@ test "windings that are off the grid only by their starts are split into section
     start: Fraction.parse(each("1e-40", "-1e300")),
   }.loops()
 
-  expect between(winding.loops(), moved).terms is :in_sections(_)
-  expect of_coil(winding.loops() + moved, Wire { radius: Fraction.parse("0.1") }).terms
+  expect between(winding.loops(), moved).arrangement() is :in_sections(_)
+  expect of_coil(winding.loops() + moved, Wire { radius: Fraction.parse("0.1") }).arrangement()
     is :in_sections(_)
 }
 
@@ -253,7 +259,7 @@ test "and those whose terms take several parts, or whose sections are shared amo
     Wire { radius: Fraction.parse("0.5") },
   )
   inductance = of_coil(loops, wire)
-  expect (inductance.terms is :in_sections(found) and found.shares() == 10) == (turns == 9)
+  expect (inductance.arrangement() is :in_sections(found) and found.shares() == 10) == (turns == 9)
   total = plain.of_coil(loops, wire, 330)
   for width in [75, 130] { check(inductance, total, width) }
 }
@@ -264,7 +270,7 @@ test "and those whose radii only partly overlap" {
   for i, edit each in loops { each.radius = each.radius.add(Fraction.from_int(i / 8)) }
   wire = Wire { radius: Fraction.parse("0.5") }
   (inductance, total) = (of_coil(loops, wire), plain.of_coil(loops, wire, 330))
-  expect inductance.terms is :either(_, _)
+  expect inductance.arrangement() is :in_couplings(_) and inductance.loops?.shortcut is not none
   for width in [75, 130] { check(inductance, total, width) }
 }
 

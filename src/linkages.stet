@@ -1,5 +1,9 @@
 // Sums of many pairs' linkages, on every core, by the quickest way that's accurate enough.
 // A linkage is a mutual inductance divided by μ0 π / 2.
+//
+// A sum tries short_agm.stet first, where terms are cheap but have only about 80 bits. Otherwise
+// its terms go to lanes_agm.stet, many at a time, and any that don't suit lanes go one by one to
+// spacing.stet.
 
 import ./ball { Ball }
 import ./batches { Batched }
@@ -8,13 +12,27 @@ import ./float { Float, Precision, all_bits }
 import ./lanes
 import ./lanes_agm { Adder, Start }
 import ./length { Length }
+import ./loop_terms { LoopTerms }
 import ./offset { Offset, ample_bits, rounded }
 import ./pairs { Term }
 import ./short_agm
 import ./spacing { Spacing }
 import ./sums { part_size, sum_of_parts }
 
-pub fn of_couplings(all: Couplings, width: Precision) -> Ball {
+// Returns the sum for all of a job's pairs of loops, in the units of its arrangement.
+pub fn of_loops(terms: LoopTerms, width: Precision) -> Ball {
+  if terms.shortcut is some(found) and short_agm.sum(found, width) is some(total) {
+    return total.mul(Ball.exact(found.unit), width)
+  }
+
+  match terms.arrangement {
+    :on_grid(_, pairs) => of_pairs(pairs, width)
+    :in_sections(found) => of_pairs(found, width).mul(Ball.exact(found.unit), width)
+    :in_couplings(all) => of_couplings(all, width)
+  }
+}
+
+fn of_couplings(all: Couplings, width: Precision) -> Ball {
   if short_agm.sum_of_couplings(all, width) is some(total) { return total }
   var total = Ball.from_int(0)
   all.each_batch(batch => {
@@ -59,7 +77,7 @@ fn of_coupling(all: Couplings, coupling: Coupling, start: Int, end: Int, width: 
   total
 }
 
-pub fn of_pairs(terms: any Batched, width: Precision) -> Ball {
+fn of_pairs(terms: any Batched, width: Precision) -> Ball {
   if short_agm.sum(terms, width) is some(total) { return total }
   var total = Ball.from_int(0)
   for share in 0..terms.shares() {

@@ -12,8 +12,10 @@ import ./offset { units_in }
 // The radius and the position are indexes into the lists of lengths.
 pub data RankedLoop { radius: Size, position: Size, turns: Int }
 
-// Two coils, of which the second is empty for a self-inductance. The lengths are in order.
+// Two coils, of which the second is empty for a self-inductance. The lengths are in order, and
+// have been multiplied by the scale.
 pub data Ranked {
+  scale: Natural,
   radii: List<Float>,
   positions: List<Float>,
   first: List<RankedLoop>,
@@ -38,7 +40,7 @@ pub fn Ranked.of(first: [Loop], second: [Loop], scale: Natural) -> Ranked {
   }
 
   rest = loops.split_off(first.size)
-  Ranked { radii, positions, first: loops, second: rest }
+  Ranked { scale, radii, positions, first: loops, second: rest }
 }
 
 // Returns the scaled lengths in order, and the rank for each length's number.

@@ -3,25 +3,26 @@
 // with an exact offset between their origins.
 
 import ./batches { Batched }
-import ./couplings { Couplings }
 import ./errors { MathError }
 import ./float { Float, all_bits }
 import ./grid { Point }
 import ./length { Length }
 import ./merging { Cost }
+import ./natural { Natural }
 import ./offset { Offset, divided, units_in }
 import ./pairs { Pairs }
 import ./ranks { Ranked, RankedLoop, refined, section_bits }
 import ./room { room_for }
 
-// The terms' lengths are multiples of the unit.
+// The terms' lengths are multiples of the unit, which is a length that's multiplied by the scale.
 pub type Sections {
+  pub readonly scale: Natural,
   pub readonly unit: Float,
   sections: List<Section>,
   is_one_coil: Bool,
-  // Whether they have so few positions each that couplings may have far fewer terms.
-  pub readonly are_flat: Bool,
 }
+
+pub fn Sections.size(self) -> Size { @sections.size }
 
 // Each coil's points, whose positions count up from the origin.
 data Section { origin: Float, first: List<Point> = [], second: List<Point> = [] }
@@ -30,42 +31,39 @@ data Section { origin: Float, first: List<Point> = [], second: List<Point> = [] 
 // Within 2^2000 units, that's well inside the default limit.
 const max_span_bits = 2000
 
-// Returns the most sections that are worth having, for this many positions or sites.
-fn most_for(count: Int) -> Int { max(8, count / 8) }
+// Where each section starts. For each rank of position, `places` has its section, and how many
+// units it is along that.
+pub data Split { unit: Float, origins: List<Float>, places: List<(Size, i128)> }
 
-// Returns none if the loops have no unit, or their couplings are quicker. Those take a while for
-// each two sites, where sections take a while for each two of themselves, and each two layers.
-pub fn Sections.of(coils: Ranked, all: Couplings) -> Sections? {
-  unit = finer_unit((try all.measured).unit, coils)
+// Returns none if the loops span too much, or need more than `most` sections.
+pub fn Split.of(coils: Ranked, unit_of_radii: Float, most: Int) -> Split? {
+  unit = finer_unit(unit_of_radii, coils)
   lowest = try coils.positions.first()
   if (try coils.positions.last()).sub(lowest, 1).scale() - unit.scale() > max_span_bits {
     return none
   }
 
-  sites = max(all.sites(), coils.positions.size)
-
   // Positions are whole units apart just if they leave the same remainder.
-  var sections = List<Section>(), latest = Map<Float, Size>(), places = List<(Size, i128)>()
+  var origins = List<Float>(), latest = Map<Float, Size>(), places = List<(Size, i128)>()
   for position in coils.positions {
     (_, remainder) = divided(position.sub(lowest, all_bits), unit)
     if latest.get(remainder) is some(i)
-        and units_in(position.sub(sections[i].origin, all_bits), unit, section_bits)
-          is some(along) {
+        and units_in(position.sub(origins[i], all_bits), unit, section_bits) is some(along) {
       places.push((i, along))
     } else {
-      if sections.size >= most_for(sites) { return none }
-      latest[remainder] = sections.size
-      places.push((sections.size, 0))
-      sections.push(Section { origin: position })
+      if origins.size >= most { return none }
+      latest[remainder] = origins.size
+      places.push((origins.size, 0))
+      origins.push(position)
     }
   }
 
-  // These are the turns in a section's layer, and the layers that share a site.
-  turns = coils.positions.size / sections.size
-  layers = (coils.first.size + coils.second.size) / sites
-  if sections.size > 2 and layers >= max(8, 2 * turns) { return none }
+  Split { unit, origins, places }
+}
 
-  radii = coils.radii_in(unit)
+pub fn Sections.of(coils: Ranked, split: Split, is_one_coil: Bool) -> Sections {
+  (radii, places) = (coils.radii_in(split.unit), split.places[..])
+  var sections = split.origins.map(origin => Section { origin })
   for each in coils.first {
     sections[places[each.position].0].first.push(point_of(each, radii, places))
   }
@@ -79,8 +77,7 @@ pub fn Sections.of(coils: Ranked, all: Couplings) -> Sections? {
     section.second = grid.sorted(section.second.filter(point => point.turns != 0))
   }
 
-  are_flat = sections.size > most_for(coils.positions.size)
-  Sections { unit, sections, is_one_coil: all.is_one_coil, are_flat }
+  Sections { scale: coils.scale, unit: split.unit, sections, is_one_coil }
 }
 
 fn point_of(given: RankedLoop, radii: [i128], places: [(Size, i128)]) -> Point {
