@@ -8,6 +8,8 @@ import ./fraction { Fraction }
 import ./natural { Natural }
 import ./samples { Limb, natural_of, to_big }
 import ./scientific { Scientific }
+import ./short_totals { exactly }
+import ./twofold { Twofold }
 
 // The denominator is positive. The fraction needn't be in lowest terms.
 pub data Exact { over: Integer, under: Integer }
@@ -92,3 +94,5 @@ pub fn is_good_to(ball: Ball, bits: Int) -> Bool {
   error = ball.error() else return false
   error.is_zero() or error.shift(bits).compare(ball.center.abs()) < 0
 }
+
+pub fn ball_of(x: Twofold) -> Ball { Ball.exact(exactly(x.high).add(exactly(x.low), 300)) }

@@ -13,11 +13,12 @@ import ./lanes
 import ./lanes_agm { Adder, Start }
 import ./length { Length }
 import ./loop_terms { LoopTerms }
-import ./offset { Offset, ample_bits, rounded }
+import ./offset { Offset }
 import ./pairs { Term }
 import ./short_agm
 import ./spacing { Spacing }
 import ./sums { part_size, sum_of_parts }
+import ./twofold { Twofold, ample_bits }
 
 // Returns the sum for all of a job's pairs of loops, in the units of its arrangement.
 pub fn of_loops(terms: LoopTerms, width: Precision) -> Ball {
@@ -57,7 +58,7 @@ fn of_coupling(all: Couplings, coupling: Coupling, start: Int, end: Int, width: 
   if end - start >= fewest_in_lanes and all.measured is some(measured) {
     offset = Offset.of(coupling.distance, measured.unit)
     if offset.has_small_rest() {
-      (distance, weight) = (Length.of(0), rounded(coupling.weight).high)
+      (distance, weight) = (Length.of(0), Twofold.from_float(coupling.weight).high)
       var terms = List<Term>()
       all.each_term(coupling, start, end, (i, j, times) => {
         (radius, other_radius) = (measured.radii[i], measured.radii[j])
@@ -107,7 +108,7 @@ fn of_terms(take terms: List<Term>, offset: Offset?, width: Precision) -> Ball {
   if offset is some(given) {
     for edit term in terms { term.distance = term.distance.add(given.whole) }
     if given.has_small_rest() {
-      rest = rounded(given.rest.bound(ample_bits).center).high
+      rest = Twofold.from_float(given.rest.bound(ample_bits).center).high
     } else {
       suits_lanes = false
     }

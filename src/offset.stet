@@ -5,7 +5,6 @@ import ./float { Float, all_bits }
 import ./fraction { Fraction }
 import ./grid { length_bits }
 import ./length { Length }
-import ./twofold { Twofold }
 
 // The offset is whole + rest.
 pub data Offset { whole: Length, rest: Fraction }
@@ -42,23 +41,6 @@ pub fn Offset.has_small_rest(self) -> Bool {
 // can't cancel those either.
 pub fn Offset.has_vast_rest(self) -> Bool {
   @rest.numerator.abs().compare(Float.from_natural(@rest.denominator).shift(length_bits - 1)) > 0
-}
-
-// A length that's rounded to this many bits is as good as exact for a Twofold.
-pub const ample_bits = 120
-
-// A length below 2^-200 is nothing beside a unit, and its square could underflow.
-const least_scale = -200
-
-// Returns the length, 1-tidy and to 2u² of itself, or 0 if it's tiny.
-pub fn rounded(length: Float) -> Twofold {
-  if length.scale() <= least_scale { return Twofold { high: 0.0, low: 0.0 } }
-  high = length.round(53)
-  Twofold { high: f64_of(high), low: f64_of(length.sub(high, 53)) }
-}
-
-fn f64_of(x: Float) -> F64 {
-  F64(x.sign()) * F64(x.mantissa.to_u64() else panic("it has 53 bits")).ldexp(x.exponent)
 }
 
 // Returns the rest's first digits after the point, each of this many bits and with the rest's sign.

@@ -4,7 +4,7 @@ import ./ball { Ball }
 import ./coil { Current }
 import ./float { Float, Precision, all_bits }
 import ./grid { Point }
-import ./short_agm
+import ./short_rings
 import ./sums { part_size, sum_of_parts }
 
 // What the loops of one radius contribute by themselves. The weight is the sum of their turns².
@@ -23,7 +23,7 @@ pub fn rings_of(points: [Point]) -> List<Ring> {
 
 // Returns the rings' own inductance, divided by μ0.
 pub fn Rings.length(self, width: Precision) -> Ball {
-  if short_agm.sum_of_rings(@each, @wire_radius, @current.ring_quarters, width) is some(total) {
+  if short_rings.sum_of_rings(@each, @wire_radius, @current.ring_quarters, width) is some(total) {
     return total
   }
 

@@ -3,7 +3,28 @@
 // Let u = 2^-53. A number is c-tidy if its low part is at most cu of its high one. Results aren't
 // tidied, so each function says how that grows, and what its relative error is.
 
+import ./float { Float }
+
 pub data Twofold { high: F64, low: F64 }
+
+pub const u_squared = 1.0 / F64(1 << 53) / F64(1 << 53)
+
+// A number that's rounded to this many bits is as good as exact for a Twofold.
+pub const ample_bits = 120
+
+// A number below 2^-200 is nothing beside a grid's unit, and its square could underflow.
+const least_scale = -200
+
+// Returns the number, 1-tidy and to 2u² of itself, or 0 if it's tiny.
+pub fn Twofold.from_float(x: Float) -> Twofold {
+  if x.scale() <= least_scale { return Twofold { high: 0.0, low: 0.0 } }
+  high = x.round(53)
+  Twofold { high: f64_of(high), low: f64_of(x.sub(high, 53)) }
+}
+
+fn f64_of(x: Float) -> F64 {
+  F64(x.sign()) * F64(x.mantissa.to_u64() else panic("it has 53 bits")).ldexp(x.exponent)
+}
 
 // Returns exactly a + b, 1-tidy, by Knuth's two-sum.
 pub inline fn Twofold.sum(a: F64, b: F64) -> Twofold {
