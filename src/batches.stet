@@ -13,13 +13,13 @@ pub trait Batched {
   pure shares(self) -> Size { 1 }
 
   // Visits each batch of a share's terms, with any offset that's to be added to their distances.
-  pure each(self, share: Size, cost: Cost, visit: fn(Pairs, Offset?) fails MathError)
-    fails MathError
+  pure each<E>(self, share: Size, cost: Cost, visit: fn(Pairs, Offset?) fails E | MathError)
+    fails E | MathError
 }
 
 pub Batches is Batched {
-  fn each(self, _share: Size, cost: Cost, visit: fn(Pairs, Offset?) fails MathError)
-      fails MathError {
+  fn each<E>(self, _share: Size, cost: Cost, visit: fn(Pairs, Offset?) fails E | MathError)
+      fails E | MathError {
     // This saves copying them.
     if self is :stored(all) { return visit(all, none) }
     visit(@count(cost, batch => visit(batch, none)), none)

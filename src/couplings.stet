@@ -107,7 +107,7 @@ pub fn Couplings.store(edit self, most: Size) -> Bool {
 
 fn refuse_batch(_batch: Batch) { fail NoRoom {} }
 
-pub fn Couplings.each_batch(self, visit: fn(Batch) fails MathError) fails MathError {
+pub fn Couplings.each_batch<E>(self, visit: fn(Batch) fails E | MathError) fails E | MathError {
   if @stored is some(all) { return visit(all) }
   visit(@batches(batch_size, visit))
 }
@@ -179,12 +179,7 @@ fn Couplings.each_distance<E>(
 
 // Visits the couplings that have the terms from start to end, each with that range of its own
 // terms.
-pub fn Batch.each_coupling(
-  self,
-  start: Size,
-  end: Size,
-  visit: fn(Coupling, Int, Int) fails MathError,
-) {
+pub fn Batch.each_coupling<E>(self, start: Size, end: Size, visit: fn(Coupling, Int, Int) fails E) {
   first = @couplings.partition_point(coupling => coupling.terms_before <= start) - 1
   for i in max(first, 0)..@couplings.size {
     (before, after) = (@couplings[i].terms_before, @couplings.get(i + 1)?.terms_before else @size)

@@ -72,8 +72,8 @@ test "terms that lanes refuse are added one by one" {
 data Moved { pairs: Pairs, offset: Offset }
 
 Moved is Batched {
-  fn each(self, _share: Size, _cost: Cost, visit: fn(Pairs, Offset?) fails MathError)
-      fails MathError {
+  fn each<E>(self, _share: Size, _cost: Cost, visit: fn(Pairs, Offset?) fails E | MathError)
+      fails E | MathError {
     visit(@pairs, @offset)
   }
 }

@@ -125,7 +125,7 @@ spec fn Separation.joins(self, radius: Int, other: Int) -> Bool {
 pub spec fn Separation.is_own(self) -> Bool { @inner == @outer and @distance == 0 }
 
 // Visits the terms from start to end, as rows with ranges of the spots.
-pub inline fn Pairs.each_row(self, start: Size, end: Size, visit: fn(Row, Size, Size)) {
+pub inline fn Pairs.each_row<E>(self, start: Size, end: Size, visit: fn(Row, Size, Size) fails E) {
   first = @rows.partition_point(row => row.terms_before <= start) - 1
   for row in @rows[max(first, 0)..] {
     if row.terms_before >= end { break }

@@ -121,18 +121,18 @@ pub Sections is Batched {
     if 8 * (sizes.max() else 0) <= sizes.sum() { sizes.size } else { 1 }
   }
 
-  fn each(self, share: Size, cost: Cost, visit: fn(Pairs, Offset?) fails MathError)
-      fails MathError {
+  fn each<E>(self, share: Size, cost: Cost, visit: fn(Pairs, Offset?) fails E | MathError)
+      fails E | MathError {
     for i in share..@sections.size by @shares() { @each_with_earlier(i, cost, visit) }
   }
 }
 
 // Visits the pairs within a section, and between it and those before it.
-fn Sections.each_with_earlier(
+fn Sections.each_with_earlier<E>(
   self,
   i: Size,
   cost: Cost,
-  visit: fn(Pairs, Offset?) fails MathError,
+  visit: fn(Pairs, Offset?) fails E | MathError,
 ) {
   a = @sections[i]
   if @is_one_coil {
@@ -160,13 +160,13 @@ fn Sections.each_with_earlier(
 }
 
 // Visits the pairs between two sections, of which the second has its origin `gap` further along.
-fn Sections.each_across(
+fn Sections.each_across<E>(
   self,
   behind: [Point],
   ahead: [Point],
   gap: Float,
   cost: Cost,
-  visit: fn(Pairs, Offset?) fails MathError,
+  visit: fn(Pairs, Offset?) fails E | MathError,
 ) {
   // A grid merges a distance with its negative, which the offset makes different. So the points
   // ahead are moved past all those behind, and the offset takes that back.
@@ -178,12 +178,12 @@ fn Sections.each_across(
   each_between(behind, moved, Offset { ..offset, whole }, cost, visit)
 }
 
-fn each_between(
+fn each_between<E>(
   first: [Point],
   second: [Point],
   offset: Offset?,
   cost: Cost,
-  visit: fn(Pairs, Offset?) fails MathError,
+  visit: fn(Pairs, Offset?) fails E | MathError,
 ) {
   room = room_for(max(first.size, second.size))
   last = Pairs.batches_between(

@@ -16,13 +16,19 @@ import ./twofold { Twofold, ample_bits }
 // Threads take this many terms at a time.
 const part_size = 4096
 
+// A job's lengths need more than Twofolds can hold, so it has to be summed another way.
+data BeyondTwofolds {}
+
+// Returns none if the sum can't be as accurate as the width asks.
 pub fn sum(terms: any Batched, width: Precision) -> Ball? {
   if width > max_width { return none }
   all = Total.of_parts(terms.shares(), share => {
     var total = Total.zero()
     terms.each(share, :cheap, (pairs, offset) => total.add(total_of(pairs, offset)))
     total
-  })
+  }) catch BeyondTwofolds(_) {
+    return none
+  }
 
   all.tight_ball(width)
 }
@@ -43,14 +49,10 @@ fn Distance.of(length: Float) -> Distance {
 // An Offset, with its rest rounded.
 data Shift { whole: Length, rest: Twofold }
 
-// The error is infinite if the offset needs more than F64s can hold.
 fn total_of(pairs: Pairs, offset: Offset? = none) -> Total {
   var shift: Shift? = none, power = 0
   if offset is some(given) {
-    if not (given.has_small_rest() or given.has_vast_rest()) {
-      return Total { ..Total.zero(), error: F64.infinity() }
-    }
-
+    if not (given.has_small_rest() or given.has_vast_rest()) { fail BeyondTwofolds {} }
     rest = Distance.of(given.rest.bound(ample_bits).center)
     (shift, power) = (Shift { whole: given.whole, rest: rest.value }, rest.power)
   }
@@ -69,7 +71,9 @@ pub fn sum_of_couplings(all: Couplings, width: Precision) -> Ball? {
   var total = Total.zero()
   all.each_batch(batch => total.add(Total.of_parts(batch.size.ceil_div(part_size), part => {
     of_couplings(all, measured, batch, part * part_size, min((part + 1) * part_size, batch.size))
-  })))
+  }))) catch BeyondTwofolds(_) {
+    return none
+  }
 
   (try total.tight_ball(width)).mul(Ball.exact(measured.unit), width)
 }
@@ -93,13 +97,6 @@ fn of_couplings(all: Couplings, measured: Measured, batch: Batch, start: Size, e
   total
 }
 
-// A Length for each lane.
-data Lengths { highs: [F64; lanes] = [0.0; lanes], lows: [F64; lanes] = [0.0; lanes] }
-
-inline fn Lengths.get(self, k: Int) -> Length { Length { high: @highs[k], low: @lows[k] } }
-
-inline fn Lengths.set(edit self, k: Int, x: Length) { (@highs[k], @lows[k]) = (x.high, x.low) }
-
 fn of_part(pairs: Pairs, shift: Shift?, start: Size, end: Size) -> Total {
   var totals = Totals {}, used = 0
   pairs.each_row(start, end, (row, from, to) => {
@@ -115,8 +112,8 @@ fn of_part(pairs: Pairs, shift: Shift?, start: Size, end: Size) -> Total {
 
 // Terms that wait until they fill a vector, and the sum of those before them.
 data Queue {
-  radii: Lengths = Lengths {},
-  others: Lengths = Lengths {},
+  radii: [Length; lanes] = [Length { high: 0.0, low: 0.0 }; lanes],
+  others: [Length; lanes] = [Length { high: 0.0, low: 0.0 }; lanes],
   distances: Twofolds = Twofolds {},
   weights: [F64; lanes] = [0.0; lanes],
   size: Size = 0,
@@ -125,8 +122,8 @@ data Queue {
 
 inline fn Queue.push(edit self, radius: Length, other: Length, distance: Twofold, weight: F64) {
   k = @size % lanes
-  @radii.set(k, radius)
-  @others.set(k, other)
+  @radii[k] = radius
+  @others[k] = other
   @distances.set(k, distance)
   @weights[k] = weight
   @size += 1
@@ -134,16 +131,14 @@ inline fn Queue.push(edit self, radius: Length, other: Length, distance: Twofold
 }
 
 simd fn Queue.add_up(edit self) {
-  add_terms(edit @totals, @weights, k => (@radii.get(k), @others.get(k), @distances.get(k)))
+  add_linkages(edit @totals, @weights, k => (@radii[k], @others[k], @distances.get(k)))
 }
 
 fn Queue.finish(edit self) -> Total {
   used = min(@size, lanes)
 
   // The spare lanes repeat a term, with no weight.
-  for _ in @size..@size.round_up(lanes) {
-    @push(@radii.get(0), @others.get(0), @distances.get(0), 0.0)
-  }
+  for _ in @size..@size.round_up(lanes) { @push(@radii[0], @others[0], @distances.get(0), 0.0) }
 
   @totals.total(used)
 }
@@ -189,21 +184,37 @@ simd fn add_row(edit totals: Totals, row: Row, spots: Spots, shift: Shift?, at: 
   }
 
   for k in 0..lanes { weights[k] *= row.weight }
-  add_terms(edit totals, weights, k => {
+  add_linkages(edit totals, weights, k => {
     other = row.base.add(Length { high: radius_highs[k], low: radius_lows[k] })
     (row.radius, other, Twofold { high: z_highs[k], low: z_lows[k] })
   })
 }
 
-// `lengths` gives each lane's two radii and distance. Their first squares are right to 50u², even
-// with an offset, which is less than a step of the mean moves them.
-inline fn add_terms(
+// Adds a linkage to each lane. `lengths` gives a lane's two radii and distance.
+inline fn add_linkages(
   edit totals: Totals,
   take weights: [F64; lanes],
   lengths: fn(Int) -> (Length, Length, Twofold),
 ) {
+  (a, b) = squares_of(lengths)
+
+  // Only a distance that was rounded to 0 can seem to put two loops in one place.
+  if count_lanes(k => b.highs[k] == 0.0) > 0 { fail BeyondTwofolds {} }
+  far = count_lanes(k => are_far(a.highs[k], b.highs[k]))
+  if far > 0 { add_by_series(edit totals, edit weights, a, b, lengths) }
+  if far < lanes { add_by_means(edit totals, weights, a, b) }
+}
+
+inline fn count_lanes(is_counted: fn(Int) -> Bool) -> Int {
+  var count = 0
+  for k in 0..lanes { count += Int(is_counted(k)) }
+  count
+}
+
+// Returns A and B, which are the greatest and least distances between each lane's loops, squared.
+// They're right to 50u², even with an offset, which is less than a step of the mean moves them.
+inline fn squares_of(lengths: fn(Int) -> (Length, Length, Twofold)) -> (Twofolds, Twofolds) {
   var a_highs = [0.0; lanes], a_lows = a_highs, b_highs = a_highs, b_lows = a_highs
-  var unusual = 0
   for k in 0..lanes {
     (radius, other, distance) = lengths(k)
     along = distance.square()
@@ -211,42 +222,39 @@ inline fn add_terms(
     nearest = radius.sub(other).rounded().square().add(along)
     (a_highs[k], a_lows[k], b_highs[k], b_lows[k]) =
       (farthest.high, farthest.low, nearest.high, nearest.low)
-    unusual |= Int(nearest.high == 0.0) | Int(are_far(farthest.high, nearest.high))
   }
 
-  var means = Means {
-    a: Twofolds { highs: a_highs, lows: a_lows },
-    b: Twofolds { highs: b_highs, lows: b_lows },
+  (Twofolds { highs: a_highs, lows: a_lows }, Twofolds { highs: b_highs, lows: b_lows })
+}
+
+// Adds the lanes whose loops are far apart, and leaves those with no weight.
+inline fn add_by_series(
+  edit totals: Totals,
+  edit weights: [F64; lanes],
+  a: Twofolds,
+  b: Twofolds,
+  lengths: fn(Int) -> (Length, Length, Twofold),
+) {
+  for k in 0..lanes {
+    weight = if are_far(a.highs[k], b.highs[k]) { weights[k] } else { 0.0 }
+    weights[k] -= weight
+    (radius, other, _) = lengths(k)
+    product = radius.rounded().mul(other.rounded())
+    arithmetic = a.get(k).add(b.get(k)).scale(0.5)
+    add_term(edit totals, k, far_linkage(product, arithmetic), weight)
   }
 
-  if unusual != 0 {
-    // Only a distance that was rounded to 0 can seem to put two loops in one place.
-    var coincide = 0, near = 0
-    for k in 0..lanes {
-      coincide |= Int(b_highs[k] == 0.0)
+  totals.count += 1
+}
 
-      // Each lane has its weight in one way's sum, and none in the other's.
-      is_far = are_far(a_highs[k], b_highs[k])
-      weight = if is_far { weights[k] } else { 0.0 }
-      weights[k] -= weight
-      near |= Int(not is_far)
-      (radius, other, _) = lengths(k)
-      product = radius.rounded().mul(other.rounded())
-      arithmetic = means.a.get(k).add(means.b.get(k)).scale(0.5)
-      add_term(edit totals, k, far_linkage(product, arithmetic), weight)
-    }
-
-    totals.count += 1
-    if coincide != 0 { totals.errors[0] = F64.infinity() }
-    if coincide != 0 or near == 0 { return }
-  }
-
+inline fn add_by_means(edit totals: Totals, weights: [F64; lanes], a: Twofolds, b: Twofolds) {
+  var means = Means { a, b }
   means.converge()
   step_error = means.step_error()
   for k in 0..lanes {
     limits = means.limits(k)
     add_term(edit totals, k, limits.sum.div(limits.mean, limits.reciprocal), weights[k])
-    sum_error = step_error.mul_add(a_highs[k], limits.tail_error)
+    sum_error = step_error.mul_add(a.highs[k], limits.tail_error)
     totals.errors[k] = (weights[k].abs() * limits.reciprocal).mul_add(sum_error, totals.errors[k])
   }
 

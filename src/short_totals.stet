@@ -2,7 +2,6 @@
 
 import parallel
 import ./ball { Ball }
-import ./errors { MathError }
 import ./float { Float, Precision }
 import ./radius { Radius }
 import ./short_means { Twofolds, lanes, relative_error }
@@ -39,7 +38,7 @@ inline fn Total.in_units_of(self, power: Int) -> Total {
 }
 
 // Adds up this many parts, on every core.
-pub fn Total.of_parts(count: Size, part: pure fn(Int) -> Total fails MathError) -> Total {
+pub fn Total.of_parts<E>(count: Size, part: pure fn(Int) -> Total fails E) -> Total {
   if count == 1 { return part(0) }
   var total = Total.zero()
   for each in parallel.filled_by(count, part) { total.add(each) }
