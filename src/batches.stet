@@ -26,6 +26,7 @@ pub Batches is Batched {
   }
 }
 
+// The terms themselves, or the loops of the one coil or the two that they're counted from.
 pub type Batches = stored(Pairs) | of_coil(Sorted) | of_coils(Sorted, Sorted)
 
 pub type Sorted { points: List<Point> }

@@ -87,8 +87,8 @@ spec fn has_sizes(coil: Coil) -> Bool {
   }
 }
 
-// Keeps the terms on a grid, which are otherwise counted again for each sum. That's quicker, but
-// may take most of the memory that a job is allowed.
+// Stores the terms on a grid, which saves counting them again for each sum. They may take most of
+// the memory that a job is allowed.
 pub fn stored(take job: Inductance) -> Inductance {
   claim if (old job).loops is some(given) and given.arrangement is :on_grid(unit, counted) {
     result.loops is some(terms)

@@ -2,8 +2,8 @@
 //
 // The geometry is worked out exactly, once, and pairs of loops with the same spacing become one
 // term. A winding of n turns then needs about n elliptic integrals and not n², and terms that
-// cancel by symmetry vanish. The arrangement changes only the time that a job takes, and how its
-// terms are then added up is for linkages.stet to choose.
+// cancel by symmetry vanish. The arrangement never changes an inductance's value. How its terms are
+// then added up is for linkages.stet to choose.
 
 import ./batches { Batches }
 import ./coil { CoilError, Loop, Wire }

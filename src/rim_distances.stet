@@ -20,8 +20,8 @@ pub fn each_from_rims<E>(
   for Pairing { first, second } in pairings {
     for mark in first {
       (behind, ahead) = split_at(second, mark.position)
-      backward = if parity is :odd { Mark { ..mark, weight: mark.weight.neg() } } else { mark }
-      pairs.add(backward, behind, :behind)
+      backward = if parity is :odd { mark.weight.neg() } else { mark.weight }
+      pairs.add(Mark { position: mark.position, weight: backward }, behind, :behind)
       pairs.add(mark, ahead, :ahead)
     }
   }
@@ -29,7 +29,10 @@ pub fn each_from_rims<E>(
   while pairs.nearest() is some(nearest) {
     distance = copy nearest
     var weight = take_nearest(edit pairs)
-    while pairs.nearest() == distance { weight = weight.add(take_nearest(edit pairs)) }
+    while pairs.nearest() is some(next) and next == distance {
+      weight = weight.add(take_nearest(edit pairs))
+    }
+
     if weight.sign() != 0 { visit(distance, weight) }
   }
 }

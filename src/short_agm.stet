@@ -10,7 +10,7 @@ import ./length { Length }
 import ./offset { Offset }
 import ./pairs { Pairs, Row, Spots }
 import ./short_means { Means, Twofolds, lanes }
-import ./short_totals { Total, Totals, max_width }
+import ./short_totals { Total, LaneTotals, max_width }
 import ./twofold { Twofold, ample_bits }
 
 // Threads take this many terms at a time.
@@ -98,7 +98,7 @@ fn of_couplings(all: Couplings, measured: Measured, batch: Batch, start: Size, e
 }
 
 fn of_part(pairs: Pairs, shift: Shift?, start: Size, end: Size) -> Total {
-  var totals = Totals {}, used = 0
+  var totals = LaneTotals {}, used = 0
   pairs.each_row(start, end, (row, from, to) => {
     for at in from..to by lanes {
       add_row(edit totals, row, pairs.spots, shift, at, min(to - at, lanes))
@@ -117,7 +117,7 @@ data Queue {
   distances: Twofolds = Twofolds {},
   weights: [F64; lanes] = [0.0; lanes],
   size: Size = 0,
-  totals: Totals = Totals {},
+  totals: LaneTotals = LaneTotals {},
 }
 
 inline fn Queue.push(edit self, radius: Length, other: Length, distance: Twofold, weight: F64) {
@@ -157,7 +157,14 @@ inline fn loaded(values: [F64], spare: F64) -> [F64; lanes] {
   out
 }
 
-simd fn add_row(edit totals: Totals, row: Row, spots: Spots, shift: Shift?, at: Size, count: Size) {
+simd fn add_row(
+  edit totals: LaneTotals,
+  row: Row,
+  spots: Spots,
+  shift: Shift?,
+  at: Size,
+  count: Size,
+) {
   require 0 < count <= lanes
 
   // The spare lanes repeat a spot, with no weight.
@@ -192,7 +199,7 @@ simd fn add_row(edit totals: Totals, row: Row, spots: Spots, shift: Shift?, at: 
 
 // Adds a linkage to each lane. `lengths` gives a lane's two radii and distance.
 inline fn add_linkages(
-  edit totals: Totals,
+  edit totals: LaneTotals,
   take weights: [F64; lanes],
   lengths: fn(Int) -> (Length, Length, Twofold),
 ) {
@@ -229,7 +236,7 @@ inline fn squares_of(lengths: fn(Int) -> (Length, Length, Twofold)) -> (Twofolds
 
 // Adds the lanes whose loops are far apart, and leaves those with no weight.
 inline fn add_by_series(
-  edit totals: Totals,
+  edit totals: LaneTotals,
   edit weights: [F64; lanes],
   a: Twofolds,
   b: Twofolds,
@@ -247,7 +254,7 @@ inline fn add_by_series(
   totals.count += 1
 }
 
-inline fn add_by_means(edit totals: Totals, weights: [F64; lanes], a: Twofolds, b: Twofolds) {
+inline fn add_by_means(edit totals: LaneTotals, weights: [F64; lanes], a: Twofolds, b: Twofolds) {
   var means = Means { a, b }
   means.converge()
   step_error = means.step_error()
@@ -261,7 +268,7 @@ inline fn add_by_means(edit totals: Totals, weights: [F64; lanes], a: Twofolds, 
   totals.count += 1
 }
 
-inline fn add_term(edit totals: Totals, k: Int, linkage: Twofold, weight: F64) {
+inline fn add_term(edit totals: LaneTotals, k: Int, linkage: Twofold, weight: F64) {
   weighted = linkage.mul(Twofold { high: weight, low: 0.0 })
   totals.values.set(k, totals.values.get(k).add(weighted))
   totals.magnitudes[k] += weighted.high.abs()

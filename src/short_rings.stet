@@ -6,7 +6,7 @@ import ./grid { length_bits }
 import ./length { Length }
 import ./rings { Ring }
 import ./short_means { Means, Twofolds, lanes }
-import ./short_totals { Total, Totals, max_width }
+import ./short_totals { Total, LaneTotals, max_width }
 import ./twofold { Twofold, u_squared }
 
 // Salamin's estimate of ln s is too large by less than 4 / s² of itself, and so by under 2^-92 once
@@ -28,7 +28,7 @@ pub fn sum_of_rings(rings: [Ring], wire_radius: Float, quarters: Int, width: Pre
 fn bound_of_rings(rings: [Ring], wire_radius: Float, quarters: Int, width: Precision) -> Ball? {
   // The mean from a and this is a × AGM(1, 4 / s), where s is 2^lift × 8a / wire_radius.
   thin = (try twofold_of(wire_radius)).scale(0.5.ldexp(-lift))
-  var lengths = Total.zero(), totals = Totals {}
+  var lengths = Total.zero(), totals = LaneTotals {}
   for batch in rings.chunks(lanes) {
     var radii = Twofolds { highs: [thin.high; lanes] }, factors = Twofolds {}
     for k, ring in batch {
@@ -59,7 +59,12 @@ fn twofold_of(x: Float) -> Twofold? {
 }
 
 // Adds factor × radius / mean.
-simd fn add_rings(edit totals: Totals, radii: Twofolds, factors: Twofolds, thin_squared: Twofold) {
+simd fn add_rings(
+  edit totals: LaneTotals,
+  radii: Twofolds,
+  factors: Twofolds,
+  thin_squared: Twofold,
+) {
   b = Twofolds { highs: [thin_squared.high; lanes], lows: [thin_squared.low; lanes] }
   var means = Means { a: radii, b }
   for k in 0..lanes { means.a.set(k, means.a.get(k).square()) }

@@ -61,7 +61,7 @@ pub fn exactly(x: F64) -> Float {
 }
 
 // A sum for each lane, with the errors of its terms, and how many times it has been added to.
-pub data Totals {
+pub data LaneTotals {
   values: Twofolds = Twofolds {},
   errors: [F64; lanes] = [0.0; lanes],
   magnitudes: [F64; lanes] = [0.0; lanes],
@@ -69,7 +69,7 @@ pub data Totals {
 }
 
 // Adds up the lanes that have been used.
-pub fn Totals.total(self, used: Int) -> Total {
+pub fn LaneTotals.total(self, used: Int) -> Total {
   // Each addition left its lane less tidy, and so the next less exact.
   from_adding = F64(@count + 16) * F64(@count + 16) * u_squared
   var total = Total.zero()
