@@ -38,8 +38,8 @@ Neither SPEC.md nor README.md gives these.
 - A winding's sheets have their lower ends first. Each reaches half a pitch beyond its layer's first and last turns, so a pitch of 0 gives equal ends. A winding with no turns gives no sheets.
 
 ### Refusals
-- A loop or a sheet with no turns is checked like any other, and a wire that's given is checked even if its coil has no loops.
+- A loop or a sheet with no turns is checked like any other, and a wire that's given needs a positive radius even if its coil has no loops.
 - Refusals come in this order: a radius that isn't positive, a sheet's equal ends, a missing wire, a wire that's too thick, loops that coincide or whose wires overlap, and last a sheet that's too near a loop.
 - Sheets and loops are each numbered from 0, in their own lists. A refusal names the first loop whose wire is too thick, or the first sheet with equal ends, and in a mutual inductance that sheet's coil. For nearness it names the first sheet that's too near a loop, and the first loop that it's too near.
 - With a second coil shorted, the refusals of L₁, L₂ and M come even if L₂ is zero. They're unchanged, so one of L₁ or L₂ doesn't say which coil it's about. If several pairs of parts overlap, the refusal names one of them, and two loops if there are any.
-- A shorted inductance is refused as negative only once all of its bound is below zero. A bound that reaches zero is given as it is.
+- A shorted inductance's bound is given as it is if it reaches zero, even if the rest of it is negative.
