@@ -38,7 +38,8 @@ data Cursor<Weight: Owned> {
 }
 
 fn is_nearer<Weight: Owned>(a: Cursor<Weight>, b: Cursor<Weight>) -> Bool {
-  a.distance.compare(b.distance) < 0
+  // Equal distances are common, and `compare` would shift both mantissas to find that out.
+  a.distance != b.distance and a.distance.compare(b.distance) < 0
 }
 
 pub type Sweep<Weight: Owned> { cursors: Heap<Cursor<Weight>> }
